@@ -1,0 +1,41 @@
+# Notes
+
+## Open questions about the spec
+- **Is there one kind of pest, and one of predator?** The brief has one ratio and one chart, so a count has one number for each. The grower can name the two insects.
+- **Rising since when?** A bay's latest counted week is compared with the counted week before it, even if weeks were skipped between them. Any increase per leaf is a rise. A bay with only one counted week isn't rising, so it's flagged to watch but not recommended.
+- **Do old counts still earn a recommendation?** They do, since a bay in trouble shouldn't drop off the list because nobody went to look. The app says when the counts are old, or are from before the last release, and asks for a fresh one.
+- **Can there be more than one grower?** Yes. A grower can make someone else a grower, to cover a holiday.
+
+## Rules that must always hold
+Who may do what:
+- Only people whom a grower has invited can see or change anything.
+- Everyone in the greenhouse sees all the bays, counts and releases. Only a grower sees email addresses.
+- Only a grower records a release, or removes one.
+- Only a grower lists, renames or retires bays, and sets the acceptable ratio and the waiting period.
+- Anyone in the greenhouse can report a count, and only in their own name.
+- Only the person who reported a count can correct it. They or a grower can remove it.
+
+What's saved:
+- A count has at least one leaf, and no negative numbers.
+- No count or release is dated in the future.
+- Counts and releases are only entered for a bay that's in use, and a bay's history is never lost by retiring it.
+- No two bays have the same name.
+- Nothing is saved twice because a reply was lost, and nobody overwrites or removes something that has changed since they saw it.
+
+What's advised:
+- A bay's counts in one week are pooled by leaves examined: all the insects found, over all the leaves. Someone who examined 90 leaves counts nine times as much as someone who examined 10.
+- Pests with no predators always exceed the ratio.
+- A release is recommended exactly when pests are rising, they exceed the ratio, and the bay isn't in a waiting period.
+- A bay isn't recommended during the waiting period after any of its releases.
+
+## Other rules that a user would notice
+- A week runs from Monday to Sunday. "Today" goes by the greenhouse's time zone, which the grower sets.
+- Until the grower changes them, 10 pests per predator are acceptable, the waiting period is 14 days, and the time zone is UTC.
+- A bay that's exactly at the acceptable ratio doesn't exceed it, and nor does one with no pests.
+- The day of a release is the first day of its waiting period. With 14 days, a bay that had a release on March 1 can be recommended again on March 15.
+- A new ratio or waiting period applies at once, to earlier counts and releases too.
+- A bay is "turning the corner" when its pests have fallen and it's within the ratio.
+- The grower can record a release that wasn't recommended, even during a waiting period. Removing a release ends its waiting period.
+- A count or a release can be entered up to a year late. An earlier date is taken for a slip.
+- One person's several counts of a bay in a week are pooled too.
+- A bay is retired and never deleted. A retired bay is left off the overview, isn't recommended, and can be brought back.
