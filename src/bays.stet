@@ -1,0 +1,70 @@
+// The grower's list of bays.
+import calls { Edit, Seen }
+import unicode
+import extra/text_order
+import server/backend { Tx, User }
+import ./records { Bay }
+import ./state { check_grower, State }
+
+pub type BayName = records.BayName
+
+pub data ListedBay { key id: Text, name: BayName, is_retired: Bool }
+
+pub fn ListedBay.new(id: Str, bay: Bay) -> ListedBay {
+  ListedBay { id, name: bay.name, is_retired: bay.is_retired }
+}
+
+// Every bay, in the order of their names, where Bay 9 comes before Bay 10.
+pub fn by_name(user: User, db: State) -> List<ListedBay> {
+  var bays = db.all_bays(user).map(((id, bay)) => ListedBay(id, bay))
+  text_order.sort_by(edit bays, bay => bay.name)
+  bays
+}
+
+export query list(user: User, db: State) -> List<ListedBay> { by_name(user, db) }
+
+export mutation add(user: User, edit db: State, edit tx: Tx, name: BayName) -> Text {
+  check_grower(tx, :list_bays)
+  id = tx.new_id()
+  db.add_bay(id, Bay { name: free_name(user, db, id, name) })
+  id
+}
+
+export mutation rename(
+  user: User,
+  edit db: State,
+  edit tx: Tx,
+  id: Text,
+  name: Edit<BayName>,
+) -> BayName {
+  check_grower(tx, :list_bays)
+  var bay = db.bay(user, id)
+  bay.name = free_name(user, db, id, name.over(bay.name))
+  db.put_bay(id, bay)
+  bay.name
+}
+
+export mutation set_retired(
+  user: User,
+  edit db: State,
+  edit tx: Tx,
+  seen: Seen<ListedBay>,
+  is_retired: Bool,
+) {
+  check_grower(tx, :list_bays)
+  id = seen.value.id
+  bay = db.bay(user, id)
+  seen.check_unchanged(ListedBay(id, bay))
+  db.put_bay(id, Bay { ..bay, is_retired })
+}
+
+// Returns the name without the spaces around it, or fails if another bay has it.
+fn free_name(user: User, db: State, id: Str, typed: Str) -> BayName {
+  name = BayName.of(unicode.trim(typed)) else fail calls.invalid("Give the bay a name.")
+  if db.bay_named(user, name) is some((other_id, other)) and other_id != id {
+    kind = if other.is_retired { "a retired bay" } else { "a bay" }
+    fail calls.invalid("There's already {kind} called {other.name}.", field: "name")
+  }
+
+  name
+}

@@ -1,0 +1,71 @@
+import test_tabs { css }
+import server/scenarios { TestClient }
+import ./account { grower, joined }
+import ./main { play }
+
+with scenarios
+
+pub fn listed(client: TestClient, id: Str) -> ListedBay {
+  copy (client.send(Server.bays.list()).first_where(bay => bay.id == id) else panic("not listed"))
+}
+
+pub fn retire(boss: TestClient, id: Str) {
+  boss.send(Server.bays.set_retired(Seen.of(listed(boss, id)), true))
+}
+
+test "the grower lists, renames, retires and brings back bays" with test_tabs {
+  play(() => {
+    tab = grower().open_tab("/")
+    for name in ["Bay 10", " Bay 9 ", "Annex"] {
+      tab.type("New bay", name)
+      tab.click("Add bay")
+    }
+
+    expect tab.texts(css(".bay-list li > div")) == ["Annex", "Bay 9", "Bay 10"]
+    tab.click("Rename Annex")
+    tab.type("Name", "Nursery")
+    tab.click("Save name")
+    expect tab.texts(css(".bay-list li > div")) == ["Bay 9", "Bay 10", "Nursery"]
+    tab.click("Retire Bay 9")
+    expect tab.is_visible("Retired")
+    tab.click("Bring back Bay 9")
+    expect not tab.is_visible("Retired")
+  })
+}
+
+test "no two bays have the same name, however it's typed" {
+  play(() => {
+    boss = grower()
+    (north, south) = (boss.send(Server.bays.add("North")), boss.send(Server.bays.add("South")))
+    expect boss.send(Server.bays.add(" NORTH")) fails e
+      and e.message == "There's already a bay called North."
+    retire(boss, north)
+    expect boss.send(Server.bays.rename(south, Edit.of("South", "north"))) fails e
+      and e.message == "There's already a retired bay called North."
+    expect boss.send(Server.bays.rename(south, Edit.of("South", "SOUTH"))) == "SOUTH"
+  })
+}
+
+test "a bay isn't renamed or retired from a screen that's out of date" {
+  play(() => {
+    boss = grower()
+    id = boss.send(Server.bays.add("North"))
+    as_it_was = listed(boss, id)
+    _ = boss.send(Server.bays.rename(id, Edit.of("North", "Nursery")))
+    expect boss.send(Server.bays.rename(id, Edit.of("North", "N"))) fails e
+      and e.code == "changed_elsewhere"
+    expect boss.send(Server.bays.set_retired(Seen.of(as_it_was), true)) fails e
+      and e.code == "changed_elsewhere"
+  })
+}
+
+test "a worker can't change the list of bays" {
+  play(() => {
+    (id, ann) = (grower().send(Server.bays.add("North")), joined("ann"))
+    refusal = "Only the grower can change the list of bays."
+    expect ann.send(Server.bays.add("Mine")) fails e and e.message == refusal
+    expect ann.send(Server.bays.rename(id, Edit.of("North", "Mine"))) fails e
+      and e.message == refusal
+    expect retire(ann, id) fails e and e.message == refusal
+  })
+}

@@ -1,0 +1,18 @@
+// The rows that the server saves. A form shows the message that follows each `where`.
+import unicode
+import server/store
+
+pub type UserName = Text
+  where not it.is_blank() and it.char_count() <= 100, "Enter a name of up to 100 characters."
+
+pub type BayName = Text
+  where not it.is_blank() and it.char_count() <= 40, "Give the bay a name of up to 40 characters."
+
+// A bay is retired and never removed, so its counts and releases always have one to belong to.
+pub data Bay { name: BayName, is_retired: Bool = false }
+
+pub data BayIndexes { name: store.Index<Text> }
+
+pub BayIndexes is store.Indexes<Text, Bay> {
+  fn add_keys(edit self, _id: Text, bay: Bay) { @name.add_unique(unicode.name_key(bay.name)) }
+}
