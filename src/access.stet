@@ -6,6 +6,7 @@ part of state
 
 pub table GrowersJob | refusal: Str {
   list_bays          | "Only the grower can change the list of bays."
+  change_settings    | "Only the grower can change the greenhouse's settings."
 }
 
 pub fn check_grower(tx: Tx, job: GrowersJob) {
@@ -14,7 +15,9 @@ pub fn check_grower(tx: Tx, job: GrowersJob) {
   if roles.with_rank(tx.role) is not :grower { fail calls.forbidden(job.refusal) }
 }
 
-// ## Bays
+// ## Settings and bays
+
+pub fn State.settings(self, _user: User) -> Settings { @chosen }
 
 pub fn State.all_bays(self, _user: User) -> List<(Text, Bay)> { @bays.all().to_list() }
 

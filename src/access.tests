@@ -1,7 +1,9 @@
 import server/access_test { Customer }
 import server/scenarios { anonymous }
 import server/two_worlds
+import ../share/limits { Limits }
 import ./account { grower, joined }
+import ./greenhouse { choose, Settings }
 import ./main { play }
 import ./people { invited }
 import ./bays
@@ -46,6 +48,7 @@ fn set_up_users(name: Str) -> Customer {
   (boss, worker, (leaver, leaver_id)) = (grower(), joined(name), invited("left-{name}", :grower))
   boss.send(Server.people.set_disabled(leaver_id, true))
   _ = boss.send(Server.bays.add("Bay of {name}"))
+  choose(boss, Settings { limits: Limits { pests_per_predator: 8 }, pest: "Pest of {name}" })
   Customer {
     people: [copy worker],
     staff: [boss],

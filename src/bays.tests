@@ -15,7 +15,7 @@ pub fn retire(boss: TestClient, id: Str) {
 
 test "the grower lists, renames, retires and brings back bays" with test_tabs {
   play(() => {
-    tab = grower().open_tab("/")
+    tab = grower().open_tab("/settings")
     for name in ["Bay 10", " Bay 9 ", "Annex"] {
       tab.type("New bay", name)
       tab.click("Add bay")

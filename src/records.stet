@@ -1,12 +1,27 @@
 // The rows that the server saves. A form shows the message that follows each `where`.
+import json { Json }
 import unicode
 import server/store
+import ../share/limits { Limits }
 
 pub type UserName = Text
   where not it.is_blank() and it.char_count() <= 100, "Enter a name of up to 100 characters."
 
 pub type BayName = Text
   where not it.is_blank() and it.char_count() <= 40, "Give the bay a name of up to 40 characters."
+
+pub type Species = Text where it.char_count() <= 40, "Keep the name to 40 characters."
+
+// `zone` is a time zone's name, and decides when the greenhouse's days begin. A species may be "".
+pub data Settings {
+  limits: Limits = Limits {},
+  zone: Text = "UTC",
+  pest: Species = "",
+  predator: Species = "",
+}
+
+// All of the settings are the grower's to see and to change.
+pub Settings is Json
 
 // A bay is retired and never removed, so its counts and releases always have one to belong to.
 pub data Bay { name: BayName, is_retired: Bool = false }

@@ -3,16 +3,19 @@
 part access
 
 import calls
+import time { Date }
+import tzdata
 import unicode
 import server/backend { User }
 import server/members
 import server/saved_state { Tx }
 import server/store
-import ./records { Bay, BayIndexes, UserName }
+import ./records { Bay, BayIndexes, Settings, UserName }
 import ./roles { Role }
 
 pub type State {
   pub names: store.Table<Text, UserName> = store.Table(),  // by user id
+  chosen: Settings = Settings {},
   bays: store.Table<Text, Bay, store.InMemory, BayIndexes> = store.Table(),
 }
 
@@ -37,11 +40,18 @@ pub State is saved_state.Stored {
   // This runs after every change. If a rule is broken, nothing is saved. Each `proved require` has
   // the prover show that no mutation can break its rule, including any that's added later.
   fn rules(before: State, after: State, edit tx: Tx) {
-    State { names, bays } = after
+    State { names, chosen, bays } = after
     is_grower = tx.role >= Role.grower.rank()
 
     only_own_name = names.all_changes(before.names, (member_id, _, _) => member_id == tx.user_id)
     tx.guard_rule("only a grower can set someone else's name", only_own_name or is_grower)
+
+    kept_settings =
+      tx.keeps_rule("only a grower changes the settings", is_grower or chosen == before.chosen)
+    proved require kept_settings
+
+    has_known_zone = chosen.zone == before.chosen.zone or tzdata.load(chosen.zone) is not none
+    tx.guard_rule("the time zone is a real one", has_known_zone)
 
     bays_are_growers = bays.all_changes(before.bays, (_, _, bay) => is_grower and bay is not none)
     kept_bays = tx.keeps_rule("only a grower changes a bay, and none is removed", bays_are_growers)
@@ -49,8 +59,15 @@ pub State is saved_state.Stored {
   }
 }
 
+// The date in the greenhouse.
+pub fn State.today(self, now: Moment) -> Date {
+  zone = tzdata.load(@chosen.zone) else panic("a rule keeps the time zone a real one")
+  zone.to_local(now).date
+}
+
 // ## Changing rows
 // These test nothing, since `rules` holds whoever calls them.
 
+pub fn State.put_settings(edit self, take settings: Settings) { @chosen = settings }
 pub fn State.add_bay(edit self, id: Str, take bay: Bay) { @bays.insert(id, bay) }
 pub fn State.put_bay(edit self, id: Str, take bay: Bay) { @bays.put(id, bay) }

@@ -1,5 +1,6 @@
 // These tests break each rule in `State.rules` on purpose. The mutations never do, so nothing else
 // would notice if a rule were weakened or removed.
+import ../share/limits { Limits }
 
 // Gus is the grower, and anyone else is a worker.
 fn is_allowed(user_id: Str, make_edit: fn(edit State)) -> Bool {
@@ -20,6 +21,17 @@ fn sample_state() -> State {
 test "only a grower can set someone else's name" {
   expect is_allowed(each("ann", "gus"), db => db.names.put("ann", "Ann"))
   expect not is_allowed("bo", db => db.names.put("ann", "Ann"))
+}
+
+test "only a grower changes the settings" {
+  lenient = Settings { limits: Limits { pests_per_predator: 50 } }
+  expect is_allowed("gus", db => db.put_settings(lenient))
+  expect not is_allowed("ann", db => db.put_settings(lenient))
+}
+
+test "the time zone is a real one" {
+  expect is_allowed("gus", db => db.put_settings(Settings { zone: "Atlantic/Reykjavik" }))
+  expect not is_allowed("gus", db => db.put_settings(Settings { zone: "Atlantis" }))
 }
 
 test "only a grower changes a bay, and none is removed" {

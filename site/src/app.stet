@@ -4,9 +4,10 @@ import calls { CallError }
 import site
 import ./layout { Doorway }
 import ./account_screen
-import ./bays_screen
+import ./overview_screen
 import ./people_screen
 import ./reset_screens
+import ./settings_screen
 import ./sign_in { SignInForm }
 
 // The page's settings, which an ordinary app leaves as they are.
@@ -19,7 +20,9 @@ view ErrorPage(error: CallError) at else in Doorway {
   if error.kind is :signed_out and not Server.session_ended {
     <SignInForm/>
   } else {
-    <h1>{error.message}</h1>
+    <h1>
+      if error.kind is :forbidden { "Only the grower can open this page." } else { {error.message} }
+    </h1>
     <a href="/">"Go to the overview"</a>
   }
 }

@@ -36,6 +36,9 @@ pub view Shell(children: view()) in Layout {
       <nav>
         <a href="/" aria-current={current("")}><Icon name={icons.sprout}/>"Bays"</a>
         if @me.is_grower {
+          <a href="/settings" aria-current={current("settings")}>
+            <Icon name={icons.sliders_horizontal}/>"Settings"
+          </a>
           <a href="/people" aria-current={current("people")}><Icon name={icons.users}/>"People"</a>
         }
       </nav>
@@ -55,4 +58,9 @@ fn current(section: Str) -> Literal? {
 
 // An input and its label. If what's typed is refused, Stet puts the reason after the label, inside
 // the div.
-pub view Field(label: Str, ...input) {<div><label>{label} <input .../></label></div>}
+pub view Field(label: Str, hint: Str = "", ...input) {
+  <div>
+    <label>{label} <input .../></label>
+    if not hint.is_empty() { <small class="hint">{hint}</small> }
+  </div>
+}

@@ -2,16 +2,13 @@
 import calls
 import editing { Draft }
 import ../../src/bays { ListedBay }
-import ./layout { Shell }
 
-view BaysScreen() at "/" in Shell {
-  live bays = await Server.bays.list()
-
-  <h1>"Bays"</h1>
+pub view BayList(bays: List<ListedBay>) {
+  <h2>"Bays"</h2>
   <NewBayForm/>
-  if @bays.is_empty() { <p class="empty">"There are no bays yet."</p> }
+  if bays.is_empty() { <p class="empty">"There are no bays yet."</p> }
   <ul class="list bay-list">
-    for bay in @bays { <BayRow bay={bay}/> }
+    for bay in bays { <BayRow bay={bay}/> }
   </ul>
 }
 

@@ -1,0 +1,86 @@
+// Where the grower sets the limits and lists the bays. A worker gets the error page.
+import editing { Draft }
+import locale
+import widgets/combobox
+import widgets/toasts
+import ../../src/bays
+import ../../src/greenhouse { Settings }
+import ./bay_list { BayList }
+import ./layout { Field, Shell }
+
+view SettingsScreen() at "/settings" in Shell {
+  live settings = await Server.greenhouse.settings()
+  live bays = await Server.bays.list()
+
+  <title>"Settings"</title>
+  <h1>"Settings"</h1>
+  <div class="columns settings">
+    <section class="stack"><BayList bays={@bays}/></section>
+    <section class="stack"><SettingsForm settings={@settings}/></section>
+  </div>
+}
+
+view SettingsForm(settings: Settings) {
+  var draft = Draft.of(settings)
+
+  <h2>"When to recommend a release"</h2>
+  <form
+    edits={edit @draft}
+    key={1}
+    on.submit={
+      await Server.greenhouse.change_settings(form)
+      toasts.show("Settings saved.", kind: :success)
+    }
+  >
+    <Field
+      label="Acceptable pests per predator"
+      hint="With more than this, a bay has too few predators."
+      inputmode="decimal"
+      value={edit @draft.limits.pests_per_predator}
+      required
+    />
+    <Field
+      label="Days to wait after a release"
+      hint="A bay isn't recommended again until its new predators have had this long."
+      inputmode="numeric"
+      value={edit @draft.limits.waiting_days}
+      required
+    />
+    <div class="pair">
+      <Field label="Pest to count" placeholder="Such as whitefly" value={edit @draft.pest}/>
+      <Field
+        label="Predator to count"
+        placeholder="Such as Macrolophus"
+        value={edit @draft.predator}
+      />
+    </div>
+    <ZoneField zone={edit @draft.zone}/>
+    <footer><button class="primary">"Save settings"</button></footer>
+  </form>
+}
+
+view ZoneField(edit zone: Draft<Text>) {
+  live matches = Server.greenhouse.zones(@zone.text())
+
+  <div>
+    <label>
+      "Time zone"
+      <combobox.Combobox
+        aria-label="Time zone"
+        text={@zone.text()}
+        options={@matches else []}
+        form-part={edit @zone}
+        on.input={@zone.set(value)}
+        on.pick={@zone.set(value)}
+      >
+        view row(name) { {name} }
+      </combobox.Combobox>
+    </label>
+    <small class="hint">
+      "Days and weeks begin at midnight there. "
+      if locale.zone_name() is some(here) and here != @zone.text() {
+        <button type="button" class="link" on.click={@zone.set(here)}>"Use {here}"</button>
+      }
+    </small>
+  </div>
+}

@@ -1,0 +1,77 @@
+import test_tabs { css, open_blank_tab }
+import server/scenarios { TestClient }
+import ../share/limits { Limits }
+import ./account { grower, joined, sign_in_by_form }
+import ./main { play }
+
+with scenarios
+
+pub fn choose(boss: TestClient, chosen: Settings) {
+  saved = boss.send(Server.greenhouse.settings())
+  _ = boss.send(Server.greenhouse.change_settings(Edit.of(saved, chosen)))
+}
+
+test "the grower sets the ratio, the waiting period and the time zone" with test_tabs {
+  play(() => {
+    boss = grower()
+    tab = boss.open_tab("/settings")
+    tab.type("Acceptable pests per predator", "7.5")
+    tab.type("Days to wait after a release", "21")
+    tab.type("Pest to count", "Whitefly")
+    tab.type("Time zone", "reykj")
+    tab.click(css("[role=option]", text: "Atlantic/Reykjavik"))
+    tab.click("Save settings")
+
+    limits = Limits { pests_per_predator: 7.5, waiting_days: 21 }
+    expect boss.send(Server.greenhouse.settings())
+      == Settings { limits, zone: "Atlantic/Reykjavik", pest: "Whitefly" }
+  })
+}
+
+test "the settings offer the device's own time zone" with test_tabs {
+  play(() => {
+    tab = open_blank_tab()
+    tab.set_time_zone("Pacific/Auckland")
+    tab.visit("/settings")
+    sign_in_by_form(tab, "grower", "a-password")
+    tab.click("Use Pacific/Auckland")
+    expect tab.value("Time zone") == "Pacific/Auckland"
+  })
+}
+
+test "a setting that makes no sense is explained, and isn't saved" with test_tabs {
+  play(() => {
+    boss = grower()
+    tab = boss.open_tab("/settings")
+    (field, typed, message) = each(
+      ("Acceptable pests per predator", "0", "Enter a number from 0.1 to 1,000."),
+      ("Days to wait after a release", "-1", "Enter a number of days from 0 to 365."),
+      ("Time zone", "Atlantis", "Choose a time zone from the list. Try typing a nearby city."),
+    )
+
+    tab.type(field, typed)
+    tab.click("Save settings")
+    expect tab.texts(css(".field-error")) == [message]
+    expect boss.send(Server.greenhouse.settings()) == Settings {}
+  })
+}
+
+test "a worker can't open or change the settings" with test_tabs {
+  play(() => {
+    ann = joined("ann")
+    expect ann.open_tab("/settings").texts(css("h1")) == ["Only the grower can open this page."]
+    change = Edit.of(Settings {}, Settings { pest: "Dragons" })
+    expect ann.send(Server.greenhouse.change_settings(change)) fails e
+      and e.message == "Only the grower can change the greenhouse's settings."
+  })
+}
+
+test "settings from an old screen don't overwrite newer ones" {
+  play(() => {
+    boss = grower()
+    choose(boss, Settings { limits: Limits { waiting_days: 7 } })
+    change = Edit.of(Settings {}, Settings { limits: Limits { waiting_days: 30 } })
+    expect boss.send(Server.greenhouse.change_settings(change)) fails e
+      and e.code == "changed_elsewhere"
+  })
+}
