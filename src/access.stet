@@ -29,3 +29,24 @@ pub fn State.bay(self, _user: User, id: Str) -> Bay {
 pub fn State.bay_named(self, _user: User, name: Str) -> (Text, Bay)? {
   @bays.find(it => it.name, unicode.name_key(name))
 }
+
+// ## Counts
+
+// A bay's counts, latest first, in as many of its counted weeks as `max_weeks` allows. It never
+// stops partway through a week.
+pub fn State.latest_counts(
+  self,
+  _user: User,
+  bay_id: Str,
+  max_weeks: Int = Int.max_value(),
+) -> List<(Text, Count)> {
+  var found = List<(Text, Count)>(), mondays = Set<Date>()
+  for row in @counts.all_by(it => it.bay_and_day).under(bay_id).reversed() {
+    count = row.value()
+    mondays.add(count.report.day.monday())
+    if mondays.size > max_weeks { break }
+    found.push((row.key(), count))
+  }
+
+  found
+}

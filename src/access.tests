@@ -3,6 +3,7 @@ import server/scenarios { anonymous }
 import server/two_worlds
 import ../share/limits { Limits }
 import ./account { grower, joined }
+import ./counts { report }
 import ./greenhouse { choose, Settings }
 import ./main { play }
 import ./people { invited }
@@ -35,7 +36,7 @@ test "only a grower can tell what someone's email address is" with scenarios {
 // too.
 const only_for_growers = """
   /_calls/* except /_calls/account/* /_calls/reset/* /_calls/session /_calls/sign_out
-  /_calls/bays/list
+  /_calls/bays/list /_calls/counts/*
   """
 
 const only_when_signed_in = """
@@ -47,7 +48,8 @@ const only_when_signed_in = """
 fn set_up_users(name: Str) -> Customer {
   (boss, worker, (leaver, leaver_id)) = (grower(), joined(name), invited("left-{name}", :grower))
   boss.send(Server.people.set_disabled(leaver_id, true))
-  _ = boss.send(Server.bays.add("Bay of {name}"))
+  bay_id = boss.send(Server.bays.add("Bay of {name}"))
+  report(worker, bay_id, "2027-03-01", 10, 20, 1)
   choose(boss, Settings { limits: Limits { pests_per_predator: 8 }, pest: "Pest of {name}" })
   Customer {
     people: [copy worker],

@@ -14,8 +14,12 @@ pub fn ListedBay.new(id: Str, bay: Bay) -> ListedBay {
   ListedBay { id, name: bay.name, is_retired: bay.is_retired }
 }
 
+pub fn in_use(user: User, db: State) -> List<ListedBay> {
+  by_name(user, db).filter(bay => not bay.is_retired)
+}
+
 // Every bay, in the order of their names, where Bay 9 comes before Bay 10.
-pub fn by_name(user: User, db: State) -> List<ListedBay> {
+fn by_name(user: User, db: State) -> List<ListedBay> {
   var bays = db.all_bays(user).map(((id, bay)) => ListedBay(id, bay))
   text_order.sort_by(edit bays, bay => bay.name)
   bays

@@ -1,8 +1,10 @@
 // The rows that the server saves. A form shows the message that follows each `where`.
 import json { Json }
+import time { Date }
 import unicode
 import server/store
 import ../share/limits { Limits }
+import ../share/reports { Report }
 
 pub type UserName = Text
   where not it.is_blank() and it.char_count() <= 100, "Enter a name of up to 100 characters."
@@ -30,4 +32,14 @@ pub data BayIndexes { name: store.Index<Text> }
 
 pub BayIndexes is store.Indexes<Text, Bay> {
   fn add_keys(edit self, _id: Text, bay: Bay) { @name.add_unique(unicode.name_key(bay.name)) }
+}
+
+pub data Count { report: Report, author_id: Text }
+
+pub data CountIndexes { bay_and_day: store.Index<(Text, Date)> }
+
+pub CountIndexes is store.Indexes<Text, Count> {
+  fn add_keys(edit self, _id: Text, count: Count) {
+    @bay_and_day.add((count.report.bay_id, count.report.day))
+  }
 }

@@ -10,13 +10,14 @@ import server/backend { User }
 import server/members
 import server/saved_state { Tx }
 import server/store
-import ./records { Bay, BayIndexes, Settings, UserName }
+import ./records { Bay, BayIndexes, Count, CountIndexes, Settings, UserName }
 import ./roles { Role }
 
 pub type State {
   pub names: store.Table<Text, UserName> = store.Table(),  // by user id
   chosen: Settings = Settings {},
   bays: store.Table<Text, Bay, store.InMemory, BayIndexes> = store.Table(),
+  counts: store.Table<Text, Count, store.InMemory, CountIndexes> = store.Table(),
 }
 
 pub State is store.Tables
@@ -40,7 +41,7 @@ pub State is saved_state.Stored {
   // This runs after every change. If a rule is broken, nothing is saved. Each `proved require` has
   // the prover show that no mutation can break its rule, including any that's added later.
   fn rules(before: State, after: State, edit tx: Tx) {
-    State { names, chosen, bays } = after
+    State { names, chosen, bays, counts } = after
     is_grower = tx.role >= Role.grower.rank()
 
     only_own_name = names.all_changes(before.names, (member_id, _, _) => member_id == tx.user_id)
@@ -56,8 +57,35 @@ pub State is saved_state.Stored {
     bays_are_growers = bays.all_changes(before.bays, (_, _, bay) => is_grower and bay is not none)
     kept_bays = tx.keeps_rule("only a grower changes a bay, and none is removed", bays_are_growers)
     proved require kept_bays
+
+    counts_are_authors = counts.all_changes(before.counts, (_, old_count, new_count) => {
+      was_theirs = old_count is none or old_count?.author_id == tx.user_id
+      count = new_count else return was_theirs or is_grower
+      was_theirs and count.author_id == tx.user_id
+    })
+
+    kept_counts = tx.keeps_rule(
+      "only its author reports or corrects a count, and only they or a grower remove it",
+      counts_are_authors,
+    )
+    proved require kept_counts
+
+    no_future_counts = counts.all_new_values(
+      before.counts,
+      count => count.report.day,
+      day => day <= after.today(tx.now),
+    )
+    kept_days = tx.keeps_rule("nothing is dated in the future", no_future_counts)
+    proved require kept_days
+
+    counts_in_use =
+      counts.all_new_values(before.counts, count => count.report.bay_id, id => after.is_in_use(id))
+    kept_in_use = tx.keeps_rule("nothing is entered for a bay that isn't in use", counts_in_use)
+    proved require kept_in_use
   }
 }
+
+fn State.is_in_use(self, bay_id: Str) -> Bool { @bays.get(bay_id)?.is_retired == false }
 
 // The date in the greenhouse.
 pub fn State.today(self, now: Moment) -> Date {
@@ -71,3 +99,4 @@ pub fn State.today(self, now: Moment) -> Date {
 pub fn State.put_settings(edit self, take settings: Settings) { @chosen = settings }
 pub fn State.add_bay(edit self, id: Str, take bay: Bay) { @bays.insert(id, bay) }
 pub fn State.put_bay(edit self, id: Str, take bay: Bay) { @bays.put(id, bay) }
+pub fn State.add_count(edit self, id: Str, take count: Count) { @counts.insert(id, count) }

@@ -1,12 +1,16 @@
 // These tests break each rule in `State.rules` on purpose. The mutations never do, so nothing else
 // would notice if a rule were weakened or removed.
 import ../share/limits { Limits }
+import ../share/reports { Report }
+
+const today = Date { year: 2027, month: 3, day: 1 }
+const tomorrow = Date { year: 2027, month: 3, day: 2 }
 
 // Gus is the grower, and anyone else is a worker.
 fn is_allowed(user_id: Str, make_edit: fn(edit State)) -> Bool {
   role: Role = if user_id == "gus" { :grower } else { :worker }
   before = sample_state()
-  var after = copy before, tx = saved_state.fake_tx(user_id, Moment.epoch(), role.rank())
+  var after = copy before, tx = saved_state.fake_tx(user_id, today.start_of_day(), role.rank())
   make_edit(edit after)
   saved_state.run_rules(before, after, edit tx)
   tx.broken_rule is none
@@ -15,7 +19,13 @@ fn is_allowed(user_id: Str, make_edit: fn(edit State)) -> Bool {
 fn sample_state() -> State {
   var sample = State {}
   sample.add_bay("north", Bay { name: "North" })
+  sample.add_bay("old", Bay { name: "Old", is_retired: true })
+  sample.add_count("anns", count_by("ann"))
   sample
+}
+
+fn count_by(author_id: Str, bay_id: Str = "north", day: Date = today, pests: Int = 5) -> Count {
+  Count { report: Report { bay_id, day, leaves: 10, pests, predators: 1 }, author_id }
 }
 
 test "only a grower can set someone else's name" {
@@ -39,4 +49,23 @@ test "only a grower changes a bay, and none is removed" {
   expect is_allowed("gus", db => db.put_bay(id, Bay { name: "South" }))
   expect not is_allowed("ann", db => db.put_bay(id, Bay { name: "South" }))
   expect not is_allowed("gus", db => db.bays.remove("north"))
+}
+
+test "only its author reports or corrects a count" {
+  (id, other) = (each("anns", "new"), each("bo", "gus"))
+  expect is_allowed("ann", db => db.counts.put(id, count_by("ann", pests: 6)))
+  expect not is_allowed(other, db => db.counts.put(id, count_by("ann", pests: 6)))
+  expect not is_allowed(other, db => db.counts.put("anns", count_by(other)))
+  expect not is_allowed("ann", db => db.counts.put("anns", count_by(other)))
+}
+
+test "only its author or a grower removes a count" {
+  expect is_allowed(each("ann", "gus"), db => db.counts.remove("anns"))
+  expect not is_allowed("bo", db => db.counts.remove("anns"))
+}
+
+test "a count isn't dated in the future, or entered for a bay that isn't in use" {
+  id = each("anns", "new")
+  expect not is_allowed("ann", db => db.counts.put(id, count_by("ann", day: tomorrow)))
+  expect not is_allowed("ann", db => db.counts.put(id, count_by("ann", bay_id: each("old", "?"))))
 }

@@ -1,0 +1,41 @@
+// The counts that people report.
+import time { Date }
+import server/backend { Now, Tx, User }
+import ../share/pooling { pool, Week }
+import ../share/reports { Report }
+import ./account
+import ./bays { ListedBay }
+import ./entries
+import ./records { Count }
+import ./state { State }
+
+// What someone needs in order to go and count: which bays are left this week, and what to look for.
+pub data Round { today: Date, pest: Text, predator: Text, stops: List<Stop> }
+
+// `week` is what everyone has found in the bay this week, and `counters` is their names.
+pub data Stop { key bay_id: Text, name: Text, week: Week?, counters: List<Text> }
+
+export query round(user: User, db: State, now: Now) -> Round {
+  (today, settings) = (db.today(now), db.settings(user))
+  stops = bays.in_use(user, db).map(bay => stop_at(user, db, bay, today.monday()))
+  Round { today, pest: settings.pest, predator: settings.predator, stops }
+}
+
+fn stop_at(user: User, db: State, bay: ListedBay, monday: Date) -> Stop {
+  var reports = List<Report>(), author_ids = Set<Text>()
+  for (_, count) in db.latest_counts(user, bay.id, max_weeks: 1) {
+    if count.report.day.monday() != monday { continue }
+    reports.push(count.report)
+    author_ids.add(count.author_id)
+  }
+
+  var counters = List<Text>()
+  for id in author_ids { counters.push(account.name_of(db, id)) }
+  Stop { bay_id: bay.id, name: bay.name, week: pool(reports).first(), counters: counters.sorted() }
+}
+
+export mutation add(user: User, edit db: State, edit tx: Tx, report: Report) {
+  entries.check_in_use(user, db, report.bay_id)
+  entries.check_day(report.day, db.today(tx.now))
+  db.add_count(tx.new_id(), Count { report, author_id: tx.user_id })
+}

@@ -1,0 +1,25 @@
+// The checks that a count and a release share. Each refusal names the field that's at fault.
+import calls
+import time { Date }
+import server/backend { User }
+import ./state { State }
+
+// A browser's date field makes it easy to type the year 0027, which would bend the bay's path.
+const max_days_late = 366
+
+pub fn check_day(day: Date, today: Date) {
+  if day > today {
+    fail calls.invalid("That day hasn't come yet in the greenhouse.", field: "day")
+  }
+
+  if time.days_between(day, today) > max_days_late {
+    fail calls.invalid("That's more than a year ago. Check the date.", field: "day")
+  }
+}
+
+pub fn check_in_use(user: User, db: State, bay_id: Str) {
+  bay = db.bay(user, bay_id)
+  if bay.is_retired {
+    fail calls.invalid("{bay.name} has been retired, so nothing more can be entered for it.")
+  }
+}
