@@ -14,4 +14,4 @@ fieldset[name=code] { display: contents }
 .me { display: flex; align-items: center; gap: 0.5rem; color: inherit; text-decoration: none }
 .hint { display: block; margin-top: 0.25rem; color: var(--muted-foreground) }
 .pair { display: grid; grid-template-columns: 1fr 1fr; gap: 1rem }
-.settings { --gap: 3rem }
+.columns.spaced { --gap: 3rem }

@@ -1,6 +1,7 @@
 // Every scene starts on Monday, March 1, 2027, just after 09:00 UTC.
 import tasks
-import server/scenarios { TestClient, kill, start, wait }
+import test_tabs { BrowserTab, css }
+import server/scenarios { TestClient, becomes_true, kill, start, wait }
 import ../share/pooling { day }
 import ./account { grower, joined }
 import ./bays { retire }
@@ -109,5 +110,95 @@ test "the server refuses numbers that the form would have" {
       """
     expect boss.with_header("idempotency-key", "k").post("/_calls/counts/add", body).status()
       == status
+  })
+}
+
+// ## Through the page
+
+fn fill_in(tab: BrowserTab, bay: Str, leaves: Str, pests: Str, predators: Str) {
+  tab.type("Bay", bay)
+  tab.type("Leaves examined", leaves)
+  tab.type("Pests found", pests)
+  tab.type("Predators found", predators)
+}
+
+test "two workers count a bay, and both see the pooled figures" with test_tabs {
+  play(() => {
+    for name in ["North", "South"] { _ = grower().send(Server.bays.add(name)) }
+    (ann, bo) = (joined("ann").open_tab("/count"), joined("bo").open_tab("/count"))
+    fill_in(ann, "North", "10", "50", "0")
+    ann.click("Save count")
+    expect ann.is_visible("Your count for North is saved.") and ann.value("Pests found") == ""
+    fill_in(bo, "North", "90", "90", "20")
+    bo.click("Save count")
+
+    figures: List<Text> = ["1.40 pests per leaf", "0.20 predators per leaf"]
+    expect becomes_true(5s, () => ann.texts(css(".found span")) == figures)
+    expect ann.texts(css(".round small")) == ["100 leaves, by ann and bo", "Not counted yet"]
+    expect ann.is_visible("Week of Mar 1") and ann.is_visible("1 of 2 bays counted")
+  })
+}
+
+test "a count can be tallied with the buttons, and lasts through a reload" with test_tabs {
+  play(() => {
+    (bay_id, ann) = (grower().send(Server.bays.add("North")), joined("ann"))
+    tab = ann.open_tab("/count?bay={bay_id}")
+    for _ in 0..3 { tab.click("One leaf more") }
+    for _ in 0..5 { tab.click("One pest more") }
+    tab.click("One pest less")
+    tab.click("One predator less")
+    wait(2s)
+    tab.reload()
+    tab.click("Save count")
+    expect pooled(ann) == (3, 4, 0)
+  })
+}
+
+test "a count of no leaves is explained, and what was typed stays" with test_tabs {
+  play(() => {
+    _ = grower().send(Server.bays.add("North"))
+    tab = joined("ann").open_tab("/count")
+    fill_in(tab, "North", "0", "12", "1")
+    tab.click("Save count")
+    expect tab.is_visible("Enter the leaves examined, from 1 to 10,000.")
+    expect tab.value("Pests found") == "12"
+  })
+}
+
+test "a count is saved once, whatever the network does" with test_tabs {
+  play(() => {
+    (_, ann) = (grower().send(Server.bays.add("North")), joined("ann"))
+    tab = ann.open_tab("/count")
+    fill_in(tab, "North", "10", "4", "1")
+    tab.set_network(each(:lost_request(1), :lost_reply(1), :repeat(5s)))
+    tab.click("Save count")
+    wait(45s)
+    expect pooled(ann) == (10, 4, 1)
+  })
+}
+
+test "a worker is told if the bay was retired while their count was on its way" with test_tabs {
+  play(() => {
+    boss = grower()
+    (north, _) = (boss.send(Server.bays.add("North")), boss.send(Server.bays.add("South")))
+    tab = joined("ann").open_tab("/count")
+    fill_in(tab, "North", "10", "4", "1")
+    tab.set_network(:late_request(2s))
+    tab.click("Save count")
+    retire(boss, north)
+    refusal = "North has been retired, so nothing more can be entered for it."
+    expect becomes_true(10s, () => tab.is_visible(refusal))
+  })
+}
+
+test "a form that's left open overnight moves on to the new day" with test_tabs {
+  play(() => {
+    _ = grower().send(Server.bays.add("North"))
+    tab = joined("ann").open_tab("/count")
+    expect tab.value("Day") == "2027-03-01"
+    tab.hide()
+    wait(24h)
+    tab.show()
+    expect becomes_true(5s, () => tab.value("Day") == "2027-03-02")
   })
 }

@@ -1,5 +1,6 @@
 // The frames that go around the screens.
 import avatar { Avatar }
+import drafts
 import icons { Icon }
 import router
 import widgets/dialog
@@ -35,6 +36,7 @@ pub view Shell(children: view()) in Layout {
       <a class="brand" href="/"><Icon name={icons.bug}/>"Good Bugs"</a>
       <nav>
         <a href="/" aria-current={current("")}><Icon name={icons.sprout}/>"Bays"</a>
+        <a href="/count" aria-current={current("count")}><Icon name={icons.leaf}/>"Count"</a>
         if @me.is_grower {
           <a href="/settings" aria-current={current("settings")}>
             <Icon name={icons.sliders_horizontal}/>"Settings"
@@ -47,7 +49,10 @@ pub view Shell(children: view()) in Layout {
         <span class="wide-only">{@me.name}</span>
       </a>
     </header>
-    <main class="flow">children()</main>
+    <main class="flow">
+      children()
+      <drafts.UnsavedDrafts/>
+    </main>
   </div>
 }
 

@@ -14,7 +14,7 @@ view SettingsScreen() at "/settings" in Shell {
 
   <title>"Settings"</title>
   <h1>"Settings"</h1>
-  <div class="columns settings">
+  <div class="columns spaced">
     <section class="stack"><BayList bays={@bays}/></section>
     <section class="stack"><SettingsForm settings={@settings}/></section>
   </div>

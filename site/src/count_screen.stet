@@ -1,0 +1,92 @@
+// Where someone reports a count, and sees which bays are left to count this week.
+import drafts
+import editing { Draft }
+import icons { Icon }
+import locale
+import widgets/toasts
+import ../../share/reports { Report }
+import ../../src/counts { Round, Stop }
+import ./count_fields { BayChoice, CountFields }
+import ./figures { per_leaf, short_date }
+import ./layout { Shell }
+
+// A link can say which `bay` the form begins with.
+view CountScreen(bay: Text = "") at "/count" in Shell {
+  live round = await Server.counts.round()
+
+  <title>"Report a count"</title>
+  <h1>"Report a count"</h1>
+  if @round.stops.is_empty() {
+    <p class="empty">"There's nothing to count until the grower has listed the bays."</p>
+  } else {
+    <div class="columns spaced">
+      <div><CountForm round={@round} first_bay={bay}/></div>
+      <RoundList round={@round}/>
+    </div>
+  }
+}
+
+view CountForm(round: Round, first_bay: Str) {
+  var draft = Draft<Report>.blank().preset((edit new) => {
+    new.day.set(round.today)
+    if round.stops.any(stop => stop.bay_id == first_bay) { new.bay_id.set(first_bay) }
+  })
+
+  <form
+    class="card"
+    edits={edit @draft}
+    key={1}
+    on.submit={
+      bay_id = @draft.bay_id.text()
+      await Server.counts.add(form)
+      form.reset()
+      name = round.stops.first_where(stop => stop.bay_id == bay_id)?.name else "the bay"
+      toasts.show("Your count for {name} is saved.", kind: :success)
+    }
+  >
+    <CountFields
+      draft={edit @draft}
+      bays={round.stops.map(stop => BayChoice { id: stop.bay_id, name: stop.name })}
+      today={round.today}
+      pest={round.pest}
+      predator={round.predator}
+    />
+    <drafts.Autosave name="count"/>
+    <button class="primary">"Save count"</button>
+  </form>
+}
+
+view RoundList(round: Round) {
+  counted = round.stops.count(stop => stop.week is not none)
+
+  <div class="stack round">
+    <hgroup>
+      <h2>"Week of {short_date(round.today.monday())}"</h2>
+      <p>"{counted} of {round.stops.size.with_noun("bay", "bays")} counted"</p>
+    </hgroup>
+    <progress aria-label="Bays counted" value={counted} max={round.stops.size}></progress>
+    <ul class="list">
+      for stop in round.stops { <StopRow stop={stop}/> }
+    </ul>
+  </div>
+}
+
+view StopRow(stop: Stop) {
+  <li class.done={stop.week is not none}>
+    <Icon name={if stop.week is none { icons.circle_dashed } else { icons.circle_check }}/>
+    <div>
+      <b>{stop.name}</b>
+      if stop.week is some(week) {
+        <small>"{week.leaves.with_noun("leaf", "leaves")}, by {locale.list(stop.counters)}"</small>
+      } else {
+        <small>"Not counted yet"</small>
+      }
+    </div>
+    if stop.week is some(week) {
+      <p class="found">
+        <span>"{per_leaf(week.pests_per_leaf())} pests per leaf"</span>
+        <span>"{per_leaf(week.predators_per_leaf())} predators per leaf"</span>
+      </p>
+    }
+  </li>
+}
