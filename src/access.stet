@@ -7,6 +7,7 @@ part of state
 pub table GrowersJob | refusal: Str {
   list_bays          | "Only the grower can change the list of bays."
   change_settings    | "Only the grower can change the greenhouse's settings."
+  record_releases    | "Only the grower can record or remove a release."
 }
 
 pub fn check_grower(tx: Tx, job: GrowersJob) {
@@ -49,4 +50,13 @@ pub fn State.latest_counts(
   }
 
   found
+}
+
+// ## Releases
+// Lists of them are in the order that they were recorded, which may not be that of their days.
+
+pub fn State.all_releases(self, _user: User) -> List<(Text, Release)> { @releases.all().to_list() }
+
+pub fn State.releases_in(self, _user: User, bay_id: Str) -> List<(Text, Release)> {
+  @releases.all_with_key(it => it.bay, bay_id).to_list()
 }

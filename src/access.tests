@@ -7,6 +7,7 @@ import ./counts { report }
 import ./greenhouse { choose, Settings }
 import ./main { play }
 import ./people { invited }
+import ./releases { release }
 import ./bays
 
 // The greenhouse's records are shared by all who work there. So this looks for a way in for a
@@ -36,7 +37,7 @@ test "only a grower can tell what someone's email address is" with scenarios {
 // too.
 const only_for_growers = """
   /_calls/* except /_calls/account/* /_calls/reset/* /_calls/session /_calls/sign_out
-  /_calls/bays/list /_calls/counts/*
+  /_calls/bays/list /_calls/counts/* /_calls/releases/list
   """
 
 const only_when_signed_in = """
@@ -50,6 +51,7 @@ fn set_up_users(name: Str) -> Customer {
   boss.send(Server.people.set_disabled(leaver_id, true))
   bay_id = boss.send(Server.bays.add("Bay of {name}"))
   report(worker, bay_id, "2027-03-01", 10, 20, 1)
+  release(boss, bay_id, "2027-03-01")
   choose(boss, Settings { limits: Limits { pests_per_predator: 8 }, pest: "Pest of {name}" })
   Customer {
     people: [copy worker],

@@ -4,7 +4,7 @@ import time { Date }
 import unicode
 import server/store
 import ../share/limits { Limits }
-import ../share/reports { Report }
+import ../share/reports { Note, Report }
 
 pub type UserName = Text
   where not it.is_blank() and it.char_count() <= 100, "Enter a name of up to 100 characters."
@@ -42,4 +42,15 @@ pub CountIndexes is store.Indexes<Text, Count> {
   fn add_keys(edit self, _id: Text, count: Count) {
     @bay_and_day.add((count.report.bay_id, count.report.day))
   }
+}
+
+pub type Predators = Int
+  where 1 <= it <= 100_000_000, "Enter how many were released, from 1 to 100,000,000."
+
+pub data Release { bay_id: Text, day: Date, predators: Predators, note: Note, author_id: Text }
+
+pub data ReleaseIndexes { bay: store.Index<Text> }
+
+pub ReleaseIndexes is store.Indexes<Text, Release> {
+  fn add_keys(edit self, _id: Text, release: Release) { @bay.add(release.bay_id) }
 }

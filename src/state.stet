@@ -10,7 +10,9 @@ import server/backend { User }
 import server/members
 import server/saved_state { Tx }
 import server/store
-import ./records { Bay, BayIndexes, Count, CountIndexes, Settings, UserName }
+import ./records {
+  Bay, BayIndexes, Count, CountIndexes, Release, ReleaseIndexes, Settings, UserName,
+}
 import ./roles { Role }
 
 pub type State {
@@ -18,6 +20,7 @@ pub type State {
   chosen: Settings = Settings {},
   bays: store.Table<Text, Bay, store.InMemory, BayIndexes> = store.Table(),
   counts: store.Table<Text, Count, store.InMemory, CountIndexes> = store.Table(),
+  releases: store.Table<Text, Release, store.InMemory, ReleaseIndexes> = store.Table(),
 }
 
 pub State is store.Tables
@@ -41,7 +44,7 @@ pub State is saved_state.Stored {
   // This runs after every change. If a rule is broken, nothing is saved. Each `proved require` has
   // the prover show that no mutation can break its rule, including any that's added later.
   fn rules(before: State, after: State, edit tx: Tx) {
-    State { names, chosen, bays, counts } = after
+    State { names, chosen, bays, counts, releases } = after
     is_grower = tx.role >= Role.grower.rank()
 
     only_own_name = names.all_changes(before.names, (member_id, _, _) => member_id == tx.user_id)
@@ -70,17 +73,30 @@ pub State is saved_state.Stored {
     )
     proved require kept_counts
 
-    no_future_counts = counts.all_new_values(
-      before.counts,
-      count => count.report.day,
-      day => day <= after.today(tx.now),
+    releases_are_growers = releases.all_changes(before.releases, (_, _, release) => {
+      is_grower and (release is none or release?.author_id == tx.user_id)
+    })
+
+    kept_releases = tx.keeps_rule(
+      "only a grower records a release, in their own name, or removes one",
+      releases_are_growers,
     )
-    kept_days = tx.keeps_rule("nothing is dated in the future", no_future_counts)
+    proved require kept_releases
+
+    none_in_future = counts.all_new_values(
+      before.counts,
+      it => it.report.day,
+      day => day <= after.today(tx.now),
+    ) and releases.all_new_values(before.releases, it => it.day, day => day <= after.today(tx.now))
+    kept_days = tx.keeps_rule("nothing is dated in the future", none_in_future)
     proved require kept_days
 
-    counts_in_use =
-      counts.all_new_values(before.counts, count => count.report.bay_id, id => after.is_in_use(id))
-    kept_in_use = tx.keeps_rule("nothing is entered for a bay that isn't in use", counts_in_use)
+    all_in_use = counts.all_new_values(
+      before.counts,
+      it => it.report.bay_id,
+      id => after.is_in_use(id),
+    ) and releases.all_new_values(before.releases, it => it.bay_id, id => after.is_in_use(id))
+    kept_in_use = tx.keeps_rule("nothing is entered for a bay that isn't in use", all_in_use)
     proved require kept_in_use
   }
 }
@@ -100,3 +116,9 @@ pub fn State.put_settings(edit self, take settings: Settings) { @chosen = settin
 pub fn State.add_bay(edit self, id: Str, take bay: Bay) { @bays.insert(id, bay) }
 pub fn State.put_bay(edit self, id: Str, take bay: Bay) { @bays.put(id, bay) }
 pub fn State.add_count(edit self, id: Str, take count: Count) { @counts.insert(id, count) }
+
+pub fn State.add_release(edit self, id: Str, take release: Release) {
+  @releases.insert(id, release)
+}
+
+pub fn State.remove_release(edit self, id: Str) { @releases.remove(id) }

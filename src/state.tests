@@ -21,7 +21,12 @@ fn sample_state() -> State {
   sample.add_bay("north", Bay { name: "North" })
   sample.add_bay("old", Bay { name: "Old", is_retired: true })
   sample.add_count("anns", count_by("ann"))
+  sample.add_release("first", release_by("gus"))
   sample
+}
+
+fn release_by(author_id: Str, bay_id: Str = "north", day: Date = today) -> Release {
+  Release { bay_id, day, predators: 500, note: "", author_id }
 }
 
 fn count_by(author_id: Str, bay_id: Str = "north", day: Date = today, pests: Int = 5) -> Count {
@@ -68,4 +73,19 @@ test "a count isn't dated in the future, or entered for a bay that isn't in use"
   id = each("anns", "new")
   expect not is_allowed("ann", db => db.counts.put(id, count_by("ann", day: tomorrow)))
   expect not is_allowed("ann", db => db.counts.put(id, count_by("ann", bay_id: each("old", "?"))))
+}
+
+test "only a grower records a release, in their own name, or removes one" {
+  expect is_allowed("gus", db => db.add_release("new", release_by("gus")))
+  expect not is_allowed("gus", db => db.add_release("new", release_by("ann")))
+  expect not is_allowed("ann", db => db.releases.put(each("first", "new"), release_by("ann")))
+  expect not is_allowed("ann", db => db.add_release("new", release_by("gus")))
+  expect is_allowed("gus", db => db.remove_release("first"))
+  expect not is_allowed("ann", db => db.remove_release("first"))
+}
+
+test "a release isn't dated in the future, or entered for a bay that isn't in use" {
+  expect not is_allowed("gus", db => db.add_release("new", release_by("gus", day: tomorrow)))
+  bay_id = each("old", "?")
+  expect not is_allowed("gus", db => db.add_release("new", release_by("gus", bay_id)))
 }

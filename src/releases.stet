@@ -1,0 +1,75 @@
+// The grower's record of the predators that have been released.
+import calls { Seen }
+import time { Date }
+import server/backend { Tx, User }
+import ../share/reports { Note }
+import ./account
+import ./entries
+import ./records { Release }
+import ./state { check_grower, State }
+
+pub type Predators = records.Predators
+
+pub data NewRelease { day: Date, predators: Predators, note: Note = "" }
+
+// The bay that a release is for, with the id of the last one that was recorded there. The page
+// passes back the one that it saw, so the same release isn't recorded from two screens.
+pub data Target { bay_id: Text, last_release_id: Text? }
+
+pub fn target(user: User, db: State, bay_id: Str) -> Target {
+  Target { bay_id, last_release_id: db.releases_in(user, bay_id).last()?.0 }
+}
+
+pub data ListedRelease {
+  key id: Text,
+  day: Date,
+  bay_id: Text,
+  bay: Text,
+  predators: Int,
+  note: Text,
+  author: Text,
+}
+
+// The releases in one bay, or else in all of them, latest first.
+export query list(user: User, db: State, bay_id: Text?) -> List<ListedRelease> {
+  rows = if bay_id is some(id) { db.releases_in(user, id) } else { db.all_releases(user) }
+  listed = rows.map(((id, release)) => ListedRelease {
+    id,
+    day: release.day,
+    bay_id: release.bay_id,
+    bay: db.bay(user, release.bay_id).name,
+    predators: release.predators,
+    note: release.note,
+    author: account.name_of(db, release.author_id),
+  })
+
+  listed.sorted_by(release => release.day).reversed()
+}
+
+// A release is a fact, so it's accepted whether or not it was recommended.
+export mutation record(
+  user: User,
+  edit db: State,
+  edit tx: Tx,
+  seen: Seen<Target>,
+  details: NewRelease,
+) {
+  check_grower(tx, :record_releases)
+  bay_id = seen.value.bay_id
+  entries.check_in_use(user, db, bay_id)
+  entries.check_day(details.day, db.today(tx.now))
+  seen.check_unchanged(
+    target(user, db, bay_id),
+    message: "This bay's releases have just changed. Check that this one isn't already recorded.",
+  )
+
+  NewRelease { day, predators, note } = details
+  db.add_release(tx.new_id(), Release { bay_id, day, predators, note, author_id: tx.user_id })
+}
+
+// A release is never edited, so its id says all that the grower saw. Removing one that has already
+// gone does nothing.
+export mutation remove(_user: User, edit db: State, edit tx: Tx, id: Text) {
+  check_grower(tx, :record_releases)
+  db.remove_release(id)
+}
