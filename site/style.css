@@ -15,3 +15,11 @@ fieldset[name=code] { display: contents }
 .hint { display: block; margin-top: 0.25rem; color: var(--muted-foreground) }
 .pair { display: grid; grid-template-columns: 1fr 1fr; gap: 1rem }
 .columns.spaced { --gap: 3rem }
+
+/* Each status has a tone, which `toned` puts on a badge or a tile. */
+.needs_release { --tone: var(--destructive); --tone-soft: var(--destructive-soft) }
+.waiting { --tone: light-dark(#2b5fa8, #9dc2f7); --tone-soft: light-dark(#e7f0fc, #1d2d45) }
+.watch { --tone: var(--warning); --tone-soft: var(--warning-soft) }
+.turning, .under_control { --tone: var(--success); --tone-soft: var(--success-soft) }
+.uncounted { --tone: var(--muted-foreground); --tone-soft: var(--secondary) }
+.toned { background: var(--tone-soft); color: var(--tone) }

@@ -37,7 +37,7 @@ test "only a grower can tell what someone's email address is" with scenarios {
 // too.
 const only_for_growers = """
   /_calls/* except /_calls/account/* /_calls/reset/* /_calls/session /_calls/sign_out
-  /_calls/bays/list /_calls/counts/* /_calls/releases/list
+  /_calls/bays/list /_calls/counts/* /_calls/progress/* /_calls/releases/list
   """
 
 const only_when_signed_in = """

@@ -32,7 +32,7 @@ pub fn mailed_code(name: Str, since: Checkpoint) -> Text {
 pub fn grower() -> TestClient { signed_in("grower") }
 
 pub fn signed_in(name: Str) -> TestClient {
-  signing_in = Server.account.sign_in("{name}@example.com", "a-password")
+  signing_in = Server.account.sign_in("{name.lower_ascii()}@example.com", "a-password")
   as_user(name).with_login(anonymous().post_call(signing_in))
 }
 

@@ -7,6 +7,7 @@ import ./bays
 import ./counts
 import ./greenhouse
 import ./people
+import ./progress
 import ./releases
 import ./reset
 import ./state { database }
@@ -25,6 +26,7 @@ pub fn add(edit router: backend.Router) {
   counts.add_routes(edit router)
   greenhouse.add_routes(edit router)
   people.add_routes(edit router)
+  progress.add_routes(edit router)
   releases.add_routes(edit router)
   reset.add_routes(edit router)
   backend.add_sign_out(edit router, database)

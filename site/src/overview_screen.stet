@@ -1,12 +1,86 @@
-// The first screen.
-import ../../src/bays
+// The first screen, which shows every bay in use, with those that most need help first.
+import icons { Icon }
+import locale
+import time { Date }
+import ../../share/limits { Limits }
+import ../../src/progress { BayProgress, Overview }
+import ./figures { short_date }
 import ./layout { Shell }
+import ./status_badge { StatusBadge, StatusIcon }
+import ./wording
 
 view OverviewScreen() at "/" in Shell {
-  live bays = await Server.bays.list()
+  live overview = await Server.progress.overview()
 
-  <h1>"Bays"</h1>
-  <ul class="list">
-    for bay in @bays if not bay.is_retired { <li>{bay.name}</li> }
+  <title>"Are the Good Bugs Winning?"</title>
+  <Headline overview={@overview}/>
+  <div class="bays">
+    for bay in @overview.bays.sorted_by(bay => Int(bay.advice.status)) {
+      <BayCard bay={bay} limits={@overview.limits} today={@overview.today}/>
+    }
+  </div>
+}
+
+view Headline(overview: Overview) {
+  needy = overview.bays.filter(bay => bay.advice.status is :needs_release).map(bay => bay.name)
+
+  <div class="headline">
+    <div>
+      <h1>
+        <small>"Are the good bugs winning? "</small>
+        {wording.verdict(overview.bays.map(bay => bay.advice.status))}
+      </h1>
+      <p>
+        "Week of {short_date(overview.today.monday())}. "
+        if needy.is_empty() {
+          "No release is recommended."
+        } else {
+          <strong>"A release is recommended in {locale.list(needy)}."</strong>
+        }
+      </p>
+    </div>
+    <a class="button primary" href="/count"><Icon name={icons.leaf}/>"Report a count"</a>
+    if not overview.bays.is_empty() { <Houses bays={overview.bays}/> }
+  </div>
+}
+
+// The bays side by side, as they stand in the greenhouse.
+view Houses(bays: List<BayProgress>) {
+  <ul class="houses" aria-label="Every bay">
+    for bay in bays {
+      status = bay.advice.status
+      <li>
+        <a
+          class="toned {status.name}"
+          href="/bays/{bay.id}"
+          aria-label="{bay.name}: {wording.label(status)}"
+        >
+          <StatusIcon status={status}/>
+          <span>{bay.name}</span>
+        </a>
+      </li>
+    }
   </ul>
+}
+
+view BayCard(bay: BayProgress, limits: Limits, today: Date) {
+  status = bay.advice.status
+
+  <article class="card bay {status.name}" aria-label={bay.name}>
+    <header>
+      <h2><a href="/bays/{bay.id}">{bay.name}</a></h2>
+      <StatusBadge status={status}/>
+    </header>
+    <ul class="reasons">
+      <li>{wording.trend_sentence(bay.weeks, bay.advice.trend)}</li>
+      if bay.weeks.last() is some(latest) {
+        <li>{wording.ratio_sentence(latest, limits.pests_per_predator)}</li>
+      }
+      if bay.advice.days_to_wait > 0 { <li>{wording.release_sentence(bay, today)}</li> }
+      if wording.caveat(bay, today) is some(caveat) { <li class="warning">{caveat}</li> }
+    </ul>
+    <footer>
+      <a class="button small" href="/count?bay={bay.id}" aria-label="Count {bay.name}">"Count"</a>
+    </footer>
+  </article>
 }

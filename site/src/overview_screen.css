@@ -1,0 +1,47 @@
+.headline { display: grid; grid-template-columns: 1fr auto; align-items: center; gap: 1.25rem }
+.headline h1 { font-size: clamp(2rem, 5vw, 2.75rem); line-height: 1.15 }
+.headline h1 small { display: block; color: var(--primary-text); font-size: 1.125rem }
+.headline p { margin-top: 0.5rem; color: var(--muted-foreground) }
+.headline strong { color: var(--destructive); font-weight: 600 }
+
+.houses {
+  display: grid;
+  grid-column: 1 / -1;
+  grid-template-columns: repeat(auto-fit, minmax(4.75rem, 1fr));
+  gap: 0.5rem 0.1875rem;
+  margin: 0;
+  padding: 0;
+  list-style: none;
+}
+
+/* Each bay has the gable end of a glasshouse. */
+.houses a {
+  display: grid;
+  justify-items: center;
+  gap: 0.125rem;
+  padding: 1.375rem 0.25rem 0.375rem;
+  border-bottom: 3px solid;
+  border-radius: 0;
+  font-size: 0.8125rem;
+  font-weight: 600;
+  text-decoration: none;
+  clip-path: polygon(0 1.125rem, 50% 0, 100% 1.125rem, 100% 100%, 0 100%);
+}
+
+.houses a:is(:hover, :focus-visible) { background: var(--tone); color: var(--background) }
+.houses span { max-width: 100%; overflow: hidden; text-overflow: ellipsis; white-space: nowrap }
+
+.bays { display: grid; grid-template-columns: repeat(auto-fill, minmax(min(19rem, 100%), 1fr)); gap: 1rem }
+.bay { display: flex; flex-direction: column; gap: 0.75rem; padding: 1rem }
+.bay.needs_release { border-color: var(--tone); box-shadow: 0 0 0 1px var(--tone) }
+.bay header { display: flex; flex-wrap: wrap; align-items: center; justify-content: space-between; gap: 0.5rem }
+.bay h2 { font-size: 1.125rem; overflow-wrap: anywhere }
+.bay h2 a { color: inherit; text-decoration: none }
+.bay h2 a:hover { text-decoration: underline }
+.bay footer { display: flex; gap: 0.5rem; margin-top: auto }
+.reasons { display: grid; gap: 0.125rem; margin: 0; padding: 0; font-size: 0.875rem; list-style: none }
+.reasons li { margin: 0 }
+
+@media (max-width: 40rem) {
+  .headline { grid-template-columns: 1fr }
+}

@@ -1,0 +1,68 @@
+// Puts the advice for a bay into words, with the figures that it rests on.
+import locale
+import time { Date }
+import ../../share/advice { Status, Trend }
+import ../../share/limits { Ratio }
+import ../../share/pooling { Week }
+import ../../src/progress { BayProgress }
+import ./figures { per_leaf, pests_per_predator, ratio_text, short_date }
+
+pub table label(status: Status) -> Str {
+  :needs_release => "Release recommended"
+  :waiting       => "Waiting after a release"
+  :watch         => "One to watch"
+  :turning       => "Turning the corner"
+  :under_control => "Under control"
+  :uncounted     => "Not counted yet"
+}
+
+// The answer to "Are the good bugs winning?"
+pub fn verdict(statuses: [Status]) -> Text {
+  counted = statuses.count(status => status is not :uncounted)
+  winning = statuses.count(status => status is :turning | :under_control)
+  if counted == 0 { return "It's too soon to say." }
+  if winning == 0 { return "Not yet." }
+  if winning == statuses.size { return "Yes, everywhere." }
+  "In {winning} of {statuses.size} bays."
+}
+
+pub fn trend_sentence(weeks: [Week], trend: Trend) -> Text {
+  latest = weeks.last() else return "Nobody has counted this bay yet."
+  now = per_leaf(latest.pests_per_leaf())
+  [.., earlier, _] = weeks else return "Pests are at {now} per leaf, in the first week counted."
+  then = per_leaf(earlier.pests_per_leaf())
+  if trend is :level { return "Pests are level at {now} per leaf." }
+
+  verb = if trend is :rising { "rose" } else { "fell" }
+  if now == then { return "Pests {verb} very slightly, to {now} per leaf." }
+  "Pests {verb} from {then} to {now} per leaf."
+}
+
+pub fn ratio_sentence(week: Week, limit: Ratio) -> Text {
+  if week.pests == 0 { return "No pests were found." }
+  if week.predators == 0 { return "No predators were found, which is always too few." }
+  side = if advice.exceeds(week, limit) { "over" } else { "within" }
+  "Pests per predator: {pests_per_predator(week, limit)}, {side} the limit of {ratio_text(limit)}."
+}
+
+pub fn release_sentence(bay: BayProgress, today: Date) -> Text {
+  released = bay.release_days.last() else return "No predators have been released here."
+  ends = today.plus_days(bay.advice.days_to_wait) else today
+  if ends == today { return "The last release was on {locale.date(released)}." }
+  "Released on {short_date(released)}, so not recommended again before {short_date(ends)}."
+}
+
+// Says why the advice may be out of date, if it may be.
+pub fn caveat(bay: BayProgress, today: Date) -> Text? {
+  counted = try bay.last_counted
+  if time.days_between(counted.monday(), today.monday()) > 7 {
+    return "Last counted {time.days_between(counted, today)} days ago. It needs a fresh count."
+  }
+
+  released = try bay.release_days.last()
+  if bay.advice.status is :needs_release and counted <= released {
+    return "Not counted since the last release. It needs a fresh count."
+  }
+
+  none
+}

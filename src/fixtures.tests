@@ -1,0 +1,50 @@
+// A greenhouse for scenes and screenshots, with a bay in every status on Monday, March 1, 2027.
+import server/scenarios { TestClient }
+import ../share/pooling { day }
+import ../share/reports { Report }
+import ./account { grower, joined }
+import ./greenhouse { choose, Settings }
+import ./releases { release }
+import ./bays
+import ./counts
+
+pub data Crew { boss: TestClient, ann: TestClient, bo: TestClient }
+
+// Each pair is the pests and the predators on 50 leaves, in one week after another.
+pub fn busy_greenhouse() -> Crew {
+  crew = Crew { boss: grower(), ann: joined("Ann"), bo: joined("Bo") }
+  choose(crew.boss, Settings { pest: "Whitefly", predator: "Macrolophus" })
+
+  turning =
+    crew.add_bay("Bay 1", [(20, 1), (45, 2), (90, 4), (150, 9), (180, 16), (160, 24), (110, 29)])
+  release(crew.boss, turning, "2027-02-03", 1_500)
+  _ = crew.add_bay("Bay 2", [(10, 2), (18, 3), (35, 3), (60, 4), (120, 5)])
+  waiting = crew.add_bay("Bay 3", [(15, 0), (30, 1), (70, 2), (105, 3), (130, 8)])
+  release(crew.boss, waiting, "2027-02-24", 2_000)
+  _ = crew.add_bay("Bay 4", [(40, 12), (25, 14), (12, 11), (8, 8), (8, 6)])
+  _ = crew.add_bay("Bay 5", [(0, 0), (4, 0), (13, 0)], ending: "2027-02-22")
+  _ = crew.add_bay("Bay 6", [(30, 9), (22, 7), (28, 5), (42, 6)])
+  _ = crew.add_bay("Bay 7", [(95, 6), (120, 11), (100, 17), (60, 20)], ending: "2027-02-08")
+  _ = crew.add_bay("Nursery", [])
+  crew
+}
+
+// Ann examines 20 of each week's leaves and Bo examines 30, and they share the finds unevenly.
+fn Crew.add_bay(self, name: Str, weeks: [(Int, Int)], ending: Str = "2027-03-01") -> Text {
+  bay_id = @boss.send(Server.bays.add(name))
+  for i, (pests, predators) in weeks {
+    monday = day(ending).plus_days(7 * (i + 1 - weeks.size)) else never
+    anns = Report { bay_id, day: monday, leaves: 20, pests: pests / 2, predators: predators / 3 }
+    @ann.send(Server.counts.add(anns))
+    bos = Report {
+      ..anns,
+      leaves: 30,
+      pests: pests - anns.pests,
+      predators: predators - anns.predators,
+    }
+
+    @bo.send(Server.counts.add(bos))
+  }
+
+  bay_id
+}

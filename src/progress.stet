@@ -1,0 +1,56 @@
+// How each bay is doing. Nothing here is saved, so a correction or a new limit shows at once.
+import time { Date }
+import server/backend { Now, User }
+import ../share/advice { Advice, advise }
+import ../share/limits { Limits }
+import ../share/pooling { pool, Week }
+import ./bays { ListedBay }
+import ./records { Count }
+import ./releases { Target }
+import ./state { State }
+
+// `weeks` and `release_days` are oldest first.
+pub data BayProgress {
+  key id: Text,
+  name: Text,
+  weeks: List<Week>,
+  last_counted: Date?,
+  release_days: List<Date>,
+  advice: Advice,
+  target: Target,
+}
+
+pub data Overview { today: Date, limits: Limits, bays: List<BayProgress> }
+
+const overview_weeks = 6
+
+export query overview(user: User, db: State, now: Now) -> Overview {
+  today = db.today(now)
+  progress = bays.in_use(user, db).map(bay => {
+    progress_of(user, db, bay, db.latest_counts(user, bay.id, overview_weeks), today)
+  })
+
+  Overview { today, limits: db.settings(user).limits, bays: progress }
+}
+
+// `counts` has to cover at least the bay's last two counted weeks, which the advice goes by.
+fn progress_of(
+  user: User,
+  db: State,
+  bay: ListedBay,
+  counts: [(Text, Count)],
+  today: Date,
+) -> BayProgress {
+  reports = counts.map(((_, count)) => count.report)
+  weeks = pool(reports)
+  release_days = db.releases_in(user, bay.id).map(((_, release)) => release.day).sorted()
+  BayProgress {
+    id: bay.id,
+    name: bay.name,
+    advice: advise(weeks, release_days, db.settings(user).limits, today),
+    weeks,
+    last_counted: reports.map(report => report.day).max(),
+    release_days,
+    target: releases.target(user, db, bay.id),
+  }
+}

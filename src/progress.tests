@@ -1,0 +1,152 @@
+import test_tabs { BrowserTab, css }
+import server/scenarios { TestClient, becomes_true, kill, start, wait }
+import ../share/advice { Status }
+import ./account { grower, joined }
+import ./bays { retire }
+import ./counts { report }
+import ./fixtures { busy_greenhouse }
+import ./greenhouse { choose, Settings }
+import ./main { play }
+import ./releases { release }
+
+with scenarios
+
+pub fn first_status(client: TestClient) -> Status {
+  client.send(Server.progress.overview()).bays[0].advice.status
+}
+
+// Adds a bay whose pests have gone from 2 to 3 a leaf, with 15 of them to each predator.
+pub fn troubled_bay(boss: TestClient) -> Text {
+  bay_id = boss.send(Server.bays.add("North"))
+  report(boss, bay_id, "2027-02-28", 10, 20, 1)
+  report(boss, bay_id, "2027-03-01", 10, 30, 2)
+  bay_id
+}
+
+test "the advice goes by the pooled week, and not by anyone's own count" {
+  play(() => {
+    (boss, ann) = (grower(), joined("ann"))
+    bay_id = troubled_bay(boss)
+    expect first_status(ann) == :needs_release
+
+    // That makes 1.2 a leaf, down from 2. The average of the two people's figures would be 2.
+    report(ann, bay_id, "2027-03-01", 90, 90, 18)
+    expect first_status(ann) == :turning
+  })
+}
+
+test "a bay isn't recommended again until its waiting period is over, even after a restart" {
+  play(() => {
+    boss = grower()
+    bay_id = troubled_bay(boss)
+    release(boss, bay_id, "2027-03-01")
+    release(boss, bay_id, "2027-01-05")
+    kill()
+    start([])
+    expect first_status(boss) == :waiting
+    wait(13 * 24h + 14h)
+    expect first_status(boss) == :waiting  // It's 23:00 on March 14.
+    wait(1h)
+    expect first_status(boss) == :needs_release
+  })
+}
+
+test "a release in one bay doesn't hold back another" {
+  play(() => {
+    boss = grower()
+    _ = troubled_bay(boss)
+    release(boss, boss.send(Server.bays.add("South")), "2027-03-01")
+    expect first_status(boss) == :needs_release
+  })
+}
+
+test "new limits apply at once" {
+  play(() => {
+    boss = grower()
+    release(boss, troubled_bay(boss), "2027-02-22")
+    choose(boss, Settings { limits: Limits { waiting_days: 7 } })
+    expect first_status(boss) == :needs_release
+    choose(boss, Settings { limits: Limits { waiting_days: 7, pests_per_predator: 15 } })
+    expect first_status(boss) == :watch
+  })
+}
+
+test "a retired bay isn't recommended" {
+  play(() => {
+    boss = grower()
+    retire(boss, troubled_bay(boss))
+    expect boss.send(Server.progress.overview()).bays.is_empty()
+  })
+}
+
+// ## Through the page
+
+pub fn reasons(tab: BrowserTab, bay: Str) -> List<Text> {
+  tab.texts(css("article[aria-label='{bay}'] .reasons li"))
+}
+
+test "the overview puts the bays that need help first, and says why" with test_tabs {
+  play(() => {
+    tab = busy_greenhouse().ann.open_tab("/")
+    expect tab.texts(css("h1")) == ["Are the good bugs winning? In 3 of 8 bays."]
+    expect tab.is_visible("A release is recommended in Bay 2 and Bay 5.")
+    expect tab.texts(css("article h2"))
+      == ["Bay 2", "Bay 5", "Bay 3", "Bay 6", "Bay 1", "Bay 7", "Bay 4", "Nursery"]
+    expect tab.texts(css("article .badge")) == [
+      "Release recommended", "Release recommended", "Waiting after a release", "One to watch",
+      "Turning the corner", "Turning the corner", "Under control", "Not counted yet",
+    ]
+
+    expect reasons(tab, "Bay 2")
+      == ["Pests rose from 1.20 to 2.40 per leaf.", "Pests per predator: 24, over the limit of 10."]
+    expect reasons(tab, "Bay 5") == [
+      "Pests rose from 0.08 to 0.26 per leaf.",
+      "No predators were found, which is always too few.",
+    ]
+    expect reasons(tab, "Bay 3")[2] == "Released on Feb 24, so not recommended again before Mar 10."
+    expect reasons(tab, "Bay 4")
+      == ["Pests are level at 0.16 per leaf.", "Pests per predator: 1.3, within the limit of 10."]
+    expect reasons(tab, "Bay 7") == [
+      "Pests fell from 2.00 to 1.20 per leaf.",
+      "Pests per predator: 3, within the limit of 10.",
+      "Last counted 21 days ago. It needs a fresh count.",
+    ]
+    expect reasons(tab, "Nursery") == ["Nobody has counted this bay yet."]
+  })
+}
+
+test "an open overview follows someone else's count" with test_tabs {
+  play(() => {
+    (boss, ann) = (grower(), joined("ann"))
+    bay_id = troubled_bay(boss)
+    tab = boss.open_tab("/")
+    expect tab.texts(css("h1")) == ["Are the good bugs winning? Not yet."]
+    report(ann, bay_id, "2027-03-01", 90, 90, 18)
+    expect becomes_true(5s, () => tab.is_visible("North: Turning the corner"))
+    expect tab.texts(css("h1")) == ["Are the good bugs winning? Yes, everywhere."]
+  })
+}
+
+test "a recommendation that rests on counts from before the last release says so" with test_tabs {
+  play(() => {
+    boss = grower()
+    release(boss, troubled_bay(boss), "2027-03-01")
+    choose(boss, Settings { limits: Limits { waiting_days: 2 } })
+    wait(48h)
+    expect reasons(boss.open_tab("/"), "North").last()
+      == "Not counted since the last release. It needs a fresh count."
+  })
+}
+
+test "rounding never makes the figures seem to contradict the advice" with test_tabs {
+  play(() => {
+    boss = grower()
+    bay_id = boss.send(Server.bays.add("North"))
+    report(boss, bay_id, "2027-02-28", 1_000, 1_000, 100)
+    report(boss, bay_id, "2027-03-01", 1_000, 1_001, 100)
+    expect reasons(boss.open_tab("/"), "North") == [
+      "Pests rose very slightly, to 1.00 per leaf.",
+      "Pests per predator: just over 10, over the limit of 10.",
+    ]
+  })
+}
