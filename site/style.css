@@ -3,6 +3,8 @@
 /* The build works out the page's colors from this one. `stet doc PAGE-PARTS.look` has the other settings, and the classes. */
 @palette { color: #2f7d3b; gray: warm }
 
+:root { --release: light-dark(#2b5fa8, #9dc2f7) }
+
 .sign-in { width: 100%; max-width: 24rem; margin-inline: auto }
 .signed-out { visibility: hidden }
 .sign-in-again { width: 26rem; border: 0; background: none; box-shadow: none }
@@ -18,7 +20,7 @@ fieldset[name=code] { display: contents }
 
 /* Each status has a tone, which `toned` puts on a badge or a tile. */
 .needs_release { --tone: var(--destructive); --tone-soft: var(--destructive-soft) }
-.waiting { --tone: light-dark(#2b5fa8, #9dc2f7); --tone-soft: light-dark(#e7f0fc, #1d2d45) }
+.waiting { --tone: var(--release); --tone-soft: light-dark(#e7f0fc, #1d2d45) }
 .watch { --tone: var(--warning); --tone-soft: var(--warning-soft) }
 .turning, .under_control { --tone: var(--success); --tone-soft: var(--success-soft) }
 .uncounted { --tone: var(--muted-foreground); --tone-soft: var(--secondary) }

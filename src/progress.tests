@@ -150,3 +150,27 @@ test "rounding never makes the figures seem to contradict the advice" with test_
     ]
   })
 }
+
+test "a bay's chart has a dot for each week, where its pooled figures put it" with test_tabs {
+  play(() => {
+    tab = busy_greenhouse().ann.open_tab("/")
+    chart = "article[aria-label='Bay 3']"
+    expect tab.texts(css("{chart} .tick.up")) == ["0", "1", "2", "3"]
+    expect tab.texts(css("{chart} .tick.across")) == ["0", "0.05", "0.1", "0.15", "0.2"]
+    expect tab.count(css("{chart} .dot")) == 5 and tab.count(css("{chart} .step")) == 4
+
+    // That's 0.16 of 0.2 predators across, and 2.6 of 3 pests up.
+    latest = css("{chart} .dot.latest")
+    expect tab.attribute(latest, "cx") == "80.0%" and tab.attribute(latest, "cy") == "13.3%"
+    expect tab.attribute(latest, "data-tip")
+      == "Week of Mar 1: 2.60 pests and 0.16 predators per leaf"
+
+    // The release was in the week before, which had 0.06 predators and 2.1 pests.
+    ring = css("{chart} .released")
+    expect tab.attribute(ring, "cx") == "30.0%" and tab.attribute(ring, "cy") == "30.0%"
+
+    // The limit of 10 reaches the right edge at 2 pests, and all that's above it is too few.
+    expect tab.attribute(css("{chart} .too-few"), "points") == "0,100 100.0,33.3 100.0,0 0,0"
+    expect tab.count(css("article[aria-label='Bay 1'] .dot")) == 6  // It has seven weeks.
+  })
+}

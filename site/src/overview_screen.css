@@ -1,13 +1,14 @@
 .headline { display: grid; grid-template-columns: 1fr auto; align-items: center; gap: 1.25rem }
 .headline h1 { font-size: clamp(2rem, 5vw, 2.75rem); line-height: 1.15 }
-.headline h1 small { display: block; color: var(--primary-text); font-size: 1.125rem }
-.headline p { margin-top: 0.5rem; color: var(--muted-foreground) }
+.headline h1 small { display: block; color: var(--primary-text); font-size: 1.125rem; letter-spacing: 0 }
+.headline p { margin: 0; color: var(--muted-foreground) }
 .headline strong { color: var(--destructive); font-weight: 600 }
 
 .houses {
   display: grid;
   grid-column: 1 / -1;
   grid-template-columns: repeat(auto-fit, minmax(4.75rem, 1fr));
+  max-width: calc(var(--count) * 10rem);
   gap: 0.5rem 0.1875rem;
   margin: 0;
   padding: 0;
@@ -34,7 +35,7 @@
 .bays { display: grid; grid-template-columns: repeat(auto-fill, minmax(min(19rem, 100%), 1fr)); gap: 1rem }
 .bay { display: flex; flex-direction: column; gap: 0.75rem; padding: 1rem }
 .bay.needs_release { border-color: var(--tone); box-shadow: 0 0 0 1px var(--tone) }
-.bay header { display: flex; flex-wrap: wrap; align-items: center; justify-content: space-between; gap: 0.5rem }
+.bay header { display: flex; flex-wrap: wrap; justify-content: space-between; gap: 0.5rem; margin: 0 }
 .bay h2 { font-size: 1.125rem; overflow-wrap: anywhere }
 .bay h2 a { color: inherit; text-decoration: none }
 .bay h2 a:hover { text-decoration: underline }

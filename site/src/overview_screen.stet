@@ -6,6 +6,7 @@ import ../../share/limits { Limits }
 import ../../src/progress { BayProgress, Overview }
 import ./figures { short_date }
 import ./layout { Shell }
+import ./path_chart { ChartKey, PathChart }
 import ./status_badge { StatusBadge, StatusIcon }
 import ./wording
 
@@ -14,6 +15,9 @@ view OverviewScreen() at "/" in Shell {
 
   <title>"Are the Good Bugs Winning?"</title>
   <Headline overview={@overview}/>
+  if @overview.bays.any(bay => not bay.weeks.is_empty()) {
+    <ChartKey limit={@overview.limits.pests_per_predator}/>
+  }
   <div class="bays">
     for bay in @overview.bays.sorted_by(bay => Int(bay.advice.status)) {
       <BayCard bay={bay} limits={@overview.limits} today={@overview.today}/>
@@ -46,7 +50,7 @@ view Headline(overview: Overview) {
 
 // The bays side by side, as they stand in the greenhouse.
 view Houses(bays: List<BayProgress>) {
-  <ul class="houses" aria-label="Every bay">
+  <ul class="houses" aria-label="Every bay" style.--count={bays.size}>
     for bay in bays {
       status = bay.advice.status
       <li>
@@ -71,6 +75,7 @@ view BayCard(bay: BayProgress, limits: Limits, today: Date) {
       <h2><a href="/bays/{bay.id}">{bay.name}</a></h2>
       <StatusBadge status={status}/>
     </header>
+    if not bay.weeks.is_empty() { <PathChart bay={bay} limit={limits.pests_per_predator}/> }
     <ul class="reasons">
       <li>{wording.trend_sentence(bay.weeks, bay.advice.trend)}</li>
       if bay.weeks.last() is some(latest) {
