@@ -7,8 +7,8 @@ import ./pooling { Week }
 // How pests per leaf have moved. That's unknown until two weeks have been counted.
 pub type Trend = unknown | rising | level | falling
 
-// These are in order of urgency.
-pub type Status = needs_release | waiting | watch | turning | under_control | uncounted
+// These are in order of urgency. `advise` is for a bay that's in use, so never gives the last.
+pub type Status = needs_release | waiting | watch | turning | under_control | uncounted | retired
 
 // `days_to_wait` counts today, and is 0 outside a waiting period.
 pub data Advice { status: Status, trend: Trend, exceeds_ratio: Bool, days_to_wait: Int }

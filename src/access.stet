@@ -35,12 +35,7 @@ pub fn State.bay_named(self, _user: User, name: Str) -> (Text, Bay)? {
 
 // A bay's counts, latest first, in as many of its counted weeks as `max_weeks` allows. It never
 // stops partway through a week.
-pub fn State.latest_counts(
-  self,
-  _user: User,
-  bay_id: Str,
-  max_weeks: Int = Int.max_value(),
-) -> List<(Text, Count)> {
+pub fn State.latest_counts(self, _user: User, bay_id: Str, max_weeks: Int) -> List<(Text, Count)> {
   var found = List<(Text, Count)>(), mondays = Set<Date>()
   for row in @counts.all_by(it => it.bay_and_day).under(bay_id).reversed() {
     count = row.value()

@@ -1,4 +1,5 @@
 // The counts that people report.
+import fields
 import time { Date }
 import server/backend { Now, Tx, User }
 import ../share/pooling { pool, Week }
@@ -32,6 +33,14 @@ fn stop_at(user: User, db: State, bay: ListedBay, monday: Date) -> Stop {
   var counters = List<Text>()
   for id in author_ids { counters.push(account.name_of(db, id)) }
   Stop { bay_id: bay.id, name: bay.name, week: pool(reports).first(), counters: counters.sorted() }
+}
+
+pub data ListedCount { key id: Text, report: Report, author: Text }
+
+pub ListedCount is fields.Fields
+
+pub fn ListedCount.new(db: State, id: Str, count: Count) -> ListedCount {
+  ListedCount { id, report: count.report, author: account.name_of(db, count.author_id) }
 }
 
 export mutation add(user: User, edit db: State, edit tx: Tx, report: Report) {

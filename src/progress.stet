@@ -5,6 +5,7 @@ import ../share/advice { Advice, advise }
 import ../share/limits { Limits }
 import ../share/pooling { pool, Week }
 import ./bays { ListedBay }
+import ./counts { ListedCount }
 import ./records { Count }
 import ./releases { Target }
 import ./state { State }
@@ -33,21 +34,44 @@ export query overview(user: User, db: State, now: Now) -> Overview {
   Overview { today, limits: db.settings(user).limits, bays: progress }
 }
 
-// `counts` has to cover at least the bay's last two counted weeks, which the advice goes by.
+// How far back a bay's history goes.
+pub type Span = quarter | half_year | everything
+
+table max_weeks(span: Span) -> Int {
+  :quarter    => 13
+  :half_year  => 26
+  :everything => Int.max_value()
+}
+
+pub data History { today: Date, limits: Limits, bay: BayProgress, counts: List<ListedCount> }
+
+export query history(user: User, db: State, now: Now, id: Text, span: Span) -> History {
+  (today, bay) = (db.today(now), ListedBay(id, db.bay(user, id)))
+  latest = db.latest_counts(user, id, max_weeks(span))
+  History {
+    today,
+    limits: db.settings(user).limits,
+    bay: progress_of(user, db, bay, latest, today),
+    counts: latest.map(((count_id, count)) => ListedCount(db, count_id, count)),
+  }
+}
+
+// `latest` has to cover at least the bay's last two counted weeks, which the advice goes by.
 fn progress_of(
   user: User,
   db: State,
   bay: ListedBay,
-  counts: [(Text, Count)],
+  latest: [(Text, Count)],
   today: Date,
 ) -> BayProgress {
-  reports = counts.map(((_, count)) => count.report)
+  reports = latest.map(((_, count)) => count.report)
   weeks = pool(reports)
   release_days = db.releases_in(user, bay.id).map(((_, release)) => release.day).sorted()
+  advised = advise(weeks, release_days, db.settings(user).limits, today)
   BayProgress {
     id: bay.id,
     name: bay.name,
-    advice: advise(weeks, release_days, db.settings(user).limits, today),
+    advice: if bay.is_retired { Advice { ..advised, status: :retired } } else { advised },
     weeks,
     last_counted: reports.map(report => report.day).max(),
     release_days,

@@ -1,6 +1,7 @@
 import test_tabs { BrowserTab, css }
 import server/scenarios { TestClient, becomes_true, kill, start, wait }
 import ../share/advice { Status }
+import ../share/pooling { day }
 import ./account { grower, joined }
 import ./bays { retire }
 import ./counts { report }
@@ -172,5 +173,82 @@ test "a bay's chart has a dot for each week, where its pooled figures put it" wi
     // The limit of 10 reaches the right edge at 2 pests, and all that's above it is too few.
     expect tab.attribute(css("{chart} .too-few"), "points") == "0,100 100.0,33.3 100.0,0 0,0"
     expect tab.count(css("article[aria-label='Bay 1'] .dot")) == 6  // It has seven weeks.
+  })
+}
+
+// ## A bay's own screen
+
+// The text of each cell in one row of the table that's showing. The first row is 1.
+pub fn table_row(tab: BrowserTab, number: Int) -> List<Text> {
+  tab.texts(css("tbody tr:nth-of-type({number}) td"))
+}
+
+test "a bay's screen answers the three questions, and lists the figures behind them"
+    with test_tabs {
+  play(() => {
+    tab = busy_greenhouse().ann.open_tab("/")
+    tab.click("Bay 3: Waiting after a release")
+    expect tab.texts(css(".answer")) == ["Yes", "Yes", "Yes"]
+    expect tab.texts(css(".why")) == [
+      "Pests rose from 2.10 to 2.60 per leaf. That's from the week of Feb 22 to that of Mar 1.",
+      "Pests per predator: 16.3, over the limit of 10.",
+      "Released on Feb 24, so not recommended again before Mar 10.",
+    ]
+
+    expect table_row(tab, 1) == ["Mar 1, 2027", "50", "130", "8", "2.60", "0.16", "16.3"]
+    expect table_row(tab, 5) == ["Feb 1, 2027", "50", "15", "0", "0.30", "0.00", "no predators"]
+    tab.click("Counts")
+    expect table_row(tab, 1)[..5] == ["Mar 1, 2027", "Bo", "30", "65", "6"]
+    expect table_row(tab, 2)[..5] == ["Mar 1, 2027", "Ann", "20", "65", "2"]
+
+    tab.visit("/")
+    tab.click("Bay 6: One to watch")
+    expect tab.texts(css(".answer")) == ["Yes", "No", "No"]
+    expect tab.texts(css("td .badge")).is_empty()
+
+    tab.visit("/")
+    tab.click("Bay 1: Turning the corner")
+    expect tab.texts(css(".answer")) == ["No", "No", "No"]
+    expect tab.texts(css("td .badge")) == ["11.3", "16.7", "22.5", "22.5", "20"]
+  })
+}
+
+test "a longer span shows more of the path, in whole weeks" with test_tabs {
+  play(() => {
+    boss = grower()
+    bay_id = boss.send(Server.bays.add("North"))
+    for week in 0..27 {
+      sunday = day("2027-02-28").plus_days(-7 * week) else never
+      for on in [sunday, sunday.monday()] { report(boss, bay_id, "{on}", 10, week, 1) }
+    }
+
+    tab = boss.open_tab("/bays/{bay_id}")
+    expect tab.count(css(".dot")) == 13 and tab.is_visible("Week by week, since Nov 30, 2026")
+    expect table_row(tab, 13)[..3] == ["Nov 30, 2026", "20", "24"]
+    tab.click("26 weeks")
+    expect tab.count(css(".dot")) == 26
+    tab.click("All")
+    expect tab.count(css(".dot")) == 27
+  })
+}
+
+test "a retired bay keeps its history, but gets no advice" with test_tabs {
+  play(() => {
+    boss = grower()
+    bay_id = troubled_bay(boss)
+    retire(boss, bay_id)
+    tab = boss.open_tab("/bays/{bay_id}")
+    expect tab.texts(css("header .badge")) == ["Retired"] and tab.count(css(".dot")) == 2
+    expect tab.texts(css(".answer")).is_empty() and not tab.is_visible("Report a count")
+  })
+}
+
+test "an uncounted bay and an unknown one each say so" with test_tabs {
+  play(() => {
+    boss = grower()
+    tab = boss.open_tab("/bays/{boss.send(Server.bays.add("North"))}")
+    expect tab.is_visible("There's no advice until this bay has been counted.")
+    tab.visit("/bays/nowhere")
+    expect tab.texts(css("h1")) == ["There's no such bay."]
   })
 }

@@ -4,6 +4,7 @@ import calls { CallError }
 import site
 import ./layout { Doorway }
 import ./account_screen
+import ./bay_screen
 import ./count_screen
 import ./overview_screen
 import ./people_screen

@@ -17,5 +17,6 @@ pub view StatusIcon(status: Status) {
     :turning => <Icon name={icons.trending_down}/>
     :under_control => <Icon name={icons.check}/>
     :uncounted => <Icon name={icons.circle_dashed}/>
+    :retired => <Icon name={icons.archive}/>
   }
 }

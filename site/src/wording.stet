@@ -14,6 +14,7 @@ pub table label(status: Status) -> Str {
   :turning       => "Turning the corner"
   :under_control => "Under control"
   :uncounted     => "Not counted yet"
+  :retired       => "Retired"
 }
 
 // The answer to "Are the good bugs winning?"

@@ -1,0 +1,81 @@
+// One bay's chart, the reasons for its advice, and the records behind them.
+import icons { Icon }
+import locale
+import widgets/tabs
+import ../../src/progress { History, Span }
+import ./checklist { Checklist }
+import ./count_table { CountTable }
+import ./layout { Shell }
+import ./path_chart { ChartKey, PathChart }
+import ./status_badge { StatusBadge }
+import ./week_table { WeekTable }
+
+table Records | label: Str {
+  weeks       | "Pooled weeks"
+  counts      | "Counts"
+}
+
+view BayScreen(
+  id: Text,
+  edit span: Span = :quarter,
+  edit show: Records = :weeks,
+) at "/bays/{id}" in Shell {
+  live history = await Server.progress.history(id, @span)
+  live bay = @history.bay
+
+  <title>{@bay.name}</title>
+  <header>
+    <div class="row"><h1>{@bay.name}</h1><StatusBadge status={@bay.advice.status}/></div>
+    if @bay.advice.status is not :retired {
+      <a class="button" href="/count?bay={id}"><Icon name={icons.leaf}/>"Report a count"</a>
+    }
+  </header>
+  <div class="summary">
+    <ChartCard history={@history} span={edit @span}/>
+    <Checklist bay={@bay} limits={@history.limits} today={@history.today}/>
+  </div>
+  <tabs.Tabs
+    id="records"
+    aria-label="Records"
+    items={Records.all}
+    selected={@show}
+    on.select={@show = value}
+  >
+    view label(records) { {records.label} }
+  </tabs.Tabs>
+  <tabs.Panel id="records">
+    match @show {
+      :weeks => <WeekTable weeks={@bay.weeks} limit={@history.limits.pests_per_predator}/>
+      :counts => <CountTable counts={@history.counts}/>
+    }
+  </tabs.Panel>
+}
+
+table span_label(span: Span) -> Str {
+  :quarter    => "13 weeks"
+  :half_year  => "26 weeks"
+  :everything => "All"
+}
+
+view ChartCard(history: History, edit span: Span) {
+  limit = history.limits.pests_per_predator
+
+  <div class="card stack">
+    if history.bay.weeks.first() is some(first) {
+      <div class="row">
+        <h2>"Week by week, since {locale.date(first.monday)}"</h2>
+        <div class="segmented end" role="group" aria-label="Counted weeks to show">
+          for choice in Span.all {
+            <button aria-pressed={choice == @span} on.click={@span = choice}>
+              {span_label(choice)}
+            </button>
+          }
+        </div>
+      </div>
+      <PathChart bay={history.bay} limit={limit} is_large/>
+      <ChartKey limit={limit}/>
+    } else {
+      <p class="empty">"This bay's path will be drawn here once it has been counted."</p>
+    }
+  </div>
+}

@@ -1,0 +1,60 @@
+// The three questions that decide a recommendation, each with its answer for one bay.
+import time { Date }
+import ../../share/advice { Status }
+import ../../share/limits { Limits }
+import ../../src/progress { BayProgress }
+import ./figures { short_date }
+import ./wording
+
+table conclusion(status: Status) -> Str {
+  :needs_release => "Pests are rising and predators are too few, so this bay needs a release."
+  :waiting       => "Pests are still ahead, but the last release hasn't had time to work."
+  :watch         => "No release is recommended, but keep an eye on this bay."
+  :turning       => "The good bugs are winning here. Pests are falling, with enough predators about."
+  :under_control => "There are enough predators for the pests that were found."
+  :uncounted     => "There's no advice until this bay has been counted."
+  :retired       => "This bay is retired, so it gets no advice. Its history is kept."
+}
+
+pub view Checklist(bay: BayProgress, limits: Limits, today: Date) {
+  advice = bay.advice
+
+  <div class="card stack {advice.status.name}">
+    <p class="conclusion toned">{conclusion(advice.status)}</p>
+    if bay.weeks.last() is some(latest) and advice.status is not :retired {
+      <dl>
+        <Question
+          text="Are pests rising?"
+          answer={if advice.trend is :unknown { none } else { advice.trend is :rising }}
+        >
+          {wording.trend_sentence(bay.weeks, advice.trend)}
+          if bay.weeks is [.., earlier, _] {
+            " That's from the week of {short_date(earlier.monday)} to that of {short_date(latest.monday)}."
+          }
+        </Question>
+        <Question text="Are predators too few?" answer={advice.exceeds_ratio}>
+          {wording.ratio_sentence(latest, limits.pests_per_predator)}
+        </Question>
+        <Question text="Is it in a waiting period?" answer={advice.days_to_wait > 0}>
+          {wording.release_sentence(bay, today)}
+        </Question>
+      </dl>
+      if wording.caveat(bay, today) is some(caveat) { <p class="warning">{caveat}</p> }
+    }
+  </div>
+}
+
+// `answer` is none if it's too soon to tell.
+view Question(text: Str, answer: Bool?, children: view()) {
+  <div>
+    <dt>{text}</dt>
+    <dd class="answer">
+      match answer {
+        some(true) => "Yes"
+        some(false) => "No"
+        none => "Too soon"
+      }
+    </dd>
+    <dd class="why">children()</dd>
+  </div>
+}

@@ -1,0 +1,54 @@
+// The figures behind a bay's chart.
+import fields
+import locale
+import extra/data_table
+import ../../share/advice
+import ../../share/limits { Ratio }
+import ../../share/pooling { Week }
+import ./figures { per_leaf, pests_per_predator }
+
+data WeekRow { week: Week, pests_per_leaf: F64, predators_per_leaf: F64 }
+
+WeekRow is fields.Fields
+
+pub view WeekTable(weeks: List<Week>, limit: Ratio) {
+  live rows = weeks.map(week => WeekRow {
+    week,
+    pests_per_leaf: week.pests_per_leaf(),
+    predators_per_leaf: week.predators_per_leaf(),
+  })
+
+  live columns = [
+    data_table.column("week.monday", "Week of"),
+    data_table.column("week.leaves", "Leaves"),
+    data_table.column("week.pests", "Pests"),
+    data_table.column("week.predators", "Predators"),
+    data_table.column("pests_per_leaf", "Pests per leaf"),
+    data_table.column("predators_per_leaf", "Predators per leaf"),
+    data_table.column("ratio", "Pests per predator", numeric: true, has_data: false),
+  ]
+
+  live table =
+    data_table.table(@rows, row => "{row.week.monday}", @columns, default_sort: "-week.monday")
+
+  <data_table.Table table={@table} label="Pooled weeks" empty="No week has been counted yet.">
+    view cell(row, field) {
+      match field {
+        "week.monday" => "{locale.date(row.week.monday)}"
+        "pests_per_leaf" => "{per_leaf(row.pests_per_leaf)}"
+        "predators_per_leaf" => "{per_leaf(row.predators_per_leaf)}"
+        "ratio" => <RatioCell week={row.week} limit={limit}/>
+        else => "{@table.cell_text(row, field)}"
+      }
+    }
+  </data_table.Table>
+  if not weeks.is_empty() { <data_table.Footer table={@table}/> }
+}
+
+view RatioCell(week: Week, limit: Ratio) {
+  if advice.exceeds(week, limit) {
+    <span class="badge danger" data-tip="Too few predators">{pests_per_predator(week, limit)}</span>
+  } else {
+    {pests_per_predator(week, limit)}
+  }
+}
