@@ -38,4 +38,4 @@ What's advised:
 - The grower can record a release that wasn't recommended, even during a waiting period. Removing a release ends its waiting period.
 - A count or a release can be entered up to a year late. An earlier date is taken for a slip.
 - One person's several counts of a bay in a week are pooled too.
-- A bay is retired and never deleted. A retired bay is left off the overview, isn't recommended, and can be brought back.
+- A bay is retired and never deleted. A retired bay is left off the overview, isn't recommended, and can be brought back. Its counts can't be corrected meanwhile.

@@ -16,6 +16,7 @@ fieldset[name=code] { display: contents }
 .me { display: flex; align-items: center; gap: 0.5rem; color: inherit; text-decoration: none }
 .hint { display: block; margin-top: 0.25rem; color: var(--muted-foreground) }
 .pair { display: grid; grid-template-columns: 1fr 1fr; gap: 1rem }
+.actions { display: flex; justify-content: end; gap: 0.25rem }
 .columns.spaced { --gap: 3rem }
 
 /* Each status has a tone, which `toned` puts on a badge or a tile. */

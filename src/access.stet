@@ -47,6 +47,29 @@ pub fn State.latest_counts(self, _user: User, bay_id: Str, max_weeks: Int) -> Li
   found
 }
 
+pub type CountAction = correct | remove
+
+// Returns why `user` may not do `action` to a count, or none if they may. Lists ask this too, so
+// the page offers only what the server would allow.
+pub fn State.count_refusal(self, user: User, count: Count, action: CountAction) -> Str? {
+  is_author = count.author_id == user.id
+  count_rules(action, is_author, roles.with_rank(user.role), @is_in_use(count.report.bay_id))
+}
+
+// The first row that matches wins.
+table count_rules(action: CountAction, is_author: Bool, role: Role, is_in_use: Bool) -> Str? {
+  :correct | false | _       | _     => "Only the person who reported a count can correct it."
+  :correct | true  | _       | false => "That bay has been retired, so its counts can't be corrected."
+  :remove  | false | :worker | _     => "Only the grower can remove someone else's count."
+  _        | _     | _       | _     => none
+}
+
+pub fn State.count_to_change(self, user: User, id: Str, action: CountAction) -> Count {
+  count = @counts.get(id) else fail calls.not_found("That count has been removed.")
+  if @count_refusal(user, count, action) is some(reason) { fail calls.forbidden(reason) }
+  count
+}
+
 // ## Releases
 // Lists of them are in the order that they were recorded, which may not be that of their days.
 

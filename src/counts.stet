@@ -1,4 +1,5 @@
 // The counts that people report.
+import calls { Edit, Seen }
 import fields
 import time { Date }
 import server/backend { Now, Tx, User }
@@ -35,16 +36,49 @@ fn stop_at(user: User, db: State, bay: ListedBay, monday: Date) -> Stop {
   Stop { bay_id: bay.id, name: bay.name, week: pool(reports).first(), counters: counters.sorted() }
 }
 
-pub data ListedCount { key id: Text, report: Report, author: Text }
+pub data ListedCount {
+  key id: Text,
+  report: Report,
+  author: Text,
+  may_correct: Bool,
+  may_remove: Bool,
+}
 
 pub ListedCount is fields.Fields
 
-pub fn ListedCount.new(db: State, id: Str, count: Count) -> ListedCount {
-  ListedCount { id, report: count.report, author: account.name_of(db, count.author_id) }
+pub fn ListedCount.new(user: User, db: State, id: Str, count: Count) -> ListedCount {
+  ListedCount {
+    id,
+    report: count.report,
+    author: account.name_of(db, count.author_id),
+    may_correct: db.count_refusal(user, count, :correct) is none,
+    may_remove: db.count_refusal(user, count, :remove) is none,
+  }
 }
 
 export mutation add(user: User, edit db: State, edit tx: Tx, report: Report) {
   entries.check_in_use(user, db, report.bay_id)
   entries.check_day(report.day, db.today(tx.now))
   db.add_count(tx.new_id(), Count { report, author_id: tx.user_id })
+}
+
+export mutation correct(
+  user: User,
+  edit db: State,
+  edit tx: Tx,
+  id: Text,
+  change: Edit<Report>,
+) -> Report {
+  saved = db.count_to_change(user, id, :correct)
+  report = change.over(saved.report)
+  entries.check_in_use(user, db, report.bay_id)
+  if report.day != saved.report.day { entries.check_day(report.day, db.today(tx.now)) }
+  db.put_count(id, Count { ..saved, report })
+  report
+}
+
+// It isn't removed if it has been corrected since the person saw it.
+export mutation remove(user: User, edit db: State, id: Text, seen: Seen<Report>) {
+  seen.check_unchanged(db.count_to_change(user, id, :remove).report)
+  db.remove_count(id)
 }

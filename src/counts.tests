@@ -7,6 +7,7 @@ import ./account { grower, joined }
 import ./bays { retire }
 import ./greenhouse { choose, Settings }
 import ./main { play }
+import ./progress { first_status, table_row, troubled_bay }
 
 with scenarios
 
@@ -200,5 +201,108 @@ test "a form that's left open overnight moves on to the new day" with test_tabs 
     wait(24h)
     tab.show()
     expect becomes_true(5s, () => tab.value("Day") == "2027-03-02")
+  })
+}
+
+// ## Correcting and removing
+
+fn latest_count(client: TestClient, bay_id: Str) -> ListedCount {
+  copy client.send(Server.progress.history(bay_id, :quarter)).counts[0]
+}
+
+fn correct_pests(who: TestClient, count: ListedCount, pests: Int) {
+  _ = who.send(Server.counts.correct(count.id, Edit.of(count.report, Report {
+    ..count.report,
+    pests,
+  })))
+}
+
+test "a count's author can correct and remove it, a grower can remove it, and that's all" {
+  play(() => {
+    (boss, ann, bo) = (grower(), joined("ann"), joined("bo"))
+    bay_id = boss.send(Server.bays.add("North"))
+    for (who, may_correct, may_remove) in [
+      (copy ann, true, true),
+      (boss, false, true),
+      (bo, false, false),
+    ] {
+      report(ann, bay_id, "2027-03-01", 10, 4, 1)
+      count = latest_count(who, bay_id)
+      expect (count.may_correct, count.may_remove) == (may_correct, may_remove)
+      expect may_correct != (correct_pests(who, count, 5) fails e and e.kind is :forbidden)
+      removing = Server.counts.remove(count.id, Seen.of(latest_count(who, bay_id).report))
+      expect may_remove != (who.send(removing) fails e and e.kind is :forbidden)
+    }
+
+    expect pooled(ann) == (10, 4, 1)
+  })
+}
+
+test "a count isn't overwritten or removed from a screen that's out of date" {
+  play(() => {
+    (boss, ann) = (grower(), joined("ann"))
+    bay_id = boss.send(Server.bays.add("North"))
+    report(ann, bay_id, "2027-03-01", 10, 400, 1)
+    as_it_was = latest_count(boss, bay_id)
+    correct_pests(ann, as_it_was, 40)
+    expect correct_pests(ann, as_it_was, 4) fails e and e.code == "changed_elsewhere"
+    expect boss.send(Server.counts.remove(as_it_was.id, Seen.of(as_it_was.report))) fails e
+      and e.code == "changed_elsewhere"
+
+    current = latest_count(ann, bay_id)
+    boss.send(Server.counts.remove(current.id, Seen.of(current.report)))
+    expect correct_pests(ann, current, 4) fails e and e.message == "That count has been removed."
+  })
+}
+
+test "a correction can't reach the future or a retired bay" {
+  play(() => {
+    boss = grower()
+    (north, south) = (troubled_bay(boss), boss.send(Server.bays.add("South")))
+    retire(boss, south)
+    count = latest_count(boss, north)
+    moved = each(
+      Report { ..count.report, day: day("2027-03-02") },
+      Report { ..count.report, bay_id: south },
+    )
+    expect boss.send(Server.counts.correct(count.id, Edit.of(count.report, moved))) fails e
+      and e.kind is :invalid
+
+    retire(boss, north)
+    expect not latest_count(boss, north).may_correct
+    expect correct_pests(boss, count, 4) fails e and e.kind is :forbidden
+  })
+}
+
+test "correcting a slip, or removing the count, changes the advice" with test_tabs {
+  play(() => {
+    (boss, ann) = (grower(), joined("ann"))
+    bay_id = troubled_bay(boss)
+    report(ann, bay_id, "2027-03-01", 90, 900, 18)
+    tab = ann.open_tab("/bays/{bay_id}?show=counts")
+    expect tab.texts(css("tbody button")) == ["Correct", "Remove"]  // The grower's rows have none.
+
+    tab.click("Correct ann's count of Mar 1")
+    tab.type("Pests found", "90")
+    tab.click("Save correction")
+    expect table_row(tab, 1)[..5] == ["Mar 1, 2027", "ann", "90", "90", "18"]
+    expect tab.texts(css("header .badge")) == ["Turning the corner"]
+
+    tab.click("Remove ann's count of Mar 1")
+    tab.click("Remove count")
+    expect tab.texts(css("header .badge")) == ["Release recommended"]
+  })
+}
+
+test "a count that was entered for the wrong bay can be moved" with test_tabs {
+  play(() => {
+    boss = grower()
+    (north, south) = (troubled_bay(boss), boss.send(Server.bays.add("South")))
+    tab = boss.open_tab("/bays/{north}?show=counts")
+    tab.click("Correct Grower's count of Mar 1")
+    tab.type("Bay", "South")
+    tab.click("Save correction")
+    expect tab.count(css("tbody tr")) == 1 and not tab.is_visible("Save correction")
+    expect first_status(boss) == :watch and latest_count(boss, south).report.pests == 30
   })
 }

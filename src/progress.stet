@@ -52,7 +52,7 @@ export query history(user: User, db: State, now: Now, id: Text, span: Span) -> H
     today,
     limits: db.settings(user).limits,
     bay: progress_of(user, db, bay, latest, today),
-    counts: latest.map(((count_id, count)) => ListedCount(db, count_id, count)),
+    counts: latest.map(((count_id, count)) => ListedCount(user, db, count_id, count)),
   }
 }
 

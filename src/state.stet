@@ -116,6 +116,8 @@ pub fn State.put_settings(edit self, take settings: Settings) { @chosen = settin
 pub fn State.add_bay(edit self, id: Str, take bay: Bay) { @bays.insert(id, bay) }
 pub fn State.put_bay(edit self, id: Str, take bay: Bay) { @bays.put(id, bay) }
 pub fn State.add_count(edit self, id: Str, take count: Count) { @counts.insert(id, count) }
+pub fn State.put_count(edit self, id: Str, take count: Count) { @counts.put(id, count) }
+pub fn State.remove_count(edit self, id: Str) { @counts.remove(id) }
 
 pub fn State.add_release(edit self, id: Str, take release: Release) {
   @releases.insert(id, release)

@@ -1,30 +1,22 @@
 // The fields of a count, for reporting one or correcting one.
 import editing { Draft }
 import icons { Icon }
-import time { Date }
 import ../../share/reports { Insects, Leaves, Report }
+import ../../src/counts { Round }
 import ./layout { Field }
 
-pub data BayChoice { key id: Text, name: Text }
-
-pub view CountFields(
-  edit draft: Draft<Report>,
-  bays: List<BayChoice>,
-  today: Date,
-  pest: Str = "",
-  predator: Str = "",
-) {
+pub view CountFields(edit draft: Draft<Report>, round: Round) {
   <div class="pair">
     <div>
       <label>
         "Bay"
         <select value={edit @draft.bay_id} required>
           <option value="">"Choose a bay"</option>
-          for bay in bays { <option value={bay.id}>{bay.name}</option> }
+          for stop in round.stops { <option value={stop.bay_id}>{stop.name}</option> }
         </select>
       </label>
     </div>
-    <Field label="Day" type="date" max={today} value={edit @draft.day} required/>
+    <Field label="Day" type="date" max={round.today} value={edit @draft.day} required/>
   </div>
   <Tally
     label="Leaves examined"
@@ -37,14 +29,14 @@ pub view CountFields(
   <Tally
     label="Pests found"
     noun="pest"
-    species={pest}
+    species={round.pest}
     value={edit @draft.pests}
     on.step={@draft.pests.set(stepped(@draft.pests.value(), value))}
   />
   <Tally
     label="Predators found"
     noun="predator"
-    species={predator}
+    species={round.predator}
     value={edit @draft.predators}
     on.step={@draft.predators.set(stepped(@draft.predators.value(), value))}
   />

@@ -6,7 +6,7 @@ import locale
 import widgets/toasts
 import ../../share/reports { Report }
 import ../../src/counts { Round, Stop }
-import ./count_fields { BayChoice, CountFields }
+import ./count_fields { CountFields }
 import ./figures { per_leaf, short_date }
 import ./layout { Shell }
 
@@ -44,13 +44,7 @@ view CountForm(round: Round, first_bay: Str) {
       toasts.show("Your count for {name} is saved.", kind: :success)
     }
   >
-    <CountFields
-      draft={edit @draft}
-      bays={round.stops.map(stop => BayChoice { id: stop.bay_id, name: stop.name })}
-      today={round.today}
-      pest={round.pest}
-      predator={round.predator}
-    />
+    <CountFields draft={edit @draft} round={round}/>
     <drafts.Autosave name="count"/>
     <button class="primary">"Save count"</button>
   </form>
