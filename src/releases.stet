@@ -1,5 +1,6 @@
 // The grower's record of the predators that have been released.
 import calls { Seen }
+import fields
 import time { Date }
 import server/backend { Tx, User }
 import ../share/reports { Note }
@@ -29,6 +30,8 @@ pub data ListedRelease {
   note: Text,
   author: Text,
 }
+
+pub ListedRelease is fields.Fields
 
 // The releases in one bay, or else in all of them, latest first.
 export query list(user: User, db: State, bay_id: Text?) -> List<ListedRelease> {

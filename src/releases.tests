@@ -1,10 +1,13 @@
 import tasks
-import server/scenarios { TestClient }
+import test_tabs { css }
+import server/scenarios { TestClient, becomes_true, wait }
 import ../share/pooling { day }
 import ./account { grower, joined }
 import ./bays { retire }
+import ./fixtures { busy_greenhouse }
 import ./main { play }
 import ./people { invited }
+import ./progress { reasons, table_row, troubled_bay }
 
 with scenarios
 
@@ -61,5 +64,77 @@ test "a release can't be recorded ahead of time, or for a retired bay" {
       and e.message == "That day hasn't come yet in the greenhouse."
     retire(boss, bay_id)
     expect release(boss, bay_id, "2027-03-01") fails e and e.message.contains("has been retired")
+  })
+}
+
+// ## Through the page
+
+test "recording a release starts the wait, and removing it ends that" with test_tabs {
+  play(() => {
+    boss = grower()
+    bay_id = troubled_bay(boss)
+    tab = boss.open_tab("/")
+    tab.click("Record a release in North")
+    tab.type("Predators released", "1500")
+    tab.type("Note (optional)", "Batch 7")
+    tab.click("Save release")
+    expect tab.is_visible("The release in North is recorded.")
+    expect tab.texts(css("article .badge")) == ["Waiting after a release"]
+    expect reasons(tab, "North")[2] == "Released on Mar 1, so not recommended again before Mar 15."
+
+    tab.visit("/bays/{bay_id}?show=releases")
+    expect table_row(tab, 1) == ["Mar 1, 2027", "1,500", "Grower", "Batch 7", "Remove"]
+    tab.click("Remove the release of Mar 1 in North")
+    tab.click("Remove release")
+    expect tab.texts(css("header .badge")) == ["Release recommended"]
+  })
+}
+
+test "a worker sees the releases, with no way to record or remove one" with test_tabs {
+  play(() => {
+    tab = busy_greenhouse().ann.open_tab("/releases")
+    expect table_row(tab, 1)[..4] == ["Feb 24, 2027", "Bay 3", "2,000", "Grower"]
+    expect table_row(tab, 2)[..4] == ["Feb 3, 2027", "Bay 1", "1,500", "Grower"]
+    expect tab.count(css("tbody tr")) == 2 and tab.count(css("tbody button")) == 0
+
+    tab.click("Bay 3")
+    tab.click(css("[role=tab]", text: "Releases"))
+    expect tab.count(css("tbody tr")) == 1 and tab.count(css("tbody button")) == 0
+    expect not tab.is_visible("Record a release in Bay 3")
+    tab.visit("/")
+    expect not tab.is_visible("Record a release in Bay 2")
+  })
+}
+
+test "a grower is stopped once if another records a release while their form is open"
+    with test_tabs {
+  play(() => {
+    (boss, (deputy, _)) = (grower(), invited("di", :grower))
+    bay_id = troubled_bay(boss)
+    tab = boss.open_tab("/")
+    tab.click("Record a release in North")
+    tab.type("Predators released", "500")
+    release(deputy, bay_id, "2027-03-01")
+    expect becomes_true(5s, () => tab.count(css("dialog .alert")) == 1)
+    wait(1s)
+
+    tab.click("Save release")
+    expect boss.send(Server.releases.list(none)).size == 1
+    expect tab.has_text(css("dialog"), "has changed since")
+    tab.click("Save release")
+    expect boss.send(Server.releases.list(none)).size == 2
+  })
+}
+
+test "a release is recorded once, whatever the network does" with test_tabs {
+  play(() => {
+    boss = grower()
+    tab = boss.open_tab("/bays/{troubled_bay(boss)}")
+    tab.click("Record a release in North")
+    tab.type("Predators released", "500")
+    tab.set_network(each(:lost_request(1), :lost_reply(1), :repeat(5s)))
+    tab.click("Save release")
+    wait(45s)
+    expect boss.send(Server.releases.list(none)).size == 1 and not tab.is_visible("Save release")
   })
 }

@@ -8,6 +8,7 @@ import ./bay_screen
 import ./count_screen
 import ./overview_screen
 import ./people_screen
+import ./releases_screen
 import ./reset_screens
 import ./settings_screen
 import ./sign_in { SignInForm }

@@ -2,17 +2,22 @@
 import icons { Icon }
 import locale
 import widgets/tabs
+import ../../src/account
 import ../../src/progress { History, Span }
+import ../../src/releases
 import ./checklist { Checklist }
 import ./count_table { CountTable }
 import ./layout { Shell }
 import ./path_chart { ChartKey, PathChart }
+import ./release_form { RecordRelease }
+import ./release_table { ReleaseTable }
 import ./status_badge { StatusBadge }
 import ./week_table { WeekTable }
 
 table Records | label: Str {
   weeks       | "Pooled weeks"
   counts      | "Counts"
+  releases    | "Releases"
 }
 
 view BayScreen(
@@ -20,6 +25,8 @@ view BayScreen(
   edit span: Span = :quarter,
   edit show: Records = :weeks,
 ) at "/bays/{id}" in Shell {
+  live me = await Server.account.me()
+  live released = await Server.releases.list(id)
   live history = await Server.progress.history(id, @span)
   live bay = @history.bay
 
@@ -28,6 +35,7 @@ view BayScreen(
     <div class="row"><h1>{@bay.name}</h1><StatusBadge status={@bay.advice.status}/></div>
     if @bay.advice.status is not :retired {
       <a class="button" href="/count?bay={id}"><Icon name={icons.leaf}/>"Report a count"</a>
+      if @me.is_grower { <RecordRelease bay={@bay} today={@history.today}/> }
     }
   </header>
   <div class="summary">
@@ -47,6 +55,7 @@ view BayScreen(
     match @show {
       :weeks => <WeekTable weeks={@bay.weeks} limit={@history.limits.pests_per_predator}/>
       :counts => <CountTable counts={@history.counts}/>
+      :releases => <ReleaseTable releases={@released} is_grower={@me.is_grower}/>
     }
   </tabs.Panel>
 }

@@ -37,8 +37,13 @@ pub view Shell(children: view()) in Layout {
     <header>
       <a class="brand" href="/"><Icon name={icons.bug}/>"Good Bugs"</a>
       <nav>
-        <a href="/" aria-current={current("")}><Icon name={icons.sprout}/>"Bays"</a>
+        <a href="/" aria-current={current("") else current("bays")}>
+          <Icon name={icons.sprout}/>"Bays"
+        </a>
         <a href="/count" aria-current={current("count")}><Icon name={icons.leaf}/>"Count"</a>
+        <a href="/releases" aria-current={current("releases")}>
+          <Icon name={icons.package_open}/>"Releases"
+        </a>
         if @me.is_grower {
           <a href="/settings" aria-current={current("settings")}>
             <Icon name={icons.sliders_horizontal}/>"Settings"

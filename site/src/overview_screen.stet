@@ -3,14 +3,17 @@ import icons { Icon }
 import locale
 import time { Date }
 import ../../share/limits { Limits }
+import ../../src/account
 import ../../src/progress { BayProgress, Overview }
 import ./figures { short_date }
 import ./layout { Shell }
 import ./path_chart { ChartKey, PathChart }
+import ./release_form { RecordRelease }
 import ./status_badge { StatusBadge, StatusIcon }
 import ./wording
 
 view OverviewScreen() at "/" in Shell {
+  live me = await Server.account.me()
   live overview = await Server.progress.overview()
 
   <title>"Are the Good Bugs Winning?"</title>
@@ -20,7 +23,12 @@ view OverviewScreen() at "/" in Shell {
   }
   <div class="bays">
     for bay in @overview.bays.sorted_by(bay => Int(bay.advice.status)) {
-      <BayCard bay={bay} limits={@overview.limits} today={@overview.today}/>
+      <BayCard
+        bay={bay}
+        limits={@overview.limits}
+        today={@overview.today}
+        is_grower={@me.is_grower}
+      />
     }
   </div>
 }
@@ -67,7 +75,7 @@ view Houses(bays: List<BayProgress>) {
   </ul>
 }
 
-view BayCard(bay: BayProgress, limits: Limits, today: Date) {
+view BayCard(bay: BayProgress, limits: Limits, today: Date, is_grower: Bool) {
   status = bay.advice.status
 
   <article class="card bay {status.name}" aria-label={bay.name}>
@@ -86,6 +94,7 @@ view BayCard(bay: BayProgress, limits: Limits, today: Date) {
     </ul>
     <footer>
       <a class="button small" href="/count?bay={bay.id}" aria-label="Count {bay.name}">"Count"</a>
+      if is_grower { <RecordRelease bay={bay} today={today} is_small/> }
     </footer>
   </article>
 }

@@ -1,0 +1,54 @@
+// The grower's button for recording a release in a bay, and the form that it opens.
+import calls
+import time { Date }
+import widgets/dialog
+import widgets/toasts
+import ../../src/progress { BayProgress }
+import ../../src/releases
+import ./layout { Field }
+import ./wording
+
+pub view RecordRelease(bay: BayProgress, today: Date, is_small: Bool = false) {
+  live decision = calls.deciding_on(bay.target)
+  var is_open = false
+
+  <button
+    class.primary={bay.advice.status is :needs_release}
+    class.small={is_small}
+    aria-label="Record a release in {bay.name}"
+    on.click={@is_open = true}
+  >
+    "Record a release"
+  </button>
+  if @is_open {
+    <dialog.Dialog aria-label="A release in {bay.name}" on.close={@is_open = false}>
+      <h2>"A release in {bay.name}"</h2>
+      <form
+        on.submit={
+          await Server.releases.record(@decision.seen, form)
+          @is_open = false
+          toasts.show("The release in {bay.name} is recorded.", kind: :success)
+        }
+      >
+        <p class={if bay.advice.days_to_wait > 0 { "alert warning" } else { "muted" }}>
+          {wording.release_sentence(bay, today)}
+        </p>
+        <div class="pair">
+          <Field
+            label="Predators released"
+            name="predators"
+            inputmode="numeric"
+            required
+            autofocus
+          />
+          <Field label="Day" name="day" type="date" value={today} max={today} required/>
+        </div>
+        <Field label="Note (optional)" name="note" placeholder="Such as the supplier or the batch"/>
+        <footer>
+          <button type="button" on.click={@is_open = false}>"Cancel"</button>
+          <button class="primary">"Save release"</button>
+        </footer>
+      </form>
+    </dialog.Dialog>
+  }
+}
