@@ -6,6 +6,8 @@
 :root { --release: light-dark(#2b5fa8, #9dc2f7) }
 
 .sign-in { width: 100%; max-width: 24rem; margin-inline: auto }
+main > .sign-in { margin-top: 8vh }
+.sign-in .emblem { width: 3rem; height: 3rem; padding: 0.5rem; border-radius: 0.75rem; background: var(--primary); color: var(--primary-foreground) }
 .signed-out { visibility: hidden }
 .sign-in-again { width: 26rem; border: 0; background: none; box-shadow: none }
 .sign-in-again[open] { display: grid; gap: 1rem }

@@ -1,5 +1,5 @@
 // Joining, signing in, and a user's own account.
-import calls
+import calls { Edit }
 import server/backend { Password, Session, User }
 import ../share/joining { anyone_may_join }
 import ./account_mail
@@ -11,10 +11,21 @@ pub type UserName = records.UserName
 
 pub fn name_of(db: State, user_id: Str) -> Text { db.names.get(user_id) else "" }
 
-pub data Me { name: Text, is_grower: Bool }
+fn own_name(db: State, user: User) -> UserName {
+  db.names.get(user.id) else panic("an account is given a name when it's made")
+}
+
+pub data Me { name: UserName, is_grower: Bool }
 
 export query me(user: User, db: State) -> Me {
-  Me { name: name_of(db, user.id), is_grower: roles.with_rank(user.role) is :grower }
+  Me { name: own_name(db, user), is_grower: roles.with_rank(user.role) is :grower }
+}
+
+// The name is shown beside each count and release, including earlier ones.
+export mutation rename(user: User, edit db: State, name: Edit<UserName>) -> UserName {
+  new_name = name.over(own_name(db, user))
+  db.names.put(user.id, new_name)
+  new_name
 }
 
 // The page calls this twice: the first call mails a code, and the second brings it. Without that, a

@@ -66,3 +66,13 @@ test "nobody joins without the code that was mailed to their address" with scena
     expect anonymous().send(Server.account.sign_in("bo@example.com", "a-password")) fails _
   })
 }
+
+test "the first grower gives their own name" with scenarios, test_tabs {
+  play(() => {
+    boss = grower()
+    tab = boss.open_tab("/account")
+    tab.type("Your name", "Sigrún")
+    tab.click("Change name")
+    expect boss.send(Server.account.me()).name == "Sigrún"
+  })
+}

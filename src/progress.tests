@@ -252,3 +252,15 @@ test "an uncounted bay and an unknown one each say so" with test_tabs {
     expect tab.texts(css("h1")) == ["There's no such bay."]
   })
 }
+
+test "a new greenhouse tells the grower how to begin, and a worker to wait" with test_tabs {
+  play(() => {
+    (boss, ann) = (grower().open_tab("/"), joined("ann").open_tab("/"))
+    expect boss.texts(css("h1")) == ["Are the good bugs winning? It's too soon to say."]
+    boss.click("List your bays")
+    expect boss.is_visible("There are no bays yet.")
+    expect ann.is_visible("The grower hasn't listed any bays yet.")
+    ann.visit("/count")
+    expect ann.is_visible("There's nothing to count until the grower has listed the bays.")
+  })
+}

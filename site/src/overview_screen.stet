@@ -6,6 +6,7 @@ import ../../share/limits { Limits }
 import ../../src/account
 import ../../src/progress { BayProgress, Overview }
 import ./figures { short_date }
+import ./getting_started { GettingStarted }
 import ./layout { Shell }
 import ./path_chart { ChartKey, PathChart }
 import ./release_form { RecordRelease }
@@ -18,6 +19,7 @@ view OverviewScreen() at "/" in Shell {
 
   <title>"Are the Good Bugs Winning?"</title>
   <Headline overview={@overview}/>
+  if @overview.bays.is_empty() { <GettingStarted is_grower={@me.is_grower}/> }
   if @overview.bays.any(bay => not bay.weeks.is_empty()) {
     <ChartKey limit={@overview.limits.pests_per_predator}/>
   }
@@ -51,8 +53,10 @@ view Headline(overview: Overview) {
         }
       </p>
     </div>
-    <a class="button primary" href="/count"><Icon name={icons.leaf}/>"Report a count"</a>
-    if not overview.bays.is_empty() { <Houses bays={overview.bays}/> }
+    if not overview.bays.is_empty() {
+      <a class="button primary" href="/count"><Icon name={icons.leaf}/>"Report a count"</a>
+      <Houses bays={overview.bays}/>
+    }
   </div>
 }
 

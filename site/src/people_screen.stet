@@ -1,4 +1,6 @@
 // The grower's list of accounts. For anyone else the query is refused, and they get the error page.
+import avatar { Avatar }
+import widgets/toasts
 import ../../src/people { Person }
 import ../../src/roles { Role }
 import ./layout { Field, Shell }
@@ -8,15 +10,23 @@ view PeopleScreen() at "/people" in Shell {
 
   <title>"People"</title>
   <h1>"People"</h1>
-  <ul class="list">
-    for person in @everyone { <PersonRow person={person}/> }
-  </ul>
-  <h2>"Invite someone"</h2>
+  <div class="columns spaced">
+    <section class="wide">
+      <h2>"In the greenhouse"</h2>
+      <ul class="list">
+        for person in @everyone { <PersonRow person={person}/> }
+      </ul>
+    </section>
+    <section><h2>"Invite someone"</h2><InvitationForm/></section>
+  </div>
+}
+
+view InvitationForm() {
   <form
-    class="card"
     on.submit={
       await Server.people.invite(form)
       form.reset()
+      toasts.show("The invitation is on its way.", kind: :success)
     }
   >
     <Field label="Their name" name="name" required autocomplete="off"/>
@@ -36,16 +46,19 @@ view PeopleScreen() at "/people" in Shell {
 
 view PersonRow(person: Person) {
   <li tabindex="-1">
+    <Avatar name={person.name}/>
     <div>
-      "{person.name} ({person.email})"
+      {person.name}
       <small>
-        {person.role.name}
+        "{person.email} · {person.role.name}"
         if person.is_invited { ", invited" }
+        if person.is_disabled { ", disabled" }
       </small>
     </div>
     if person.may_change {
       for role in Role.all.filter(it => it != person.role) key role {
         <button
+          class="ghost small"
           aria-label="Make {person.email} a {role.name}"
           on.click={await Server.people.set_role(person.id, role)}
         >
@@ -54,6 +67,7 @@ view PersonRow(person: Person) {
       }
       verb = if person.is_disabled { "Enable" } else { "Disable" }
       <button
+        class="ghost small"
         aria-label="{verb} {person.email}"
         on.click={await Server.people.set_disabled(person.id, not person.is_disabled)}
       >
@@ -61,6 +75,7 @@ view PersonRow(person: Person) {
       </button>
       if person.is_invited {
         <button
+          class="ghost small"
           aria-label="Delete {person.email}"
           on.click={await Server.people.withdraw(person.id)}
         >

@@ -1,0 +1,28 @@
+// Takes the place of the bays until there are some.
+import icons { Icon }
+
+pub view GettingStarted(is_grower: Bool) {
+  if is_grower {
+    <ol class="steps">
+      <li class="card">
+        <Icon name={icons.sprout}/>
+        <h2><a href="/settings">"List your bays"</a></h2>
+        <p>"Each one gets its own chart of pests against predators."</p>
+      </li>
+      <li class="card">
+        <Icon name={icons.sliders_horizontal}/>
+        <h2><a href="/settings">"Set your limits"</a></h2>
+        <p>
+          "Say how many pests per predator are acceptable, how long to wait after a release, and which time zone you're in."
+        </p>
+      </li>
+      <li class="card">
+        <Icon name={icons.users}/>
+        <h2><a href="/people">"Invite your workers"</a></h2>
+        <p>"Once a bay has been counted in two weeks, you'll see which way it's going."</p>
+      </li>
+    </ol>
+  } else {
+    <p class="empty">"The grower hasn't listed any bays yet."</p>
+  }
+}
