@@ -6,7 +6,8 @@
 :root { --release: light-dark(#2b5fa8, #9dc2f7) }
 
 .sign-in { width: 100%; max-width: 24rem; margin-inline: auto }
-main > .sign-in { margin-top: 8vh }
+.error-page { max-width: 36rem; margin-inline: auto; padding: 10vh 1rem 2rem }
+.error-page > h1, .error-page > p { text-align: center }
 .sign-in .emblem { width: 3rem; height: 3rem; padding: 0.5rem; border-radius: 0.75rem; background: var(--primary); color: var(--primary-foreground) }
 .signed-out { visibility: hidden }
 .sign-in-again { width: 26rem; border: 0; background: none; box-shadow: none }
@@ -17,7 +18,9 @@ fieldset[name=code] { display: contents }
 
 .me { display: flex; align-items: center; gap: 0.5rem; color: inherit; text-decoration: none }
 .hint { display: block; margin-top: 0.25rem; color: var(--muted-foreground) }
-.pair { display: grid; grid-template-columns: 1fr 1fr; gap: 1rem }
+.pair { display: grid; grid-template-columns: repeat(2, minmax(0, 1fr)); gap: 1rem }
+.list > li:has(> .avatar) { column-gap: 0.75rem }
+.list > li > div { min-width: 0; overflow-wrap: anywhere }
 .actions { display: flex; justify-content: end; gap: 0.25rem }
 .columns.spaced { --gap: 3rem }
 

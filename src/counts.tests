@@ -144,7 +144,8 @@ test "a count can be tallied with the buttons, and lasts through a reload" with 
   play(() => {
     (bay_id, ann) = (grower().send(Server.bays.add("North")), joined("ann"))
     tab = ann.open_tab("/count?bay={bay_id}")
-    for _ in 0..3 { tab.click("One leaf more") }
+    tab.click("One leaf more")
+    tab.double_click("One leaf more")
     for _ in 0..5 { tab.click("One pest more") }
     tab.click("One pest less")
     tab.click("One predator less")
@@ -279,7 +280,8 @@ test "correcting a slip, or removing the count, changes the advice" with test_ta
     (boss, ann) = (grower(), joined("ann"))
     bay_id = troubled_bay(boss)
     report(ann, bay_id, "2027-03-01", 90, 900, 18)
-    tab = ann.open_tab("/bays/{bay_id}?show=counts")
+    tab = ann.open_tab("/count")
+    tab.click(css(".round a", text: "North"))
     expect tab.texts(css("tbody button")) == ["Correct", "Remove"]  // The grower's rows have none.
 
     tab.click("Correct ann's count of Mar 1")

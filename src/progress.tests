@@ -100,10 +100,8 @@ test "the overview puts the bays that need help first, and says why" with test_t
 
     expect reasons(tab, "Bay 2")
       == ["Pests rose from 1.20 to 2.40 per leaf.", "Pests per predator: 24, over the limit of 10."]
-    expect reasons(tab, "Bay 5") == [
-      "Pests rose from 0.08 to 0.26 per leaf.",
-      "No predators were found, which is always too few.",
-    ]
+    expect reasons(tab, "Bay 5")
+      == ["Pests rose from 0.08 to 0.26 per leaf.", "Pests were found, but no predators."]
     expect reasons(tab, "Bay 3")[2] == "Released on Feb 24, so not recommended again before Mar 10."
     expect reasons(tab, "Bay 4")
       == ["Pests are level at 0.16 per leaf.", "Pests per predator: 1.3, within the limit of 10."]

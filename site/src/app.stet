@@ -2,7 +2,7 @@
 // import that file here.
 import calls { CallError }
 import site
-import ./layout { Doorway }
+import ./layout { Layout }
 import ./account_screen
 import ./bay_screen
 import ./count_screen
@@ -17,15 +17,21 @@ import ./sign_in { SignInForm }
 const config = site.Config {}
 
 // This takes a screen's place if there's no such address, or if a query that the screen awaits is
-// refused.
-view ErrorPage(error: CallError) at else in Doorway {
-  // If a session has just ended, the layout is already offering a sign-in.
-  if error.kind is :signed_out and not Server.session_ended {
-    <SignInForm/>
-  } else {
-    <h1>
-      if error.kind is :forbidden { "Only the grower can open this page." } else { {error.message} }
-    </h1>
-    <a href="/">"Go to the overview"</a>
-  }
+// refused. It may be drawn inside the Shell or with no frame at all, so it brings its own margins.
+view ErrorPage(error: CallError) at else in Layout {
+  <div class="error-page">
+    // If a session has just ended, the layout is already offering a sign-in.
+    if error.kind is :signed_out and not Server.session_ended {
+      <SignInForm/>
+    } else {
+      <h1>
+        if error.kind is :forbidden {
+          "Only the grower can open this page."
+        } else {
+          {error.message}
+        }
+      </h1>
+      <p><a href="/">"Go to the overview"</a></p>
+    }
+  </div>
 }

@@ -35,7 +35,7 @@ view BayRow(bay: ListedBay) {
     } else {
       verb = if bay.is_retired { "Bring back" } else { "Retire" }
       <div>
-        {bay.name}
+        <a href="/bays/{bay.id}">{bay.name}</a>
         if bay.is_retired { <small>"Retired"</small> }
       </div>
       <button class="ghost small" aria-label="Rename {bay.name}" on.click={@is_renaming = true}>

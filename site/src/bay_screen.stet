@@ -32,7 +32,7 @@ view BayScreen(
 
   <title>{@bay.name}</title>
   <header>
-    <div class="row"><h1>{@bay.name}</h1><StatusBadge status={@bay.advice.status}/></div>
+    <div class="row title"><h1>{@bay.name}</h1><StatusBadge status={@bay.advice.status}/></div>
     if @bay.advice.status is not :retired {
       <a class="button" href="/count?bay={id}"><Icon name={icons.leaf}/>"Report a count"</a>
       if @me.is_grower { <RecordRelease bay={@bay} today={@history.today}/> }
@@ -51,7 +51,7 @@ view BayScreen(
   >
     view label(records) { {records.label} }
   </tabs.Tabs>
-  <tabs.Panel id="records">
+  <tabs.Panel id="records" class="stack">
     match @show {
       :weeks => <WeekTable weeks={@bay.weeks} limit={@history.limits.pests_per_predator}/>
       :counts => <CountTable counts={@history.counts}/>

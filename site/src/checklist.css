@@ -5,3 +5,4 @@ dl > div + div { border-top: 1px solid var(--border) }
 dt, .answer { color: var(--foreground); font-size: 1rem; font-weight: 600 }
 dd { margin: 0 }
 .why { grid-column: 1 / -1; color: var(--muted-foreground) }
+.guide { margin-top: auto; color: var(--muted-foreground); font-size: 0.8125rem }

@@ -40,6 +40,9 @@ pub view Checklist(bay: BayProgress, limits: Limits, today: Date) {
         </Question>
       </dl>
       if wording.caveat(bay, today) is some(caveat) { <p class="warning">{caveat}</p> }
+      <p class="guide">
+        "On the chart, a healthy path climbs, bends to the right as predators catch up, and then drops. That bend is the corner."
+      </p>
     }
   </div>
 }

@@ -2,7 +2,7 @@ form > .primary { width: 100%; height: 3rem }
 progress { width: 100% }
 li { color: var(--muted-foreground) }
 li.done { color: var(--success) }
-li b { color: var(--foreground); font-weight: 600 }
+li a { color: var(--foreground); font-weight: 600 }
 
 .found {
   display: grid;

@@ -69,7 +69,7 @@ view StopRow(stop: Stop) {
   <li class.done={stop.week is not none}>
     <Icon name={if stop.week is none { icons.circle_dashed } else { icons.circle_check }}/>
     <div>
-      <b>{stop.name}</b>
+      <a href="/bays/{stop.bay_id}?show=counts">{stop.name}</a>
       if stop.week is some(week) {
         <small>"{week.leaves.with_noun("leaf", "leaves")}, by {locale.list(stop.counters)}"</small>
       } else {

@@ -1,14 +1,14 @@
-.headline { display: grid; grid-template-columns: 1fr auto; align-items: center; gap: 1.25rem }
-.headline h1 { font-size: clamp(2rem, 5vw, 2.75rem); line-height: 1.15 }
+.headline { display: grid; grid-template-columns: minmax(0, 1fr) auto; align-items: center; gap: 1.25rem }
+.headline h1 { font-size: clamp(2rem, 5vw, 2.75rem); line-height: 1.15; margin-bottom: 0.5rem }
 .headline h1 small { display: block; color: var(--primary-text); font-size: 1.125rem; letter-spacing: 0 }
-.headline p { margin: 0; color: var(--muted-foreground) }
+.headline p { margin: 0; color: var(--muted-foreground); overflow-wrap: anywhere }
 .headline strong { color: var(--destructive); font-weight: 600 }
 
 .houses {
   display: grid;
   grid-column: 1 / -1;
   grid-template-columns: repeat(auto-fit, minmax(4.75rem, 1fr));
-  max-width: calc(var(--count) * 10rem);
+  width: min(100%, var(--count) * 10rem);
   gap: 0.5rem 0.1875rem;
   margin: 0;
   padding: 0;
@@ -18,6 +18,7 @@
 /* Each bay has the gable end of a glasshouse. */
 .houses a {
   display: grid;
+  grid-template-columns: minmax(0, 1fr);
   justify-items: center;
   gap: 0.125rem;
   padding: 1.375rem 0.25rem 0.375rem;
@@ -44,5 +45,5 @@
 .reasons li { margin: 0 }
 
 @media (max-width: 40rem) {
-  .headline { grid-template-columns: 1fr }
+  .headline { grid-template-columns: minmax(0, 1fr) }
 }

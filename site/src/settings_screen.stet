@@ -15,15 +15,15 @@ view SettingsScreen() at "/settings" in Shell {
   <title>"Settings"</title>
   <h1>"Settings"</h1>
   <div class="columns spaced">
-    <section class="stack"><BayList bays={@bays}/></section>
-    <section class="stack"><SettingsForm settings={@settings}/></section>
+    <section><BayList bays={@bays}/></section>
+    <section><SettingsForm settings={@settings}/></section>
   </div>
 }
 
 view SettingsForm(settings: Settings) {
   var draft = Draft.of(settings)
 
-  <h2>"When to recommend a release"</h2>
+  <h2>"Limits and counting"</h2>
   <form
     edits={edit @draft}
     key={1}

@@ -41,7 +41,7 @@ pub fn trend_sentence(weeks: [Week], trend: Trend) -> Text {
 
 pub fn ratio_sentence(week: Week, limit: Ratio) -> Text {
   if week.pests == 0 { return "No pests were found." }
-  if week.predators == 0 { return "No predators were found, which is always too few." }
+  if week.predators == 0 { return "Pests were found, but no predators." }
   side = if advice.exceeds(week, limit) { "over" } else { "within" }
   "Pests per predator: {pests_per_predator(week, limit)}, {side} the limit of {ratio_text(limit)}."
 }
