@@ -21,6 +21,11 @@ pub fn advise(weeks: [Week], releases: [Date], limits: Limits, today: Date) -> A
       and latest.pests * 10 > latest.predators * limits.pests_per_predator.units
       and every day in releases { time.days_between(day, today) >= limits.waiting_days })
 
+  claim (result.status is :turning)
+    == (weeks is [.., earlier, latest]
+      and latest.pests * earlier.leaves < earlier.pests * latest.leaves
+      and latest.pests * 10 <= latest.predators * limits.pests_per_predator.units)
+
   // These two are the harms: paying for predators with nothing to eat, and a false all-clear.
   claim if weeks.last()?.pests == 0 { result.status is not :needs_release }
   claim if weeks.last() is some(latest) and latest.pests > 0 and latest.predators == 0 {

@@ -7,6 +7,7 @@ import ./counts { report }
 import ./greenhouse { choose, Settings }
 import ./main { play }
 import ./people { invited }
+import ./progress { troubled_bay }
 import ./releases { release }
 import ./bays
 
@@ -30,6 +31,17 @@ test "only a grower can tell what someone's email address is" with scenarios {
       () => inviter.post_call(Server.people.invite("Ann", "ann@example.com", :worker)),
       () => inviter.post_call(Server.people.invite("Ann", "amy@example.com", :worker)),
     )
+  })
+}
+
+test "a visitor can't read or report anything" with scenarios {
+  play(() => {
+    (bay_id, visitor) = (troubled_bay(grower()), anonymous())
+    expect visitor.send(Server.progress.overview()) fails e and e.kind is :signed_out
+    expect visitor.send(Server.progress.history(bay_id, :quarter)) fails e and e.kind is :signed_out
+    expect visitor.send(Server.counts.round()) fails e and e.kind is :signed_out
+    expect visitor.send(Server.releases.list(none)) fails e and e.kind is :signed_out
+    expect report(visitor, bay_id, "2027-03-01", 10, 0, 9) fails e and e.kind is :signed_out
   })
 }
 
