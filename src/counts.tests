@@ -256,6 +256,17 @@ test "a count isn't overwritten or removed from a screen that's out of date" {
   })
 }
 
+test "a count that has become over a year old can still be corrected" {
+  play(() => {
+    boss = grower()
+    bay_id = boss.send(Server.bays.add("North"))
+    report(boss, bay_id, "2026-02-28", 10, 400, 1)
+    wait(24h)
+    correct_pests(boss, latest_count(boss, bay_id), 40)
+    expect latest_count(boss, bay_id).report.pests == 40
+  })
+}
+
 test "a correction can't reach the future or a retired bay" {
   play(() => {
     boss = grower()

@@ -129,11 +129,32 @@ test "an open overview follows someone else's count" with test_tabs {
 test "a recommendation that rests on counts from before the last release says so" with test_tabs {
   play(() => {
     boss = grower()
-    release(boss, troubled_bay(boss), "2027-03-01")
+    bay_id = troubled_bay(boss)
+    for on in ["2027-03-01", "2027-01-05"] { release(boss, bay_id, on) }
     choose(boss, Settings { limits: Limits { waiting_days: 2 } })
     wait(48h)
-    expect reasons(boss.open_tab("/"), "North").last()
-      == "Not counted since the last release. It needs a fresh count."
+    tab = boss.open_tab("/")
+    expect reasons(tab, "North")[2] == "Not counted since the last release. It needs a fresh count."
+    report(boss, bay_id, "2027-03-02", 10, 30, 2)
+    expect becomes_true(5s, () => reasons(tab, "North").size == 2)
+    expect tab.texts(css("article .badge")) == ["Release recommended"]
+  })
+}
+
+test "a bay is asked for a fresh count once it has missed a whole week" with test_tabs {
+  play(() => {
+    boss = grower()
+    bay_id = boss.send(Server.bays.add("North"))
+    report(boss, bay_id, "2027-02-21", 1_000, 1, 0)
+    tab = boss.open_tab("/")
+    expect reasons(tab, "North") == [
+      "Pests are at <0.01 per leaf, in the first week counted.",
+      "Pests were found, but no predators.",
+      "Last counted 8 days ago. It needs a fresh count.",
+    ]
+
+    report(boss, bay_id, "2027-02-22", 10, 0, 0)
+    expect becomes_true(5s, () => reasons(tab, "North").last() == "No pests were found.")
   })
 }
 
@@ -167,6 +188,10 @@ test "a bay's chart has a dot for each week, where its pooled figures put it" wi
     // The release was in the week before, which had 0.06 predators and 2.1 pests.
     ring = css("{chart} .released")
     expect tab.attribute(ring, "cx") == "30.0%" and tab.attribute(ring, "cy") == "30.0%"
+
+    // The last arrow starts there too, and points halfway to the latest week.
+    arrow = css("{chart} .arrow[x1='30.0%']")
+    expect tab.attribute(arrow, "x2") == "55.0%" and tab.attribute(arrow, "y2") == "21.7%"
 
     // The limit of 10 reaches the right edge at 2 pests, and all that's above it is too few.
     expect tab.attribute(css("{chart} .too-few"), "points") == "0,100 100.0,33.3 100.0,0 0,0"
@@ -223,6 +248,7 @@ test "a longer span shows more of the path, in whole weeks" with test_tabs {
     tab = boss.open_tab("/bays/{bay_id}")
     expect tab.count(css(".dot")) == 13 and tab.is_visible("Week by week, since Nov 30, 2026")
     expect table_row(tab, 13)[..3] == ["Nov 30, 2026", "20", "24"]
+    expect tab.texts(css(".chart .date")) == ["Nov 30", "Feb 22"]
     tab.click("26 weeks")
     expect tab.count(css(".dot")) == 26
     tab.click("All")

@@ -56,6 +56,16 @@ test "of two growers who record the same release at once, just one does" {
   })
 }
 
+test "releases are listed by their day, and not by when they were recorded" {
+  play(() => {
+    boss = grower()
+    bay_id = boss.send(Server.bays.add("North"))
+    for on in ["2027-02-10", "2027-03-01", "2027-01-05"] { release(boss, bay_id, on) }
+    expect boss.send(Server.releases.list(none)).map(listed => "{listed.day}")
+      == ["2027-03-01", "2027-02-10", "2027-01-05"]
+  })
+}
+
 test "a release can't be recorded ahead of time, or for a retired bay" {
   play(() => {
     boss = grower()
