@@ -1,6 +1,6 @@
 @import "stet/look";
 
-/* The build works out the page's colors from this one. `stet doc PAGE-PARTS.look` has the other settings, and the classes. */
+/* The build works out the page's colors from this one, which is a tomato leaf's. */
 @palette { color: #2f7d3b; gray: warm }
 
 :root { --release: light-dark(#2b5fa8, #9dc2f7) }
@@ -8,7 +8,16 @@
 .sign-in { width: 100%; max-width: 24rem; margin-inline: auto }
 .error-page { max-width: 36rem; margin-inline: auto; padding: 10vh 1rem 2rem }
 .error-page > h1, .error-page > p { text-align: center }
-.sign-in .emblem { width: 3rem; height: 3rem; padding: 0.5rem; border-radius: 0.75rem; background: var(--primary); color: var(--primary-foreground) }
+
+.sign-in .emblem {
+  width: 3rem;
+  height: 3rem;
+  padding: 0.5rem;
+  border-radius: 0.75rem;
+  background: var(--primary);
+  color: var(--primary-foreground);
+}
+
 .signed-out { visibility: hidden }
 .sign-in-again { width: 26rem; border: 0; background: none; box-shadow: none }
 .sign-in-again[open] { display: grid; gap: 1rem }

@@ -59,7 +59,7 @@ pub fn State.count_refusal(self, user: User, count: Count, action: CountAction) 
 // The first row that matches wins.
 table count_rules(action: CountAction, is_author: Bool, role: Role, is_in_use: Bool) -> Str? {
   :correct | false | _       | _     => "Only the person who reported a count can correct it."
-  :correct | true  | _       | false => "That bay has been retired, so its counts can't be corrected."
+  :correct | true  | _       | false => "A retired bay's counts can't be corrected."
   :remove  | false | :worker | _     => "Only the grower can remove someone else's count."
   _        | _     | _       | _     => none
 }

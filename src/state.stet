@@ -57,11 +57,11 @@ pub State is saved_state.Stored {
     has_known_zone = chosen.zone == before.chosen.zone or tzdata.load(chosen.zone) is not none
     tx.guard_rule("the time zone is a real one", has_known_zone)
 
-    bays_are_growers = bays.all_changes(before.bays, (_, _, bay) => is_grower and bay is not none)
-    kept_bays = tx.keeps_rule("only a grower changes a bay, and none is removed", bays_are_growers)
+    bays_allowed = bays.all_changes(before.bays, (_, _, bay) => is_grower and bay is not none)
+    kept_bays = tx.keeps_rule("only a grower changes a bay, and none is removed", bays_allowed)
     proved require kept_bays
 
-    counts_are_authors = counts.all_changes(before.counts, (_, old_count, new_count) => {
+    counts_allowed = counts.all_changes(before.counts, (_, old_count, new_count) => {
       was_theirs = old_count is none or old_count?.author_id == tx.user_id
       count = new_count else return was_theirs or is_grower
       was_theirs and count.author_id == tx.user_id
@@ -69,17 +69,17 @@ pub State is saved_state.Stored {
 
     kept_counts = tx.keeps_rule(
       "only its author reports or corrects a count, and only they or a grower remove it",
-      counts_are_authors,
+      counts_allowed,
     )
     proved require kept_counts
 
-    releases_are_growers = releases.all_changes(before.releases, (_, _, release) => {
+    releases_allowed = releases.all_changes(before.releases, (_, _, release) => {
       is_grower and (release is none or release?.author_id == tx.user_id)
     })
 
     kept_releases = tx.keeps_rule(
       "only a grower records a release, in their own name, or removes one",
-      releases_are_growers,
+      releases_allowed,
     )
     proved require kept_releases
 
@@ -101,7 +101,12 @@ pub State is saved_state.Stored {
   }
 }
 
-fn State.is_in_use(self, bay_id: Str) -> Bool { @bays.get(bay_id)?.is_retired == false }
+fn State.is_in_use(self, bay_id: Str) -> Bool {
+  // A rule rests on this, so only its own claim would notice a mistake in it.
+  claim result == (@bays.row(bay_id) is some(bay) and not bay.is_retired)
+
+  @bays.get(bay_id)?.is_retired == false
+}
 
 // The date in the greenhouse.
 pub fn State.today(self, now: Moment) -> Date {

@@ -7,28 +7,30 @@ import os
 import random
 import subprocess
 import time
-import urllib.request
 import uuid
 from concurrent.futures import ThreadPoolExecutor
 from fractions import Fraction
+from urllib.request import HTTPCookieProcessor, ProxyHandler, Request, build_opener
 
 BAYS, WEEKS, COUNTS_PER_WEEK = 40, 52, 3
 RATIO, WAITING_DAYS = 10, 14
 GROWER = {"email": "grower@example.com", "password": "a-long-password"}
 URL = os.environ["URL"]
-browser = urllib.request.build_opener(urllib.request.ProxyHandler({}), urllib.request.HTTPCookieProcessor())
+browser = build_opener(ProxyHandler({}), HTTPCookieProcessor())
 
 
 def call(export, **arguments):
-    headers = {"content-type": "application/json", "idempotency-key": str(uuid.uuid4()), "origin": URL}
-    request = urllib.request.Request(f"{URL}/_calls/{export}", json.dumps(arguments).encode(), headers)
+    key = str(uuid.uuid4())
+    headers = {"content-type": "application/json", "idempotency-key": key, "origin": URL}
+    request = Request(f"{URL}/_calls/{export}", json.dumps(arguments).encode(), headers)
     with browser.open(request, timeout=60) as reply:
         return json.loads(reply.read() or "null")
 
 
 def start():
     settings = {"ADMIN_EMAIL": GROWER["email"], "ADMIN_PASSWORD": GROWER["password"]}
-    server = subprocess.Popen([os.environ["PROGRAM"]], env=os.environ | settings, stderr=subprocess.DEVNULL)
+    program = os.environ["PROGRAM"]
+    server = subprocess.Popen([program], env=os.environ | settings, stderr=subprocess.DEVNULL)
     for _ in range(300):
         try:
             browser.open(f"{URL}/healthz", timeout=5).close()
@@ -58,13 +60,16 @@ def make_bay(number, today, rng):
     return bay_id, reports, released
 
 
+def totals(rows):
+    return tuple(sum(row[kind] for row in rows) for kind in ("leaves", "pests", "predators"))
+
+
 def pooled(reports):
     weeks = {}
     for report in reports:
         week = datetime.date.fromisoformat(report["day"]).isocalendar()[:2]
         weeks.setdefault(week, []).append(report)
-    kinds = ("leaves", "pests", "predators")
-    return [tuple(sum(report[kind] for report in weeks[week]) for kind in kinds) for week in sorted(weeks)]
+    return [totals(weeks[week]) for week in sorted(weeks)]
 
 
 def needs_release(weeks, released, today):
@@ -81,9 +86,10 @@ def check(bays):
     for shown, (bay_id, reports, released) in zip(overview["bays"], bays):
         weeks = pooled(reports)
         history = call("progress/history", id=bay_id, span="everything")
-        assert [(week["leaves"], week["pests"], week["predators"]) for week in history["bay"]["weeks"]] == weeks
+        assert [totals([week]) for week in history["bay"]["weeks"]] == weeks
         assert shown["id"] == bay_id and shown["advice"] == history["bay"]["advice"]
-        assert (shown["advice"]["status"] == "needs_release") == needs_release(weeks, released, today)
+        is_recommended = shown["advice"]["status"] == "needs_release"
+        assert is_recommended == needs_release(weeks, released, today)
 
 
 server = start()

@@ -1,6 +1,19 @@
-.headline { display: grid; grid-template-columns: minmax(0, 1fr) auto; align-items: center; gap: 1.25rem }
+.headline {
+  display: grid;
+  grid-template-columns: minmax(0, 1fr) auto;
+  align-items: center;
+  gap: 1.25rem;
+}
+
 .headline h1 { font-size: clamp(2rem, 5vw, 2.75rem); line-height: 1.15; margin-bottom: 0.5rem }
-.headline h1 small { display: block; color: var(--primary-text); font-size: 1.125rem; letter-spacing: 0 }
+
+.headline h1 small {
+  display: block;
+  color: var(--primary-text);
+  font-size: 1.125rem;
+  letter-spacing: 0;
+}
+
 .headline p { margin: 0; color: var(--muted-foreground); overflow-wrap: anywhere }
 .headline strong { color: var(--destructive); font-weight: 600 }
 
@@ -33,15 +46,37 @@
 .houses a:is(:hover, :focus-visible) { background: var(--tone); color: var(--background) }
 .houses span { max-width: 100%; overflow: hidden; text-overflow: ellipsis; white-space: nowrap }
 
-.bays { display: grid; grid-template-columns: repeat(auto-fill, minmax(min(19rem, 100%), 1fr)); gap: 1rem }
+.bays {
+  display: grid;
+  grid-template-columns: repeat(auto-fill, minmax(min(19rem, 100%), 1fr));
+  gap: 1rem;
+}
+
 .bay { display: flex; flex-direction: column; gap: 0.75rem; padding: 1rem }
 .bay.needs_release { border-color: var(--tone); box-shadow: 0 0 0 1px var(--tone) }
-.bay header { display: flex; flex-wrap: wrap; justify-content: space-between; gap: 0.5rem; margin: 0 }
+
+.bay header {
+  display: flex;
+  flex-wrap: wrap;
+  justify-content: space-between;
+  gap: 0.5rem;
+  margin: 0;
+}
+
 .bay h2 { font-size: 1.125rem; overflow-wrap: anywhere }
 .bay h2 a { color: inherit; text-decoration: none }
 .bay h2 a:hover { text-decoration: underline }
 .bay footer { display: flex; gap: 0.5rem; margin-top: auto }
-.reasons { display: grid; gap: 0.125rem; margin: 0; padding: 0; font-size: 0.875rem; list-style: none }
+
+.reasons {
+  display: grid;
+  gap: 0.125rem;
+  margin: 0;
+  padding: 0;
+  font-size: 0.875rem;
+  list-style: none;
+}
+
 .reasons li { margin: 0 }
 
 @media (max-width: 40rem) {

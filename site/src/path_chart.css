@@ -3,7 +3,13 @@
 .axis-title.across { text-align: end }
 
 /* The numbers on the axes are drawn in these margins. */
-.area { width: calc(100% - 3rem); height: 8.5rem; margin: 0.75rem 0.75rem 1.375rem 2.25rem; overflow: visible }
+.area {
+  width: calc(100% - 3rem);
+  height: 8.5rem;
+  margin: 0.75rem 0.75rem 1.375rem 2.25rem;
+  overflow: visible;
+}
+
 .large .area { height: clamp(15rem, 48vw, 23rem) }
 .large .axis-title, .large .tick { font-size: 0.8125rem }
 
