@@ -17,7 +17,7 @@ Who may do what:
 
 What's saved:
 - A count has at least one leaf, and no negative numbers.
-- No count or release is dated in the future.
+- No count or release is entered for a day that hasn't come yet.
 - Counts and releases are only entered for a bay that's in use, and a bay's history is never lost by retiring it.
 - No two bays have the same name.
 - Nothing is saved twice because a reply was lost, and nobody overwrites or removes something that has changed since they saw it.
@@ -34,7 +34,10 @@ What's advised:
 - A bay that's exactly at the acceptable ratio doesn't exceed it, and nor does one with no pests.
 - The day of a release is the first day of its waiting period. With 14 days, a bay that had a release on March 1 can be recommended again on March 15.
 - A new ratio or waiting period applies at once, to earlier counts and releases too.
-- A bay is "turning the corner" when its pests have fallen and it's within the ratio.
+- A bay is "turning the corner" when its pests have fallen and it's within the ratio. It's "one to watch" when pests are rising or over the ratio, but not both. Otherwise, within the ratio, it's "under control".
+- The overview's "winning" bays are those that are turning the corner or under control, out of all that are in use.
+- A bay is asked for a fresh count if it has none this week or last, or if it's recommended with none since the day of its last release.
+- The overview charts a bay's last 6 counted weeks, and its own screen the last 13, 26 or all. Each chart has its own scale.
 - The grower can record a release that wasn't recommended, even during a waiting period. Removing a release ends its waiting period.
 - A count or a release can be entered up to a year late. An earlier date is taken for a slip.
 - One person's several counts of a bay in a week are pooled too.
