@@ -4,7 +4,7 @@ A web app for a greenhouse that fights pests with predators. Workers count both 
 
     ADMIN_EMAIL=you@example.com ADMIN_PASSWORD=a-long-password stet run
 
-Open http://127.0.0.1:8081 and sign in with those, as the grower. List the bays and choose your time zone under Settings, and then invite the workers under People. Nobody can join uninvited, and `stet run` prints the mail that it would send. Any grower can demote or disable another.
+Open http://127.0.0.1:8080 and sign in with those, as the grower. List the bays and choose your time zone under Settings, and then invite the workers under People. Nobody can join uninvited, and `stet run` prints the mail that it would send. Any grower can demote or disable another.
 
 ## What's proved
 `stet prove` shows these for every mutation, including any that's added later:
