@@ -19,8 +19,11 @@ pub table label(status: Status) -> Str {
 
 // The answer to "Are the good bugs winning?"
 pub fn verdict(statuses: [Status]) -> Text {
+  claim (result == "Yes, everywhere.")
+    == (not statuses.is_empty() and every status in statuses { status.is_winning() })
+
   counted = statuses.count(status => status is not :uncounted)
-  winning = statuses.count(status => status is :turning | :under_control)
+  winning = statuses.count(status => status.is_winning())
   if counted == 0 { return "It's too soon to say." }
   if winning == 0 { return "Not yet." }
   if winning == statuses.size { return "Yes, everywhere." }
