@@ -83,6 +83,14 @@ pub State is saved_state.Stored {
     )
     proved require kept_releases
 
+    // `releases.remove` and `releases.Target` rely on this, since they know a release by its id.
+    none_edited = releases.all_changes(before.releases, (_, old_release, new_release) => {
+      old_release is none or new_release is none
+    })
+
+    kept_unedited = tx.keeps_rule("a release is never edited", none_edited)
+    proved require kept_unedited
+
     none_in_future = counts.all_new_values(
       before.counts,
       it => it.report.day,
@@ -98,6 +106,21 @@ pub State is saved_state.Stored {
     ) and releases.all_new_values(before.releases, it => it.bay_id, id => after.is_in_use(id))
     kept_in_use = tx.keeps_rule("nothing is entered for a bay that isn't in use", all_in_use)
     proved require kept_in_use
+
+    // A count can still be removed from a retired bay, but not by the change that retires it.
+    history_stays = counts.all_changes(before.counts, (_, old_count, new_count) => {
+      bay_id = old_count?.report.bay_id else return true
+      after.is_in_use(bay_id) or (new_count is none and not before.is_in_use(bay_id))
+    })
+      and releases.all_old_rows(before.releases, release => {
+        after.is_in_use(release.bay_id) or not before.is_in_use(release.bay_id)
+      })
+
+    kept_history = tx.keeps_rule(
+      "retiring a bay loses none of its history, and its counts aren't corrected meanwhile",
+      history_stays,
+    )
+    proved require kept_history
   }
 }
 

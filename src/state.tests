@@ -3,6 +3,7 @@
 import ../share/limits { Limits }
 import ../share/reports { Report }
 
+const yesterday = Date { year: 2027, month: 2, day: 28 }
 const today = Date { year: 2027, month: 3, day: 1 }
 const tomorrow = Date { year: 2027, month: 3, day: 2 }
 
@@ -22,6 +23,8 @@ fn sample_state() -> State {
   sample.add_bay("old", Bay { name: "Old", is_retired: true })
   sample.add_count("anns", count_by("ann"))
   sample.add_release("first", release_by("gus"))
+  sample.add_count("old count", count_by("ann", bay_id: "old"))
+  sample.add_release("old release", release_by("gus", bay_id: "old"))
   sample
 }
 
@@ -88,4 +91,37 @@ test "a release isn't dated in the future, or entered for a bay that isn't in us
   expect not is_allowed("gus", db => db.add_release("new", release_by("gus", day: tomorrow)))
   bay_id = each("old", "?")
   expect not is_allowed("gus", db => db.add_release("new", release_by("gus", bay_id)))
+}
+
+test "a release is never edited, even by the grower who recorded it" {
+  first = release_by("gus")
+  edited = each(
+    Release { ..first, day: yesterday },
+    Release { ..first, predators: 501 },
+    Release { ..first, note: "Batch 7" },
+  )
+
+  expect is_allowed("gus", db => db.releases.put("new", edited))
+  expect not is_allowed("gus", db => db.releases.put("first", edited))
+}
+
+test "retiring a bay loses none of its history" {
+  retired = Bay { name: "North", is_retired: true }
+  expect is_allowed("gus", db => db.put_bay("north", retired))
+  expect not is_allowed("gus", db => {
+    db.put_bay("north", retired)
+    db.remove_count("anns")
+  })
+
+  expect not is_allowed("gus", db => {
+    db.put_bay("north", retired)
+    db.remove_release("first")
+  })
+}
+
+test "a retired bay's counts aren't corrected or moved, but a mistake can be removed" {
+  corrected = count_by("ann", bay_id: each("old", "north"), pests: 6)
+  expect not is_allowed("ann", db => db.put_count("old count", corrected))
+  expect is_allowed("ann", db => db.remove_count("old count"))
+  expect is_allowed("gus", db => db.remove_release("old release"))
 }
