@@ -17,6 +17,10 @@ pub fn pool(reports: [Report]) -> List<Week> {
     any week in result { week.monday == report.day.monday() }
   }
 
+  claim every week in result {
+    any report in reports { week.monday == report.day.monday() }
+  }
+
   claim every i in 1..result.size { result[i - 1].monday < result[i].monday }
 
   var weeks = Map<Date, Week>()
@@ -42,12 +46,12 @@ fn with_report(so_far: Week?, report: Report) -> Week {
 }
 
 // Whether a week has just the leaves and insects of the reports that fall in it.
-spec fn adds_up(week: Week?, monday: Date, reports: [Report]) -> Bool {
+pub spec fn adds_up(week: Week?, monday: Date, reports: [Report]) -> Bool {
   (week?.leaves else 0) == reports.sum(report => part_in(monday, report, report.leaves))
     and (week?.pests else 0) == reports.sum(report => part_in(monday, report, report.pests))
     and (week?.predators else 0) == reports.sum(report => part_in(monday, report, report.predators))
 }
 
-spec fn part_in(monday: Date, report: Report, amount: Int) -> Int {
+pub spec fn part_in(monday: Date, report: Report, amount: Int) -> Int {
   if report.day.monday() == monday { amount } else { 0 }
 }

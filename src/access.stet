@@ -33,11 +33,34 @@ pub fn State.bay_named(self, _user: User, name: Str) -> (Text, Bay)? {
 
 // ## Counts
 
+// All of a bay's counts, found with no index and no limit. Claims compare what's shown with these.
+pub spec fn State.saved_counts(self, bay_id: Str) -> [(Text, Count)] {
+  @counts.entries().filter(((_, count)) => count.report.bay_id == bay_id)
+}
+
+// A bay's counts in the week that begins on `monday`, in the order that they were reported.
+pub fn State.counts_in(self, _user: User, bay_id: Str, monday: Date) -> List<(Text, Count)> {
+  claim identical(result, in_week(@saved_counts(bay_id), monday))
+
+  found = @counts.all_with_key(it => it.bay_and_week, (bay_id, monday.day_number())).to_list()
+  spec saved = in_week(@saved_counts(bay_id), monday)
+  prove saved.strictly_sorted((a, b) => a.0 < b.0)
+  prove every (id, count) in found {
+    @counts.entries().has((id, count)) and count.report.day.monday() == monday
+  }
+
+  prove every (id, count) in saved { @counts.row(id) == count and count.report.bay_id == bay_id }
+  prove every row in found { saved.has(row) }
+  prove every row in saved { found.has(row) }
+  proof same_members_sorted(found, saved, (a, b) => a.0 < b.0)
+  found
+}
+
 // A bay's counts, latest first, in as many of its counted weeks as `max_weeks` allows. It never
 // stops partway through a week.
 pub fn State.latest_counts(self, _user: User, bay_id: Str, max_weeks: Int) -> List<(Text, Count)> {
   var found = List<(Text, Count)>(), mondays = Set<Date>()
-  for row in @counts.all_by(it => it.bay_and_day).under(bay_id).reversed() {
+  for row in @counts.all_by(it => it.bay_and_week).under(bay_id).reversed() {
     count = row.value()
     mondays.add(count.report.day.monday())
     if mondays.size > max_weeks { break }

@@ -10,6 +10,7 @@ import ./bays { ListedBay }
 import ./entries
 import ./records { Count }
 import ./state { State }
+import ./totals { in_week, is_total, totals_counts }
 
 // What someone needs in order to go and count: which bays are left this week, and what to look for.
 pub data Round { today: Date, pest: Text, predator: Text, stops: List<Stop> }
@@ -18,22 +19,37 @@ pub data Round { today: Date, pest: Text, predator: Text, stops: List<Stop> }
 pub data Stop { key bay_id: Text, name: Text, week: Week?, counters: List<Text> }
 
 export query round(user: User, db: State, now: Now) -> Round {
+  claim succeeds and every stop in result.stops {
+    is_total(stop.week, in_week(db.saved_counts(stop.bay_id), result.today.monday()))
+  }
+
   (today, settings) = (db.today(now), db.settings(user))
   stops = bays.in_use(user, db).map(bay => stop_at(user, db, bay, today.monday()))
   Round { today, pest: settings.pest, predator: settings.predator, stops }
 }
 
 fn stop_at(user: User, db: State, bay: ListedBay, monday: Date) -> Stop {
-  var reports = List<Report>(), author_ids = Set<Text>()
-  for (_, count) in db.latest_counts(user, bay.id, max_weeks: 1) {
-    if count.report.day.monday() != monday { continue }
-    reports.push(count.report)
-    author_ids.add(count.author_id)
-  }
+  claim result.bay_id == bay.id and is_total(result.week, in_week(db.saved_counts(bay.id), monday))
 
+  counts = db.counts_in(user, bay.id, monday)
+  author_ids = Set.of(counts.map(((_, count)) => count.author_id))
   var counters = List<Text>()
   for id in author_ids { counters.push(account.name_of(db, id)) }
-  Stop { bay_id: bay.id, name: bay.name, week: pool(reports).first(), counters: counters.sorted() }
+  week = pooled_week(counts, monday)
+  Stop { bay_id: bay.id, name: bay.name, week, counters: counters.sorted() }
+}
+
+fn pooled_week(counts: [(Text, Count)], monday: Date) -> Week? {
+  claim is_total(result, in_week(counts, monday))
+
+  reports = counts.map(((_, count)) => count.report)
+  found = pool(reports).first_where(week => week.monday == monday)
+  prove if found is none {
+    every report in reports { report.day.monday() != monday }
+  }
+
+  proof totals_counts(found, monday, counts)
+  found
 }
 
 pub data ListedCount {

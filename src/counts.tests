@@ -87,6 +87,15 @@ test "today is the greenhouse's, and not the server's" {
   })
 }
 
+test "the round is still this week's if a new time zone puts a count in next week" {
+  play(() => {
+    boss = grower()
+    _ = troubled_bay(boss)                               // It was counted on Sunday and on Monday.
+    choose(boss, Settings { zone: "Pacific/Honolulu" })  // It's still Sunday there.
+    expect pooled(boss) == (10, 20, 1)
+  })
+}
+
 test "a bay that's retired or unknown takes no count" {
   play(() => {
     boss = grower()

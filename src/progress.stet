@@ -48,11 +48,12 @@ pub data History { today: Date, limits: Limits, bay: BayProgress, counts: List<L
 export query history(user: User, db: State, now: Now, id: Text, span: Span) -> History {
   (today, bay) = (db.today(now), ListedBay(id, db.bay(user, id)))
   latest = db.latest_counts(user, id, max_weeks(span))
+  listed = latest.map(((count_id, count)) => ListedCount(user, db, count_id, count))
   History {
     today,
     limits: db.settings(user).limits,
     bay: progress_of(user, db, bay, latest, today),
-    counts: latest.map(((count_id, count)) => ListedCount(user, db, count_id, count)),
+    counts: listed.reversed().sorted_by(count => count.report.day).reversed(),
   }
 }
 

@@ -72,6 +72,19 @@ test "new limits apply at once" {
   })
 }
 
+test "a bay's counts are listed by their day, and then by when they were reported" {
+  play(() => {
+    boss = grower()
+    bay_id = boss.send(Server.bays.add("North"))
+    for i, on in ["2027-02-26", "2027-03-01", "2027-02-23", "2027-02-26", "2027-02-01"] {
+      report(boss, bay_id, on, i + 1, 0, 0)
+    }
+
+    history = boss.send(Server.progress.history(bay_id, :quarter))
+    expect history.counts.map(count => count.report.leaves) == [2, 4, 1, 3, 5]
+  })
+}
+
 test "a retired bay isn't recommended" {
   play(() => {
     boss = grower()

@@ -36,11 +36,12 @@ pub BayIndexes is store.Indexes<Text, Bay> {
 
 pub data Count { report: Report, author_id: Text }
 
-pub data CountIndexes { bay_and_day: store.Index<(Text, Date)> }
+// A week is its Monday's day number, since a proof can follow a range of numbers but not of dates.
+pub data CountIndexes { bay_and_week: store.Index<(Text, Int)> }
 
 pub CountIndexes is store.Indexes<Text, Count> {
   fn add_keys(edit self, _id: Text, count: Count) {
-    @bay_and_day.add((count.report.bay_id, count.report.day))
+    @bay_and_week.add((count.report.bay_id, count.report.day.monday().day_number()))
   }
 }
 

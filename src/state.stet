@@ -14,6 +14,7 @@ import ./records {
   Bay, BayIndexes, Count, CountIndexes, Release, ReleaseIndexes, Settings, UserName,
 }
 import ./roles { Role }
+import ./totals { in_week }
 
 pub type State {
   pub names: store.Table<Text, UserName> = store.Table(),  // by user id
