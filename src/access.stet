@@ -46,7 +46,7 @@ pub fn State.counts_in(self, _user: User, bay_id: Str, monday: Date) -> List<(Te
   spec saved = in_week(@saved_counts(bay_id), monday)
   prove saved.strictly_sorted((a, b) => a.0 < b.0)
   prove every (id, count) in found {
-    @counts.entries().has((id, count)) and count.report.day.monday() == monday
+    @counts.entries().has((id, count)) and count.monday() == monday
   }
 
   prove every (id, count) in saved { @counts.row(id) == count and count.report.bay_id == bay_id }
@@ -56,18 +56,71 @@ pub fn State.counts_in(self, _user: User, bay_id: Str, monday: Date) -> List<(Te
   found
 }
 
-// A bay's counts, latest first, in as many of its counted weeks as `max_weeks` allows. It never
-// stops partway through a week.
-pub fn State.latest_counts(self, _user: User, bay_id: Str, max_weeks: Int) -> List<(Text, Count)> {
-  var found = List<(Text, Count)>(), mondays = Set<Date>()
-  for row in @counts.all_by(it => it.bay_and_week).under(bay_id).reversed() {
-    count = row.value()
-    mondays.add(count.report.day.monday())
-    if mondays.size > max_weeks { break }
-    found.push((row.key(), count))
+// The Mondays of a bay's latest counted weeks, oldest first.
+pub fn State.counted_weeks(self, _user: User, bay_id: Str, max_weeks: Int) -> List<Date> {
+  require max_weeks >= 0
+  claim are_latest_weeks(result, @saved_counts(bay_id), max_weeks)
+
+  spec saved = @saved_counts(bay_id)
+  var mondays = List<Date>(), end = Int.max_value()
+  while mondays.size < max_weeks {
+    invariant mondays.size <= max_weeks and mondays.strictly_sorted((a, b) => a > b)
+    invariant every monday in mondays { monday.day_number() >= end and is_counted(saved, monday) }
+    invariant every (_, count) in saved {
+      mondays.has(count.monday()) or count.monday().day_number() < end
+    }
+
+    monday = @week_before(bay_id, end) else break
+    end = monday.day_number()
+    mondays.push(monday)
   }
 
-  found
+  mondays.reversed()
+}
+
+// The Monday of a bay's last counted week that began before the day whose number is `end`.
+fn State.week_before(self, bay_id: Str, end: Int) -> Date? {
+  claim if result is some(monday) {
+    monday.day_number() < end and is_counted(@saved_counts(bay_id), monday)
+  }
+
+  claim every (_, count) in @saved_counts(bay_id) {
+    if count.monday().day_number() < end { result is some(monday) and count.monday() <= monday }
+  }
+
+  found = @last_before(bay_id, end)
+  prove every (id, count) in @saved_counts(bay_id) {
+    @counts.row(id) == count and count.report.bay_id == bay_id
+  }
+
+  (last_id, last) = try found.first()
+  prove @counts.entries().has((last_id, last))
+  prove @saved_counts(bay_id).has((last_id, last))
+  last.monday()
+}
+
+// One of that week's counts, if there is such a week. The proof about this walk takes a long
+// search, and is only found while the walk has a function to itself.
+fn State.last_before(self, bay_id: Text, end: Int) -> List<(Text, Count)> {
+  claim every (id, count) in result {
+    @counts.row(id) == count and count.report.bay_id == bay_id and count.monday().day_number() < end
+  }
+
+  claim every id: Text {
+    if @counts.row(id) is some(count)
+        and count.report.bay_id == bay_id
+        and count.monday().day_number() < end {
+      result.size == 1 and count.monday().day_number() <= result[0].1.monday().day_number()
+    }
+  }
+
+  @counts
+    .all_by(it => it.bay_and_week)
+    .under(bay_id)
+    .before((bay_id, end))
+    .reversed()
+    .limit(1)
+    .to_list()
 }
 
 pub type CountAction = correct | remove

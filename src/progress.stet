@@ -6,7 +6,6 @@ import ../share/limits { Limits }
 import ../share/pooling { pool, Week }
 import ./bays { ListedBay }
 import ./counts { ListedCount }
-import ./records { Count }
 import ./releases { Target }
 import ./state { State }
 
@@ -27,9 +26,7 @@ const overview_weeks = 6
 
 export query overview(user: User, db: State, now: Now) -> Overview {
   today = db.today(now)
-  progress = bays.in_use(user, db).map(bay => {
-    progress_of(user, db, bay, db.latest_counts(user, bay.id, overview_weeks), today)
-  })
+  progress = bays.in_use(user, db).map(bay => progress_of(user, db, bay, overview_weeks, today))
 
   Overview { today, limits: db.settings(user).limits, bays: progress }
 }
@@ -46,25 +43,22 @@ table max_weeks(span: Span) -> Int {
 pub data History { today: Date, limits: Limits, bay: BayProgress, counts: List<ListedCount> }
 
 export query history(user: User, db: State, now: Now, id: Text, span: Span) -> History {
-  (today, bay) = (db.today(now), ListedBay(id, db.bay(user, id)))
-  latest = db.latest_counts(user, id, max_weeks(span))
-  listed = latest.map(((count_id, count)) => ListedCount(user, db, count_id, count))
+  today = db.today(now)
+  bay = progress_of(user, db, ListedBay(id, db.bay(user, id)), max_weeks(span), today)
+  listed = bay.weeks
+    .flat_map(week => db.counts_in(user, id, week.monday))
+    .map(((count_id, count)) => ListedCount(user, db, count_id, count))
   History {
     today,
     limits: db.settings(user).limits,
-    bay: progress_of(user, db, bay, latest, today),
-    counts: listed.reversed().sorted_by(count => count.report.day).reversed(),
+    bay,
+    counts: listed.sorted_by(count => count.report.day).reversed(),
   }
 }
 
-// `latest` has to cover at least the bay's last two counted weeks, which the advice goes by.
-fn progress_of(
-  user: User,
-  db: State,
-  bay: ListedBay,
-  latest: [(Text, Count)],
-  today: Date,
-) -> BayProgress {
+fn progress_of(user: User, db: State, bay: ListedBay, week_limit: Int, today: Date) -> BayProgress {
+  mondays = db.counted_weeks(user, bay.id, week_limit)
+  latest = mondays.flat_map(monday => db.counts_in(user, bay.id, monday))
   reports = latest.map(((_, count)) => count.report)
   weeks = pool(reports)
   release_days = db.releases_in(user, bay.id).map(((_, release)) => release.day).sorted()

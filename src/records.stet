@@ -36,6 +36,8 @@ pub BayIndexes is store.Indexes<Text, Bay> {
 
 pub data Count { report: Report, author_id: Text }
 
+pub fn Count.monday(self) -> Date { @report.day.monday() }
+
 // A week is its Monday's day number, since a proof can follow a range of numbers but not of dates.
 pub data CountIndexes { bay_and_week: store.Index<(Text, Int)> }
 

@@ -14,7 +14,7 @@ import ./records {
   Bay, BayIndexes, Count, CountIndexes, Release, ReleaseIndexes, Settings, UserName,
 }
 import ./roles { Role }
-import ./totals { in_week }
+import ./totals { are_latest_weeks, in_week, is_counted }
 
 pub type State {
   pub names: store.Table<Text, UserName> = store.Table(),  // by user id

@@ -5,7 +5,23 @@ import ../share/reports { Report }
 import ./records { Count }
 
 pub spec fn in_week(counts: [(Text, Count)], monday: Date) -> [(Text, Count)] {
-  counts.filter(((_, count)) => count.report.day.monday() == monday)
+  counts.filter(((_, count)) => count.monday() == monday)
+}
+
+pub spec fn is_counted(counts: [(Text, Count)], monday: Date) -> Bool {
+  any (_, count) in counts { count.monday() == monday }
+}
+
+// Whether these are the Mondays of the latest weeks that have counts, oldest first. A week is left
+// out only if there are `max_weeks` later ones.
+pub spec fn are_latest_weeks(mondays: [Date], counts: [(Text, Count)], max_weeks: Int) -> Bool {
+  mondays.size <= max_weeks
+    and mondays.strictly_sorted((a, b) => a < b)
+    and (every monday in mondays { is_counted(counts, monday) })
+    and every (_, count) in counts {
+      mondays.has(count.monday())
+        or (mondays.size == max_weeks and every monday in mondays { count.monday() < monday })
+    }
 }
 
 // Whether a week has just the leaves and insects of these counts.
