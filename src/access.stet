@@ -95,7 +95,6 @@ fn State.week_before(self, bay_id: Str, end: Int) -> Date? {
 
   (last_id, last) = try found.first()
   prove @counts.entries().has((last_id, last))
-  prove @saved_counts(bay_id).has((last_id, last))
   last.monday()
 }
 
@@ -151,6 +150,18 @@ pub fn State.count_to_change(self, user: User, id: Str, action: CountAction) -> 
 
 pub fn State.all_releases(self, _user: User) -> List<(Text, Release)> { @releases.all().to_list() }
 
+pub spec fn State.saved_releases(self, bay_id: Str) -> [(Text, Release)] {
+  @releases.entries().filter(((_, release)) => release.bay_id == bay_id)
+}
+
 pub fn State.releases_in(self, _user: User, bay_id: Str) -> List<(Text, Release)> {
-  @releases.all_with_key(it => it.bay, bay_id).to_list()
+  claim identical(result, @saved_releases(bay_id))
+
+  found = @releases.all_with_key(it => it.bay, bay_id).to_list()
+  spec saved = @saved_releases(bay_id)
+  prove every (id, release) in saved { @releases.row(id) == release and release.bay_id == bay_id }
+  prove every row in found { saved.has(row) }
+  prove every row in saved { found.has(row) }
+  proof same_members_sorted(found, saved, (a, b) => a.0 < b.0)
+  found
 }

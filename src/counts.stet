@@ -44,10 +44,6 @@ fn pooled_week(counts: [(Text, Count)], monday: Date) -> Week? {
 
   reports = counts.map(((_, count)) => count.report)
   found = pool(reports).first_where(week => week.monday == monday)
-  prove if found is none {
-    every report in reports { report.day.monday() != monday }
-  }
-
   proof totals_counts(found, monday, counts)
   found
 }

@@ -3,11 +3,14 @@ import time { Date }
 import server/backend { Now, User }
 import ../share/advice { Advice, advise }
 import ../share/limits { Limits }
-import ../share/pooling { pool, Week }
+import ../share/pooling { Week }
 import ./bays { ListedBay }
 import ./counts { ListedCount }
+import ./records { Count, Release }
 import ./releases { Target }
 import ./state { State }
+import ./totals { are_latest_weeks, in_week, is_last_day, is_total }
+import ./weeks
 
 // `weeks` and `release_days` are oldest first.
 pub data BayProgress {
@@ -57,19 +60,35 @@ export query history(user: User, db: State, now: Now, id: Text, span: Span) -> H
 }
 
 fn progress_of(user: User, db: State, bay: ListedBay, week_limit: Int, today: Date) -> BayProgress {
-  mondays = db.counted_weeks(user, bay.id, week_limit)
-  latest = mondays.flat_map(monday => db.counts_in(user, bay.id, monday))
-  reports = latest.map(((_, count)) => count.report)
-  weeks = pool(reports)
+  require week_limit >= 2
+  claim result.id == bay.id and result.name == bay.name
+  claim has_latest_weeks(result, db.saved_counts(bay.id), week_limit)
+  claim has_every_release(result, db.saved_releases(bay.id))
+  claim if not bay.is_retired {
+    result.advice == advise(result.weeks, result.release_days, db.settings(user).limits, today)
+  }
+
+  (latest, last_counted) = weeks.latest(user, db, bay.id, week_limit)
   release_days = db.releases_in(user, bay.id).map(((_, release)) => release.day).sorted()
-  advised = advise(weeks, release_days, db.settings(user).limits, today)
+  advised = advise(latest, release_days, db.settings(user).limits, today)
   BayProgress {
     id: bay.id,
     name: bay.name,
     advice: if bay.is_retired { Advice { ..advised, status: :retired } } else { advised },
-    weeks,
-    last_counted: reports.map(report => report.day).max(),
+    weeks: latest,
+    last_counted,
     release_days,
     target: releases.target(user, db, bay.id),
   }
+}
+
+spec fn has_latest_weeks(bay: BayProgress, counts: [(Text, Count)], week_limit: Int) -> Bool {
+  are_latest_weeks(bay.weeks.map(week => week.monday), counts, week_limit)
+    and (every week in bay.weeks { is_total(week, in_week(counts, week.monday)) })
+    and is_last_day(bay.last_counted, counts)
+}
+
+spec fn has_every_release(bay: BayProgress, saved: [(Text, Release)]) -> Bool {
+  is_permutation(bay.release_days, saved.map(((_, release)) => release.day))
+    and every i in 1..bay.release_days.size { bay.release_days[i - 1] <= bay.release_days[i] }
 }

@@ -24,12 +24,21 @@ pub spec fn are_latest_weeks(mondays: [Date], counts: [(Text, Count)], max_weeks
     }
 }
 
+// Whether this is the day of the latest count, or none if there are no counts.
+pub spec fn is_last_day(last: Date?, counts: [(Text, Count)]) -> Bool {
+  day = last else return counts.is_empty()
+  (any (_, count) in counts { count.report.day == day })
+    and every (_, count) in counts { count.report.day <= day }
+}
+
 // Whether a week has just the leaves and insects of these counts.
 pub spec fn is_total(week: Week?, counts: [(Text, Count)]) -> Bool {
   (week?.leaves else 0) == counts.sum(((_, count)) => count.report.leaves)
     and (week?.pests else 0) == counts.sum(((_, count)) => count.report.pests)
     and (week?.predators else 0) == counts.sum(((_, count)) => count.report.predators)
 }
+
+// ## Lemmas
 
 // Carries what `pool` claims about some reports over to the counts that they came from.
 pub proof fn totals_counts(week: Week?, monday: Date, counts: [(Text, Count)]) {
@@ -48,4 +57,28 @@ proof fn sums_week(counts: [(Text, Count)], monday: Date, amount: fn(Report) -> 
     == in_week(counts, monday).sum(((_, count)) => amount(count.report))
 
   if counts.size > 0 { sums_week(counts[..counts.size - 1], monday, amount) }
+}
+
+// The latest count of all is among those of the latest weeks.
+pub proof fn ends_in_last_week(
+  last: Date?,
+  counts: [(Text, Count)],
+  saved: [(Text, Count)],
+  mondays: [Date],
+  max_weeks: Int,
+) {
+  require max_weeks >= 1, are_latest_weeks(mondays, saved, max_weeks), is_last_day(last, counts)
+  require every row in counts { saved.has(row) }
+  require every row in saved {
+    if mondays.has(row.1.monday()) { counts.has(row) }
+  }
+
+  claim is_last_day(last, saved)
+
+  if mondays.size > 0 {
+    prove is_counted(saved, mondays[0])
+    prove every (_, count) in saved {
+      if count.monday() < mondays[0] { count.report.day < mondays[0] }
+    }
+  }
 }

@@ -1,0 +1,71 @@
+// Fetches a bay's counts in whole weeks, and pools them.
+import time { Date }
+import server/backend { User }
+import ../share/pooling { pool, Week }
+import ./records { Count }
+import ./state { State }
+import ./totals {
+  are_latest_weeks, ends_in_last_week, in_week, is_counted, is_last_day, is_total, totals_counts,
+}
+
+// A bay's latest counted weeks, oldest first, and the day of its latest count.
+pub fn latest(user: User, db: State, bay_id: Str, max_weeks: Int) -> (List<Week>, Date?) {
+  require max_weeks >= 1
+  spec saved = db.saved_counts(bay_id)
+  claim are_latest_weeks(result.0.map(week => week.monday), saved, max_weeks)
+  claim every week in result.0 { is_total(week, in_week(saved, week.monday)) }
+  claim is_last_day(result.1, saved)
+
+  mondays = db.counted_weeks(user, bay_id, max_weeks)
+  counts = counts_in(user, db, bay_id, mondays)
+  prove every monday in mondays { is_counted(counts, monday) }
+  last_day = counts.map(((_, count)) => count.report.day).max()
+  proof ends_in_last_week(last_day, counts, saved, mondays, max_weeks)
+  (pooled(counts, proof_only(mondays)), last_day)
+}
+
+// `mondays` is the weeks that the counts fall in, which only the proof needs.
+fn pooled(counts: [(Text, Count)], mondays: ProofOnly<[Date]>) -> List<Week> {
+  proved require mondays.strictly_sorted((a, b) => a < b)
+  proved require every monday in mondays { is_counted(counts, monday) }
+  proved require every (_, count) in counts { mondays.has(count.monday()) }
+  claim identical(result.map(week => week.monday), mondays)
+  claim every week in result { is_total(week, in_week(counts, week.monday)) }
+
+  reports = counts.map(((_, count)) => count.report)
+  weeks = pool(reports)
+  spec found = weeks.map(week => week.monday)
+  prove every monday in found { mondays.has(monday) }
+  proof same_members_sorted(found, mondays, (a, b) => a < b)
+  prove every week in weeks { is_total(week, in_week(counts, week.monday)) } by {
+    totals_counts(week, week.monday, counts)
+  }
+
+  weeks
+}
+
+// All of a bay's counts in these weeks, each of them once.
+pub fn counts_in(user: User, db: State, bay_id: Str, mondays: [Date]) -> List<(Text, Count)> {
+  proved require mondays.strictly_sorted((a, b) => a < b)
+  spec saved = db.saved_counts(bay_id)
+  claim every monday in mondays { identical(in_week(result, monday), in_week(saved, monday)) }
+  claim every row in result { saved.has(row) and mondays.has(row.1.monday()) }
+  claim every row in saved {
+    if mondays.has(row.1.monday()) { result.has(row) }
+  }
+
+  var found = List<(Text, Count)>()
+  for done, monday in mondays {
+    invariant every i in 0..done {
+      identical(in_week(found, mondays[i]), in_week(saved, mondays[i]))
+    }
+
+    invariant every row in found { saved.has(row) and mondays[..done].has(row.1.monday()) }
+
+    week = db.counts_in(user, bay_id, monday)
+    prove every row in found { row.1.monday() < monday }
+    found.append(week)
+  }
+
+  found
+}
