@@ -18,6 +18,11 @@ pub fn check_grower(tx: Tx, job: GrowersJob) {
 
 // ## Settings and bays
 
+// Claims use these, and `saved_counts` and `saved_releases`, to say what's in the tables.
+pub spec fn State.saved_limits(self) -> Limits { @chosen.limits }
+pub spec fn State.saved_bays(self) -> [(Text, Bay)] { @bays.entries() }
+pub spec fn State.saved_bay(self, id: Str) -> Bay? { @bays.row(id) }
+
 pub fn State.settings(self, _user: User) -> Settings { @chosen }
 
 pub fn State.all_bays(self, _user: User) -> List<(Text, Bay)> { @bays.all().to_list() }

@@ -15,13 +15,30 @@ pub fn ListedBay.new(id: Str, bay: Bay) -> ListedBay {
 }
 
 pub fn in_use(user: User, db: State) -> List<ListedBay> {
+  claim every bay in result {
+    db.saved_bay(bay.id) is some(saved)
+      and saved.name == bay.name
+      and not saved.is_retired
+      and not bay.is_retired
+  }
+
+  claim every (id, saved) in db.saved_bays() {
+    saved.is_retired or any bay in result { bay.id == id }
+  }
+
+  claim result.all_distinct(bay => bay.id)
+
   by_name(user, db).filter(bay => not bay.is_retired)
 }
 
 // Every bay, in the order of their names, where Bay 9 comes before Bay 10.
 fn by_name(user: User, db: State) -> List<ListedBay> {
+  claim is_permutation(result, db.saved_bays().map(((id, bay)) => ListedBay(id, bay)))
+
   var bays = db.all_bays(user).map(((id, bay)) => ListedBay(id, bay))
+  spec unsorted = bays
   text_order.sort_by(edit bays, bay => bay.name)
+  prove is_permutation(bays, unsorted)
   bays
 }
 

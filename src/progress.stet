@@ -6,10 +6,10 @@ import ../share/limits { Limits }
 import ../share/pooling { Week }
 import ./bays { ListedBay }
 import ./counts { ListedCount }
-import ./records { Count, Release }
+import ./records { Bay, Count, Release }
 import ./releases { Target }
 import ./state { State }
-import ./totals { are_latest_weeks, in_week, is_last_day, is_total }
+import ./totals { are_latest_weeks, has_unchecked_pests, in_week, is_last_day, is_total }
 import ./weeks
 
 // `weeks` and `release_days` are oldest first.
@@ -28,9 +28,18 @@ pub data Overview { today: Date, limits: Limits, bays: List<BayProgress> }
 const overview_weeks = 6
 
 export query overview(user: User, db: State, now: Now) -> Overview {
+  claim succeeds and result.today == db.today(now) and result.limits == db.saved_limits()
+  claim succeeds and every bay in result.bays { follows_records(bay, db, 6, result.today) }
+  claim succeeds and every bay in result.bays { avoids_harms(bay, db, result.today) }
+
+  // It has each bay that's in use, once, and no other.
+  claim succeeds and result.bays.all_distinct(bay => bay.id)
+  claim succeeds and every (id, saved) in db.saved_bays() {
+    saved.is_retired != any bay in result.bays { bay.id == id }
+  }
+
   today = db.today(now)
   progress = bays.in_use(user, db).map(bay => progress_of(user, db, bay, overview_weeks, today))
-
   Overview { today, limits: db.settings(user).limits, bays: progress }
 }
 
@@ -46,10 +55,26 @@ table max_weeks(span: Span) -> Int {
 pub data History { today: Date, limits: Limits, bay: BayProgress, counts: List<ListedCount> }
 
 export query history(user: User, db: State, now: Now, id: Text, span: Span) -> History {
+  spec asked_for = match span {
+    :quarter => 13
+    :half_year => 26
+    :everything => Int.max_value()
+  }
+
+  claim succeeds == (db.saved_bay(id) is not none)
+  claim if succeeds {
+    result.today == db.today(now) and result.limits == db.saved_limits()
+  }
+
+  claim if succeeds {
+    result.bay.id == id and follows_records(result.bay, db, asked_for, result.today)
+  }
+
+  claim if succeeds { avoids_harms(result.bay, db, result.today) }
+
   today = db.today(now)
   bay = progress_of(user, db, ListedBay(id, db.bay(user, id)), max_weeks(span), today)
-  listed = bay.weeks
-    .flat_map(week => db.counts_in(user, id, week.monday))
+  listed = weeks.counts_in(user, db, id, bay.weeks.map(week => week.monday))
     .map(((count_id, count)) => ListedCount(user, db, count_id, count))
   History {
     today,
@@ -60,15 +85,13 @@ export query history(user: User, db: State, now: Now, id: Text, span: Span) -> H
 }
 
 fn progress_of(user: User, db: State, bay: ListedBay, week_limit: Int, today: Date) -> BayProgress {
-  require week_limit >= 2
-  claim result.id == bay.id and result.name == bay.name
-  claim has_latest_weeks(result, db.saved_counts(bay.id), week_limit)
-  claim has_every_release(result, db.saved_releases(bay.id))
-  claim if not bay.is_retired {
-    result.advice == advise(result.weeks, result.release_days, db.settings(user).limits, today)
-  }
+  proved require week_limit >= 2  // The advice goes by the last two counted weeks.
+  proved require db.saved_bay(bay.id) == Bay { name: bay.name, is_retired: bay.is_retired }
+  claim result.id == bay.id and follows_records(result, db, week_limit, today)
+  claim avoids_harms(result, db, today)
 
   (latest, last_counted) = weeks.latest(user, db, bay.id, week_limit)
+  proof totals.shows_unchecked_pests(latest, db.saved_counts(bay.id), week_limit)
   release_days = db.releases_in(user, bay.id).map(((_, release)) => release.day).sorted()
   advised = advise(latest, release_days, db.settings(user).limits, today)
   BayProgress {
@@ -82,6 +105,17 @@ fn progress_of(user: User, db: State, bay: ListedBay, week_limit: Int, today: Da
   }
 }
 
+// ## What's claimed of each bay that's shown
+
+spec fn follows_records(bay: BayProgress, db: State, week_limit: Int, today: Date) -> Bool {
+  saved = db.saved_bay(bay.id) else return false
+  advised = advise(bay.weeks, bay.release_days, db.saved_limits(), today)
+  bay.name == saved.name
+    and has_latest_weeks(bay, db.saved_counts(bay.id), week_limit)
+    and has_every_release(bay, db.saved_releases(bay.id))
+    and if saved.is_retired { bay.advice.status is :retired } else { bay.advice == advised }
+}
+
 spec fn has_latest_weeks(bay: BayProgress, counts: [(Text, Count)], week_limit: Int) -> Bool {
   are_latest_weeks(bay.weeks.map(week => week.monday), counts, week_limit)
     and (every week in bay.weeks { is_total(week, in_week(counts, week.monday)) })
@@ -91,4 +125,15 @@ spec fn has_latest_weeks(bay: BayProgress, counts: [(Text, Count)], week_limit: 
 spec fn has_every_release(bay: BayProgress, saved: [(Text, Release)]) -> Bool {
   is_permutation(bay.release_days, saved.map(((_, release)) => release.day))
     and every i in 1..bay.release_days.size { bay.release_days[i - 1] <= bay.release_days[i] }
+}
+
+// The harms, in terms of the saved rows alone: a second release before the first has had its time,
+// and an all-clear where pests were last seen with nothing to eat them.
+spec fn avoids_harms(bay: BayProgress, db: State, today: Date) -> Bool {
+  is_too_soon = any (_, release) in db.saved_releases(bay.id) {
+    time.days_between(release.day, today) < db.saved_limits().waiting_days
+  }
+
+  not (is_too_soon and bay.advice.status is :needs_release)
+    and not (has_unchecked_pests(db.saved_counts(bay.id)) and bay.advice.status.is_winning())
 }

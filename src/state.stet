@@ -10,6 +10,7 @@ import server/backend { User }
 import server/members
 import server/saved_state { Tx }
 import server/store
+import ../share/limits { Limits }
 import ./records {
   Bay, BayIndexes, Count, CountIndexes, Release, ReleaseIndexes, Settings, UserName,
 }

@@ -1,6 +1,5 @@
 // These tests break each rule in `State.rules` on purpose. The mutations never do, so nothing else
 // would notice if a rule were weakened or removed.
-import ../share/limits { Limits }
 import ../share/reports { Report }
 
 const yesterday = Date { year: 2027, month: 2, day: 28 }

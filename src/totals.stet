@@ -1,4 +1,4 @@
-// What it means for a week to be pooled from saved counts. Only claims and proofs use this.
+// What it means for weeks to be pooled from saved counts. Only claims and proofs use this.
 import time { Date }
 import ../share/pooling { adds_up, part_in, Week }
 import ../share/reports { Report }
@@ -36,6 +36,18 @@ pub spec fn is_total(week: Week?, counts: [(Text, Count)]) -> Bool {
   (week?.leaves else 0) == counts.sum(((_, count)) => count.report.leaves)
     and (week?.pests else 0) == counts.sum(((_, count)) => count.report.pests)
     and (week?.predators else 0) == counts.sum(((_, count)) => count.report.predators)
+}
+
+pub spec fn has_unchecked_pests(counts: [(Text, Count)]) -> Bool {
+  any (_, count) in counts { is_unchecked(count, counts) }
+}
+
+// Whether this count found a pest in the last counted week, when nobody found a predator.
+spec fn is_unchecked(count: Count, counts: [(Text, Count)]) -> Bool {
+  count.report.pests > 0 and every (_, other) in counts {
+    other.monday() < count.monday()
+      or (other.monday() == count.monday() and other.report.predators == 0)
+  }
 }
 
 // ## Lemmas
@@ -80,5 +92,26 @@ pub proof fn ends_in_last_week(
     prove every (_, count) in saved {
       if count.monday() < mondays[0] { count.report.day < mondays[0] }
     }
+  }
+}
+
+// Pests that nothing was eating show up as such in the last pooled week.
+pub proof fn shows_unchecked_pests(latest: [Week], counts: [(Text, Count)], week_limit: Int) {
+  require week_limit >= 1, are_latest_weeks(latest.map(week => week.monday), counts, week_limit)
+  require every week in latest { is_total(week, in_week(counts, week.monday)) }
+  claim if has_unchecked_pests(counts) {
+    latest.last() is some(week) and week.pests > 0 and week.predators == 0
+  }
+
+  if counts.first_where(((_, count)) => is_unchecked(count, counts)) is some((id, count)) {
+    mondays = latest.map(week => week.monday)
+    prove latest.size > 0
+    week = latest[latest.size - 1]
+    prove is_counted(counts, mondays[latest.size - 1])
+    prove week.monday <= count.monday()
+    prove week.monday == count.monday()
+    prove in_week(counts, week.monday).has((id, count))
+    prove every (_, other) in in_week(counts, week.monday) { other.report.predators == 0 }
+    prove week.predators == 0
   }
 }
