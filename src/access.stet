@@ -18,7 +18,7 @@ pub fn check_grower(tx: Tx, job: GrowersJob) {
 
 // ## Settings and bays
 
-// Claims use these, and `saved_counts` and `saved_releases`, to say what's in the tables.
+// Claims say what's in the tables with the spec functions whose names begin with `saved`.
 pub spec fn State.saved_limits(self) -> Limits { @chosen.limits }
 pub spec fn State.saved_bays(self) -> [(Text, Bay)] { @bays.entries() }
 pub spec fn State.saved_bay(self, id: Str) -> Bay? { @bays.row(id) }
@@ -37,6 +37,8 @@ pub fn State.bay_named(self, _user: User, name: Str) -> (Text, Bay)? {
 }
 
 // ## Counts
+
+pub spec fn State.saved_count(self, id: Str) -> Count? { @counts.row(id) }
 
 // All of a bay's counts, found with no index and no limit. Claims compare what's shown with these.
 pub spec fn State.saved_counts(self, bay_id: Str) -> [(Text, Count)] {
@@ -154,6 +156,8 @@ pub fn State.count_to_change(self, user: User, id: Str, action: CountAction) -> 
 // Lists of them are in the order that they were recorded, which may not be that of their days.
 
 pub fn State.all_releases(self, _user: User) -> List<(Text, Release)> { @releases.all().to_list() }
+
+pub spec fn State.saved_release(self, id: Str) -> Release? { @releases.row(id) }
 
 pub spec fn State.saved_releases(self, bay_id: Str) -> [(Text, Release)] {
   @releases.entries().filter(((_, release)) => release.bay_id == bay_id)

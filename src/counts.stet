@@ -69,6 +69,14 @@ pub fn ListedCount.new(user: User, db: State, id: Str, count: Count) -> ListedCo
 }
 
 export mutation add(user: User, edit db: State, edit tx: Tx, report: Report) {
+  claim succeeds == entries.is_open(old db, report.bay_id, report.day, (old db).today(tx.now))
+  claim if succeeds {
+    any id: Text {
+      (old db).saved_count(id) is none
+        and db.has_set_count(old db, id, Count { report, author_id: tx.user_id })
+    }
+  }
+
   entries.check_in_use(user, db, report.bay_id)
   entries.check_day(report.day, db.today(tx.now))
   db.add_count(tx.new_id(), Count { report, author_id: tx.user_id })
@@ -81,6 +89,12 @@ export mutation correct(
   id: Text,
   change: Edit<Report>,
 ) -> Report {
+  claim if succeeds {
+    (old db).saved_count(id) is some(was)
+      and result == change.over(was.report)
+      and db.has_set_count(old db, id, Count { ..was, report: result })
+  }
+
   saved = db.count_to_change(user, id, :correct)
   report = change.over(saved.report)
   entries.check_in_use(user, db, report.bay_id)
@@ -91,6 +105,10 @@ export mutation correct(
 
 // It isn't removed if it has been corrected since the person saw it.
 export mutation remove(user: User, edit db: State, id: Text, seen: Seen<Report>) {
+  claim if succeeds {
+    (old db).saved_count(id)?.report == seen.value and db.has_set_count(old db, id, none)
+  }
+
   seen.check_unchanged(db.count_to_change(user, id, :remove).report)
   db.remove_count(id)
 }

@@ -7,6 +7,11 @@ import ./state { State }
 // A browser's date field makes it easy to type the year 0027, which would bend the bay's path.
 const max_days_late = 366
 
+// Whether a count or a release may be entered for this bay and day. Only claims use this.
+pub spec fn is_open(db: State, bay_id: Str, day: Date, today: Date) -> Bool {
+  db.saved_bay(bay_id)?.is_retired == false and 0 <= time.days_between(day, today) <= 366
+}
+
 pub fn check_day(day: Date, today: Date) {
   if day > today {
     fail calls.invalid("That day hasn't come yet in the greenhouse.", field: "day")

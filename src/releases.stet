@@ -7,6 +7,7 @@ import ../share/reports { Note }
 import ./account
 import ./entries
 import ./records { Release }
+import ./roles { Role }
 import ./state { check_grower, State }
 
 pub type Predators = records.Predators
@@ -57,6 +58,24 @@ export mutation record(
   seen: Seen<Target>,
   details: NewRelease,
 ) {
+  spec asked = Release {
+    bay_id: seen.value.bay_id,
+    day: details.day,
+    predators: details.predators,
+    note: details.note,
+    author_id: old tx.user_id,
+  }
+
+  claim succeeds
+    == (tx.role >= Role.grower.rank()
+      and entries.is_open(old db, asked.bay_id, asked.day, (old db).today(tx.now))
+      and seen.value.last_release_id == (old db).saved_releases(asked.bay_id).last()?.0)
+  claim if succeeds {
+    any id: Text {
+      (old db).saved_release(id) is none and db.has_set_release(old db, id, asked)
+    }
+  }
+
   check_grower(tx, :record_releases)
   bay_id = seen.value.bay_id
   entries.check_in_use(user, db, bay_id)
@@ -73,6 +92,9 @@ export mutation record(
 // A release is never edited, so its id says all that the grower saw. Removing one that has already
 // gone does nothing.
 export mutation remove(_user: User, edit db: State, edit tx: Tx, id: Text) {
+  claim succeeds == (tx.role >= Role.grower.rank())
+  claim if succeeds { db.has_set_release(old db, id, none) }
+
   check_grower(tx, :record_releases)
   db.remove_release(id)
 }

@@ -133,6 +133,20 @@ fn State.is_in_use(self, bay_id: Str) -> Bool {
   @bays.get(bay_id)?.is_retired == false
 }
 
+// Whether this is `before`, but for one count, which is now `count`, or has gone if that's none.
+pub spec fn State.has_set_count(self, before: State, id: Str, count: Count?) -> Bool {
+  @counts.row(id) == count
+    and @counts.differs_only_at(before.counts, id)
+    and identical(self, State { ..before, counts: @counts })
+}
+
+// The same for one release.
+pub spec fn State.has_set_release(self, before: State, id: Str, release: Release?) -> Bool {
+  @releases.row(id) == release
+    and @releases.differs_only_at(before.releases, id)
+    and identical(self, State { ..before, releases: @releases })
+}
+
 // The date in the greenhouse.
 pub fn State.today(self, now: Moment) -> Date {
   zone = tzdata.load(@chosen.zone) else panic("a rule keeps the time zone a real one")
