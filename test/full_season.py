@@ -1,111 +1,306 @@
 #!/usr/bin/env python3
-"""Gives the built server a year of counts for a large greenhouse, restarts it, and compares its
-advice with a plain model that shares none of its code."""
-import datetime
+"""Has four people give the built server a year of counts for a large greenhouse, and then correct,
+move and remove them while the grower changes the releases, the bays and the limits. After each
+round of that, it compares the replies with a plain model that shares none of the server's code."""
 import json
 import os
 import random
+import re
 import subprocess
 import time
-import uuid
+from collections import Counter
 from concurrent.futures import ThreadPoolExecutor
+from datetime import date, datetime, timedelta, timezone
 from fractions import Fraction
+from pathlib import Path
 from urllib.request import HTTPCookieProcessor, ProxyHandler, Request, build_opener
+from uuid import uuid4
 
 BAYS, WEEKS, COUNTS_PER_WEEK = 40, 52, 3
-RATIO, WAITING_DAYS = 10, 14
-GROWER = {"email": "grower@example.com", "password": "a-long-password"}
-URL = os.environ["URL"]
-browser = build_opener(ProxyHandler({}), HTTPCookieProcessor())
+LIMITS = [(10, 14), (2.5, 7), (4, 0), (0.1, 365), (1000, 14), (5, 21)]  # one for each round
+SPANS = {"quarter": 13, "half_year": 26, "everything": WEEKS}
+FIGURES = ("leaves", "pests", "predators")
+URL, PASSWORD, LOG = os.environ["URL"], "a-long-password", Path("server.log")
+
+# The greenhouse is put where it's about noon, so that the day doesn't change during the run.
+NOW = datetime.now(timezone.utc)
+ZONE, TODAY = f"Etc/GMT{NOW.hour - 12:+}", NOW.date()
+
+# The model. Each count and release has a note that no other has, and is kept under that.
+bays, counts, releases, limits = {}, {}, {}, {}
+rng, seen = random.Random(1), Counter()
 
 
-def call(export, **arguments):
-    key = str(uuid.uuid4())
-    headers = {"content-type": "application/json", "idempotency-key": key, "origin": URL}
-    request = Request(f"{URL}/_calls/{export}", json.dumps(arguments).encode(), headers)
-    with browser.open(request, timeout=60) as reply:
-        return json.loads(reply.read() or "null")
+# ## The server and its users
+
+
+class Person:
+    def __init__(self, name):
+        self.name, self.email = name, f"{name.lower()}@example.com"
+        self.browser = build_opener(ProxyHandler({}), HTTPCookieProcessor())
+
+    def call(self, export, **arguments):
+        key = str(uuid4())
+        headers = {"content-type": "application/json", "idempotency-key": key, "origin": URL}
+        request = Request(f"{URL}/_calls/{export}", json.dumps(arguments).encode(), headers)
+        with self.browser.open(request, timeout=60) as reply:
+            return json.loads(reply.read() or "null")
+
+
+grower = Person("Grower")
+people = [grower, Person("Ann"), Person("Bo"), Person("Cy")]
+
+
+def wait_for(what, attempt):
+    for _ in range(300):
+        try:
+            return attempt()
+        except (OSError, IndexError):
+            time.sleep(0.1)
+    raise SystemExit(f"Gave up waiting for {what}.")
 
 
 def start():
-    settings = {"ADMIN_EMAIL": GROWER["email"], "ADMIN_PASSWORD": GROWER["password"]}
-    program = os.environ["PROGRAM"]
-    server = subprocess.Popen([program], env=os.environ | settings, stderr=subprocess.DEVNULL)
-    for _ in range(300):
-        try:
-            browser.open(f"{URL}/healthz", timeout=5).close()
-            return server
-        except OSError:
-            time.sleep(0.1)
-    server.kill()
-    raise SystemExit("The server didn't start.")
+    settings = {"ADMIN_EMAIL": grower.email, "ADMIN_PASSWORD": PASSWORD, "SMTP": "log"}
+    with LOG.open("a") as log:
+        return subprocess.Popen([os.environ["PROGRAM"]], env=os.environ | settings, stderr=log)
 
 
-def make_bay(number, today, rng):
-    bay_id = call("bays/add", name=f"Bay {number}")
-    reports = [
-        {
-            "bay_id": bay_id,
-            "day": str(today - datetime.timedelta(days=rng.randrange(7 * WEEKS))),
-            "leaves": rng.randint(1, 100),
-            "pests": rng.randint(0, 200),
-            "predators": rng.choice([0, rng.randint(0, 25)]),
-            "note": "",
-        }
-        for _ in range(WEEKS * COUNTS_PER_WEEK)
-    ]
-    released = today - datetime.timedelta(days=rng.randrange(40))
-    seen = {"bay_id": bay_id, "last_release_id": None}
-    call("releases/record", seen=seen, details={"day": str(released), "predators": 500, "note": ""})
-    return bay_id, reports, released
+def wait_for_server():
+    wait_for("the server", lambda: grower.browser.open(f"{URL}/healthz", timeout=5).close())
 
 
-def totals(rows):
-    return tuple(sum(row[kind] for row in rows) for kind in ("leaves", "pests", "predators"))
+def sign_everyone_in():
+    grower.call("account/sign_in", email=grower.email, password=PASSWORD)
+    for i, worker in enumerate(people[1:]):
+        grower.call("people/invite", name=worker.name, email=worker.email, role="worker")
+        code = wait_for("a mail", lambda: re.findall(r"/reset#([\w.-]+)", LOG.read_text())[i])
+        worker.call("reset/set_password", code=code, password=PASSWORD)
+        worker.call("account/sign_in", email=worker.email, password=PASSWORD)
+
+
+def send_at_once(calls):
+    with ThreadPoolExecutor(8) as pool:
+        list(pool.map(lambda call: call[0].call(call[1], **call[2]), calls))
+
+
+# ## Changes, each made to both the server and the model
+
+
+def day_in(weeks_ago):
+    monday = TODAY - timedelta(weeks=weeks_ago, days=TODAY.weekday())
+    return str(min(TODAY, monday + timedelta(days=rng.randrange(7))))
+
+
+# The figures are round, so that weeks are often level, or exactly at the ratio.
+def figures():
+    pests, predators = rng.choice([0, 10, 20, 50]), rng.choice([0, 0, 1, 2, 4, 10])
+    return {"leaves": rng.choice([10, 10, 20, 90]), "pests": pests, "predators": predators}
+
+
+def in_use():
+    return [bay_id for bay_id, bay in bays.items() if not bay["is_retired"]]
+
+
+def add_bay(weeks_ago):
+    name = f"Bay {len(bays) + 1}"
+    bay_id = grower.call("bays/add", name=name)
+    bays[bay_id] = {"id": bay_id, "name": name, "is_retired": False}
+    calls = []
+    for ago in weeks_ago:
+        report = {"bay_id": bay_id, "day": day_in(ago), **figures(), "note": str(len(counts))}
+        author = rng.choice(people)
+        counts[report["note"]] = (author, report)
+        calls.append((author, "counts/add", {"report": report}))
+    send_at_once(calls)
+
+
+# It picks from each bay's latest counts, which are the ones that the advice goes by.
+def change_counts():
+    calls, chosen = [], []
+    for bay_id in in_use():
+        listed = grower.call("progress/history", id=bay_id, span="quarter")["counts"]
+        ids = {count["report"]["note"]: count["id"] for count in listed}
+        latest = [report for reports in weeks_of(bay_id)[-2:] for report in reports]
+        chosen += [(ids[was["note"]], was) for was in latest if rng.random() < 0.4]
+
+    for count_id, was in chosen:
+        author, _ = counts.pop(was["note"])
+        moves = [{"day": day_in(rng.choice([0, 1, 2, 30]))}, {"bay_id": rng.choice(in_use())}]
+        change = rng.choice([figures(), *moves, None])
+        if change is None:
+            remover = rng.choice([author, grower])
+            calls.append((remover, "counts/remove", {"id": count_id, "seen": was}))
+        else:
+            counts[was["note"]] = (author, was | change)
+            edit = {"was": was, "now": was | change}
+            calls.append((author, "counts/correct", {"id": count_id, "change": edit}))
+    send_at_once(calls)
+
+
+def change_releases():
+    for listed in sorted(grower.call("releases/list"), key=lambda listed: listed["id"]):
+        if rng.random() < 0.5:
+            grower.call("releases/remove", id=listed["id"])
+            del releases[listed["note"]]
+
+    wait = limits["waiting_days"]
+    for bay_id in in_use():
+        for _ in range(rng.randrange(3)):
+            days_ago = rng.choice([max(wait - 1, 0), wait, rng.randrange(60), rng.randrange(365)])
+            day, note = str(TODAY - timedelta(days_ago)), str(uuid4())
+            details = {"day": day, "predators": 500, "note": note}
+            target = grower.call("progress/history", id=bay_id, span="quarter")["bay"]["target"]
+            grower.call("releases/record", seen=target, details=details)
+            releases[note] = (bay_id, day)
+
+
+def retire_or_bring_back():
+    for bay in bays.values():
+        if rng.random() < (0.5 if bay["is_retired"] else 0.1):
+            grower.call("bays/set_retired", seen=bay, is_retired=not bay["is_retired"])
+            bay["is_retired"] = not bay["is_retired"]
+
+
+def set_limits(ratio, waiting_days):
+    limits.update(pests_per_predator=ratio, waiting_days=waiting_days)
+    was = grower.call("greenhouse/settings")
+    now = was | {"limits": limits, "zone": ZONE}
+    grower.call("greenhouse/change_settings", change={"was": was, "now": now})
+
+
+# ## What the server should say, worked out from NOTES.md
+
+
+def monday_of(day):
+    return str(date.fromisocalendar(*date.fromisoformat(day).isocalendar()[:2], 1))
+
+
+# A bay's reports, in a list for each counted week, oldest first.
+def weeks_of(bay_id):
+    weeks = {}
+    for _, report in counts.values():
+        if report["bay_id"] == bay_id:
+            weeks.setdefault(monday_of(report["day"]), []).append(report)
+    return [weeks[monday] for monday in sorted(weeks)]
 
 
 def pooled(reports):
-    weeks = {}
-    for report in reports:
-        week = datetime.date.fromisoformat(report["day"]).isocalendar()[:2]
-        weeks.setdefault(week, []).append(report)
-    return [totals(weeks[week]) for week in sorted(weeks)]
+    totals = {figure: sum(report[figure] for report in reports) for figure in FIGURES}
+    return {"monday": monday_of(reports[0]["day"]), **totals}
 
 
-def needs_release(weeks, released, today):
-    (earlier_leaves, earlier_pests, _), (leaves, pests, predators) = weeks[-2:]
-    is_rising = Fraction(pests, leaves) > Fraction(earlier_pests, earlier_leaves)
-    too_few = pests > 0 and (predators == 0 or Fraction(pests, predators) > RATIO)
-    return is_rising and too_few and (today - released).days >= WAITING_DAYS
+def advice_for(bay, weeks, release_days):
+    trend, is_over = "unknown", False
+    if len(weeks) >= 2:
+        then, now = (Fraction(week["pests"], week["leaves"]) for week in weeks[-2:])
+        trend = "rising" if now > then else "falling" if now < then else "level"
+    if weeks and weeks[-1]["pests"] > 0:
+        pests, predators = weeks[-1]["pests"], weeks[-1]["predators"]
+        ratio = Fraction(str(limits["pests_per_predator"]))
+        is_over = predators == 0 or Fraction(pests, predators) > ratio
+        seen["at the ratio"] += predators > 0 and Fraction(pests, predators) == ratio
+
+    ends = [date.fromisoformat(day) + timedelta(limits["waiting_days"]) for day in release_days]
+    wait = (max([TODAY, *ends]) - TODAY).days
+    if bay["is_retired"]:
+        status = "retired"
+    elif not weeks:
+        status = "uncounted"
+    elif trend == "rising" and is_over:
+        status = "waiting" if wait else "needs_release"
+    elif trend == "rising" or is_over:
+        status = "watch"
+    else:
+        status = "turning" if trend == "falling" else "under_control"
+
+    seen.update([status, trend])
+    return {"status": status, "trend": trend, "exceeds_ratio": is_over, "days_to_wait": wait}
 
 
-def check(bays):
-    overview = call("progress/overview")
-    today = datetime.date.fromisoformat(overview["today"])
-    assert len(overview["bays"]) == BAYS
-    for shown, (bay_id, reports, released) in zip(overview["bays"], bays):
-        weeks = pooled(reports)
-        history = call("progress/history", id=bay_id, span="everything")
-        assert [totals([week]) for week in history["bay"]["weeks"]] == weeks
-        assert shown["id"] == bay_id and shown["advice"] == history["bay"]["advice"]
-        is_recommended = shown["advice"]["status"] == "needs_release"
-        assert is_recommended == needs_release(weeks, released, today)
+def expect(what, shown, expected):
+    assert shown == expected, f"{what}: the server has {shown}, and the model has {expected}"
+
+
+def check_progress(shown, bay, max_weeks):
+    reports = weeks_of(bay["id"])
+    weeks = [pooled(week) for week in reports]
+    release_days = sorted(day for bay_id, day in releases.values() if bay_id == bay["id"])
+    expected = {
+        "name": bay["name"],
+        "weeks": weeks[-max_weeks:],
+        "last_counted": max(report["day"] for report in reports[-1]) if reports else None,
+        "release_days": release_days,
+        "advice": advice_for(bay, weeks, release_days),
+    }
+    for field, value in expected.items():
+        expect(f"{bay['name']}'s {field}", shown.get(field), value)
+
+
+def check_history(reader, bay, span):
+    history = reader.call("progress/history", id=bay["id"], span=span)
+    check_progress(history["bay"], bay, SPANS[span])
+    listed = [(count["report"], count["author"]) for count in history["counts"]]
+    days = [report["day"] for report, _ in listed]
+    expect("The order of the counts", days, sorted(days, reverse=True))
+    reports = [report for week in weeks_of(bay["id"])[-SPANS[span] :] for report in week]
+    expected = [(report, counts[report["note"]][0].name) for report in reports]
+    by_note = lambda rows: sorted(rows, key=lambda row: row[0]["note"])
+    expect(f"{bay['name']}'s counts", by_note(listed), by_note(expected))
+
+
+def check_round(reader):
+    stops = reader.call("counts/round")["stops"]
+    expect("The round's bays", [stop["bay_id"] for stop in stops], in_use())
+    for stop in stops:
+        latest = [report for week in weeks_of(stop["bay_id"])[-1:] for report in week]
+        reports = [report for report in latest if monday_of(report["day"]) == monday_of(str(TODAY))]
+        expect("This week", stop.get("week"), pooled(reports) if reports else None)
+        names = {counts[report["note"]][0].name for report in reports}
+        expect("This week's counters", stop["counters"], sorted(names))
+
+
+def check(reader):
+    overview = reader.call("progress/overview")
+    expect("Today and the limits", (overview["today"], overview["limits"]), (str(TODAY), limits))
+    expect("The overview's bays", [shown["id"] for shown in overview["bays"]], in_use())
+    for shown in overview["bays"]:
+        check_progress(shown, bays[shown["id"]], max_weeks=6)
+    for bay in bays.values():
+        for span in SPANS:
+            check_history(reader, bay, span)
+    check_round(reader)
+    listed = {row["note"]: (row["bay_id"], row["day"]) for row in reader.call("releases/list")}
+    expect("The releases", listed, releases)
 
 
 server = start()
 try:
-    call("account/sign_in", **GROWER)
-    first_day = datetime.date.fromisoformat(call("counts/round")["today"])
-    rng = random.Random(1)
-    bays = [make_bay(number, first_day, rng) for number in range(1, BAYS + 1)]
-    with ThreadPoolExecutor(8) as workers:
-        everything = [report for _, reports, _ in bays for report in reports]
-        list(workers.map(lambda report: call("counts/add", report=report), everything))
+    wait_for_server()
+    sign_everyone_in()
+    set_limits(*LIMITS[0])
+    for _ in range(BAYS):
+        add_bay([rng.randrange(WEEKS) for _ in range(WEEKS * COUNTS_PER_WEEK)])
+    for size in [0, 0, 1, 1, 2, 2, 3, 4, 6, 8]:  # These have few counts, with gaps between them.
+        add_bay([rng.randrange(10) for _ in range(size)])
+    check(grower)
 
-    server.kill()
-    server.wait()
-    server = start()
-    check(bays)
+    for i, (ratio, waiting_days) in enumerate(LIMITS):
+        set_limits(ratio, waiting_days)
+        change_counts()
+        change_releases()
+        retire_or_bring_back()
+        if i % 2 == 1:
+            server.kill()
+            server.wait()
+            server = start()
+            wait_for_server()
+        check(people[i % len(people)])
 finally:
     server.kill()
     server.wait()
+
+# The comparison would say little if the greenhouse never got into these states.
+STATUSES = ["needs_release", "waiting", "watch", "turning", "under_control", "uncounted", "retired"]
+for case in [*STATUSES, "unknown", "rising", "level", "falling", "at the ratio"]:
+    assert seen[case] > 0, f"No bay was ever {case}."
