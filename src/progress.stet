@@ -6,11 +6,11 @@ import ../share/limits { Limits }
 import ../share/pooling { Week }
 import ./bays { ListedBay }
 import ./counts { ListedCount }
-import ./records { Bay, Count, Release }
+import ./records { Bay, Release }
 import ./releases { Target }
 import ./state { State }
-import ./totals { are_latest_weeks, has_unchecked_pests, in_week, is_last_day, is_total }
-import ./weeks
+import ./totals { are_pooled, has_unchecked_pests, is_last_day }
+import ./weeks { Latest }
 
 // `weeks` and `release_days` are oldest first.
 pub data BayProgress {
@@ -39,7 +39,10 @@ export query overview(user: User, db: State, now: Now) -> Overview {
   }
 
   today = db.today(now)
-  progress = bays.in_use(user, db).map(bay => progress_of(user, db, bay, overview_weeks, today))
+  progress = bays.in_use(user, db).map(bay => {
+    progress_of(user, db, bay, weeks.latest(user, db, bay.id, overview_weeks), today)
+  })
+
   Overview { today, limits: db.settings(user).limits, bays: progress }
 }
 
@@ -72,34 +75,33 @@ export query history(user: User, db: State, now: Now, id: Text, span: Span) -> H
 
   claim if succeeds { avoids_harms(result.bay, db, result.today) }
 
-  today = db.today(now)
-  bay = progress_of(user, db, ListedBay(id, db.bay(user, id)), max_weeks(span), today)
-  listed = weeks.counts_in(user, db, id, bay.weeks.map(week => week.monday))
-    .map(((count_id, count)) => ListedCount(user, db, count_id, count))
+  (today, bay) = (db.today(now), ListedBay(id, db.bay(user, id)))
+  latest = weeks.latest(user, db, id, max_weeks(span))
+  listed = latest.counts.map(((count_id, count)) => ListedCount(user, db, count_id, count))
   History {
     today,
     limits: db.settings(user).limits,
-    bay,
+    bay: progress_of(user, db, bay, latest, today),
     counts: listed.sorted_by(count => count.report.day).reversed(),
   }
 }
 
-fn progress_of(user: User, db: State, bay: ListedBay, week_limit: Int, today: Date) -> BayProgress {
-  proved require week_limit >= 2  // The advice goes by the last two counted weeks.
+fn progress_of(user: User, db: State, bay: ListedBay, latest: Latest, today: Date) -> BayProgress {
+  proved require latest.max_weeks >= 2  // The advice goes by the last two counted weeks.
+  proved require latest.is_of(db.saved_counts(bay.id))
   proved require db.saved_bay(bay.id) == Bay { name: bay.name, is_retired: bay.is_retired }
-  claim result.id == bay.id and follows_records(result, db, week_limit, today)
+  claim result.id == bay.id and follows_records(result, db, latest.max_weeks, today)
   claim avoids_harms(result, db, today)
 
-  (latest, last_counted) = weeks.latest(user, db, bay.id, week_limit)
-  proof totals.shows_unchecked_pests(latest, db.saved_counts(bay.id), week_limit)
+  proof totals.shows_unchecked_pests(latest.weeks, db.saved_counts(bay.id), latest.max_weeks)
   release_days = db.releases_in(user, bay.id).map(((_, release)) => release.day).sorted()
-  advised = advise(latest, release_days, db.settings(user).limits, today)
+  advised = advise(latest.weeks, release_days, db.settings(user).limits, today)
   BayProgress {
     id: bay.id,
     name: bay.name,
     advice: if bay.is_retired { Advice { ..advised, status: :retired } } else { advised },
-    weeks: latest,
-    last_counted,
+    weeks: latest.weeks,
+    last_counted: latest.last_day,
     release_days,
     target: releases.target(user, db, bay.id),
   }
@@ -111,15 +113,10 @@ spec fn follows_records(bay: BayProgress, db: State, week_limit: Int, today: Dat
   saved = db.saved_bay(bay.id) else return false
   advised = advise(bay.weeks, bay.release_days, db.saved_limits(), today)
   bay.name == saved.name
-    and has_latest_weeks(bay, db.saved_counts(bay.id), week_limit)
+    and are_pooled(bay.weeks, db.saved_counts(bay.id), week_limit)
+    and is_last_day(bay.last_counted, db.saved_counts(bay.id))
     and has_every_release(bay, db.saved_releases(bay.id))
     and if saved.is_retired { bay.advice.status is :retired } else { bay.advice == advised }
-}
-
-spec fn has_latest_weeks(bay: BayProgress, counts: [(Text, Count)], week_limit: Int) -> Bool {
-  are_latest_weeks(bay.weeks.map(week => week.monday), counts, week_limit)
-    and (every week in bay.weeks { is_total(week, in_week(counts, week.monday)) })
-    and is_last_day(bay.last_counted, counts)
 }
 
 spec fn has_every_release(bay: BayProgress, saved: [(Text, Release)]) -> Bool {

@@ -38,6 +38,12 @@ pub spec fn is_total(week: Week?, counts: [(Text, Count)]) -> Bool {
     and (week?.predators else 0) == counts.sum(((_, count)) => count.report.predators)
 }
 
+// Whether these are the latest weeks that have counts, each with all of its counts and no others.
+pub spec fn are_pooled(weeks: [Week], counts: [(Text, Count)], max_weeks: Int) -> Bool {
+  are_latest_weeks(weeks.map(week => week.monday), counts, max_weeks)
+    and every week in weeks { is_total(week, in_week(counts, week.monday)) }
+}
+
 pub spec fn has_unchecked_pests(counts: [(Text, Count)]) -> Bool {
   any (_, count) in counts { is_unchecked(count, counts) }
 }
@@ -96,9 +102,8 @@ pub proof fn ends_in_last_week(
 }
 
 // Pests that nothing was eating show up as such in the last pooled week.
-pub proof fn shows_unchecked_pests(latest: [Week], counts: [(Text, Count)], week_limit: Int) {
-  require week_limit >= 1, are_latest_weeks(latest.map(week => week.monday), counts, week_limit)
-  require every week in latest { is_total(week, in_week(counts, week.monday)) }
+pub proof fn shows_unchecked_pests(latest: [Week], counts: [(Text, Count)], max_weeks: Int) {
+  require max_weeks >= 1, are_pooled(latest, counts, max_weeks)
   claim if has_unchecked_pests(counts) {
     latest.last() is some(week) and week.pests > 0 and week.predators == 0
   }

@@ -5,23 +5,27 @@ import ../share/pooling { pool, Week }
 import ./records { Count }
 import ./state { State }
 import ./totals {
-  are_latest_weeks, ends_in_last_week, in_week, is_counted, is_last_day, is_total, totals_counts,
+  are_pooled, ends_in_last_week, in_week, is_counted, is_last_day, is_total, totals_counts,
 }
 
-// A bay's latest counted weeks, oldest first, and the day of its latest count.
-pub fn latest(user: User, db: State, bay_id: Str, max_weeks: Int) -> (List<Week>, Date?) {
+// A bay's latest counted weeks, oldest first, with the counts in them and the day of the last.
+pub data Latest { max_weeks: Int, weeks: List<Week>, counts: List<(Text, Count)>, last_day: Date? }
+
+pub spec fn Latest.is_of(self, saved: [(Text, Count)]) -> Bool {
+  are_pooled(@weeks, saved, @max_weeks) and is_last_day(@last_day, saved)
+}
+
+pub fn latest(user: User, db: State, bay_id: Str, max_weeks: Int) -> Latest {
   require max_weeks >= 1
   spec saved = db.saved_counts(bay_id)
-  claim are_latest_weeks(result.0.map(week => week.monday), saved, max_weeks)
-  claim every week in result.0 { is_total(week, in_week(saved, week.monday)) }
-  claim is_last_day(result.1, saved)
+  claim result.max_weeks == max_weeks and result.is_of(saved)
 
   mondays = db.counted_weeks(user, bay_id, max_weeks)
   counts = counts_in(user, db, bay_id, mondays)
   prove every monday in mondays { is_counted(counts, monday) }
   last_day = counts.map(((_, count)) => count.report.day).max()
   proof ends_in_last_week(last_day, counts, saved, mondays, max_weeks)
-  (pooled(counts, proof_only(mondays)), last_day)
+  Latest { max_weeks, weeks: pooled(counts, proof_only(mondays)), counts, last_day }
 }
 
 // `mondays` is the weeks that the counts fall in, which only the proof needs.
@@ -45,7 +49,7 @@ fn pooled(counts: [(Text, Count)], mondays: ProofOnly<[Date]>) -> List<Week> {
 }
 
 // All of a bay's counts in these weeks, each of them once.
-pub fn counts_in(user: User, db: State, bay_id: Str, mondays: [Date]) -> List<(Text, Count)> {
+fn counts_in(user: User, db: State, bay_id: Str, mondays: [Date]) -> List<(Text, Count)> {
   proved require mondays.strictly_sorted((a, b) => a < b)
   spec saved = db.saved_counts(bay_id)
   claim every monday in mondays { identical(in_week(result, monday), in_week(saved, monday)) }
