@@ -1,10 +1,11 @@
 // Scenes get their users from `grower`, `joined` and `signed_in`, and from people.tests.
 import test_tabs { BrowserTab, open_tab }
 import server/scenarios {
-  Checkpoint, Reply, TestClient, anonymous, as_user, becomes_true, checkpoint, last_as_reply,
+  Checkpoint, Reply, TestClient, anonymous, as_user, becomes_true, checkpoint, last_as_reply, wait,
 }
 import ./main { play }
 import ./people { invited }
+import ./reset
 
 // `Server.FILE.NAME(…)` makes the call that the page would. A client's `send` sends it and returns
 // the result, or fails as it would on the page. `post_call` returns the whole reply.
@@ -64,6 +65,18 @@ test "nobody joins without the code that was mailed to their address" with scena
     refusal = if anyone_may_join { "That code is wrong" } else { "You need an invitation" }
     expect post_join("bo", code).contains(refusal)
     expect anonymous().send(Server.account.sign_in("bo@example.com", "a-password")) fails _
+  })
+}
+
+// The test above follows `anyone_may_join`, so this is the one that notices if that's turned on.
+test "a stranger can't get an account, by joining or by asking for a new password" with scenarios {
+  play(() => {
+    since = checkpoint()
+    expect post_join("eve", each(none, some("123456"))).contains("You need an invitation")
+    anonymous().send(Server.reset.send_link("eve@example.com"))
+    wait(1m)
+    expect since.outgoing_calls("MAIL").is_empty()
+    expect grower().send(Server.people.list()).map(person => person.name) == ["Grower"]
   })
 }
 

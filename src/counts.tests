@@ -265,6 +265,26 @@ test "a count isn't overwritten or removed from a screen that's out of date" {
   })
 }
 
+test "if a count is corrected and removed at the same moment, just one of those happens" {
+  play(() => {
+    (boss, ann) = (grower(), joined("ann"))
+    bay_id = boss.send(Server.bays.add("North"))
+    report(ann, bay_id, "2027-03-01", 10, 400, 1)
+    count = latest_count(ann, bay_id)
+    change = Edit.of(count.report, Report { ..count.report, pests: 40 })
+    are_done = simulate(only: [], () => tasks.map_index(2, i => {
+      if i == 0 {
+        ann.post_call(Server.counts.correct(count.id, change)).status() == 200
+      } else {
+        boss.post_call(Server.counts.remove(count.id, Seen.of(count.report))).status() == 200
+      }
+    }))
+
+    expect are_done[0] != are_done[1]
+    expect pooled(ann) == if are_done[0] { some((10, 40, 1)) } else { none }
+  })
+}
+
 test "a count that has become over a year old can still be corrected" {
   play(() => {
     boss = grower()

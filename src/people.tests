@@ -1,3 +1,4 @@
+import tasks
 import test_tabs { open_tab }
 import server/scenarios { TestClient, anonymous, checkpoint }
 import ./account { grower, mailed_code, signed_in }
@@ -57,5 +58,34 @@ test "a grower can disable another, even the first, but not themselves" with sce
     ann.send(Server.people.set_disabled(id_of(ann, "grower"), true))
     expect first.send(Server.people.list()) fails e and e.kind is :signed_out
     expect ann.send(Server.people.set_disabled(ann_id, true)) fails e and e.kind is :forbidden
+  })
+}
+
+test "a withdrawn invitation lets nobody in" with scenarios {
+  play(() => {
+    (boss, since) = (grower(), checkpoint())
+    boss.send(Server.people.invite("Ann", "ann@example.com", :worker))
+    code = mailed_code("ann", since)
+    boss.send(Server.people.withdraw(id_of(boss, "ann")))
+    expect anonymous().send(Server.reset.set_password(code, "a-password")) fails _
+    expect boss.send(Server.people.list()).map(person => person.name) == ["Grower"]
+  })
+}
+
+test "of two growers who remove each other at once, one is left" with scenarios {
+  play(() => {
+    (first, (ann, ann_id)) = (grower(), invited("ann", :grower))
+    (growers, others) = ([first, ann], [ann_id, id_of(first, "grower")])
+    is_demotion = each(true, false)
+    replies = simulate(only: [], () => tasks.map_index(2, i => {
+      if is_demotion {
+        growers[i].post_call(Server.people.set_role(others[i], :worker))
+      } else {
+        growers[i].post_call(Server.people.set_disabled(others[i], true))
+      }
+    }))
+
+    expect replies.count(reply => reply.status() == 200) == 1
+    expect growers.count(who => who.post_call(Server.people.list()).status() == 200) == 1
   })
 }
