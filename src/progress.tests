@@ -249,6 +249,57 @@ test "a bay's screen answers the three questions, and lists the figures behind t
   })
 }
 
+test "each status has its own answers and conclusion on the bay's screen" with test_tabs {
+  play(() => {
+    ann = busy_greenhouse().ann
+    tab = ann.open_tab("/")
+    for (link, answers, conclusion) in [
+      ("Bay 2: Release recommended", "Yes Yes No", "so this bay needs a release."),
+      ("Bay 3: Waiting after a release", "Yes Yes Yes", "hasn't had time to work."),
+      ("Bay 6: One to watch", "Yes No No", "but keep an eye on this bay."),
+      ("Bay 1: Turning the corner", "No No No", "The good bugs are winning here."),
+      ("Bay 4: Under control", "No No No", "There are enough predators for the pests"),
+    ] {
+      tab.visit("/")
+      tab.click(link)
+      expect tab.texts(css(".answer")).join(" ") == answers
+      expect tab.has_text(css(".conclusion"), conclusion)
+    }
+  })
+}
+
+test "one week of pests with no predators is one to watch, and too soon to call a rise"
+    with test_tabs {
+  play(() => {
+    boss = grower()
+    bay_id = boss.send(Server.bays.add("North"))
+    report(boss, bay_id, "2027-03-01", 100, 1, 0)
+    tab = boss.open_tab("/bays/{bay_id}")
+    expect tab.texts(css("header .badge")) == ["One to watch"]
+    expect tab.texts(css(".answer")) == ["Too soon", "Yes", "No"]
+  })
+}
+
+test "both screens show the wait on its last day, and not on the day after" with test_tabs {
+  play(() => {
+    boss = grower()
+    bay_id = troubled_bay(boss)
+    release(boss, bay_id, "2027-02-16")
+    tab = boss.open_tab("/")
+    expect reasons(tab, "North")[2..]
+      == ["Released on Feb 16, so not recommended again before Mar 2."]
+    tab.click("North: Waiting after a release")
+    expect tab.texts(css(".answer")) == ["Yes", "Yes", "Yes"]
+
+    wait(24h)
+    tab.visit("/")
+    expect reasons(tab, "North").size == 2
+    tab.click("North: Release recommended")
+    expect tab.texts(css(".answer")) == ["Yes", "Yes", "No"]
+    expect tab.texts(css(".why"))[2] == "The last release was on Feb 16, 2027."
+  })
+}
+
 test "a longer span shows more of the path, in whole weeks" with test_tabs {
   play(() => {
     boss = grower()

@@ -58,6 +58,13 @@ pub fn release_sentence(bay: BayProgress, today: Date) -> Text {
 
 // Says why the advice may be out of date, if it may be.
 pub fn caveat(bay: BayProgress, today: Date) -> Text? {
+  claim (result is not none)
+    == (bay.last_counted is some(day)
+      and (time.days_between(day, today.monday()) > 7
+        or (bay.advice.status is :needs_release
+          and bay.release_days.last() is some(released)
+          and day <= released)))
+
   counted = try bay.last_counted
   if time.days_between(counted.monday(), today.monday()) > 7 {
     return "Last counted {time.days_between(counted, today)} days ago. It needs a fresh count."
