@@ -9,6 +9,7 @@ import ./account
 import ./bays { ListedBay }
 import ./entries
 import ./records { Count }
+import ./roles { Role }
 import ./state { State }
 import ./totals { in_week, is_total, totals_counts }
 
@@ -19,6 +20,7 @@ pub data Round { today: Date, pest: Text, predator: Text, stops: List<Stop> }
 pub data Stop { key bay_id: Text, name: Text, week: Week?, counters: List<Text> }
 
 export query round(user: User, db: State, now: Now) -> Round {
+  claim succeeds and result.today == db.today(now)
   claim succeeds and every stop in result.stops {
     is_total(stop.week, in_week(db.saved_counts(stop.bay_id), result.today.monday()))
   }
@@ -89,6 +91,14 @@ export mutation correct(
   id: Text,
   change: Edit<Report>,
 ) -> Report {
+  claim if (old db).saved_count(id) is some(was)
+      and was.author_id == user.id
+      and (old db).saved_bay(was.report.bay_id)?.is_retired == false
+      and change.over(was.report) returns report
+      and entries.is_open(old db, report.bay_id, report.day, (old db).today(tx.now)) {
+    succeeds
+  }
+
   claim if succeeds {
     (old db).saved_count(id) is some(was)
       and result == change.over(was.report)
@@ -105,9 +115,11 @@ export mutation correct(
 
 // It isn't removed if it has been corrected since the person saw it.
 export mutation remove(user: User, edit db: State, id: Text, seen: Seen<Report>) {
-  claim if succeeds {
-    (old db).saved_count(id)?.report == seen.value and db.has_set_count(old db, id, none)
-  }
+  claim succeeds
+    == ((old db).saved_count(id) is some(was)
+      and was.report == seen.value
+      and (was.author_id == user.id or user.role >= Role.grower.rank()))
+  claim if succeeds { db.has_set_count(old db, id, none) }
 
   seen.check_unchanged(db.count_to_change(user, id, :remove).report)
   db.remove_count(id)
