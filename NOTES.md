@@ -34,6 +34,7 @@ What's advised:
 - Until the grower changes them, 10 pests per predator are acceptable, the waiting period is 14 days, and the time zone is UTC.
 - A bay that's exactly at the acceptable ratio doesn't exceed it, and nor does one with no pests.
 - The day of a release is the first day of its waiting period. With 14 days, a bay that had a release on March 1 can be recommended again on March 15.
+- If a new time zone puts today behind a count or a release, that still counts toward the advice. The round stays on the week that has today in it.
 - A new ratio or waiting period applies at once, to earlier counts and releases too.
 - A bay is "turning the corner" when its pests have fallen and it's within the ratio. It's "one to watch" when pests are rising or over the ratio, but not both. Otherwise, within the ratio, it's "under control".
 - The overview's "winning" bays are those that are turning the corner or under control, out of all that are in use.
@@ -42,4 +43,4 @@ What's advised:
 - The grower can record a release that wasn't recommended, even during a waiting period. Removing a release ends its waiting period.
 - A count or a release can be entered up to a year late. An earlier date is taken for a slip.
 - One person's several counts of a bay in a week are pooled too.
-- A bay is retired and never deleted. A retired bay is left off the overview, isn't recommended, and can be brought back. Its counts can't be corrected meanwhile.
+- A bay is retired and never deleted. A retired bay is left off the overview, isn't recommended, and can be brought back. Its counts can't be corrected meanwhile, though a count or a release can still be removed.

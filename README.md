@@ -8,29 +8,51 @@ Open http://127.0.0.1:8080 and sign in with those, as the grower. List the bays 
 
 ## What's proved
 `stet prove` shows these for every mutation, including any that's added later:
-- Only a grower records or removes a release, changes a bay, or changes the settings. No bay is ever deleted.
+- Only a grower records or removes a release, changes a bay, or changes the settings.
+- No release is ever edited, and no bay is ever deleted. Retiring a bay removes none of its counts or releases, and its counts can't be corrected while it's retired.
 - A count is only reported or corrected in its author's own name, and only they or a grower can remove it.
-- No count or release is entered for a retired or unknown bay, or for a day after today. Working out today in the greenhouse's time zone is only tested.
+- No count or release is entered for a retired or unknown bay, or for a day after today.
 
-It shows these for any counts, releases and limits:
-- Each pooled week has exactly the leaves, pests and predators of that week's counts. No count is left out, and the weeks are in order.
-- A release is recommended exactly when pests per leaf rose between the last two counted weeks, the latest is over the ratio, and every release is at least a waiting period old.
-- A bay is called "turning the corner" exactly when pests per leaf fell and the latest week is within the ratio.
-- Pests with no predators always exceed the ratio, and such a bay is never called winning. A bay whose latest week has no pests is never recommended.
+It shows these of the calls that enter and remove things:
+- A count or a release is saved just as it was sent. Saving, correcting or removing one changes no other count, release, bay or setting.
+- A count is accepted exactly when its bay is in use and its day is from 366 days ago to today. So is a grower's release, if the bay's last release is the one that they saw.
+- Those who may correct or remove a count can do so, and only while it's as they saw it. A grower can always remove a release.
+- The call for joining without an invitation always refuses.
 
-Those four are about the functions in share/. Finding a bay's counts and releases to give them, and leaving out retired bays, is only tested.
+It shows these of the server's replies, whatever has been saved:
+- The overview has each bay that's in use, once, and no other.
+- The overview and a bay's screen have that bay's latest 6, 13, 26 or all counted weeks, in order, with none skipped. They have the day of its last count, and of each of its releases and no other bay's.
+- Each of those weeks, and this week in the round, has exactly the leaves, pests and predators of that bay's counts in that week.
+- A bay in use is advised on those weeks and releases, and on the saved limits. Its status, its trend, whether it exceeds the ratio and its days to wait are exactly as NOTES.md says.
+- No bay is recommended while any of its releases is less than a waiting period old, or if its latest week has no pests.
+- Pests with no predators always exceed the ratio. No bay counts as winning if it's uncounted, its pests are rising or it's over the ratio.
+
+On the page, it shows that the headline's wording is "Yes, everywhere." exactly when there are bays and all are winning, and that the request for a fresh count follows the rule in NOTES.md. Drawing those is only tested.
+
+### Where the proofs stop
+- They start from who the caller is and what today is. Signing in, and working out today in the greenhouse's time zone, are only tested.
+- They end at what a query or a mutation returns, and don't show that it never panics. Saving to disk and sending the reply are only tested.
+- They take Stet's word for its store, including that an index finds the right rows.
+- The rules for every mutation cover this build's changes, and not rows that another build saved.
+
+## What's checked as it runs
+A change that would break one of these is refused. None is proved.
+- No two bays have the same name, the time zone is a real one, and only a grower sets someone else's name.
+- A count, a release and the limits have numbers in range, such as at least one leaf.
 
 ## What's only tested
-- Visitors and people who have left are refused, and a worker can't learn anyone's email address.
-- Screens that are out of date, two people acting at once, lost replies, crashes and restarts.
-- All that the page shows, including the charts. The tests read back figures and positions that were worked out by hand.
-- A year of counts for 40 bays, sent to the built server and compared with a plain model (test/full_season.py).
+- Visitors and people who have left are refused, only a grower invites people, and a worker can't learn anyone's email address.
+- Two people acting at once, lost replies, crashes and restarts. So is saving a bay or the settings, including from a screen that's out of date.
+- The lists of counts and of releases, the order of the bays, and which bays and people the round names.
+- All that the page draws, including the charts and the reasons. The tests read back figures and positions that were worked out by hand.
+- A year of counts for 40 bays from four people, sent to the built server (test/full_season.py). They go on to correct, move and remove counts while the releases, bays and limits change, and each bay's weeks, advice and lists are compared with a plain model.
 
 Run them all with `stet test --scripts`, which needs Node 22.15 or later, Python 3 and Chromium.
 
 ## Finding your way
 - share/ has the reasoning, in pooling.stet and advice.stet.
 - src/ is the server. state.stet has the rules for saved data, and access.stet says who may see and do what. Everyone in the greenhouse shares its records, so no row has a private owner. The tables are private to that module instead, and reading one takes a signed-in user.
+- src/progress.stet has the claims about the overview and a bay's screen. weeks.stet fetches and pools their weeks, and totals.stet defines the terms that those claims use. A few proofs take a long search, so run `stet prove --thorough` after changing how rows are found, and commit proofs/.
 - site/ is the page, which starts in site/src/app.stet. It uses Stet's look, data tables, dialogs, tabs, toasts, tooltips and combobox. Stet has no part for charts, so plot.stet and path_chart.stet draw them. The bay is picked with a plain select and not the combobox, since it's a short list that's used with one thumb.
 - After changing a saved type, run `stet accept`, and commit saved/.
 
