@@ -36,7 +36,7 @@ What's advised:
 - The day of a release is the first day of its waiting period. With 14 days, a bay that had a release on March 1 can be recommended again on March 15.
 - If a new time zone puts today behind a count or a release, that still counts toward the advice. The round stays on the week that has today in it.
 - A new ratio or waiting period applies at once, to earlier counts and releases too.
-- A bay is "turning the corner" when its pests have fallen and it's within the ratio. It's "one to watch" when pests are rising or over the ratio, but not both. Otherwise, within the ratio, it's "under control".
+- A bay is "turning the corner" when its pests have fallen and it's within the ratio. It's "one to watch" when pests are rising or over the ratio, but not both. It's "waiting after a release" when only the waiting period keeps it from being recommended. Otherwise, within the ratio, it's "under control".
 - The overview's "winning" bays are those that are turning the corner or under control, out of all that are in use.
 - A bay is asked for a fresh count if it has none this week or last, or if it's recommended with none since the day of its last release.
 - The overview charts a bay's last 6 counted weeks, and its own screen the last 13, 26 or all. Each chart has its own scale.

@@ -25,7 +25,7 @@ It shows these of the server's replies, whatever has been saved:
 - Each of those weeks, and this week in the round, has exactly the leaves, pests and predators of that bay's counts in that week.
 - A bay in use is advised on those weeks and releases, and on the saved limits. Its status, its trend, whether it exceeds the ratio and its days to wait are exactly as NOTES.md says.
 - No bay is recommended while any of its releases is less than a waiting period old, or if its latest week has no pests.
-- Pests with no predators always exceed the ratio. No bay counts as winning if it's uncounted, its pests are rising or it's over the ratio.
+- Pests with no predators always exceed the ratio. No bay is called turning the corner or under control, which count as winning, if it's uncounted, its pests are rising or it's over the ratio.
 
 On the page, it shows that the headline's wording is "Yes, everywhere." exactly when there are bays and all are winning, and that the request for a fresh count follows the rule in NOTES.md. Drawing those is only tested.
 
