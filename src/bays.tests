@@ -46,6 +46,15 @@ test "no two bays have the same name, however it's typed" {
   })
 }
 
+test "a second space doesn't make a second bay" {
+  play(() => {
+    boss = grower()
+    _ = boss.send(Server.bays.add("Bay 1"))
+    expect boss.send(Server.bays.add("Bay  1")) fails e
+      and e.message == "There's already a bay called Bay 1."
+  })
+}
+
 test "a bay isn't renamed or retired from a screen that's out of date" {
   play(() => {
     boss = grower()
