@@ -55,6 +55,50 @@ test "a second space doesn't make a second bay" {
   })
 }
 
+// What a keyboard or a paste can put in a name, and nobody can tell from one space or from nothing.
+table Gap  | text: Str {
+  space    | " "
+  spaces   | "  "
+  tab      | "\t"
+  new_line | "\n"
+  no_break | "\u{a0}"
+}
+
+table Unseen  | text: Str {
+  nothing     | ""
+  zero_width  | "\u{200b}"
+  direction   | "\u{200e}"
+  soft_hyphen | "\u{ad}"
+}
+
+type Spelling { is_upper: Bool, gap: Gap, margin: Gap?, unseen: Unseen }
+
+fn Spelling.of(self, first: Str, second: Str) -> BayName {
+  (margin, unseen) = (@margin?.text else "", @unseen.text)
+  name = "{unseen}{margin}{first}{unseen}{@gap.text}{second}{margin}{unseen}"
+  if @is_upper { unicode.upper(name) } else { name }
+}
+
+test "a name is taken exactly if another bay's reads the same" (saved: Spelling, typed: Spelling) {
+  set_time_limit(2m)
+  play(() => {
+    boss = grower()
+    _ = boss.send(Server.bays.add(saved.of("Hús", "1")))
+    other = listed(boss, boss.send(Server.bays.add(typed.of("Hús", "2"))))
+    same = typed.of("Hús", "1")
+    expect boss.send(Server.bays.add(same)) fails e and e.field == "name"
+    expect boss.send(Server.bays.rename(other.id, Edit.of(other.name, same))) fails e
+      and e.field == "name"
+  })
+}
+
+test "a bay's name has something to see" {
+  play(() => {
+    name = each("\u{200e}", "\u{ad} \u{ad}")
+    expect grower().send(Server.bays.add(name)) fails e and e.message == "Give the bay a name."
+  })
+}
+
 test "a bay isn't renamed or retired from a screen that's out of date" {
   play(() => {
     boss = grower()
