@@ -20,7 +20,7 @@ What's saved:
 - No count or release is entered for a day that hasn't come yet.
 - Counts and releases are only entered for a bay that's in use, and a bay's history is never lost by retiring it.
 - A release is never edited. A wrong one is removed, and recorded again.
-- No two bays have the same name.
+- No bay is given another's name, even a retired one's. Case, extra spaces and invisible characters don't make a name different.
 - Nothing is saved twice because a reply was lost, and nobody overwrites or removes something that has changed since they saw it.
 
 What's advised:

@@ -37,7 +37,7 @@ On the page, it shows that the headline's wording is "Yes, everywhere." exactly 
 
 ## What's checked as it runs
 A change that would break one of these is refused. None is proved.
-- No two bays have the same name, the time zone is a real one, and only a grower sets someone else's name.
+- No bay is given another's name, the time zone is a real one, and only a grower sets someone else's name.
 - A count, a release and the limits have numbers in range, such as at least one leaf.
 
 ## What's only tested

@@ -31,9 +31,8 @@ pub fn State.bay(self, _user: User, id: Str) -> Bay {
   @bays.get(id) else fail calls.not_found("There's no such bay.")
 }
 
-// Case and spacing make no difference to a name.
-pub fn State.bay_named(self, _user: User, name: Str) -> (Text, Bay)? {
-  @bays.find(it => it.name, unicode.name_key(name))
+pub fn State.bays_named(self, _user: User, name: Str) -> List<(Text, Bay)> {
+  @bays.all_with_key(it => it.name, bay_name_key(name)).to_list()
 }
 
 // ## Counts

@@ -28,10 +28,18 @@ pub Settings is Json
 // A bay is retired and never removed, so its counts and releases always have one to belong to.
 pub data Bay { name: BayName, is_retired: Bool = false }
 
+// Names that read the same have the same key, whatever their case, spaces and invisible marks.
+pub fn bay_name_key(name: Str) -> Text {
+  visible = unicode.split_where(name, unicode.is_default_ignorable).join("")
+  unicode.name_key(unicode.words(visible).join(" "))
+}
+
+// A rule keeps new names apart. With a unique index, the server wouldn't start if an earlier build
+// had saved two that have one key.
 pub data BayIndexes { name: store.Index<Text> }
 
 pub BayIndexes is store.Indexes<Text, Bay> {
-  fn add_keys(edit self, _id: Text, bay: Bay) { @name.add_unique(unicode.name_key(bay.name)) }
+  fn add_keys(edit self, _id: Text, bay: Bay) { @name.add(bay_name_key(bay.name)) }
 }
 
 pub data Count { report: Report, author_id: Text }

@@ -5,14 +5,13 @@ part access
 import calls
 import time { Date }
 import tzdata
-import unicode
 import server/backend { User }
 import server/members
 import server/saved_state { Tx }
 import server/store
 import ../share/limits { Limits }
 import ./records {
-  Bay, BayIndexes, Count, CountIndexes, Release, ReleaseIndexes, Settings, UserName,
+  Bay, bay_name_key, BayIndexes, Count, CountIndexes, Release, ReleaseIndexes, Settings, UserName,
 }
 import ./roles { Role }
 import ./totals { are_latest_weeks, in_week, is_counted }
@@ -62,6 +61,13 @@ pub State is saved_state.Stored {
     bays_allowed = bays.all_changes(before.bays, (_, _, bay) => is_grower and bay is not none)
     kept_bays = tx.keeps_rule("only a grower changes a bay, and none is removed", bays_allowed)
     proved require kept_bays
+
+    names_differ = bays.all_new_values(
+      before.bays,
+      it => it.name,
+      name => bays.count_by(it => it.name, bay_name_key(name)) == 1,
+    )
+    tx.guard_rule("no bay is given another's name", names_differ)
 
     counts_allowed = counts.all_changes(before.counts, (_, old_count, new_count) => {
       was_theirs = old_count is none or old_count?.author_id == tx.user_id

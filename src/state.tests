@@ -58,6 +58,11 @@ test "only a grower changes a bay, and none is removed" {
   expect not is_allowed("gus", db => db.bays.remove("north"))
 }
 
+test "no bay is given another's name" {
+  expect is_allowed("gus", db => db.put_bay("north", Bay { name: "NORTH" }))
+  expect not is_allowed("gus", db => db.put_bay(each("north", "new"), Bay { name: "old\u{200b}" }))
+}
+
 test "only its author reports or corrects a count" {
   (id, other) = (each("anns", "new"), each("bo", "gus"))
   expect is_allowed("ann", db => db.counts.put(id, count_by("ann", pests: 6)))
