@@ -149,6 +149,17 @@ test "two workers count a bay, and both see the pooled figures" with test_tabs {
   })
 }
 
+test "the next count doesn't go to the bay of the link that opened the form" with test_tabs {
+  play(() => {
+    for name in ["North", "South"] { _ = grower().send(Server.bays.add(name)) }
+    tab = joined("ann").open_tab("/")
+    tab.click("Count North")
+    fill_in(tab, "South", "10", "4", "1")
+    tab.click("Save count")
+    expect tab.value("Bay") == ""
+  })
+}
+
 test "a count can be tallied with the buttons, and lasts through a reload" with test_tabs {
   play(() => {
     (bay_id, ann) = (grower().send(Server.bays.add("North")), joined("ann"))
