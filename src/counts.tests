@@ -127,6 +127,10 @@ test "the server refuses numbers that the form would have" {
 
 fn fill_in(tab: BrowserTab, bay: Str, leaves: Str, pests: Str, predators: Str) {
   tab.type("Bay", bay)
+  fill_figures(tab, leaves, pests, predators)
+}
+
+fn fill_figures(tab: BrowserTab, leaves: Str, pests: Str, predators: Str) {
   tab.type("Leaves examined", leaves)
   tab.type("Pests found", pests)
   tab.type("Predators found", predators)
@@ -157,6 +161,44 @@ test "the next count doesn't go to the bay of the link that opened the form" wit
     fill_in(tab, "South", "10", "4", "1")
     tab.click("Save count")
     expect tab.value("Bay") == ""
+  })
+}
+
+// How a worker gets to the form for their next bay.
+type Way = stay | by_menu | by_card | by_bay_screen | by_reload
+
+fn go_to_count(tab: BrowserTab, way: Way, bay: Str) {
+  if way is :by_menu | :by_card | :by_bay_screen { tab.click("Bays") }
+  match way {
+    :stay => {}
+    :by_reload => tab.reload()
+    :by_menu => tab.click(css("nav a", text: "Count"))
+    :by_card => tab.click("Count {bay}")
+    :by_bay_screen => {
+      tab.click(css("h2 a", text: bay))
+      tab.click("Report a count")
+    }
+  }
+}
+
+test "a count goes to the bay that was chosen for it, however the worker got there" with test_tabs {
+  set_time_limit(2m)
+  play(() => {
+    (boss, names) = (grower(), ["North", "South"])
+    for name in names { _ = boss.send(Server.bays.add(name)) }
+    tab = joined("ann").open_tab("/count")
+    for i, way in [each(Way.all), each(Way.all)] {
+      go_to_count(tab, way, names[i])
+      if way is not (:by_card | :by_bay_screen) {
+        expect tab.value("Bay") == ""
+        tab.type("Bay", names[i])
+      }
+
+      fill_figures(tab, "{i + 1}", "0", "0")
+      tab.click("Save count")
+    }
+
+    expect boss.send(Server.counts.round()).stops.map(stop => stop.week?.leaves else 0) == [1, 2]
   })
 }
 
