@@ -10,8 +10,9 @@ import ./count_fields { CountFields }
 import ./figures { per_leaf, short_date }
 import ./layout { Shell }
 
-// A link can say which `bay` the form begins with.
-view CountScreen(bay: Text = "") at "/count" in Shell {
+// A link can say which `bay` the form begins with. That lasts for one count, since the worker then
+// walks on to another bay.
+view CountScreen(edit bay: Text = "") at "/count" in Shell {
   live round = await Server.counts.round()
 
   <title>"Report a count"</title>
@@ -20,13 +21,13 @@ view CountScreen(bay: Text = "") at "/count" in Shell {
     <p class="empty">"There's nothing to count until the grower has listed the bays."</p>
   } else {
     <div class="columns spaced">
-      <div><CountForm round={@round} first_bay={bay}/></div>
+      <div><CountForm round={@round} first_bay={@bay} on.save={@bay = ""}/></div>
       <RoundList round={@round}/>
     </div>
   }
 }
 
-view CountForm(round: Round, first_bay: Str) {
+view CountForm(round: Round, first_bay: Str, on.save) {
   var draft = Draft<Report>.blank().preset((edit new) => {
     new.day.set(round.today)
     if round.stops.any(stop => stop.bay_id == first_bay) { new.bay_id.set(first_bay) }
@@ -40,6 +41,7 @@ view CountForm(round: Round, first_bay: Str) {
       bay_id = @draft.bay_id.text()
       await Server.counts.add(form)
       form.reset()
+      await on.save()
       name = round.stops.first_where(stop => stop.bay_id == bay_id)?.name else "the bay"
       toasts.show("Your count for {name} is saved.", kind: :success)
     }
