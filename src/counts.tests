@@ -218,6 +218,16 @@ test "a count can be tallied with the buttons, and lasts through a reload" with 
   })
 }
 
+test "a tally isn't lost to a slip of the thumb" with test_tabs {
+  play(() => {
+    _ = grower().send(Server.bays.add("North"))
+    tab = joined("ann").open_tab("/count")
+    tab.type("Pests found", "137-")
+    tab.click("One pest more")
+    expect tab.value("Pests found") == "137-"
+  })
+}
+
 test "a count of no leaves is explained, and what was typed stays" with test_tabs {
   play(() => {
     _ = grower().send(Server.bays.add("North"))
