@@ -228,6 +228,31 @@ test "a tally isn't lost to a slip of the thumb" with test_tabs {
   })
 }
 
+test "each tally's buttons move its number by one, or else leave the field alone" with test_tabs {
+  play(() => {
+    _ = grower().send(Server.bays.add("North"))
+    tab = joined("ann").open_tab("/count")
+    (field, noun, least, most) = each(
+      ("Leaves examined", "leaf", 1, 10_000),
+      ("Pests found", "pest", 0, 1_000_000),
+      ("Predators found", "predator", 0, 1_000_000),
+    )
+
+    (way, step) = each(("more", 1), ("less", -1))
+    for number in [least, least + 1, 137, most - 1, most] {
+      tab.type(field, "{number}")
+      tab.click("One {noun} {way}")
+      expect tab.value(field) == "{(number + step).clamp(least, most)}"
+    }
+
+    for typed in ["137-", "12+3", "13.7", "-5", "{most + 5}"] {
+      tab.type(field, typed)
+      tab.click("One {noun} {way}")
+      expect tab.value(field) == typed
+    }
+  })
+}
+
 test "a count of no leaves is explained, and what was typed stays" with test_tabs {
   play(() => {
     _ = grower().send(Server.bays.add("North"))
