@@ -23,7 +23,8 @@ pub view CountFields(edit draft: Draft<Report>, round: Round) {
     noun="leaf"
     value={edit @draft.leaves}
     on.step={
-      if Leaves.of((@draft.leaves.value() else 0) + value) is some(next) { @draft.leaves.set(next) }
+      next = stepped(@draft.leaves.text(), @draft.leaves.value(), value) else return
+      if Leaves.of(next) is some(leaves) { @draft.leaves.set(leaves) }
     }
   />
   <Tally
@@ -31,14 +32,14 @@ pub view CountFields(edit draft: Draft<Report>, round: Round) {
     noun="pest"
     species={round.pest}
     value={edit @draft.pests}
-    on.step={@draft.pests.set(stepped(@draft.pests.value(), value))}
+    on.step={step_insects(edit @draft.pests, value)}
   />
   <Tally
     label="Predators found"
     noun="predator"
     species={round.predator}
     value={edit @draft.predators}
-    on.step={@draft.predators.set(stepped(@draft.predators.value(), value))}
+    on.step={step_insects(edit @draft.predators, value)}
   />
   <Field
     label="Note (optional)"
@@ -47,9 +48,15 @@ pub view CountFields(edit draft: Draft<Report>, round: Round) {
   />
 }
 
-fn stepped(current: Insects?, step: Int) -> Insects {
-  from = current else 0
-  Insects.of(from + step) else from
+fn step_insects(edit field: Draft<Insects>, step: Int) {
+  next = stepped(field.text(), field.value(), step) else return
+  if Insects.of(next) is some(insects) { field.set(insects) }
+}
+
+// Returns none if what's typed isn't a valid number, since it may be a tally with a slip in it.
+fn stepped(typed: Str, number: Int?, step: Int) -> Int? {
+  if typed.is_blank() { return max(step, 0) }
+  (try number) + step
 }
 
 // A number with big buttons, so that it can be tallied with one thumb while the other hand turns
