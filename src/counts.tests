@@ -302,6 +302,19 @@ test "a form that's left open overnight moves on to the new day" with test_tabs 
   })
 }
 
+test "a form that was begun last week says that it's still dated then" with test_tabs {
+  play(() => {
+    _ = grower().send(Server.bays.add("North"))
+    tab = joined("ann").open_tab("/count")
+    tab.type("Bay", "North")
+    tab.hide()
+    wait(7 * 24h)
+    tab.show()
+    warning = "This count is dated 7 days ago. If you counted today, change the day."
+    expect becomes_true(5s, () => tab.is_visible(warning))
+  })
+}
+
 // ## Correcting and removing
 
 fn latest_count(client: TestClient, bay_id: Str) -> ListedCount {
