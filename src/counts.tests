@@ -303,6 +303,7 @@ test "a form that's left open overnight moves on to the new day" with test_tabs 
 }
 
 test "a form that was begun last week says that it's still dated then" with test_tabs {
+  set_time_limit(2m)
   play(() => {
     _ = grower().send(Server.bays.add("North"))
     tab = joined("ann").open_tab("/count")
@@ -312,6 +313,28 @@ test "a form that was begun last week says that it's still dated then" with test
     tab.show()
     warning = "This count is dated 7 days ago. If you counted today, change the day."
     expect becomes_true(5s, () => tab.is_visible(warning))
+  })
+}
+
+test "however a form was left, it warns exactly if its day isn't today" with test_tabs {
+  set_time_limit(2m)
+  play(() => {
+    boss = grower()
+    _ = boss.send(Server.bays.add("North"))
+    choose(boss, Settings { zone: "Pacific/Honolulu" })  // It's 23:00 on Sunday there.
+    tab = boss.open_tab("/count")
+    (field, typed) = each(("Bay", "North"), ("Pests found", "4"), ("Day", "2027-02-27"))
+    tab.type(field, typed)
+    wait(2s)
+    tab.hide()
+    wait(each(10m, 2h))
+    tab.show()
+    if each(false, true) { tab.reload() }
+    wait(5s)
+    if tab.is_visible("Continue here") and each(false, true) { tab.click("Continue here") }
+
+    is_today = tab.value("Day") == "{boss.send(Server.counts.round()).today}"
+    expect tab.has_text(css("form"), "If you counted today, change the day.") != is_today
   })
 }
 

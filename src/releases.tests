@@ -100,6 +100,19 @@ test "recording a release starts the wait, and removing it ends that" with test_
   })
 }
 
+test "a release's form that was begun yesterday moves on to the new day" with test_tabs {
+  play(() => {
+    boss = grower()
+    tab = boss.open_tab("/bays/{troubled_bay(boss)}")
+    tab.click("Record a release in North")
+    tab.type("Predators released", "500")
+    tab.hide()
+    wait(24h)
+    tab.show()
+    expect becomes_true(5s, () => tab.value("Day") == "2027-03-02")
+  })
+}
+
 test "a worker sees the releases, with no way to record or remove one" with test_tabs {
   play(() => {
     tab = busy_greenhouse().ann.open_tab("/releases")
