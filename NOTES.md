@@ -46,3 +46,4 @@ What's advised:
 - A bay is retired and never deleted. A retired bay is left off the overview, isn't recommended, and can be brought back. Its counts can't be corrected meanwhile, though a count or a release can still be removed.
 - A bay's Count button chooses the bay for one count. After each save, the form asks for the bay again.
 - A tally's + and − buttons do nothing while its field has something other than a valid number.
+- A count that has been begun keeps the day that it was begun on. The form warns whenever its day is before today.

@@ -3,6 +3,7 @@ import drafts
 import editing { Draft }
 import icons { Icon }
 import locale
+import time { Date }
 import widgets/toasts
 import ../../share/reports { Report }
 import ../../src/counts { Round, Stop }
@@ -48,8 +49,21 @@ view CountForm(round: Round, first_bay: Str, on.save) {
   >
     <CountFields draft={edit @draft} round={round}/>
     <drafts.Autosave name="count"/>
+    <EarlierDayWarning day={@draft.day.value()} today={round.today}/>
     <button class="primary">"Save count"</button>
   </form>
+}
+
+// A form that has been begun keeps its day, and only the worker knows whether that's still right.
+view EarlierDayWarning(day: Date?, today: Date) {
+  dated = day else return
+  days_ago = time.days_between(dated, today)
+
+  if days_ago > 0 {
+    <p class="alert warning" role="status">
+      "This count is dated {days_ago.with_noun("day", "days")} ago. If you counted today, change the day."
+    </p>
+  }
 }
 
 view RoundList(round: Round) {
