@@ -1,6 +1,6 @@
 import tasks
 import test_tabs { open_tab }
-import server/scenarios { TestClient, anonymous, checkpoint }
+import server/scenarios { TestClient, anonymous, checkpoint, wait }
 import ./account { grower, mailed_code, signed_in }
 import ./main { play }
 import ./people
@@ -58,6 +58,21 @@ test "a grower can disable another, even the first, but not themselves" with sce
     ann.send(Server.people.set_disabled(id_of(ann, "grower"), true))
     expect first.send(Server.people.list()) fails e and e.kind is :signed_out
     expect ann.send(Server.people.set_disabled(ann_id, true)) fails e and e.kind is :forbidden
+  })
+}
+
+test "someone who was seen as a worker isn't let back in as a grower" with scenarios, test_tabs {
+  play(() => {
+    (boss, (deputy, _), (_, ann_id)) = (grower(), invited("di", :grower), invited("ann"))
+    (office, other_office) = (boss.open_tab("/people"), deputy.open_tab("/people"))
+    office.click("Disable ann@example.com")
+    other_office.reload()
+    office.set_network(:late_request(5s))
+    office.click("Enable ann@example.com")
+    other_office.click("Make ann@example.com a grower")
+    wait(20s)
+    ann = boss.send(Server.people.list()).first_where(it => it.id == ann_id) else never
+    expect ann.role is :grower and ann.is_disabled
   })
 }
 
