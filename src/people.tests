@@ -1,5 +1,5 @@
 import tasks
-import test_tabs { open_tab }
+import test_tabs { css, open_tab }
 import server/scenarios { TestClient, anonymous, checkpoint, wait }
 import ./account { grower, mailed_code, signed_in }
 import ./main { play }
@@ -73,6 +73,23 @@ test "someone who was seen as a worker isn't let back in as a grower" with scena
     wait(20s)
     ann = boss.send(Server.people.list()).first_where(it => it.id == ann_id) else never
     expect ann.role is :grower and ann.is_disabled
+  })
+}
+
+test "no button acts on an account that another grower has just changed" with scenarios, test_tabs {
+  play(() => {
+    (boss, (deputy, _)) = (grower(), invited("di", :grower))
+    boss.send(Server.people.invite("Ann", "ann@example.com", :worker))
+    (office, other_office) = (boss.open_tab("/people"), deputy.open_tab("/people"))
+    buttons = "li:last-child button"
+    expect office.texts(css(buttons)) == ["Make a grower", "Disable", "Delete"]
+
+    office.set_network(:late_request(5s))
+    office.click(css(buttons, text: each("Make a grower", "Disable", "Delete")))
+    other_office.click(css(buttons, text: each("Make a grower", "Disable")))
+    decided = deputy.send(Server.people.list())
+    wait(20s)
+    expect deputy.send(Server.people.list()) == decided
   })
 }
 
