@@ -6,7 +6,7 @@ import ./account { grower, joined }
 import ./counts { report }
 import ./greenhouse { choose, Settings }
 import ./main { play }
-import ./people { invited }
+import ./people { invited, seen_as }
 import ./progress { troubled_bay }
 import ./releases { release }
 import ./bays
@@ -60,7 +60,7 @@ const only_when_signed_in = """
 // This is called for each of two workers, on one server.
 fn set_up_users(name: Str) -> Customer {
   (boss, worker, (leaver, leaver_id)) = (grower(), joined(name), invited("left-{name}", :grower))
-  boss.send(Server.people.set_disabled(leaver_id, true))
+  boss.send(Server.people.set_disabled(leaver_id, seen_as(:grower), true))
   bay_id = boss.send(Server.bays.add("Bay of {name}"))
   report(worker, bay_id, "2027-03-01", 10, 20, 1)
   release(boss, bay_id, "2027-03-01")

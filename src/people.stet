@@ -3,6 +3,7 @@
 //
 // Nothing here sets a password or an address, since whoever can do that can sign in as anyone, and
 // read what's private to them. People choose their own passwords, by a link that's mailed to them.
+import calls { Seen }
 import server/backend { After, Staff, Tx }
 import server/members
 import server/password_reset
@@ -25,13 +26,20 @@ pub fn add_first_grower() {
   )
 }
 
+// What a grower goes by when they change an account. It has nothing that its owner can change, or
+// someone could avoid being disabled by renaming themselves over and over.
+pub data Standing { role: Role, is_disabled: Bool }
+
+fn Standing.new(member: members.Member) -> Standing {
+  Standing { role: roles.with_rank(member.role), is_disabled: member.disabled }
+}
+
 pub data Person {
   key id: Text,
   name: Text,
   email: Text,
-  role: Role,
+  standing: Standing,
   is_invited: Bool,
-  is_disabled: Bool,
   may_change: Bool,
 }
 
@@ -40,9 +48,8 @@ export query list(staff: Staff) -> List<Person> {
     id: member.id,
     name: account.name_of(database.state(), member.id),
     email: member.name,
-    role: roles.with_rank(member.role),
+    standing: Standing(member),
     is_invited: member.invited,
-    is_disabled: member.disabled,
     may_change: member.id != staff.id,
   })
 }
@@ -66,12 +73,27 @@ Invitation is backend.Change {
 }
 
 // Removes someone who hasn't accepted, which ends their link and frees their address.
-export mutation withdraw(staff: Staff, edit db: State, edit tx: Tx, id: Text) {
+export mutation withdraw(
+  staff: Staff,
+  edit db: State,
+  edit tx: Tx,
+  id: Text,
+  seen: Seen<Standing>,
+) {
+  check_unchanged(tx, id, seen)
   members.withdraw_invitation(edit tx, id, members.as_staff(staff), database)
   db.names.remove(id)
 }
 
-export mutation set_role(staff: Staff, edit _db: State, edit tx: Tx, id: Text, role: Role) {
+export mutation set_role(
+  staff: Staff,
+  edit _db: State,
+  edit tx: Tx,
+  id: Text,
+  seen: Seen<Standing>,
+  role: Role,
+) {
+  check_unchanged(tx, id, seen)
   members.set_role(edit tx, id, role.rank(), members.as_staff(staff), database)
 }
 
@@ -81,11 +103,18 @@ export mutation set_disabled(
   edit _db: State,
   edit tx: Tx,
   id: Text,
+  seen: Seen<Standing>,
   is_disabled: Bool,
 ) {
+  check_unchanged(tx, id, seen)
   if is_disabled {
     members.disable(edit tx, id, members.as_staff(staff), database)
   } else {
     members.enable(edit tx, id, members.as_staff(staff), database)
   }
+}
+
+fn check_unchanged(tx: Tx, id: Str, seen: Seen<Standing>) {
+  member = tx.members.get(id) else fail calls.not_found("That invitation has been deleted.")
+  seen.check_unchanged(Standing(member))
 }

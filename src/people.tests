@@ -15,6 +15,9 @@ pub fn invited(name: Str, role: Role = :worker) -> (TestClient, Text) {
   (signed_in(name), id_of(inviter, name))
 }
 
+// What a grower sees of someone who has this role, and isn't disabled.
+pub fn seen_as(role: Role) -> Seen<Standing> { Seen.of(Standing { role, is_disabled: false }) }
+
 fn id_of(staff: TestClient, name: Str) -> Text {
   everyone = staff.send(Server.people.list())
   copy (everyone.first_where(it => it.email == "{name.lower_ascii()}@example.com")
@@ -46,8 +49,11 @@ test "a worker can't invite anyone, give a role, or disable anyone" with scenari
     inviting = Server.people.invite("cy", "cy@example.com", each(Role.worker, Role.grower))
     expect ann.send(inviting) fails e and e.kind is :forbidden
     for person in grower().send(Server.people.list()) {
-      expect ann.send(Server.people.set_role(person.id, :grower)) fails e and e.kind is :forbidden
-      expect ann.send(Server.people.set_disabled(person.id, true)) fails e and e.kind is :forbidden
+      seen = Seen.of(person.standing)
+      expect ann.send(Server.people.set_role(person.id, seen, :grower)) fails e
+        and e.kind is :forbidden
+      expect ann.send(Server.people.set_disabled(person.id, seen, true)) fails e
+        and e.kind is :forbidden
     }
   })
 }
@@ -55,9 +61,10 @@ test "a worker can't invite anyone, give a role, or disable anyone" with scenari
 test "a grower can disable another, even the first, but not themselves" with scenarios {
   play(() => {
     ((ann, ann_id), first) = (invited("ann", :grower), grower())
-    ann.send(Server.people.set_disabled(id_of(ann, "grower"), true))
+    ann.send(Server.people.set_disabled(id_of(ann, "grower"), seen_as(:grower), true))
     expect first.send(Server.people.list()) fails e and e.kind is :signed_out
-    expect ann.send(Server.people.set_disabled(ann_id, true)) fails e and e.kind is :forbidden
+    expect ann.send(Server.people.set_disabled(ann_id, seen_as(:grower), true)) fails e
+      and e.kind is :forbidden
   })
 }
 
@@ -72,7 +79,7 @@ test "someone who was seen as a worker isn't let back in as a grower" with scena
     other_office.click("Make ann@example.com a grower")
     wait(20s)
     ann = boss.send(Server.people.list()).first_where(it => it.id == ann_id) else never
-    expect ann.role is :grower and ann.is_disabled
+    expect ann.standing == Standing { role: :grower, is_disabled: true }
   })
 }
 
@@ -93,12 +100,24 @@ test "no button acts on an account that another grower has just changed" with sc
   })
 }
 
+test "nobody avoids being disabled by changing their name" with scenarios, test_tabs {
+  play(() => {
+    (ann, _) = invited("ann")
+    office = grower().open_tab("/people")
+    office.set_network(:late_request(5s))
+    office.click("Disable ann@example.com")
+    _ = ann.send(Server.account.rename(calls.Edit.of("ann", "amy")))
+    wait(20s)
+    expect ann.send(Server.account.me()) fails e and e.kind is :signed_out
+  })
+}
+
 test "a withdrawn invitation lets nobody in" with scenarios {
   play(() => {
     (boss, since) = (grower(), checkpoint())
     boss.send(Server.people.invite("Ann", "ann@example.com", :worker))
     code = mailed_code("ann", since)
-    boss.send(Server.people.withdraw(id_of(boss, "ann")))
+    boss.send(Server.people.withdraw(id_of(boss, "ann"), seen_as(:worker)))
     expect anonymous().send(Server.reset.set_password(code, "a-password")) fails _
     expect boss.send(Server.people.list()).map(person => person.name) == ["Grower"]
   })
@@ -111,9 +130,9 @@ test "of two growers who remove each other at once, one is left" with scenarios 
     is_demotion = each(true, false)
     replies = simulate(only: [], () => tasks.map_index(2, i => {
       if is_demotion {
-        growers[i].post_call(Server.people.set_role(others[i], :worker))
+        growers[i].post_call(Server.people.set_role(others[i], seen_as(:grower), :worker))
       } else {
-        growers[i].post_call(Server.people.set_disabled(others[i], true))
+        growers[i].post_call(Server.people.set_disabled(others[i], seen_as(:grower), true))
       }
     }))
 

@@ -1,5 +1,6 @@
 // The grower's list of accounts. For anyone else the query is refused, and they get the error page.
 import avatar { Avatar }
+import calls
 import widgets/toasts
 import ../../src/people { Person }
 import ../../src/roles { Role }
@@ -45,31 +46,33 @@ view InvitationForm() {
 }
 
 view PersonRow(person: Person) {
+  live decision = calls.deciding_on(person.standing)
+
   <li tabindex="-1">
     <Avatar name={person.name}/>
     <div>
       {person.name}
       <small>
-        "{person.email} · {person.role.name}"
+        "{person.email} · {person.standing.role.name}"
         if person.is_invited { ", invited" }
-        if person.is_disabled { ", disabled" }
+        if person.standing.is_disabled { ", disabled" }
       </small>
     </div>
     if person.may_change {
-      for role in Role.all.filter(it => it != person.role) key role {
+      for role in Role.all.filter(it => it != person.standing.role) key role {
         <button
           class="ghost small"
           aria-label="Make {person.email} a {role.name}"
-          on.click={await Server.people.set_role(person.id, role)}
+          on.click={await Server.people.set_role(person.id, @decision.seen, role)}
         >
           "Make a {role.name}"
         </button>
       }
-      verb = if person.is_disabled { "Enable" } else { "Disable" }
+      verb = if person.standing.is_disabled { "Enable" } else { "Disable" }
       <button
         class="ghost small"
         aria-label="{verb} {person.email}"
-        on.click={await Server.people.set_disabled(person.id, not person.is_disabled)}
+        on.click={await Server.people.set_disabled(person.id, @decision.seen, not person.standing.is_disabled)}
       >
         {verb}
       </button>
@@ -77,7 +80,7 @@ view PersonRow(person: Person) {
         <button
           class="ghost small"
           aria-label="Delete {person.email}"
-          on.click={await Server.people.withdraw(person.id)}
+          on.click={await Server.people.withdraw(person.id, @decision.seen)}
         >
           "Delete"
         </button>
