@@ -184,6 +184,19 @@ test "rounding never makes the figures seem to contradict the advice" with test_
   })
 }
 
+test "a few pests aren't written as none, or their rise as a slight one" with test_tabs {
+  play(() => {
+    boss = grower()
+    bay_id = boss.send(Server.bays.add("North"))
+    report(boss, bay_id, "2027-02-28", 400, 2, 100)
+    report(boss, bay_id, "2027-03-01", 400, 5, 120)
+    expect reasons(boss.open_tab("/"), "North") == [
+      "Pests rose by less than 0.01, to 0.01 per leaf.",
+      "Pests per predator: <0.1, within the limit of 10.",
+    ]
+  })
+}
+
 test "a bay's chart has a dot for each week, where its pooled figures put it" with test_tabs {
   play(() => {
     tab = busy_greenhouse().ann.open_tab("/")
@@ -265,6 +278,17 @@ test "each status has its own answers and conclusion on the bay's screen" with t
       expect tab.texts(css(".answer")).join(" ") == answers
       expect tab.has_text(css(".conclusion"), conclusion)
     }
+  })
+}
+
+test "a bay where nothing was found isn't said to have predators" with test_tabs {
+  play(() => {
+    boss = grower()
+    bay_id = boss.send(Server.bays.add("North"))
+    report(boss, bay_id, "2027-02-28", 10, each(0, 9), 0)
+    report(boss, bay_id, "2027-03-01", 10, 0, 0)
+    [conclusion] = boss.open_tab("/bays/{bay_id}").texts(css(".conclusion")) else never
+    expect not conclusion.contains("enough predators")
   })
 }
 
