@@ -197,6 +197,34 @@ test "a few pests aren't written as none, or their rise as a slight one" with te
   })
 }
 
+test "a figure that's shown as a plain number agrees with the counts" with test_tabs {
+  play(() => {
+    (boss, limits) = (grower(), Limits { pests_per_predator: each(0.1, 2.5, 10) })
+    choose(boss, Settings { limits })
+    bay_id = boss.send(Server.bays.add("North"))
+    var found = List<(Int, Int)>()
+    for pests in [0, 1, 26, 251, 999] {
+      for predators in [0, 1, 21, 100, 250] {
+        on = day("2027-03-01").plus_days(-7 * found.size) else never
+        report(boss, bay_id, "{on}", 900, pests, predators)
+        found.push((pests, predators))
+      }
+    }
+
+    (tab, tenths) =
+      (boss.open_tab("/bays/{bay_id}?span=everything"), limits.pests_per_predator.units)
+    for i, (pests, predators) in found {
+      [.., pests_per_leaf, predators_per_leaf, ratio] = table_row(tab, i + 1) else never
+      expect (pests_per_leaf == "0.00") == (pests == 0)
+      expect (predators_per_leaf == "0.00") == (predators == 0)
+      if ratio.to_float() is some(shown) {
+        expect shown > 0.0
+        expect (shown > F64(tenths) / 10.0) == (pests * 10 > predators * tenths)
+      }
+    }
+  })
+}
+
 test "a bay's chart has a dot for each week, where its pooled figures put it" with test_tabs {
   play(() => {
     tab = busy_greenhouse().ann.open_tab("/")
