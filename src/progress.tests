@@ -178,7 +178,7 @@ test "rounding never makes the figures seem to contradict the advice" with test_
     report(boss, bay_id, "2027-02-28", 1_000, 1_000, 100)
     report(boss, bay_id, "2027-03-01", 1_000, 1_001, 100)
     expect reasons(boss.open_tab("/"), "North") == [
-      "Pests rose very slightly, to 1.00 per leaf.",
+      "Pests rose by less than 0.01, to 1.00 per leaf.",
       "Pests per predator: just over 10, over the limit of 10.",
     ]
   })
@@ -299,7 +299,7 @@ test "each status has its own answers and conclusion on the bay's screen" with t
       ("Bay 3: Waiting after a release", "Yes Yes Yes", "hasn't had time to work."),
       ("Bay 6: One to watch", "Yes No No", "but keep an eye on this bay."),
       ("Bay 1: Turning the corner", "No No No", "The good bugs are winning here."),
-      ("Bay 4: Under control", "No No No", "There are enough predators for the pests"),
+      ("Bay 4: Under control", "No No No", "and haven't been seen to rise."),
     ] {
       tab.visit("/")
       tab.click(link)

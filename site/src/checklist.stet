@@ -10,8 +10,8 @@ table conclusion(status: Status) -> Str {
   :needs_release => "Pests are rising and predators are too few, so this bay needs a release."
   :waiting       => "Pests are still ahead, but the last release hasn't had time to work."
   :watch         => "No release is recommended, but keep an eye on this bay."
-  :turning       => "The good bugs are winning here. Pests are falling, with enough predators about."
-  :under_control => "There are enough predators for the pests that were found."
+  :turning       => "The good bugs are winning here. Pests are falling, and within the limit."
+  :under_control => "Pests are within the limit, and haven't been seen to rise."
   :uncounted     => "There's no advice until this bay has been counted."
   :retired       => "This bay is retired, so it gets no advice. Its history is kept."
 }

@@ -16,7 +16,9 @@ pub fn ratio_text(ratio: Ratio) -> Text { locale.number(F64(ratio.units) / 10.0)
 pub fn pests_per_predator(week: Week, limit: Ratio) -> Text {
   if week.pests == 0 { return "no pests" }
   if week.predators == 0 { return "no predators" }
-  rounded = locale.number(F64(week.pests) / F64(week.predators), max_decimals: 1)
+  ratio = F64(week.pests) / F64(week.predators)
+  if ratio < 0.05 { return "<{locale.number(0.1)}" }
+  rounded = locale.number(ratio, max_decimals: 1)
 
   // Rounding mustn't make a week that's over the limit look as if it were at it.
   if advice.exceeds(week, limit) and rounded == ratio_text(limit) { return "just over {rounded}" }
