@@ -6,7 +6,7 @@ import ./account { grower, joined }
 import ./counts { report }
 import ./greenhouse { choose, Settings }
 import ./main { play }
-import ./people { invited, seen_as }
+import ./people { id_of, invited, seen_as }
 import ./progress { troubled_bay }
 import ./releases { release }
 import ./bays
@@ -59,8 +59,11 @@ const only_when_signed_in = """
 
 // This is called for each of two workers, on one server.
 fn set_up_users(name: Str) -> Customer {
-  (boss, worker, (leaver, leaver_id)) = (grower(), joined(name), invited("left-{name}", :grower))
+  (boss, worker, (leaver, leaver_id)) = (grower(), joined(name), invited("left-{name}"))
+  boss.send(Server.people.set_role(leaver_id, seen_as(:worker), :grower))
   boss.send(Server.people.set_disabled(leaver_id, seen_as(:grower), true))
+  boss.send(Server.people.invite("Nobody", "no-{name}@example.com", :worker))
+  boss.send(Server.people.withdraw(id_of(boss, "no-{name}"), seen_as(:worker)))
   bay_id = boss.send(Server.bays.add("Bay of {name}"))
   report(worker, bay_id, "2027-03-01", 10, 20, 1)
   release(boss, bay_id, "2027-03-01")

@@ -18,7 +18,7 @@ pub fn invited(name: Str, role: Role = :worker) -> (TestClient, Text) {
 // What a grower sees of someone who has this role, and isn't disabled.
 pub fn seen_as(role: Role) -> Seen<Standing> { Seen.of(Standing { role, is_disabled: false }) }
 
-fn id_of(staff: TestClient, name: Str) -> Text {
+pub fn id_of(staff: TestClient, name: Str) -> Text {
   everyone = staff.send(Server.people.list())
   copy (everyone.first_where(it => it.email == "{name.lower_ascii()}@example.com")
     else panic("not listed")).id
@@ -43,13 +43,14 @@ test "a grower invites another, demotes them, and disables them" with scenarios,
   })
 }
 
-test "a worker can't invite anyone, give a role, or disable anyone" with scenarios {
+test "a worker can't invite, delete or disable anyone, or give a role" with scenarios {
   play(() => {
     ((ann, _), _) = (invited("ann"), invited("bo"))
     inviting = Server.people.invite("cy", "cy@example.com", each(Role.worker, Role.grower))
     expect ann.send(inviting) fails e and e.kind is :forbidden
     for person in grower().send(Server.people.list()) {
       seen = Seen.of(person.standing)
+      expect ann.send(Server.people.withdraw(person.id, seen)) fails e and e.kind is :forbidden
       expect ann.send(Server.people.set_role(person.id, seen, :grower)) fails e
         and e.kind is :forbidden
       expect ann.send(Server.people.set_disabled(person.id, seen, true)) fails e
