@@ -72,7 +72,13 @@ view PersonRow(person: Person) {
       <button
         class="ghost small"
         aria-label="{verb} {person.email}"
-        on.click={await Server.people.set_disabled(person.id, @decision.seen, not person.standing.is_disabled)}
+        on.click={
+          await Server.people.set_disabled(
+            person.id,
+            @decision.seen,
+            not person.standing.is_disabled,
+          )
+        }
       >
         {verb}
       </button>

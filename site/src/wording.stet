@@ -38,7 +38,10 @@ pub fn trend_sentence(weeks: [Week], trend: Trend) -> Text {
   if trend is :level { return "Pests are level at {now} per leaf." }
 
   verb = if trend is :rising { "rose" } else { "fell" }
-  if now == then { return "Pests {verb} by less than {locale.number(0.01)}, to {now} per leaf." }
+  if now == then {
+    return "Pests {verb} by less than {locale.number(0.01)}, to {now} per leaf."
+  }
+
   "Pests {verb} from {then} to {now} per leaf."
 }
 
