@@ -19,6 +19,7 @@ pub fn check_grower(tx: Tx, job: GrowersJob) {
 // ## Settings and bays
 
 // Claims say what's in the tables with the spec functions whose names begin with `saved`.
+pub spec fn State.saved_settings(self) -> Settings { @chosen }
 pub spec fn State.saved_limits(self) -> Limits { @chosen.limits }
 pub spec fn State.saved_bays(self) -> [(Text, Bay)] { @bays.entries() }
 pub spec fn State.saved_bay(self, id: Str) -> Bay? { @bays.row(id) }

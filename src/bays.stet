@@ -4,6 +4,7 @@ import unicode
 import extra/text_order
 import server/backend { Tx, User }
 import ./records { Bay, bay_name_key }
+import ./roles { Role }
 import ./state { check_grower, State }
 
 pub type BayName = records.BayName
@@ -45,6 +46,13 @@ fn by_name(user: User, db: State) -> List<ListedBay> {
 export query list(user: User, db: State) -> List<ListedBay> { by_name(user, db) }
 
 export mutation add(user: User, edit db: State, edit tx: Tx, name: BayName) -> Text {
+  claim if succeeds {
+    (old db).saved_bay(result) is none
+      and db.saved_bay(result) is some(added)
+      and not added.is_retired
+      and db.has_set_bay(old db, result, added)
+  }
+
   check_grower(tx, :list_bays)
   id = tx.new_id()
   db.add_bay(id, Bay { name: free_name(user, db, id, name) })
@@ -58,6 +66,12 @@ export mutation rename(
   id: Text,
   name: Edit<BayName>,
 ) -> BayName {
+  claim if succeeds {
+    (old db).saved_bay(id) is some(was)
+      and name.over(was.name) returns _
+      and db.has_set_bay(old db, id, Bay { ..was, name: result })
+  }
+
   check_grower(tx, :list_bays)
   var bay = db.bay(user, id)
   bay.name = free_name(user, db, id, name.over(bay.name))
@@ -72,6 +86,12 @@ export mutation set_retired(
   seen: Seen<ListedBay>,
   is_retired: Bool,
 ) {
+  spec was = Bay { name: seen.value.name, is_retired: seen.value.is_retired }
+  claim succeeds == (tx.role >= Role.grower.rank() and (old db).saved_bay(seen.value.id) == was)
+  claim if succeeds {
+    db.has_set_bay(old db, seen.value.id, Bay { ..was, is_retired })
+  }
+
   check_grower(tx, :list_bays)
   id = seen.value.id
   bay = db.bay(user, id)

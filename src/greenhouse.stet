@@ -17,6 +17,10 @@ export mutation change_settings(
   edit tx: Tx,
   change: Edit<Settings>,
 ) -> Settings {
+  claim if succeeds {
+    result == change.over((old db).saved_settings()) and db.has_set_settings(old db, result)
+  }
+
   check_grower(tx, :change_settings)
   chosen = change.over(db.settings(user))
   if tzdata.load(chosen.zone) is none {

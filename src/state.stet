@@ -153,6 +153,18 @@ pub spec fn State.has_set_release(self, before: State, id: Str, release: Release
     and identical(self, State { ..before, releases: @releases })
 }
 
+// The same for one bay.
+pub spec fn State.has_set_bay(self, before: State, id: Str, bay: Bay) -> Bool {
+  @bays.row(id) == bay
+    and @bays.differs_only_at(before.bays, id)
+    and identical(self, State { ..before, bays: @bays })
+}
+
+// The same for the settings.
+pub spec fn State.has_set_settings(self, before: State, settings: Settings) -> Bool {
+  identical(self, State { ..before, chosen: settings })
+}
+
 // The date in the greenhouse.
 pub fn State.today(self, now: Moment) -> Date {
   zone = tzdata.load(@chosen.zone) else panic("a rule keeps the time zone a real one")
