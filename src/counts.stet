@@ -25,13 +25,21 @@ export query round(user: User, db: State, now: Now) -> Round {
     is_total(stop.week, in_week(db.saved_counts(stop.bay_id), result.today.monday()))
   }
 
+  // The count form offers these, so they're each bay that's in use, once, under its own name.
+  claim succeeds and result.stops.all_distinct(stop => stop.bay_id)
+  claim succeeds and every stop in result.stops { db.saved_bay(stop.bay_id)?.name == stop.name }
+  claim succeeds and every (id, saved) in db.saved_bays() {
+    saved.is_retired != any stop in result.stops { stop.bay_id == id }
+  }
+
   (today, settings) = (db.today(now), db.settings(user))
   stops = bays.in_use(user, db).map(bay => stop_at(user, db, bay, today.monday()))
   Round { today, pest: settings.pest, predator: settings.predator, stops }
 }
 
 fn stop_at(user: User, db: State, bay: ListedBay, monday: Date) -> Stop {
-  claim result.bay_id == bay.id and is_total(result.week, in_week(db.saved_counts(bay.id), monday))
+  claim result.bay_id == bay.id and result.name == bay.name
+  claim is_total(result.week, in_week(db.saved_counts(bay.id), monday))
 
   counts = db.counts_in(user, bay.id, monday)
   author_ids = Set.of(counts.map(((_, count)) => count.author_id))

@@ -116,6 +116,8 @@ spec fn follows_records(bay: BayProgress, db: State, week_limit: Int, today: Dat
     and are_pooled(bay.weeks, db.saved_counts(bay.id), week_limit)
     and is_last_day(bay.last_counted, db.saved_counts(bay.id))
     and has_every_release(bay, db.saved_releases(bay.id))
+    and bay.target.bay_id == bay.id
+    and bay.target.last_release_id == db.saved_releases(bay.id).last()?.0
     and if saved.is_retired { bay.advice.status is :retired } else { bay.advice == advised }
 }
 
