@@ -99,13 +99,14 @@ export mutation correct(
   id: Text,
   change: Edit<Report>,
 ) -> Report {
-  claim if (old db).saved_count(id) is some(was)
+  claim succeeds
+    == ((old db).saved_count(id) is some(was)
       and was.author_id == user.id
       and (old db).saved_bay(was.report.bay_id)?.is_retired == false
       and change.over(was.report) returns report
-      and entries.is_open(old db, report.bay_id, report.day, (old db).today(tx.now)) {
-    succeeds
-  }
+      and (old db).saved_bay(report.bay_id)?.is_retired == false
+      and (report.day == was.report.day
+        or entries.is_open(old db, report.bay_id, report.day, (old db).today(tx.now))))
 
   claim if succeeds {
     (old db).saved_count(id) is some(was)
