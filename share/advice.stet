@@ -44,6 +44,8 @@ pub fn advise(weeks: [Week], releases: [Date], limits: Limits, today: Date) -> A
     :retired => false
   }
 
+  claim if not (weeks.is_empty() or has_risen or is_over) { result.status.is_winning() }
+
   // The rest are the harms: paying for predators with nothing to eat, and a false all-clear.
   claim if weeks.last()?.pests == 0 { result.status is not :needs_release }
   claim if result.status.is_winning() { not (weeks.is_empty() or has_risen or is_over) }

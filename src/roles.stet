@@ -12,3 +12,7 @@ pub table Role.rank(self) -> Int {
 pub fn with_rank(rank: Int) -> Role {
   if rank >= Role.grower.rank() { :grower } else { :worker }
 }
+
+// Each rule about growers goes by `rank`, and would still be proved if workers had theirs. An
+// account begins at rank 0.
+claim with_rank(0) is :worker and every role: Role { with_rank(role.rank()) == role }
