@@ -11,9 +11,16 @@ import server/config
 import server/earlier_pages
 import server/http
 import server/saved_state
+import ./counts
 import ./people
+import ./releases
 import ./routes
 import ./state { database }
+
+// `State.rules` lets a grower remove any count or release, so it wouldn't notice if one went as a
+// side effect of something else, such as disabling its author.
+claim never uses state.State.remove_count except [counts.remove]
+claim never uses state.State.remove_release except [releases.remove]
 
 fn main() {
   system.private_file_modes()  // so that this machine's other users can't read what it saves

@@ -4,6 +4,8 @@ import server/scenarios { TestClient, anonymous, checkpoint, wait }
 import ./account { grower, mailed_code, signed_in }
 import ./main { play }
 import ./people
+import ./progress { troubled_bay }
+import ./releases { release }
 import ./reset
 import ./roles { Role }
 
@@ -110,6 +112,21 @@ test "nobody avoids being disabled by changing their name" with scenarios, test_
     _ = ann.send(Server.account.rename(calls.Edit.of("ann", "amy")))
     wait(20s)
     expect ann.send(Server.account.me()) fails e and e.kind is :signed_out
+  })
+}
+
+test "someone who has left keeps their counts and releases, with their name" with scenarios {
+  play(() => {
+    (boss, (di, di_id)) = (grower(), invited("di", :grower))
+    bay_id = troubled_bay(di)
+    release(di, bay_id, "2027-03-01")
+    boss.send(Server.people.set_disabled(di_id, seen_as(:grower), true))
+    seen = Seen.of(Standing { role: :grower, is_disabled: true })
+    expect boss.send(Server.people.withdraw(di_id, seen)) fails e and e.code == "in_use"
+
+    history = boss.send(Server.progress.history(bay_id, :quarter))
+    expect history.counts.map(count => count.author) == ["di", "di"]
+    expect history.bay.advice.status is :waiting
   })
 }
 
