@@ -1,6 +1,12 @@
 # Notes
 
 ## Open questions about the spec
+The first five each allow a harm, so settle them before the app goes live.
+- **Should a bay that nobody counts still be winning?** It is. One that was last counted 357 days ago stays green, and can make the headline "Yes, everywhere." Only its own card and screen ask for a fresh count. It could stop counting as winning whenever they do.
+- **How many leaves does a week need?** One. After a week of 900 pests and no predators, one clean leaf on Monday withdraws the recommendation and calls the bay "turning the corner". The grower could set a minimum, and the advice would go by earlier weeks until that's reached.
+- **Should a bad infestation that isn't growing get a release?** It doesn't, since the brief says "rising". A bay that stays at 50 pests a leaf with no predators is only "one to watch". It could be recommended after two weeks over the ratio.
+- **May two people have the same name?** They may, and anyone can change theirs. So a worker can have their counts shown as a colleague's, or as "Grower". A name that's in use could be refused, or only a grower could set names.
+- **Should there be a limit on one person's counts?** There's none. A worker with a script can save 50,000 in a minute, which makes that bay's screen a download of tens of megabytes. A grower can disable them, but can only remove counts one at a time. A limit for each person, bay and week would slow that, but could refuse someone who reports every leaf separately.
 - **Is there one kind of pest, and one of predator?** The brief has one ratio and one chart, so a count has one number for each. The grower can name the two insects.
 - **Rising since when?** A bay's latest counted week is compared with the counted week before it, even if weeks were skipped between them. Any increase per leaf is a rise. A bay with only one counted week isn't rising, so it's flagged to watch but not recommended.
 - **Do old counts still earn a recommendation?** They do, since a bay in trouble shouldn't drop off the list because nobody went to look. The app says when the counts are old, or are from before the last release, and asks for a fresh one.
@@ -12,7 +18,7 @@ Who may do what:
 - Everyone in the greenhouse sees all the bays, counts and releases. Only a grower sees email addresses.
 - Only a grower records a release, or removes one.
 - Only a grower lists, renames or retires bays, and sets the acceptable ratio and the waiting period.
-- Anyone in the greenhouse can report a count, and only in their own name.
+- Anyone in the greenhouse can report a count, and only from their own account.
 - Only the person who reported a count can correct it. They or a grower can remove it.
 
 What's saved:
@@ -47,3 +53,4 @@ What's advised:
 - A bay's Count button chooses the bay for one count. After each save, the form asks for the bay again.
 - A tally's + and − buttons do nothing while its field has something other than a valid number.
 - A count that has been begun keeps the day that it was begun on. The form warns whenever its day is before today.
+- Inviting someone again before they've accepted replaces their name, their role and their link.

@@ -10,22 +10,24 @@ Open http://127.0.0.1:8080 and sign in with those, as the grower. List the bays 
 `stet prove` shows these for every mutation, including any that's added later:
 - Only a grower records or removes a release, changes a bay, or changes the settings.
 - No release is ever edited, and no bay is ever deleted. Retiring a bay removes none of its counts or releases, and its counts can't be corrected while it's retired.
-- A count is only reported or corrected in its author's own name, and only they or a grower can remove it.
+- A count is only reported or corrected from its author's own account, and only they or a grower can remove it.
 - No count or release is entered for a retired or unknown bay, or for a day after today.
 
 It shows these of the calls that enter and remove things:
 - A count or a release is saved just as it was sent. Saving, correcting or removing one changes no other count, release, bay or setting.
-- A count is accepted exactly when its bay is in use and its day is from 366 days ago to today. So is a grower's release, if the bay's last release is the one that they saw.
-- Those who may correct or remove a count can do so, and only while it's as they saw it. A grower can always remove a release.
+- A new count is accepted exactly when its bay is in use and its day is from 366 days ago to today. So is a grower's release, if the bay's last release is the one that they saw.
+- Those who may correct or remove a count can do so, and only while it's as they saw it. A correction can only move a count to a bay or a day that a new one could have. A grower can always remove a release.
+- The settings are saved just as they were sent. Saving them, or adding, renaming, retiring or bringing back a bay, changes no other count, release, bay or setting, and overwrites nothing that differs from what the grower saw.
+- Outside the module that holds the tables, only the two calls for removing them can remove a count or a release.
 - The call for joining without an invitation always refuses.
 
 It shows these of the server's replies, whatever has been saved:
-- The overview has each bay that's in use, once, and no other.
+- The overview and the round have each bay that's in use, once, under its own name, and no other. What a bay's form for a release is given to send back names that bay.
 - The overview and a bay's screen have that bay's latest 6, 13, 26 or all counted weeks, in order, with none skipped. They have the day of its last count, and of each of its releases and no other bay's.
 - Each of those weeks, and this week in the round, has exactly the leaves, pests and predators of that bay's counts in that week.
 - A bay in use is advised on those weeks and releases, and on the saved limits. Its status, its trend, whether it exceeds the ratio and its days to wait are exactly as NOTES.md says.
 - No bay is recommended while any of its releases is less than a waiting period old, or if its latest week has no pests.
-- Pests with no predators always exceed the ratio. No bay is called turning the corner or under control, which count as winning, if it's uncounted, its pests are rising or it's over the ratio.
+- Pests with no predators always exceed the ratio. A bay in use counts as winning exactly if it has ever been counted, its pests aren't rising and it's within the ratio. That's so however old or small its latest count is, which NOTES.md asks about.
 
 On the page, it shows that the headline's wording is "Yes, everywhere." exactly when there are bays and all are winning, and that the request for a fresh count follows the rule in NOTES.md. Drawing those is only tested.
 
@@ -42,8 +44,10 @@ A change that would break one of these is refused. None is proved.
 
 ## What's only tested
 - Visitors and people who have left are refused, only a grower invites people, and a worker can't learn anyone's email address.
-- Two people acting at once, lost replies, crashes and restarts. So is saving a bay or the settings, including from a screen that's out of date.
-- The lists of counts and of releases, the order of the bays, and which bays and people the round names.
+- Two people acting at once, lost replies, crashes and restarts. So is changing an account from a screen that's out of date.
+- Valid settings and a bay's free name are accepted, and the name is saved as it was typed, without the spaces around it.
+- The lists of counts and of releases, the order of the bays, and which people the round names.
+- Which bay and day the count form sends, and its buttons for tallying.
 - All that the page draws, including the charts and the reasons. The tests read back figures and positions that were worked out by hand.
 - A year of counts for 40 bays from four people, sent to the built server (test/full_season.py). They go on to correct, move and remove counts while the releases, bays and limits change, and each bay's weeks, advice and lists are compared with a plain model.
 
