@@ -13,6 +13,7 @@ from concurrent.futures import ThreadPoolExecutor
 from datetime import date, datetime, timedelta, timezone
 from fractions import Fraction
 from pathlib import Path
+from urllib.error import HTTPError
 from urllib.request import HTTPCookieProcessor, ProxyHandler, Request, build_opener
 from uuid import uuid4
 
@@ -43,8 +44,12 @@ class Person:
         key = str(uuid4())
         headers = {"content-type": "application/json", "idempotency-key": key, "origin": URL}
         request = Request(f"{URL}/_calls/{export}", json.dumps(arguments).encode(), headers)
-        with self.browser.open(request, timeout=60) as reply:
-            return json.loads(reply.read() or "null")
+        try:
+            with self.browser.open(request, timeout=60) as reply:
+                return json.loads(reply.read() or "null")
+        except HTTPError as error:
+            log = "\n".join(LOG.read_text().splitlines()[-15:])
+            raise AssertionError(f"{log}\n{export} {arguments} got {error.read()}") from error
 
 
 grower = Person("Grower")
@@ -70,11 +75,17 @@ def wait_for_server():
     wait_for("the server", lambda: grower.browser.open(f"{URL}/healthz", timeout=5).close())
 
 
+# The server may be partway through writing its log, so this needs the link's closing quote.
+def mailed_code(person):
+    link = rf'to "{person.email}".*?/reset#([\w.-]+)"'
+    return re.findall(link, LOG.read_text(), re.DOTALL)[-1]
+
+
 def sign_everyone_in():
     grower.call("account/sign_in", email=grower.email, password=PASSWORD)
-    for i, worker in enumerate(people[1:]):
+    for worker in people[1:]:
         grower.call("people/invite", name=worker.name, email=worker.email, role="worker")
-        code = wait_for("a mail", lambda: re.findall(r"/reset#([\w.-]+)", LOG.read_text())[i])
+        code = wait_for("a mail", lambda: mailed_code(worker))
         worker.call("reset/set_password", code=code, password=PASSWORD)
         worker.call("account/sign_in", email=worker.email, password=PASSWORD)
 
