@@ -1,6 +1,7 @@
 // Pools a bay's reports into weeks. Insects and leaves are added up separately and only divided for
 // show, so each report weighs as much as the leaves that were examined for it.
 import time { Date }
+import ./limits { MinLeaves }
 import ./reports { Report }
 
 // Everything that was found in one bay, from a Monday to the next Sunday.
@@ -9,6 +10,9 @@ pub data Week { key monday: Date, leaves: Int, pests: Int, predators: Int }
 
 pub fn Week.pests_per_leaf(self) -> F64 { F64(@pests) / F64(@leaves) }
 pub fn Week.predators_per_leaf(self) -> F64 { F64(@predators) / F64(@leaves) }
+
+// A week that isn't full is thin, and has too few leaves to go by.
+pub fn Week.is_full(self, min_leaves: MinLeaves) -> Bool { @leaves >= min_leaves }
 
 // Returns each week that has a report, oldest first. The reports may be in any order.
 pub fn pool(reports: [Report]) -> List<Week> {

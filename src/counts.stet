@@ -3,6 +3,7 @@ import calls { Edit, Seen }
 import fields
 import time { Date }
 import server/backend { Now, Tx, User }
+import ../share/limits { MinLeaves }
 import ../share/pooling { pool, Week }
 import ../share/reports { Report }
 import ./account
@@ -14,13 +15,14 @@ import ./state { State }
 import ./totals { in_week, is_total, totals_counts }
 
 // What someone needs in order to go and count: which bays are left this week, and what to look for.
-pub data Round { today: Date, pest: Text, predator: Text, stops: List<Stop> }
+pub data Round { today: Date, pest: Text, predator: Text, min_leaves: MinLeaves, stops: List<Stop> }
 
 // `week` is what everyone has found in the bay this week, and `counters` is their names.
 pub data Stop { key bay_id: Text, name: Text, week: Week?, counters: List<Text> }
 
 export query round(user: User, db: State, now: Now) -> Round {
   claim succeeds and result.today == db.today(now)
+  claim succeeds and result.min_leaves == db.saved_limits().min_leaves
   claim succeeds and every stop in result.stops {
     is_total(stop.week, in_week(db.saved_counts(stop.bay_id), result.today.monday()))
   }
@@ -34,7 +36,13 @@ export query round(user: User, db: State, now: Now) -> Round {
 
   (today, settings) = (db.today(now), db.settings(user))
   stops = bays.in_use(user, db).map(bay => stop_at(user, db, bay, today.monday()))
-  Round { today, pest: settings.pest, predator: settings.predator, stops }
+  Round {
+    today,
+    pest: settings.pest,
+    predator: settings.predator,
+    min_leaves: settings.limits.min_leaves,
+    stops,
+  }
 }
 
 fn stop_at(user: User, db: State, bay: ListedBay, monday: Date) -> Stop {

@@ -2,6 +2,7 @@
 import tasks
 import test_tabs { BrowserTab, css }
 import server/scenarios { TestClient, becomes_true, kill, start, wait }
+import ../share/limits { Limits }
 import ../share/pooling { day }
 import ./account { grower, joined }
 import ./bays { retire }
@@ -150,6 +151,37 @@ test "two workers count a bay, and both see the pooled figures" with test_tabs {
     expect becomes_true(5s, () => ann.texts(css(".found span")) == figures)
     expect ann.texts(css(".round small")) == ["100 leaves, by ann and bo", "Not counted yet"]
     expect ann.is_visible("Week of Mar 1") and ann.is_visible("1 of 2 bays counted")
+  })
+}
+
+test "the round, the card and the screen show how far a thin week has got" with test_tabs {
+  play(() => {
+    (boss, ann) = (grower(), joined("ann"))
+    bay_id = boss.send(Server.bays.add("North"))
+    report(ann, bay_id, "2027-02-28", 7, 0, 0)
+    (round, overview, screen) =
+      (ann.open_tab("/count"), ann.open_tab("/"), ann.open_tab("/bays/{bay_id}"))
+    expect round.texts(css(".round small")) == ["Not counted yet"]
+    for tab in [overview, screen] { expect not tab.has_text(css("main"), "so far") }
+
+    for (leaves, so_far) in [(1, "1 of 10 leaves"), (8, "9 of 10 leaves")] {
+      report(ann, bay_id, "2027-03-01", leaves, 0, 0)
+      wait(5s)
+      expect round.texts(css(".round small")) == ["{so_far}, by ann"]
+      expect round.is_visible("0 of 1 bay counted") and round.count(css("li.done")) == 0
+      for tab in [overview, screen] { expect tab.is_visible("This week has {so_far} so far.") }
+    }
+
+    report(ann, bay_id, "2027-03-01", 1, 0, 0)
+    wait(5s)
+    expect round.texts(css(".round small")) == ["10 leaves, by ann"]
+    expect round.is_visible("1 of 1 bay counted") and round.count(css("li.done")) == 1
+    for tab in [overview, screen] { expect not tab.has_text(css("main"), "so far") }
+
+    choose(boss, Settings { limits: Limits { min_leaves: 1_000 } })
+    wait(5s)
+    expect round.texts(css(".round small")) == ["10 of 1,000 leaves, by ann"]
+    expect round.is_visible("0 of 1 bay counted")
   })
 }
 

@@ -352,6 +352,28 @@ test "both screens show the wait on its last day, and not on the day after" with
   })
 }
 
+test "a thin week is listed and charted, and is marked in both" with test_tabs {
+  play(() => {
+    boss = grower()
+    bay_id = boss.send(Server.bays.add("North"))
+    report(boss, bay_id, "2027-02-15", 9, 18, 9)
+    report(boss, bay_id, "2027-02-22", 10, 10, 5)
+    tab = boss.open_tab("/bays/{bay_id}")
+    expect table_row(tab, 1)[..2] == ["Feb 22, 2027", "10"]
+    expect table_row(tab, 2) == ["Feb 15, 2027 Thin", "9", "18", "9", "2.00", "1.00", "2"]
+    expect tab.count(css(".dot")) == 2
+    expect tab.attribute(css(".dot.thin"), "data-tip")
+      == "Week of Feb 15: 2.00 pests and 1.00 predators per leaf. Thin, with 9 of 10 leaves"
+
+    (min_leaves, thin_weeks) = each((9, 0), (11, 2))
+    choose(boss, Settings { limits: Limits { min_leaves } })
+    wait(5s)
+    expect tab.count(css("td .badge")) == thin_weeks
+    tab.visit("/")
+    expect tab.count(css(".dot.thin")) == thin_weeks
+  })
+}
+
 test "a longer span shows more of the path, in whole weeks" with test_tabs {
   play(() => {
     boss = grower()

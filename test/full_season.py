@@ -18,7 +18,8 @@ from urllib.request import HTTPCookieProcessor, ProxyHandler, Request, build_ope
 from uuid import uuid4
 
 BAYS, WEEKS, COUNTS_PER_WEEK = 40, 52, 3
-LIMITS = [(10, 14), (2.5, 7), (4, 0), (0.1, 365), (1000, 14), (5, 21)]  # one for each round
+# Each round has its own ratio, waiting period and minimum of leaves.
+LIMITS = [(10, 14, 10), (2.5, 7, 30), (4, 0, 1), (0.1, 365, 100), (1000, 14, 200), (5, 21, 20)]
 SPANS = {"quarter": 13, "half_year": 26, "everything": WEEKS}
 FIGURES = ("leaves", "pests", "predators")
 URL, PASSWORD, LOG = os.environ["URL"], "a-long-password", Path("server.log")
@@ -173,8 +174,8 @@ def retire_or_bring_back():
             bay["is_retired"] = not bay["is_retired"]
 
 
-def set_limits(ratio, waiting_days):
-    limits.update(pests_per_predator=ratio, waiting_days=waiting_days)
+def set_limits(ratio, waiting_days, min_leaves):
+    limits.update(pests_per_predator=ratio, waiting_days=waiting_days, min_leaves=min_leaves)
     was = grower.call("greenhouse/settings")
     now = was | {"limits": limits, "zone": ZONE}
     grower.call("greenhouse/change_settings", change={"was": was, "now": now})
@@ -296,8 +297,8 @@ try:
         add_bay([rng.randrange(10) for _ in range(size)])
     check(grower)
 
-    for i, (ratio, waiting_days) in enumerate(LIMITS):
-        set_limits(ratio, waiting_days)
+    for i, chosen in enumerate(LIMITS):
+        set_limits(*chosen)
         change_counts()
         change_releases()
         retire_or_bring_back()

@@ -53,7 +53,7 @@ view BayScreen(
   </tabs.Tabs>
   <tabs.Panel id="records" class="stack">
     match @show {
-      :weeks => <WeekTable weeks={@bay.weeks} limit={@history.limits.pests_per_predator}/>
+      :weeks => <WeekTable weeks={@bay.weeks} limits={@history.limits}/>
       :counts => <CountTable counts={@history.counts}/>
       :releases => <ReleaseTable releases={@released} is_grower={@me.is_grower}/>
     }
@@ -67,8 +67,6 @@ table span_label(span: Span) -> Str {
 }
 
 view ChartCard(history: History, edit span: Span) {
-  limit = history.limits.pests_per_predator
-
   <div class="card stack">
     if history.bay.weeks.first() is some(first) {
       <div class="row">
@@ -81,8 +79,8 @@ view ChartCard(history: History, edit span: Span) {
           }
         </div>
       </div>
-      <PathChart bay={history.bay} limit={limit} is_large/>
-      <ChartKey limit={limit}/>
+      <PathChart bay={history.bay} limits={history.limits} is_large/>
+      <ChartKey limit={history.limits.pests_per_predator}/>
     } else {
       <p class="empty">"This bay's path will be drawn here once it has been counted."</p>
     }

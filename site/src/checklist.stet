@@ -39,6 +39,9 @@ pub view Checklist(bay: BayProgress, limits: Limits, today: Date) {
           {wording.release_sentence(bay, today)}
         </Question>
       </dl>
+      if wording.progress_sentence(bay.weeks, limits.min_leaves, today) is some(progress) {
+        <p>{progress}</p>
+      }
       if wording.caveat(bay, today) is some(caveat) { <p class="warning">{caveat}</p> }
       <p class="guide">
         "On the chart, a healthy path climbs, bends to the right as predators catch up, and then drops. That bend is the corner."

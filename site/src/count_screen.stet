@@ -5,10 +5,11 @@ import icons { Icon }
 import locale
 import time { Date }
 import widgets/toasts
+import ../../share/limits { MinLeaves }
 import ../../share/reports { Report }
 import ../../src/counts { Round, Stop }
 import ./count_fields { CountFields }
-import ./figures { per_leaf, short_date }
+import ./figures { leaves_text, per_leaf, short_date }
 import ./layout { Shell }
 
 // A link can say which `bay` the form begins with. That lasts for one count, since the worker then
@@ -66,8 +67,12 @@ view EarlierDayWarning(day: Date?, today: Date) {
   }
 }
 
+fn is_done(stop: Stop, min_leaves: MinLeaves) -> Bool {
+  stop.week is some(week) and week.is_full(min_leaves)
+}
+
 view RoundList(round: Round) {
-  counted = round.stops.count(stop => stop.week is not none)
+  counted = round.stops.count(stop => is_done(stop, round.min_leaves))
 
   <div class="stack round">
     <hgroup>
@@ -76,18 +81,20 @@ view RoundList(round: Round) {
     </hgroup>
     <progress aria-label="Bays counted" value={counted} max={round.stops.size}></progress>
     <ul class="list">
-      for stop in round.stops { <StopRow stop={stop}/> }
+      for stop in round.stops { <StopRow stop={stop} min_leaves={round.min_leaves}/> }
     </ul>
   </div>
 }
 
-view StopRow(stop: Stop) {
-  <li class.done={stop.week is not none}>
-    <Icon name={if stop.week is none { icons.circle_dashed } else { icons.circle_check }}/>
+view StopRow(stop: Stop, min_leaves: MinLeaves) {
+  done = is_done(stop, min_leaves)
+
+  <li class.done={done}>
+    <Icon name={if done { icons.circle_check } else { icons.circle_dashed }}/>
     <div>
       <a href="/bays/{stop.bay_id}?show=counts">{stop.name}</a>
       if stop.week is some(week) {
-        <small>"{week.leaves.with_noun("leaf", "leaves")}, by {locale.list(stop.counters)}"</small>
+        <small>"{leaves_text(week, min_leaves)}, by {locale.list(stop.counters)}"</small>
       } else {
         <small>"Not counted yet"</small>
       }

@@ -2,7 +2,7 @@
 import locale
 import time { Date }
 import ../../share/advice
-import ../../share/limits { Ratio }
+import ../../share/limits { MinLeaves, Ratio }
 import ../../share/pooling { Week }
 
 pub fn per_leaf(amount: F64) -> Text {
@@ -23,6 +23,12 @@ pub fn pests_per_predator(week: Week, limit: Ratio) -> Text {
   // Rounding mustn't make a week that's over the limit look as if it were at it.
   if advice.exceeds(week, limit) and rounded == ratio_text(limit) { return "just over {rounded}" }
   rounded
+}
+
+// For a thin week, this says how far it has got.
+pub fn leaves_text(week: Week, min_leaves: MinLeaves) -> Text {
+  if week.is_full(min_leaves) { return week.leaves.with_noun("leaf", "leaves") }
+  "{week.leaves} of {min_leaves.with_commas()} leaves"
 }
 
 pub fn short_date(day: Date) -> Text { locale.date(day, :month_and_day) }

@@ -87,11 +87,14 @@ view BayCard(bay: BayProgress, limits: Limits, today: Date, is_grower: Bool) {
       <h2><a href="/bays/{bay.id}">{bay.name}</a></h2>
       <StatusBadge status={status}/>
     </header>
-    if not bay.weeks.is_empty() { <PathChart bay={bay} limit={limits.pests_per_predator}/> }
+    if not bay.weeks.is_empty() { <PathChart bay={bay} limits={limits}/> }
     <ul class="reasons">
       <li>{wording.trend_sentence(bay.weeks, bay.advice.trend)}</li>
       if bay.weeks.last() is some(latest) {
         <li>{wording.ratio_sentence(latest, limits.pests_per_predator)}</li>
+      }
+      if wording.progress_sentence(bay.weeks, limits.min_leaves, today) is some(progress) {
+        <li>{progress}</li>
       }
       if bay.advice.days_to_wait > 0 { <li>{wording.release_sentence(bay, today)}</li> }
       if wording.caveat(bay, today) is some(caveat) { <li class="warning">{caveat}</li> }

@@ -26,6 +26,8 @@
 marker { fill: var(--muted-foreground) }
 .dot { fill: var(--card); stroke: var(--muted-foreground); stroke-width: 1.75 }
 .dot.latest { fill: var(--tone); stroke: var(--card) }
+.dot.thin { fill: var(--card); stroke: var(--muted-foreground); stroke-dasharray: 2 2.2 }
+.dot.thin.latest { stroke: var(--tone); stroke-width: 2.5 }
 .released { fill: none; stroke: var(--release); stroke-width: 2 }
 .date { fill: var(--foreground); font-size: 0.8125rem; font-weight: 600; pointer-events: none }
 .shared { position: absolute; width: 0; height: 0 }
@@ -46,4 +48,5 @@ marker { fill: var(--muted-foreground) }
 .swatch.enough { border: 1px solid var(--success-mark); border-radius: 2px }
 .swatch.earlier { width: 0.625rem; height: 0.625rem; border: 2px solid }
 .swatch.latest { background: currentColor }
+.swatch.thin { border: 2px dotted }
 .swatch.released { border: 2px solid var(--release) }

@@ -1,8 +1,8 @@
 // Draws a bay's weekly path on a chart of pests against predators.
 import locale
-import ../../share/limits { Ratio }
+import ../../share/limits { Limits, MinLeaves, Ratio }
 import ../../src/progress { BayProgress }
-import ./figures { per_leaf, ratio_text, short_date }
+import ./figures { leaves_text, per_leaf, ratio_text, short_date }
 import ./plot { Axis, Place, Plot, Point }
 
 // A screen that has charts draws this once. It has their key, and the arrowhead that they share.
@@ -12,6 +12,7 @@ pub view ChartKey(limit: Ratio) {
     <li><span class="swatch enough"></span>"Enough predators"</li>
     <li><span class="swatch earlier"></span>"Earlier week"</li>
     <li><span class="swatch latest"></span>"Latest week"</li>
+    <li><span class="swatch thin"></span>"Thin week (too few leaves)"</li>
     <li><span class="swatch released"></span>"Release"</li>
   </ul>
   <svg class="shared" aria-hidden="true">
@@ -29,8 +30,9 @@ pub view ChartKey(limit: Ratio) {
   </svg>
 }
 
-pub view PathChart(bay: BayProgress, limit: Ratio, is_large: Bool = false) {
-  live drawn = plot.plot(bay.weeks, bay.release_days, limit, if is_large { 6 } else { 4 })
+pub view PathChart(bay: BayProgress, limits: Limits, is_large: Bool = false) {
+  live drawn =
+    plot.plot(bay.weeks, bay.release_days, limits.pests_per_predator, if is_large { 6 } else { 4 })
 
   <figure class="chart {bay.advice.status.name}" class.large={is_large}>
     <span class="axis-title">"↑ Pests per leaf"</span>
@@ -41,7 +43,7 @@ pub view PathChart(bay: BayProgress, limit: Ratio, is_large: Bool = false) {
         <Step from={@drawn.points[i - 1].place} to={@drawn.points[i].place}/>
       }
       for i, point in @drawn.points key point.week.monday {
-        <Dot point={point} is_latest={i == @drawn.points.size - 1}/>
+        <Dot point={point} is_latest={i == @drawn.points.size - 1} min_leaves={limits.min_leaves}/>
       }
       if is_large { <EndLabels drawn={@drawn}/> }
     </svg>
@@ -91,19 +93,22 @@ view Step(from: Place, to: Place) {
   }
 }
 
-view Dot(point: Point, is_latest: Bool) {
+view Dot(point: Point, is_latest: Bool, min_leaves: MinLeaves) {
   (week, x, y) = (point.week, point.place.x.to_fixed(1), point.place.y.to_fixed(1))
   found =
     "{per_leaf(week.pests_per_leaf())} pests and {per_leaf(week.predators_per_leaf())} predators"
+  is_thin = not week.is_full(min_leaves)
+  thin_note: Text = if is_thin { ". Thin, with {leaves_text(week, min_leaves)}" } else { "" }
 
   if point.has_release { <circle class="released" cx="{x}%" cy="{y}%" r="10"/> }
   <circle
     class="dot"
     class.latest={is_latest}
+    class.thin={is_thin}
     cx="{x}%"
     cy="{y}%"
     r={if is_latest { 7 } else { 4 }}
-    data-tip="Week of {short_date(week.monday)}: {found} per leaf"
+    data-tip="Week of {short_date(week.monday)}: {found} per leaf{thin_note}"
   />
 }
 

@@ -46,6 +46,13 @@ view SettingsForm(settings: Settings) {
       value={edit @draft.limits.waiting_days}
       required
     />
+    <Field
+      label="Fewest leaves in a week"
+      hint="With fewer than this, a bay's week is thin. It can warn, but the advice doesn't go by it."
+      inputmode="numeric"
+      value={edit @draft.limits.min_leaves}
+      required
+    />
     <div class="pair">
       <Field label="Pest to count" placeholder="Such as whitefly" value={edit @draft.pest}/>
       <Field

@@ -3,15 +3,15 @@ import fields
 import locale
 import extra/data_table
 import ../../share/advice
-import ../../share/limits { Ratio }
+import ../../share/limits { Limits, MinLeaves, Ratio }
 import ../../share/pooling { Week }
-import ./figures { per_leaf, pests_per_predator }
+import ./figures { leaves_text, per_leaf, pests_per_predator }
 
 data WeekRow { week: Week, pests_per_leaf: F64, predators_per_leaf: F64 }
 
 WeekRow is fields.Fields
 
-pub view WeekTable(weeks: List<Week>, limit: Ratio) {
+pub view WeekTable(weeks: List<Week>, limits: Limits) {
   live rows = weeks.map(week => WeekRow {
     week,
     pests_per_leaf: week.pests_per_leaf(),
@@ -34,15 +34,23 @@ pub view WeekTable(weeks: List<Week>, limit: Ratio) {
   <data_table.Table table={@table} label="Pooled weeks" empty="No week has been counted yet.">
     view cell(row, field) {
       match field {
-        "week.monday" => "{locale.date(row.week.monday)}"
+        "week.monday" => <WeekCell week={row.week} min_leaves={limits.min_leaves}/>
         "pests_per_leaf" => "{per_leaf(row.pests_per_leaf)}"
         "predators_per_leaf" => "{per_leaf(row.predators_per_leaf)}"
-        "ratio" => <RatioCell week={row.week} limit={limit}/>
+        "ratio" => <RatioCell week={row.week} limit={limits.pests_per_predator}/>
         else => "{@table.cell_text(row, field)}"
       }
     }
   </data_table.Table>
   if not weeks.is_empty() { <data_table.Footer table={@table}/> }
+}
+
+view WeekCell(week: Week, min_leaves: MinLeaves) {
+  {locale.date(week.monday)}
+  if not week.is_full(min_leaves) {
+    " "
+    <span class="badge" data-tip={leaves_text(week, min_leaves)}>"Thin"</span>
+  }
 }
 
 view RatioCell(week: Week, limit: Ratio) {

@@ -2,10 +2,10 @@
 import locale
 import time { Date }
 import ../../share/advice { Status, Trend }
-import ../../share/limits { Ratio }
+import ../../share/limits { MinLeaves, Ratio }
 import ../../share/pooling { Week }
 import ../../src/progress { BayProgress }
-import ./figures { per_leaf, pests_per_predator, ratio_text, short_date }
+import ./figures { leaves_text, per_leaf, pests_per_predator, ratio_text, short_date }
 
 pub table label(status: Status) -> Str {
   :needs_release => "Release recommended"
@@ -50,6 +50,13 @@ pub fn ratio_sentence(week: Week, limit: Ratio) -> Text {
   if week.predators == 0 { return "Pests were found, but no predators." }
   side = if advice.exceeds(week, limit) { "over" } else { "within" }
   "Pests per predator: {pests_per_predator(week, limit)}, {side} the limit of {ratio_text(limit)}."
+}
+
+// Says how far this week has got, if it has counts but is thin.
+pub fn progress_sentence(weeks: [Week], min_leaves: MinLeaves, today: Date) -> Text? {
+  week = try weeks.last_where(week => week.monday == today.monday())
+  if week.is_full(min_leaves) { return none }
+  "This week has {leaves_text(week, min_leaves)} so far."
 }
 
 pub fn release_sentence(bay: BayProgress, today: Date) -> Text {
