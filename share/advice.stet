@@ -4,7 +4,7 @@ import time { Date }
 import ./limits { Limits, Ratio, WaitingDays }
 import ./pooling { Week }
 
-// How pests per leaf have moved. That's unknown until two weeks have been counted.
+// How pests per leaf have moved. That's unknown until two weeks are full.
 pub type Trend = unknown | rising | level | falling
 
 // These are in order of urgency. `advise` is for a bay that's in use, so never gives the last.
@@ -16,18 +16,33 @@ pub fn Status.is_winning(self) -> Bool { self is :turning | :under_control }
 // `days_to_wait` counts today, and is 0 outside a waiting period.
 pub data Advice { status: Status, trend: Trend, exceeds_ratio: Bool, days_to_wait: Int }
 
-// `weeks` is oldest first, as `pool` gives it, and `releases` may be in any order.
-pub fn advise(weeks: [Week], releases: [Date], limits: Limits, today: Date) -> Advice {
+// `full` ends with the bay's last two full weeks, if it has that many, oldest first. `latest` is
+// its latest counted week, whether full or thin, and `releases` may be in any order.
+pub fn advise(
+  full: [Week],
+  latest: Week?,
+  releases: [Date],
+  limits: Limits,
+  today: Date,
+) -> Advice {
   spec has_risen =
-    weeks is [.., earlier, latest] and latest.pests * earlier.leaves > earlier.pests * latest.leaves
+    full is [.., earlier, later] and later.pests * earlier.leaves > earlier.pests * later.leaves
   spec has_fallen =
-    weeks is [.., earlier, latest] and latest.pests * earlier.leaves < earlier.pests * latest.leaves
-  spec is_over = weeks.last() is some(latest)
-    and latest.pests * 10 > latest.predators * limits.pests_per_predator.units
+    full is [.., earlier, later] and later.pests * earlier.leaves < earlier.pests * later.leaves
+  spec is_over =
+    full.last() is some(week) and week.pests * 10 > week.predators * limits.pests_per_predator.units
+  spec is_warned = latest is some(week)
+    and week.leaves < limits.min_leaves
+    and week.pests * 10 > week.predators * limits.pests_per_predator.units
+  spec is_calm = latest is not none and not (has_risen or is_over or is_warned)
+  proved require match latest {
+    some(week) => week.leaves < limits.min_leaves or full.last() == week
+    none => full.is_empty()
+  }
 
   // The reasons. The wait is the fewest days until every release is a waiting period old.
   claim (result.trend is :rising) == has_risen and (result.trend is :falling) == has_fallen
-  claim (result.trend is :unknown) == (weeks.size < 2)
+  claim (result.trend is :unknown) == (full.size < 2)
   claim result.exceeds_ratio == is_over
   claim result.days_to_wait >= 0 and is_clear_in(result.days_to_wait, releases, limits, today)
   claim result.days_to_wait == 0
@@ -37,29 +52,28 @@ pub fn advise(weeks: [Week], releases: [Date], limits: Limits, today: Date) -> A
   claim match result.status {
     :needs_release => has_risen and is_over and is_clear_in(0, releases, limits, today)
     :waiting => has_risen and is_over and not is_clear_in(0, releases, limits, today)
-    :watch => has_risen != is_over
-    :turning => has_fallen and not is_over
-    :under_control => not (weeks.is_empty() or has_risen or has_fallen or is_over)
-    :uncounted => weeks.is_empty()
+    :watch => (has_risen or is_over or is_warned) and not (has_risen and is_over)
+    :turning => is_calm and has_fallen
+    :under_control => is_calm and not has_fallen
+    :uncounted => latest is none
     :retired => false
   }
 
-  claim if not (weeks.is_empty() or has_risen or is_over) { result.status.is_winning() }
+  claim result.status.is_winning() == is_calm
 
   // The rest are the harms: paying for predators with nothing to eat, and a false all-clear.
-  claim if weeks.last()?.pests == 0 { result.status is not :needs_release }
-  claim if result.status.is_winning() { not (weeks.is_empty() or has_risen or is_over) }
-  claim if weeks.last() is some(latest) and latest.pests > 0 and latest.predators == 0 {
-    result.exceeds_ratio and result.status is :needs_release | :waiting | :watch
+  claim if full.last()?.pests == 0 { result.status is not :needs_release }
+  claim if latest is some(week) and week.pests > 0 and week.predators == 0 {
+    (result.exceeds_ratio or week.leaves < limits.min_leaves)
+      and result.status is :needs_release | :waiting | :watch
   }
 
-  trend = trend_of(weeks)
-  exceeds_ratio = weeks.last() is some(week) and exceeds(week, limits.pests_per_predator)
+  trend = trend_of(full)
+  exceeds_ratio = full.last() is some(week) and exceeds(week, limits.pests_per_predator)
   days_to_wait = days_left(releases, limits.waiting_days, today)
-  status: Status = if weeks.is_empty() {
-    :uncounted
-  } else {
-    status_of(trend, exceeds_ratio, days_to_wait > 0)
+  status: Status = match latest {
+    some(week) => status_of(trend, exceeds_ratio, days_to_wait > 0, warns(week, limits))
+    none => :uncounted
   }
 
   Advice { status, trend, exceeds_ratio, days_to_wait }
@@ -70,13 +84,19 @@ spec fn is_clear_in(days: Int, releases: [Date], limits: Limits, today: Date) ->
   every day in releases { time.days_between(day, today) + days >= limits.waiting_days }
 }
 
-table status_of(trend: Trend, exceeds_ratio: Bool, is_waiting: Bool) -> Status {
-  :rising  | true  | false => :needs_release
-  :rising  | true  | true  => :waiting
-  :rising  | false | _     => :watch
-  _        | true  | _     => :watch
-  :falling | false | _     => :turning
-  _        | false | _     => :under_control
+table status_of(trend: Trend, exceeds_ratio: Bool, is_waiting: Bool, is_warned: Bool) -> Status {
+  :rising  | true | false | _    => :needs_release
+  :rising  | true | true  | _    => :waiting
+  :rising  | _    | _     | _    => :watch
+  _        | true | _     | _    => :watch
+  _        | _    | _     | true => :watch
+  :falling | _    | _     | _    => :turning
+  _        | _    | _     | _    => :under_control
+}
+
+// A thin week can't give the all-clear, but it can warn.
+pub fn warns(week: Week, limits: Limits) -> Bool {
+  not week.is_full(limits.min_leaves) and exceeds(week, limits.pests_per_predator)
 }
 
 // Whether a week has more pests per predator than is acceptable.

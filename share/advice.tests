@@ -11,9 +11,11 @@ fn weeks_of(found: [(Int, Int, Int)]) -> List<Week> {
   weeks
 }
 
-// The limits are the usual ones: 10 pests per predator, and 14 days.
+// The limits are the usual ones: 10 pests per predator, 14 days and 10 leaves.
 fn status(found: [(Int, Int, Int)]) -> Status {
-  advise(weeks_of(found), [], Limits {}, day("2027-03-05")).status
+  weeks = weeks_of(found)
+  full = weeks.filter(week => week.leaves >= 10)
+  advise(full, weeks.last(), [], Limits {}, day("2027-03-05")).status
 }
 
 test "a release is recommended only where pests are rising and predators are too few" {
@@ -42,6 +44,15 @@ test "a bay needs two counted weeks to be recommended" {
   expect status([(10, 5, 1)]) == :under_control
 }
 
+test "a thin week neither brings about nor withdraws a recommendation, but can warn" {
+  expect status([(100, 300, 0), (100, 900, 0), (9, 0, 0)]) == :needs_release
+  expect status([(10, 20, 0), (9, 90, 0), (10, 30, 0)]) == :needs_release
+  expect status([(10, 20, 0), (9, 900, 0)]) == :watch
+  expect status([(50, 40, 10), (50, 20, 10), (9, 11, 1)]) == :watch
+  expect status([(50, 40, 10), (50, 20, 10), (9, 10, 1)]) == :turning   // It's at the ratio.
+  expect status([(50, 40, 10), (9, 900, 0), (50, 20, 10)]) == :turning  // Only the latest warns.
+}
+
 test "one pest with no predators exceeds even the loosest ratio" {
   week = weeks_of([(10_000, 1, 0)])[0]
   expect exceeds(week, 1_000)
@@ -55,7 +66,8 @@ test "a ratio can have a tenth in it" {
 
 fn after_releases(days: [Str], today: Str, waiting_days: WaitingDays = 14) -> (Status, Int) {
   rising = weeks_of([(10, 20, 0), (10, 30, 0)])
-  advice = advise(rising, days.map(text => day(text)), Limits { waiting_days }, day(today))
+  advice =
+    advise(rising, rising.last(), days.map(text => day(text)), Limits { waiting_days }, day(today))
   (advice.status, advice.days_to_wait)
 }
 

@@ -64,7 +64,7 @@ pub fn State.counts_in(self, _user: User, bay_id: Str, monday: Date) -> List<(Te
 }
 
 // The Mondays of a bay's latest counted weeks, oldest first.
-pub fn State.counted_weeks(self, _user: User, bay_id: Str, max_weeks: Int) -> List<Date> {
+pub fn State.counted_weeks(self, user: User, bay_id: Str, max_weeks: Int) -> List<Date> {
   require max_weeks >= 0
   claim are_latest_weeks(result, @saved_counts(bay_id), max_weeks)
 
@@ -77,7 +77,7 @@ pub fn State.counted_weeks(self, _user: User, bay_id: Str, max_weeks: Int) -> Li
       mondays.has(count.monday()) or count.monday().day_number() < end
     }
 
-    monday = @week_before(bay_id, end) else break
+    monday = @week_before(user, bay_id, end) else break
     end = monday.day_number()
     mondays.push(monday)
   }
@@ -86,7 +86,7 @@ pub fn State.counted_weeks(self, _user: User, bay_id: Str, max_weeks: Int) -> Li
 }
 
 // The Monday of a bay's last counted week that began before the day whose number is `end`.
-fn State.week_before(self, bay_id: Str, end: Int) -> Date? {
+pub fn State.week_before(self, _user: User, bay_id: Str, end: Int) -> Date? {
   claim if result is some(monday) {
     monday.day_number() < end and is_counted(@saved_counts(bay_id), monday)
   }

@@ -4,7 +4,7 @@ import fields
 import time { Date }
 import server/backend { Now, Tx, User }
 import ../share/limits { MinLeaves }
-import ../share/pooling { pool, Week }
+import ../share/pooling { Week }
 import ../share/reports { Report }
 import ./account
 import ./bays { ListedBay }
@@ -12,7 +12,8 @@ import ./entries
 import ./records { Count }
 import ./roles { Role }
 import ./state { State }
-import ./totals { in_week, is_total, totals_counts }
+import ./totals { in_week, is_total }
+import ./weeks { pooled_week }
 
 // What someone needs in order to go and count: which bays are left this week, and what to look for.
 pub data Round { today: Date, pest: Text, predator: Text, min_leaves: MinLeaves, stops: List<Stop> }
@@ -55,15 +56,6 @@ fn stop_at(user: User, db: State, bay: ListedBay, monday: Date) -> Stop {
   for id in author_ids { counters.push(account.name_of(db, id)) }
   week = pooled_week(counts, monday)
   Stop { bay_id: bay.id, name: bay.name, week, counters: counters.sorted() }
-}
-
-fn pooled_week(counts: [(Text, Count)], monday: Date) -> Week? {
-  claim is_total(result, in_week(counts, monday))
-
-  reports = counts.map(((_, count)) => count.report)
-  found = pool(reports).first_where(week => week.monday == monday)
-  proof totals_counts(found, monday, counts)
-  found
 }
 
 pub data ListedCount {

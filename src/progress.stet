@@ -9,14 +9,16 @@ import ./counts { ListedCount }
 import ./records { Bay, Release }
 import ./releases { Target }
 import ./state { State }
-import ./totals { are_pooled, has_unchecked_pests, is_last_day }
+import ./totals { are_last_full, are_pooled, has_unchecked_pests, is_last_day }
 import ./weeks { Latest }
 
-// `weeks` and `release_days` are oldest first.
+// The lists are oldest first. `weeks` is what's charted, and `full_weeks` is the last two full
+// weeks, which the advice goes by and which may be further back.
 pub data BayProgress {
   key id: Text,
   name: Text,
   weeks: List<Week>,
+  full_weeks: List<Week>,
   last_counted: Date?,
   release_days: List<Date>,
   advice: Advice,
@@ -87,7 +89,7 @@ export query history(user: User, db: State, now: Now, id: Text, span: Span) -> H
 }
 
 fn progress_of(user: User, db: State, bay: ListedBay, latest: Latest, today: Date) -> BayProgress {
-  proved require latest.max_weeks >= 2  // The advice goes by the last two counted weeks.
+  proved require latest.max_weeks >= 1  // The latest counted week can warn.
   proved require latest.is_of(db.saved_counts(bay.id))
   proved require db.saved_bay(bay.id) == Bay { name: bay.name, is_retired: bay.is_retired }
   claim result.id == bay.id and follows_records(result, db, latest.max_weeks, today)
@@ -95,12 +97,15 @@ fn progress_of(user: User, db: State, bay: ListedBay, latest: Latest, today: Dat
 
   proof totals.shows_unchecked_pests(latest.weeks, db.saved_counts(bay.id), latest.max_weeks)
   release_days = db.releases_in(user, bay.id).map(((_, release)) => release.day).sorted()
-  advised = advise(latest.weeks, release_days, db.settings(user).limits, today)
+  limits = db.settings(user).limits
+  full_weeks = weeks.last_full(user, db, bay.id, limits.min_leaves)
+  advised = advise(full_weeks, latest.weeks.last(), release_days, limits, today)
   BayProgress {
     id: bay.id,
     name: bay.name,
     advice: if bay.is_retired { Advice { ..advised, status: :retired } } else { advised },
     weeks: latest.weeks,
+    full_weeks,
     last_counted: latest.last_day,
     release_days,
     target: releases.target(user, db, bay.id),
@@ -111,9 +116,10 @@ fn progress_of(user: User, db: State, bay: ListedBay, latest: Latest, today: Dat
 
 spec fn follows_records(bay: BayProgress, db: State, week_limit: Int, today: Date) -> Bool {
   saved = db.saved_bay(bay.id) else return false
-  advised = advise(bay.weeks, bay.release_days, db.saved_limits(), today)
+  advised = advise(bay.full_weeks, bay.weeks.last(), bay.release_days, db.saved_limits(), today)
   bay.name == saved.name
     and are_pooled(bay.weeks, db.saved_counts(bay.id), week_limit)
+    and are_last_full(bay.full_weeks, db.saved_counts(bay.id), db.saved_limits().min_leaves)
     and is_last_day(bay.last_counted, db.saved_counts(bay.id))
     and has_every_release(bay, db.saved_releases(bay.id))
     and bay.target.bay_id == bay.id

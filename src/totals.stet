@@ -44,6 +44,24 @@ pub spec fn are_pooled(weeks: [Week], counts: [(Text, Count)], max_weeks: Int) -
     and every week in weeks { is_total(week, in_week(counts, week.monday)) }
 }
 
+pub spec fn leaves_in(counts: [(Text, Count)], monday: Date) -> Int {
+  in_week(counts, monday).sum(((_, count)) => count.report.leaves)
+}
+
+// Whether these are the last two full weeks, or as many as there are, oldest first.
+pub spec fn are_last_full(weeks: [Week], counts: [(Text, Count)], min_leaves: Int) -> Bool {
+  weeks.size <= 2
+    and (if weeks is [earlier, later] { earlier.monday < later.monday })
+    and (every week in weeks {
+      week.leaves >= min_leaves and is_total(week, in_week(counts, week.monday))
+    })
+    and every monday: Date {
+      leaves_in(counts, monday) < min_leaves
+        or (any week in weeks { week.monday == monday })
+        or (weeks is [earlier, _] and monday < earlier.monday)
+    }
+}
+
 pub spec fn has_unchecked_pests(counts: [(Text, Count)]) -> Bool {
   any (_, count) in counts { is_unchecked(count, counts) }
 }

@@ -1,11 +1,13 @@
 // Fetches a bay's counts in whole weeks, and pools them.
 import time { Date }
 import server/backend { User }
+import ../share/limits { MinLeaves }
 import ../share/pooling { pool, Week }
 import ./records { Count }
 import ./state { State }
 import ./totals {
-  are_pooled, ends_in_last_week, in_week, is_counted, is_last_day, is_total, totals_counts,
+  are_last_full, are_pooled, ends_in_last_week, in_week, is_counted, is_last_day, is_total,
+  totals_counts,
 }
 
 // A bay's latest counted weeks, oldest first, with the counts in them and the day of the last.
@@ -26,6 +28,33 @@ pub fn latest(user: User, db: State, bay_id: Str, max_weeks: Int) -> Latest {
   last_day = counts.map(((_, count)) => count.report.day).max()
   proof ends_in_last_week(last_day, counts, saved, mondays, max_weeks)
   Latest { max_weeks, weeks: pooled(counts, proof_only(mondays)), counts, last_day }
+}
+
+// A bay's last two full weeks, oldest first, however many thin ones have come since.
+pub fn last_full(user: User, db: State, bay_id: Str, min_leaves: MinLeaves) -> List<Week> {
+  spec saved = db.saved_counts(bay_id)
+  claim are_last_full(result, saved, min_leaves)
+
+  var full = List<Week>(), end = Int.max_value()
+  while full.size < 2 {
+    monday = db.week_before(user, bay_id, end) else break
+    end = monday.day_number()
+    counts = db.counts_in(user, bay_id, monday)
+    if pooled_week(counts, monday) is some(week) and week.is_full(min_leaves) {
+      full.insert(0, week)
+    }
+  }
+
+  full
+}
+
+pub fn pooled_week(counts: [(Text, Count)], monday: Date) -> Week? {
+  claim is_total(result, in_week(counts, monday))
+
+  reports = counts.map(((_, count)) => count.report)
+  found = pool(reports).first_where(week => week.monday == monday)
+  proof totals_counts(found, monday, counts)
+  found
 }
 
 // `mondays` is the weeks that the counts fall in, which only the proof needs.

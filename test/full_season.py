@@ -202,16 +202,24 @@ def pooled(reports):
     return {"monday": monday_of(reports[0]["day"]), **totals}
 
 
+def is_full(week):
+    return week["leaves"] >= limits["min_leaves"]
+
+
+def exceeds(week):
+    pests, predators = week["pests"], week["predators"]
+    ratio = Fraction(str(limits["pests_per_predator"]))
+    seen["at the ratio"] += predators > 0 and Fraction(pests, predators) == ratio
+    return pests > 0 and (predators == 0 or Fraction(pests, predators) > ratio)
+
+
 def advice_for(bay, weeks, release_days):
-    trend, is_over = "unknown", False
-    if len(weeks) >= 2:
-        then, now = (Fraction(week["pests"], week["leaves"]) for week in weeks[-2:])
+    full, trend = [week for week in weeks if is_full(week)], "unknown"
+    if len(full) >= 2:
+        then, now = (Fraction(week["pests"], week["leaves"]) for week in full[-2:])
         trend = "rising" if now > then else "falling" if now < then else "level"
-    if weeks and weeks[-1]["pests"] > 0:
-        pests, predators = weeks[-1]["pests"], weeks[-1]["predators"]
-        ratio = Fraction(str(limits["pests_per_predator"]))
-        is_over = predators == 0 or Fraction(pests, predators) > ratio
-        seen["at the ratio"] += predators > 0 and Fraction(pests, predators) == ratio
+        seen["advised from before the chart"] += full[-2] not in weeks[-6:]
+    is_over = bool(full) and exceeds(full[-1])
 
     ends = [date.fromisoformat(day) + timedelta(limits["waiting_days"]) for day in release_days]
     wait = (max([TODAY, *ends]) - TODAY).days
@@ -223,6 +231,9 @@ def advice_for(bay, weeks, release_days):
         status = "waiting" if wait else "needs_release"
     elif trend == "rising" or is_over:
         status = "watch"
+    elif not is_full(weeks[-1]) and exceeds(weeks[-1]):
+        status = "watch"
+        seen["warned by a thin week"] += 1
     else:
         status = "turning" if trend == "falling" else "under_control"
 
@@ -241,6 +252,7 @@ def check_progress(shown, bay, max_weeks):
     expected = {
         "name": bay["name"],
         "weeks": weeks[-max_weeks:],
+        "full_weeks": [week for week in weeks if is_full(week)][-2:],
         "last_counted": max(report["day"] for report in reports[-1]) if reports else None,
         "release_days": release_days,
         "advice": advice_for(bay, weeks, release_days),
@@ -314,5 +326,6 @@ finally:
 
 # The comparison would say little if the greenhouse never got into these states.
 STATUSES = ["needs_release", "waiting", "watch", "turning", "under_control", "uncounted", "retired"]
-for case in [*STATUSES, "unknown", "rising", "level", "falling", "at the ratio"]:
+CORNERS = ["at the ratio", "warned by a thin week", "advised from before the chart"]
+for case in [*STATUSES, "unknown", "rising", "level", "falling", *CORNERS]:
     assert seen[case] > 0, f"No bay was ever {case}."

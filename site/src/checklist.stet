@@ -21,19 +21,25 @@ pub view Checklist(bay: BayProgress, limits: Limits, today: Date) {
 
   <div class="card stack {advice.status.name}">
     <p class="conclusion toned">{conclusion(advice.status)}</p>
-    if bay.weeks.last() is some(latest) and advice.status is not :retired {
+    if not bay.weeks.is_empty() and advice.status is not :retired {
       <dl>
         <Question
           text="Are pests rising?"
           answer={if advice.trend is :unknown { none } else { advice.trend is :rising }}
         >
-          {wording.trend_sentence(bay.weeks, advice.trend)}
-          if bay.weeks is [.., earlier, _] {
+          {wording.trend_sentence(bay)}
+          if bay.full_weeks is [earlier, latest] {
             " That's from the week of {short_date(earlier.monday)} to that of {short_date(latest.monday)}."
           }
         </Question>
-        <Question text="Are predators too few?" answer={advice.exceeds_ratio}>
-          {wording.ratio_sentence(latest, limits.pests_per_predator)}
+        <Question
+          text="Are predators too few?"
+          answer={if bay.full_weeks.is_empty() { none } else { advice.exceeds_ratio }}
+        >
+          match bay.full_weeks.last() {
+            some(latest) => "{wording.ratio_sentence(latest, limits.pests_per_predator)}"
+            none => "A week needs {limits.min_leaves.with_commas()} leaves to tell."
+          }
         </Question>
         <Question text="Is it in a waiting period?" answer={advice.days_to_wait > 0}>
           {wording.release_sentence(bay, today)}
@@ -41,6 +47,9 @@ pub view Checklist(bay: BayProgress, limits: Limits, today: Date) {
       </dl>
       if wording.progress_sentence(bay.weeks, limits.min_leaves, today) is some(progress) {
         <p>{progress}</p>
+      }
+      if wording.thin_warning(bay, limits, today) is some(warning) {
+        <p class="warning">{warning}</p>
       }
       if wording.caveat(bay, today) is some(caveat) { <p class="warning">{caveat}</p> }
       <p class="guide">

@@ -19,7 +19,9 @@ pub view GettingStarted(is_grower: Bool) {
       <li class="card">
         <Icon name={icons.users}/>
         <h2><a href="/people">"Invite your workers"</a></h2>
-        <p>"Once a bay has been counted in two weeks, you'll see which way it's going."</p>
+        <p>
+          "Once a bay has had enough leaves counted in two weeks, you'll see which way it's going."
+        </p>
       </li>
     </ol>
   } else {

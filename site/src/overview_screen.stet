@@ -89,12 +89,15 @@ view BayCard(bay: BayProgress, limits: Limits, today: Date, is_grower: Bool) {
     </header>
     if not bay.weeks.is_empty() { <PathChart bay={bay} limits={limits}/> }
     <ul class="reasons">
-      <li>{wording.trend_sentence(bay.weeks, bay.advice.trend)}</li>
-      if bay.weeks.last() is some(latest) {
+      <li>{wording.trend_sentence(bay)}</li>
+      if bay.full_weeks.last() is some(latest) {
         <li>{wording.ratio_sentence(latest, limits.pests_per_predator)}</li>
       }
       if wording.progress_sentence(bay.weeks, limits.min_leaves, today) is some(progress) {
         <li>{progress}</li>
+      }
+      if wording.thin_warning(bay, limits, today) is some(warning) {
+        <li class="warning">{warning}</li>
       }
       if bay.advice.days_to_wait > 0 { <li>{wording.release_sentence(bay, today)}</li> }
       if wording.caveat(bay, today) is some(caveat) { <li class="warning">{caveat}</li> }

@@ -1,8 +1,8 @@
 // Puts the advice for a bay into words, with the figures that it rests on.
 import locale
 import time { Date }
-import ../../share/advice { Status, Trend }
-import ../../share/limits { MinLeaves, Ratio }
+import ../../share/advice { Status }
+import ../../share/limits { Limits, MinLeaves, Ratio }
 import ../../share/pooling { Week }
 import ../../src/progress { BayProgress }
 import ./figures { leaves_text, per_leaf, pests_per_predator, ratio_text, short_date }
@@ -30,14 +30,19 @@ pub fn verdict(statuses: [Status]) -> Text {
   "In {winning} of {statuses.size} bays."
 }
 
-pub fn trend_sentence(weeks: [Week], trend: Trend) -> Text {
-  latest = weeks.last() else return "Nobody has counted this bay yet."
+pub fn trend_sentence(bay: BayProgress) -> Text {
+  if bay.weeks.is_empty() { return "Nobody has counted this bay yet." }
+  latest = bay.full_weeks.last() else return "No week has enough leaves to go by yet."
   now = per_leaf(latest.pests_per_leaf())
-  [.., earlier, _] = weeks else return "Pests are at {now} per leaf, in the first week counted."
-  then = per_leaf(earlier.pests_per_leaf())
-  if trend is :level { return "Pests are level at {now} per leaf." }
+  if bay.weeks.size == 1 {
+    return "Pests are at {now} per leaf, in the first week counted."
+  }
 
-  verb = if trend is :rising { "rose" } else { "fell" }
+  [earlier, _] = bay.full_weeks else return "Pests are at {now} per leaf, in the only full week."
+  then = per_leaf(earlier.pests_per_leaf())
+  if bay.advice.trend is :level { return "Pests are level at {now} per leaf." }
+
+  verb = if bay.advice.trend is :rising { "rose" } else { "fell" }
   if now == then {
     return "Pests {verb} by less than {locale.number(0.01)}, to {now} per leaf."
   }
@@ -57,6 +62,24 @@ pub fn progress_sentence(weeks: [Week], min_leaves: MinLeaves, today: Date) -> T
   week = try weeks.last_where(week => week.monday == today.monday())
   if week.is_full(min_leaves) { return none }
   "This week has {leaves_text(week, min_leaves)} so far."
+}
+
+// Says what was found, if a thin week's warning is among the reasons to watch the bay.
+pub fn thin_warning(bay: BayProgress, limits: Limits, today: Date) -> Text? {
+  week = try bay.weeks.last()
+  if bay.advice.status is not :watch or not advice.warns(week, limits) { return none }
+  subject: Text = if week.monday == today.monday() {
+    "This week"
+  } else {
+    "The week of {short_date(week.monday)}"
+  }
+
+  if week.predators == 0 {
+    return "{subject} is thin, but it has pests and no predators."
+  }
+
+  limit = limits.pests_per_predator
+  "{subject} is thin, but it has {pests_per_predator(week, limit)} pests per predator, over the limit of {ratio_text(limit)}."
 }
 
 pub fn release_sentence(bay: BayProgress, today: Date) -> Text {
