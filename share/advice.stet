@@ -8,7 +8,15 @@ import ./pooling { Week }
 pub type Trend = unknown | rising | level | falling
 
 // These are in order of urgency. `advise` is for a bay that's in use, so never gives the last.
-pub type Status = needs_release | waiting | watch | turning | under_control | uncounted | retired
+pub type Status =
+  | needs_release
+  | waiting
+  | watch
+  | needs_count
+  | turning
+  | under_control
+  | uncounted
+  | retired
 
 // Whether the overview's headline counts the bay for the good bugs.
 pub fn Status.is_winning(self) -> Bool { self is :turning | :under_control }
@@ -35,6 +43,7 @@ pub fn advise(
     and week.leaves < limits.min_leaves
     and week.pests * 10 > week.predators * limits.pests_per_predator.units
   spec is_calm = latest is not none and not (has_risen or is_over or is_warned)
+  spec is_recent = full.last() is some(week) and time.days_between(week.monday, today.monday()) <= 7
   proved require match latest {
     some(week) => week.leaves < limits.min_leaves or full.last() == week
     none => full.is_empty()
@@ -53,13 +62,14 @@ pub fn advise(
     :needs_release => has_risen and is_over and is_clear_in(0, releases, limits, today)
     :waiting => has_risen and is_over and not is_clear_in(0, releases, limits, today)
     :watch => (has_risen or is_over or is_warned) and not (has_risen and is_over)
-    :turning => is_calm and has_fallen
-    :under_control => is_calm and not has_fallen
+    :needs_count => is_calm and not is_recent
+    :turning => is_calm and is_recent and has_fallen
+    :under_control => is_calm and is_recent and not has_fallen
     :uncounted => latest is none
     :retired => false
   }
 
-  claim result.status.is_winning() == is_calm
+  claim result.status.is_winning() == (is_calm and is_recent)
 
   // The rest are the harms: paying for predators with nothing to eat, and a false all-clear.
   claim if full.last()?.pests == 0 { result.status is not :needs_release }
@@ -71,8 +81,9 @@ pub fn advise(
   trend = trend_of(full)
   exceeds_ratio = full.last() is some(week) and exceeds(week, limits.pests_per_predator)
   days_to_wait = days_left(releases, limits.waiting_days, today)
+  is_fresh = full.last() is some(week) and is_this_week_or_last(week.monday, today)
   status: Status = match latest {
-    some(week) => status_of(trend, exceeds_ratio, days_to_wait > 0, warns(week, limits))
+    some(week) => status_of(trend, exceeds_ratio, days_to_wait > 0, warns(week, limits), is_fresh)
     none => :uncounted
   }
 
@@ -84,14 +95,26 @@ spec fn is_clear_in(days: Int, releases: [Date], limits: Limits, today: Date) ->
   every day in releases { time.days_between(day, today) + days >= limits.waiting_days }
 }
 
-table status_of(trend: Trend, exceeds_ratio: Bool, is_waiting: Bool, is_warned: Bool) -> Status {
-  :rising  | true | false | _    => :needs_release
-  :rising  | true | true  | _    => :waiting
-  :rising  | _    | _     | _    => :watch
-  _        | true | _     | _    => :watch
-  _        | _    | _     | true => :watch
-  :falling | _    | _     | _    => :turning
-  _        | _    | _     | _    => :under_control
+table status_of(
+  trend: Trend,
+  exceeds_ratio: Bool,
+  is_waiting: Bool,
+  is_warned: Bool,
+  is_fresh: Bool,
+) -> Status {
+  :rising  | true | false | _    | _     => :needs_release
+  :rising  | true | true  | _    | _     => :waiting
+  :rising  | _    | _     | _    | _     => :watch
+  _        | true | _     | _    | _     => :watch
+  _        | _    | _     | true | _     => :watch
+  _        | _    | _     | _    | false => :needs_count
+  :falling | _    | _     | _    | _     => :turning
+  _        | _    | _     | _    | _     => :under_control
+}
+
+// A new time zone can put a count that was just made in next week, which passes too.
+pub fn is_this_week_or_last(day: Date, today: Date) -> Bool {
+  time.days_between(day, today.monday()) <= 7
 }
 
 // A thin week can't give the all-clear, but it can warn.

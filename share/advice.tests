@@ -12,10 +12,10 @@ fn weeks_of(found: [(Int, Int, Int)]) -> List<Week> {
 }
 
 // The limits are the usual ones: 10 pests per predator, 14 days and 10 leaves.
-fn status(found: [(Int, Int, Int)]) -> Status {
+fn status(found: [(Int, Int, Int)], today: Str = "2027-03-05") -> Status {
   weeks = weeks_of(found)
   full = weeks.filter(week => week.leaves >= 10)
-  advise(full, weeks.last(), [], Limits {}, day("2027-03-05")).status
+  advise(full, weeks.last(), [], Limits {}, day(today)).status
 }
 
 test "a release is recommended only where pests are rising and predators are too few" {
@@ -51,6 +51,31 @@ test "a thin week neither brings about nor withdraws a recommendation, but can w
   expect status([(50, 40, 10), (50, 20, 10), (9, 11, 1)]) == :watch
   expect status([(50, 40, 10), (50, 20, 10), (9, 10, 1)]) == :turning   // It's at the ratio.
   expect status([(50, 40, 10), (9, 900, 0), (50, 20, 10)]) == :turning  // Only the latest warns.
+}
+
+test "a bay isn't winning without a full week this week or last" {
+  (found, winning) = each(
+    ([(10, 40, 1), (10, 30, 3)], Status.turning),
+    ([(10, 5, 1), (10, 5, 1)], Status.under_control),
+  )
+  expect status(found, today: each("2027-03-01", "2027-03-14")) == winning
+  expect status(found, today: each("2027-03-15", "9999-12-31")) == :needs_count
+  expect status(found, today: "2027-02-28") == winning  // A new time zone has put today behind.
+}
+
+test "a thin week doesn't make a bay's counts fresh" {
+  expect status([(9, 0, 0)]) == :needs_count
+  expect status([(10, 0, 0), (9, 0, 0)]) == :under_control
+  expect status([(10, 0, 0), (9, 0, 0), (9, 0, 0)]) == :needs_count
+}
+
+test "a recommendation or a warning stands however old the counts are" {
+  today = "2028-02-21"
+  expect status([(10, 20, 1), (10, 31, 3)], today) == :needs_release
+  expect status([(10, 20, 2), (10, 30, 3)], today) == :watch
+  expect status([(10, 40, 1), (10, 31, 3)], today) == :watch
+  expect status([(10, 0, 0), (1, 1, 0)], today) == :watch
+  expect after_releases(["2028-02-20"], today) == (:waiting, 13)
 }
 
 test "one pest with no predators exceeds even the loosest ratio" {

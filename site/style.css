@@ -38,5 +38,6 @@ fieldset[name=code] { display: contents }
 .waiting { --tone: var(--release); --tone-soft: light-dark(#e7f0fc, #1d2d45) }
 .watch { --tone: var(--warning); --tone-soft: var(--warning-soft) }
 .turning, .under_control { --tone: var(--success); --tone-soft: var(--success-soft) }
+.needs_count { --tone: var(--foreground); --tone-soft: var(--secondary) }
 .uncounted, .retired { --tone: var(--muted-foreground); --tone-soft: var(--secondary) }
 .toned { background: var(--tone-soft); color: var(--tone) }

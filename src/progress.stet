@@ -9,17 +9,19 @@ import ./counts { ListedCount }
 import ./records { Bay, Release }
 import ./releases { Target }
 import ./state { State }
-import ./totals { are_last_full, are_pooled, has_unchecked_pests, is_last_day }
+import ./totals { are_last_full, are_pooled, has_unchecked_pests, is_last_day, is_last_day_in }
 import ./weeks { Latest }
 
 // The lists are oldest first. `weeks` is what's charted, and `full_weeks` is the last two full
-// weeks, which the advice goes by and which may be further back.
+// weeks, which the advice goes by and which may be further back. `last_fully_counted` leaves out
+// the counts in thin weeks.
 pub data BayProgress {
   key id: Text,
   name: Text,
   weeks: List<Week>,
   full_weeks: List<Week>,
   last_counted: Date?,
+  last_fully_counted: Date?,
   release_days: List<Date>,
   advice: Advice,
   target: Target,
@@ -98,15 +100,16 @@ fn progress_of(user: User, db: State, bay: ListedBay, latest: Latest, today: Dat
   proof totals.shows_unchecked_pests(latest.weeks, db.saved_counts(bay.id), latest.max_weeks)
   release_days = db.releases_in(user, bay.id).map(((_, release)) => release.day).sorted()
   limits = db.settings(user).limits
-  full_weeks = weeks.last_full(user, db, bay.id, limits.min_leaves)
-  advised = advise(full_weeks, latest.weeks.last(), release_days, limits, today)
+  full = weeks.last_full(user, db, bay.id, limits.min_leaves)
+  advised = advise(full.weeks, latest.weeks.last(), release_days, limits, today)
   BayProgress {
     id: bay.id,
     name: bay.name,
     advice: if bay.is_retired { Advice { ..advised, status: :retired } } else { advised },
     weeks: latest.weeks,
-    full_weeks,
+    full_weeks: full.weeks,
     last_counted: latest.last_day,
+    last_fully_counted: full.last_day,
     release_days,
     target: releases.target(user, db, bay.id),
   }
@@ -121,6 +124,7 @@ spec fn follows_records(bay: BayProgress, db: State, week_limit: Int, today: Dat
     and are_pooled(bay.weeks, db.saved_counts(bay.id), week_limit)
     and are_last_full(bay.full_weeks, db.saved_counts(bay.id), db.saved_limits().min_leaves)
     and is_last_day(bay.last_counted, db.saved_counts(bay.id))
+    and is_last_day_in(bay.last_fully_counted, bay.full_weeks.last(), db.saved_counts(bay.id))
     and has_every_release(bay, db.saved_releases(bay.id))
     and bay.target.bay_id == bay.id
     and bay.target.last_release_id == db.saved_releases(bay.id).last()?.0

@@ -102,13 +102,13 @@ pub fn reasons(tab: BrowserTab, bay: Str) -> List<Text> {
 test "the overview puts the bays that need help first, and says why" with test_tabs {
   play(() => {
     tab = busy_greenhouse().ann.open_tab("/")
-    expect tab.texts(css("h1")) == ["Are the good bugs winning? In 3 of 8 bays."]
+    expect tab.texts(css("h1")) == ["Are the good bugs winning? In 2 of 8 bays."]
     expect tab.is_visible("A release is recommended in Bay 2 and Bay 5.")
     expect tab.texts(css("article h2"))
-      == ["Bay 2", "Bay 5", "Bay 3", "Bay 6", "Bay 1", "Bay 7", "Bay 4", "Nursery"]
+      == ["Bay 2", "Bay 5", "Bay 3", "Bay 6", "Bay 7", "Bay 1", "Bay 4", "Nursery"]
     expect tab.texts(css("article .badge")) == [
       "Release recommended", "Release recommended", "Waiting after a release", "One to watch",
-      "Turning the corner", "Turning the corner", "Under control", "Not counted yet",
+      "Needs a count", "Turning the corner", "Under control", "Not counted yet",
     ]
 
     expect reasons(tab, "Bay 2")
@@ -298,6 +298,7 @@ test "each status has its own answers and conclusion on the bay's screen" with t
       ("Bay 2: Release recommended", "Yes Yes No", "so this bay needs a release."),
       ("Bay 3: Waiting after a release", "Yes Yes Yes", "hasn't had time to work."),
       ("Bay 6: One to watch", "Yes No No", "but keep an eye on this bay."),
+      ("Bay 7: Needs a count", "No No No", "there's no telling who's winning here."),
       ("Bay 1: Turning the corner", "No No No", "The good bugs are winning here."),
       ("Bay 4: Under control", "No No No", "and haven't been seen to rise."),
     ] {

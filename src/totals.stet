@@ -31,6 +31,12 @@ pub spec fn is_last_day(last: Date?, counts: [(Text, Count)]) -> Bool {
     and every (_, count) in counts { count.report.day <= day }
 }
 
+// The same for the counts of one week, if there is one.
+pub spec fn is_last_day_in(last: Date?, week: Week?, counts: [(Text, Count)]) -> Bool {
+  monday = week?.monday else return last is none
+  is_last_day(last, in_week(counts, monday))
+}
+
 // Whether a week has just the leaves and insects of these counts.
 pub spec fn is_total(week: Week?, counts: [(Text, Count)]) -> Bool {
   (week?.leaves else 0) == counts.sum(((_, count)) => count.report.leaves)

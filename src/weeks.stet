@@ -6,8 +6,8 @@ import ../share/pooling { pool, Week }
 import ./records { Count }
 import ./state { State }
 import ./totals {
-  are_last_full, are_pooled, ends_in_last_week, in_week, is_counted, is_last_day, is_total,
-  totals_counts,
+  are_last_full, are_pooled, ends_in_last_week, in_week, is_counted, is_last_day, is_last_day_in,
+  is_total, totals_counts,
 }
 
 // A bay's latest counted weeks, oldest first, with the counts in them and the day of the last.
@@ -30,22 +30,30 @@ pub fn latest(user: User, db: State, bay_id: Str, max_weeks: Int) -> Latest {
   Latest { max_weeks, weeks: pooled(counts, proof_only(mondays)), counts, last_day }
 }
 
-// A bay's last two full weeks, oldest first, however many thin ones have come since.
-pub fn last_full(user: User, db: State, bay_id: Str, min_leaves: MinLeaves) -> List<Week> {
-  spec saved = db.saved_counts(bay_id)
-  claim are_last_full(result, saved, min_leaves)
+// A bay's last two full weeks, oldest first, and the day of the last count in them.
+pub data LastFull { weeks: List<Week>, last_day: Date? }
 
-  var full = List<Week>(), end = Int.max_value()
+// This goes back past any number of thin weeks.
+pub fn last_full(user: User, db: State, bay_id: Str, min_leaves: MinLeaves) -> LastFull {
+  spec saved = db.saved_counts(bay_id)
+  claim are_last_full(result.weeks, saved, min_leaves)
+  claim is_last_day_in(result.last_day, result.weeks.last(), saved)
+
+  var full = List<Week>(), last_day: Date? = none, end = Int.max_value()
   while full.size < 2 {
     monday = db.week_before(user, bay_id, end) else break
     end = monday.day_number()
     counts = db.counts_in(user, bay_id, monday)
     if pooled_week(counts, monday) is some(week) and week.is_full(min_leaves) {
+      if full.is_empty() {
+        last_day = counts.map(((_, count)) => count.report.day).max()
+      }
+
       full.insert(0, week)
     }
   }
 
-  full
+  LastFull { weeks: full, last_day }
 }
 
 pub fn pooled_week(counts: [(Text, Count)], monday: Date) -> Week? {

@@ -84,10 +84,11 @@ test "an earlier thin week's warning names the week, and gives its ratio" with t
   play(() => {
     boss = grower()
     _ = north_with(boss, [("2027-02-15", 50, 20, 10), ("2027-02-23", 9, 25, 2)])
-    expect reasons(boss.open_tab("/"), "North")[..3] == [
+    expect reasons(boss.open_tab("/"), "North") == [
       "Pests are at 0.40 per leaf, in the only full week.",
       "Pests per predator: 2, within the limit of 10.",
       "The week of Feb 22 is thin, but it has 12.5 pests per predator, over the limit of 10.",
+      "Last had a full week 14 days ago. It needs a fresh count.",
     ]
   })
 }
@@ -112,6 +113,7 @@ test "the advice goes by full weeks that are further back than the chart" with t
     for tab in [overview, screen] {
       expect badge(tab) == "Release recommended"
       expect tab.has_text(css("main"), "Pests rose from 0.20 to 0.60 per leaf.")
+      expect tab.has_text(css("main"), "It needs a fresh count.")
     }
 
     expect overview.count(css(".dot")) == 6 and overview.count(css(".dot.thin")) == 6
@@ -149,5 +151,71 @@ test "a bay that's far over the ratio but not rising is only one to watch" {
     boss = grower()
     _ = north_with(boss, [("2027-02-22", 50, 2_500, 0), ("2027-03-01", 50, 2_500, 0)])
     expect first_status(boss) == :watch
+  })
+}
+
+// ## Old counts
+
+fn verdict(tab: BrowserTab) -> Text {
+  tab.texts(css("h1"))[0].replace("Are the good bugs winning? ", "")
+}
+
+test "a bay stops winning once it has missed a whole week, and one leaf doesn't help"
+    with test_tabs {
+  play(() => {
+    boss = grower()
+    choose(boss, Settings { zone: "Pacific/Honolulu" })  // It's 23:00 on February 28 there.
+    bay_id = north_with(boss, [("2027-02-08", 50, 40, 10), ("2027-02-21", 50, 20, 10)])
+    tab = boss.open_tab("/")
+    expect badge(tab) == "Turning the corner" and verdict(tab) == "Yes, everywhere."
+
+    wait(1h)
+    tab.reload()
+    expect badge(tab) == "Needs a count" and verdict(tab) == "It's too soon to say."
+    expect reasons(tab, "North")[2..] == ["Last counted 8 days ago. It needs a fresh count."]
+
+    report(boss, bay_id, "2027-03-01", 1, 0, 0)
+    expect badge(tab) == "Needs a count" and verdict(tab) == "It's too soon to say."
+    expect reasons(tab, "North")[2..] == [
+      "This week has 1 of 10 leaves so far.",
+      "Last had a full week 8 days ago. It needs a fresh count.",
+    ]
+
+    report(boss, boss.send(Server.bays.add("South")), "2027-03-01", 50, 5, 5)
+    expect badge(tab) == "Needs a count, Under control" and verdict(tab) == "In 1 of 2 bays."
+  })
+}
+
+test "a bay with only a thin week needs a count, unlike one with none" with test_tabs {
+  play(() => {
+    boss = grower()
+    bay_id = north_with(boss, [])
+    tab = boss.open_tab("/")
+    expect badge(tab) == "Not counted yet"
+    report(boss, bay_id, "2027-03-01", 5, 1, 1)
+    expect badge(tab) == "Needs a count"
+    expect reasons(tab, "North") == [
+      "No week has enough leaves to go by yet.",
+      "This week has 5 of 10 leaves so far.",
+      "It needs a fresh count.",
+    ]
+  })
+}
+
+test "a thin week isn't the fresh count that's asked for after a release" with test_tabs {
+  play(() => {
+    boss = grower()
+    choose(boss, Settings { limits: Limits { waiting_days: 2 } })
+    bay_id = north_with(boss, [("2027-02-15", 10, 20, 0), ("2027-02-22", 10, 30, 0)])
+    release(boss, bay_id, "2027-02-24")
+    report(boss, bay_id, "2027-03-01", 9, 90, 0)
+    tab = boss.open_tab("/")
+    expect reasons(tab, "North")[2..] == [
+      "This week has 9 of 10 leaves so far.",
+      "Too few leaves counted since the last release. It needs a fresh count.",
+    ]
+
+    report(boss, bay_id, "2027-03-01", 1, 10, 0)
+    expect badge(tab) == "Release recommended" and reasons(tab, "North").size == 2
   })
 }

@@ -188,6 +188,9 @@ def monday_of(day):
     return str(date.fromisocalendar(*date.fromisoformat(day).isocalendar()[:2], 1))
 
 
+THIS_WEEK_AND_LAST = [monday_of(str(TODAY - timedelta(weeks=ago))) for ago in (0, 1)]
+
+
 # A bay's reports, in a list for each counted week, oldest first.
 def weeks_of(bay_id):
     weeks = {}
@@ -234,6 +237,8 @@ def advice_for(bay, weeks, release_days):
     elif not is_full(weeks[-1]) and exceeds(weeks[-1]):
         status = "watch"
         seen["warned by a thin week"] += 1
+    elif not any(week["monday"] in THIS_WEEK_AND_LAST for week in full):
+        status = "needs_count"
     else:
         status = "turning" if trend == "falling" else "under_control"
 
@@ -249,11 +254,13 @@ def check_progress(shown, bay, max_weeks):
     reports = weeks_of(bay["id"])
     weeks = [pooled(week) for week in reports]
     release_days = sorted(day for bay_id, day in releases.values() if bay_id == bay["id"])
+    days = [report["day"] for week in reports if is_full(pooled(week)) for report in week]
     expected = {
         "name": bay["name"],
         "weeks": weeks[-max_weeks:],
         "full_weeks": [week for week in weeks if is_full(week)][-2:],
         "last_counted": max(report["day"] for report in reports[-1]) if reports else None,
+        "last_fully_counted": max(days, default=None),
         "release_days": release_days,
         "advice": advice_for(bay, weeks, release_days),
     }
@@ -325,7 +332,7 @@ finally:
     server.wait()
 
 # The comparison would say little if the greenhouse never got into these states.
-STATUSES = ["needs_release", "waiting", "watch", "turning", "under_control", "uncounted", "retired"]
+STATUSES = "needs_release waiting watch needs_count turning under_control uncounted retired".split()
 CORNERS = ["at the ratio", "warned by a thin week", "advised from before the chart"]
 for case in [*STATUSES, "unknown", "rising", "level", "falling", *CORNERS]:
     assert seen[case] > 0, f"No bay was ever {case}."

@@ -10,6 +10,7 @@ table conclusion(status: Status) -> Str {
   :needs_release => "Pests are rising and predators are too few, so this bay needs a release."
   :waiting       => "Pests are still ahead, but the last release hasn't had time to work."
   :watch         => "No release is recommended, but keep an eye on this bay."
+  :needs_count   => "With no full week this week or last, there's no telling who's winning here."
   :turning       => "The good bugs are winning here. Pests are falling, and within the limit."
   :under_control => "Pests are within the limit, and haven't been seen to rise."
   :uncounted     => "There's no advice until this bay has been counted."

@@ -14,6 +14,7 @@ pub view StatusIcon(status: Status) {
     :needs_release => <Icon name={icons.triangle_alert}/>
     :waiting => <Icon name={icons.hourglass}/>
     :watch => <Icon name={icons.eye}/>
+    :needs_count => <Icon name={icons.calendar_clock}/>
     :turning => <Icon name={icons.trending_down}/>
     :under_control => <Icon name={icons.check}/>
     :uncounted => <Icon name={icons.circle_dashed}/>

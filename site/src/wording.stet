@@ -11,6 +11,7 @@ pub table label(status: Status) -> Str {
   :needs_release => "Release recommended"
   :waiting       => "Waiting after a release"
   :watch         => "One to watch"
+  :needs_count   => "Needs a count"
   :turning       => "Turning the corner"
   :under_control => "Under control"
   :uncounted     => "Not counted yet"
@@ -21,8 +22,10 @@ pub table label(status: Status) -> Str {
 pub fn verdict(statuses: [Status]) -> Text {
   claim (result == "Yes, everywhere.")
     == (not statuses.is_empty() and every status in statuses { status.is_winning() })
+  claim (result == "It's too soon to say.")
+    == every status in statuses { status is :needs_count | :uncounted }
 
-  counted = statuses.count(status => status is not :uncounted)
+  counted = statuses.count(status => status is not (:needs_count | :uncounted))
   winning = statuses.count(status => status.is_winning())
   if counted == 0 { return "It's too soon to say." }
   if winning == 0 { return "Not yet." }
@@ -92,20 +95,25 @@ pub fn release_sentence(bay: BayProgress, today: Date) -> Text {
 // Says why the advice may be out of date, if it may be.
 pub fn caveat(bay: BayProgress, today: Date) -> Text? {
   claim (result is not none)
-    == (bay.last_counted is some(day)
-      and (time.days_between(day, today.monday()) > 7
+    == (bay.last_counted is not none and match bay.last_fully_counted {
+      some(day) => time.days_between(day, today.monday()) > 7
         or (bay.advice.status is :needs_release
           and bay.release_days.last() is some(released)
-          and day <= released)))
+          and day <= released)
+      none => true
+    })
 
   counted = try bay.last_counted
-  if time.days_between(counted.monday(), today.monday()) > 7 {
-    return "Last counted {time.days_between(counted, today)} days ago. It needs a fresh count."
+  in_full = bay.last_fully_counted else return "It needs a fresh count."
+  if not advice.is_this_week_or_last(in_full, today) {
+    verb = if counted == in_full { "counted" } else { "had a full week" }
+    return "Last {verb} {time.days_between(in_full, today)} days ago. It needs a fresh count."
   }
 
   released = try bay.release_days.last()
-  if bay.advice.status is :needs_release and counted <= released {
-    return "Not counted since the last release. It needs a fresh count."
+  if bay.advice.status is :needs_release and in_full <= released {
+    lack = if counted <= released { "Not counted" } else { "Too few leaves counted" }
+    return "{lack} since the last release. It needs a fresh count."
   }
 
   none
