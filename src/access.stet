@@ -33,7 +33,7 @@ pub fn State.bay(self, _user: User, id: Str) -> Bay {
 }
 
 pub fn State.bays_named(self, _user: User, name: Str) -> List<(Text, Bay)> {
-  @bays.all_with_key(it => it.name, bay_name_key(name)).to_list()
+  @bays.all_with_key(it => it.name, name_key(name)).to_list()
 }
 
 // ## Counts

@@ -3,7 +3,7 @@ import calls { Edit }
 import server/backend { Password, Session, User }
 import ../share/joining { anyone_may_join }
 import ./account_mail
-import ./records
+import ./records { name_key }
 import ./roles
 import ./state { database, State }
 
@@ -15,6 +15,21 @@ fn own_name(db: State, user: User) -> UserName {
   db.names.get(user.id) else panic("an account is given a name when it's made")
 }
 
+// People who are only invited, or are disabled, have their names too.
+pub fn is_name_free(db: State, user_id: Str, name: Str) -> Bool {
+  db.names.all_with_key(it => it.name, name_key(name)).keys().all(id => id == user_id)
+}
+
+// Someone can always keep the name that they have, even if an earlier build let them share it.
+pub fn set_name(edit db: State, user_id: Str, name: UserName) {
+  if db.names.get(user_id) == name { return }
+  if not is_name_free(db, user_id, name) {
+    fail calls.invalid("Someone else already has that name.", field: "name")
+  }
+
+  db.names.put(user_id, name)
+}
+
 pub data Me { name: UserName, is_grower: Bool }
 
 export query me(user: User, db: State) -> Me {
@@ -24,7 +39,7 @@ export query me(user: User, db: State) -> Me {
 // The name is shown beside each count and release, including earlier ones.
 export mutation rename(user: User, edit db: State, name: Edit<UserName>) -> UserName {
   new_name = name.over(own_name(db, user))
-  db.names.put(user.id, new_name)
+  set_name(edit db, user.id, new_name)
   new_name
 }
 

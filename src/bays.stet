@@ -3,7 +3,7 @@ import calls { Edit, Seen }
 import unicode
 import extra/text_order
 import server/backend { Tx, User }
-import ./records { Bay, bay_name_key }
+import ./records { Bay, name_key }
 import ./roles { Role }
 import ./state { check_grower, State }
 
@@ -101,7 +101,7 @@ export mutation set_retired(
 
 // Returns the name without the spaces around it, or fails if another bay has it.
 fn free_name(user: User, db: State, id: Str, typed: BayName) -> BayName {
-  if bay_name_key(typed).is_empty() { fail calls.invalid("Give the bay a name.", field: "name") }
+  if name_key(typed).is_empty() { fail calls.invalid("Give the bay a name.", field: "name") }
   if db.bays_named(user, typed).first_where(((other_id, _)) => other_id != id) is some((_, other)) {
     kind = if other.is_retired { "a retired bay" } else { "a bay" }
     fail calls.invalid("There's already {kind} called {other.name}.", field: "name")

@@ -22,8 +22,21 @@ pub fn add_first_grower() {
     "ADMIN_PASSWORD",
     database,
     Role.grower.rank(),
-    (draft, grower) => { draft.state.names.insert(grower.id, "Grower") },
+    (draft, grower) => {
+      draft.state.names.insert(grower.id, growers_name(draft.state, grower.id))
+    },
   )
+}
+
+// The first of "Grower", "Grower 2" and so on that's free, so that no name can keep them out.
+fn growers_name(db: State, id: Str) -> UserName {
+  var name: UserName = "Grower", number = 1
+  while not account.is_name_free(db, id, name) {
+    number += 1
+    name = "Grower {number}"
+  }
+
+  name
 }
 
 // What a grower goes by when they change an account. It has nothing that its owner can change, or
@@ -68,7 +81,7 @@ Invitation is backend.Change {
   fn save(self, staff: Staff, edit db: State, edit tx: Tx) {
     member = password_reset.invite(edit tx, @email, members.as_staff(staff), database)
     members.set_role(edit tx, member.id, @role.rank(), members.as_staff(staff), database)
-    db.names.put(member.id, @name)
+    account.set_name(edit db, member.id, @name)
   }
 }
 

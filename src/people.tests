@@ -1,6 +1,6 @@
 import tasks
 import test_tabs { css, open_tab }
-import server/scenarios { TestClient, anonymous, checkpoint, wait }
+import server/scenarios { TestClient, anonymous, checkpoint, kill, start, wait }
 import ./account { grower, mailed_code, signed_in }
 import ./main { play }
 import ./people
@@ -156,5 +156,115 @@ test "of two growers who remove each other at once, one is left" with scenarios 
 
     expect replies.count(reply => reply.status() == 200) == 1
     expect growers.count(who => who.post_call(Server.people.list()).status() == 200) == 1
+  })
+}
+
+// ## Names
+
+const name_refusal = "Someone else already has that name."
+
+fn rename(who: TestClient, name: Str) {
+  was = who.send(Server.account.me()).name
+  _ = who.send(Server.account.rename(calls.Edit.of(was, name)))
+}
+
+fn everyones_names(boss: TestClient) -> List<Text> {
+  boss.send(Server.people.list()).map(person => person.name).sorted()
+}
+
+test "nobody can take another's name, even once they've left" with scenarios {
+  play(() => {
+    (boss, (ann, _), (_, bo_id)) = (grower(), invited("Ann"), invited("Bo"))
+    if each(false, true) {
+      boss.send(Server.people.set_disabled(bo_id, seen_as(:worker), true))
+    }
+
+    for name in ["Grower", " bo ", "B\u{200b}O"] {
+      expect rename(ann, name) fails e and e.message == name_refusal
+    }
+
+    rename(ann, "ANN")
+    expect everyones_names(boss) == ["ANN", "Bo", "Grower"]
+  })
+}
+
+test "an invitation under another's name is refused, and sends no mail" with scenarios {
+  play(() => {
+    (boss, _, since) = (grower(), invited("Bo"), checkpoint())
+    expect boss.send(Server.people.invite("Bo", "new@example.com", :worker)) fails e
+      and e.message == name_refusal
+    wait(1m)
+    expect since.outgoing_calls("MAIL").is_empty() and everyones_names(boss) == ["Bo", "Grower"]
+  })
+}
+
+test "an invitation holds its name until it's deleted" with scenarios {
+  play(() => {
+    (boss, (ann, _)) = (grower(), invited("Ann"))
+    for email in ["cy@example.com", "cy@example.com", "CY@example.com"] {
+      boss.send(Server.people.invite("Cy", email, :worker))
+    }
+
+    expect rename(ann, "Cy") fails e and e.message == name_refusal
+    boss.send(Server.people.withdraw(id_of(boss, "cy"), seen_as(:worker)))
+    rename(ann, "Cy")
+    expect everyones_names(boss) == ["Cy", "Grower"]
+  })
+}
+
+test "a second invitation that's refused leaves the first as it was" with scenarios {
+  play(() => {
+    (boss, since) = (grower(), checkpoint())
+    boss.send(Server.people.invite("Cy", "cy@example.com", :worker))
+    code = mailed_code("cy", since)
+    expect boss.send(Server.people.invite("grower", "cy@example.com", :grower)) fails e
+      and e.message == name_refusal
+    anonymous().send(Server.reset.set_password(code, "a-password"))
+    expect signed_in("cy").send(Server.account.me()) == account.Me { name: "Cy", is_grower: false }
+  })
+}
+
+test "of three who go for one name at once, one gets it" with scenarios {
+  play(() => {
+    (boss, names) = (grower(), ["Ann", "Bo"])
+    workers = names.map(name => invited(name).0)
+    statuses = simulate(only: [], () => tasks.map_index(3, i => {
+      if i == 2 {
+        boss.post_call(Server.people.invite("Cy", "cy@example.com", :worker)).status()
+      } else {
+        workers[i].post_call(Server.account.rename(calls.Edit.of(names[i], "Cy"))).status()
+      }
+    }))
+
+    expect statuses.sorted() == [200, 400, 400]
+    expect everyones_names(boss).count(name => name == "Cy") == 1
+  })
+}
+
+test "a grower who's added at startup gets in, whatever names are taken" with scenarios {
+  play(() => {
+    rename(invited("Ann").0, "grower  3")
+    for (email, name) in [("second", "Grower 2"), ("third", "Grower 4")] {
+      kill()
+      start(["ADMIN_EMAIL={email}@example.com"])
+      expect signed_in(email).send(Server.account.me()) == account.Me { name, is_grower: true }
+    }
+  })
+}
+
+test "both forms say when a name is taken, and keep what was typed" with scenarios, test_tabs {
+  play(() => {
+    _ = invited("Bo")
+    tab = grower().open_tab("/account")
+    tab.type("Your name", "bo")
+    tab.click("Change name")
+    expect tab.is_visible(name_refusal) and tab.value("Your name") == "bo"
+
+    tab.visit("/people")
+    tab.type("Their name", "Bo")
+    tab.type("Their email", "new@example.com")
+    tab.click("Invite")
+    expect tab.texts(css(".field-error")) == [name_refusal]
+    expect tab.value("Their email") == "new@example.com"
   })
 }

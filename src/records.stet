@@ -29,7 +29,7 @@ pub Settings is Json
 pub data Bay { name: BayName, is_retired: Bool = false }
 
 // Names that read the same have the same key, whatever their case, spaces and invisible marks.
-pub fn bay_name_key(name: Str) -> Text {
+pub fn name_key(name: Str) -> Text {
   visible = unicode.split_where(name, unicode.is_default_ignorable).join("")
   unicode.name_key(unicode.words(visible).join(" "))
 }
@@ -39,7 +39,14 @@ pub fn bay_name_key(name: Str) -> Text {
 pub data BayIndexes { name: store.Index<Text> }
 
 pub BayIndexes is store.Indexes<Text, Bay> {
-  fn add_keys(edit self, _id: Text, bay: Bay) { @name.add(bay_name_key(bay.name)) }
+  fn add_keys(edit self, _id: Text, bay: Bay) { @name.add(name_key(bay.name)) }
+}
+
+// A rule keeps people's new names apart too. Those who already share one keep it.
+pub data NameIndexes { name: store.Index<Text> }
+
+pub NameIndexes is store.Indexes<Text, UserName> {
+  fn add_keys(edit self, _user_id: Text, name: UserName) { @name.add(name_key(name)) }
 }
 
 pub data Count { report: Report, author_id: Text }

@@ -11,13 +11,15 @@ import server/saved_state { Tx }
 import server/store
 import ../share/limits { Limits }
 import ./records {
-  Bay, bay_name_key, BayIndexes, Count, CountIndexes, Release, ReleaseIndexes, Settings, UserName,
+  Bay, BayIndexes, Count, CountIndexes, name_key, NameIndexes, Release, ReleaseIndexes, Settings,
+  UserName,
 }
 import ./roles { Role }
 import ./totals { are_latest_weeks, in_week, is_counted }
 
 pub type State {
-  pub names: store.Table<Text, UserName> = store.Table(),  // by user id
+  // by user id
+  pub names: store.Table<Text, UserName, store.InMemory, NameIndexes> = store.Table(),
   chosen: Settings = Settings {},
   bays: store.Table<Text, Bay, store.InMemory, BayIndexes> = store.Table(),
   counts: store.Table<Text, Count, store.InMemory, CountIndexes> = store.Table(),
@@ -51,6 +53,13 @@ pub State is saved_state.Stored {
     only_own_name = names.all_changes(before.names, (member_id, _, _) => member_id == tx.user_id)
     tx.guard_rule("only a grower can set someone else's name", only_own_name or is_grower)
 
+    people_differ = names.all_new_values(
+      before.names,
+      name => name,
+      name => names.count_by(it => it.name, name_key(name)) == 1,
+    )
+    tx.guard_rule("nobody is given a name that another person has", people_differ)
+
     kept_settings =
       tx.keeps_rule("only a grower changes the settings", is_grower or chosen == before.chosen)
     proved require kept_settings
@@ -65,7 +74,7 @@ pub State is saved_state.Stored {
     names_differ = bays.all_new_values(
       before.bays,
       it => it.name,
-      name => bays.count_by(it => it.name, bay_name_key(name)) == 1,
+      name => bays.count_by(it => it.name, name_key(name)) == 1,
     )
     tx.guard_rule("no bay is given another's name", names_differ)
 

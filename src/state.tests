@@ -16,8 +16,10 @@ fn is_allowed(user_id: Str, make_edit: fn(edit State)) -> Bool {
   tx.broken_rule is none
 }
 
-fn sample_state() -> State {
+// Two people are called Di, as an earlier build allowed.
+pub fn sample_state() -> State {
   var sample = State {}
+  for (id, name) in [("di", "Di"), ("other di", "Di"), ("ed", "Ed")] { sample.names.put(id, name) }
   sample.add_bay("north", Bay { name: "North" })
   sample.add_bay("old", Bay { name: "Old", is_retired: true })
   sample.add_count("anns", count_by("ann"))
@@ -38,6 +40,20 @@ fn count_by(author_id: Str, bay_id: Str = "north", day: Date = today, pests: Int
 test "only a grower can set someone else's name" {
   expect is_allowed(each("ann", "gus"), db => db.names.put("ann", "Ann"))
   expect not is_allowed("bo", db => db.names.put("ann", "Ann"))
+}
+
+test "nobody is given a name that another person has" {
+  expect is_allowed("ed", db => db.names.put("ed", "ED"))
+  expect not is_allowed("gus", db => db.names.put(each("di", "new"), each("Ed", " ed\u{200b}")))
+  expect not is_allowed("gus", db => {
+    for id in ["new", "newer"] { db.names.put(id, "Flo") }
+  })
+}
+
+test "people who already share a name keep it, and can carry on" {
+  expect is_allowed("di", db => db.names.put("di", each("Di", "Diana")))
+  expect is_allowed("di", db => db.add_count("new", count_by("di")))
+  expect not is_allowed(each("di", "gus"), db => db.names.put("di", "DI"))
 }
 
 test "only a grower changes the settings" {
