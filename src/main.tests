@@ -35,6 +35,40 @@ test "every screen fits a phone, even with long names" with scenarios, test_tabs
   })
 }
 
+test "the strip shows each of many bays' names whole, in a quarter of a phone"
+    with scenarios, test_tabs {
+  set_time_limit(3m)
+  play(() => {
+    boss = grower()
+    var names = List<Text>.filled_by(30, i => "North house {i + 10}")
+    if each(false, true) { names.push("W".repeat(40)) }
+    for name in names { _ = boss.send(Server.bays.add(name)) }
+
+    tab = boss.open_tab("/")
+    for (width, height, is_phone) in [(1280, 800, false), (360, 740, true), (740, 360, true)] {
+      tab.resize(width, height)
+      expect tab.texts(css(".houses span")) == names
+      expect not tab.overflows_horizontally(css(".houses"))
+      tiles = tab.bounding_boxes(css(".houses a"))
+      for i, label in tab.bounding_boxes(css(".houses span")) {
+        expect not tab.overflows_horizontally(css(".houses li:nth-child({i + 1}) span"))
+        expect label.width <= tiles[i].width
+        expect label.y + label.height <= tiles[i].y + tiles[i].height
+      }
+
+      if is_phone {
+        expect tab.bounding_box(css(".houses")).height <= F64(height) / 4.0
+      }
+
+      for name in ["North house 10", "North house 25", "North house 39"] {
+        tab.click("{name}: Not counted yet")
+        expect tab.texts(css("h1")) == [name]
+        tab.back()
+      }
+    }
+  })
+}
+
 test "no screen breaks under random clicks and typing" with scenarios, test_tabs {
   set_time_limit(3m)
   play(() => {

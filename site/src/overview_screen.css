@@ -17,10 +17,13 @@
 .headline p { margin: 0; color: var(--muted-foreground); overflow-wrap: anywhere }
 .headline strong { color: var(--destructive); font-weight: 600 }
 
+/* The columns widen to suit the longest name, and one that still doesn't fit wraps. */
 .houses {
+  --least-width: clamp(4.75rem, var(--longest-name) * 0.45rem + 0.5rem, 10rem);
   display: grid;
   grid-column: 1 / -1;
-  grid-template-columns: repeat(auto-fit, minmax(4.75rem, 1fr));
+  grid-template-columns: repeat(auto-fit, minmax(var(--least-width), 1fr));
+  grid-auto-rows: max-content;
   width: min(100%, var(--count) * 10rem);
   gap: 0.5rem 0.1875rem;
   margin: 0;
@@ -33,6 +36,8 @@
   display: grid;
   grid-template-columns: minmax(0, 1fr);
   justify-items: center;
+  align-content: start;
+  height: 100%;
   gap: 0.125rem;
   padding: 1.375rem 0.25rem 0.375rem;
   border-bottom: 3px solid;
@@ -44,7 +49,7 @@
 }
 
 .houses a:is(:hover, :focus-visible) { background: var(--tone); color: var(--background) }
-.houses span { max-width: 100%; overflow: hidden; text-overflow: ellipsis; white-space: nowrap }
+.houses span { max-width: 100%; overflow-wrap: anywhere; text-align: center }
 
 .bays {
   display: grid;
@@ -81,4 +86,9 @@
 
 @media (max-width: 40rem) {
   .headline { grid-template-columns: minmax(0, 1fr) }
+}
+
+/* A phone, held either way. */
+@media screen and (max-width: 40rem), screen and (max-height: 30rem) {
+  .houses { max-height: 25svh; overflow-y: auto }
 }

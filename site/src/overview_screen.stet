@@ -62,7 +62,14 @@ view Headline(overview: Overview) {
 
 // The bays side by side, as they stand in the greenhouse.
 view Houses(bays: List<BayProgress>) {
-  <ul class="houses" aria-label="Every bay" style.--count={bays.size}>
+  longest_name = bays.map(bay => bay.name.char_count()).max() else return
+
+  <ul
+    class="houses"
+    aria-label="Every bay"
+    style.--count={bays.size}
+    style.--longest-name={longest_name}
+  >
     for bay in bays {
       status = bay.advice.status
       <li>
