@@ -46,7 +46,7 @@ pub view WeekTable(weeks: List<Week>, limits: Limits) {
 }
 
 view WeekCell(week: Week, min_leaves: MinLeaves) {
-  {locale.date(week.monday)}
+  <span>{locale.date(week.monday)}</span>
   if not week.is_full(min_leaves) {
     " "
     <span class="badge" data-tip={leaves_text(week, min_leaves)}>"Thin"</span>
