@@ -39,15 +39,10 @@ pub fn advise(
     full is [.., earlier, later] and later.pests * earlier.leaves < earlier.pests * later.leaves
   spec is_over =
     full.last() is some(week) and week.pests * 10 > week.predators * limits.pests_per_predator.units
-  spec is_warned = latest is some(week)
-    and week.leaves < limits.min_leaves
-    and week.pests * 10 > week.predators * limits.pests_per_predator.units
+  spec is_warned =
+    latest is some(week) and week.pests * 10 > week.predators * limits.pests_per_predator.units
   spec is_calm = latest is not none and not (has_risen or is_over or is_warned)
   spec is_recent = full.last() is some(week) and time.days_between(week.monday, today.monday()) <= 7
-  proved require match latest {
-    some(week) => week.leaves < limits.min_leaves or full.last() == week
-    none => full.is_empty()
-  }
 
   // The reasons. The wait is the fewest days until every release is a waiting period old.
   claim (result.trend is :rising) == has_risen and (result.trend is :falling) == has_fallen
@@ -57,7 +52,8 @@ pub fn advise(
   claim result.days_to_wait == 0
     or not is_clear_in(result.days_to_wait - 1, releases, limits, today)
 
-  // No two of these can be true at once, so they settle the status.
+  // Once a bay has counts, no two of these can be true at once, so they settle the status.
+  claim (result.status is :uncounted) == (latest is none)
   claim match result.status {
     :needs_release => has_risen and is_over and is_clear_in(0, releases, limits, today)
     :waiting => has_risen and is_over and not is_clear_in(0, releases, limits, today)
@@ -73,18 +69,25 @@ pub fn advise(
 
   // The rest are the harms: paying for predators with nothing to eat, and a false all-clear.
   claim if full.last()?.pests == 0 { result.status is not :needs_release }
+  claim if full.last() is some(week) and week.pests > 0 and week.predators == 0 {
+    result.exceeds_ratio
+  }
+
   claim if latest is some(week) and week.pests > 0 and week.predators == 0 {
-    (result.exceeds_ratio or week.leaves < limits.min_leaves)
-      and result.status is :needs_release | :waiting | :watch
+    result.status is :needs_release | :waiting | :watch
   }
 
   trend = trend_of(full)
   exceeds_ratio = full.last() is some(week) and exceeds(week, limits.pests_per_predator)
   days_to_wait = days_left(releases, limits.waiting_days, today)
   is_fresh = full.last() is some(week) and is_this_week_or_last(week.monday, today)
-  status: Status = match latest {
-    some(week) => status_of(trend, exceeds_ratio, days_to_wait > 0, warns(week, limits), is_fresh)
-    none => :uncounted
+
+  // A thin week can't give the all-clear, but it can warn.
+  has_warning = latest is some(week) and exceeds(week, limits.pests_per_predator)
+  status: Status = if latest is none {
+    :uncounted
+  } else {
+    status_of(trend, exceeds_ratio, days_to_wait > 0, has_warning, is_fresh)
   }
 
   Advice { status, trend, exceeds_ratio, days_to_wait }
@@ -115,11 +118,6 @@ table status_of(
 // A new time zone can put a count that was just made in next week, which passes too.
 pub fn is_this_week_or_last(day: Date, today: Date) -> Bool {
   time.days_between(day, today.monday()) <= 7
-}
-
-// A thin week can't give the all-clear, but it can warn.
-pub fn warns(week: Week, limits: Limits) -> Bool {
-  not week.is_full(limits.min_leaves) and exceeds(week, limits.pests_per_predator)
 }
 
 // Whether a week has more pests per predator than is acceptable.

@@ -45,6 +45,28 @@ pub spec fn State.saved_counts(self, bay_id: Str) -> [(Text, Count)] {
   @counts.entries().filter(((_, count)) => count.report.bay_id == bay_id)
 }
 
+// A new count leaves each bay's other counts as they were, and in their order.
+pub proof fn keeps_other_counts(before: State, after: State, id: Text, count: Count, bay_id: Text) {
+  require before.saved_count(id) is none and after.has_set_count(before, id, count)
+
+  spec (was, now) = (before.saved_counts(bay_id), after.saved_counts(bay_id))
+  claim identical(was, now.filter(row => row.0 != id))
+  claim every row in now {
+    row.0 != id or (row.1 == count and count.report.bay_id == bay_id)
+  }
+
+  others = now.filter(row => row.0 != id)
+  prove every (key, it) in was { before.counts.row(key) == it and it.report.bay_id == bay_id }
+  prove every (key, it) in now { after.counts.row(key) == it and it.report.bay_id == bay_id }
+  prove every row in was { after.counts.entries().has(row) and row.0 != id }
+  prove every row in others { before.counts.entries().has(row) }
+  prove every row in was { others.has(row) }
+  prove every row in others { was.has(row) }
+  prove was.strictly_sorted((a, b) => a.0 < b.0)
+  prove others.strictly_sorted((a, b) => a.0 < b.0)
+  same_members_sorted(was, others, (a, b) => a.0 < b.0)
+}
+
 // A bay's counts in the week that begins on `monday`, in the order that they were reported.
 pub fn State.counts_in(self, _user: User, bay_id: Str, monday: Date) -> List<(Text, Count)> {
   claim identical(result, in_week(@saved_counts(bay_id), monday))

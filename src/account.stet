@@ -1,5 +1,6 @@
 // Joining, signing in, and a user's own account.
 import calls { Edit }
+import error
 import server/backend { Password, Session, User }
 import ../share/joining { anyone_may_join }
 import ./account_mail
@@ -17,7 +18,9 @@ fn own_name(db: State, user: User) -> UserName {
 
 // People who are only invited, or are disabled, have their names too.
 pub fn is_name_free(db: State, user_id: Str, name: Str) -> Bool {
-  db.names.all_with_key(it => it.name, name_key(name)).keys().all(id => id == user_id)
+  key = name_key(name)
+  is_their_own = db.names.get(user_id) is some(own) and name_key(own) == key
+  db.names.count_by(it => it.name, key) == if is_their_own { 1 } else { 0 }
 }
 
 // Someone can always keep the name that they have, even if an earlier build let them share it.
@@ -62,6 +65,7 @@ export mutation join(
   if not anyone_may_join { fail calls.forbidden("You need an invitation to join.") }
   account_mail.check_can_send()
   backend.sign_up_with_code(edit session, email, password, code, database, (draft, user) => {
+    if not is_name_free(draft.state, user.id, name) { fail error.conflict(code: "name_taken") }
     draft.state.names.insert(user.id, name)
   })
 }

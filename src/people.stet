@@ -30,6 +30,8 @@ pub fn add_first_grower() {
 
 // The first of "Grower", "Grower 2" and so on that's free, so that no name can keep them out.
 fn growers_name(db: State, id: Str) -> UserName {
+  claim account.is_name_free(db, id, result)
+
   var name: UserName = "Grower", number = 1
   while not account.is_name_free(db, id, name) {
     number += 1

@@ -6,10 +6,13 @@ import ../share/limits { Limits }
 import ../share/pooling { Week }
 import ./bays { ListedBay }
 import ./counts { ListedCount }
-import ./records { Bay, Release }
+import ./records { Bay, Count, Release }
 import ./releases { Target }
 import ./state { State }
-import ./totals { are_last_full, are_pooled, has_unchecked_pests, is_last_day, is_last_day_in }
+import ./totals {
+  are_last_full, are_pooled, ends_over_ratio, has_unchecked_pests, is_last_day, is_last_day_in,
+  leaves_in,
+}
 import ./weeks { Latest }
 
 // The lists are oldest first. `weeks` is what's charted, and `full_weeks` is the last two full
@@ -137,12 +140,54 @@ spec fn has_every_release(bay: BayProgress, saved: [(Text, Release)]) -> Bool {
 }
 
 // The harms, in terms of the saved rows alone: a second release before the first has had its time,
-// and an all-clear where pests were last seen with nothing to eat them.
+// and an all-clear where pests were last seen with nothing to eat them, or with too little, or
+// where too few leaves have been examined lately.
 spec fn avoids_harms(bay: BayProgress, db: State, today: Date) -> Bool {
   is_too_soon = any (_, release) in db.saved_releases(bay.id) {
     time.days_between(release.day, today) < db.saved_limits().waiting_days
   }
 
+  (counts, limits) = (db.saved_counts(bay.id), db.saved_limits())
+  is_known = any monday: Date {
+    time.days_between(monday, today.monday()) <= 7
+      and leaves_in(counts, monday) >= limits.min_leaves
+  }
+
   not (is_too_soon and bay.advice.status is :needs_release)
-    and not (has_unchecked_pests(db.saved_counts(bay.id)) and bay.advice.status.is_winning())
+    and if bay.advice.status.is_winning() {
+      is_known
+        and not has_unchecked_pests(counts)
+        and not ends_over_ratio(counts, limits.pests_per_predator)
+    }
+}
+
+// A new count that leaves its week thin never brings about or withdraws a recommendation. `was` and
+// `is_now` are the bay as one screen shows it, before and after what `counts.add` claims to do.
+pub proof fn thin_count_decides_nothing(
+  before: State,
+  after: State,
+  id: Text,
+  count: Count,
+  was: BayProgress,
+  is_now: BayProgress,
+  week_limit: Int,
+  today: Date,
+) {
+  require before.saved_count(id) is none and after.has_set_count(before, id, count)
+  require leaves_in(after.saved_counts(count.report.bay_id), count.monday())
+    < after.saved_limits().min_leaves
+  require was.id == is_now.id and week_limit >= 1
+  require follows_records(was, before, week_limit, today)
+  require follows_records(is_now, after, week_limit, today)
+  claim (was.advice.status is :needs_release) == (is_now.advice.status is :needs_release)
+
+  (counts, min_leaves) = (after.saved_counts(was.id), after.saved_limits().min_leaves)
+  state.keeps_other_counts(before, after, id, count, was.id)
+  totals.ignores_thin_count(was.full_weeks, is_now.full_weeks, counts, id, min_leaves)
+  totals.has_latest(was.full_weeks, was.weeks, before.saved_counts(was.id), min_leaves, week_limit)
+  totals.has_latest(is_now.full_weeks, is_now.weeks, counts, min_leaves, week_limit)
+  prove identical(before.saved_releases(was.id), after.saved_releases(was.id))
+  prove is_permutation(was.release_days, is_now.release_days)
+  prove every day in was.release_days { is_now.release_days.has(day) }
+  prove every day in is_now.release_days { was.release_days.has(day) }
 }

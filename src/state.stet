@@ -58,7 +58,8 @@ pub State is saved_state.Stored {
       name => name,
       name => names.count_by(it => it.name, name_key(name)) == 1,
     )
-    tx.guard_rule("nobody is given a name that another person has", people_differ)
+    kept_people = tx.keeps_rule("nobody is given a name that another person has", people_differ)
+    proved require kept_people
 
     kept_settings =
       tx.keeps_rule("only a grower changes the settings", is_grower or chosen == before.chosen)

@@ -1,5 +1,6 @@
 // What it means for weeks to be pooled from saved counts. Only claims and proofs use this.
 import time { Date }
+import ../share/limits { Ratio }
 import ../share/pooling { adds_up, part_in, Week }
 import ../share/reports { Report }
 import ./records { Count }
@@ -66,6 +67,16 @@ pub spec fn are_last_full(weeks: [Week], counts: [(Text, Count)], min_leaves: In
         or (any week in weeks { week.monday == monday })
         or (weeks is [earlier, _] and monday < earlier.monday)
     }
+}
+
+// Whether the latest week that has counts, however few, has too many pests per predator.
+pub spec fn ends_over_ratio(counts: [(Text, Count)], ratio: Ratio) -> Bool {
+  any (_, count) in counts {
+    week = in_week(counts, count.monday())
+    (every (_, other) in counts { other.monday() <= count.monday() })
+      and week.sum(((_, it)) => it.report.pests) * 10
+        > week.sum(((_, it)) => it.report.predators) * ratio.units
+  }
 }
 
 pub spec fn has_unchecked_pests(counts: [(Text, Count)]) -> Bool {
@@ -142,5 +153,68 @@ pub proof fn shows_unchecked_pests(latest: [Week], counts: [(Text, Count)], max_
     prove in_week(counts, week.monday).has((id, count))
     prove every (_, other) in in_week(counts, week.monday) { other.report.predators == 0 }
     prove week.predators == 0
+  }
+}
+
+// Leaving out one count adds no leaves to its own week, and changes no other week.
+proof fn leaves_out(counts: [(Text, Count)], id: Text, monday: Date) {
+  spec others = counts.filter(row => row.0 != id)
+  claim leaves_in(others, monday) <= leaves_in(counts, monday)
+  claim (any row in counts { row.0 == id and row.1.monday() == monday })
+    or identical(in_week(others, monday), in_week(counts, monday))
+
+  if counts.size > 0 { leaves_out(counts[..counts.size - 1], id, monday) }
+}
+
+// The last two full weeks are the same with or without a count that's in a thin week.
+pub proof fn ignores_thin_count(
+  without: [Week],
+  with_it: [Week],
+  counts: [(Text, Count)],
+  id: Text,
+  min_leaves: Int,
+) {
+  spec others = counts.filter(row => row.0 != id)
+
+  require are_last_full(without, others, min_leaves), are_last_full(with_it, counts, min_leaves)
+  require every row in counts {
+    row.0 != id or leaves_in(counts, row.1.monday()) < min_leaves
+  }
+
+  claim identical(without, with_it)
+
+  prove every monday: Date {
+    identical(in_week(others, monday), in_week(counts, monday))
+      or leaves_in(others, monday) <= leaves_in(counts, monday) < min_leaves
+  } by {
+    leaves_out(counts, id, monday)
+  }
+
+  prove every week in without {
+    leaves_in(counts, week.monday) >= min_leaves and is_total(week, in_week(counts, week.monday))
+  }
+
+  prove every week in with_it { leaves_in(others, week.monday) >= min_leaves }
+  prove without.size == with_it.size
+  prove every i in 0..without.size { without[i].monday == with_it[i].monday }
+}
+
+// A bay that has a full week has a latest week.
+pub proof fn has_latest(
+  full: [Week],
+  latest: [Week],
+  counts: [(Text, Count)],
+  min_leaves: Int,
+  max_weeks: Int,
+) {
+  require max_weeks >= 1,
+    are_last_full(full, counts, min_leaves),
+    are_pooled(latest, counts, max_weeks)
+  claim full.is_empty() or not latest.is_empty()
+
+  if full.size > 0 {
+    prove in_week(counts, full[0].monday).size > 0
+    prove counts.size > 0
+    prove is_counted(counts, counts[0].1.monday())
   }
 }

@@ -7,7 +7,7 @@ import ./records { Count }
 import ./state { State }
 import ./totals {
   are_last_full, are_pooled, ends_in_last_week, in_week, is_counted, is_last_day, is_last_day_in,
-  is_total, totals_counts,
+  is_total, leaves_in, totals_counts,
 }
 
 // A bay's latest counted weeks, oldest first, with the counts in them and the day of the last.
@@ -41,6 +41,21 @@ pub fn last_full(user: User, db: State, bay_id: Str, min_leaves: MinLeaves) -> L
 
   var full = List<Week>(), last_day: Date? = none, end = Int.max_value()
   while full.size < 2 {
+    invariant full.size <= 2 and if full is [earlier, later] { earlier.monday < later.monday }
+    invariant every week in full {
+      week.monday.day_number() >= end
+        and week.leaves >= min_leaves
+        and is_total(week, in_week(saved, week.monday))
+    }
+
+    invariant every monday: Date {
+      leaves_in(saved, monday) < min_leaves
+        or (any week in full { week.monday == monday })
+        or monday.day_number() < end
+    }
+
+    invariant is_last_day_in(last_day, full.last(), saved)
+
     monday = db.week_before(user, bay_id, end) else break
     end = monday.day_number()
     counts = db.counts_in(user, bay_id, monday)
@@ -58,6 +73,7 @@ pub fn last_full(user: User, db: State, bay_id: Str, min_leaves: MinLeaves) -> L
 
 pub fn pooled_week(counts: [(Text, Count)], monday: Date) -> Week? {
   claim is_total(result, in_week(counts, monday))
+  claim result is none or result?.monday == monday
 
   reports = counts.map(((_, count)) => count.report)
   found = pool(reports).first_where(week => week.monday == monday)

@@ -69,8 +69,9 @@ pub fn progress_sentence(weeks: [Week], min_leaves: MinLeaves, today: Date) -> T
 
 // Says what was found, if a thin week's warning is among the reasons to watch the bay.
 pub fn thin_warning(bay: BayProgress, limits: Limits, today: Date) -> Text? {
-  week = try bay.weeks.last()
-  if bay.advice.status is not :watch or not advice.warns(week, limits) { return none }
+  (week, limit) = (try bay.weeks.last(), limits.pests_per_predator)
+  is_warning = not week.is_full(limits.min_leaves) and advice.exceeds(week, limit)
+  if not is_warning or bay.advice.status is not :watch { return none }
   subject: Text = if week.monday == today.monday() {
     "This week"
   } else {
@@ -81,7 +82,6 @@ pub fn thin_warning(bay: BayProgress, limits: Limits, today: Date) -> Text? {
     return "{subject} is thin, but it has pests and no predators."
   }
 
-  limit = limits.pests_per_predator
   "{subject} is thin, but it has {pests_per_predator(week, limit)} pests per predator, over the limit of {ratio_text(limit)}."
 }
 
