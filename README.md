@@ -11,6 +11,7 @@ Open http://127.0.0.1:8080 and sign in with those, as the grower. List the bays 
 - Only a grower records or removes a release, changes a bay, or changes the settings.
 - No release is ever edited, and no bay is ever deleted. Retiring a bay removes none of its counts or releases, and its counts can't be corrected while it's retired.
 - A count is only reported or corrected from its author's own account, and only they or a grower can remove it.
+- Nobody is given a name that another person has. Which spellings count as the same name is only tested.
 - No count or release is entered for a retired or unknown bay, or for a day after today.
 
 It shows these of the calls that enter and remove things:
@@ -24,12 +25,14 @@ It shows these of the calls that enter and remove things:
 It shows these of the server's replies, whatever has been saved:
 - The overview and the round have each bay that's in use, once, under its own name, and no other. What a bay's form for a release is given to send back names that bay.
 - The overview and a bay's screen have that bay's latest 6, 13, 26 or all counted weeks, in order, with none skipped. They have the day of its last count, and of each of its releases and no other bay's.
+- They also have its last two full weeks, however far back those are, and the day of the last count in them. The round has the saved minimum of leaves.
 - Each of those weeks, and this week in the round, has exactly the leaves, pests and predators of that bay's counts in that week.
-- A bay in use is advised on those weeks and releases, and on the saved limits. Its status, its trend, whether it exceeds the ratio and its days to wait are exactly as NOTES.md says.
-- No bay is recommended while any of its releases is less than a waiting period old, or if its latest week has no pests.
-- Pests with no predators always exceed the ratio. A bay in use counts as winning exactly if it has ever been counted, its pests aren't rising and it's within the ratio. That's so however old or small its latest count is, which NOTES.md asks about.
+- A bay in use is advised on those two full weeks, its latest counted week, its releases and the saved limits. Its status, its trend, whether it exceeds the ratio and its days to wait are exactly as NOTES.md says.
+- No bay is recommended while any of its releases is less than a waiting period old, or if its latest full week has no pests.
+- A new count that leaves its week thin never brings about or withdraws a recommendation.
+- Pests with no predators always exceed the ratio. A bay in use counts as winning exactly if it has a full week that's no older than last week, its pests aren't rising, and both its last full week and its latest counted week are within the ratio.
 
-On the page, it shows that the headline's wording is "Yes, everywhere." exactly when there are bays and all are winning, and that the request for a fresh count follows the rule in NOTES.md. Drawing those is only tested.
+On the page, it shows that the headline's wording is "Yes, everywhere." exactly when there are bays and all are winning, and "It's too soon to say." exactly when every bay is uncounted or needs a count. It also shows that the request for a fresh count follows the rule in NOTES.md. Drawing those is only tested.
 
 ### Where the proofs stop
 - They start from who the caller is and what today is. Signing in, and working out today in the greenhouse's time zone, are only tested.
@@ -46,9 +49,11 @@ A change that would break one of these is refused. None is proved.
 - Visitors and people who have left are refused, only a grower invites people, and a worker can't learn anyone's email address.
 - Two people acting at once, lost replies, crashes and restarts. So is changing an account from a screen that's out of date.
 - Valid settings and a bay's free name are accepted, and the name is saved as it was typed, without the spaces around it.
+- A person's free name is accepted, a refused invitation sends no mail, and a grower who's added at startup gets in under a free name.
+- A store from before there was a minimum of leaves opens with 10, and people in it who share a name can carry on (test/older_greenhouse.py).
 - The lists of counts and of releases, the order of the bays, and which people the round names.
 - Which bay and day the count form sends, and its buttons for tallying.
-- All that the page draws, including the charts and the reasons. The tests read back figures and positions that were worked out by hand.
+- All that the page draws, including the charts, the reasons, the marks on thin weeks, which bays the round calls done, and the strip of bays on a phone. The tests read back figures and positions that were worked out by hand.
 - A year of counts for 40 bays from four people, sent to the built server (test/full_season.py). They go on to correct, move and remove counts while the releases, bays and limits change, and each bay's weeks, advice and lists are compared with a plain model.
 
 Run them all with `stet test --scripts`, which needs Node 22.15 or later, Python 3 and Chromium.
@@ -56,7 +61,7 @@ Run them all with `stet test --scripts`, which needs Node 22.15 or later, Python
 ## Finding your way
 - share/ has the reasoning, in pooling.stet and advice.stet.
 - src/ is the server. state.stet has the rules for saved data, and access.stet says who may see and do what. Everyone in the greenhouse shares its records, so no row has a private owner. The tables are private to that module instead, and reading one takes a signed-in user.
-- src/progress.stet has the claims about the overview and a bay's screen. weeks.stet fetches and pools their weeks, and totals.stet defines the terms that those claims use. A few proofs take a long search, so run `stet prove --thorough` after changing how rows are found, and commit proofs/.
+- src/progress.stet has the claims about the overview and a bay's screen. weeks.stet fetches and pools their weeks, and finds the last two full ones, and totals.stet defines the terms that those claims use. A few proofs take a long search, so run `stet prove --thorough` after changing how rows are found, and commit proofs/.
 - site/ is the page, which starts in site/src/app.stet. It uses Stet's look, data tables, dialogs, tabs, toasts, tooltips and combobox. Stet has no part for charts, so plot.stet and path_chart.stet draw them. The bay is picked with a plain select and not the combobox, since it's a short list that's used with one thumb.
 - After changing a saved type, run `stet accept`, and commit saved/.
 
@@ -69,3 +74,5 @@ For a hosting service, run `stet release --verify --target x86_64-linux-gnu` and
 - DATA is the folder that it saves in, which has to be on a disk that lasts. After the first start, set DATA_THERE=1, so that it won't start empty if that disk is missing. Back it up with `out/backup --from FOLDER --to NEW_FOLDER`, and never with cp.
 - ADMIN_EMAIL and ADMIN_PASSWORD add the first grower. Use an address that's yours, since its mail can reset the password. If no grower can sign in, a new address adds another.
 - SMTP is the mail relay's HOST:PORT, and SMTP_LOGIN is user:password@HOST if it needs a login. MAIL_FROM is the sender's address, and SITE_URL is where a mail's links lead.
+
+Take a backup before you upgrade from a build that has no minimum of leaves, since that build may refuse what this one has saved.
