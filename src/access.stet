@@ -6,6 +6,7 @@ part of state
 
 pub table GrowersJob | refusal: Str {
   list_bays          | "Only the grower can change the list of bays."
+  list_insects       | "Only the grower can change the lists of pests and predators."
   change_settings    | "Only the grower can change the greenhouse's settings."
   record_releases    | "Only the grower can record or remove a release."
 }
@@ -16,15 +17,21 @@ pub fn check_grower(tx: Tx, job: GrowersJob) {
   if roles.with_rank(tx.role) is not :grower { fail calls.forbidden(job.refusal) }
 }
 
-// ## Settings and bays
+// ## Settings, lists and bays
 
 // Claims say what's in the tables with the spec functions whose names begin with `saved`.
-pub spec fn State.saved_settings(self) -> Settings { @chosen }
-pub spec fn State.saved_limits(self) -> Limits { @chosen.limits }
+pub spec fn State.saved_settings(self) -> Settings { @chosen.settings }
+pub spec fn State.saved_lists(self) -> Lists { @chosen.lists }
+
+pub spec fn State.saved_limits(self) -> Limits {
+  @chosen.lists.limits_for(0, @chosen.settings.min_leaves)
+}
+
 pub spec fn State.saved_bays(self) -> [(Text, Bay)] { @bays.entries() }
 pub spec fn State.saved_bay(self, id: Str) -> Bay? { @bays.row(id) }
 
-pub fn State.settings(self, _user: User) -> Settings { @chosen }
+pub fn State.settings(self, _user: User) -> Settings { @chosen.settings }
+pub fn State.lists(self, _user: User) -> Lists { @chosen.lists }
 
 pub fn State.all_bays(self, _user: User) -> List<(Text, Bay)> { @bays.all().to_list() }
 

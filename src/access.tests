@@ -4,7 +4,7 @@ import server/two_worlds
 import ../share/limits { Limits }
 import ./account { grower, joined }
 import ./counts { report }
-import ./greenhouse { choose, Settings }
+import ./insects { name_first, set_limits }
 import ./main { play }
 import ./people { id_of, invited, seen_as }
 import ./progress { troubled_bay }
@@ -67,7 +67,8 @@ fn set_up_users(name: Str) -> Customer {
   bay_id = boss.send(Server.bays.add("Bay of {name}"))
   report(worker, bay_id, "2027-03-01", 10, 20, 1)
   release(boss, bay_id, "2027-03-01")
-  choose(boss, Settings { limits: Limits { pests_per_predator: 8 }, pest: "Pest of {name}" })
+  name_first(boss, "Pest of {name}", "Predator of {name}")
+  set_limits(boss, Limits { pests_per_predator: 8, min_leaves: 8 })
   Customer {
     people: [copy worker],
     staff: [boss],

@@ -23,7 +23,7 @@ pub data Stop { key bay_id: Text, name: Text, week: Week?, counters: List<Text> 
 
 export query round(user: User, db: State, now: Now) -> Round {
   claim succeeds and result.today == db.today(now)
-  claim succeeds and result.min_leaves == db.saved_limits().min_leaves
+  claim succeeds and result.min_leaves == db.saved_settings().min_leaves
   claim succeeds and every stop in result.stops {
     is_total(stop.week, in_week(db.saved_counts(stop.bay_id), result.today.monday()))
   }
@@ -35,13 +35,13 @@ export query round(user: User, db: State, now: Now) -> Round {
     saved.is_retired != any stop in result.stops { stop.bay_id == id }
   }
 
-  (today, settings) = (db.today(now), db.settings(user))
+  (today, lists) = (db.today(now), db.lists(user))
   stops = bays.in_use(user, db).map(bay => stop_at(user, db, bay, today.monday()))
   Round {
     today,
-    pest: settings.pest,
-    predator: settings.predator,
-    min_leaves: settings.limits.min_leaves,
+    pest: lists.pests[0].name,
+    predator: lists.predators[0].name,
+    min_leaves: db.settings(user).min_leaves,
     stops,
   }
 }

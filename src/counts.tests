@@ -7,6 +7,7 @@ import ../share/pooling { day }
 import ./account { grower, joined }
 import ./bays { retire }
 import ./greenhouse { choose, Settings }
+import ./insects { set_limits }
 import ./main { play }
 import ./progress { first_status, table_row, troubled_bay }
 
@@ -178,7 +179,7 @@ test "the round, the card and the screen show how far a thin week has got" with 
     expect round.is_visible("1 of 1 bay counted") and round.count(css("li.done")) == 1
     for tab in [overview, screen] { expect not tab.has_text(css("main"), "so far") }
 
-    choose(boss, Settings { limits: Limits { min_leaves: 1_000 } })
+    set_limits(boss, Limits { min_leaves: 1_000 })
     wait(5s)
     expect round.texts(css(".round small")) == ["10 of 1,000 leaves, by ann"]
     expect round.is_visible("0 of 1 bay counted")

@@ -3,7 +3,7 @@ import server/scenarios { TestClient }
 import ../share/pooling { day }
 import ../share/reports { Report }
 import ./account { grower, joined }
-import ./greenhouse { choose, Settings }
+import ./insects { name_first }
 import ./releases { release }
 import ./bays
 import ./counts
@@ -13,7 +13,7 @@ pub data Crew { boss: TestClient, ann: TestClient, bo: TestClient }
 // Each pair is the pests and the predators on 50 leaves, in one week after another.
 pub fn busy_greenhouse() -> Crew {
   crew = Crew { boss: grower(), ann: joined("Ann"), bo: joined("Bo") }
-  choose(crew.boss, Settings { pest: "Whitefly", predator: "Macrolophus" })
+  name_first(crew.boss, "Whitefly", "Macrolophus")
 
   turning =
     crew.add_bay("Bay 1", [(20, 1), (45, 2), (90, 4), (150, 9), (180, 16), (160, 24), (110, 29)])

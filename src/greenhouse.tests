@@ -1,6 +1,5 @@
 import test_tabs { css, open_blank_tab }
 import server/scenarios { TestClient }
-import ../share/limits { Limits }
 import ./account { grower, joined, sign_in_by_form }
 import ./main { play }
 
@@ -11,21 +10,17 @@ pub fn choose(boss: TestClient, chosen: Settings) {
   _ = boss.send(Server.greenhouse.change_settings(Edit.of(saved, chosen)))
 }
 
-test "the grower sets the limits and the time zone" with test_tabs {
+test "the grower sets the minimum of leaves and the time zone" with test_tabs {
   play(() => {
     boss = grower()
     tab = boss.open_tab("/settings")
-    tab.type("Acceptable pests per predator", "7.5")
-    tab.type("Days to wait after a release", "21")
     tab.type("Fewest leaves in a week", "25")
-    tab.type("Pest to count", "Whitefly")
     tab.type("Time zone", "reykj")
     tab.click(css("[role=option]", text: "Atlantic/Reykjavik"))
     tab.click("Save settings")
 
-    limits = Limits { pests_per_predator: 7.5, waiting_days: 21, min_leaves: 25 }
     expect boss.send(Server.greenhouse.settings())
-      == Settings { limits, zone: "Atlantic/Reykjavik", pest: "Whitefly" }
+      == Settings { min_leaves: 25, zone: "Atlantic/Reykjavik" }
   })
 }
 
@@ -45,8 +40,6 @@ test "a setting that makes no sense is explained, and isn't saved" with test_tab
     boss = grower()
     tab = boss.open_tab("/settings")
     (field, typed, message) = each(
-      ("Acceptable pests per predator", "0", "Enter a number from 0.1 to 1,000."),
-      ("Days to wait after a release", "-1", "Enter a number of days from 0 to 365."),
       ("Fewest leaves in a week", "0", "Enter a number of leaves from 1 to 1,000."),
       ("Fewest leaves in a week", "1001", "Enter a number of leaves from 1 to 1,000."),
       ("Time zone", "Atlantis", "Choose a time zone from the list. Try typing a nearby city."),
@@ -63,11 +56,11 @@ test "the server takes a minimum of 1 to 1,000 leaves, and no other" {
   play(() => {
     (min_leaves, status) = each((0, 400), (1, 200), (1_000, 200), (1_001, 400))
     body = """
-      \{"change":\{"was":\{},"now":\{"limits":\{"min_leaves":{min_leaves}}}}}
+      \{"change":\{"was":\{},"now":\{"min_leaves":{min_leaves}}}}
       """
     boss = grower().with_header("idempotency-key", "k")
     expect boss.post("/_calls/greenhouse/change_settings", body).status() == status
-    expect grower().send(Server.greenhouse.settings()).limits.min_leaves
+    expect grower().send(Server.greenhouse.settings()).min_leaves
       == if status == 200 { min_leaves } else { 10 }
   })
 }
@@ -76,10 +69,8 @@ test "a worker can't open or change the settings" with test_tabs {
   play(() => {
     ann = joined("ann")
     expect ann.open_tab("/settings").texts(css("h1")) == ["Only the grower can open this page."]
-    change = Edit.of(
-      Settings {},
-      each(Settings { pest: "Dragons" }, Settings { limits: Limits { min_leaves: 1 } }),
-    )
+    change =
+      Edit.of(Settings {}, each(Settings { zone: "Europe/Oslo" }, Settings { min_leaves: 1 }))
     expect ann.send(Server.greenhouse.change_settings(change)) fails e
       and e.message == "Only the grower can change the greenhouse's settings."
   })
@@ -88,8 +79,8 @@ test "a worker can't open or change the settings" with test_tabs {
 test "settings from an old screen don't overwrite newer ones" {
   play(() => {
     boss = grower()
-    choose(boss, Settings { limits: Limits { waiting_days: 7 } })
-    change = Edit.of(Settings {}, Settings { limits: Limits { waiting_days: 30 } })
+    choose(boss, Settings { min_leaves: 7 })
+    change = Edit.of(Settings {}, Settings { min_leaves: 30 })
     expect boss.send(Server.greenhouse.change_settings(change)) fails e
       and e.code == "changed_elsewhere"
   })

@@ -50,7 +50,11 @@ export query overview(user: User, db: State, now: Now) -> Overview {
     progress_of(user, db, bay, weeks.latest(user, db, bay.id, overview_weeks), today)
   })
 
-  Overview { today, limits: db.settings(user).limits, bays: progress }
+  Overview {
+    today,
+    limits: db.lists(user).limits_for(0, db.settings(user).min_leaves),
+    bays: progress,
+  }
 }
 
 // How far back a bay's history goes.
@@ -87,7 +91,7 @@ export query history(user: User, db: State, now: Now, id: Text, span: Span) -> H
   listed = latest.counts.map(((count_id, count)) => ListedCount(user, db, count_id, count))
   History {
     today,
-    limits: db.settings(user).limits,
+    limits: db.lists(user).limits_for(0, db.settings(user).min_leaves),
     bay: progress_of(user, db, bay, latest, today),
     counts: listed.sorted_by(count => count.report.day).reversed(),
   }
@@ -102,7 +106,7 @@ fn progress_of(user: User, db: State, bay: ListedBay, latest: Latest, today: Dat
 
   proof totals.shows_unchecked_pests(latest.weeks, db.saved_counts(bay.id), latest.max_weeks)
   release_days = db.releases_in(user, bay.id).map(((_, release)) => release.day).sorted()
-  limits = db.settings(user).limits
+  limits = db.lists(user).limits_for(0, db.settings(user).min_leaves)
   full = weeks.last_full(user, db, bay.id, limits.min_leaves)
   advised = advise(full.weeks, latest.weeks.last(), release_days, limits, today)
   BayProgress {

@@ -6,7 +6,7 @@ import ./account { grower, joined }
 import ./bays { retire }
 import ./counts { report }
 import ./fixtures { busy_greenhouse }
-import ./greenhouse { choose, Settings }
+import ./insects { set_limits }
 import ./main { play }
 import ./releases { release }
 
@@ -65,9 +65,9 @@ test "new limits apply at once" {
   play(() => {
     boss = grower()
     release(boss, troubled_bay(boss), "2027-02-22")
-    choose(boss, Settings { limits: Limits { waiting_days: 7 } })
+    set_limits(boss, Limits { waiting_days: 7 })
     expect first_status(boss) == :needs_release
-    choose(boss, Settings { limits: Limits { waiting_days: 7, pests_per_predator: 15 } })
+    set_limits(boss, Limits { waiting_days: 7, pests_per_predator: 15 })
     expect first_status(boss) == :watch
   })
 }
@@ -144,7 +144,7 @@ test "a recommendation that rests on counts from before the last release says so
     boss = grower()
     bay_id = troubled_bay(boss)
     for on in ["2027-03-01", "2027-01-05"] { release(boss, bay_id, on) }
-    choose(boss, Settings { limits: Limits { waiting_days: 2 } })
+    set_limits(boss, Limits { waiting_days: 2 })
     wait(48h)
     tab = boss.open_tab("/")
     expect reasons(tab, "North")[2] == "Not counted since the last release. It needs a fresh count."
@@ -200,7 +200,7 @@ test "a few pests aren't written as none, or their rise as a slight one" with te
 test "a figure that's shown as a plain number agrees with the counts" with test_tabs {
   play(() => {
     (boss, limits) = (grower(), Limits { pests_per_predator: each(0.1, 2.5, 10) })
-    choose(boss, Settings { limits })
+    set_limits(boss, limits)
     bay_id = boss.send(Server.bays.add("North"))
     var found = List<(Int, Int)>()
     for pests in [0, 1, 26, 251, 999] {
@@ -367,7 +367,7 @@ test "a thin week is listed and charted, and is marked in both" with test_tabs {
       == "Week of Feb 15: 2.00 pests and 1.00 predators per leaf. Thin, with 9 of 10 leaves"
 
     (min_leaves, thin_weeks) = each((9, 0), (11, 2))
-    choose(boss, Settings { limits: Limits { min_leaves } })
+    set_limits(boss, Limits { min_leaves })
     wait(5s)
     expect tab.count(css("td .badge")) == thin_weeks
     tab.visit("/")

@@ -3,8 +3,10 @@ import json { Json }
 import time { Date }
 import unicode
 import server/store
-import ../share/limits { Limits }
+import ../share/limits { MinLeaves }
+import ../share/lists { InsectName, Lists, Pest, Predator }
 import ../share/reports { Note, Report }
+import ./earlier { SettingsV1 }
 
 pub type UserName = Text
   where not it.is_blank() and it.char_count() <= 100, "Enter a name of up to 100 characters."
@@ -12,18 +14,36 @@ pub type UserName = Text
 pub type BayName = Text
   where not it.is_blank() and it.char_count() <= 40, "Give the bay a name of up to 40 characters."
 
-pub type Species = Text where it.char_count() <= 40, "Keep the name to 40 characters."
-
-// `zone` is a time zone's name, and decides when the greenhouse's days begin. A species may be "".
-pub data Settings {
-  limits: Limits = Limits {},
-  zone: Text = "UTC",
-  pest: Species = "",
-  predator: Species = "",
-}
+// `zone` is a time zone's name, and decides when the greenhouse's days begin.
+pub data Settings { min_leaves: MinLeaves = 10, zone: Text = "UTC" }
 
 // All of the settings are the grower's to see and to change.
 pub Settings is Json
+
+// What the grower has chosen, apart from the bays.
+pub data Setup { settings: Settings = Settings {}, lists: Lists = first_lists(SettingsV1 {}) }
+
+pub Setup is store.Row {
+  version = 2
+
+  fn upgrade(take old: SettingsV1) -> Setup {
+    settings = Settings { min_leaves: old.limits.min_leaves, zone: old.zone }
+    Setup { settings, lists: first_lists(old) }
+  }
+}
+
+fn first_lists(old: SettingsV1) -> Lists {
+  (ratio, waiting_days) = (old.limits.pests_per_predator, old.limits.waiting_days)
+  Lists {
+    pests: [Pest { name: visible_name(old.pest) else "Pests", ratio, predator_id: 0 }],
+    predators: [Predator { name: visible_name(old.predator) else "Predators", waiting_days }],
+  }
+}
+
+// Returns the name without the spaces around it, or none if it has nothing to see.
+pub fn visible_name(typed: Str) -> InsectName? {
+  if name_key(typed).is_empty() { none } else { InsectName.of(unicode.trim(typed)) }
+}
 
 // A bay is retired and never removed, so its counts and releases always have one to belong to.
 pub data Bay { name: BayName, is_retired: Bool = false }

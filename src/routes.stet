@@ -6,6 +6,7 @@ import ./account_mail
 import ./bays
 import ./counts
 import ./greenhouse
+import ./insects
 import ./people
 import ./progress
 import ./releases
@@ -25,6 +26,7 @@ pub fn add(edit router: backend.Router) {
   bays.add_routes(edit router)
   counts.add_routes(edit router)
   greenhouse.add_routes(edit router)
+  insects.add_routes(edit router)
   people.add_routes(edit router)
   progress.add_routes(edit router)
   releases.add_routes(edit router)

@@ -10,9 +10,10 @@ import server/members
 import server/saved_state { Tx }
 import server/store
 import ../share/limits { Limits }
+import ../share/lists { Lists }
 import ./records {
   Bay, BayIndexes, Count, CountIndexes, name_key, NameIndexes, Release, ReleaseIndexes, Settings,
-  UserName,
+  Setup, UserName,
 }
 import ./roles { Role }
 import ./totals { are_latest_weeks, in_week, is_counted }
@@ -20,7 +21,7 @@ import ./totals { are_latest_weeks, in_week, is_counted }
 pub type State {
   // by user id
   pub names: store.Table<Text, UserName, store.InMemory, NameIndexes> = store.Table(),
-  chosen: Settings = Settings {},
+  chosen: Setup = Setup {},
   bays: store.Table<Text, Bay, store.InMemory, BayIndexes> = store.Table(),
   counts: store.Table<Text, Count, store.InMemory, CountIndexes> = store.Table(),
   releases: store.Table<Text, Release, store.InMemory, ReleaseIndexes> = store.Table(),
@@ -61,12 +62,26 @@ pub State is saved_state.Stored {
     kept_people = tx.keeps_rule("nobody is given a name that another person has", people_differ)
     proved require kept_people
 
-    kept_settings =
-      tx.keeps_rule("only a grower changes the settings", is_grower or chosen == before.chosen)
+    kept_settings = tx.keeps_rule(
+      "only a grower changes the settings or the lists",
+      is_grower or chosen == before.chosen,
+    )
     proved require kept_settings
 
-    has_known_zone = chosen.zone == before.chosen.zone or tzdata.load(chosen.zone) is not none
+    zone = chosen.settings.zone
+    has_known_zone = zone == before.chosen.settings.zone or tzdata.load(zone) is not none
     tx.guard_rule("the time zone is a real one", has_known_zone)
+
+    (lists, old_lists) = (chosen.lists, before.chosen.lists)
+    insects_differ = are_new_names_free(
+      old_lists.pests.map(it => it.name),
+      lists.pests.map(it => it.name),
+    )
+      and are_new_names_free(
+        old_lists.predators.map(it => it.name),
+        lists.predators.map(it => it.name),
+      )
+    tx.guard_rule("no pest or predator is given another's name", insects_differ)
 
     bays_allowed = bays.all_changes(before.bays, (_, _, bay) => is_grower and bay is not none)
     kept_bays = tx.keeps_rule("only a grower changes a bay, and none is removed", bays_allowed)
@@ -142,6 +157,15 @@ pub State is saved_state.Stored {
   }
 }
 
+fn are_new_names_free(before: [Text], after: [Text]) -> Bool {
+  for id, name in after {
+    if before.get(id) == name { continue }
+    if after.count(other => name_key(other) == name_key(name)) > 1 { return false }
+  }
+
+  true
+}
+
 fn State.is_in_use(self, bay_id: Str) -> Bool {
   // A rule rests on this, so only its own claim would notice a mistake in it.
   claim result == (@bays.row(bay_id) is some(bay) and not bay.is_retired)
@@ -172,19 +196,25 @@ pub spec fn State.has_set_bay(self, before: State, id: Str, bay: Bay) -> Bool {
 
 // The same for the settings.
 pub spec fn State.has_set_settings(self, before: State, settings: Settings) -> Bool {
-  identical(self, State { ..before, chosen: settings })
+  identical(self, State { ..before, chosen: Setup { ..before.chosen, settings } })
+}
+
+// The same for the lists of pests and predators.
+pub spec fn State.has_set_lists(self, before: State, lists: Lists) -> Bool {
+  identical(self, State { ..before, chosen: Setup { ..before.chosen, lists } })
 }
 
 // The date in the greenhouse.
 pub fn State.today(self, now: Moment) -> Date {
-  zone = tzdata.load(@chosen.zone) else panic("a rule keeps the time zone a real one")
+  zone = tzdata.load(@chosen.settings.zone) else panic("a rule keeps the time zone a real one")
   zone.to_local(now).date
 }
 
 // ## Changing rows
 // These test nothing, since `rules` holds whoever calls them.
 
-pub fn State.put_settings(edit self, take settings: Settings) { @chosen = settings }
+pub fn State.put_settings(edit self, take settings: Settings) { @chosen.settings = settings }
+pub fn State.put_lists(edit self, take lists: Lists) { @chosen.lists = lists }
 pub fn State.add_bay(edit self, id: Str, take bay: Bay) { @bays.insert(id, bay) }
 pub fn State.put_bay(edit self, id: Str, take bay: Bay) { @bays.put(id, bay) }
 pub fn State.add_count(edit self, id: Str, take count: Count) { @counts.insert(id, count) }

@@ -1,5 +1,6 @@
 // These tests break each rule in `State.rules` on purpose. The mutations never do, so nothing else
 // would notice if a rule were weakened or removed.
+import ../share/lists { Pest, Predator }
 import ../share/reports { Report }
 
 const yesterday = Date { year: 2027, month: 2, day: 28 }
@@ -20,6 +21,17 @@ fn is_allowed(user_id: Str, make_edit: fn(edit State)) -> Bool {
 pub fn sample_state() -> State {
   var sample = State {}
   for (id, name) in [("di", "Di"), ("other di", "Di"), ("ed", "Ed")] { sample.names.put(id, name) }
+  sample.put_lists(Lists {
+    pests: [
+      Pest { name: "Whitefly", ratio: 10, predator_id: 0 },
+      Pest { name: "Mites", ratio: 5, predator_id: 1, is_retired: true },
+    ],
+    predators: [
+      Predator { name: "Macrolophus", waiting_days: 14 },
+      Predator { name: "Phytoseiulus", waiting_days: 7 },
+    ],
+  })
+
   sample.add_bay("north", Bay { name: "North" })
   sample.add_bay("old", Bay { name: "Old", is_retired: true })
   sample.add_count("anns", count_by("ann"))
@@ -57,9 +69,22 @@ test "people who already share a name keep it, and can carry on" {
 }
 
 test "only a grower changes the settings" {
-  lenient = Settings { limits: Limits { pests_per_predator: 50 } }
+  lenient = Settings { min_leaves: 1 }
   expect is_allowed("gus", db => db.put_settings(lenient))
   expect not is_allowed("ann", db => db.put_settings(lenient))
+}
+
+test "only a grower changes the lists" {
+  expect is_allowed("gus", db => { db.chosen.lists.pests[0].ratio = 50 })
+  expect not is_allowed("ann", db => { db.chosen.lists.pests[0].ratio = 50 })
+  expect not is_allowed("ann", db => { db.chosen.lists.predators[0].waiting_days = 1 })
+}
+
+test "no pest or predator is given another's name" {
+  name: Text = each("WHITEFLY", "Macrolophus")
+  expect is_allowed("gus", db => { db.chosen.lists.pests[0].name = name })
+  expect not is_allowed("gus", db => { db.chosen.lists.pests[0].name = "mites\u{200b}" })
+  expect not is_allowed("gus", db => { db.chosen.lists.predators[1].name = " macrolophus" })
 }
 
 test "the time zone is a real one" {

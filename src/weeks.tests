@@ -5,6 +5,7 @@ import ../share/limits { Limits }
 import ./account { grower, joined }
 import ./counts { report }
 import ./greenhouse { choose, Settings }
+import ./insects { set_limits }
 import ./main { play }
 import ./progress { first_status, reasons }
 import ./releases { release }
@@ -127,9 +128,9 @@ test "a new minimum applies at once" {
     boss = grower()
     _ = north_with(boss, [("2027-02-22", 50, 100, 2), ("2027-03-01", 20, 60, 1)])
     expect first_status(boss) == :needs_release
-    choose(boss, Settings { limits: Limits { min_leaves: 20 } })
+    set_limits(boss, Limits { min_leaves: 20 })
     expect first_status(boss) == :needs_release
-    choose(boss, Settings { limits: Limits { min_leaves: 21 } })
+    set_limits(boss, Limits { min_leaves: 21 })
     expect first_status(boss) == :watch
   })
 }
@@ -205,7 +206,7 @@ test "a bay with only a thin week needs a count, unlike one with none" with test
 test "a thin week isn't the fresh count that's asked for after a release" with test_tabs {
   play(() => {
     boss = grower()
-    choose(boss, Settings { limits: Limits { waiting_days: 2 } })
+    set_limits(boss, Limits { waiting_days: 2 })
     bay_id = north_with(boss, [("2027-02-15", 10, 20, 0), ("2027-02-22", 10, 30, 0)])
     release(boss, bay_id, "2027-02-24")
     report(boss, bay_id, "2027-03-01", 9, 90, 0)

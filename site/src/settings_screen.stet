@@ -1,16 +1,20 @@
-// Where the grower sets the limits and lists the bays. A worker gets the error page.
+// Where the grower lists the bays and the insects, and sets the limits. A worker gets the error
+// page.
 import editing { Draft }
 import locale
 import widgets/combobox
 import widgets/toasts
 import ../../src/bays
 import ../../src/greenhouse { Settings }
+import ../../src/insects
 import ./bay_list { BayList }
+import ./insect_lists { PestList, PredatorList }
 import ./layout { Field, Shell }
 
 view SettingsScreen() at "/settings" in Shell {
   live settings = await Server.greenhouse.settings()
   live bays = await Server.bays.list()
+  live lists = await Server.insects.lists()
 
   <title>"Settings"</title>
   <h1>"Settings"</h1>
@@ -18,12 +22,16 @@ view SettingsScreen() at "/settings" in Shell {
     <section><BayList bays={@bays}/></section>
     <section><SettingsForm settings={@settings}/></section>
   </div>
+  <div class="columns spaced">
+    <section><PestList lists={@lists}/></section>
+    <section><PredatorList lists={@lists}/></section>
+  </div>
 }
 
 view SettingsForm(settings: Settings) {
   var draft = Draft.of(settings)
 
-  <h2>"Limits and counting"</h2>
+  <h2>"Counting"</h2>
   <form
     edits={edit @draft}
     key={1}
@@ -33,34 +41,12 @@ view SettingsForm(settings: Settings) {
     }
   >
     <Field
-      label="Acceptable pests per predator"
-      hint="With more than this, a bay has too few predators."
-      inputmode="decimal"
-      value={edit @draft.limits.pests_per_predator}
-      required
-    />
-    <Field
-      label="Days to wait after a release"
-      hint="A bay isn't recommended again until its new predators have had this long."
-      inputmode="numeric"
-      value={edit @draft.limits.waiting_days}
-      required
-    />
-    <Field
       label="Fewest leaves in a week"
-      hint="With fewer than this, a bay's week is thin. It can warn, but the advice doesn't go by it."
+      hint="With fewer than this, a pest's week in a bay is thin. It can warn, but the advice doesn't go by it."
       inputmode="numeric"
-      value={edit @draft.limits.min_leaves}
+      value={edit @draft.min_leaves}
       required
     />
-    <div class="pair">
-      <Field label="Pest to count" placeholder="Such as whitefly" value={edit @draft.pest}/>
-      <Field
-        label="Predator to count"
-        placeholder="Such as Macrolophus"
-        value={edit @draft.predator}
-      />
-    </div>
     <ZoneField zone={edit @draft.zone}/>
     <footer><button class="primary">"Save settings"</button></footer>
   </form>

@@ -1,0 +1,22 @@
+// The grower's lists of pests and predators. Nothing is removed from either, or moved, so an
+// insect's id is its place in its list.
+import ./limits { Limits, MinLeaves, Ratio, WaitingDays }
+
+pub type InsectName = Text
+  where not it.is_blank() and it.char_count() <= 40, "Enter a name of up to 40 characters."
+
+pub data Pest { name: InsectName, ratio: Ratio, predator_id: Int, is_retired: Bool = false }
+pub data Predator { name: InsectName, waiting_days: WaitingDays }
+
+pub const max_pests_in_use = 8
+
+pub data Lists { pests: List<Pest>, predators: List<Predator> }
+  where pests.all(pest => 0 <= pest.predator_id < predators.size)
+    and 1 <= pests.count(pest => not pest.is_retired) <= max_pests_in_use
+
+// The limits that one pest is advised by.
+pub fn Lists.limits_for(self, pest_id: Int, min_leaves: MinLeaves) -> Limits {
+  pest = @pests[pest_id]
+  waiting_days = @predators[pest.predator_id].waiting_days
+  Limits { pests_per_predator: pest.ratio, waiting_days, min_leaves }
+}

@@ -1,0 +1,1 @@
+li > form { flex: 1; min-width: 0 }
