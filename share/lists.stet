@@ -14,6 +14,15 @@ pub data Lists { pests: List<Pest>, predators: List<Predator> }
   where pests.all(pest => 0 <= pest.predator_id < predators.size)
     and 1 <= pests.count(pest => not pest.is_retired) <= max_pests_in_use
 
+pub fn Lists.has_pest_in_use(self, pest_id: Int) -> Bool {
+  @pests.get(pest_id)?.is_retired == false
+}
+
+// A predator is in use while one of its pests is.
+pub fn Lists.has_predator_in_use(self, predator_id: Int) -> Bool {
+  @pests.any(pest => pest.predator_id == predator_id and not pest.is_retired)
+}
+
 // The limits that one pest is advised by.
 pub fn Lists.limits_for(self, pest_id: Int, min_leaves: MinLeaves) -> Limits {
   pest = @pests[pest_id]

@@ -4,7 +4,7 @@ import server/two_worlds
 import ../share/limits { Limits }
 import ./account { grower, joined }
 import ./counts { report }
-import ./insects { name_first, set_limits }
+import ./insects { name_first, retire_pest, set_limits }
 import ./main { play }
 import ./people { id_of, invited, seen_as }
 import ./progress { troubled_bay }
@@ -68,6 +68,7 @@ fn set_up_users(name: Str) -> Customer {
   report(worker, bay_id, "2027-03-01", 10, 20, 1)
   release(boss, bay_id, "2027-03-01")
   name_first(boss, "Pest of {name}", "Predator of {name}")
+  retire_pest(boss, boss.send(Server.insects.add_pest("Old pest of {name}", 5, :listed(0))))
   set_limits(boss, Limits { pests_per_predator: 8, min_leaves: 8 })
   Customer {
     people: [copy worker],

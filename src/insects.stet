@@ -1,12 +1,46 @@
 // The grower's changes to the lists of pests and predators.
-import calls { Edit }
+import calls { Edit, Seen }
 import server/backend { Staff, Tx, User }
 import ../share/limits { Ratio }
-import ../share/lists { InsectName, Lists, Pest, Predator }
+import ../share/lists { InsectName, Lists, max_pests_in_use, Pest, Predator }
 import ./records { name_key, visible_name }
 import ./state { check_grower, State }
 
 export query lists(staff: Staff, db: State) -> Lists { db.lists(User.of_staff(staff)) }
+
+// A predator is only ever added along with a pest that it eats.
+pub type EatenBy = listed(Int) | new(Predator)
+
+// Returns the new pest's id.
+export mutation add_pest(
+  user: User,
+  edit db: State,
+  edit tx: Tx,
+  name: InsectName,
+  ratio: Ratio,
+  eaten_by: EatenBy,
+) -> Int {
+  check_grower(tx, :list_insects)
+  var lists = db.lists(user)
+  check_room(lists)
+  id = lists.pests.size
+  pest_name = free_pest_name(lists, id, name)
+  var predator_id = lists.predators.size
+  match eaten_by {
+    :listed(listed_id) => {
+      _ = predator_in(lists, listed_id)
+      predator_id = listed_id
+    }
+    :new(predator) => {
+      free_name = free_predator_name(lists, predator_id, predator.name, field: "eaten_by.new.name")
+      lists.predators.push(Predator { ..predator, name: free_name })
+    }
+  }
+
+  lists.pests.push(Pest { name: pest_name, ratio, predator_id })
+  db.put_lists(lists)
+  id
+}
 
 // What can be edited about a pest, which leaves out its predator.
 pub data PestDetails { name: InsectName, ratio: Ratio }
@@ -42,6 +76,35 @@ export mutation change_predator(
   lists.predators[id] = predator
   db.put_lists(lists)
   predator
+}
+
+export mutation set_retired(
+  user: User,
+  edit db: State,
+  edit tx: Tx,
+  id: Int,
+  seen: Seen<Pest>,
+  is_retired: Bool,
+) {
+  check_grower(tx, :list_insects)
+  var lists = db.lists(user)
+  pest = pest_in(lists, id)
+  seen.check_unchanged(pest)
+  if pest.is_retired and not is_retired { check_room(lists) }
+  if is_retired and not pest.is_retired and pests_in_use(lists) == 1 {
+    fail calls.invalid("{pest.name} is the only pest in use, so it can't be retired.")
+  }
+
+  lists.pests[id] = Pest { ..pest, is_retired }
+  db.put_lists(lists)
+}
+
+fn pests_in_use(lists: Lists) -> Int { lists.pests.count(pest => not pest.is_retired) }
+
+fn check_room(lists: Lists) {
+  if pests_in_use(lists) >= max_pests_in_use {
+    fail calls.invalid("Only {max_pests_in_use} pests can be in use. Retire one first.")
+  }
 }
 
 fn pest_in(lists: Lists, id: Int) -> Pest {

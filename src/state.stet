@@ -10,7 +10,7 @@ import server/members
 import server/saved_state { Tx }
 import server/store
 import ../share/limits { Limits }
-import ../share/lists { Lists }
+import ../share/lists { Lists, Pest }
 import ./records {
   Bay, BayIndexes, Count, CountIndexes, name_key, NameIndexes, Release, ReleaseIndexes, Settings,
   Setup, UserName,
@@ -82,6 +82,14 @@ pub State is saved_state.Stored {
         lists.predators.map(it => it.name),
       )
     tx.guard_rule("no pest or predator is given another's name", insects_differ)
+
+    // Counts and releases know an insect by its place, and a pest's weeks rest on its predator.
+    kept_lists = tx.keeps_rule(
+      "no insect is removed, and a pest keeps its predator",
+      lists.predators.size >= old_lists.predators.size
+        and keep_predators(old_lists.pests, lists.pests),
+    )
+    proved require kept_lists
 
     bays_allowed = bays.all_changes(before.bays, (_, _, bay) => is_grower and bay is not none)
     kept_bays = tx.keeps_rule("only a grower changes a bay, and none is removed", bays_allowed)
@@ -155,6 +163,18 @@ pub State is saved_state.Stored {
     )
     proved require kept_history
   }
+}
+
+fn keep_predators(before: [Pest], after: [Pest]) -> Bool {
+  claim result
+    == (after.size >= before.size
+      and every id in 0..before.size { after[id].predator_id == before[id].predator_id })
+
+  for id, pest in before {
+    if after.get(id)?.predator_id != pest.predator_id { return false }
+  }
+
+  true
 }
 
 fn are_new_names_free(before: [Text], after: [Text]) -> Bool {

@@ -1,6 +1,6 @@
 // These tests break each rule in `State.rules` on purpose. The mutations never do, so nothing else
 // would notice if a rule were weakened or removed.
-import ../share/lists { Pest, Predator }
+import ../share/lists { Predator }
 import ../share/reports { Report }
 
 const yesterday = Date { year: 2027, month: 2, day: 28 }
@@ -29,6 +29,7 @@ pub fn sample_state() -> State {
     predators: [
       Predator { name: "Macrolophus", waiting_days: 14 },
       Predator { name: "Phytoseiulus", waiting_days: 7 },
+      Predator { name: "Encarsia", waiting_days: 7 },
     ],
   })
 
@@ -85,6 +86,18 @@ test "no pest or predator is given another's name" {
   expect is_allowed("gus", db => { db.chosen.lists.pests[0].name = name })
   expect not is_allowed("gus", db => { db.chosen.lists.pests[0].name = "mites\u{200b}" })
   expect not is_allowed("gus", db => { db.chosen.lists.predators[1].name = " macrolophus" })
+}
+
+test "no insect is removed, and a pest keeps its predator" {
+  expect is_allowed("gus", db => db.chosen.lists.pests.push(Pest {
+    name: "Tuta",
+    ratio: 2,
+    predator_id: 0,
+  }))
+
+  expect not is_allowed("gus", db => { db.chosen.lists.pests[0].predator_id = 1 })
+  expect not is_allowed("gus", db => db.chosen.lists.pests.truncate(1))
+  expect not is_allowed("gus", db => db.chosen.lists.predators.truncate(2))
 }
 
 test "the time zone is a real one" {
