@@ -23,6 +23,10 @@ pub fn Lists.has_predator_in_use(self, predator_id: Int) -> Bool {
   @pests.any(pest => pest.predator_id == predator_id and not pest.is_retired)
 }
 
+pub fn Lists.predators_in_use(self) -> List<Int> {
+  List.filled_by(@predators.size, id => id).filter(id => @has_predator_in_use(id))
+}
+
 // The limits that one pest is advised by.
 pub fn Lists.limits_for(self, pest_id: Int, min_leaves: MinLeaves) -> Limits {
   pest = @pests[pest_id]

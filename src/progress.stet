@@ -3,6 +3,7 @@ import time { Date }
 import server/backend { Now, User }
 import ../share/advice { Advice, advise }
 import ../share/limits { Limits }
+import ../share/lists { Lists }
 import ../share/pooling { Week }
 import ./bays { ListedBay }
 import ./counts { ListedCount }
@@ -30,7 +31,7 @@ pub data BayProgress {
   target: Target,
 }
 
-pub data Overview { today: Date, limits: Limits, bays: List<BayProgress> }
+pub data Overview { today: Date, lists: Lists, limits: Limits, bays: List<BayProgress> }
 
 const overview_weeks = 6
 
@@ -52,6 +53,7 @@ export query overview(user: User, db: State, now: Now) -> Overview {
 
   Overview {
     today,
+    lists: db.lists(user),
     limits: db.lists(user).limits_for(0, db.settings(user).min_leaves),
     bays: progress,
   }
@@ -66,7 +68,7 @@ table max_weeks(span: Span) -> Int {
   :everything => Int.max_value()
 }
 
-pub data History { today: Date, limits: Limits, bay: BayProgress, counts: List<ListedCount> }
+pub data History { today: Date, lists: Lists, limits: Limits, bay: BayProgress, counts: List<ListedCount> }
 
 export query history(user: User, db: State, now: Now, id: Text, span: Span) -> History {
   spec asked_for = match span {
@@ -91,6 +93,7 @@ export query history(user: User, db: State, now: Now, id: Text, span: Span) -> H
   listed = latest.counts.map(((count_id, count)) => ListedCount(user, db, count_id, count))
   History {
     today,
+    lists: db.lists(user),
     limits: db.lists(user).limits_for(0, db.settings(user).min_leaves),
     bay: progress_of(user, db, bay, latest, today),
     counts: listed.sorted_by(count => count.report.day).reversed(),
@@ -105,7 +108,7 @@ fn progress_of(user: User, db: State, bay: ListedBay, latest: Latest, today: Dat
   claim avoids_harms(result, db, today)
 
   proof totals.shows_unchecked_pests(latest.weeks, db.saved_counts(bay.id), latest.max_weeks)
-  release_days = db.releases_in(user, bay.id).map(((_, release)) => release.day).sorted()
+  release_days = db.releases_in(user, bay.id).filter(((_, release)) => release.predator_id == 0).map(((_, release)) => release.day).sorted()
   limits = db.lists(user).limits_for(0, db.settings(user).min_leaves)
   full = weeks.last_full(user, db, bay.id, limits.min_leaves)
   advised = advise(full.weeks, latest.weeks.last(), release_days, limits, today)

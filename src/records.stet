@@ -85,7 +85,14 @@ pub CountIndexes is store.Indexes<Text, Count> {
 pub type Predators = Int
   where 1 <= it <= 100_000_000, "Enter how many were released, from 1 to 100,000,000."
 
-pub data Release { bay_id: Text, day: Date, predators: Predators, note: Note, author_id: Text }
+pub data Release {
+  bay_id: Text,
+  day: Date,
+  predator_id: Int = 0,  // A release from before there were lists was of the first predator.
+  predators: Predators,
+  note: Note,
+  author_id: Text,
+}
 
 pub data ReleaseIndexes { bay: store.Index<Text> }
 

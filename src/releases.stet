@@ -3,16 +3,18 @@ import calls { Seen }
 import fields
 import time { Date }
 import server/backend { Tx, User }
+import ../share/lists { Lists }
 import ../share/reports { Note }
 import ./account
 import ./entries
+import ./insects
 import ./records { Release }
 import ./roles { Role }
 import ./state { check_grower, State }
 
 pub type Predators = records.Predators
 
-pub data NewRelease { day: Date, predators: Predators, note: Note = "" }
+pub data NewRelease { day: Date, predator_id: Int, predators: Predators, note: Note = "" }
 
 // The bay that a release is for, with the id of the last one that was recorded there. The page
 // passes back the one that it saw, so the same release isn't recorded from two screens.
@@ -27,6 +29,7 @@ pub data ListedRelease {
   day: Date,
   bay_id: Text,
   bay: Text,
+  predator: Text,
   predators: Int,
   note: Text,
   author: Text,
@@ -37,11 +40,13 @@ pub ListedRelease is fields.Fields
 // The releases in one bay, or else in all of them, latest first.
 export query list(user: User, db: State, bay_id: Text?) -> List<ListedRelease> {
   rows = if bay_id is some(id) { db.releases_in(user, id) } else { db.all_releases(user) }
+  lists = db.lists(user)
   listed = rows.map(((id, release)) => ListedRelease {
     id,
     day: release.day,
     bay_id: release.bay_id,
     bay: db.bay(user, release.bay_id).name,
+    predator: lists.predators[release.predator_id].name,
     predators: release.predators,
     note: release.note,
     author: account.name_of(db, release.author_id),
@@ -61,6 +66,7 @@ export mutation record(
   spec asked = Release {
     bay_id: seen.value.bay_id,
     day: details.day,
+    predator_id: details.predator_id,
     predators: details.predators,
     note: details.note,
     author_id: old tx.user_id,
@@ -69,6 +75,7 @@ export mutation record(
   claim succeeds
     == (tx.role >= Role.grower.rank()
       and entries.is_open(old db, asked.bay_id, asked.day, (old db).today(tx.now))
+      and (old db).saved_lists().has_predator_in_use(asked.predator_id)
       and seen.value.last_release_id == (old db).saved_releases(asked.bay_id).last()?.0)
   claim if succeeds {
     any id: Text {
@@ -80,13 +87,28 @@ export mutation record(
   bay_id = seen.value.bay_id
   entries.check_in_use(user, db, bay_id)
   entries.check_day(details.day, db.today(tx.now))
+  check_predator(db.lists(user), details.predator_id)
   seen.check_unchanged(
     target(user, db, bay_id),
     message: "This bay's releases have just changed. Check that this one isn't already recorded.",
   )
 
-  NewRelease { day, predators, note } = details
-  db.add_release(tx.new_id(), Release { bay_id, day, predators, note, author_id: tx.user_id })
+  NewRelease { day, predator_id, predators, note } = details
+  db.add_release(tx.new_id(), Release {
+    bay_id,
+    day,
+    predator_id,
+    predators,
+    note,
+    author_id: tx.user_id,
+  })
+}
+
+fn check_predator(lists: Lists, id: Int) {
+  predator = insects.predator_in(lists, id)
+  if not lists.has_predator_in_use(id) {
+    fail calls.invalid("{predator.name} is no longer in use.", field: "predator_id")
+  }
 }
 
 // A release is never edited, so its id says all that the grower saw. Removing one that has already

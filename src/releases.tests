@@ -5,6 +5,7 @@ import ../share/pooling { day }
 import ./account { grower, joined }
 import ./bays { retire }
 import ./fixtures { busy_greenhouse }
+import ./insects { mites, phytoseiulus, retire_pest, whitefly_and_mites }
 import ./main { play }
 import ./people { invited, seen_as }
 import ./progress { reasons, table_row, troubled_bay }
@@ -12,10 +13,10 @@ import ./progress { reasons, table_row, troubled_bay }
 with scenarios
 
 // Records a release as if from a screen that's up to date.
-pub fn release(who: TestClient, bay_id: Str, on: Str, predators: Int = 500) {
+pub fn release(who: TestClient, bay_id: Str, on: Str, predators: Int = 500, predator_id: Int = 0) {
   last_release_id = who.send(Server.releases.list(bay_id)).map(listed => listed.id).max()
   seen = Seen.of(Target { bay_id, last_release_id })
-  who.send(Server.releases.record(seen, NewRelease { day: day(on), predators }))
+  who.send(Server.releases.record(seen, NewRelease { day: day(on), predator_id, predators }))
 }
 
 test "only the grower records or removes a release, and a worker can see it" {
@@ -48,7 +49,12 @@ test "of two growers who record the same release at once, just one does" {
     growers = [grower(), invited("di", :grower).0]
     bay_id = growers[0].send(Server.bays.add("North"))
     seen = Seen.of(Target { bay_id, last_release_id: none })
-    call = Server.releases.record(seen, NewRelease { day: day("2027-03-01"), predators: 500 })
+    call = Server.releases.record(seen, NewRelease {
+      day: day("2027-03-01"),
+      predator_id: 0,
+      predators: 500,
+    })
+
     replies = tasks.map_index(2, i => growers[i].post_call(call))
     expect replies.count(reply => reply.status() == 200) == 1
     expect replies.count(reply => reply.contains("isn't already recorded")) == 1
@@ -77,7 +83,59 @@ test "a release can't be recorded ahead of time, or for a retired bay" {
   })
 }
 
+test "a release can't be recorded for a predator that's unknown or out of use" {
+  play(() => {
+    boss = grower()
+    whitefly_and_mites(boss)
+    retire_pest(boss, mites)
+    bay_id = boss.send(Server.bays.add("North"))
+    expect release(boss, bay_id, "2027-03-01", predator_id: phytoseiulus) fails e
+      and e.message == "Phytoseiulus is no longer in use."
+    expect release(boss, bay_id, "2027-03-01", predator_id: each(-1, 2)) fails e
+      and e.message == "There's no such predator."
+  })
+}
+
 // ## Through the page
+
+test "with several predators in use, the grower chooses one, and the lists name it" with test_tabs {
+  play(() => {
+    boss = grower()
+    whitefly_and_mites(boss)
+    tab = boss.open_tab("/bays/{boss.send(Server.bays.add("North"))}?show=releases")
+    tab.click("Record a release in North")
+    tab.type("Predators released", "500")
+    tab.click("Save release")
+    expect tab.count(css(".field-error")) == 1 and boss.send(Server.releases.list(none)).is_empty()
+
+    tab.type("Predator", "Phytoseiulus")
+    tab.click("Save release")
+    expect table_row(tab, 1)[..3] == ["Mar 1, 2027", "Phytoseiulus", "500"]
+  })
+}
+
+test "a form whose predator has gone out of use is refused, and the next doesn't offer it"
+    with test_tabs {
+  play(() => {
+    boss = grower()
+    whitefly_and_mites(boss)
+    _ = boss.send(Server.bays.add("North"))
+    tab = boss.open_tab("/")
+    tab.click("Record a release in North")
+    tab.type("Predator", "Phytoseiulus")
+    tab.type("Predators released", "500")
+    retire_pest(boss, mites)
+    wait(5s)
+    tab.click("Save release")
+    expect tab.texts(css(".field-error")) == ["Phytoseiulus is no longer in use."]
+    expect boss.send(Server.releases.list(none)).is_empty()
+
+    tab.click("Cancel")
+    tab.click("Record a release in North")
+    expect tab.texts(css("option")) == ["Choose a predator", "Macrolophus"]
+    expect tab.value("Predator") == "0"
+  })
+}
 
 test "recording a release starts the wait, and removing it ends that" with test_tabs {
   play(() => {
@@ -93,8 +151,8 @@ test "recording a release starts the wait, and removing it ends that" with test_
     expect reasons(tab, "North")[2] == "Released on Mar 1, so not recommended again before Mar 15."
 
     tab.visit("/bays/{bay_id}?show=releases")
-    expect table_row(tab, 1) == ["Mar 1, 2027", "1,500", "Grower", "Batch 7", "Remove"]
-    tab.click("Remove the release of Mar 1 in North")
+    expect table_row(tab, 1) == ["Mar 1, 2027", "Predators", "1,500", "Grower", "Batch 7", "Remove"]
+    tab.click("Remove the release of Predators on Mar 1 in North")
     tab.click("Remove release")
     expect tab.texts(css("header .badge")) == ["Release recommended"]
   })
@@ -116,8 +174,8 @@ test "a release's form that was begun yesterday moves on to the new day" with te
 test "a worker sees the releases, with no way to record or remove one" with test_tabs {
   play(() => {
     tab = busy_greenhouse().ann.open_tab("/releases")
-    expect table_row(tab, 1)[..4] == ["Feb 24, 2027", "Bay 3", "2,000", "Grower"]
-    expect table_row(tab, 2)[..4] == ["Feb 3, 2027", "Bay 1", "1,500", "Grower"]
+    expect table_row(tab, 1)[..5] == ["Feb 24, 2027", "Bay 3", "Macrolophus", "2,000", "Grower"]
+    expect table_row(tab, 2)[..5] == ["Feb 3, 2027", "Bay 1", "Macrolophus", "1,500", "Grower"]
     expect tab.count(css("tbody tr")) == 2 and tab.count(css("tbody button")) == 0
 
     tab.click("Bay 3")

@@ -148,6 +148,14 @@ pub State is saved_state.Stored {
     kept_in_use = tx.keeps_rule("nothing is entered for a bay that isn't in use", all_in_use)
     proved require kept_in_use
 
+    predators_in_use = releases.all_new_values(
+      before.releases,
+      it => it.predator_id,
+      id => lists.has_predator_in_use(id),
+    )
+    kept_predators = tx.keeps_rule("only a predator that's in use is released", predators_in_use)
+    proved require kept_predators
+
     // A count can still be removed from a retired bay, but not by the change that retires it.
     history_stays = counts.all_changes(before.counts, (_, old_count, new_count) => {
       bay_id = old_count?.report.bay_id else return true

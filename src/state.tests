@@ -151,6 +151,14 @@ test "a release isn't dated in the future, or entered for a bay that isn't in us
   expect not is_allowed("gus", db => db.add_release("new", release_by("gus", bay_id)))
 }
 
+test "only a predator that's in use is released" {
+  predator_id = each(-1, 1, 2, 3)
+  expect not is_allowed("gus", db => db.add_release("new", Release {
+    ..release_by("gus"),
+    predator_id,
+  }))
+}
+
 test "a release is never edited, even by the grower who recorded it" {
   first = release_by("gus")
   edited = each(

@@ -35,7 +35,7 @@ view BayScreen(
     <div class="row title"><h1>{@bay.name}</h1><StatusBadge status={@bay.advice.status}/></div>
     if @bay.advice.status is not :retired {
       <a class="button" href="/count?bay={id}"><Icon name={icons.leaf}/>"Report a count"</a>
-      if @me.is_grower { <RecordRelease bay={@bay} today={@history.today}/> }
+      if @me.is_grower { <RecordRelease bay={@bay} lists={@history.lists} today={@history.today}/> }
     }
   </header>
   <div class="summary">

@@ -3,6 +3,7 @@ import icons { Icon }
 import locale
 import time { Date }
 import ../../share/limits { Limits }
+import ../../share/lists { Lists }
 import ../../src/account
 import ../../src/progress { BayProgress, Overview }
 import ./figures { short_date }
@@ -27,6 +28,7 @@ view OverviewScreen() at "/" in Shell {
     for bay in @overview.bays.sorted_by(bay => Int(bay.advice.status)) {
       <BayCard
         bay={bay}
+        lists={@overview.lists}
         limits={@overview.limits}
         today={@overview.today}
         is_grower={@me.is_grower}
@@ -86,7 +88,7 @@ view Houses(bays: List<BayProgress>) {
   </ul>
 }
 
-view BayCard(bay: BayProgress, limits: Limits, today: Date, is_grower: Bool) {
+view BayCard(bay: BayProgress, lists: Lists, limits: Limits, today: Date, is_grower: Bool) {
   status = bay.advice.status
 
   <article class="card bay {status.name}" aria-label={bay.name}>
@@ -111,7 +113,7 @@ view BayCard(bay: BayProgress, limits: Limits, today: Date, is_grower: Bool) {
     </ul>
     <footer>
       <a class="button small" href="/count?bay={bay.id}" aria-label="Count {bay.name}">"Count"</a>
-      if is_grower { <RecordRelease bay={bay} today={today} is_small/> }
+      if is_grower { <RecordRelease bay={bay} lists={lists} today={today} is_small/> }
     </footer>
   </article>
 }

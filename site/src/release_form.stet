@@ -3,20 +3,28 @@ import calls
 import time { Date }
 import widgets/dialog
 import widgets/toasts
+import ../../share/lists { Lists }
 import ../../src/progress { BayProgress }
 import ../../src/releases
 import ./layout { Field }
 import ./wording
 
-pub view RecordRelease(bay: BayProgress, today: Date, is_small: Bool = false) {
+pub view RecordRelease(bay: BayProgress, lists: Lists, today: Date, is_small: Bool = false) {
   live decision = calls.deciding_on(bay.target)
+  live in_use = lists.predators_in_use()
   var is_open = false
+
+  // This is set as the form opens, so that someone's count can't change it unnoticed.
+  var predator_id: Int? = none
 
   <button
     class.primary={bay.advice.status is :needs_release}
     class.small={is_small}
     aria-label="Record a release in {bay.name}"
-    on.click={@is_open = true}
+    on.click={
+      @predator_id = only(@in_use)
+      @is_open = true
+    }
   >
     "Record a release"
   </button>
@@ -30,6 +38,20 @@ pub view RecordRelease(bay: BayProgress, today: Date, is_small: Bool = false) {
           toasts.show("The release in {bay.name} is recorded.", kind: :success)
         }
       >
+        <div>
+          <label>
+            "Predator"
+            <select name="predator_id" value={edit @predator_id} required>
+              <option value="">"Choose a predator"</option>
+              // One that was chosen stays if it goes out of use, so that the server can say why.
+              for id, predator in lists.predators key id {
+                if @in_use.has(id) or id == @predator_id {
+                  <option value="{id}">{predator.name}</option>
+                }
+              }
+            </select>
+          </label>
+        </div>
         <p class={if bay.advice.days_to_wait > 0 { "alert warning" } else { "muted" }}>
           {wording.release_sentence(bay, today)}
         </p>
@@ -51,4 +73,9 @@ pub view RecordRelease(bay: BayProgress, today: Date, is_small: Bool = false) {
       </form>
     </dialog.Dialog>
   }
+}
+
+fn only(ids: [Int]) -> Int? {
+  [id] = ids else return none
+  id
 }

@@ -9,7 +9,8 @@ import ./figures { short_date }
 fn columns_for(has_many_bays: Bool, is_grower: Bool) -> List<Column> {
   var columns: List<Column> = [data_table.column("day", "Day")]
   if has_many_bays { columns.push(data_table.column("bay", "Bay", filter: true)) }
-  columns.push(data_table.column("predators", "Predators"))
+  columns.push(data_table.column("predator", "Predator", filter: has_many_bays, cell_class: "wrap"))
+  columns.push(data_table.column("predators", "How many"))
   columns.push(data_table.column("author", "Recorded by"))
   columns.push(data_table.column("note", "Note", sortable: false, cell_class: "wrap"))
   if is_grower {
@@ -39,14 +40,14 @@ pub view ReleaseTable(releases: List<ListedRelease>, is_grower: Bool, has_many_b
 }
 
 view RemoveButton(release: ListedRelease) {
-  live name = "the release of {short_date(release.day)} in {release.bay}"
+  live name = "the release of {release.predator} on {short_date(release.day)} in {release.bay}"
 
   <div class="actions">
     <button
       class="ghost small"
       aria-label="Remove {@name}"
       on.click={
-        detail = "Its waiting period goes with it, so the bay may be recommended again at once."
+        detail = "Its waiting period goes with it, so that predator may be recommended again at once."
         if await dialog.confirm(
           "Remove {@name}?",
           detail,
