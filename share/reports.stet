@@ -14,3 +14,12 @@ pub data Report {
   predators: Insects,
   note: Note = "",
 }
+
+// What one report found of one pest and its predator.
+pub data Sample { day: Date, leaves: Leaves, pests: Insects, predators: Insects }
+
+pub fn Sample.monday(self) -> Date { @day.monday() }
+
+pub fn Report.sample(self) -> Sample {
+  Sample { day: @day, leaves: @leaves, pests: @pests, predators: @predators }
+}

@@ -52,6 +52,8 @@ pub spec fn State.saved_counts(self, bay_id: Str) -> [(Text, Count)] {
   @counts.entries().filter(((_, count)) => count.report.bay_id == bay_id)
 }
 
+pub spec fn State.saved_samples(self, bay_id: Str) -> [Sample] { samples_of(@saved_counts(bay_id)) }
+
 // A new count leaves each bay's other counts as they were, and in their order.
 pub proof fn keeps_other_counts(before: State, after: State, id: Text, count: Count, bay_id: Text) {
   require before.saved_count(id) is none and after.has_set_count(before, id, count)
@@ -76,10 +78,10 @@ pub proof fn keeps_other_counts(before: State, after: State, id: Text, count: Co
 
 // A bay's counts in the week that begins on `monday`, in the order that they were reported.
 pub fn State.counts_in(self, _user: User, bay_id: Str, monday: Date) -> List<(Text, Count)> {
-  claim identical(result, in_week(@saved_counts(bay_id), monday))
+  claim identical(result, dated_in(@saved_counts(bay_id), monday))
 
   found = @counts.all_with_key(it => it.bay_and_week, (bay_id, monday.day_number())).to_list()
-  spec saved = in_week(@saved_counts(bay_id), monday)
+  spec saved = dated_in(@saved_counts(bay_id), monday)
   prove saved.strictly_sorted((a, b) => a.0 < b.0)
   prove every (id, count) in found {
     @counts.entries().has((id, count)) and count.monday() == monday
@@ -92,32 +94,10 @@ pub fn State.counts_in(self, _user: User, bay_id: Str, monday: Date) -> List<(Te
   found
 }
 
-// The Mondays of a bay's latest counted weeks, oldest first.
-pub fn State.counted_weeks(self, user: User, bay_id: Str, max_weeks: Int) -> List<Date> {
-  require max_weeks >= 0
-  claim are_latest_weeks(result, @saved_counts(bay_id), max_weeks)
-
-  spec saved = @saved_counts(bay_id)
-  var mondays = List<Date>(), end = Int.max_value()
-  while mondays.size < max_weeks {
-    invariant mondays.size <= max_weeks and mondays.strictly_sorted((a, b) => a > b)
-    invariant every monday in mondays { monday.day_number() >= end and is_counted(saved, monday) }
-    invariant every (_, count) in saved {
-      mondays.has(count.monday()) or count.monday().day_number() < end
-    }
-
-    monday = @week_before(user, bay_id, end) else break
-    end = monday.day_number()
-    mondays.push(monday)
-  }
-
-  mondays.reversed()
-}
-
 // The Monday of a bay's last counted week that began before the day whose number is `end`.
 pub fn State.week_before(self, _user: User, bay_id: Str, end: Int) -> Date? {
   claim if result is some(monday) {
-    monday.day_number() < end and is_counted(@saved_counts(bay_id), monday)
+    monday.day_number() < end and any (_, count) in @saved_counts(bay_id) { count.monday() == monday }
   }
 
   claim every (_, count) in @saved_counts(bay_id) {

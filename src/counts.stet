@@ -13,7 +13,7 @@ import ./records { Count }
 import ./roles { Role }
 import ./state { State }
 import ./totals { in_week, is_total }
-import ./weeks { pooled_week }
+import ./weeks { pooled_week, samples_in }
 
 // What someone needs in order to go and count: which bays are left this week, and what to look for.
 pub data Round { today: Date, pest: Text, predator: Text, min_leaves: MinLeaves, stops: List<Stop> }
@@ -25,7 +25,7 @@ export query round(user: User, db: State, now: Now) -> Round {
   claim succeeds and result.today == db.today(now)
   claim succeeds and result.min_leaves == db.saved_settings().min_leaves
   claim succeeds and every stop in result.stops {
-    is_total(stop.week, in_week(db.saved_counts(stop.bay_id), result.today.monday()))
+    is_total(stop.week, in_week(db.saved_samples(stop.bay_id), result.today.monday()))
   }
 
   // The count form offers these, so they're each bay that's in use, once, under its own name.
@@ -48,13 +48,13 @@ export query round(user: User, db: State, now: Now) -> Round {
 
 fn stop_at(user: User, db: State, bay: ListedBay, monday: Date) -> Stop {
   claim result.bay_id == bay.id and result.name == bay.name
-  claim is_total(result.week, in_week(db.saved_counts(bay.id), monday))
+  claim is_total(result.week, in_week(db.saved_samples(bay.id), monday))
 
   counts = db.counts_in(user, bay.id, monday)
   author_ids = Set.of(counts.map(((_, count)) => count.author_id))
   var counters = List<Text>()
   for id in author_ids { counters.push(account.name_of(db, id)) }
-  week = pooled_week(counts, monday)
+  week = pooled_week(samples_in(counts), monday)
   Stop { bay_id: bay.id, name: bay.name, week, counters: counters.sorted() }
 }
 

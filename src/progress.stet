@@ -4,28 +4,19 @@ import server/backend { Now, User }
 import ../share/advice { Advice, advise }
 import ../share/limits { Limits }
 import ../share/lists { Lists }
-import ../share/pooling { Week }
 import ./bays { ListedBay }
 import ./counts { ListedCount }
 import ./records { Bay, Count, Release }
 import ./releases { Target }
 import ./state { State }
-import ./totals {
-  are_last_full, are_pooled, ends_over_ratio, has_unchecked_pests, is_last_day, is_last_day_in,
-  leaves_in,
-}
-import ./weeks { Latest }
+import ./totals { ends_over_ratio, has_unchecked_pests, leaves_in }
+import ./weeks { Trail }
 
-// The lists are oldest first. `weeks` is what's charted, and `full_weeks` is the last two full
-// weeks, which the advice goes by and which may be further back. `last_fully_counted` leaves out
-// the counts in thin weeks.
+// `release_days` is oldest first.
 pub data BayProgress {
   key id: Text,
   name: Text,
-  weeks: List<Week>,
-  full_weeks: List<Week>,
-  last_counted: Date?,
-  last_fully_counted: Date?,
+  trail: Trail,
   release_days: List<Date>,
   advice: Advice,
   target: Target,
@@ -47,9 +38,7 @@ export query overview(user: User, db: State, now: Now) -> Overview {
   }
 
   today = db.today(now)
-  progress = bays.in_use(user, db).map(bay => {
-    progress_of(user, db, bay, weeks.latest(user, db, bay.id, overview_weeks), today)
-  })
+  progress = bays.in_use(user, db).map(bay => { progress_of(user, db, bay, overview_weeks, today) })
 
   Overview {
     today,
@@ -68,7 +57,13 @@ table max_weeks(span: Span) -> Int {
   :everything => Int.max_value()
 }
 
-pub data History { today: Date, lists: Lists, limits: Limits, bay: BayProgress, counts: List<ListedCount> }
+pub data History {
+  today: Date,
+  lists: Lists,
+  limits: Limits,
+  bay: BayProgress,
+  counts: List<ListedCount>,
+}
 
 export query history(user: User, db: State, now: Now, id: Text, span: Span) -> History {
   spec asked_for = match span {
@@ -89,37 +84,37 @@ export query history(user: User, db: State, now: Now, id: Text, span: Span) -> H
   claim if succeeds { avoids_harms(result.bay, db, result.today) }
 
   (today, bay) = (db.today(now), ListedBay(id, db.bay(user, id)))
-  latest = weeks.latest(user, db, id, max_weeks(span))
-  listed = latest.counts.map(((count_id, count)) => ListedCount(user, db, count_id, count))
+  progress = progress_of(user, db, bay, max_weeks(span), today)
+  charted = progress.trail.weeks.flat_map(week => db.counts_in(user, id, week.monday))
+  listed = charted.map(((count_id, count)) => ListedCount(user, db, count_id, count))
   History {
     today,
     lists: db.lists(user),
     limits: db.lists(user).limits_for(0, db.settings(user).min_leaves),
-    bay: progress_of(user, db, bay, latest, today),
+    bay: progress,
     counts: listed.sorted_by(count => count.report.day).reversed(),
   }
 }
 
-fn progress_of(user: User, db: State, bay: ListedBay, latest: Latest, today: Date) -> BayProgress {
-  proved require latest.max_weeks >= 1  // The latest counted week can warn.
-  proved require latest.is_of(db.saved_counts(bay.id))
+fn progress_of(user: User, db: State, bay: ListedBay, week_limit: Int, today: Date) -> BayProgress {
+  proved require week_limit >= 1  // The latest counted week can warn.
   proved require db.saved_bay(bay.id) == Bay { name: bay.name, is_retired: bay.is_retired }
-  claim result.id == bay.id and follows_records(result, db, latest.max_weeks, today)
+  claim result.id == bay.id and follows_records(result, db, week_limit, today)
   claim avoids_harms(result, db, today)
 
-  proof totals.shows_unchecked_pests(latest.weeks, db.saved_counts(bay.id), latest.max_weeks)
-  release_days = db.releases_in(user, bay.id).filter(((_, release)) => release.predator_id == 0).map(((_, release)) => release.day).sorted()
+  trail = weeks.trail(user, db, bay.id, week_limit)
+  proof totals.shows_unchecked_pests(trail.weeks, db.saved_samples(bay.id), week_limit)
+  release_days = db.releases_in(user, bay.id)
+    .filter(((_, release)) => release.predator_id == 0)
+    .map(((_, release)) => release.day)
+    .sorted()
   limits = db.lists(user).limits_for(0, db.settings(user).min_leaves)
-  full = weeks.last_full(user, db, bay.id, limits.min_leaves)
-  advised = advise(full.weeks, latest.weeks.last(), release_days, limits, today)
+  advised = advise(trail.full_weeks, trail.weeks.last(), release_days, limits, today)
   BayProgress {
     id: bay.id,
     name: bay.name,
     advice: if bay.is_retired { Advice { ..advised, status: :retired } } else { advised },
-    weeks: latest.weeks,
-    full_weeks: full.weeks,
-    last_counted: latest.last_day,
-    last_fully_counted: full.last_day,
+    trail,
     release_days,
     target: releases.target(user, db, bay.id),
   }
@@ -129,12 +124,10 @@ fn progress_of(user: User, db: State, bay: ListedBay, latest: Latest, today: Dat
 
 spec fn follows_records(bay: BayProgress, db: State, week_limit: Int, today: Date) -> Bool {
   saved = db.saved_bay(bay.id) else return false
-  advised = advise(bay.full_weeks, bay.weeks.last(), bay.release_days, db.saved_limits(), today)
+  advised =
+    advise(bay.trail.full_weeks, bay.trail.weeks.last(), bay.release_days, db.saved_limits(), today)
   bay.name == saved.name
-    and are_pooled(bay.weeks, db.saved_counts(bay.id), week_limit)
-    and are_last_full(bay.full_weeks, db.saved_counts(bay.id), db.saved_limits().min_leaves)
-    and is_last_day(bay.last_counted, db.saved_counts(bay.id))
-    and is_last_day_in(bay.last_fully_counted, bay.full_weeks.last(), db.saved_counts(bay.id))
+    and bay.trail.is_of(db.saved_samples(bay.id), week_limit, db.saved_limits().min_leaves)
     and has_every_release(bay, db.saved_releases(bay.id))
     and bay.target.bay_id == bay.id
     and bay.target.last_release_id == db.saved_releases(bay.id).last()?.0
@@ -154,7 +147,7 @@ spec fn avoids_harms(bay: BayProgress, db: State, today: Date) -> Bool {
     time.days_between(release.day, today) < db.saved_limits().waiting_days
   }
 
-  (counts, limits) = (db.saved_counts(bay.id), db.saved_limits())
+  (counts, limits) = (db.saved_samples(bay.id), db.saved_limits())
   is_known = any monday: Date {
     time.days_between(monday, today.monday()) <= 7
       and leaves_in(counts, monday) >= limits.min_leaves
@@ -181,18 +174,26 @@ pub proof fn thin_count_decides_nothing(
   today: Date,
 ) {
   require before.saved_count(id) is none and after.has_set_count(before, id, count)
-  require leaves_in(after.saved_counts(count.report.bay_id), count.monday())
+  require leaves_in(after.saved_samples(count.report.bay_id), count.monday())
     < after.saved_limits().min_leaves
   require was.id == is_now.id and week_limit >= 1
   require follows_records(was, before, week_limit, today)
   require follows_records(is_now, after, week_limit, today)
   claim (was.advice.status is :needs_release) == (is_now.advice.status is :needs_release)
 
-  (counts, min_leaves) = (after.saved_counts(was.id), after.saved_limits().min_leaves)
+  (others, all) = (before.saved_samples(was.id), after.saved_samples(was.id))
+  min_leaves = after.saved_limits().min_leaves
   state.keeps_other_counts(before, after, id, count, was.id)
-  totals.ignores_thin_count(was.full_weeks, is_now.full_weeks, counts, id, min_leaves)
-  totals.has_latest(was.full_weeks, was.weeks, before.saved_counts(was.id), min_leaves, week_limit)
-  totals.has_latest(is_now.full_weeks, is_now.weeks, counts, min_leaves, week_limit)
+  prove every monday: Date {
+    identical(totals.in_week(others, monday), totals.in_week(all, monday))
+      or leaves_in(others, monday) <= leaves_in(all, monday) < min_leaves
+  } by {
+    totals.leaves_out(after.saved_counts(was.id), id, monday)
+  }
+
+  totals.ignores_thin_weeks(was.trail.full_weeks, is_now.trail.full_weeks, others, all, min_leaves)
+  totals.has_latest(was.trail.full_weeks, was.trail.weeks, others, min_leaves, week_limit)
+  totals.has_latest(is_now.trail.full_weeks, is_now.trail.weeks, all, min_leaves, week_limit)
   prove identical(before.saved_releases(was.id), after.saved_releases(was.id))
   prove is_permutation(was.release_days, is_now.release_days)
   prove every day in was.release_days { is_now.release_days.has(day) }

@@ -11,12 +11,13 @@ import server/saved_state { Tx }
 import server/store
 import ../share/limits { Limits }
 import ../share/lists { Lists, Pest }
+import ../share/reports { Sample }
 import ./records {
   Bay, BayIndexes, Count, CountIndexes, name_key, NameIndexes, Release, ReleaseIndexes, Settings,
   Setup, UserName,
 }
 import ./roles { Role }
-import ./totals { are_latest_weeks, in_week, is_counted }
+import ./totals { dated_in, samples_of }
 
 pub type State {
   // by user id

@@ -53,7 +53,7 @@ view BayScreen(
   </tabs.Tabs>
   <tabs.Panel id="records" class="stack">
     match @show {
-      :weeks => <WeekTable weeks={@bay.weeks} limits={@history.limits}/>
+      :weeks => <WeekTable weeks={@bay.trail.weeks} limits={@history.limits}/>
       :counts => <CountTable counts={@history.counts}/>
       :releases => <ReleaseTable releases={@released} is_grower={@me.is_grower}/>
     }
@@ -68,7 +68,7 @@ table span_label(span: Span) -> Str {
 
 view ChartCard(history: History, edit span: Span) {
   <div class="card stack">
-    if history.bay.weeks.first() is some(first) {
+    if history.bay.trail.weeks.first() is some(first) {
       <div class="row">
         <h2>"Week by week, since {locale.date(first.monday)}"</h2>
         <div class="segmented end" role="group" aria-label="Counted weeks to show">

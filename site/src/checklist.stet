@@ -22,22 +22,22 @@ pub view Checklist(bay: BayProgress, limits: Limits, today: Date) {
 
   <div class="card stack {advice.status.name}">
     <p class="conclusion toned">{conclusion(advice.status)}</p>
-    if not bay.weeks.is_empty() and advice.status is not :retired {
+    if not bay.trail.weeks.is_empty() and advice.status is not :retired {
       <dl>
         <Question
           text="Are pests rising?"
           answer={if advice.trend is :unknown { none } else { advice.trend is :rising }}
         >
           {wording.trend_sentence(bay)}
-          if bay.full_weeks is [earlier, latest] {
+          if bay.trail.full_weeks is [earlier, latest] {
             " That's from the week of {short_date(earlier.monday)} to that of {short_date(latest.monday)}."
           }
         </Question>
         <Question
           text="Are predators too few?"
-          answer={if bay.full_weeks.is_empty() { none } else { advice.exceeds_ratio }}
+          answer={if bay.trail.full_weeks.is_empty() { none } else { advice.exceeds_ratio }}
         >
-          match bay.full_weeks.last() {
+          match bay.trail.full_weeks.last() {
             some(latest) => "{wording.ratio_sentence(latest, limits.pests_per_predator)}"
             none => "A week needs {limits.min_leaves.with_commas()} leaves to tell."
           }
@@ -46,7 +46,7 @@ pub view Checklist(bay: BayProgress, limits: Limits, today: Date) {
           {wording.release_sentence(bay, today)}
         </Question>
       </dl>
-      if wording.progress_sentence(bay.weeks, limits.min_leaves, today) is some(progress) {
+      if wording.progress_sentence(bay.trail.weeks, limits.min_leaves, today) is some(progress) {
         <p>{progress}</p>
       }
       if wording.thin_warning(bay, limits, today) is some(warning) {

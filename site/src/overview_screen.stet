@@ -21,7 +21,7 @@ view OverviewScreen() at "/" in Shell {
   <title>"Are the Good Bugs Winning?"</title>
   <Headline overview={@overview}/>
   if @overview.bays.is_empty() { <GettingStarted is_grower={@me.is_grower}/> }
-  if @overview.bays.any(bay => not bay.weeks.is_empty()) {
+  if @overview.bays.any(bay => not bay.trail.weeks.is_empty()) {
     <ChartKey limit={@overview.limits.pests_per_predator}/>
   }
   <div class="bays">
@@ -96,13 +96,13 @@ view BayCard(bay: BayProgress, lists: Lists, limits: Limits, today: Date, is_gro
       <h2><a href="/bays/{bay.id}">{bay.name}</a></h2>
       <StatusBadge status={status}/>
     </header>
-    if not bay.weeks.is_empty() { <PathChart bay={bay} limits={limits}/> }
+    if not bay.trail.weeks.is_empty() { <PathChart bay={bay} limits={limits}/> }
     <ul class="reasons">
       <li>{wording.trend_sentence(bay)}</li>
-      if bay.full_weeks.last() is some(latest) {
+      if bay.trail.full_weeks.last() is some(latest) {
         <li>{wording.ratio_sentence(latest, limits.pests_per_predator)}</li>
       }
-      if wording.progress_sentence(bay.weeks, limits.min_leaves, today) is some(progress) {
+      if wording.progress_sentence(bay.trail.weeks, limits.min_leaves, today) is some(progress) {
         <li>{progress}</li>
       }
       if wording.thin_warning(bay, limits, today) is some(warning) {

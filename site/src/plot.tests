@@ -1,6 +1,6 @@
 import ../../share/advice
 import ../../share/pooling { day, pool }
-import ../../share/reports { Report }
+import ../../share/reports { Sample }
 
 fn week(monday: Str, pests: Int, predators: Int) -> Week {
   Week { monday: day(monday), leaves: 10, pests, predators }
@@ -28,10 +28,10 @@ test "a release is marked at the last counted week that began before it" {
 }
 
 test "every week is inside the chart, on the side of the line that the advice puts it" (
-  reports: List<Report>,
+  samples: List<Sample>,
   limit: Ratio,
 ) {
-  drawn = plot(pool(reports), [], limit, max_steps: each(3, 6))
+  drawn = plot(pool(samples), [], limit, max_steps: each(3, 6))
   (line_run, line_rise) = (drawn.limit_end.x, 100.0 - drawn.limit_end.y)
   for point in drawn.points {
     expect -0.001 < point.place.x < 100.001 and -0.001 < point.place.y < 100.001

@@ -34,14 +34,14 @@ pub fn verdict(statuses: [Status]) -> Text {
 }
 
 pub fn trend_sentence(bay: BayProgress) -> Text {
-  if bay.weeks.is_empty() { return "Nobody has counted this bay yet." }
-  latest = bay.full_weeks.last() else return "No week has enough leaves to go by yet."
+  if bay.trail.weeks.is_empty() { return "Nobody has counted this bay yet." }
+  latest = bay.trail.full_weeks.last() else return "No week has enough leaves to go by yet."
   now = per_leaf(latest.pests_per_leaf())
-  if bay.weeks.size == 1 {
+  if bay.trail.weeks.size == 1 {
     return "Pests are at {now} per leaf, in the first week counted."
   }
 
-  [earlier, _] = bay.full_weeks else return "Pests are at {now} per leaf, in the only full week."
+  [earlier, _] = bay.trail.full_weeks else return "Pests are at {now} per leaf, in the only full week."
   then = per_leaf(earlier.pests_per_leaf())
   if bay.advice.trend is :level { return "Pests are level at {now} per leaf." }
 
@@ -69,7 +69,7 @@ pub fn progress_sentence(weeks: [Week], min_leaves: MinLeaves, today: Date) -> T
 
 // Says what was found, if a thin week's warning is among the reasons to watch the bay.
 pub fn thin_warning(bay: BayProgress, limits: Limits, today: Date) -> Text? {
-  (week, limit) = (try bay.weeks.last(), limits.pests_per_predator)
+  (week, limit) = (try bay.trail.weeks.last(), limits.pests_per_predator)
   is_warning = not week.is_full(limits.min_leaves) and advice.exceeds(week, limit)
   if not is_warning or bay.advice.status is not :watch { return none }
   subject: Text = if week.monday == today.monday() {
@@ -95,7 +95,7 @@ pub fn release_sentence(bay: BayProgress, today: Date) -> Text {
 // Says why the advice may be out of date, if it may be.
 pub fn caveat(bay: BayProgress, today: Date) -> Text? {
   claim (result is not none)
-    == (bay.last_counted is not none and match bay.last_fully_counted {
+    == (bay.trail.last_counted is not none and match bay.trail.last_fully_counted {
       some(day) => time.days_between(day, today.monday()) > 7
         or (bay.advice.status is :needs_release
           and bay.release_days.last() is some(released)
@@ -103,8 +103,8 @@ pub fn caveat(bay: BayProgress, today: Date) -> Text? {
       none => true
     })
 
-  counted = try bay.last_counted
-  in_full = bay.last_fully_counted else return "It needs a fresh count."
+  counted = try bay.trail.last_counted
+  in_full = bay.trail.last_fully_counted else return "It needs a fresh count."
   if not advice.is_this_week_or_last(in_full, today) {
     verb = if counted == in_full { "counted" } else { "had a full week" }
     return "Last {verb} {time.days_between(in_full, today)} days ago. It needs a fresh count."
