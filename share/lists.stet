@@ -27,6 +27,11 @@ pub fn Lists.predators_in_use(self) -> List<Int> {
   List.filled_by(@predators.size, id => id).filter(id => @has_predator_in_use(id))
 }
 
+// The ids of the pests that a predator eats, including any that are retired.
+pub fn Lists.prey_of(self, predator_id: Int) -> List<Int> {
+  List.filled_by(@pests.size, id => id).filter(id => @pests[id].predator_id == predator_id)
+}
+
 // The limits that one pest is advised by.
 pub fn Lists.limits_for(self, pest_id: Int, min_leaves: MinLeaves) -> Limits {
   pest = @pests[pest_id]

@@ -52,7 +52,9 @@ pub spec fn State.saved_counts(self, bay_id: Str) -> [(Text, Count)] {
   @counts.entries().filter(((_, count)) => count.report.bay_id == bay_id)
 }
 
-pub spec fn State.saved_samples(self, bay_id: Str) -> [Sample] { samples_of(@saved_counts(bay_id)) }
+pub spec fn State.saved_samples(self, bay_id: Str, pest_id: Int) -> [Sample] {
+  samples_of(@saved_counts(bay_id), pest_id, @chosen.lists.pests[pest_id].predator_id)
+}
 
 // A new count leaves each bay's other counts as they were, and in their order.
 pub proof fn keeps_other_counts(before: State, after: State, id: Text, count: Count, bay_id: Text) {
@@ -97,7 +99,8 @@ pub fn State.counts_in(self, _user: User, bay_id: Str, monday: Date) -> List<(Te
 // The Monday of a bay's last counted week that began before the day whose number is `end`.
 pub fn State.week_before(self, _user: User, bay_id: Str, end: Int) -> Date? {
   claim if result is some(monday) {
-    monday.day_number() < end and any (_, count) in @saved_counts(bay_id) { count.monday() == monday }
+    monday.day_number() < end
+      and any (_, count) in @saved_counts(bay_id) { count.monday() == monday }
   }
 
   claim every (_, count) in @saved_counts(bay_id) {

@@ -4,6 +4,7 @@ import fields
 import time { Date }
 import server/backend { Now, Tx, User }
 import ../share/limits { MinLeaves }
+import ../share/lists { Lists }
 import ../share/pooling { Week }
 import ../share/reports { Report }
 import ./account
@@ -12,11 +13,12 @@ import ./entries
 import ./records { Count }
 import ./roles { Role }
 import ./state { State }
+import ./tallies { is_whole, keeps_unused }
 import ./totals { in_week, is_total }
 import ./weeks { pooled_week, samples_in }
 
 // What someone needs in order to go and count: which bays are left this week, and what to look for.
-pub data Round { today: Date, pest: Text, predator: Text, min_leaves: MinLeaves, stops: List<Stop> }
+pub data Round { today: Date, lists: Lists, min_leaves: MinLeaves, stops: List<Stop> }
 
 // `week` is what everyone has found in the bay this week, and `counters` is their names.
 pub data Stop { key bay_id: Text, name: Text, week: Week?, counters: List<Text> }
@@ -25,7 +27,7 @@ export query round(user: User, db: State, now: Now) -> Round {
   claim succeeds and result.today == db.today(now)
   claim succeeds and result.min_leaves == db.saved_settings().min_leaves
   claim succeeds and every stop in result.stops {
-    is_total(stop.week, in_week(db.saved_samples(stop.bay_id), result.today.monday()))
+    is_total(stop.week, in_week(db.saved_samples(stop.bay_id, 0), result.today.monday()))
   }
 
   // The count form offers these, so they're each bay that's in use, once, under its own name.
@@ -37,24 +39,18 @@ export query round(user: User, db: State, now: Now) -> Round {
 
   (today, lists) = (db.today(now), db.lists(user))
   stops = bays.in_use(user, db).map(bay => stop_at(user, db, bay, today.monday()))
-  Round {
-    today,
-    pest: lists.pests[0].name,
-    predator: lists.predators[0].name,
-    min_leaves: db.settings(user).min_leaves,
-    stops,
-  }
+  Round { today, lists, min_leaves: db.settings(user).min_leaves, stops }
 }
 
 fn stop_at(user: User, db: State, bay: ListedBay, monday: Date) -> Stop {
   claim result.bay_id == bay.id and result.name == bay.name
-  claim is_total(result.week, in_week(db.saved_samples(bay.id), monday))
+  claim is_total(result.week, in_week(db.saved_samples(bay.id, 0), monday))
 
   counts = db.counts_in(user, bay.id, monday)
   author_ids = Set.of(counts.map(((_, count)) => count.author_id))
   var counters = List<Text>()
   for id in author_ids { counters.push(account.name_of(db, id)) }
-  week = pooled_week(samples_in(counts), monday)
+  week = pooled_week(samples_in(counts, 0, 0), monday)
   Stop { bay_id: bay.id, name: bay.name, week, counters: counters.sorted() }
 }
 
@@ -79,7 +75,11 @@ pub fn ListedCount.new(user: User, db: State, id: Str, count: Count) -> ListedCo
 }
 
 export mutation add(user: User, edit db: State, edit tx: Tx, report: Report) {
-  claim succeeds == entries.is_open(old db, report.bay_id, report.day, (old db).today(tx.now))
+  spec lists = (old db).saved_lists()
+  claim succeeds
+    == (entries.is_open(old db, report.bay_id, report.day, (old db).today(tx.now))
+      and is_whole(report, lists)
+      and keeps_unused(report, none, lists))
   claim if succeeds {
     any id: Text {
       (old db).saved_count(id) is none
@@ -89,6 +89,7 @@ export mutation add(user: User, edit db: State, edit tx: Tx, report: Report) {
 
   entries.check_in_use(user, db, report.bay_id)
   entries.check_day(report.day, db.today(tx.now))
+  tallies.check(report, none, db.lists(user))
   db.add_count(tx.new_id(), Count { report, author_id: tx.user_id })
 }
 
@@ -105,6 +106,8 @@ export mutation correct(
       and (old db).saved_bay(was.report.bay_id)?.is_retired == false
       and change.over(was.report) returns report
       and (old db).saved_bay(report.bay_id)?.is_retired == false
+      and is_whole(report, (old db).saved_lists())
+      and keeps_unused(report, was.report, (old db).saved_lists())
       and (report.day == was.report.day
         or entries.is_open(old db, report.bay_id, report.day, (old db).today(tx.now))))
 
@@ -118,6 +121,7 @@ export mutation correct(
   report = change.over(saved.report)
   entries.check_in_use(user, db, report.bay_id)
   if report.day != saved.report.day { entries.check_day(report.day, db.today(tx.now)) }
+  tallies.check(report, saved.report, db.lists(user))
   db.put_count(id, Count { ..saved, report })
   report
 }

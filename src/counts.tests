@@ -14,7 +14,13 @@ import ./progress { first_status, table_row, troubled_bay }
 with scenarios
 
 pub fn report(who: TestClient, bay_id: Str, on: Str, leaves: Int, pests: Int, predators: Int) {
-  who.send(Server.counts.add(Report { bay_id, day: day(on), leaves, pests, predators }))
+  who.send(Server.counts.add(Report {
+    bay_id,
+    day: day(on),
+    leaves,
+    pests: [pests],
+    predators: [predators],
+  }))
 }
 
 // What the first bay has for this week, as its leaves, pests and predators.
@@ -53,7 +59,7 @@ test "a count is saved once, even if the server crashes or its disk fails" {
     bay_id = grower().send(Server.bays.add("North"))
     ann = joined("ann")
     same_call = ann.with_header("idempotency-key", "first-count")
-    found = Report { bay_id, day: day("2027-03-01"), leaves: 10, pests: 4, predators: 1 }
+    found = Report { bay_id, day: day("2027-03-01"), leaves: 10, pests: [4], predators: [1] }
     _ = simulate(() => same_call.post_call(Server.counts.add(found)))
     same_call.send(Server.counts.add(found))
     kill()
@@ -118,7 +124,7 @@ test "the server refuses numbers that the form would have" {
       each((1, 0, 0, 200), (0, 1, 1, 400), (1, -1, 1, 400), (1, 1, -1, 400))
     body = """
       \{"report":\{"bay_id":"{bay_id}","day":"2027-03-01","note":"",
-      "leaves":{leaves},"pests":{pests},"predators":{predators}}}
+      "leaves":{leaves},"pests":[{pests}],"predators":[{predators}]}}
       """
     expect boss.with_header("idempotency-key", "k").post("/_calls/counts/add", body).status()
       == status
@@ -241,9 +247,9 @@ test "a count can be tallied with the buttons, and lasts through a reload" with 
     tab = ann.open_tab("/count?bay={bay_id}")
     tab.click("One leaf more")
     tab.double_click("One leaf more")
-    for _ in 0..5 { tab.click("One pest more") }
-    tab.click("One pest less")
-    tab.click("One predator less")
+    for _ in 0..5 { tab.click("Pests: one more") }
+    tab.click("Pests: one less")
+    tab.click("Predators: one less")
     wait(2s)
     tab.reload()
     tab.click("Save count")
@@ -256,7 +262,7 @@ test "a tally isn't lost to a slip of the thumb" with test_tabs {
     _ = grower().send(Server.bays.add("North"))
     tab = joined("ann").open_tab("/count")
     tab.type("Pests found", "137-")
-    tab.click("One pest more")
+    tab.click("Pests: one more")
     expect tab.value("Pests found") == "137-"
   })
 }
@@ -265,22 +271,22 @@ test "each tally's buttons move its number by one, or else leave the field alone
   play(() => {
     _ = grower().send(Server.bays.add("North"))
     tab = joined("ann").open_tab("/count")
-    (field, noun, least, most) = each(
-      ("Leaves examined", "leaf", 1, 10_000),
-      ("Pests found", "pest", 0, 1_000_000),
-      ("Predators found", "predator", 0, 1_000_000),
+    (field, button, least, most) = each(
+      ("Leaves examined", "One leaf", 1, 10_000),
+      ("Pests found", "Pests: one", 0, 1_000_000),
+      ("Predators found", "Predators: one", 0, 1_000_000),
     )
 
     (way, step) = each(("more", 1), ("less", -1))
     for number in [least, least + 1, 137, most - 1, most] {
       tab.type(field, "{number}")
-      tab.click("One {noun} {way}")
+      tab.click("{button} {way}")
       expect tab.value(field) == "{(number + step).clamp(least, most)}"
     }
 
     for typed in ["137-", "12+3", "13.7", "-5", "{most + 5}"] {
       tab.type(field, typed)
-      tab.click("One {noun} {way}")
+      tab.click("{button} {way}")
       expect tab.value(field) == typed
     }
   })
@@ -380,7 +386,7 @@ fn latest_count(client: TestClient, bay_id: Str) -> ListedCount {
 fn correct_pests(who: TestClient, count: ListedCount, pests: Int) {
   _ = who.send(Server.counts.correct(count.id, Edit.of(count.report, Report {
     ..count.report,
-    pests,
+    pests: [pests],
   })))
 }
 
@@ -428,7 +434,7 @@ test "if a count is corrected and removed at the same moment, just one of those 
     bay_id = boss.send(Server.bays.add("North"))
     report(ann, bay_id, "2027-03-01", 10, 400, 1)
     count = latest_count(ann, bay_id)
-    change = Edit.of(count.report, Report { ..count.report, pests: 40 })
+    change = Edit.of(count.report, Report { ..count.report, pests: [40] })
     are_done = simulate(only: [], () => tasks.map_index(2, i => {
       if i == 0 {
         ann.post_call(Server.counts.correct(count.id, change)).status() == 200
@@ -449,7 +455,7 @@ test "a count that has become over a year old can still be corrected" {
     report(boss, bay_id, "2026-02-28", 10, 400, 1)
     wait(24h)
     correct_pests(boss, latest_count(boss, bay_id), 40)
-    expect latest_count(boss, bay_id).report.pests == 40
+    expect latest_count(boss, bay_id).report.pests == [40]
   })
 }
 
@@ -502,6 +508,6 @@ test "a count that was entered for the wrong bay can be moved" with test_tabs {
     tab.type("Bay", "South")
     tab.click("Save correction")
     expect tab.count(css("tbody tr")) == 1 and not tab.is_visible("Save correction")
-    expect first_status(boss) == :watch and latest_count(boss, south).report.pests == 30
+    expect first_status(boss) == :watch and latest_count(boss, south).report.pests == [30]
   })
 }

@@ -1,12 +1,11 @@
 // A greenhouse for scenes and screenshots, with a bay in every status on Monday, March 1, 2027.
 import server/scenarios { TestClient }
 import ../share/pooling { day }
-import ../share/reports { Report }
 import ./account { grower, joined }
 import ./insects { name_first }
 import ./releases { release }
 import ./bays
-import ./counts
+import ./counts { report }
 
 pub data Crew { boss: TestClient, ann: TestClient, bo: TestClient }
 
@@ -34,16 +33,8 @@ fn Crew.add_bay(self, name: Str, weeks: [(Int, Int)], ending: Str = "2027-03-01"
   bay_id = @boss.send(Server.bays.add(name))
   for i, (pests, predators) in weeks {
     monday = day(ending).plus_days(7 * (i + 1 - weeks.size)) else never
-    anns = Report { bay_id, day: monday, leaves: 20, pests: pests / 2, predators: predators / 3 }
-    @ann.send(Server.counts.add(anns))
-    bos = Report {
-      ..anns,
-      leaves: 30,
-      pests: pests - anns.pests,
-      predators: predators - anns.predators,
-    }
-
-    @bo.send(Server.counts.add(bos))
+    report(@ann, bay_id, "{monday}", 20, pests / 2, predators / 3)
+    report(@bo, bay_id, "{monday}", 30, pests - pests / 2, predators - predators / 3)
   }
 
   bay_id

@@ -103,7 +103,7 @@ fn progress_of(user: User, db: State, bay: ListedBay, week_limit: Int, today: Da
   claim avoids_harms(result, db, today)
 
   trail = weeks.trail(user, db, bay.id, week_limit)
-  proof totals.shows_unchecked_pests(trail.weeks, db.saved_samples(bay.id), week_limit)
+  proof totals.shows_unchecked_pests(trail.weeks, db.saved_samples(bay.id, 0), week_limit)
   release_days = db.releases_in(user, bay.id)
     .filter(((_, release)) => release.predator_id == 0)
     .map(((_, release)) => release.day)
@@ -127,7 +127,7 @@ spec fn follows_records(bay: BayProgress, db: State, week_limit: Int, today: Dat
   advised =
     advise(bay.trail.full_weeks, bay.trail.weeks.last(), bay.release_days, db.saved_limits(), today)
   bay.name == saved.name
-    and bay.trail.is_of(db.saved_samples(bay.id), week_limit, db.saved_limits().min_leaves)
+    and bay.trail.is_of(db.saved_samples(bay.id, 0), week_limit, db.saved_limits().min_leaves)
     and has_every_release(bay, db.saved_releases(bay.id))
     and bay.target.bay_id == bay.id
     and bay.target.last_release_id == db.saved_releases(bay.id).last()?.0
@@ -147,7 +147,7 @@ spec fn avoids_harms(bay: BayProgress, db: State, today: Date) -> Bool {
     time.days_between(release.day, today) < db.saved_limits().waiting_days
   }
 
-  (counts, limits) = (db.saved_samples(bay.id), db.saved_limits())
+  (counts, limits) = (db.saved_samples(bay.id, 0), db.saved_limits())
   is_known = any monday: Date {
     time.days_between(monday, today.monday()) <= 7
       and leaves_in(counts, monday) >= limits.min_leaves
@@ -174,21 +174,21 @@ pub proof fn thin_count_decides_nothing(
   today: Date,
 ) {
   require before.saved_count(id) is none and after.has_set_count(before, id, count)
-  require leaves_in(after.saved_samples(count.report.bay_id), count.monday())
+  require leaves_in(after.saved_samples(count.report.bay_id, 0), count.monday())
     < after.saved_limits().min_leaves
   require was.id == is_now.id and week_limit >= 1
   require follows_records(was, before, week_limit, today)
   require follows_records(is_now, after, week_limit, today)
   claim (was.advice.status is :needs_release) == (is_now.advice.status is :needs_release)
 
-  (others, all) = (before.saved_samples(was.id), after.saved_samples(was.id))
+  (others, all) = (before.saved_samples(was.id, 0), after.saved_samples(was.id, 0))
   min_leaves = after.saved_limits().min_leaves
   state.keeps_other_counts(before, after, id, count, was.id)
   prove every monday: Date {
     identical(totals.in_week(others, monday), totals.in_week(all, monday))
       or leaves_in(others, monday) <= leaves_in(all, monday) < min_leaves
   } by {
-    totals.leaves_out(after.saved_counts(was.id), id, monday)
+    totals.leaves_out(after.saved_counts(was.id), id, monday, 0, 0)
   }
 
   totals.ignores_thin_weeks(was.trail.full_weeks, is_now.trail.full_weeks, others, all, min_leaves)

@@ -6,7 +6,7 @@ import server/store
 import ../share/limits { MinLeaves }
 import ../share/lists { InsectName, Lists, Pest, Predator }
 import ../share/reports { Note, Report }
-import ./earlier { SettingsV1 }
+import ./earlier { CountV1, ReportV1, SettingsV1 }
 
 pub type UserName = Text
   where not it.is_blank() and it.char_count() <= 100, "Enter a name of up to 100 characters."
@@ -70,6 +70,16 @@ pub NameIndexes is store.Indexes<Text, UserName> {
 }
 
 pub data Count { report: Report, author_id: Text }
+
+pub Count is store.Row {
+  version = 2
+
+  fn upgrade(take old: CountV1) -> Count {
+    ReportV1 { bay_id, day, leaves, pests, predators, note } = old.report
+    report = Report { bay_id, day, leaves, pests: [pests], predators: [predators], note }
+    Count { report, author_id: old.author_id }
+  }
+}
 
 pub fn Count.monday(self) -> Date { @report.day.monday() }
 

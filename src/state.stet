@@ -17,6 +17,7 @@ import ./records {
   Setup, UserName,
 }
 import ./roles { Role }
+import ./tallies
 import ./totals { dated_in, samples_of }
 
 pub type State {
@@ -114,6 +115,18 @@ pub State is saved_state.Stored {
       counts_allowed,
     )
     proved require kept_counts
+
+    tallies_allowed = counts.all_changes(before.counts, (_, old_count, new_count) => {
+      count = new_count else return true
+      tallies.check(count.report, old_count?.report, lists) catch _ { return false }
+      true
+    })
+
+    kept_tallies = tx.keeps_rule(
+      "a count has pests with their predators, and no new tally of an insect that's out of use",
+      tallies_allowed,
+    )
+    proved require kept_tallies
 
     releases_allowed = releases.all_changes(before.releases, (_, _, release) => {
       is_grower and (release is none or release?.author_id == tx.user_id)

@@ -47,7 +47,7 @@ fn release_by(author_id: Str, bay_id: Str = "north", day: Date = today) -> Relea
 }
 
 fn count_by(author_id: Str, bay_id: Str = "north", day: Date = today, pests: Int = 5) -> Count {
-  Count { report: Report { bay_id, day, leaves: 10, pests, predators: 1 }, author_id }
+  Count { report: Report { bay_id, day, leaves: 10, pests: [pests], predators: [1] }, author_id }
 }
 
 test "only a grower can set someone else's name" {
@@ -134,6 +134,13 @@ test "a count isn't dated in the future, or entered for a bay that isn't in use"
   id = each("anns", "new")
   expect not is_allowed("ann", db => db.counts.put(id, count_by("ann", day: tomorrow)))
   expect not is_allowed("ann", db => db.counts.put(id, count_by("ann", bay_id: each("old", "?"))))
+}
+
+test "a count has pests with their predators, and no new tally of an insect that's out of use" {
+  var count = count_by("ann")
+  (count.report.pests, count.report.predators) =
+    each(([], []), ([5], [none]), ([none], [1]), ([5, 5], [1, 1]), ([5, none, 5], [1]))
+  expect not is_allowed("ann", db => db.counts.put(each("anns", "new"), count))
 }
 
 test "only a grower records a release, in their own name, or removes one" {

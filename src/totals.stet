@@ -2,12 +2,20 @@
 import time { Date }
 import ../share/limits { Ratio }
 import ../share/pooling { adds_up, part_in, Week }
-import ../share/reports { Sample }
+import ../share/reports { Sample, tally }
 import ./records { Count }
 
-// What these counts found. The rest of this file goes by such samples.
-pub spec fn samples_of(counts: [(Text, Count)]) -> [Sample] {
-  counts.map(((_, count)) => count.report.sample())
+// What was found of a pest and its predator, by just the counts that have that pest. The rest of
+// this file goes by such samples.
+pub spec fn samples_of(counts: [(Text, Count)], pest_id: Int, predator_id: Int) -> [Sample] {
+  counts
+    .filter(((_, count)) => tally(count.report.pests, pest_id) is not none)
+    .map(((_, count)) => Sample {
+      day: count.report.day,
+      leaves: count.report.leaves,
+      pests: tally(count.report.pests, pest_id) else 0,
+      predators: tally(count.report.predators, predator_id) else 0,
+    })
 }
 
 pub spec fn dated_in(counts: [(Text, Count)], monday: Date) -> [(Text, Count)] {
@@ -37,8 +45,7 @@ pub spec fn are_latest_weeks(mondays: [Date], samples: [Sample], max_weeks: Int)
 // Whether this is the day of the latest count, or none if there are no counts.
 pub spec fn is_last_day(last: Date?, samples: [Sample]) -> Bool {
   day = last else return samples.is_empty()
-  (any sample in samples { sample.day == day })
-    and every sample in samples { sample.day <= day }
+  (any sample in samples { sample.day == day }) and every sample in samples { sample.day <= day }
 }
 
 // The same for the counts of one week, if there is one.
@@ -83,8 +90,7 @@ pub spec fn ends_over_ratio(samples: [Sample], ratio: Ratio) -> Bool {
   any sample in samples {
     week = in_week(samples, sample.monday())
     (every other in samples { other.monday() <= sample.monday() })
-      and week.sum(it => it.pests) * 10
-        > week.sum(it => it.predators) * ratio.units
+      and week.sum(it => it.pests) * 10 > week.sum(it => it.predators) * ratio.units
   }
 }
 
@@ -95,8 +101,7 @@ pub spec fn has_unchecked_pests(samples: [Sample]) -> Bool {
 // Whether this count found a pest in the last counted week, when nobody found a predator.
 spec fn is_unchecked(sample: Sample, samples: [Sample]) -> Bool {
   sample.pests > 0 and every other in samples {
-    other.monday() < sample.monday()
-      or (other.monday() == sample.monday() and other.predators == 0)
+    other.monday() < sample.monday() or (other.monday() == sample.monday() and other.predators == 0)
   }
 }
 
@@ -121,10 +126,20 @@ proof fn sums_week(samples: [Sample], monday: Date, amount: fn(Sample) -> Int) {
 }
 
 // The samples of a week's counts are that week's samples.
-pub proof fn samples_by_week(counts: [(Text, Count)], monday: Date) {
-  claim identical(samples_of(dated_in(counts, monday)), in_week(samples_of(counts), monday))
+pub proof fn samples_by_week(
+  counts: [(Text, Count)],
+  monday: Date,
+  pest_id: Int,
+  predator_id: Int,
+) {
+  claim identical(
+    samples_of(dated_in(counts, monday), pest_id, predator_id),
+    in_week(samples_of(counts, pest_id, predator_id), monday),
+  )
 
-  if counts.size > 0 { samples_by_week(counts[..counts.size - 1], monday) }
+  if counts.size > 0 {
+    samples_by_week(counts[..counts.size - 1], monday, pest_id, predator_id)
+  }
 }
 
 // Pests that nothing was eating show up as such in the last pooled week.
@@ -148,13 +163,24 @@ pub proof fn shows_unchecked_pests(latest: [Week], samples: [Sample], max_weeks:
 }
 
 // Leaving out one count adds no leaves to its own week, and changes no other week.
-pub proof fn leaves_out(counts: [(Text, Count)], id: Text, monday: Date) {
-  spec (all, others) = (samples_of(counts), samples_of(counts.filter(row => row.0 != id)))
+pub proof fn leaves_out(
+  counts: [(Text, Count)],
+  id: Text,
+  monday: Date,
+  pest_id: Int,
+  predator_id: Int,
+) {
+  spec (all, others) = (
+    samples_of(counts, pest_id, predator_id),
+    samples_of(counts.filter(row => row.0 != id), pest_id, predator_id),
+  )
   claim leaves_in(others, monday) <= leaves_in(all, monday)
   claim (any row in counts { row.0 == id and row.1.monday() == monday })
     or identical(in_week(others, monday), in_week(all, monday))
 
-  if counts.size > 0 { leaves_out(counts[..counts.size - 1], id, monday) }
+  if counts.size > 0 {
+    leaves_out(counts[..counts.size - 1], id, monday, pest_id, predator_id)
+  }
 }
 
 // The last two full weeks are the same for samples that differ only in weeks that are thin in both.

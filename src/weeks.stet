@@ -29,7 +29,7 @@ pub spec fn Trail.is_of(self, saved: [Sample], max_weeks: Int, min_leaves: Int) 
 // This goes back past any number of thin weeks.
 pub fn trail(user: User, db: State, bay_id: Str, max_weeks: Int) -> Trail {
   require max_weeks >= 1
-  claim result.is_of(db.saved_samples(bay_id), max_weeks, db.saved_settings().min_leaves)
+  claim result.is_of(db.saved_samples(bay_id, 0), max_weeks, db.saved_settings().min_leaves)
 
   min_leaves = db.settings(user).min_leaves
   var found = Trail {}, end = Int.max_value()
@@ -37,7 +37,7 @@ pub fn trail(user: User, db: State, bay_id: Str, max_weeks: Int) -> Trail {
     monday = db.week_before(user, bay_id, end) else break
     end = monday.day_number()
     counts = db.counts_in(user, bay_id, monday)
-    found.add_earlier(monday, samples_in(counts), max_weeks, min_leaves)
+    found.add_earlier(monday, samples_in(counts, 0, 0), max_weeks, min_leaves)
   }
 
   found
@@ -68,10 +68,10 @@ fn Trail.add_earlier(
   }
 }
 
-pub fn samples_in(counts: [(Text, Count)]) -> List<Sample> {
-  claim identical(result, samples_of(counts))
+pub fn samples_in(counts: [(Text, Count)], pest_id: Int, predator_id: Int) -> List<Sample> {
+  claim identical(result, samples_of(counts, pest_id, predator_id))
 
-  counts.map(((_, count)) => count.report.sample())
+  counts.filter_map(((_, count)) => count.report.sample(pest_id, predator_id))
 }
 
 pub fn pooled_week(samples: [Sample], monday: Date) -> Week? {

@@ -35,7 +35,9 @@ view BayScreen(
     <div class="row title"><h1>{@bay.name}</h1><StatusBadge status={@bay.advice.status}/></div>
     if @bay.advice.status is not :retired {
       <a class="button" href="/count?bay={id}"><Icon name={icons.leaf}/>"Report a count"</a>
-      if @me.is_grower { <RecordRelease bay={@bay} lists={@history.lists} today={@history.today}/> }
+      if @me.is_grower {
+        <RecordRelease bay={@bay} lists={@history.lists} today={@history.today}/>
+      }
     }
   </header>
   <div class="summary">
@@ -54,7 +56,7 @@ view BayScreen(
   <tabs.Panel id="records" class="stack">
     match @show {
       :weeks => <WeekTable weeks={@bay.trail.weeks} limits={@history.limits}/>
-      :counts => <CountTable counts={@history.counts}/>
+      :counts => <CountTable counts={@history.counts} lists={@history.lists} pest_id={0}/>
       :releases => <ReleaseTable releases={@released} is_grower={@me.is_grower}/>
     }
   </tabs.Panel>

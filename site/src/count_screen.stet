@@ -8,7 +8,7 @@ import widgets/toasts
 import ../../share/limits { MinLeaves }
 import ../../share/reports { Report }
 import ../../src/counts { Round, Stop }
-import ./count_fields { CountFields }
+import ./count_fields { add_tallies, CountFields }
 import ./figures { leaves_text, per_leaf, short_date }
 import ./layout { Shell }
 
@@ -32,6 +32,7 @@ view CountScreen(edit bay: Text = "") at "/count" in Shell {
 view CountForm(round: Round, first_bay: Str, on.save) {
   var draft = Draft<Report>.blank().preset((edit new) => {
     new.day.set(round.today)
+    add_tallies(edit new, round.lists)
     if round.stops.any(stop => stop.bay_id == first_bay) { new.bay_id.set(first_bay) }
   })
 

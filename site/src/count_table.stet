@@ -1,40 +1,95 @@
 // The counts that people have reported for a bay, to correct or remove.
 import calls
 import editing { Draft }
+import fields
 import locale
 import extra/data_table
+import extra/data_table { Column }
 import widgets/dialog
+import ../../share/lists { Lists }
+import ../../share/reports { tally }
 import ../../src/counts { ListedCount }
-import ./count_fields { CountFields }
+import ./count_fields { add_tallies, CountFields }
 import ./figures { short_date }
 
-pub view CountTable(counts: List<ListedCount>) {
-  var correcting_id: Text? = none
+// A table only sorts by a row's fields, so the pest on show and its predator each have one.
+data CountRow { count: ListedCount, pests: Int?, predators: Int? }
 
-  live columns = [
-    data_table.column("report.day", "Day"),
-    data_table.column("author", "Counted by"),
-    data_table.column("report.leaves", "Leaves"),
-    data_table.column("report.pests", "Pests"),
-    data_table.column("report.predators", "Predators"),
-    data_table.column("report.note", "Note", sortable: false, cell_class: "wrap"),
-    data_table.actions_column("Actions", width: 180),
+CountRow is fields.Fields
+
+// Each predator comes after its pests. A retired pest is left out unless it was counted.
+fn columns_for(counts: [ListedCount], lists: Lists, pest_id: Int) -> List<Column> {
+  var columns: List<Column> = [
+    data_table.column("count.report.day", "Day"),
+    data_table.column("count.author", "Counted by"),
+    data_table.column("count.report.leaves", "Leaves"),
   ]
 
-  live table = data_table.table(counts, count => count.id, @columns, default_sort: "-report.day")
+  for predator_id, predator in lists.predators {
+    shown = lists.prey_of(predator_id).filter(id => {
+      lists.has_pest_in_use(id) or counts.any(count => tally(count.report.pests, id) is not none)
+    })
+
+    if shown.is_empty() { continue }
+    for id in shown {
+      columns.push(tally_column("pests", id, lists.pests[id].name, id == pest_id))
+    }
+
+    columns.push(tally_column("predators", predator_id, predator.name, shown.has(pest_id)))
+  }
+
+  columns.push(data_table.column("count.report.note", "Note", sortable: false, cell_class: "wrap"))
+  columns.push(data_table.actions_column("Actions", width: 180))
+  columns
+}
+
+fn tally_column(kind: Str, id: Int, name: Str, is_on_show: Bool) -> Column {
+  if is_on_show { return data_table.column(kind, name) }
+  data_table.column("{kind} {id}", name, numeric: true, has_data: false)
+}
+
+// `pest_id` is the pest on show.
+pub view CountTable(counts: List<ListedCount>, lists: Lists, pest_id: Int) {
+  var correcting_id: Text? = none
+
+  live rows = counts.map(count => CountRow {
+    count,
+    pests: tally(count.report.pests, pest_id),
+    predators: tally(count.report.predators, lists.pests[pest_id].predator_id),
+  })
+
+  live columns = columns_for(counts, lists, pest_id)
+  live table =
+    data_table.table(@rows, row => row.count.id, @columns, default_sort: "-count.report.day")
 
   <data_table.Table table={@table} label="Counts" empty="Nobody has counted this bay yet.">
-    view cell(count, field) {
-      match field {
-        "report.day" => "{locale.date(count.report.day)}"
-        "actions" => <CountActions count={count} on.correct={@correcting_id = count.id}/>
-        else => "{@table.cell_text(count, field)}"
+    view cell(row, field) {
+      (kind, id) = field.cut(' ')
+      report = row.count.report
+      match (kind, id?.to_int()) {
+        ("count.report.day", _) => "{locale.date(report.day)}"
+        ("pests", none) => <TallyCell found={row.pests}/>
+        ("pests", some(other)) => <TallyCell found={tally(report.pests, other)}/>
+        ("predators", none) => <TallyCell found={row.predators}/>
+        ("predators", some(other)) => <TallyCell found={tally(report.predators, other)}/>
+        ("actions", _) => <CountActions
+          count={row.count}
+          on.correct={@correcting_id = row.count.id}
+        />
+        else => "{@table.cell_text(row, field)}"
       }
     }
   </data_table.Table>
   if not counts.is_empty() { <data_table.Footer table={@table}/> }
   if counts.first_where(count => count.id == @correcting_id) is some(count) {
-    <CorrectionDialog key={count.id} count={count} on.close={@correcting_id = none}/>
+    <CorrectionDialog key={count.id} count={count} lists={lists} on.close={@correcting_id = none}/>
+  }
+}
+
+view TallyCell(found: Int?) {
+  match found {
+    some(number) => "{locale.number(number)}"
+    none => <span class="muted">"Not looked for"</span>
   }
 }
 
@@ -70,9 +125,9 @@ view CountActions(count: ListedCount, on.correct) {
   </div>
 }
 
-view CorrectionDialog(count: ListedCount, on.close) {
+view CorrectionDialog(count: ListedCount, lists: Lists, on.close) {
   live round = Server.counts.round()
-  var draft = Draft.of(count.report)
+  var draft = Draft.of(count.report).preset((edit new) => add_tallies(edit new, lists))
 
   <dialog.Dialog aria-label="Correct your count" on.close={on.close()}>
     <h2>"Correct your count"</h2>
@@ -84,7 +139,9 @@ view CorrectionDialog(count: ListedCount, on.close) {
         on.close()
       }
     >
-      if @round is some(round) { <CountFields draft={edit @draft} round={round}/> }
+      if @round is some(round) {
+        <CountFields draft={edit @draft} round={round} saved={count.report}/>
+      }
       <footer>
         <button type="button" on.click={on.close()}>"Cancel"</button>
         <button class="primary">"Save correction"</button>

@@ -12,7 +12,9 @@ pub view PestList(lists: Lists) {
 
   <h2>"Pests"</h2>
   <p><button on.click={@is_adding = true}>"Add a pest"</button></p>
-  if @is_adding { <NewPestDialog predators={lists.predators} on.close={@is_adding = false}/> }
+  if @is_adding {
+    <NewPestDialog predators={lists.predators} on.close={@is_adding = false}/>
+  }
   <ul class="list pest-list">
     for id, pest in lists.pests key id {
       <PestRow id={id} pest={pest} predator={lists.predators[pest.predator_id].name}/>
@@ -34,7 +36,11 @@ view NewPestDialog(predators: List<Predator>, on.close) {
     >
       <Field label="Pest's name" name="name" placeholder="Such as spider mites" required autofocus/>
       <RatioField name="ratio"/>
-      <input type="hidden" name="eaten_by" value={if @has_new_predator { "new" } else { "listed" }}/>
+      <input
+        type="hidden"
+        name="eaten_by"
+        value={if @has_new_predator { "new" } else { "listed" }}
+      />
       <div>
         <label>
           "Eaten by"
@@ -47,7 +53,12 @@ view NewPestDialog(predators: List<Predator>, on.close) {
         <small class="hint">"This can't be changed later."</small>
       </div>
       if @has_new_predator {
-        <Field label="Predator's name" name="eaten_by.new.name" placeholder="Such as Phytoseiulus" required/>
+        <Field
+          label="Predator's name"
+          name="eaten_by.new.name"
+          placeholder="Such as Phytoseiulus"
+          required
+        />
         <WaitField name="eaten_by.new.waiting_days"/>
       }
       <footer>

@@ -113,7 +113,9 @@ view BayCard(bay: BayProgress, lists: Lists, limits: Limits, today: Date, is_gro
     </ul>
     <footer>
       <a class="button small" href="/count?bay={bay.id}" aria-label="Count {bay.name}">"Count"</a>
-      if is_grower { <RecordRelease bay={bay} lists={lists} today={today} is_small/> }
+      if is_grower {
+        <RecordRelease bay={bay} lists={lists} today={today} is_small/>
+      }
     </footer>
   </article>
 }

@@ -31,8 +31,12 @@ pub view ChartKey(limit: Ratio) {
 }
 
 pub view PathChart(bay: BayProgress, limits: Limits, is_large: Bool = false) {
-  live drawn =
-    plot.plot(bay.trail.weeks, bay.release_days, limits.pests_per_predator, if is_large { 6 } else { 4 })
+  live drawn = plot.plot(
+    bay.trail.weeks,
+    bay.release_days,
+    limits.pests_per_predator,
+    if is_large { 6 } else { 4 },
+  )
 
   <figure class="chart {bay.advice.status.name}" class.large={is_large}>
     <span class="axis-title">"↑ Pests per leaf"</span>

@@ -47,7 +47,8 @@ view RemoveButton(release: ListedRelease) {
       class="ghost small"
       aria-label="Remove {@name}"
       on.click={
-        detail = "Its waiting period goes with it, so that predator may be recommended again at once."
+        detail =
+          "Its waiting period goes with it, so that predator may be recommended again at once."
         if await dialog.confirm(
           "Remove {@name}?",
           detail,

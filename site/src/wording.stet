@@ -41,7 +41,8 @@ pub fn trend_sentence(bay: BayProgress) -> Text {
     return "Pests are at {now} per leaf, in the first week counted."
   }
 
-  [earlier, _] = bay.trail.full_weeks else return "Pests are at {now} per leaf, in the only full week."
+  [earlier, _] =
+    bay.trail.full_weeks else return "Pests are at {now} per leaf, in the only full week."
   then = per_leaf(earlier.pests_per_leaf())
   if bay.advice.trend is :level { return "Pests are level at {now} per leaf." }
 

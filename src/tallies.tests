@@ -1,0 +1,201 @@
+// Counts of several insects. Today is Monday, March 1, 2027.
+import calls { Edit }
+import test_tabs { BrowserTab, css }
+import server/scenarios { TestClient, becomes_true, wait }
+import ../share/pooling { day }
+import ../share/reports { Insects }
+import ./account { grower, joined }
+import ./insects { add_tuta, mites, retire_pest, whitefly_and_mites }
+import ./main { play }
+import ./progress { table_row }
+import ./bays
+import ./counts
+
+with scenarios
+
+// The pests are whitefly, mites and Tuta, and the predators Macrolophus and Phytoseiulus.
+pub fn report_all(
+  who: TestClient,
+  bay_id: Str,
+  on: Str,
+  leaves: Int,
+  pests: List<Insects?>,
+  predators: List<Insects?>,
+) {
+  who.send(Server.counts.add(Report { bay_id, day: day(on), leaves, pests, predators }))
+}
+
+// Lists whitefly and mites, and adds a bay.
+pub fn bay_1(boss: TestClient) -> Text {
+  whitefly_and_mites(boss)
+  boss.send(Server.bays.add("Bay 1"))
+}
+
+fn saved_tallies(who: TestClient, bay_id: Str) -> List<(List<Insects?>, List<Insects?>)> {
+  counts = copy who.send(Server.progress.history(bay_id, :quarter)).counts
+  counts.map(count => (count.report.pests, count.report.predators))
+}
+
+fn enter(tab: BrowserTab, tallies: [(Str, Str)]) {
+  for (insect, number) in tallies { tab.type("{insect} found", number) }
+}
+
+pub fn tally_labels(tab: BrowserTab) -> List<Text> {
+  tab.texts(css(".together label")).map(label => label.replace(" found", ""))
+}
+
+test "the form has each insect once, and the list tells a blank from a 0" with test_tabs {
+  play(() => {
+    boss = grower()
+    bay_id = bay_1(boss)
+    add_tuta(boss)
+    report_all(boss, bay_id, "2027-02-28", 20, [7], [2])
+    tab = joined("Ann").open_tab("/count?bay={bay_id}")
+    expect tally_labels(tab) == ["Whitefly", "Tuta", "Macrolophus", "Mites", "Phytoseiulus"]
+    expect tab.is_visible(
+      "Leave an insect blank if you didn't look for it. Enter 0 if you looked and found none."
+    )
+    tab.type("Leaves examined", "10")
+    enter(tab, [("Whitefly", "0"), ("Macrolophus", "3"), ("Mites", "12"), ("Phytoseiulus", "0")])
+    tab.click("Save count")
+
+    tab.visit("/bays/{bay_id}?show=counts")
+    blank = "Not looked for"
+    expect tab.texts(css("th"))[3..8]
+      == ["Whitefly", "Tuta", "Macrolophus", "Mites", "Phytoseiulus"]
+    expect table_row(tab, 1)[2..8] == ["10", "0", blank, "3", "12", "0"]
+    expect table_row(tab, 2)[2..8] == ["20", "7", blank, "2", blank, blank]
+  })
+}
+
+test "a count that lacks a pest or a predator says what's missing, and saves nothing"
+    with test_tabs {
+  play(() => {
+    boss = grower()
+    bay_id = bay_1(boss)
+    add_tuta(boss)
+    tab = boss.open_tab("/count?bay={bay_id}")
+    tab.type("Leaves examined", "10")
+    cases: List<(List<(Str, Str)>, Str)> = [
+      ([], "Enter a number for at least one pest."),
+      ([("Mites", "3")], "A count of Mites needs a number for Phytoseiulus too."),
+      (
+        [("Mites", ""), ("Whitefly", "1"), ("Macrolophus", "1"), ("Phytoseiulus", "3")],
+        "A count of Phytoseiulus needs a number for Mites too.",
+      ),
+      (
+        [("Mites", "0"), ("Whitefly", "")],
+        "A count of Macrolophus needs a number for Whitefly or Tuta too.",
+      ),
+    ]
+
+    for i, (tallies, message) in cases {
+      enter(tab, tallies)
+      tab.click("Save count")
+      place = if i == 0 { css(".form-error") } else { css(".tally .field-error") }
+      expect tab.texts(place) == ["{message} If you found none, enter 0."]
+    }
+
+    expect saved_tallies(boss, bay_id).is_empty()
+  })
+}
+
+test "a count can't have an insect that isn't listed" {
+  play(() => {
+    boss = grower()
+    bay_id = bay_1(boss)
+    refusal = "This count has an insect that isn't listed."
+    expect report_all(boss, bay_id, "2027-03-01", 10, [1, none, 1], [1]) fails e
+      and e.message == refusal
+    expect report_all(boss, bay_id, "2027-03-01", 10, [1], [1, none, 1]) fails e
+      and e.message == refusal
+  })
+}
+
+test "an open form with a retired pest is refused, and keeps what was typed" with test_tabs {
+  play(() => {
+    boss = grower()
+    bay_id = bay_1(boss)
+    tab = joined("Ann").open_tab("/count?bay={bay_id}")
+    tab.type("Leaves examined", "10")
+    enter(tab, [("Whitefly", "4"), ("Macrolophus", "1"), ("Mites", "3"), ("Phytoseiulus", "2")])
+    retire_pest(boss, mites)
+    wait(5s)
+    if each(false, true) { tab.reload() }
+    for (insect, typed) in [("Mites", "3"), ("Phytoseiulus", "2")] {
+      tab.click("Save count")
+      expect tab.texts(css(".tally .field-error"))
+        == ["{insect} is no longer in use, so leave it blank."]
+      expect tab.value("{insect} found") == typed and saved_tallies(boss, bay_id).is_empty()
+      tab.type("{insect} found", "")
+    }
+
+    expect tally_labels(tab) == ["Whitefly", "Macrolophus"]
+    tab.click("Save count")
+    expect saved_tallies(boss, bay_id) == [([4, none], [1, none])]
+  })
+}
+
+test "a form that has been begun gains a pest that's added" with test_tabs {
+  play(() => {
+    boss = grower()
+    bay_id = bay_1(boss)
+    tab = joined("Ann").open_tab("/count?bay={bay_id}")
+    tab.type("Leaves examined", "10")
+    enter(tab, [("Whitefly", "4"), ("Macrolophus", "1")])
+    wait(2s)
+    is_away = each(false, true)
+    if is_away { tab.click("Bays") }
+    add_tuta(boss)
+    if is_away { tab.back() }
+    wait(5s)
+    if tab.is_visible("Continue here") { tab.click("Continue here") }
+    enter(tab, [("Tuta", "2")])
+    tab.click("Save count")
+    expect saved_tallies(boss, bay_id) == [([4, none, 2], [1, none])]
+  })
+}
+
+test "a form that gains a pest isn't taken to have been begun" with test_tabs {
+  play(() => {
+    boss = grower()
+    tab = boss.open_tab("/count?bay={bay_1(boss)}")
+    add_tuta(boss)
+    expect becomes_true(5s, () => tally_labels(tab).has("Tuta"))
+    tab.hide()
+    wait(24h)
+    tab.show()
+    expect becomes_true(5s, () => tab.value("Day") == "2027-03-02")
+  })
+}
+
+// ## Corrections
+
+test "a correction keeps a retired pest's figures" with test_tabs {
+  play(() => {
+    boss = grower()
+    bay_id = bay_1(boss)
+    report_all(boss, bay_id, "2027-03-01", 50, [40, 1_060], [20, 5])
+    retire_pest(boss, mites)
+    tab = boss.open_tab("/bays/{bay_id}?show=counts")
+    tab.click("Correct Grower's count of Mar 1")
+    expect tab.is_disabled("Mites found") and tab.is_disabled("Phytoseiulus: one more")
+    enter(tab, [("Whitefly", "41")])
+    tab.click("Save correction")
+    expect table_row(tab, 1)[2..7] == ["50", "41", "20", "1,060", "5"]
+
+    [count] = boss.send(Server.progress.history(bay_id, :quarter)).counts else never
+    (changed, refusal) = each(
+      (
+        Report { ..count.report, pests: [41], predators: [20] },
+        "Mites is no longer in use, so leave it at 1060.",
+      ),
+      (
+        Report { ..count.report, predators: [20, 6] },
+        "Phytoseiulus is no longer in use, so leave it at 5.",
+      ),
+    )
+    expect boss.send(Server.counts.correct(count.id, Edit.of(count.report, changed))) fails e
+      and e.message == refusal
+  })
+}
