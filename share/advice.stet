@@ -1,5 +1,5 @@
-// Decides how a bay is doing, and whether it needs a release. It compares whole numbers, so no
-// rounding can tip a bay over a line.
+// Decides how each pest is doing in a bay, and whether it needs a release. It compares whole
+// numbers, so no rounding can tip a bay over a line.
 import time { Date }
 import ./limits { Limits, Ratio, WaitingDays }
 import ./pooling { Week }
@@ -7,7 +7,7 @@ import ./pooling { Week }
 // How pests per leaf have moved. That's unknown until two weeks are full.
 pub type Trend = unknown | rising | level | falling
 
-// These are in order of urgency. `advise` is for a bay that's in use, so never gives the last.
+// These are in order of urgency. `advise` is for a pest and a bay in use, so never gives the last.
 pub type Status =
   | needs_release
   | waiting
@@ -24,8 +24,8 @@ pub fn Status.is_winning(self) -> Bool { self is :turning | :under_control }
 // `days_to_wait` counts today, and is 0 outside a waiting period.
 pub data Advice { status: Status, trend: Trend, exceeds_ratio: Bool, days_to_wait: Int }
 
-// `full` ends with the bay's last two full weeks, if it has that many, oldest first. `latest` is
-// its latest counted week, whether full or thin, and `releases` may be in any order.
+// `full` ends with the pest's last two full weeks, if it has that many, oldest first. `latest` is
+// its latest counted week, whether full or thin, and its predator's `releases` may be in any order.
 pub fn advise(
   full: [Week],
   latest: Week?,
@@ -52,7 +52,7 @@ pub fn advise(
   claim result.days_to_wait == 0
     or not is_clear_in(result.days_to_wait - 1, releases, limits, today)
 
-  // Once a bay has counts, no two of these can be true at once, so they settle the status.
+  // Once a pest has counts, no two of these can be true at once, so they settle the status.
   claim (result.status is :uncounted) == (latest is none)
   claim match result.status {
     :needs_release => has_risen and is_over and is_clear_in(0, releases, limits, today)
@@ -139,4 +139,35 @@ fn trend_of(weeks: [Week]) -> Trend {
 fn days_left(releases: [Date], waiting_days: WaitingDays, today: Date) -> Int {
   days_since = releases.map(day => time.days_between(day, today)).min() else return 0
   max(0, waiting_days - days_since)
+}
+
+// ## A bay with several pests
+
+// The place of the most urgent status, or of the first in a tie.
+pub fn most_urgent(statuses: [Status]) -> Int {
+  require not statuses.is_empty()
+  claim 0 <= result < statuses.size
+  claim every status in statuses { weight(statuses[result]) <= weight(status) }
+  claim every status in statuses[..result] { weight(statuses[result]) < weight(status) }
+
+  var first = 0
+  for i, status in statuses {
+    if weight(status) < weight(statuses[first]) { first = i }
+  }
+
+  first
+}
+
+// A retired pest comes after all the others, so it has no say.
+pub fn bay_status(statuses: [Status]) -> Status {
+  require not statuses.is_empty()
+
+  urgent = statuses[most_urgent(statuses)]
+  is_counted = statuses.any(status => status is not (:uncounted | :retired))
+  if urgent is :uncounted and is_counted { :needs_count } else { urgent }
+}
+
+// The lowest is the most urgent.
+fn weight(status: Status) -> Int {
+  Int(if status is :uncounted { Status.needs_count } else { status })
 }

@@ -110,3 +110,23 @@ test "the latest release sets the wait, whichever was recorded last" {
 
 // A change of time zone can put today behind a release that has been recorded.
 expect after_releases(["2027-03-06"], "2027-03-05") == (:waiting, 15)
+
+test bay_status {
+  [:turning, :needs_release, :waiting] => :needs_release
+  [:watch, :waiting]                   => :waiting
+  [:uncounted, :watch, :needs_count]   => :watch
+  [:under_control, :turning]           => :turning
+  [:under_control, :uncounted]         => :needs_count
+  [:uncounted, :needs_count]           => :needs_count
+  [:uncounted, :retired, :uncounted]   => :uncounted
+  [:retired, :under_control]           => :under_control
+  [:retired, :retired]                 => :retired
+}
+
+test most_urgent {
+  [:turning, :watch, :watch] => 1
+  [:turning, :uncounted]     => 1
+  [:uncounted, :needs_count] => 0
+  [:needs_count, :uncounted] => 0
+  [:retired, :under_control] => 1
+}

@@ -23,13 +23,17 @@ pub fn Lists.has_predator_in_use(self, predator_id: Int) -> Bool {
   @pests.any(pest => pest.predator_id == predator_id and not pest.is_retired)
 }
 
+pub fn Lists.pest_ids(self) -> List<Int> { List.filled_by(@pests.size, id => id) }
+
+pub fn Lists.pests_in_use(self) -> List<Int> { @pest_ids().filter(id => @has_pest_in_use(id)) }
+
 pub fn Lists.predators_in_use(self) -> List<Int> {
   List.filled_by(@predators.size, id => id).filter(id => @has_predator_in_use(id))
 }
 
 // The ids of the pests that a predator eats, including any that are retired.
 pub fn Lists.prey_of(self, predator_id: Int) -> List<Int> {
-  List.filled_by(@pests.size, id => id).filter(id => @pests[id].predator_id == predator_id)
+  @pest_ids().filter(id => @pests[id].predator_id == predator_id)
 }
 
 // The limits that one pest is advised by.

@@ -23,10 +23,6 @@ pub fn check_grower(tx: Tx, job: GrowersJob) {
 pub spec fn State.saved_settings(self) -> Settings { @chosen.settings }
 pub spec fn State.saved_lists(self) -> Lists { @chosen.lists }
 
-pub spec fn State.saved_limits(self) -> Limits {
-  @chosen.lists.limits_for(0, @chosen.settings.min_leaves)
-}
-
 pub spec fn State.saved_bays(self) -> [(Text, Bay)] { @bays.entries() }
 pub spec fn State.saved_bay(self, id: Str) -> Bay? { @bays.row(id) }
 

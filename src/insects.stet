@@ -91,7 +91,7 @@ export mutation set_retired(
   pest = pest_in(lists, id)
   seen.check_unchanged(pest)
   if pest.is_retired and not is_retired { check_room(lists) }
-  if is_retired and not pest.is_retired and pests_in_use(lists) == 1 {
+  if is_retired and not pest.is_retired and lists.pests_in_use().size == 1 {
     fail calls.invalid("{pest.name} is the only pest in use, so it can't be retired.")
   }
 
@@ -99,10 +99,8 @@ export mutation set_retired(
   db.put_lists(lists)
 }
 
-fn pests_in_use(lists: Lists) -> Int { lists.pests.count(pest => not pest.is_retired) }
-
 fn check_room(lists: Lists) {
-  if pests_in_use(lists) >= max_pests_in_use {
+  if lists.pests_in_use().size >= max_pests_in_use {
     fail calls.invalid("Only {max_pests_in_use} pests can be in use. Retire one first.")
   }
 }

@@ -159,7 +159,7 @@ test "if the last two pests are retired at the same moment, one stays in use" {
     }))
 
     expect statuses.sorted() == [200, 400]
-    expect pests_in_use(boss.send(Server.insects.lists())) == 1
+    expect boss.send(Server.insects.lists()).pests_in_use().size == 1
   })
 }
 

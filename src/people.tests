@@ -126,7 +126,7 @@ test "someone who has left keeps their counts and releases, with their name" wit
 
     history = boss.send(Server.progress.history(bay_id, :quarter))
     expect history.counts.map(count => count.author) == ["di", "di"]
-    expect history.bay.advice.status is :waiting
+    expect history.bay.status is :waiting
   })
 }
 

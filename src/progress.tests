@@ -9,11 +9,12 @@ import ./fixtures { busy_greenhouse }
 import ./insects { set_limits }
 import ./main { play }
 import ./releases { release }
+import ../share/limits { Limits }
 
 with scenarios
 
 pub fn first_status(client: TestClient) -> Status {
-  client.send(Server.progress.overview()).bays[0].advice.status
+  client.send(Server.progress.overview()).bays[0].status
 }
 
 // Adds a bay whose pests have gone from 2 to 3 a leaf, with 15 of them to each predator.

@@ -9,7 +9,6 @@ import server/backend { User }
 import server/members
 import server/saved_state { Tx }
 import server/store
-import ../share/limits { Limits }
 import ../share/lists { Lists, Pest }
 import ../share/reports { Sample }
 import ./records {

@@ -171,6 +171,30 @@ test "a form that gains a pest isn't taken to have been begun" with test_tabs {
 
 // ## Corrections
 
+test "a correction fills a tally or blanks it, by the same rules" with test_tabs {
+  play(() => {
+    boss = grower()
+    bay_id = bay_1(boss)
+    report_all(boss, bay_id, "2027-03-01", 10, [9], [3])
+    tab = boss.open_tab("/bays/{bay_id}?show=counts")
+    tab.click("Correct Grower's count of Mar 1")
+    enter(tab, [("Mites", "0"), ("Phytoseiulus", "0")])
+    tab.click("Save correction")
+    expect saved_tallies(boss, bay_id) == [([9, 0], [3, 0])]
+
+    tab.click("Correct Grower's count of Mar 1")
+    enter(tab, [("Whitefly", "")])
+    tab.click("Save correction")
+    expect tab.has_text(
+      css(".field-error"),
+      "A count of Macrolophus needs a number for Whitefly too.",
+    )
+    enter(tab, [("Macrolophus", "")])
+    tab.click("Save correction")
+    expect saved_tallies(boss, bay_id) == [([none, 0], [none, 0])]
+  })
+}
+
 test "a correction keeps a retired pest's figures" with test_tabs {
   play(() => {
     boss = grower()

@@ -26,18 +26,30 @@ pub spec fn Trail.is_of(self, saved: [Sample], max_weeks: Int, min_leaves: Int) 
     and is_last_day_in(@last_fully_counted, @full_weeks.last(), saved)
 }
 
-// This goes back past any number of thin weeks.
-pub fn trail(user: User, db: State, bay_id: Str, max_weeks: Int) -> Trail {
+// Returns a trail for each of these pests. It goes back past any number of weeks that are thin, or
+// that lack a pest, and fetches each week once for all of them.
+pub fn trails(user: User, db: State, bay_id: Str, pest_ids: [Int], max_weeks: Int) -> List<Trail> {
   require max_weeks >= 1
-  claim result.is_of(db.saved_samples(bay_id, 0), max_weeks, db.saved_settings().min_leaves)
+  claim result.size == pest_ids.size
+  claim every i in 0..pest_ids.size {
+    result[i].is_of(
+      db.saved_samples(bay_id, pest_ids[i]),
+      max_weeks,
+      db.saved_settings().min_leaves,
+    )
+  }
 
-  min_leaves = db.settings(user).min_leaves
-  var found = Trail {}, end = Int.max_value()
-  while not found.is_complete(max_weeks) {
+  (lists, min_leaves) = (db.lists(user), db.settings(user).min_leaves)
+  var found = List.filled(pest_ids.size, Trail {}), end = Int.max_value()
+  while not found.all(trail => trail.is_complete(max_weeks)) {
     monday = db.week_before(user, bay_id, end) else break
     end = monday.day_number()
     counts = db.counts_in(user, bay_id, monday)
-    found.add_earlier(monday, samples_in(counts, 0, 0), max_weeks, min_leaves)
+    for i, pest_id in pest_ids {
+      if found[i].is_complete(max_weeks) { continue }
+      samples = samples_in(counts, pest_id, lists.pests[pest_id].predator_id)
+      found[i].add_earlier(monday, samples, max_weeks, min_leaves)
+    }
   }
 
   found

@@ -3,7 +3,8 @@ import icons { Icon }
 import locale
 import widgets/tabs
 import ../../src/account
-import ../../src/progress { History, Span }
+import ../../src/pest_progress { PestProgress }
+import ../../src/progress { Span }
 import ../../src/releases
 import ./checklist { Checklist }
 import ./count_table { CountTable }
@@ -29,11 +30,12 @@ view BayScreen(
   live released = await Server.releases.list(id)
   live history = await Server.progress.history(id, @span)
   live bay = @history.bay
+  live pest = @bay.pests[@bay.most_urgent]
 
   <title>{@bay.name}</title>
   <header>
-    <div class="row title"><h1>{@bay.name}</h1><StatusBadge status={@bay.advice.status}/></div>
-    if @bay.advice.status is not :retired {
+    <div class="row title"><h1>{@bay.name}</h1><StatusBadge status={@bay.status}/></div>
+    if @bay.status is not :retired {
       <a class="button" href="/count?bay={id}"><Icon name={icons.leaf}/>"Report a count"</a>
       if @me.is_grower {
         <RecordRelease bay={@bay} lists={@history.lists} today={@history.today}/>
@@ -41,8 +43,8 @@ view BayScreen(
     }
   </header>
   <div class="summary">
-    <ChartCard history={@history} span={edit @span}/>
-    <Checklist bay={@bay} limits={@history.limits} today={@history.today}/>
+    <ChartCard pest={@pest} bay={@bay.name} span={edit @span}/>
+    <Checklist pest={@pest} today={@history.today}/>
   </div>
   <tabs.Tabs
     id="records"
@@ -55,8 +57,8 @@ view BayScreen(
   </tabs.Tabs>
   <tabs.Panel id="records" class="stack">
     match @show {
-      :weeks => <WeekTable weeks={@bay.trail.weeks} limits={@history.limits}/>
-      :counts => <CountTable counts={@history.counts} lists={@history.lists} pest_id={0}/>
+      :weeks => <WeekTable weeks={@pest.trail.weeks} limits={@pest.limits}/>
+      :counts => <CountTable counts={@history.counts} lists={@history.lists} pest_id={@pest.id}/>
       :releases => <ReleaseTable releases={@released} is_grower={@me.is_grower}/>
     }
   </tabs.Panel>
@@ -68,9 +70,9 @@ table span_label(span: Span) -> Str {
   :everything => "All"
 }
 
-view ChartCard(history: History, edit span: Span) {
+view ChartCard(pest: PestProgress, bay: Str, edit span: Span) {
   <div class="card stack">
-    if history.bay.trail.weeks.first() is some(first) {
+    if pest.trail.weeks.first() is some(first) {
       <div class="row">
         <h2>"Week by week, since {locale.date(first.monday)}"</h2>
         <div class="segmented end" role="group" aria-label="Counted weeks to show">
@@ -81,8 +83,8 @@ view ChartCard(history: History, edit span: Span) {
           }
         </div>
       </div>
-      <PathChart bay={history.bay} limits={history.limits} is_large/>
-      <ChartKey limit={history.limits.pests_per_predator}/>
+      <PathChart pest={pest} bay={bay} is_large/>
+      <ChartKey limit={pest.limits.pests_per_predator}/>
     } else {
       <p class="empty">"This bay's path will be drawn here once it has been counted."</p>
     }

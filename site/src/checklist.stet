@@ -1,8 +1,7 @@
 // The three questions that decide a recommendation, each with its answer for one bay.
 import time { Date }
 import ../../share/advice { Status }
-import ../../share/limits { Limits }
-import ../../src/progress { BayProgress }
+import ../../src/pest_progress { PestProgress }
 import ./figures { short_date }
 import ./wording
 
@@ -17,42 +16,43 @@ table conclusion(status: Status) -> Str {
   :retired       => "This bay is retired, so it gets no advice. Its history is kept."
 }
 
-pub view Checklist(bay: BayProgress, limits: Limits, today: Date) {
-  advice = bay.advice
+pub view Checklist(pest: PestProgress, today: Date) {
+  advice = pest.advice
 
   <div class="card stack {advice.status.name}">
     <p class="conclusion toned">{conclusion(advice.status)}</p>
-    if not bay.trail.weeks.is_empty() and advice.status is not :retired {
+    if not pest.trail.weeks.is_empty() and advice.status is not :retired {
       <dl>
         <Question
           text="Are pests rising?"
           answer={if advice.trend is :unknown { none } else { advice.trend is :rising }}
         >
-          {wording.trend_sentence(bay)}
-          if bay.trail.full_weeks is [earlier, latest] {
+          {wording.trend_sentence(pest)}
+          if pest.trail.full_weeks is [earlier, latest] {
             " That's from the week of {short_date(earlier.monday)} to that of {short_date(latest.monday)}."
           }
         </Question>
         <Question
           text="Are predators too few?"
-          answer={if bay.trail.full_weeks.is_empty() { none } else { advice.exceeds_ratio }}
+          answer={if pest.trail.full_weeks.is_empty() { none } else { advice.exceeds_ratio }}
         >
-          match bay.trail.full_weeks.last() {
-            some(latest) => "{wording.ratio_sentence(latest, limits.pests_per_predator)}"
-            none => "A week needs {limits.min_leaves.with_commas()} leaves to tell."
+          match pest.trail.full_weeks.last() {
+            some(latest) => "{wording.ratio_sentence(latest, pest.limits.pests_per_predator)}"
+            none => "A week needs {pest.limits.min_leaves.with_commas()} leaves to tell."
           }
         </Question>
         <Question text="Is it in a waiting period?" answer={advice.days_to_wait > 0}>
-          {wording.release_sentence(bay, today)}
+          {wording.release_sentence(pest, today)}
         </Question>
       </dl>
-      if wording.progress_sentence(bay.trail.weeks, limits.min_leaves, today) is some(progress) {
+      if wording.progress_sentence(pest.trail.weeks, pest.limits.min_leaves, today)
+          is some(progress) {
         <p>{progress}</p>
       }
-      if wording.thin_warning(bay, limits, today) is some(warning) {
+      if wording.thin_warning(pest, today) is some(warning) {
         <p class="warning">{warning}</p>
       }
-      if wording.caveat(bay, today) is some(caveat) { <p class="warning">{caveat}</p> }
+      if wording.caveat(pest, today) is some(caveat) { <p class="warning">{caveat}</p> }
       <p class="guide">
         "On the chart, a healthy path climbs, bends to the right as predators catch up, and then drops. That bend is the corner."
       </p>

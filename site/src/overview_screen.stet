@@ -2,7 +2,7 @@
 import icons { Icon }
 import locale
 import time { Date }
-import ../../share/limits { Limits }
+import ../../share/limits { Ratio }
 import ../../share/lists { Lists }
 import ../../src/account
 import ../../src/progress { BayProgress, Overview }
@@ -21,30 +21,30 @@ view OverviewScreen() at "/" in Shell {
   <title>"Are the Good Bugs Winning?"</title>
   <Headline overview={@overview}/>
   if @overview.bays.is_empty() { <GettingStarted is_grower={@me.is_grower}/> }
-  if @overview.bays.any(bay => not bay.trail.weeks.is_empty()) {
-    <ChartKey limit={@overview.limits.pests_per_predator}/>
+  if @overview.bays.any(bay => not bay.pests[bay.most_urgent].trail.weeks.is_empty()) {
+    <ChartKey limit={shared_ratio(@overview.lists)}/>
   }
   <div class="bays">
-    for bay in @overview.bays.sorted_by(bay => Int(bay.advice.status)) {
-      <BayCard
-        bay={bay}
-        lists={@overview.lists}
-        limits={@overview.limits}
-        today={@overview.today}
-        is_grower={@me.is_grower}
-      />
+    for bay in @overview.bays.sorted_by(bay => Int(bay.status)) {
+      <BayCard bay={bay} lists={@overview.lists} today={@overview.today} is_grower={@me.is_grower}/>
     }
   </div>
 }
 
+// Returns none unless every pest in use has the same ratio.
+fn shared_ratio(lists: Lists) -> Ratio? {
+  ratios = lists.pests_in_use().map(id => lists.pests[id].ratio)
+  if ratios.all(ratio => ratio == ratios[0]) { ratios[0] } else { none }
+}
+
 view Headline(overview: Overview) {
-  needy = overview.bays.filter(bay => bay.advice.status is :needs_release).map(bay => bay.name)
+  needy = overview.bays.filter(bay => bay.status is :needs_release).map(bay => bay.name)
 
   <div class="headline">
     <div>
       <h1>
         <small>"Are the good bugs winning? "</small>
-        {wording.verdict(overview.bays.map(bay => bay.advice.status))}
+        {wording.verdict(overview.bays.map(bay => bay.status))}
       </h1>
       <p>
         "Week of {short_date(overview.today.monday())}. "
@@ -73,7 +73,7 @@ view Houses(bays: List<BayProgress>) {
     style.--longest-name={longest_name}
   >
     for bay in bays {
-      status = bay.advice.status
+      status = bay.status
       <li>
         <a
           class="toned {status.name}"
@@ -88,28 +88,29 @@ view Houses(bays: List<BayProgress>) {
   </ul>
 }
 
-view BayCard(bay: BayProgress, lists: Lists, limits: Limits, today: Date, is_grower: Bool) {
-  status = bay.advice.status
+view BayCard(bay: BayProgress, lists: Lists, today: Date, is_grower: Bool) {
+  (status, pest) = (bay.status, bay.pests[bay.most_urgent])
 
   <article class="card bay {status.name}" aria-label={bay.name}>
     <header>
       <h2><a href="/bays/{bay.id}">{bay.name}</a></h2>
       <StatusBadge status={status}/>
     </header>
-    if not bay.trail.weeks.is_empty() { <PathChart bay={bay} limits={limits}/> }
+    if not pest.trail.weeks.is_empty() { <PathChart pest={pest} bay={bay.name}/> }
     <ul class="reasons">
-      <li>{wording.trend_sentence(bay)}</li>
-      if bay.trail.full_weeks.last() is some(latest) {
-        <li>{wording.ratio_sentence(latest, limits.pests_per_predator)}</li>
+      <li>{wording.trend_sentence(pest)}</li>
+      if pest.trail.full_weeks.last() is some(latest) {
+        <li>{wording.ratio_sentence(latest, pest.limits.pests_per_predator)}</li>
       }
-      if wording.progress_sentence(bay.trail.weeks, limits.min_leaves, today) is some(progress) {
+      if wording.progress_sentence(pest.trail.weeks, pest.limits.min_leaves, today)
+          is some(progress) {
         <li>{progress}</li>
       }
-      if wording.thin_warning(bay, limits, today) is some(warning) {
+      if wording.thin_warning(pest, today) is some(warning) {
         <li class="warning">{warning}</li>
       }
-      if bay.advice.days_to_wait > 0 { <li>{wording.release_sentence(bay, today)}</li> }
-      if wording.caveat(bay, today) is some(caveat) { <li class="warning">{caveat}</li> }
+      if pest.advice.days_to_wait > 0 { <li>{wording.release_sentence(pest, today)}</li> }
+      if wording.caveat(pest, today) is some(caveat) { <li class="warning">{caveat}</li> }
     </ul>
     <footer>
       <a class="button small" href="/count?bay={bay.id}" aria-label="Count {bay.name}">"Count"</a>

@@ -1,14 +1,22 @@
-// Draws a bay's weekly path on a chart of pests against predators.
+// Draws a pest's weekly path in a bay, on a chart of pests against predators.
 import locale
-import ../../share/limits { Limits, MinLeaves, Ratio }
-import ../../src/progress { BayProgress }
+import ../../share/limits { MinLeaves, Ratio }
+import ../../src/pest_progress { PestProgress }
 import ./figures { leaves_text, per_leaf, ratio_text, short_date }
 import ./plot { Axis, Place, Plot, Point }
 
 // A screen that has charts draws this once. It has their key, and the arrowhead that they share.
-pub view ChartKey(limit: Ratio) {
+// `limit` is none if their ratios differ.
+pub view ChartKey(limit: Ratio?) {
   <ul class="key">
-    <li><span class="swatch too-few"></span>"Over {ratio_text(limit)} pests per predator"</li>
+    <li>
+      <span class="swatch too-few"></span>
+      if limit is some(ratio) {
+        "Over {ratio_text(ratio)} pests per predator"
+      } else {
+        "Too few predators"
+      }
+    </li>
     <li><span class="swatch enough"></span>"Enough predators"</li>
     <li><span class="swatch earlier"></span>"Earlier week"</li>
     <li><span class="swatch latest"></span>"Latest week"</li>
@@ -30,24 +38,28 @@ pub view ChartKey(limit: Ratio) {
   </svg>
 }
 
-pub view PathChart(bay: BayProgress, limits: Limits, is_large: Bool = false) {
+pub view PathChart(pest: PestProgress, bay: Str, is_large: Bool = false) {
   live drawn = plot.plot(
-    bay.trail.weeks,
-    bay.release_days,
-    limits.pests_per_predator,
+    pest.trail.weeks,
+    pest.release_days,
+    pest.limits.pests_per_predator,
     if is_large { 6 } else { 4 },
   )
 
-  <figure class="chart {bay.advice.status.name}" class.large={is_large}>
+  <figure class="chart {pest.advice.status.name}" class.large={is_large}>
     <span class="axis-title">"↑ Pests per leaf"</span>
-    <svg class="area" role="img" aria-label="The weekly path of {bay.name}">
+    <svg class="area" role="img" aria-label="The weekly path of {pest.name} in {bay}">
       <Zones limit_end={@drawn.limit_end}/>
       <Grid predators={@drawn.predators} pests={@drawn.pests}/>
       for i in 1..@drawn.points.size {
         <Step from={@drawn.points[i - 1].place} to={@drawn.points[i].place}/>
       }
       for i, point in @drawn.points key point.week.monday {
-        <Dot point={point} is_latest={i == @drawn.points.size - 1} min_leaves={limits.min_leaves}/>
+        <Dot
+          point={point}
+          is_latest={i == @drawn.points.size - 1}
+          min_leaves={pest.limits.min_leaves}
+        />
       }
       if is_large { <EndLabels drawn={@drawn}/> }
     </svg>

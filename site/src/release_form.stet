@@ -18,11 +18,11 @@ pub view RecordRelease(bay: BayProgress, lists: Lists, today: Date, is_small: Bo
   var predator_id: Int? = none
 
   <button
-    class.primary={bay.advice.status is :needs_release}
+    class.primary={bay.status is :needs_release}
     class.small={is_small}
     aria-label="Record a release in {bay.name}"
     on.click={
-      @predator_id = only(@in_use)
+      @predator_id = only(if bay.recommended.is_empty() { @in_use } else { bay.recommended })
       @is_open = true
     }
   >
@@ -52,9 +52,12 @@ pub view RecordRelease(bay: BayProgress, lists: Lists, today: Date, is_small: Bo
             </select>
           </label>
         </div>
-        <p class={if bay.advice.days_to_wait > 0 { "alert warning" } else { "muted" }}>
-          {wording.release_sentence(bay, today)}
-        </p>
+        // A predator's pests all have the same releases and the same wait.
+        if bay.pests.first_where(pest => pest.predator_id == @predator_id) is some(pest) {
+          <p class={if pest.advice.days_to_wait > 0 { "alert warning" } else { "muted" }}>
+            {wording.release_sentence(pest, today)}
+          </p>
+        }
         <div class="pair">
           <Field
             label="Predators released"

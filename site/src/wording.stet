@@ -2,9 +2,9 @@
 import locale
 import time { Date }
 import ../../share/advice { Status }
-import ../../share/limits { Limits, MinLeaves, Ratio }
+import ../../share/limits { MinLeaves, Ratio }
 import ../../share/pooling { Week }
-import ../../src/progress { BayProgress }
+import ../../src/pest_progress { PestProgress }
 import ./figures { leaves_text, per_leaf, pests_per_predator, ratio_text, short_date }
 
 pub table label(status: Status) -> Str {
@@ -33,20 +33,20 @@ pub fn verdict(statuses: [Status]) -> Text {
   "In {winning} of {statuses.size} bays."
 }
 
-pub fn trend_sentence(bay: BayProgress) -> Text {
-  if bay.trail.weeks.is_empty() { return "Nobody has counted this bay yet." }
-  latest = bay.trail.full_weeks.last() else return "No week has enough leaves to go by yet."
+pub fn trend_sentence(pest: PestProgress) -> Text {
+  if pest.trail.weeks.is_empty() { return "Nobody has counted this bay yet." }
+  latest = pest.trail.full_weeks.last() else return "No week has enough leaves to go by yet."
   now = per_leaf(latest.pests_per_leaf())
-  if bay.trail.weeks.size == 1 {
+  if pest.trail.weeks.size == 1 {
     return "Pests are at {now} per leaf, in the first week counted."
   }
 
   [earlier, _] =
-    bay.trail.full_weeks else return "Pests are at {now} per leaf, in the only full week."
+    pest.trail.full_weeks else return "Pests are at {now} per leaf, in the only full week."
   then = per_leaf(earlier.pests_per_leaf())
-  if bay.advice.trend is :level { return "Pests are level at {now} per leaf." }
+  if pest.advice.trend is :level { return "Pests are level at {now} per leaf." }
 
-  verb = if bay.advice.trend is :rising { "rose" } else { "fell" }
+  verb = if pest.advice.trend is :rising { "rose" } else { "fell" }
   if now == then {
     return "Pests {verb} by less than {locale.number(0.01)}, to {now} per leaf."
   }
@@ -69,10 +69,10 @@ pub fn progress_sentence(weeks: [Week], min_leaves: MinLeaves, today: Date) -> T
 }
 
 // Says what was found, if a thin week's warning is among the reasons to watch the bay.
-pub fn thin_warning(bay: BayProgress, limits: Limits, today: Date) -> Text? {
-  (week, limit) = (try bay.trail.weeks.last(), limits.pests_per_predator)
-  is_warning = not week.is_full(limits.min_leaves) and advice.exceeds(week, limit)
-  if not is_warning or bay.advice.status is not :watch { return none }
+pub fn thin_warning(pest: PestProgress, today: Date) -> Text? {
+  (week, limit) = (try pest.trail.weeks.last(), pest.limits.pests_per_predator)
+  is_warning = not week.is_full(pest.limits.min_leaves) and advice.exceeds(week, limit)
+  if not is_warning or pest.advice.status is not :watch { return none }
   subject: Text = if week.monday == today.monday() {
     "This week"
   } else {
@@ -86,33 +86,33 @@ pub fn thin_warning(bay: BayProgress, limits: Limits, today: Date) -> Text? {
   "{subject} is thin, but it has {pests_per_predator(week, limit)} pests per predator, over the limit of {ratio_text(limit)}."
 }
 
-pub fn release_sentence(bay: BayProgress, today: Date) -> Text {
-  released = bay.release_days.last() else return "No predators have been released here."
-  ends = today.plus_days(bay.advice.days_to_wait) else today
+pub fn release_sentence(pest: PestProgress, today: Date) -> Text {
+  released = pest.release_days.last() else return "No predators have been released here."
+  ends = today.plus_days(pest.advice.days_to_wait) else today
   if ends == today { return "The last release was on {locale.date(released)}." }
   "Released on {short_date(released)}, so not recommended again before {short_date(ends)}."
 }
 
 // Says why the advice may be out of date, if it may be.
-pub fn caveat(bay: BayProgress, today: Date) -> Text? {
+pub fn caveat(pest: PestProgress, today: Date) -> Text? {
   claim (result is not none)
-    == (bay.trail.last_counted is not none and match bay.trail.last_fully_counted {
+    == (pest.trail.last_counted is not none and match pest.trail.last_fully_counted {
       some(day) => time.days_between(day, today.monday()) > 7
-        or (bay.advice.status is :needs_release
-          and bay.release_days.last() is some(released)
+        or (pest.advice.status is :needs_release
+          and pest.release_days.last() is some(released)
           and day <= released)
       none => true
     })
 
-  counted = try bay.trail.last_counted
-  in_full = bay.trail.last_fully_counted else return "It needs a fresh count."
+  counted = try pest.trail.last_counted
+  in_full = pest.trail.last_fully_counted else return "It needs a fresh count."
   if not advice.is_this_week_or_last(in_full, today) {
     verb = if counted == in_full { "counted" } else { "had a full week" }
     return "Last {verb} {time.days_between(in_full, today)} days ago. It needs a fresh count."
   }
 
-  released = try bay.release_days.last()
-  if bay.advice.status is :needs_release and in_full <= released {
+  released = try pest.release_days.last()
+  if pest.advice.status is :needs_release and in_full <= released {
     lack = if counted <= released { "Not counted" } else { "Too few leaves counted" }
     return "{lack} since the last release. It needs a fresh count."
   }

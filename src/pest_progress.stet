@@ -1,0 +1,167 @@
+// How one pest is doing in one bay.
+import time { Date }
+import server/backend { User }
+import ../share/advice { Advice, advise }
+import ../share/limits { Limits }
+import ./bays { ListedBay }
+import ./records { Bay, Count, Release }
+import ./state { State }
+import ./totals { ends_over_ratio, has_unchecked_pests, in_week, leaves_in }
+import ./weeks { Trail }
+
+// `release_days` is those of its own predator, oldest first.
+pub data PestProgress {
+  key id: Int,
+  name: Text,
+  predator_id: Int,
+  predator: Text,
+  limits: Limits,
+  trail: Trail,
+  release_days: List<Date>,
+  advice: Advice,
+}
+
+// Returns the progress of each of these pests, in the same order.
+pub fn of_pests(
+  user: User,
+  db: State,
+  bay: ListedBay,
+  pest_ids: [Int],
+  week_limit: Int,
+  today: Date,
+) -> List<PestProgress> {
+  proved require week_limit >= 1  // The latest counted week can warn.
+  proved require db.saved_bay(bay.id) == Bay { name: bay.name, is_retired: bay.is_retired }
+  claim identical(result.map(pest => pest.id), pest_ids)
+  claim every pest in result { pest.follows_records(db, bay.id, week_limit, today) }
+  claim every pest in result { pest.avoids_harms(db, bay.id, today) }
+
+  (lists, min_leaves) = (db.lists(user), db.settings(user).min_leaves)
+  releases = db.releases_in(user, bay.id)
+  var found = List<PestProgress>()
+  for i, trail in weeks.trails(user, db, bay.id, pest_ids, week_limit) {
+    id = pest_ids[i]
+    (pest, limits) = (lists.pests[id], lists.limits_for(id, min_leaves))
+    release_days = days_of(releases, pest.predator_id)
+    advised = advise(trail.full_weeks, trail.weeks.last(), release_days, limits, today)
+    is_retired = bay.is_retired or pest.is_retired
+    found.push(PestProgress {
+      id,
+      name: pest.name,
+      predator_id: pest.predator_id,
+      predator: lists.predators[pest.predator_id].name,
+      limits,
+      trail,
+      release_days,
+      advice: if is_retired { Advice { ..advised, status: :retired } } else { advised },
+    })
+  }
+
+  found
+}
+
+fn days_of(releases: [(Text, Release)], predator_id: Int) -> List<Date> {
+  releases
+    .filter(((_, release)) => release.predator_id == predator_id)
+    .map(((_, release)) => release.day)
+    .sorted()
+}
+
+// ## What's claimed of each pest that's shown
+
+pub spec fn PestProgress.follows_records(
+  self,
+  db: State,
+  bay_id: Str,
+  week_limit: Int,
+  today: Date,
+) -> Bool {
+  bay = db.saved_bay(bay_id) else return false
+  pest = db.saved_lists().pests.get(@id) else return false
+  predator = db.saved_lists().predators.get(pest.predator_id) else return false
+  min_leaves = db.saved_settings().min_leaves
+  advised = advise(@trail.full_weeks, @trail.weeks.last(), @release_days, @limits, today)
+  (@name, @predator_id, @predator) == (pest.name, pest.predator_id, predator.name)
+    and @limits
+      == Limits { pests_per_predator: pest.ratio, waiting_days: predator.waiting_days, min_leaves }
+    and @trail.is_of(db.saved_samples(bay_id, @id), week_limit, min_leaves)
+    and are_release_days(@release_days, db.saved_releases(bay_id), pest.predator_id)
+    and @advice
+      == if bay.is_retired or pest.is_retired {
+        Advice { ..advised, status: :retired }
+      } else {
+        advised
+      }
+}
+
+spec fn are_release_days(days: [Date], saved: [(Text, Release)], predator_id: Int) -> Bool {
+  own = saved.filter(((_, release)) => release.predator_id == predator_id)
+  is_permutation(days, own.map(((_, release)) => release.day))
+    and every i in 1..days.size { days[i - 1] <= days[i] }
+}
+
+// The harms, in terms of the saved rows alone: a second release before the first has had its time,
+// and an all-clear where the pest was last seen with nothing to eat it, or with too little, or
+// where too few leaves have been examined for it lately.
+pub spec fn PestProgress.avoids_harms(self, db: State, bay_id: Str, today: Date) -> Bool {
+  (pest, samples) = (db.saved_lists().pests[@id], db.saved_samples(bay_id, @id))
+  is_known = any monday: Date {
+    time.days_between(monday, today.monday()) <= 7
+      and leaves_in(samples, monday) >= db.saved_settings().min_leaves
+  }
+
+  not (is_too_soon(db, bay_id, pest.predator_id, today) and @advice.status is :needs_release)
+    and if @advice.status.is_winning() {
+      is_known and not has_unchecked_pests(samples) and not ends_over_ratio(samples, pest.ratio)
+    }
+}
+
+// Whether any release of this predator in the bay is less than its waiting period old.
+pub spec fn is_too_soon(db: State, bay_id: Str, predator_id: Int, today: Date) -> Bool {
+  any (_, release) in db.saved_releases(bay_id) {
+    release.predator_id == predator_id
+      and time.days_between(release.day, today)
+        < db.saved_lists().predators[predator_id].waiting_days
+  }
+}
+
+// A new count that leaves a pest's week thin never brings about or withdraws its recommendation.
+// `was` and `is_now` are the pest as one screen shows it in a bay, before and after what
+// `counts.add` claims to do.
+pub proof fn thin_count_decides_nothing(
+  before: State,
+  after: State,
+  id: Text,
+  count: Count,
+  bay_id: Text,
+  was: PestProgress,
+  is_now: PestProgress,
+  week_limit: Int,
+  today: Date,
+) {
+  require before.saved_count(id) is none and after.has_set_count(before, id, count)
+  require was.id == is_now.id and week_limit >= 1
+  require was.follows_records(before, bay_id, week_limit, today)
+  require is_now.follows_records(after, bay_id, week_limit, today)
+  require leaves_in(after.saved_samples(count.report.bay_id, was.id), count.monday())
+    < after.saved_settings().min_leaves
+  claim (was.advice.status is :needs_release) == (is_now.advice.status is :needs_release)
+
+  (others, all) = (before.saved_samples(bay_id, was.id), after.saved_samples(bay_id, was.id))
+  min_leaves = after.saved_settings().min_leaves
+  state.keeps_other_counts(before, after, id, count, bay_id)
+  prove every monday: Date {
+    identical(in_week(others, monday), in_week(all, monday))
+      or leaves_in(others, monday) <= leaves_in(all, monday) < min_leaves
+  } by {
+    totals.leaves_out(after.saved_counts(bay_id), id, monday, was.id, was.predator_id)
+  }
+
+  totals.ignores_thin_weeks(was.trail.full_weeks, is_now.trail.full_weeks, others, all, min_leaves)
+  totals.has_latest(was.trail.full_weeks, was.trail.weeks, others, min_leaves, week_limit)
+  totals.has_latest(is_now.trail.full_weeks, is_now.trail.weeks, all, min_leaves, week_limit)
+  prove identical(before.saved_releases(bay_id), after.saved_releases(bay_id))
+  prove is_permutation(was.release_days, is_now.release_days)
+  prove every day in was.release_days { is_now.release_days.has(day) }
+  prove every day in is_now.release_days { was.release_days.has(day) }
+}

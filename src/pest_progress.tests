@@ -1,0 +1,167 @@
+// Bays with several pests. Today is Monday, March 1, 2027. Whitefly has a ratio of 10, and is eaten
+// by Macrolophus, which has a wait of 14 days. Mites have 5, and Phytoseiulus has 7 days.
+import calls { Edit }
+import server/scenarios { TestClient, wait }
+import ../share/advice { Status }
+import ../share/reports { Report }
+import ./account { grower, joined }
+import ./insects {
+  add_tuta, edit_pest, macrolophus, mites, phytoseiulus, retire_pest, tuta, whitefly,
+}
+import ./main { play }
+import ./progress { BayProgress }
+import ./releases { release }
+import ./tallies { bay_1, report_all }
+import ./counts
+
+with scenarios
+
+// Whitefly is falling in this bay, and mites are rising.
+pub fn mites_rising(boss: TestClient) -> Text {
+  bay_id = bay_1(boss)
+  report_all(boss, bay_id, "2027-02-22", 50, [100, 10], [16, 4])
+  report_all(boss, bay_id, "2027-03-01", 50, [40, 60], [20, 5])
+  bay_id
+}
+
+// Both whitefly and Tuta are rising in this one.
+pub fn both_rising(boss: TestClient) -> Text {
+  bay_id = bay_1(boss)
+  add_tuta(boss)
+  report_all(boss, bay_id, "2027-02-22", 50, [50, none, 5], [5])
+  report_all(boss, bay_id, "2027-03-01", 50, [80, none, 15], [6])
+  report_all(boss, bay_id, "2027-03-01", 30, [60], [4])
+  bay_id
+}
+
+fn first_bay(who: TestClient) -> BayProgress { copy who.send(Server.progress.overview()).bays[0] }
+
+// The bay's status, and then each pest's.
+fn statuses(who: TestClient) -> (Status, List<Status>) {
+  bay = first_bay(who)
+  (bay.status, bay.pests.map(pest => pest.advice.status))
+}
+
+// Each week's leaves, pests and predators.
+fn weeks_of(who: TestClient, bay_id: Str, pest_id: Int) -> List<(Int, Int, Int)> {
+  pest = copy who.send(Server.progress.history(bay_id, :quarter)).bay.pests[pest_id]
+  pest.trail.weeks.map(week => (week.leaves, week.pests, week.predators))
+}
+
+fn correct_latest(who: TestClient, bay_id: Str, change: fn(edit Report)) {
+  count = copy who.send(Server.progress.history(bay_id, :quarter)).counts[0]
+  var report = copy count.report
+  change(edit report)
+  _ = who.send(Server.counts.correct(count.id, Edit.of(count.report, report)))
+}
+
+test "a pest that's falling doesn't hide one that's rising, and each has its own ratio" {
+  play(() => {
+    boss = grower()
+    _ = mites_rising(boss)
+    expect statuses(boss) == (:needs_release, [:turning, :needs_release])
+    expect first_bay(boss).recommended == [phytoseiulus]
+    edit_pest(boss, mites, ratio: 12)
+    expect statuses(boss) == (:watch, [:turning, :watch]) and first_bay(boss).recommended.is_empty()
+  })
+}
+
+test "a release starts only its own predator's wait" {
+  play(() => {
+    boss = grower()
+    bay_id = mites_rising(boss)
+    expect release(
+      joined("Ann"),
+      bay_id,
+      "2027-03-01",
+      predator_id: each(macrolophus, phytoseiulus),
+    ) fails e and e.kind is :forbidden
+    release(boss, bay_id, "2027-03-01", predator_id: macrolophus)
+    expect first_bay(boss).status == :needs_release
+    release(boss, bay_id, "2027-02-23", predator_id: phytoseiulus)
+    expect first_bay(boss).status == :waiting and first_bay(boss).recommended.is_empty()
+    wait(24h)
+    expect first_bay(boss).status == :needs_release
+  })
+}
+
+test "a pest's week has just the counts that looked for it" {
+  play(() => {
+    (boss, ann, bo) = (grower(), joined("Ann"), joined("Bo"))
+    bay_id = bay_1(boss)
+    report_all(boss, bay_id, "2027-02-22", 20, [none, 20], [none, 2])
+    report_all(ann, bay_id, "2027-03-01", 10, [5, 30], [1, 2])
+    report_all(bo, bay_id, "2027-03-01", 90, [9], [3])
+    expect weeks_of(boss, bay_id, whitefly) == [(100, 14, 4)]
+    expect weeks_of(boss, bay_id, mites) == [(20, 20, 2), (10, 30, 2)]
+    expect statuses(boss) == (:needs_release, [:under_control, :needs_release])
+
+    correct_latest(bo, bay_id, report => { (report.pests, report.predators) = ([9, 0], [3, 0]) })
+    expect weeks_of(boss, bay_id, mites) == [(20, 20, 2), (100, 30, 2)]
+    expect statuses(boss) == (:watch, [:under_control, :watch])
+  })
+}
+
+test "a shared predator counts in full for each of its pests, and one release serves both" {
+  play(() => {
+    boss = grower()
+    bay_id = both_rising(boss)
+    expect weeks_of(boss, bay_id, whitefly) == [(50, 50, 5), (80, 140, 10)]
+    expect weeks_of(boss, bay_id, tuta) == [(50, 5, 5), (50, 15, 6)]
+    expect statuses(boss) == (:needs_release, [:needs_release, :uncounted, :needs_release])
+    expect first_bay(boss).recommended == [macrolophus]
+    release(boss, bay_id, "2027-03-01", predator_id: macrolophus)
+    expect statuses(boss) == (:waiting, [:waiting, :uncounted, :waiting])
+  })
+}
+
+test "a bay isn't winning until every pest in use has been counted in full" {
+  play(() => {
+    boss = grower()
+    bay_id = bay_1(boss)
+    expect statuses(boss) == (:uncounted, [:uncounted, :uncounted])
+    report_all(boss, bay_id, "2027-03-01", 50, [5], [5])
+    expect statuses(boss) == (:needs_count, [:under_control, :uncounted])
+    report_all(boss, bay_id, "2027-03-01", 6, [none, 0], [none, 0])
+    expect statuses(boss) == (:needs_count, [:under_control, :needs_count])
+    report_all(boss, bay_id, "2027-03-01", 4, [none, 0], [none, 0])
+    expect first_bay(boss).status == :under_control
+    add_tuta(boss)
+    expect first_bay(boss).status == :needs_count
+    retire_pest(boss, tuta)
+    expect first_bay(boss).status == :under_control
+  })
+}
+
+test "a retired pest has no say, and has its history when it's brought back" {
+  play(() => {
+    boss = grower()
+    bay_id = mites_rising(boss)
+    retire_pest(boss, mites)
+    expect statuses(boss) == (:turning, [:turning])
+    history = boss.send(Server.progress.history(bay_id, :quarter))
+    expect history.bay.status == :turning and history.bay.recommended.is_empty()
+    expect weeks_of(boss, bay_id, mites) == [(50, 10, 4), (50, 60, 5)]
+
+    correct_latest(boss, bay_id, report => { report.pests[whitefly] = 41 })
+    retire_pest(boss, mites, is_retired: false)
+    expect first_bay(boss).status == :needs_release
+    expect weeks_of(boss, bay_id, mites) == [(50, 10, 4), (50, 60, 5)]
+  })
+}
+
+test "a pest is advised on its own weeks, however many later ones lack it" {
+  play(() => {
+    boss = grower()
+    bay_id = bay_1(boss)
+    report_all(boss, bay_id, "2026-06-01", 10, [none, 10], [none, 1])
+    report_all(boss, bay_id, "2026-06-08", 10, [none, 20], [none, 1])
+    for ago in 0..15 {
+      monday = Date { year: 2027, month: 3, day: 1 }.plus_days(-7 * ago) else never
+      report_all(boss, bay_id, "{monday}", 10, [0], [0])
+    }
+
+    expect statuses(boss) == (:needs_release, [:under_control, :needs_release])
+    expect boss.send(Server.progress.history(bay_id, :quarter)).counts.size == 13 + 2
+  })
+}
