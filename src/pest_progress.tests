@@ -1,6 +1,7 @@
 // Bays with several pests. Today is Monday, March 1, 2027. Whitefly has a ratio of 10, and is eaten
 // by Macrolophus, which has a wait of 14 days. Mites have 5, and Phytoseiulus has 7 days.
 import calls { Edit }
+import test_tabs { BrowserTab, css }
 import server/scenarios { TestClient, wait }
 import ../share/advice { Status }
 import ../share/reports { Report }
@@ -9,7 +10,7 @@ import ./insects {
   add_tuta, edit_pest, macrolophus, mites, phytoseiulus, retire_pest, tuta, whitefly,
 }
 import ./main { play }
-import ./progress { BayProgress }
+import ./progress { BayProgress, reasons }
 import ./releases { release }
 import ./tallies { bay_1, report_all }
 import ./counts
@@ -163,5 +164,68 @@ test "a pest is advised on its own weeks, however many later ones lack it" {
 
     expect statuses(boss) == (:needs_release, [:under_control, :needs_release])
     expect boss.send(Server.progress.history(bay_id, :quarter)).counts.size == 13 + 2
+  })
+}
+
+// ## The overview
+
+fn headline(tab: BrowserTab) -> Text { tab.texts(css(".headline strong")).join("") }
+
+test "a card names each pest's status, and charts the most urgent" with test_tabs {
+  play(() => {
+    boss = grower()
+    _ = mites_rising(boss)
+    tab = boss.open_tab("/")
+    expect headline(tab) == "A release of Phytoseiulus is recommended in Bay 1."
+    expect tab.texts(css("article .badge")) == ["Release recommended"]
+    expect tab.texts(css(".pests dt, .pests dd"))
+      == ["Whitefly", "Turning the corner", "Mites", "Release recommended"]
+    expect tab.texts(css(".axis-title")) == ["↑ Mites per leaf", "Phytoseiulus per leaf →"]
+    expect tab.attribute(css(".dot.latest"), "data-tip")
+      == "Week of Mar 1: 1.20 Mites and 0.10 Phytoseiulus per leaf"
+    expect reasons(tab, "Bay 1")
+      == ["Mites rose from 0.20 to 1.20 per leaf.", "Mites per predator: 12, over the limit of 5."]
+    expect tab.texts(css(".key li"))[0] == "Too few predators"  // The two pests' ratios differ.
+  })
+}
+
+test "the headline names each predator once, with its bays, and a tie goes to the first pest"
+    with test_tabs {
+  play(() => {
+    boss = grower()
+    _ = both_rising(boss)
+    tab = boss.open_tab("/")
+    expect headline(tab) == "A release of Macrolophus is recommended in Bay 1."
+    expect reasons(tab, "Bay 1") == [
+      "Whitefly rose from 1.00 to 1.75 per leaf.",
+      "Whitefly per predator: 14, over the limit of 10.",
+    ]
+
+    bay_2 = boss.send(Server.bays.add("Bay 2"))
+    report_all(boss, bay_2, "2027-02-22", 10, [none, 1, 1], [0, 0])
+    report_all(boss, bay_2, "2027-03-01", 10, [none, 2, 2], [0, 0])
+    wait(5s)
+    expect headline(tab)
+      == "A release of Macrolophus is recommended in Bay 1 and Bay 2. A release of Phytoseiulus is recommended in Bay 2."
+  })
+}
+
+test "the headline gives the all-clear only once every pest has been counted" with test_tabs {
+  play(() => {
+    boss = grower()
+    bay_id = bay_1(boss)
+    report_all(boss, bay_id, "2027-03-01", 50, [5], [5])
+    tab = boss.open_tab("/")
+    expect tab.has_text(css("h1"), "It's too soon to say.")
+    expect tab.texts(css("article .badge, .pests dd"))
+      == ["Needs a count", "Under control", "Not counted yet"]
+    expect reasons(tab, "Bay 1") == ["Nobody has counted Mites in this bay yet."]
+
+    report_all(boss, bay_id, "2027-03-01", 6, [none, 0], [none, 0])
+    wait(5s)
+    expect reasons(tab, "Bay 1").has("This week has 6 of 10 leaves so far.")
+    report_all(boss, bay_id, "2027-03-01", 4, [none, 0], [none, 0])
+    wait(5s)
+    expect tab.has_text(css("h1"), "Yes, everywhere.")
   })
 }

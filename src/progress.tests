@@ -104,7 +104,7 @@ test "the overview puts the bays that need help first, and says why" with test_t
   play(() => {
     tab = busy_greenhouse().ann.open_tab("/")
     expect tab.texts(css("h1")) == ["Are the good bugs winning? In 2 of 8 bays."]
-    expect tab.is_visible("A release is recommended in Bay 2 and Bay 5.")
+    expect tab.is_visible("A release of Macrolophus is recommended in Bay 2 and Bay 5.")
     expect tab.texts(css("article h2"))
       == ["Bay 2", "Bay 5", "Bay 3", "Bay 6", "Bay 7", "Bay 1", "Bay 4", "Nursery"]
     expect tab.texts(css("article .badge")) == [
@@ -112,19 +112,24 @@ test "the overview puts the bays that need help first, and says why" with test_t
       "Needs a count", "Turning the corner", "Under control", "Not counted yet",
     ]
 
-    expect reasons(tab, "Bay 2")
-      == ["Pests rose from 1.20 to 2.40 per leaf.", "Pests per predator: 24, over the limit of 10."]
+    expect reasons(tab, "Bay 2") == [
+      "Whitefly rose from 1.20 to 2.40 per leaf.",
+      "Whitefly per predator: 24, over the limit of 10.",
+    ]
     expect reasons(tab, "Bay 5")
-      == ["Pests rose from 0.08 to 0.26 per leaf.", "Pests were found, but no predators."]
-    expect reasons(tab, "Bay 3")[2] == "Released on Feb 24, so not recommended again before Mar 10."
-    expect reasons(tab, "Bay 4")
-      == ["Pests are level at 0.16 per leaf.", "Pests per predator: 1.3, within the limit of 10."]
+      == ["Whitefly rose from 0.08 to 0.26 per leaf.", "Whitefly were found, but no Macrolophus."]
+    expect reasons(tab, "Bay 3")[2]
+      == "Macrolophus released on Feb 24, so not recommended again before Mar 10."
+    expect reasons(tab, "Bay 4") == [
+      "Whitefly are level at 0.16 per leaf.",
+      "Whitefly per predator: 1.3, within the limit of 10.",
+    ]
     expect reasons(tab, "Bay 7") == [
-      "Pests fell from 2.00 to 1.20 per leaf.",
-      "Pests per predator: 3, within the limit of 10.",
+      "Whitefly fell from 2.00 to 1.20 per leaf.",
+      "Whitefly per predator: 3, within the limit of 10.",
       "Last counted 21 days ago. It needs a fresh count.",
     ]
-    expect reasons(tab, "Nursery") == ["Nobody has counted this bay yet."]
+    expect reasons(tab, "Nursery") == ["Nobody has counted Whitefly in this bay yet."]
   })
 }
 
@@ -163,12 +168,12 @@ test "a bay is asked for a fresh count once it has missed a whole week" with tes
     tab = boss.open_tab("/")
     expect reasons(tab, "North") == [
       "Pests are at <0.01 per leaf, in the first week counted.",
-      "Pests were found, but no predators.",
+      "Pests were found, but no Predators.",
       "Last counted 8 days ago. It needs a fresh count.",
     ]
 
     report(boss, bay_id, "2027-02-22", 10, 0, 0)
-    expect becomes_true(5s, () => reasons(tab, "North").last() == "No pests were found.")
+    expect becomes_true(5s, () => reasons(tab, "North").last() == "No Pests were found.")
   })
 }
 
@@ -238,7 +243,7 @@ test "a bay's chart has a dot for each week, where its pooled figures put it" wi
     latest = css("{chart} .dot.latest")
     expect tab.attribute(latest, "cx") == "80.0%" and tab.attribute(latest, "cy") == "13.3%"
     expect tab.attribute(latest, "data-tip")
-      == "Week of Mar 1: 2.60 pests and 0.16 predators per leaf"
+      == "Week of Mar 1: 2.60 Whitefly and 0.16 Macrolophus per leaf"
 
     // The release was in the week before, which had 0.06 predators and 2.1 pests.
     ring = css("{chart} .released")
@@ -268,9 +273,9 @@ test "a bay's screen answers the three questions, and lists the figures behind t
     tab.click("Bay 3: Waiting after a release")
     expect tab.texts(css(".answer")) == ["Yes", "Yes", "Yes"]
     expect tab.texts(css(".why")) == [
-      "Pests rose from 2.10 to 2.60 per leaf. That's from the week of Feb 22 to that of Mar 1.",
-      "Pests per predator: 16.3, over the limit of 10.",
-      "Released on Feb 24, so not recommended again before Mar 10.",
+      "Whitefly rose from 2.10 to 2.60 per leaf. That's from the week of Feb 22 to that of Mar 1.",
+      "Whitefly per predator: 16.3, over the limit of 10.",
+      "Macrolophus released on Feb 24, so not recommended again before Mar 10.",
     ]
 
     expect table_row(tab, 1) == ["Mar 1, 2027", "50", "130", "8", "2.60", "0.16", "16.3"]
@@ -300,7 +305,7 @@ test "each status has its own answers and conclusion on the bay's screen" with t
       ("Bay 3: Waiting after a release", "Yes Yes Yes", "hasn't had time to work."),
       ("Bay 6: One to watch", "Yes No No", "but keep an eye on this bay."),
       ("Bay 7: Needs a count", "No No No", "there's no telling who's winning here."),
-      ("Bay 1: Turning the corner", "No No No", "The good bugs are winning here."),
+      ("Bay 1: Turning the corner", "No No No", "Macrolophus are winning here."),
       ("Bay 4: Under control", "No No No", "and haven't been seen to rise."),
     ] {
       tab.visit("/")
@@ -341,7 +346,7 @@ test "both screens show the wait on its last day, and not on the day after" with
     release(boss, bay_id, "2027-02-16")
     tab = boss.open_tab("/")
     expect reasons(tab, "North")[2..]
-      == ["Released on Feb 16, so not recommended again before Mar 2."]
+      == ["Predators released on Feb 16, so not recommended again before Mar 2."]
     tab.click("North: Waiting after a release")
     expect tab.texts(css(".answer")) == ["Yes", "Yes", "Yes"]
 
@@ -350,7 +355,7 @@ test "both screens show the wait on its last day, and not on the day after" with
     expect reasons(tab, "North").size == 2
     tab.click("North: Release recommended")
     expect tab.texts(css(".answer")) == ["Yes", "Yes", "No"]
-    expect tab.texts(css(".why"))[2] == "The last release was on Feb 16, 2027."
+    expect tab.texts(css(".why"))[2] == "The last release of Predators was on Feb 16, 2027."
   })
 }
 
@@ -365,7 +370,7 @@ test "a thin week is listed and charted, and is marked in both" with test_tabs {
     expect table_row(tab, 2) == ["Feb 15, 2027 Thin", "9", "18", "9", "2.00", "1.00", "2"]
     expect tab.count(css(".dot")) == 2
     expect tab.attribute(css(".dot.thin"), "data-tip")
-      == "Week of Feb 15: 2.00 pests and 1.00 predators per leaf. Thin, with 9 of 10 leaves"
+      == "Week of Feb 15: 2.00 Pests and 1.00 Predators per leaf. Thin, with 9 of 10 leaves"
 
     (min_leaves, thin_weeks) = each((9, 0), (11, 2))
     set_limits(boss, Limits { min_leaves })
@@ -411,7 +416,7 @@ test "an uncounted bay and an unknown one each say so" with test_tabs {
   play(() => {
     boss = grower()
     tab = boss.open_tab("/bays/{boss.send(Server.bays.add("North"))}")
-    expect tab.is_visible("There's no advice until this bay has been counted.")
+    expect tab.is_visible("There's no advice on Pests until they've been counted in this bay.")
     tab.visit("/bays/nowhere")
     expect tab.texts(css("h1")) == ["There's no such bay."]
   })

@@ -148,7 +148,8 @@ test "recording a release starts the wait, and removing it ends that" with test_
     tab.click("Save release")
     expect tab.is_visible("The release in North is recorded.")
     expect tab.texts(css("article .badge")) == ["Waiting after a release"]
-    expect reasons(tab, "North")[2] == "Released on Mar 1, so not recommended again before Mar 15."
+    expect reasons(tab, "North")[2]
+      == "Predators released on Mar 1, so not recommended again before Mar 15."
 
     tab.visit("/bays/{bay_id}?show=releases")
     expect table_row(tab, 1) == ["Mar 1, 2027", "Predators", "1,500", "Grower", "Batch 7", "Remove"]

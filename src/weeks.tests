@@ -38,20 +38,20 @@ test "clean leaves don't withdraw a recommendation until they fill the week" wit
       expect badge(overview) == "Release recommended" and badge(screen) == "Release recommended"
       expect reasons(overview, "North") == [
         "Pests rose from 3.00 to 9.00 per leaf.",
-        "Pests were found, but no predators.",
+        "Pests were found, but no Predators.",
         "This week has {so_far} of 10 leaves so far.",
       ]
 
       expect screen.texts(css(".why"))[..2] == [
         "Pests rose from 3.00 to 9.00 per leaf. That's from the week of Feb 15 to that of Feb 22.",
-        "Pests were found, but no predators.",
+        "Pests were found, but no Predators.",
       ]
     }
 
     report(bo, bay_id, "2027-03-01", 1, 0, 0)
     expect badge(overview) == "Turning the corner" and badge(screen) == "Turning the corner"
     expect reasons(overview, "North")
-      == ["Pests fell from 9.00 to 0.00 per leaf.", "No pests were found."]
+      == ["Pests fell from 9.00 to 0.00 per leaf.", "No Pests were found."]
   })
 }
 
@@ -63,7 +63,7 @@ test "a thin week warns, and says why, until it's corrected" with test_tabs {
     expect badge(overview) == "Turning the corner"
 
     report(ann, bay_id, "2027-03-01", 3, 2, 0)
-    warning = "This week is thin, but it has pests and no predators."
+    warning = "This week is thin, but it has Pests and no Predators."
     expect badge(overview) == "One to watch" and badge(screen) == "One to watch"
     expect reasons(overview, "North") == [
       "Pests fell from 0.80 to 0.40 per leaf.",
@@ -88,7 +88,7 @@ test "an earlier thin week's warning names the week, and gives its ratio" with t
     expect reasons(boss.open_tab("/"), "North") == [
       "Pests are at 0.40 per leaf, in the only full week.",
       "Pests per predator: 2, within the limit of 10.",
-      "The week of Feb 22 is thin, but it has 12.5 pests per predator, over the limit of 10.",
+      "The week of Feb 22 is thin, but it has 12.5 Pests per predator, over the limit of 10.",
       "Last had a full week 14 days ago. It needs a fresh count.",
     ]
   })
@@ -143,7 +143,7 @@ test "with no full week, it's too soon to answer, but a thin one still warns" wi
     expect tab.texts(css(".answer")) == ["Too soon", "Too soon", "No"]
     expect tab.texts(css(".why"))[..2]
       == ["No week has enough leaves to go by yet.", "A week needs 10 leaves to tell."]
-    expect tab.is_visible("This week is thin, but it has pests and no predators.")
+    expect tab.is_visible("This week is thin, but it has Pests and no Predators.")
   })
 }
 

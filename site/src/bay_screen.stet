@@ -44,7 +44,7 @@ view BayScreen(
   </header>
   <div class="summary">
     <ChartCard pest={@pest} bay={@bay.name} span={edit @span}/>
-    <Checklist pest={@pest} today={@history.today}/>
+    <Checklist pest={@pest} is_bay_retired={@bay.status is :retired} today={@history.today}/>
   </div>
   <tabs.Tabs
     id="records"
@@ -57,7 +57,7 @@ view BayScreen(
   </tabs.Tabs>
   <tabs.Panel id="records" class="stack">
     match @show {
-      :weeks => <WeekTable weeks={@pest.trail.weeks} limits={@pest.limits}/>
+      :weeks => <WeekTable pest={@pest}/>
       :counts => <CountTable counts={@history.counts} lists={@history.lists} pest_id={@pest.id}/>
       :releases => <ReleaseTable releases={@released} is_grower={@me.is_grower}/>
     }
@@ -86,7 +86,7 @@ view ChartCard(pest: PestProgress, bay: Str, edit span: Span) {
       <PathChart pest={pest} bay={bay} is_large/>
       <ChartKey limit={pest.limits.pests_per_predator}/>
     } else {
-      <p class="empty">"This bay's path will be drawn here once it has been counted."</p>
+      <p class="empty">"The path of {pest.name} will be drawn here once they've been counted."</p>
     }
   </div>
 }

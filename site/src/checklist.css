@@ -1,3 +1,4 @@
+.card { overflow-wrap: anywhere }
 .conclusion { padding: 0.75rem 1rem; border-radius: var(--radius); font-weight: 600 }
 dl { display: grid; gap: 0; margin: 0 }
 

@@ -1,30 +1,35 @@
-// The three questions that decide a recommendation, each with its answer for one bay.
+// The three questions that decide a recommendation, each with its answer for one pest in a bay.
 import time { Date }
-import ../../share/advice { Status }
 import ../../src/pest_progress { PestProgress }
 import ./figures { short_date }
 import ./wording
 
-table conclusion(status: Status) -> Str {
-  :needs_release => "Pests are rising and predators are too few, so this bay needs a release."
-  :waiting       => "Pests are still ahead, but the last release hasn't had time to work."
-  :watch         => "No release is recommended, but keep an eye on this bay."
-  :needs_count   => "With no full week this week or last, there's no telling who's winning here."
-  :turning       => "The good bugs are winning here. Pests are falling, and within the limit."
-  :under_control => "Pests are within the limit, and haven't been seen to rise."
-  :uncounted     => "There's no advice until this bay has been counted."
-  :retired       => "This bay is retired, so it gets no advice. Its history is kept."
+fn conclusion(progress: PestProgress, is_bay_retired: Bool) -> Text {
+  (pest, predator) = (progress.name, progress.predator)
+  match progress.advice.status {
+    :needs_release => "{pest} are rising and {predator} are too few, so this bay needs a release."
+    :waiting =>
+      "{pest} are still ahead, but the last release of {predator} hasn't had time to work."
+    :watch => "No release is recommended for {pest}, but keep an eye on this bay."
+    :needs_count =>
+      "With no full week for {pest} this week or last, there's no telling who's winning here."
+    :turning => "{predator} are winning here. {pest} are falling, and within the limit."
+    :under_control => "{pest} are within the limit, and haven't been seen to rise."
+    :uncounted => "There's no advice on {pest} until they've been counted in this bay."
+    :retired if is_bay_retired => "This bay is retired, so it gets no advice. Its history is kept."
+    :retired => "This pest is retired, so it gets no advice. Its history is kept."
+  }
 }
 
-pub view Checklist(pest: PestProgress, today: Date) {
+pub view Checklist(pest: PestProgress, is_bay_retired: Bool, today: Date) {
   advice = pest.advice
 
   <div class="card stack {advice.status.name}">
-    <p class="conclusion toned">{conclusion(advice.status)}</p>
+    <p class="conclusion toned">{conclusion(pest, is_bay_retired)}</p>
     if not pest.trail.weeks.is_empty() and advice.status is not :retired {
       <dl>
         <Question
-          text="Are pests rising?"
+          text="Are {pest.name} rising?"
           answer={if advice.trend is :unknown { none } else { advice.trend is :rising }}
         >
           {wording.trend_sentence(pest)}
@@ -33,11 +38,11 @@ pub view Checklist(pest: PestProgress, today: Date) {
           }
         </Question>
         <Question
-          text="Are predators too few?"
+          text="Are {pest.predator} too few?"
           answer={if pest.trail.full_weeks.is_empty() { none } else { advice.exceeds_ratio }}
         >
           match pest.trail.full_weeks.last() {
-            some(latest) => "{wording.ratio_sentence(latest, pest.limits.pests_per_predator)}"
+            some(latest) => "{wording.ratio_sentence(pest, latest)}"
             none => "A week needs {pest.limits.min_leaves.with_commas()} leaves to tell."
           }
         </Question>

@@ -73,12 +73,19 @@
 .bay h2 a:hover { text-decoration: underline }
 .bay footer { display: flex; gap: 0.5rem; margin-top: auto }
 
+.pests { display: grid; grid-template-columns: minmax(0, 1fr); gap: 0.25rem; margin: 0; font-size: 0.875rem }
+.pests > div { display: flex; align-items: start; justify-content: space-between; gap: 0.75rem }
+.pests dt { color: var(--foreground); font-size: inherit; font-weight: 400; overflow-wrap: anywhere }
+.pests .charted dt { font-weight: 600 }
+.pests dd { display: flex; flex: none; align-items: center; gap: 0.25rem; margin: 0; color: var(--tone) }
+
 .reasons {
   display: grid;
   gap: 0.125rem;
   margin: 0;
   padding: 0;
   font-size: 0.875rem;
+  overflow-wrap: anywhere;
   list-style: none;
 }
 

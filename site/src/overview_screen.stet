@@ -1,6 +1,5 @@
 // The first screen, which shows every bay in use, with those that most need help first.
 import icons { Icon }
-import locale
 import time { Date }
 import ../../share/limits { Ratio }
 import ../../share/lists { Lists }
@@ -38,7 +37,7 @@ fn shared_ratio(lists: Lists) -> Ratio? {
 }
 
 view Headline(overview: Overview) {
-  needy = overview.bays.filter(bay => bay.status is :needs_release).map(bay => bay.name)
+  recommendations = wording.recommendations(overview.bays, overview.lists)
 
   <div class="headline">
     <div>
@@ -48,10 +47,10 @@ view Headline(overview: Overview) {
       </h1>
       <p>
         "Week of {short_date(overview.today.monday())}. "
-        if needy.is_empty() {
+        if recommendations.is_empty() {
           "No release is recommended."
         } else {
-          <strong>"A release is recommended in {locale.list(needy)}."</strong>
+          <strong>{recommendations.join(" ")}</strong>
         }
       </p>
     </div>
@@ -96,11 +95,19 @@ view BayCard(bay: BayProgress, lists: Lists, today: Date, is_grower: Bool) {
       <h2><a href="/bays/{bay.id}">{bay.name}</a></h2>
       <StatusBadge status={status}/>
     </header>
+    <dl class="pests">
+      for listed in bay.pests {
+        <div class={listed.advice.status.name} class.charted={listed.id == pest.id}>
+          <dt>{listed.name}</dt>
+          <dd><StatusIcon status={listed.advice.status}/>{wording.label(listed.advice.status)}</dd>
+        </div>
+      }
+    </dl>
     if not pest.trail.weeks.is_empty() { <PathChart pest={pest} bay={bay.name}/> }
     <ul class="reasons">
       <li>{wording.trend_sentence(pest)}</li>
       if pest.trail.full_weeks.last() is some(latest) {
-        <li>{wording.ratio_sentence(latest, pest.limits.pests_per_predator)}</li>
+        <li>{wording.ratio_sentence(pest, latest)}</li>
       }
       if wording.progress_sentence(pest.trail.weeks, pest.limits.min_leaves, today)
           is some(progress) {

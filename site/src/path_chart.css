@@ -1,5 +1,5 @@
 .chart { display: grid; margin: 0 }
-.axis-title { color: var(--muted-foreground); font-size: 0.75rem }
+.axis-title { color: var(--muted-foreground); font-size: 0.75rem; overflow-wrap: anywhere }
 .axis-title.across { text-align: end }
 
 /* The numbers on the axes are drawn in these margins. */

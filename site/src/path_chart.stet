@@ -1,6 +1,6 @@
 // Draws a pest's weekly path in a bay, on a chart of pests against predators.
 import locale
-import ../../share/limits { MinLeaves, Ratio }
+import ../../share/limits { Ratio }
 import ../../src/pest_progress { PestProgress }
 import ./figures { leaves_text, per_leaf, ratio_text, short_date }
 import ./plot { Axis, Place, Plot, Point }
@@ -47,7 +47,7 @@ pub view PathChart(pest: PestProgress, bay: Str, is_large: Bool = false) {
   )
 
   <figure class="chart {pest.advice.status.name}" class.large={is_large}>
-    <span class="axis-title">"↑ Pests per leaf"</span>
+    <span class="axis-title">"↑ {pest.name} per leaf"</span>
     <svg class="area" role="img" aria-label="The weekly path of {pest.name} in {bay}">
       <Zones limit_end={@drawn.limit_end}/>
       <Grid predators={@drawn.predators} pests={@drawn.pests}/>
@@ -55,15 +55,11 @@ pub view PathChart(pest: PestProgress, bay: Str, is_large: Bool = false) {
         <Step from={@drawn.points[i - 1].place} to={@drawn.points[i].place}/>
       }
       for i, point in @drawn.points key point.week.monday {
-        <Dot
-          point={point}
-          is_latest={i == @drawn.points.size - 1}
-          min_leaves={pest.limits.min_leaves}
-        />
+        <Dot pest={pest} point={point} is_latest={i == @drawn.points.size - 1}/>
       }
       if is_large { <EndLabels drawn={@drawn}/> }
     </svg>
-    <span class="axis-title across">"Predators per leaf →"</span>
+    <span class="axis-title across">"{pest.predator} per leaf →"</span>
   </figure>
 }
 
@@ -109,10 +105,10 @@ view Step(from: Place, to: Place) {
   }
 }
 
-view Dot(point: Point, is_latest: Bool, min_leaves: MinLeaves) {
+view Dot(pest: PestProgress, point: Point, is_latest: Bool) {
+  min_leaves = pest.limits.min_leaves
   (week, x, y) = (point.week, point.place.x.to_fixed(1), point.place.y.to_fixed(1))
-  found =
-    "{per_leaf(week.pests_per_leaf())} pests and {per_leaf(week.predators_per_leaf())} predators"
+  found = "{per_leaf(week.pests_per_leaf())} {pest.name} and {per_leaf(week.predators_per_leaf())} {pest.predator}"
   is_thin = not week.is_full(min_leaves)
   thin_note: Text = if is_thin { ". Thin, with {leaves_text(week, min_leaves)}" } else { "" }
 

@@ -1,18 +1,19 @@
-// The figures behind a bay's chart.
+// The figures behind a pest's chart.
 import fields
 import locale
 import extra/data_table
 import ../../share/advice
-import ../../share/limits { Limits, MinLeaves, Ratio }
+import ../../share/limits { MinLeaves, Ratio }
 import ../../share/pooling { Week }
+import ../../src/pest_progress { PestProgress }
 import ./figures { leaves_text, per_leaf, pests_per_predator }
 
 data WeekRow { week: Week, pests_per_leaf: F64, predators_per_leaf: F64 }
 
 WeekRow is fields.Fields
 
-pub view WeekTable(weeks: List<Week>, limits: Limits) {
-  live rows = weeks.map(week => WeekRow {
+pub view WeekTable(pest: PestProgress) {
+  live rows = pest.trail.weeks.map(week => WeekRow {
     week,
     pests_per_leaf: week.pests_per_leaf(),
     predators_per_leaf: week.predators_per_leaf(),
@@ -21,11 +22,11 @@ pub view WeekTable(weeks: List<Week>, limits: Limits) {
   live columns = [
     data_table.column("week.monday", "Week of"),
     data_table.column("week.leaves", "Leaves"),
-    data_table.column("week.pests", "Pests"),
-    data_table.column("week.predators", "Predators"),
-    data_table.column("pests_per_leaf", "Pests per leaf"),
-    data_table.column("predators_per_leaf", "Predators per leaf"),
-    data_table.column("ratio", "Pests per predator", numeric: true, has_data: false),
+    data_table.column("week.pests", pest.name),
+    data_table.column("week.predators", pest.predator),
+    data_table.column("pests_per_leaf", "{pest.name} per leaf"),
+    data_table.column("predators_per_leaf", "{pest.predator} per leaf"),
+    data_table.column("ratio", "{pest.name} per predator", numeric: true, has_data: false),
   ]
 
   live table =
@@ -34,15 +35,15 @@ pub view WeekTable(weeks: List<Week>, limits: Limits) {
   <data_table.Table table={@table} label="Pooled weeks" empty="No week has been counted yet.">
     view cell(row, field) {
       match field {
-        "week.monday" => <WeekCell week={row.week} min_leaves={limits.min_leaves}/>
+        "week.monday" => <WeekCell week={row.week} min_leaves={pest.limits.min_leaves}/>
         "pests_per_leaf" => "{per_leaf(row.pests_per_leaf)}"
         "predators_per_leaf" => "{per_leaf(row.predators_per_leaf)}"
-        "ratio" => <RatioCell week={row.week} limit={limits.pests_per_predator}/>
+        "ratio" => <RatioCell week={row.week} limit={pest.limits.pests_per_predator}/>
         else => "{@table.cell_text(row, field)}"
       }
     }
   </data_table.Table>
-  if not weeks.is_empty() { <data_table.Footer table={@table}/> }
+  if not pest.trail.weeks.is_empty() { <data_table.Footer table={@table}/> }
 }
 
 view WeekCell(week: Week, min_leaves: MinLeaves) {

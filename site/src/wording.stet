@@ -1,10 +1,12 @@
-// Puts the advice for a bay into words, with the figures that it rests on.
+// Puts the advice for a pest in a bay into words, with the figures that it rests on.
 import locale
 import time { Date }
 import ../../share/advice { Status }
-import ../../share/limits { MinLeaves, Ratio }
+import ../../share/limits { MinLeaves }
+import ../../share/lists { Lists }
 import ../../share/pooling { Week }
 import ../../src/pest_progress { PestProgress }
+import ../../src/progress { BayProgress }
 import ./figures { leaves_text, per_leaf, pests_per_predator, ratio_text, short_date }
 
 pub table label(status: Status) -> Str {
@@ -33,32 +35,45 @@ pub fn verdict(statuses: [Status]) -> Text {
   "In {winning} of {statuses.size} bays."
 }
 
+// A sentence for each predator that's recommended, with the bays that need it.
+pub fn recommendations(bays: [BayProgress], lists: Lists) -> List<Text> {
+  var sentences = List<Text>()
+  for id, predator in lists.predators {
+    needy = bays.filter(bay => bay.recommended.has(id)).map(bay => bay.name)
+    if needy.is_empty() { continue }
+    sentences.push("A release of {predator.name} is recommended in {locale.list(needy)}.")
+  }
+
+  sentences
+}
+
 pub fn trend_sentence(pest: PestProgress) -> Text {
-  if pest.trail.weeks.is_empty() { return "Nobody has counted this bay yet." }
+  if pest.trail.weeks.is_empty() { return "Nobody has counted {pest.name} in this bay yet." }
   latest = pest.trail.full_weeks.last() else return "No week has enough leaves to go by yet."
   now = per_leaf(latest.pests_per_leaf())
   if pest.trail.weeks.size == 1 {
-    return "Pests are at {now} per leaf, in the first week counted."
+    return "{pest.name} are at {now} per leaf, in the first week counted."
   }
 
   [earlier, _] =
-    pest.trail.full_weeks else return "Pests are at {now} per leaf, in the only full week."
+    pest.trail.full_weeks else return "{pest.name} are at {now} per leaf, in the only full week."
   then = per_leaf(earlier.pests_per_leaf())
-  if pest.advice.trend is :level { return "Pests are level at {now} per leaf." }
+  if pest.advice.trend is :level { return "{pest.name} are level at {now} per leaf." }
 
   verb = if pest.advice.trend is :rising { "rose" } else { "fell" }
   if now == then {
-    return "Pests {verb} by less than {locale.number(0.01)}, to {now} per leaf."
+    return "{pest.name} {verb} by less than {locale.number(0.01)}, to {now} per leaf."
   }
 
-  "Pests {verb} from {then} to {now} per leaf."
+  "{pest.name} {verb} from {then} to {now} per leaf."
 }
 
-pub fn ratio_sentence(week: Week, limit: Ratio) -> Text {
-  if week.pests == 0 { return "No pests were found." }
-  if week.predators == 0 { return "Pests were found, but no predators." }
+pub fn ratio_sentence(pest: PestProgress, week: Week) -> Text {
+  limit = pest.limits.pests_per_predator
+  if week.pests == 0 { return "No {pest.name} were found." }
+  if week.predators == 0 { return "{pest.name} were found, but no {pest.predator}." }
   side = if advice.exceeds(week, limit) { "over" } else { "within" }
-  "Pests per predator: {pests_per_predator(week, limit)}, {side} the limit of {ratio_text(limit)}."
+  "{pest.name} per predator: {pests_per_predator(week, limit)}, {side} the limit of {ratio_text(limit)}."
 }
 
 // Says how far this week has got, if it has counts but is thin.
@@ -80,17 +95,20 @@ pub fn thin_warning(pest: PestProgress, today: Date) -> Text? {
   }
 
   if week.predators == 0 {
-    return "{subject} is thin, but it has pests and no predators."
+    return "{subject} is thin, but it has {pest.name} and no {pest.predator}."
   }
 
-  "{subject} is thin, but it has {pests_per_predator(week, limit)} pests per predator, over the limit of {ratio_text(limit)}."
+  "{subject} is thin, but it has {pests_per_predator(week, limit)} {pest.name} per predator, over the limit of {ratio_text(limit)}."
 }
 
 pub fn release_sentence(pest: PestProgress, today: Date) -> Text {
-  released = pest.release_days.last() else return "No predators have been released here."
+  released = pest.release_days.last() else return "No {pest.predator} have been released here."
   ends = today.plus_days(pest.advice.days_to_wait) else today
-  if ends == today { return "The last release was on {locale.date(released)}." }
-  "Released on {short_date(released)}, so not recommended again before {short_date(ends)}."
+  if ends == today {
+    return "The last release of {pest.predator} was on {locale.date(released)}."
+  }
+
+  "{pest.predator} released on {short_date(released)}, so not recommended again before {short_date(ends)}."
 }
 
 // Says why the advice may be out of date, if it may be.
