@@ -6,13 +6,14 @@ import server/scenarios { TestClient, wait }
 import ../share/advice { Status }
 import ../share/reports { Report }
 import ./account { grower, joined }
+import ./bays { retire }
 import ./insects {
   add_tuta, edit_pest, macrolophus, mites, phytoseiulus, retire_pest, tuta, whitefly,
 }
 import ./main { play }
-import ./progress { BayProgress, reasons }
+import ./progress { BayProgress, reasons, table_row }
 import ./releases { release }
-import ./tallies { bay_1, report_all }
+import ./tallies { bay_1, report_all, tally_labels }
 import ./counts
 
 with scenarios
@@ -227,5 +228,96 @@ test "the headline gives the all-clear only once every pest has been counted" wi
     report_all(boss, bay_id, "2027-03-01", 4, [none, 0], [none, 0])
     wait(5s)
     expect tab.has_text(css("h1"), "Yes, everywhere.")
+  })
+}
+
+// ## A bay's own screen
+
+fn choose_pest(tab: BrowserTab, name: Str) { tab.click(css(".pest-label > span", text: name)) }
+
+test "a bay's screen opens on the most urgent pest, and offers the others" with test_tabs {
+  play(() => {
+    boss = grower()
+    bay_id = mites_rising(boss)
+    release(boss, bay_id, "2027-02-22", predator_id: macrolophus)
+    tab = boss.open_tab("/bays/{bay_id}")
+    expect tab.texts(css(".pest-label"))
+      == ["Whitefly Turning the corner", "Mites Release recommended"]
+    expect tab.texts(css(".conclusion"))
+      == ["Mites are rising and Phytoseiulus are too few, so this bay needs a release."]
+    expect tab.texts(css(".why"))[2] == "No Phytoseiulus have been released here."
+    expect tab.texts(css("th"))[2..]
+      == ["Mites", "Phytoseiulus", "Mites per leaf", "Phytoseiulus per leaf", "Mites per predator"]
+    expect table_row(tab, 1) == ["Mar 1, 2027", "50", "60", "5", "1.20", "0.10", "12"]
+    expect tab.count(css(".chart .released")) == 0
+
+    choose_pest(tab, "Whitefly")
+    if each(false, true) { tab.reload() }
+    expect tab.texts(css("header .badge")) == ["Release recommended"]
+    expect tab.texts(css("dt"))
+      == ["Are Whitefly rising?", "Are Macrolophus too few?", "Is it in a waiting period?"]
+    expect tab.texts(css(".answer")) == ["No", "No", "Yes"]
+    expect tab.texts(css(".key li"))[0] == "Over 10 pests per predator"
+    expect table_row(tab, 1) == ["Mar 1, 2027", "50", "40", "20", "0.80", "0.40", "2"]
+    expect tab.count(css(".chart .released")) == 1
+  })
+}
+
+test "a retired pest's weeks can still be seen, but it isn't counted" with test_tabs {
+  play(() => {
+    boss = grower()
+    bay_id = mites_rising(boss)
+    add_tuta(boss)
+    for id in [mites, tuta] { retire_pest(boss, id) }
+    tab = boss.open_tab("/bays/{bay_id}")
+    expect tab.texts(css("header .badge")) == ["Turning the corner"]
+    expect tab.texts(css(".pest-label")) == ["Whitefly Turning the corner", "Mites Retired"]
+    choose_pest(tab, "Mites")
+    expect tab.is_visible("This pest is retired, so it gets no advice. Its history is kept.")
+    expect tab.count(css(".dot")) == 2 and tab.texts(css(".answer")).is_empty()
+    expect table_row(tab, 2)[..4] == ["Feb 22, 2027", "50", "10", "4"]
+
+    tab.click("Report a count")
+    expect tally_labels(tab) == ["Whitefly", "Macrolophus"]
+  })
+}
+
+test "a retired bay opens on a pest that it offers" with test_tabs {
+  play(() => {
+    boss = grower()
+    bay_id = bay_1(boss)
+    report_all(boss, bay_id, "2027-03-01", 10, [none, 3], [none, 1])
+    retire_pest(boss, whitefly)
+    retire(boss, bay_id)
+    tab = boss.open_tab("/bays/{bay_id}?pest={each(0, 9)}")
+    expect tab.texts(css(".axis-title"))[0] == "↑ Mites per leaf"
+    expect tab.is_visible("This bay is retired, so it gets no advice. Its history is kept.")
+  })
+}
+
+test "the release form starts on the recommended predator, if there's just one" with test_tabs {
+  play(() => {
+    boss = grower()
+    bay_id = mites_rising(boss)
+    tab = boss.open_tab(each("/", "/bays/{bay_id}"))
+    tab.click("Record a release in Bay 1")
+    expect tab.value("Predator") == "{phytoseiulus}"
+
+    // Whitefly is recommended too now, which changes the next form but not this one.
+    report_all(boss, bay_id, "2027-03-01", 10, [900], [0])
+    wait(5s)
+    expect tab.value("Predator") == "{phytoseiulus}"
+    tab.click("Cancel")
+    tab.click("Record a release in Bay 1")
+    expect tab.value("Predator") == ""
+
+    tab.type("Predator", "Macrolophus")
+    tab.type("Predators released", "500")
+    tab.click("Save release")
+    tab.click("Record a release in Bay 1")
+    expect tab.value("Predator") == "{phytoseiulus}" and tab.count(css("dialog .alert")) == 0
+    tab.type("Predator", "Macrolophus")
+    expect tab.texts(css("dialog .alert"))
+      == ["Macrolophus released on Mar 1, so not recommended again before Mar 15."]
   })
 }

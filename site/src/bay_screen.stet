@@ -1,19 +1,20 @@
-// One bay's chart, the reasons for its advice, and the records behind them.
+// One bay, with each pest's chart, the reasons for its advice, and the records behind them.
 import icons { Icon }
 import locale
 import widgets/tabs
 import ../../src/account
 import ../../src/pest_progress { PestProgress }
-import ../../src/progress { Span }
-import ../../src/releases
+import ../../src/progress { BayProgress, History, Span }
+import ../../src/releases { ListedRelease }
 import ./checklist { Checklist }
 import ./count_table { CountTable }
 import ./layout { Shell }
 import ./path_chart { ChartKey, PathChart }
 import ./release_form { RecordRelease }
 import ./release_table { ReleaseTable }
-import ./status_badge { StatusBadge }
+import ./status_badge { StatusBadge, StatusIcon }
 import ./week_table { WeekTable }
+import ./wording
 
 table Records | label: Str {
   weeks       | "Pooled weeks"
@@ -23,6 +24,7 @@ table Records | label: Str {
 
 view BayScreen(
   id: Text,
+  edit pest: Int? = none,
   edit span: Span = :quarter,
   edit show: Records = :weeks,
 ) at "/bays/{id}" in Shell {
@@ -30,7 +32,11 @@ view BayScreen(
   live released = await Server.releases.list(id)
   live history = await Server.progress.history(id, @span)
   live bay = @history.bay
-  live pest = @bay.pests[@bay.most_urgent]
+
+  // A retired pest is only offered where it has some history.
+  live offered =
+    @bay.pests.filter(it => @history.lists.has_pest_in_use(it.id) or not it.trail.weeks.is_empty())
+  live shown = @offered.first_where(it => it.id == @pest) else opening(@bay, @offered)
 
   <title>{@bay.name}</title>
   <header>
@@ -42,9 +48,69 @@ view BayScreen(
       }
     }
   </header>
+  if @offered.size > 1 {
+    <tabs.Tabs
+      id="pests"
+      class="pest-tabs"
+      aria-label="Pests"
+      items={@offered.map(it => it.id)}
+      selected={@shown.id}
+      on.select={@pest = value}
+    >
+      view label(pest_id) {
+        if @offered.first_where(it => it.id == pest_id) is some(offered) {
+          <PestLabel pest={offered}/>
+        }
+      }
+    </tabs.Tabs>
+    <tabs.Panel id="pests" class="stack details">
+      <PestDetails
+        history={@history}
+        pest={@shown}
+        released={@released}
+        is_grower={@me.is_grower}
+        span={edit @span}
+        show={edit @show}
+      />
+    </tabs.Panel>
+  } else {
+    <PestDetails
+      history={@history}
+      pest={@shown}
+      released={@released}
+      is_grower={@me.is_grower}
+      span={edit @span}
+      show={edit @show}
+    />
+  }
+}
+
+// In a retired bay, the first pest is as urgent as any, and it may not be offered.
+fn opening(bay: BayProgress, offered: [PestProgress]) -> PestProgress {
+  if bay.status is :retired { offered[0] } else { bay.pests[bay.most_urgent] }
+}
+
+view PestLabel(pest: PestProgress) {
+  status = pest.advice.status
+
+  <span class="pest-label {status.name}">
+    <span>{pest.name}</span>
+    " "
+    <small><StatusIcon status={status}/>{wording.label(status)}</small>
+  </span>
+}
+
+view PestDetails(
+  history: History,
+  pest: PestProgress,
+  released: List<ListedRelease>,
+  is_grower: Bool,
+  edit span: Span,
+  edit show: Records,
+) {
   <div class="summary">
-    <ChartCard pest={@pest} bay={@bay.name} span={edit @span}/>
-    <Checklist pest={@pest} is_bay_retired={@bay.status is :retired} today={@history.today}/>
+    <ChartCard pest={pest} bay={history.bay.name} span={edit @span}/>
+    <Checklist pest={pest} is_bay_retired={history.bay.status is :retired} today={history.today}/>
   </div>
   <tabs.Tabs
     id="records"
@@ -57,9 +123,9 @@ view BayScreen(
   </tabs.Tabs>
   <tabs.Panel id="records" class="stack">
     match @show {
-      :weeks => <WeekTable pest={@pest}/>
-      :counts => <CountTable counts={@history.counts} lists={@history.lists} pest_id={@pest.id}/>
-      :releases => <ReleaseTable releases={@released} is_grower={@me.is_grower}/>
+      :weeks => <WeekTable pest={pest}/>
+      :counts => <CountTable counts={history.counts} lists={history.lists} pest_id={pest.id}/>
+      :releases => <ReleaseTable releases={released} is_grower={is_grower}/>
     }
   </tabs.Panel>
 }
