@@ -25,7 +25,18 @@ pub fn Lists.has_predator_in_use(self, predator_id: Int) -> Bool {
 
 pub fn Lists.pest_ids(self) -> List<Int> { List.filled_by(@pests.size, id => id) }
 
-pub fn Lists.pests_in_use(self) -> List<Int> { @pest_ids().filter(id => @has_pest_in_use(id)) }
+pub fn Lists.pests_in_use(self) -> List<Int> {
+  claim @are_pests_in_use(result)
+
+  @pest_ids().filter(id => @has_pest_in_use(id))
+}
+
+// Whether these are the ids of each pest in use and no other, in the order that they're listed.
+pub spec fn Lists.are_pests_in_use(self, ids: [Int]) -> Bool {
+  ids.strictly_sorted((a, b) => a < b)
+    and (every id in ids { 0 <= id < @pests.size })
+    and every id in 0..@pests.size { ids.has(id) != @pests[id].is_retired }
+}
 
 pub fn Lists.predators_in_use(self) -> List<Int> {
   List.filled_by(@predators.size, id => id).filter(id => @has_predator_in_use(id))

@@ -30,6 +30,7 @@ fieldset[name=code] { display: contents }
 .pair { display: grid; grid-template-columns: repeat(2, minmax(0, 1fr)); gap: 1rem }
 .list > li:has(> .avatar) { column-gap: 0.75rem }
 .list > li > div { min-width: 0; overflow-wrap: anywhere }
+dialog, .toast, .field-error, .form-error, #notices { overflow-wrap: anywhere }
 .actions { display: flex; justify-content: end; gap: 0.25rem }
 .columns.spaced { --gap: 3rem }
 

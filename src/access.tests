@@ -2,6 +2,7 @@ import server/access_test { Customer }
 import server/scenarios { anonymous }
 import server/two_worlds
 import ../share/limits { Limits }
+import ../share/lists { Predator }
 import ./account { grower, joined }
 import ./counts { report }
 import ./insects { name_first, retire_pest, set_limits }
@@ -9,6 +10,7 @@ import ./main { play }
 import ./people { id_of, invited, seen_as }
 import ./progress { troubled_bay }
 import ./releases { release }
+import ./tallies { report_all }
 import ./bays
 
 // The greenhouse's records are shared by all who work there. So this looks for a way in for a
@@ -66,6 +68,9 @@ fn set_up_users(name: Str) -> Customer {
   boss.send(Server.people.withdraw(id_of(boss, "no-{name}"), seen_as(:worker)))
   bay_id = boss.send(Server.bays.add("Bay of {name}"))
   report(worker, bay_id, "2027-03-01", 10, 20, 1)
+  predator = Predator { name: "Second predator of {name}", waiting_days: 7 }
+  _ = boss.send(Server.insects.add_pest("Second pest of {name}", 5, :new(predator)))
+  report_all(worker, bay_id, "2027-03-01", 10, [20, 3], [1, 2])
   release(boss, bay_id, "2027-03-01")
   name_first(boss, "Pest of {name}", "Predator of {name}")
   retire_pest(boss, boss.send(Server.insects.add_pest("Old pest of {name}", 5, :listed(0))))

@@ -6,7 +6,7 @@ import server/backend { Now, Tx, User }
 import ../share/limits { MinLeaves }
 import ../share/lists { Lists }
 import ../share/pooling { Week }
-import ../share/reports { Report }
+import ../share/reports { Report, tally }
 import ./account
 import ./bays { ListedBay }
 import ./entries
@@ -20,15 +20,16 @@ import ./weeks { pooled_week, samples_in }
 // What someone needs in order to go and count: which bays are left this week, and what to look for.
 pub data Round { today: Date, lists: Lists, min_leaves: MinLeaves, stops: List<Stop> }
 
-// `week` is what everyone has found in the bay this week, and `counters` is their names.
-pub data Stop { key bay_id: Text, name: Text, week: Week?, counters: List<Text> }
+// `pests` has each pest in use, in the order that they're listed.
+pub data Stop { key bay_id: Text, name: Text, pests: List<PestWeek> }
+
+// `week` is what everyone has found of a pest in the bay this week, and `counters` is their names.
+pub data PestWeek { key id: Int, week: Week?, counters: List<Text> }
 
 export query round(user: User, db: State, now: Now) -> Round {
-  claim succeeds and result.today == db.today(now)
+  claim succeeds and result.today == db.today(now) and result.lists == db.saved_lists()
   claim succeeds and result.min_leaves == db.saved_settings().min_leaves
-  claim succeeds and every stop in result.stops {
-    is_total(stop.week, in_week(db.saved_samples(stop.bay_id, 0), result.today.monday()))
-  }
+  claim succeeds and every stop in result.stops { has_each_week(stop, db, result.today.monday()) }
 
   // The count form offers these, so they're each bay that's in use, once, under its own name.
   claim succeeds and result.stops.all_distinct(stop => stop.bay_id)
@@ -38,20 +39,38 @@ export query round(user: User, db: State, now: Now) -> Round {
   }
 
   (today, lists) = (db.today(now), db.lists(user))
-  stops = bays.in_use(user, db).map(bay => stop_at(user, db, bay, today.monday()))
+  stops = bays.in_use(user, db).map(bay => stop_at(user, db, lists, bay, today.monday()))
   Round { today, lists, min_leaves: db.settings(user).min_leaves, stops }
 }
 
-fn stop_at(user: User, db: State, bay: ListedBay, monday: Date) -> Stop {
-  claim result.bay_id == bay.id and result.name == bay.name
-  claim is_total(result.week, in_week(db.saved_samples(bay.id, 0), monday))
+spec fn has_each_week(stop: Stop, db: State, monday: Date) -> Bool {
+  db.saved_lists().are_pests_in_use(stop.pests.map(pest => pest.id)) and every pest in stop.pests {
+    is_total(pest.week, in_week(db.saved_samples(stop.bay_id, pest.id), monday))
+  }
+}
+
+fn stop_at(user: User, db: State, lists: Lists, bay: ListedBay, monday: Date) -> Stop {
+  proved require lists == db.saved_lists()
+  claim result.bay_id == bay.id and result.name == bay.name and has_each_week(result, db, monday)
 
   counts = db.counts_in(user, bay.id, monday)
-  author_ids = Set.of(counts.map(((_, count)) => count.author_id))
-  var counters = List<Text>()
-  for id in author_ids { counters.push(account.name_of(db, id)) }
-  week = pooled_week(samples_in(counts, 0, 0), monday)
-  Stop { bay_id: bay.id, name: bay.name, week, counters: counters.sorted() }
+  pests = lists.pests_in_use().map(id => PestWeek {
+    id,
+    week: pooled_week(samples_in(counts, id, lists.pests[id].predator_id), monday),
+    counters: counters_of(db, counts, id),
+  })
+
+  Stop { bay_id: bay.id, name: bay.name, pests }
+}
+
+fn counters_of(db: State, counts: [(Text, Count)], pest_id: Int) -> List<Text> {
+  var author_ids = Set<Text>(), names = List<Text>()
+  for (_, count) in counts {
+    if tally(count.report.pests, pest_id) is not none { author_ids.add(count.author_id) }
+  }
+
+  for id in author_ids { names.push(account.name_of(db, id)) }
+  names.sorted()
 }
 
 pub data ListedCount {

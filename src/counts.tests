@@ -25,7 +25,7 @@ pub fn report(who: TestClient, bay_id: Str, on: Str, leaves: Int, pests: Int, pr
 
 // What the first bay has for this week, as its leaves, pests and predators.
 fn pooled(client: TestClient) -> (Int, Int, Int)? {
-  week = copy (try client.send(Server.counts.round()).stops[0].week)
+  week = copy (try client.send(Server.counts.round()).stops[0].pests[0].week)
   (week.leaves, week.pests, week.predators)
 }
 
@@ -41,7 +41,7 @@ test "a week's counts of a bay are pooled, without other weeks' or other bays'" 
     report(ann, north, "2027-03-01", 5, 1, 1)
     report(boss, south, "2027-03-01", 3, 300, 3)
     expect pooled(ann) == (105, 141, 21)
-    expect ann.send(Server.counts.round()).stops[0].counters == ["ann", "bo"]
+    expect ann.send(Server.counts.round()).stops[0].pests[0].counters == ["ann", "bo"]
   })
 }
 
@@ -156,7 +156,7 @@ test "two workers count a bay, and both see the pooled figures" with test_tabs {
 
     figures: List<Text> = ["1.40 pests per leaf", "0.20 predators per leaf"]
     expect becomes_true(5s, () => ann.texts(css(".found span")) == figures)
-    expect ann.texts(css(".round small")) == ["100 leaves, by ann and bo", "Not counted yet"]
+    expect ann.texts(css(".round small")) == ["Pests: 100 leaves, by ann and bo", "Not counted yet"]
     expect ann.is_visible("Week of Mar 1") and ann.is_visible("1 of 2 bays counted")
   })
 }
@@ -174,20 +174,20 @@ test "the round, the card and the screen show how far a thin week has got" with 
     for (leaves, so_far) in [(1, "1 of 10 leaves"), (8, "9 of 10 leaves")] {
       report(ann, bay_id, "2027-03-01", leaves, 0, 0)
       wait(5s)
-      expect round.texts(css(".round small")) == ["{so_far}, by ann"]
+      expect round.texts(css(".round small")) == ["Pests: {so_far}, by ann"]
       expect round.is_visible("0 of 1 bay counted") and round.count(css("li.done")) == 0
       for tab in [overview, screen] { expect tab.is_visible("This week has {so_far} so far.") }
     }
 
     report(ann, bay_id, "2027-03-01", 1, 0, 0)
     wait(5s)
-    expect round.texts(css(".round small")) == ["10 leaves, by ann"]
+    expect round.texts(css(".round small")) == ["Pests: 10 leaves, by ann"]
     expect round.is_visible("1 of 1 bay counted") and round.count(css("li.done")) == 1
     for tab in [overview, screen] { expect not tab.has_text(css("main"), "so far") }
 
     set_limits(boss, Limits { min_leaves: 1_000 })
     wait(5s)
-    expect round.texts(css(".round small")) == ["10 of 1,000 leaves, by ann"]
+    expect round.texts(css(".round small")) == ["Pests: 10 of 1,000 leaves, by ann"]
     expect round.is_visible("0 of 1 bay counted")
   })
 }
@@ -237,7 +237,8 @@ test "a count goes to the bay that was chosen for it, however the worker got the
       tab.click("Save count")
     }
 
-    expect boss.send(Server.counts.round()).stops.map(stop => stop.week?.leaves else 0) == [1, 2]
+    expect boss.send(Server.counts.round()).stops.map(stop => stop.pests[0].week?.leaves else 0)
+      == [1, 2]
   })
 }
 

@@ -1,9 +1,11 @@
 // A greenhouse for scenes and screenshots, with a bay in every status on Monday, March 1, 2027.
 import server/scenarios { TestClient }
+import ../share/lists { Predator }
 import ../share/pooling { day }
 import ./account { grower, joined }
 import ./insects { name_first }
 import ./releases { release }
+import ./tallies { report_all }
 import ./bays
 import ./counts { report }
 
@@ -37,5 +39,23 @@ fn Crew.add_bay(self, name: Str, weeks: [(Int, Int)], ending: Str = "2027-03-01"
     report(@bo, bay_id, "{monday}", 30, pests - pests / 2, predators - predators / 3)
   }
 
+  bay_id
+}
+
+// Lists eight pests and eight predators with the widest names, and adds a bay where all are rising.
+pub fn crowded_bay(boss: TestClient) -> Text {
+  (pest, predator) = ("W".repeat(39), "M".repeat(39))
+  name_first(boss, "{pest}0", "{predator}0")
+  for i in 1..8 {
+    eaten_by = Predator { name: "{predator}{i}", waiting_days: 7 }
+    _ = boss.send(Server.insects.add_pest("{pest}{i}", 5, :new(eaten_by)))
+  }
+
+  bay_id = boss.send(Server.bays.add("W".repeat(40)))
+  for (on, found) in [("2027-02-22", 10), ("2027-03-01", 1_000_000)] {
+    report_all(boss, bay_id, on, 10, List.filled(8, some(found)), List.filled(8, some(1)))
+  }
+
+  release(boss, bay_id, "2027-03-01", predator_id: 7)
   bay_id
 }

@@ -3,7 +3,8 @@ import test_tabs { css, open_tab }
 import server/scenarios
 import ./account { grower, joined }  // so that stet eval has them
 import ./counts { report }
-import ./fixtures { busy_greenhouse }
+import ./fixtures { busy_greenhouse, crowded_bay }
+import ./insects { add_tuta }
 import ./bays
 
 // Starts the server and runs a scene. Put any settings that the server needs here, as in "LIMIT=5".
@@ -30,6 +31,38 @@ test "every screen fits a phone, even with long names" with scenarios, test_tabs
     tab.resize(360, 740)
     for path in ["/", "/count", "/releases", "/settings", "/people", "/account", "/bays/{bay_id}"] {
       tab.visit(path)
+      expect not tab.overflows_horizontally(css("html"))
+    }
+  })
+}
+
+test "every screen fits a phone with eight pests, eight predators and long names"
+    with scenarios, test_tabs {
+  set_time_limit(3m)
+  play(() => {
+    boss = grower()
+    bay_id = crowded_bay(boss)
+    tab = boss.open_tab("/")
+    tab.resize(360, 740)
+    bay = "/bays/{bay_id}"
+    screens: List<(Text, Text?)> = [
+      ("/", some("Record a release in {"W".repeat(40)}")),
+      ("/count", some("Save count")),
+      ("/releases", none),
+      ("/settings", some("Add a pest")),
+      (copy bay, none),
+      ("{bay}?show=counts&pest=7", some("Correct Grower's count of Mar 1")),
+      ("{bay}?show=releases", none),
+    ]
+
+    for (path, button) in screens {
+      tab.visit(path)
+      for box in ["html", ".pest-tabs", "table", ":has(> table)", ".card"] {
+        if tab.count(css(box)) == 1 { expect not tab.overflows_horizontally(css(box)) }
+      }
+
+      tab.click(button else continue)
+      if tab.count(css("dialog")) == 1 { expect not tab.overflows_horizontally(css("dialog")) }
       expect not tab.overflows_horizontally(css("html"))
     }
   })
@@ -73,6 +106,7 @@ test "no screen breaks under random clicks and typing" with scenarios, test_tabs
   set_time_limit(3m)
   play(() => {
     crew = busy_greenhouse()
+    add_tuta(crew.boss)
     each(crew.boss, crew.ann).open_tab(each("/", "/count")).run_random_steps(60)
   })
 }

@@ -5,7 +5,7 @@ import server/scenarios { TestClient, becomes_true, wait }
 import ../share/pooling { day }
 import ../share/reports { Insects }
 import ./account { grower, joined }
-import ./insects { add_tuta, mites, retire_pest, whitefly_and_mites }
+import ./insects { add_tuta, mites, retire_pest, tuta, whitefly_and_mites }
 import ./main { play }
 import ./progress { table_row }
 import ./bays
@@ -167,6 +167,49 @@ test "a form that gains a pest isn't taken to have been begun" with test_tabs {
     tab.show()
     expect becomes_true(5s, () => tab.value("Day") == "2027-03-02")
   })
+}
+
+test "the round has a bay done once every pest's week is full, and says which aren't"
+    with test_tabs {
+  play(() => {
+    (boss, ann, bo) = (grower(), joined("Ann"), joined("Bo"))
+    bay_id = bay_1(boss)
+    report_all(ann, bay_id, "2027-02-28", 50, [5, 5], [5, 5])
+    tab = ann.open_tab("/count")
+    expect round_lines(tab)
+      == ["0 of 1 bay counted", "Not counted yet", "Still needs leaves for Whitefly and Mites"]
+
+    report_all(ann, bay_id, "2027-03-01", 50, [5], [10])
+    whitefly = "Whitefly: 50 leaves, by Ann"
+    expect round_lines(tab) == ["0 of 1 bay counted", "Still needs leaves for Mites", whitefly]
+    report_all(bo, bay_id, "2027-03-01", 6, [none, 0], [none, 3])
+    expect round_lines(tab) == [
+      "0 of 1 bay counted",
+      "Still needs leaves for Mites",
+      whitefly,
+      "Mites: 6 of 10 leaves, by Bo",
+    ]
+    expect tab.texts(css(".found span")) == [
+      "0.10 pests per leaf",
+      "0.20 predators per leaf",
+      "0.00 pests per leaf",
+      "0.50 predators per leaf",
+    ]
+
+    report_all(ann, bay_id, "2027-03-01", 4, [none, 0], [none, 0])
+    done: List<Text> = ["1 of 1 bay counted", whitefly, "Mites: 10 leaves, by Ann and Bo"]
+    expect round_lines(tab) == done and tab.count(css("li.done")) == 1
+    add_tuta(boss)
+    expect round_lines(tab)[..2] == ["0 of 1 bay counted", "Still needs leaves for Tuta"]
+    retire_pest(boss, tuta)
+    expect round_lines(tab) == done
+  })
+}
+
+// What the round says, once the page has caught up.
+fn round_lines(tab: BrowserTab) -> List<Text> {
+  wait(5s)
+  tab.texts(css(".round hgroup p, .round small"))
 }
 
 // ## Corrections

@@ -6,7 +6,7 @@ h2 { margin: 0; font-size: 1rem }
 .empty { overflow-wrap: anywhere }
 
 /* Eight long names don't fit in one row. */
-.pest-tabs { flex-wrap: wrap; height: auto }
+.pest-tabs { flex-wrap: wrap; row-gap: 0; height: auto }
 .pest-tabs :global([role=tab]) { max-width: 100%; height: auto; padding-block: 0.5rem; white-space: normal }
 .pest-label { display: grid; min-width: 0; overflow-wrap: anywhere; text-align: start }
 .pest-label small { display: flex; align-items: center; gap: 0.25rem; color: var(--tone) }

@@ -14,3 +14,9 @@
 .together { display: grid; gap: 0.5rem; padding-top: 1rem; border-top: 1px solid var(--border) }
 .together:not(:has(.tally)) { display: none }
 p { margin: 0 }
+
+/* Beside the buttons, a phone has no room for a name such as Phytoseiulus. */
+@media (max-width: 26rem) {
+  .tally { grid-template-columns: 4rem minmax(0, 1fr) 4rem }
+  .tally > div { grid-column: 1 / -1; grid-template-columns: minmax(0, 1fr) auto; gap: 0.5rem }
+}

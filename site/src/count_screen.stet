@@ -6,8 +6,9 @@ import locale
 import time { Date }
 import widgets/toasts
 import ../../share/limits { MinLeaves }
+import ../../share/lists { Lists }
 import ../../share/reports { Report }
-import ../../src/counts { Round, Stop }
+import ../../src/counts { PestWeek, Round, Stop }
 import ./count_fields { add_tallies, CountFields }
 import ./figures { leaves_text, per_leaf, short_date }
 import ./layout { Shell }
@@ -68,8 +69,14 @@ view EarlierDayWarning(day: Date?, today: Date) {
   }
 }
 
+fn lacks_leaves(pest: PestWeek, min_leaves: MinLeaves) -> Bool {
+  not (pest.week is some(week) and week.is_full(min_leaves))
+}
+
 fn is_done(stop: Stop, min_leaves: MinLeaves) -> Bool {
-  stop.week is some(week) and week.is_full(min_leaves)
+  claim result == every pest in stop.pests { (pest.week?.leaves else 0) >= min_leaves }
+
+  not stop.pests.any(pest => lacks_leaves(pest, min_leaves))
 }
 
 view RoundList(round: Round) {
@@ -82,29 +89,38 @@ view RoundList(round: Round) {
     </hgroup>
     <progress aria-label="Bays counted" value={counted} max={round.stops.size}></progress>
     <ul class="list">
-      for stop in round.stops { <StopRow stop={stop} min_leaves={round.min_leaves}/> }
+      for stop in round.stops {
+        <StopRow stop={stop} lists={round.lists} min_leaves={round.min_leaves}/>
+      }
     </ul>
   </div>
 }
 
-view StopRow(stop: Stop, min_leaves: MinLeaves) {
+view StopRow(stop: Stop, lists: Lists, min_leaves: MinLeaves) {
   done = is_done(stop, min_leaves)
+  lacking =
+    stop.pests.filter(pest => lacks_leaves(pest, min_leaves)).map(pest => lists.pests[pest.id].name)
 
   <li class.done={done}>
     <Icon name={if done { icons.circle_check } else { icons.circle_dashed }}/>
     <div>
       <a href="/bays/{stop.bay_id}?show=counts">{stop.name}</a>
-      if stop.week is some(week) {
-        <small>"{leaves_text(week, min_leaves)}, by {locale.list(stop.counters)}"</small>
-      } else {
-        <small>"Not counted yet"</small>
+      if stop.pests.all(pest => pest.week is none) { <small>"Not counted yet"</small> }
+      if not done and stop.pests.size > 1 {
+        <small class="lacking">"Still needs leaves for {locale.list(lacking)}"</small>
+      }
+      for pest in stop.pests {
+        week = pest.week else continue
+        <div class="pest">
+          <small>
+            "{lists.pests[pest.id].name}: {leaves_text(week, min_leaves)}, by {locale.list(pest.counters)}"
+          </small>
+          <p class="found">
+            <span>"{per_leaf(week.pests_per_leaf())} pests per leaf"</span>
+            <span>"{per_leaf(week.predators_per_leaf())} predators per leaf"</span>
+          </p>
+        </div>
       }
     </div>
-    if stop.week is some(week) {
-      <p class="found">
-        <span>"{per_leaf(week.pests_per_leaf())} pests per leaf"</span>
-        <span>"{per_leaf(week.predators_per_leaf())} predators per leaf"</span>
-      </p>
-    }
   </li>
 }

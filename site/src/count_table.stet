@@ -44,7 +44,7 @@ fn columns_for(counts: [ListedCount], lists: Lists, pest_id: Int) -> List<Column
 }
 
 fn tally_column(kind: Str, id: Int, name: Str, is_on_show: Bool) -> Column {
-  if is_on_show { return data_table.column(kind, name) }
+  if is_on_show { return data_table.column(kind, name, numeric: true) }
   data_table.column("{kind} {id}", name, numeric: true, has_data: false)
 }
 

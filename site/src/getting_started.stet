@@ -13,7 +13,7 @@ pub view GettingStarted(is_grower: Bool) {
         <Icon name={icons.sliders_horizontal}/>
         <h2><a href="/settings">"Set your limits"</a></h2>
         <p>
-          "Say how many pests per predator are acceptable, how long to wait after a release, and which time zone you're in."
+          "List your pests and their predators, with the ratio that's acceptable and the wait after a release, and choose your time zone."
         </p>
       </li>
       <li class="card">

@@ -1,1 +1,2 @@
 li > form { flex: 1; min-width: 0 }
+li small { white-space: normal }

@@ -19,12 +19,12 @@ view SettingsScreen() at "/settings" in Shell {
   <title>"Settings"</title>
   <h1>"Settings"</h1>
   <div class="columns spaced">
-    <section><BayList bays={@bays}/></section>
-    <section><SettingsForm settings={@settings}/></section>
-  </div>
-  <div class="columns spaced">
     <section><PestList lists={@lists}/></section>
     <section><PredatorList lists={@lists}/></section>
+  </div>
+  <div class="columns spaced">
+    <section><BayList bays={@bays}/></section>
+    <section><SettingsForm settings={@settings}/></section>
   </div>
 }
 
