@@ -1,7 +1,8 @@
 #!/usr/bin/env python3
 """Has four people give the built server a year of counts for a large greenhouse, and then correct,
-move and remove them while the grower changes the releases, the bays and the limits. After each
-round of that, it compares the replies with a plain model that shares none of the server's code."""
+move and remove them while the grower changes the releases, the bays, the pests and the limits.
+After each round of that, it compares the replies with a plain model that shares none of the
+server's code."""
 import json
 import os
 import random
@@ -18,10 +19,13 @@ from urllib.request import HTTPCookieProcessor, ProxyHandler, Request, build_ope
 from uuid import uuid4
 
 BAYS, WEEKS, COUNTS_PER_WEEK = 40, 52, 3
-# Each round has its own ratio, waiting period and minimum of leaves.
+# Each round has its own minimum of leaves, and each insect takes its turn at these limits.
 LIMITS = [(10, 14, 10), (2.5, 7, 30), (4, 0, 1), (0.1, 365, 100), (1000, 14, 200), (5, 21, 20)]
+# Each pest's name and predator, and how often a count looks for it.
+PESTS = [("Pests", 0, 0.9), ("Mites", 1, 0.7), ("Tuta", 0, 0.5), ("Thrips", 2, 0.05)]
+PREDATORS = ["Predators", "Phytoseiulus", "Amblyseius"]
+IN_USE = [{0, 1, 2, 3}, {0, 1}, {1, 2}, {0}, {0, 1, 2}, {2, 3}]  # The pests of each round
 SPANS = {"quarter": 13, "half_year": 26, "everything": WEEKS}
-FIGURES = ("leaves", "pests", "predators")
 URL, PASSWORD, LOG = os.environ["URL"], "a-long-password", Path("server.log")
 
 # The greenhouse is put where it's about noon, so that the day doesn't change during the run.
@@ -29,7 +33,7 @@ NOW = datetime.now(timezone.utc)
 ZONE, TODAY = f"Etc/GMT{NOW.hour - 12:+}", NOW.date()
 
 # The model. Each count and release has a note that no other has, and is kept under that.
-bays, counts, releases, limits = {}, {}, {}, {}
+bays, counts, releases, settings, pests, predators = {}, {}, {}, {}, [], []
 rng, seen = random.Random(1), Counter()
 
 
@@ -67,9 +71,9 @@ def wait_for(what, attempt):
 
 
 def start():
-    settings = {"ADMIN_EMAIL": grower.email, "ADMIN_PASSWORD": PASSWORD, "SMTP": "log"}
+    given = {"ADMIN_EMAIL": grower.email, "ADMIN_PASSWORD": PASSWORD, "SMTP": "log"}
     with LOG.open("a") as log:
-        return subprocess.Popen([os.environ["PROGRAM"]], env=os.environ | settings, stderr=log)
+        return subprocess.Popen([os.environ["PROGRAM"]], env=os.environ | given, stderr=log)
 
 
 def wait_for_server():
@@ -104,23 +108,57 @@ def day_in(weeks_ago):
     return str(min(TODAY, monday + timedelta(days=rng.randrange(7))))
 
 
-# The figures are round, so that weeks are often level, or exactly at the ratio.
-def figures():
-    pests, predators = rng.choice([0, 10, 20, 50]), rng.choice([0, 0, 1, 2, 4, 10])
-    return {"leaves": rng.choice([10, 10, 20, 90]), "pests": pests, "predators": predators}
+# The figures are round, so that weeks are often level, or exactly at the ratio. A correction keeps
+# the tallies of insects that are out of use.
+def figures(was=None):
+    found, eating = [None] * len(pests), [None] * len(predators)
+    for pest_id, pest in enumerate(pests):
+        if was and pest["is_retired"]:
+            found[pest_id] = was["pests"][pest_id]
+    while all(found[pest_id] is None for pest_id in pests_in_use()):
+        for pest_id in pests_in_use():
+            if rng.random() < PESTS[pest_id][2]:
+                found[pest_id] = rng.choice([0, 10, 20, 50])
+
+    for pest, tally in zip(pests, found):
+        if tally is not None:
+            at = pest["predator_id"]
+            is_free = at in predators_in_use()
+            eating[at] = rng.choice([0, 0, 1, 2, 4, 10]) if is_free else was["predators"][at]
+    return {"leaves": rng.choice([10, 10, 20, 90]), "pests": found, "predators": eating}
+
+
+def pests_in_use():
+    return [pest_id for pest_id, pest in enumerate(pests) if not pest["is_retired"]]
+
+
+def predators_in_use():
+    return sorted({pests[pest_id]["predator_id"] for pest_id in pests_in_use()})
+
+
+def list_pests():
+    for name, predator_id, _ in PESTS:
+        eaten_by = {"listed": predator_id}
+        if predator_id == len(predators):
+            predators.append({"name": PREDATORS[predator_id], "waiting_days": 14})
+            eaten_by = {"new": predators[-1]}
+        if pests:  # A new greenhouse has the first.
+            grower.call("insects/add_pest", name=name, ratio=10, eaten_by=eaten_by)
+        pests.append({"name": name, "ratio": 10, "predator_id": predator_id, "is_retired": False})
 
 
 def in_use():
     return [bay_id for bay_id, bay in bays.items() if not bay["is_retired"]]
 
 
-def add_bay(weeks_ago):
+def add_bay(weeks_ago, found=None):
     name = f"Bay {len(bays) + 1}"
     bay_id = grower.call("bays/add", name=name)
     bays[bay_id] = {"id": bay_id, "name": name, "is_retired": False}
     calls = []
     for ago in weeks_ago:
         report = {"bay_id": bay_id, "day": day_in(ago), **figures(), "note": str(len(counts))}
+        report |= found or {}
         author = rng.choice(people)
         counts[report["note"]] = (author, report)
         calls.append((author, "counts/add", {"report": report}))
@@ -139,7 +177,7 @@ def change_counts():
     for count_id, was in chosen:
         author, _ = counts.pop(was["note"])
         moves = [{"day": day_in(rng.choice([0, 1, 2, 30]))}, {"bay_id": rng.choice(in_use())}]
-        change = rng.choice([figures(), *moves, None])
+        change = rng.choice([figures(was), *moves, None])
         if change is None:
             remover = rng.choice([author, grower])
             calls.append((remover, "counts/remove", {"id": count_id, "seen": was}))
@@ -156,15 +194,16 @@ def change_releases():
             grower.call("releases/remove", id=listed["id"])
             del releases[listed["note"]]
 
-    wait = limits["waiting_days"]
     for bay_id in in_use():
-        for _ in range(rng.randrange(3)):
+        for _ in range(rng.randrange(4)):
+            predator_id = rng.choice(predators_in_use())
+            wait = predators[predator_id]["waiting_days"]
             days_ago = rng.choice([max(wait - 1, 0), wait, rng.randrange(60), rng.randrange(365)])
             day, note = str(TODAY - timedelta(days_ago)), str(uuid4())
-            details = {"day": day, "predators": 500, "note": note}
+            details = {"day": day, "predator_id": predator_id, "predators": 500, "note": note}
             target = grower.call("progress/history", id=bay_id, span="quarter")["bay"]["target"]
             grower.call("releases/record", seen=target, details=details)
-            releases[note] = (bay_id, day)
+            releases[note] = (bay_id, day, PREDATORS[predator_id])
 
 
 def retire_or_bring_back():
@@ -174,11 +213,28 @@ def retire_or_bring_back():
             bay["is_retired"] = not bay["is_retired"]
 
 
-def set_limits(ratio, waiting_days, min_leaves):
-    limits.update(pests_per_predator=ratio, waiting_days=waiting_days, min_leaves=min_leaves)
+def keep_in_use(pest_ids):
+    for is_retired in (False, True):  # In this order, one is always in use.
+        for pest_id, pest in enumerate(pests):
+            if (pest_id not in pest_ids) == is_retired != pest["is_retired"]:
+                grower.call("insects/set_retired", id=pest_id, seen=pest, is_retired=is_retired)
+                pest["is_retired"] = is_retired
+
+
+def set_limits(turn):
+    for pest_id, pest in enumerate(pests):
+        was = {"name": pest["name"], "ratio": pest["ratio"]}
+        pest["ratio"] = LIMITS[(turn + pest_id) % len(LIMITS)][0]
+        now = was | {"ratio": pest["ratio"]}
+        grower.call("insects/change_pest", id=pest_id, change={"was": was, "now": now})
+    for predator_id, predator in enumerate(predators):
+        was = dict(predator)
+        predator["waiting_days"] = LIMITS[(turn + predator_id) % len(LIMITS)][1]
+        grower.call("insects/change_predator", id=predator_id, change={"was": was, "now": predator})
+
+    settings.update(min_leaves=LIMITS[turn][2], zone=ZONE)
     was = grower.call("greenhouse/settings")
-    now = was | {"limits": limits, "zone": ZONE}
-    grower.call("greenhouse/change_settings", change={"was": was, "now": now})
+    grower.call("greenhouse/change_settings", change={"was": was, "now": settings})
 
 
 # ## What the server should say, worked out from NOTES.md
@@ -191,42 +247,46 @@ def monday_of(day):
 THIS_WEEK_AND_LAST = [monday_of(str(TODAY - timedelta(weeks=ago))) for ago in (0, 1)]
 
 
-# A bay's reports, in a list for each counted week, oldest first.
-def weeks_of(bay_id):
+# A bay's reports, or just those that have one pest, in a list for each counted week, oldest first.
+def weeks_of(bay_id, pest_id=None):
     weeks = {}
     for _, report in counts.values():
-        if report["bay_id"] == bay_id:
+        if report["bay_id"] == bay_id and (pest_id is None or report["pests"][pest_id] is not None):
             weeks.setdefault(monday_of(report["day"]), []).append(report)
     return [weeks[monday] for monday in sorted(weeks)]
 
 
-def pooled(reports):
-    totals = {figure: sum(report[figure] for report in reports) for figure in FIGURES}
-    return {"monday": monday_of(reports[0]["day"]), **totals}
+def pooled(reports, pest_id):
+    return {
+        "monday": monday_of(reports[0]["day"]),
+        "leaves": sum(report["leaves"] for report in reports),
+        "pests": sum(report["pests"][pest_id] for report in reports),
+        "predators": sum(report["predators"][pests[pest_id]["predator_id"]] for report in reports),
+    }
 
 
 def is_full(week):
-    return week["leaves"] >= limits["min_leaves"]
+    return week["leaves"] >= settings["min_leaves"]
 
 
-def exceeds(week):
-    pests, predators = week["pests"], week["predators"]
-    ratio = Fraction(str(limits["pests_per_predator"]))
-    seen["at the ratio"] += predators > 0 and Fraction(pests, predators) == ratio
-    return pests > 0 and (predators == 0 or Fraction(pests, predators) > ratio)
+def exceeds(week, pest):
+    found, eating, ratio = week["pests"], week["predators"], Fraction(str(pest["ratio"]))
+    seen["at the ratio"] += eating > 0 and Fraction(found, eating) == ratio
+    return found > 0 and (eating == 0 or Fraction(found, eating) > ratio)
 
 
-def advice_for(bay, weeks, release_days):
+def advice_for(bay, pest, weeks, release_days):
     full, trend = [week for week in weeks if is_full(week)], "unknown"
     if len(full) >= 2:
         then, now = (Fraction(week["pests"], week["leaves"]) for week in full[-2:])
         trend = "rising" if now > then else "falling" if now < then else "level"
         seen["advised from before the chart"] += full[-2] not in weeks[-6:]
-    is_over = bool(full) and exceeds(full[-1])
+    is_over = bool(full) and exceeds(full[-1], pest)
 
-    ends = [date.fromisoformat(day) + timedelta(limits["waiting_days"]) for day in release_days]
+    period = timedelta(predators[pest["predator_id"]]["waiting_days"])
+    ends = [date.fromisoformat(day) + period for day in release_days]
     wait = (max([TODAY, *ends]) - TODAY).days
-    if bay["is_retired"]:
+    if bay["is_retired"] or pest["is_retired"]:
         status = "retired"
     elif not weeks:
         status = "uncounted"
@@ -234,7 +294,7 @@ def advice_for(bay, weeks, release_days):
         status = "waiting" if wait else "needs_release"
     elif trend == "rising" or is_over:
         status = "watch"
-    elif not is_full(weeks[-1]) and exceeds(weeks[-1]):
+    elif not is_full(weeks[-1]) and exceeds(weeks[-1], pest):
         status = "watch"
         seen["warned by a thin week"] += 1
     elif not any(week["monday"] in THIS_WEEK_AND_LAST for week in full):
@@ -250,31 +310,61 @@ def expect(what, shown, expected):
     assert shown == expected, f"{what}: the server has {shown}, and the model has {expected}"
 
 
-def check_progress(shown, bay, max_weeks):
-    reports = weeks_of(bay["id"])
-    weeks = [pooled(week) for week in reports]
-    release_days = sorted(day for bay_id, day in releases.values() if bay_id == bay["id"])
-    days = [report["day"] for week in reports if is_full(pooled(week)) for report in week]
+def check_pest(shown, bay, max_weeks):
+    pest_id, pest = shown["id"], pests[shown["id"]]
+    predator, reports = PREDATORS[pest["predator_id"]], weeks_of(bay["id"], pest_id)
+    weeks = [pooled(week, pest_id) for week in reports]
+    own = [day for at, day, name in releases.values() if (at, name) == (bay["id"], predator)]
+    days = [it["day"] for week in reports if is_full(pooled(week, pest_id)) for it in week]
     expected = {
-        "name": bay["name"],
+        "name": pest["name"],
+        "predator": predator,
         "weeks": weeks[-max_weeks:],
         "full_weeks": [week for week in weeks if is_full(week)][-2:],
         "last_counted": max(report["day"] for report in reports[-1]) if reports else None,
         "last_fully_counted": max(days, default=None),
-        "release_days": release_days,
-        "advice": advice_for(bay, weeks, release_days),
+        "release_days": sorted(own),
+        "advice": advice_for(bay, pest, weeks, own),
     }
+    fields = shown | shown["trail"]
     for field, value in expected.items():
-        expect(f"{bay['name']}'s {field}", shown.get(field), value)
+        expect(f"{pest['name']}'s {field} in {bay['name']}", fields.get(field), value)
+
+
+STATUSES = "needs_release waiting watch needs_count turning under_control uncounted retired".split()
+
+
+def check_progress(shown, bay, pest_ids, max_weeks):
+    expect("The bay's name", shown["name"], bay["name"])
+    expect(f"{bay['name']}'s pests", [pest["id"] for pest in shown["pests"]], pest_ids)
+    for pest in shown["pests"]:
+        check_pest(pest, bay, max_weeks)
+
+    statuses = {pest["id"]: pest["advice"]["status"] for pest in shown["pests"]}
+    weighed = {at: statuses[at].replace("uncounted", "needs_count") for at in pests_in_use()}
+    urgent = min(weighed, key=lambda at: STATUSES.index(weighed[at]))
+    is_uncounted = all(statuses[at] == "uncounted" for at in weighed)
+    status = "uncounted" if is_uncounted else weighed[urgent]
+    expect(f"{bay['name']}'s status", shown["status"], status)
+    if not bay["is_retired"]:
+        expect(f"{bay['name']}'s most urgent pest", pest_ids[shown["most_urgent"]], urgent)
+
+    needed = [pests[at]["predator_id"] for at in weighed if weighed[at] == "needs_release"]
+    expect(f"{bay['name']}'s predators", sorted(shown["recommended"]), sorted(set(needed)))
+    seen.update([f"{shown['status']} as a whole"])
+    seen["in need of two predators"] += len(set(needed)) > 1
+    seen["in need of one predator for two pests"] += len(needed) > len(set(needed))
 
 
 def check_history(reader, bay, span):
     history = reader.call("progress/history", id=bay["id"], span=span)
-    check_progress(history["bay"], bay, SPANS[span])
+    check_progress(history["bay"], bay, list(range(len(pests))), SPANS[span])
     listed = [(count["report"], count["author"]) for count in history["counts"]]
     days = [report["day"] for report, _ in listed]
     expect("The order of the counts", days, sorted(days, reverse=True))
-    reports = [report for week in weeks_of(bay["id"])[-SPANS[span] :] for report in week]
+    charted = [weeks_of(bay["id"], pest_id)[-SPANS[span] :] for pest_id in range(len(pests))]
+    mondays = {monday_of(week[0]["day"]) for weeks in charted for week in weeks}
+    reports = [it for week in weeks_of(bay["id"]) for it in week if monday_of(it["day"]) in mondays]
     expected = [(report, counts[report["note"]][0].name) for report in reports]
     by_note = lambda rows: sorted(rows, key=lambda row: row[0]["note"])
     expect(f"{bay['name']}'s counts", by_note(listed), by_note(expected))
@@ -284,24 +374,27 @@ def check_round(reader):
     stops = reader.call("counts/round")["stops"]
     expect("The round's bays", [stop["bay_id"] for stop in stops], in_use())
     for stop in stops:
-        latest = [report for week in weeks_of(stop["bay_id"])[-1:] for report in week]
-        reports = [report for report in latest if monday_of(report["day"]) == monday_of(str(TODAY))]
-        expect("This week", stop.get("week"), pooled(reports) if reports else None)
-        names = {counts[report["note"]][0].name for report in reports}
-        expect("This week's counters", stop["counters"], sorted(names))
+        expect("The round's pests", [pest["id"] for pest in stop["pests"]], pests_in_use())
+        for pest in stop["pests"]:
+            latest = [it for week in weeks_of(stop["bay_id"], pest["id"])[-1:] for it in week]
+            reports = [it for it in latest if monday_of(it["day"]) == monday_of(str(TODAY))]
+            expect("This week", pest.get("week"), pooled(reports, pest["id"]) if reports else None)
+            names = {counts[report["note"]][0].name for report in reports}
+            expect("This week's counters", pest["counters"], sorted(names))
 
 
 def check(reader):
-    overview = reader.call("progress/overview")
-    expect("Today and the limits", (overview["today"], overview["limits"]), (str(TODAY), limits))
+    overview, lists = reader.call("progress/overview"), {"pests": pests, "predators": predators}
+    expect("Today and the lists", (overview["today"], overview["lists"]), (str(TODAY), lists))
     expect("The overview's bays", [shown["id"] for shown in overview["bays"]], in_use())
     for shown in overview["bays"]:
-        check_progress(shown, bays[shown["id"]], max_weeks=6)
+        check_progress(shown, bays[shown["id"]], pests_in_use(), max_weeks=6)
     for bay in bays.values():
         for span in SPANS:
             check_history(reader, bay, span)
     check_round(reader)
-    listed = {row["note"]: (row["bay_id"], row["day"]) for row in reader.call("releases/list")}
+    rows = reader.call("releases/list")
+    listed = {row["note"]: (row["bay_id"], row["day"], row["predator"]) for row in rows}
     expect("The releases", listed, releases)
 
 
@@ -309,15 +402,18 @@ server = start()
 try:
     wait_for_server()
     sign_everyone_in()
-    set_limits(*LIMITS[0])
+    list_pests()
+    set_limits(0)
     for _ in range(BAYS):
         add_bay([rng.randrange(WEEKS) for _ in range(WEEKS * COUNTS_PER_WEEK)])
     for size in [0, 0, 1, 1, 2, 2, 3, 4, 6, 8]:  # These have few counts, with gaps between them.
         add_bay([rng.randrange(10) for _ in range(size)])
+    add_bay([0], {"pests": [0, 0, 0, 0], "predators": [0, 0, 0]})  # Chance seldom leaves one clean.
     check(grower)
 
-    for i, chosen in enumerate(LIMITS):
-        set_limits(*chosen)
+    for i, pest_ids in enumerate(IN_USE):
+        keep_in_use(pest_ids)
+        set_limits(i)
         change_counts()
         change_releases()
         retire_or_bring_back()
@@ -332,7 +428,8 @@ finally:
     server.wait()
 
 # The comparison would say little if the greenhouse never got into these states.
-STATUSES = "needs_release waiting watch needs_count turning under_control uncounted retired".split()
 CORNERS = ["at the ratio", "warned by a thin week", "advised from before the chart"]
+CORNERS += ["in need of two predators", "in need of one predator for two pests"]
+CORNERS += [f"{status} as a whole" for status in STATUSES]
 for case in [*STATUSES, "unknown", "rising", "level", "falling", *CORNERS]:
     assert seen[case] > 0, f"No bay was ever {case}."

@@ -1,12 +1,11 @@
 #!/usr/bin/env python3
-"""Starts the built server on a store that was saved before weeks had a minimum of leaves, and
-before people's names had to differ. It has one bay, and settings of the grower's own. ann@ and bo@
-are both called Ann, cy@ is called Cy, and di@ has been invited as Cy too."""
+"""Starts the built server on stores that earlier builds saved."""
 import json
 import os
 import subprocess
 import tarfile
 import time
+from contextlib import contextmanager
 from pathlib import Path
 from urllib.error import HTTPError
 from urllib.request import HTTPCookieProcessor, ProxyHandler, Request, build_opener
@@ -45,25 +44,40 @@ def wait_for_server():
     raise SystemExit("Gave up waiting for the server.")
 
 
-with tarfile.open(Path(__file__).parent / "samples/older_greenhouse.tar.gz") as sample:
-    sample.extractall()
+@contextmanager
+def server_on(name):
+    with tarfile.open(Path(__file__).parent / f"samples/{name}.tar.gz") as sample:
+        sample.extractall(name)
 
-settings = {"DATA_THERE": "1", "SMTP": "log"}
-server = subprocess.Popen([os.environ["PROGRAM"]], env=os.environ | settings)
-try:
-    wait_for_server()
-    grower, anns = Person("grower"), [Person("ann"), Person("bo")]
-    assert grower.call("greenhouse/settings") == {
-        "limits": {"pests_per_predator": 7.5, "waiting_days": 21, "min_leaves": 10},
-        "zone": "Atlantic/Reykjavik",
-        "pest": "Whitefly",
-        "predator": "Macrolophus",
+    settings = {"DATA": f"{name}/data", "DATA_THERE": "1", "SMTP": "log"}
+    server = subprocess.Popen([os.environ["PROGRAM"]], env=os.environ | settings)
+    try:
+        wait_for_server()
+        yield
+    finally:
+        server.kill()
+        server.wait()
+
+
+def first_lists(pest, predator):
+    return {
+        "pests": [{"name": pest, "ratio": 7.5, "predator_id": 0, "is_retired": False}],
+        "predators": [{"name": predator, "waiting_days": 21}],
     }
+
+
+# This was saved before weeks had a minimum of leaves, and before people's names had to differ. It
+# has one bay, and settings of the grower's own. ann@ and bo@ are both called Ann, cy@ is called Cy,
+# and di@ has been invited as Cy too.
+with server_on("older_greenhouse"):
+    grower, anns = Person("grower"), [Person("ann"), Person("bo")]
+    assert grower.call("greenhouse/settings") == {"min_leaves": 10, "zone": "Atlantic/Reykjavik"}
+    assert grower.call("insects/lists") == first_lists("Whitefly", "Macrolophus")
 
     this_round = grower.call("counts/round")
     place = {"bay_id": this_round["stops"][0]["bay_id"], "day": this_round["today"]}
     for ann in anns:
-        ann.call("counts/add", report={**place, "leaves": 5, "pests": 1, "predators": 1})
+        ann.call("counts/add", report={**place, "leaves": 5, "pests": [1], "predators": [1]})
         assert ann.rename("Ann") == "Ann"
         assert ann.rename("Cy") == "Someone else already has that name."
     for ann, name in zip(anns, ["Ann A", "Ann B"]):
@@ -72,6 +86,36 @@ try:
     counts = grower.call("progress/history", id=place["bay_id"], span="quarter")["counts"]
     assert [count["author"] for count in counts] == ["Ann B", "Ann A"]
     grower.call("people/invite", name="Cy", email="di@example.com", role="worker")
-finally:
-    server.kill()
-    server.wait()
+
+
+def columns(rows, fields):
+    return [tuple(row[field] for field in fields.split()) for row in rows]
+
+
+# This was saved when a greenhouse had one pest, and its predator has no name. The weeks and the
+# statuses here are those that its build showed.
+with server_on("one_pest"):
+    grower = Person("grower")
+    assert grower.call("greenhouse/settings") == {"min_leaves": 20, "zone": "UTC"}
+    assert grower.call("insects/lists") == first_lists("Whitefly", "Predators")
+    bays = grower.call("progress/overview")["bays"]
+    assert columns(bays, "name status") == [("North", "needs_release"), ("South", "needs_count")]
+    releases = columns(grower.call("releases/list"), "bay day predator predators note")
+    assert releases == [("North", "2026-12-01", "Predators", 1500, "Batch 7")]
+
+    eaten_by = {"new": {"name": "Phytoseiulus", "waiting_days": 365}}
+    grower.call("insects/add_pest", name="Mites", ratio=5, eaten_by=eaten_by)
+    history = grower.call("progress/history", id=bays[0]["id"], span="quarter")
+    reports = [count["report"] for count in history["counts"]]
+    assert columns(reports, "day leaves pests predators note") == [
+        ("2026-12-09", 30, [50], [10], ""),
+        ("2026-12-07", 20, [30], [0], "By the door"),
+        ("2026-11-30", 50, [10], [4], ""),
+    ]
+
+    whitefly, mites = history["bay"]["pests"]
+    weeks = columns(whitefly["trail"]["weeks"], "monday leaves pests predators")
+    assert weeks == [("2026-11-30", 50, 10, 4), ("2026-12-07", 50, 80, 10)]
+    assert whitefly["release_days"] == ["2026-12-01"]
+    assert mites["trail"]["weeks"] == [] and mites["release_days"] == []
+    assert (mites["advice"]["status"], mites["advice"]["days_to_wait"]) == ("uncounted", 0)

@@ -13,7 +13,7 @@ pub fn add_tallies(edit draft: Draft<Report>, lists: Lists) {
 }
 
 // `saved` is the count that's being corrected, if one is.
-pub view CountFields(edit draft: Draft<Report>, round: Round, saved: Report? = none) {
+pub view CountFields(edit draft: Draft<Report>, round: Round, saved: read Report? = none) {
   live lists = round.lists
 
   // A form that has been begun no longer follows its preset, and the grower may add a pest.

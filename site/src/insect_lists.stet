@@ -28,6 +28,7 @@ view NewPestDialog(predators: List<Predator>, on.close) {
 
   <dialog.Dialog aria-label="A new pest" on.close={on.close()}>
     <h2>"A new pest"</h2>
+    // allow(unchecked-edit): this only adds, and no field starts from a saved value.
     <form
       on.submit={
         _ = await Server.insects.add_pest(form)
