@@ -146,12 +146,14 @@ fn days_left(releases: [Date], waiting_days: WaitingDays, today: Date) -> Int {
 // The place of the most urgent status, or of the first in a tie.
 pub fn most_urgent(statuses: [Status]) -> Int {
   require not statuses.is_empty()
-  claim 0 <= result < statuses.size
-  claim every status in statuses { weight(statuses[result]) <= weight(status) }
-  claim every status in statuses[..result] { weight(statuses[result]) < weight(status) }
+  claim is_most_urgent(result, statuses)
 
   var first = 0
   for i, status in statuses {
+    invariant 0 <= first < statuses.size and first <= i
+    invariant every j in 0..i { rank(statuses[first]) <= rank(statuses[j]) }
+    invariant every j in 0..first { rank(statuses[first]) < rank(statuses[j]) }
+
     if weight(status) < weight(statuses[first]) { first = i }
   }
 
@@ -161,6 +163,10 @@ pub fn most_urgent(statuses: [Status]) -> Int {
 // A retired pest comes after all the others, so it has no say.
 pub fn bay_status(statuses: [Status]) -> Status {
   require not statuses.is_empty()
+  claim is_bay_status(result, statuses)
+  claim if result.is_winning() {
+    every status in statuses { status.is_winning() or status is :retired }
+  }
 
   urgent = statuses[most_urgent(statuses)]
   is_counted = statuses.any(status => status is not (:uncounted | :retired))
@@ -169,5 +175,34 @@ pub fn bay_status(statuses: [Status]) -> Status {
 
 // The lowest is the most urgent.
 fn weight(status: Status) -> Int {
+  claim result == rank(status)
+
   Int(if status is :uncounted { Status.needs_count } else { status })
+}
+
+// The order of the cards, in which an uncounted pest weighs as one that needs a count.
+spec fn rank(status: Status) -> Int {
+  match status {
+    :needs_release => 0
+    :waiting => 1
+    :watch => 2
+    :needs_count | :uncounted => 3
+    :turning => 4
+    :under_control => 5
+    :retired => 7
+  }
+}
+
+pub spec fn is_most_urgent(place: Int, statuses: [Status]) -> Bool {
+  0 <= place < statuses.size
+    and (every i in 0..statuses.size { rank(statuses[place]) <= rank(statuses[i]) })
+    and every i in 0..place { rank(statuses[place]) < rank(statuses[i]) }
+}
+
+// Only "Needs a count" and "Not counted yet" have the same rank, so this settles a bay's status.
+pub spec fn is_bay_status(bay: Status, statuses: [Status]) -> Bool {
+  (any status in statuses { rank(status) == rank(bay) })
+    and (every status in statuses { rank(bay) <= rank(status) })
+    and (bay is :uncounted)
+      == (statuses.has(:uncounted) and every status in statuses { status is :uncounted | :retired })
 }

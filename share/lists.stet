@@ -15,11 +15,18 @@ pub data Lists { pests: List<Pest>, predators: List<Predator> }
     and 1 <= pests.count(pest => not pest.is_retired) <= max_pests_in_use
 
 pub fn Lists.has_pest_in_use(self, pest_id: Int) -> Bool {
+  claim result == (0 <= pest_id < @pests.size and not @pests[pest_id].is_retired)
+
   @pests.get(pest_id)?.is_retired == false
 }
 
 // A predator is in use while one of its pests is.
 pub fn Lists.has_predator_in_use(self, predator_id: Int) -> Bool {
+  // Rules and claims rest on this, so only its own claim would notice a mistake in it.
+  claim result == any id in 0..@pests.size {
+    @has_pest_in_use(id) and @pests[id].predator_id == predator_id
+  }
+
   @pests.any(pest => pest.predator_id == predator_id and not pest.is_retired)
 }
 
@@ -44,6 +51,10 @@ pub fn Lists.predators_in_use(self) -> List<Int> {
 
 // The ids of the pests that a predator eats, including any that are retired.
 pub fn Lists.prey_of(self, predator_id: Int) -> List<Int> {
+  claim every id: Int {
+    result.has(id) == (@pests.get(id)?.predator_id == predator_id)
+  }
+
   @pest_ids().filter(id => @pests[id].predator_id == predator_id)
 }
 

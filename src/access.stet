@@ -49,6 +49,9 @@ pub spec fn State.saved_counts(self, bay_id: Str) -> [(Text, Count)] {
 }
 
 pub spec fn State.saved_samples(self, bay_id: Str, pest_id: Int) -> [Sample] {
+  require 0 <= pest_id < @chosen.lists.pests.size
+  claim result.size <= @counts.entries().size
+
   samples_of(@saved_counts(bay_id), pest_id, @chosen.lists.pests[pest_id].predator_id)
 }
 

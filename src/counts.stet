@@ -14,7 +14,7 @@ import ./records { Count }
 import ./roles { Role }
 import ./state { State }
 import ./tallies { is_whole, keeps_unused }
-import ./totals { in_week, is_total }
+import ./totals { dated_in, in_week, is_total }
 import ./weeks { pooled_week, samples_in }
 
 // What someone needs in order to go and count: which bays are left this week, and what to look for.
@@ -54,13 +54,29 @@ fn stop_at(user: User, db: State, lists: Lists, bay: ListedBay, monday: Date) ->
   claim result.bay_id == bay.id and result.name == bay.name and has_each_week(result, db, monday)
 
   counts = db.counts_in(user, bay.id, monday)
-  pests = lists.pests_in_use().map(id => PestWeek {
-    id,
-    week: pooled_week(samples_in(counts, id, lists.pests[id].predator_id), monday),
-    counters: counters_of(db, counts, id),
-  })
-
+  bay_id: ProofOnly<Text> = proof_only(bay.id)
+  pests = lists.pests_in_use().map(id => pest_week(db, lists, bay_id, counts, monday, id))
   Stop { bay_id: bay.id, name: bay.name, pests }
+}
+
+fn pest_week(
+  db: State,
+  lists: Lists,
+  bay_id: ProofOnly<Text>,
+  counts: [(Text, Count)],
+  monday: Date,
+  id: Int,
+) -> PestWeek {
+  proved require lists == db.saved_lists() and 0 <= id < lists.pests.size
+  proved require identical(counts, dated_in(db.saved_counts(bay_id), monday))
+  claim result.id == id and is_total(result.week, in_week(db.saved_samples(bay_id, id), monday))
+
+  predator_id = lists.pests[id].predator_id
+  samples = samples_in(counts, id, predator_id)
+  proof totals.samples_by_week(db.saved_counts(bay_id), monday, id, predator_id)
+  prove identical(samples, in_week(db.saved_samples(bay_id, id), monday))
+  prove identical(samples, in_week(samples, monday))
+  PestWeek { id, week: pooled_week(samples, monday), counters: counters_of(db, counts, id) }
 }
 
 fn counters_of(db: State, counts: [(Text, Count)], pest_id: Int) -> List<Text> {

@@ -4,6 +4,7 @@ import server/backend { Staff, Tx, User }
 import ../share/limits { Ratio }
 import ../share/lists { InsectName, Lists, max_pests_in_use, Pest, Predator }
 import ./records { name_key, visible_name }
+import ./roles { Role }
 import ./state { check_grower, State }
 
 export query lists(staff: Staff, db: State) -> Lists { db.lists(User.of_staff(staff)) }
@@ -20,6 +21,25 @@ export mutation add_pest(
   ratio: Ratio,
   eaten_by: EatenBy,
 ) -> Int {
+  spec was = (old db).saved_lists()
+  claim if succeeds {
+    db.has_set_lists(old db, db.saved_lists())
+      and result == was.pests.size
+      and db.saved_lists().pests.size == result + 1
+      and identical(db.saved_lists().pests[..result], was.pests)
+      and db.saved_lists().pests[result]
+        is Pest { ratio: saved_ratio, predator_id: saved_id, is_retired: false, .. }
+      and saved_ratio == ratio
+      and match eaten_by {
+        :listed(listed_id) =>
+          saved_id == listed_id and identical(db.saved_lists().predators, was.predators)
+        :new(predator) => saved_id == was.predators.size
+          and db.saved_lists().predators.size == saved_id + 1
+          and identical(db.saved_lists().predators[..saved_id], was.predators)
+          and db.saved_lists().predators[saved_id].waiting_days == predator.waiting_days
+      }
+  }
+
   check_grower(tx, :list_insects)
   var lists = db.lists(user)
   check_room(lists)
@@ -52,6 +72,12 @@ export mutation change_pest(
   id: Int,
   change: Edit<PestDetails>,
 ) -> PestDetails {
+  claim if succeeds {
+    (old db).saved_lists().pests.get(id) is some(was)
+      and result.ratio == change.over(PestDetails { name: was.name, ratio: was.ratio }).ratio
+      and has_set_pest(db, old db, id, Pest { ..was, name: result.name, ratio: result.ratio })
+  }
+
   check_grower(tx, :list_insects)
   var lists = db.lists(user)
   pest = pest_in(lists, id)
@@ -69,6 +95,12 @@ export mutation change_predator(
   id: Int,
   change: Edit<Predator>,
 ) -> Predator {
+  claim if succeeds {
+    (old db).saved_lists().predators.get(id) is some(was)
+      and result.waiting_days == change.over(was).waiting_days
+      and has_set_predator(db, old db, id, result)
+  }
+
   check_grower(tx, :list_insects)
   var lists = db.lists(user)
   chosen = change.over(predator_in(lists, id))
@@ -86,12 +118,21 @@ export mutation set_retired(
   seen: Seen<Pest>,
   is_retired: Bool,
 ) {
+  spec in_use = (old db).saved_lists().pests.count(pest => not pest.is_retired)
+  claim succeeds
+    == (tx.role >= Role.grower.rank()
+      and (old db).saved_lists().pests.get(id) == seen.value
+      and (is_retired == seen.value.is_retired or if is_retired { in_use > 1 } else { in_use < 8 }))
+  claim if succeeds {
+    has_set_pest(db, old db, id, Pest { ..seen.value, is_retired })
+  }
+
   check_grower(tx, :list_insects)
   var lists = db.lists(user)
   pest = pest_in(lists, id)
   seen.check_unchanged(pest)
   if pest.is_retired and not is_retired { check_room(lists) }
-  if is_retired and not pest.is_retired and lists.pests_in_use().size == 1 {
+  if is_retired and not pest.is_retired and count_in_use(lists) == 1 {
     fail calls.invalid("{pest.name} is the only pest in use, so it can't be retired.")
   }
 
@@ -99,8 +140,32 @@ export mutation set_retired(
   db.put_lists(lists)
 }
 
+// Whether `after` is `before`, but for one pest.
+spec fn has_set_pest(after: State, before: State, id: Int, pest: Pest) -> Bool {
+  (lists, was) = (after.saved_lists(), before.saved_lists())
+  after.has_set_lists(before, lists)
+    and identical(lists.predators, was.predators)
+    and lists.pests.size == was.pests.size
+    and every i in 0..was.pests.size {
+      lists.pests[i] == if i == id { pest } else { was.pests[i] }
+    }
+}
+
+// The same for one predator.
+spec fn has_set_predator(after: State, before: State, id: Int, predator: Predator) -> Bool {
+  (lists, was) = (after.saved_lists(), before.saved_lists())
+  after.has_set_lists(before, lists)
+    and identical(lists.pests, was.pests)
+    and lists.predators.size == was.predators.size
+    and every i in 0..was.predators.size {
+      lists.predators[i] == if i == id { predator } else { was.predators[i] }
+    }
+}
+
+fn count_in_use(lists: Lists) -> Int { lists.pests.count(pest => not pest.is_retired) }
+
 fn check_room(lists: Lists) {
-  if lists.pests_in_use().size >= max_pests_in_use {
+  if count_in_use(lists) >= max_pests_in_use {
     fail calls.invalid("Only {max_pests_in_use} pests can be in use. Retire one first.")
   }
 }

@@ -3,6 +3,7 @@ import time { Date }
 import server/backend { User }
 import ../share/advice { Advice, advise }
 import ../share/limits { Limits }
+import ../share/reports { tally }
 import ./bays { ListedBay }
 import ./records { Bay, Count, Release }
 import ./state { State }
@@ -32,35 +33,71 @@ pub fn of_pests(
 ) -> List<PestProgress> {
   proved require week_limit >= 1  // The latest counted week can warn.
   proved require db.saved_bay(bay.id) == Bay { name: bay.name, is_retired: bay.is_retired }
+  proved require every id in pest_ids { 0 <= id < db.saved_lists().pests.size }
   claim identical(result.map(pest => pest.id), pest_ids)
   claim every pest in result { pest.follows_records(db, bay.id, week_limit, today) }
   claim every pest in result { pest.avoids_harms(db, bay.id, today) }
 
-  (lists, min_leaves) = (db.lists(user), db.settings(user).min_leaves)
-  releases = db.releases_in(user, bay.id)
+  (releases, trails) =
+    (db.releases_in(user, bay.id), weeks.trails(user, db, bay.id, pest_ids, week_limit))
   var found = List<PestProgress>()
-  for i, trail in weeks.trails(user, db, bay.id, pest_ids, week_limit) {
-    id = pest_ids[i]
-    (pest, limits) = (lists.pests[id], lists.limits_for(id, min_leaves))
-    release_days = days_of(releases, pest.predator_id)
-    advised = advise(trail.full_weeks, trail.weeks.last(), release_days, limits, today)
-    is_retired = bay.is_retired or pest.is_retired
-    found.push(PestProgress {
-      id,
-      name: pest.name,
-      predator_id: pest.predator_id,
-      predator: lists.predators[pest.predator_id].name,
-      limits,
-      trail,
-      release_days,
-      advice: if is_retired { Advice { ..advised, status: :retired } } else { advised },
-    })
+  for i, trail in take trails {
+    invariant identical(found.map(pest => pest.id), pest_ids[..i])
+    invariant every pest in found {
+      pest.follows_records(db, bay.id, week_limit, today) and pest.avoids_harms(db, bay.id, today)
+    }
+
+    found.push(of_pest(user, db, bay, pest_ids[i], trail, releases, proof_only(week_limit), today))
   }
 
   found
 }
 
+fn of_pest(
+  user: User,
+  db: State,
+  bay: ListedBay,
+  id: Int,
+  take trail: Trail,
+  releases: [(Text, Release)],
+  week_limit: ProofOnly<Int>,
+  today: Date,
+) -> PestProgress {
+  proved require week_limit >= 1 and 0 <= id < db.saved_lists().pests.size
+  proved require db.saved_bay(bay.id) == Bay { name: bay.name, is_retired: bay.is_retired }
+  proved require trail.is_of(
+    db.saved_samples(bay.id, id),
+    week_limit,
+    db.saved_settings().min_leaves,
+  )
+  proved require identical(releases, db.saved_releases(bay.id))
+  claim result.id == id and result.follows_records(db, bay.id, week_limit, today)
+  claim result.avoids_harms(db, bay.id, today)
+
+  proof totals.shows_unchecked_pests(trail.weeks, db.saved_samples(bay.id, id), week_limit)
+  lists = db.lists(user)
+  (pest, limits) = (lists.pests[id], lists.limits_for(id, db.settings(user).min_leaves))
+  release_days = days_of(releases, pest.predator_id)
+  advised = advise(trail.full_weeks, trail.weeks.last(), release_days, limits, today)
+  is_retired = bay.is_retired or pest.is_retired
+  PestProgress {
+    id,
+    name: pest.name,
+    predator_id: pest.predator_id,
+    predator: lists.predators[pest.predator_id].name,
+    limits,
+    trail,
+    release_days,
+    advice: if is_retired { Advice { ..advised, status: :retired } } else { advised },
+  }
+}
+
 fn days_of(releases: [(Text, Release)], predator_id: Int) -> List<Date> {
+  claim are_release_days(result, releases, predator_id)
+  claim every (_, release) in releases {
+    release.predator_id != predator_id or result.has(release.day)
+  }
+
   releases
     .filter(((_, release)) => release.predator_id == predator_id)
     .map(((_, release)) => release.day)
@@ -104,7 +141,8 @@ spec fn are_release_days(days: [Date], saved: [(Text, Release)], predator_id: In
 // and an all-clear where the pest was last seen with nothing to eat it, or with too little, or
 // where too few leaves have been examined for it lately.
 pub spec fn PestProgress.avoids_harms(self, db: State, bay_id: Str, today: Date) -> Bool {
-  (pest, samples) = (db.saved_lists().pests[@id], db.saved_samples(bay_id, @id))
+  pest = db.saved_lists().pests.get(@id) else return false
+  samples = db.saved_samples(bay_id, @id)
   is_known = any monday: Date {
     time.days_between(monday, today.monday()) <= 7
       and leaves_in(samples, monday) >= db.saved_settings().min_leaves
@@ -118,10 +156,10 @@ pub spec fn PestProgress.avoids_harms(self, db: State, bay_id: Str, today: Date)
 
 // Whether any release of this predator in the bay is less than its waiting period old.
 pub spec fn is_too_soon(db: State, bay_id: Str, predator_id: Int, today: Date) -> Bool {
+  predator = db.saved_lists().predators.get(predator_id) else return true
   any (_, release) in db.saved_releases(bay_id) {
     release.predator_id == predator_id
-      and time.days_between(release.day, today)
-        < db.saved_lists().predators[predator_id].waiting_days
+      and time.days_between(release.day, today) < predator.waiting_days
   }
 }
 
@@ -164,4 +202,39 @@ pub proof fn thin_count_decides_nothing(
   prove is_permutation(was.release_days, is_now.release_days)
   prove every day in was.release_days { is_now.release_days.has(day) }
   prove every day in is_now.release_days { was.release_days.has(day) }
+}
+
+// A new count that leaves a pest blank changes none of that pest's weeks or advice, in any bay.
+pub proof fn blank_changes_nothing(
+  before: State,
+  after: State,
+  id: Text,
+  count: Count,
+  bay_id: Text,
+  was: PestProgress,
+  is_now: PestProgress,
+  week_limit: Int,
+  today: Date,
+) {
+  require before.saved_count(id) is none and after.has_set_count(before, id, count)
+  require was.id == is_now.id and tally(count.report.pests, was.id) is none
+  require was.follows_records(before, bay_id, week_limit, today)
+  require is_now.follows_records(after, bay_id, week_limit, today)
+  claim was.trail == is_now.trail and was.advice == is_now.advice
+
+  samples = after.saved_samples(bay_id, was.id)
+  state.keeps_other_counts(before, after, id, count, bay_id)
+  totals.ignores_blank(after.saved_counts(bay_id), id, was.id, was.predator_id)
+  prove identical(before.saved_samples(bay_id, was.id), samples)
+  totals.pools_one_way(was.trail.weeks, is_now.trail.weeks, samples, week_limit)
+  totals.ignores_thin_weeks(
+    was.trail.full_weeks,
+    is_now.trail.full_weeks,
+    samples,
+    samples,
+    after.saved_settings().min_leaves,
+  )
+  prove identical(before.saved_releases(bay_id), after.saved_releases(bay_id))
+  prove is_permutation(was.release_days, is_now.release_days)
+  permutation_sorted(was.release_days, is_now.release_days, (a, b) => a < b)
 }

@@ -1,11 +1,11 @@
 // How each bay is doing. Nothing here is saved, so a correction or a new limit shows at once.
 import time { Date }
 import server/backend { Now, User }
-import ../share/advice { Status }
+import ../share/advice { is_bay_status, is_most_urgent, Status }
 import ../share/lists { Lists }
 import ./bays { ListedBay }
 import ./counts { ListedCount }
-import ./pest_progress { PestProgress }
+import ./pest_progress { is_too_soon, PestProgress }
 import ./records { Bay }
 import ./releases { Target }
 import ./state { State }
@@ -30,6 +30,10 @@ export query overview(user: User, db: State, now: Now) -> Overview {
   claim succeeds and result.today == db.today(now) and result.lists == db.saved_lists()
   claim succeeds and every bay in result.bays { follows_records(bay, db, 6, result.today) }
   claim succeeds and every bay in result.bays { avoids_harms(bay, db, result.today) }
+
+  claim succeeds and every bay in result.bays {
+    db.saved_lists().are_pests_in_use(bay.pests.map(pest => pest.id))
+  }
 
   // It has each bay that's in use, once, and no other.
   claim succeeds and result.bays.all_distinct(bay => bay.id)
@@ -73,6 +77,10 @@ export query history(user: User, db: State, now: Now, id: Text, span: Span) -> H
   }
 
   claim if succeeds { avoids_harms(result.bay, db, result.today) }
+  claim if succeeds {
+    result.bay.pests.size == db.saved_lists().pests.size
+      and every i in 0..result.bay.pests.size { result.bay.pests[i].id == i }
+  }
 
   (today, lists, bay) = (db.today(now), db.lists(user), ListedBay(id, db.bay(user, id)))
   progress = progress_of(user, db, bay, lists.pest_ids(), max_weeks(span), today)
@@ -100,8 +108,11 @@ fn progress_of(
   today: Date,
 ) -> BayProgress {
   proved require week_limit >= 1
+  proved require every id in pest_ids { 0 <= id < db.saved_lists().pests.size }
+  proved require every id: Int { not db.saved_lists().has_pest_in_use(id) or pest_ids.has(id) }
   proved require db.saved_bay(bay.id) == Bay { name: bay.name, is_retired: bay.is_retired }
   claim result.id == bay.id and follows_records(result, db, week_limit, today)
+  claim identical(result.pests.map(pest => pest.id), pest_ids)
   claim avoids_harms(result, db, today)
 
   pests = pest_progress.of_pests(user, db, bay, pest_ids, week_limit, today)
@@ -118,8 +129,12 @@ fn progress_of(
 }
 
 fn predators_to_release(pests: [PestProgress]) -> List<Int> {
+  claim are_recommended(result, pests)
+
   var ids = List<Int>()
-  for pest in pests {
+  for done, pest in pests {
+    invariant are_recommended(ids, pests[..done])
+
     if pest.advice.status is :needs_release and not ids.has(pest.predator_id) {
       ids.push(pest.predator_id)
     }
@@ -131,12 +146,37 @@ fn predators_to_release(pests: [PestProgress]) -> List<Int> {
 // ## What's claimed of each bay that's shown
 
 spec fn follows_records(bay: BayProgress, db: State, week_limit: Int, today: Date) -> Bool {
+  statuses = bay.pests.map(pest => pest.advice.status)
   db.saved_bay(bay.id)?.name == bay.name
     and (every pest in bay.pests { pest.follows_records(db, bay.id, week_limit, today) })
+    and is_bay_status(bay.status, statuses)
+    and is_most_urgent(bay.most_urgent, statuses)
+    and are_recommended(bay.recommended, bay.pests)
     and bay.target.bay_id == bay.id
     and bay.target.last_release_id == db.saved_releases(bay.id).last()?.0
 }
 
+spec fn are_recommended(predator_ids: [Int], pests: [PestProgress]) -> Bool {
+  predator_ids.all_distinct(id => id)
+    and (every id in predator_ids {
+      any pest in pests {
+        pest.advice.status is :needs_release and pest.predator_id == id
+      }
+    })
+    and every pest in pests {
+      pest.advice.status is not :needs_release or predator_ids.has(pest.predator_id)
+    }
+}
+
+// Beside each pest's own harms: an all-clear for a bay where some pest in use isn't beaten, and
+// buying a predator whose last release there hasn't had its time.
 spec fn avoids_harms(bay: BayProgress, db: State, today: Date) -> Bool {
-  every pest in bay.pests { pest.avoids_harms(db, bay.id, today) }
+  (every pest in bay.pests { pest.avoids_harms(db, bay.id, today) })
+    and (every id in bay.recommended { not is_too_soon(db, bay.id, id, today) })
+    and if bay.status.is_winning() {
+      every id in 0..db.saved_lists().pests.size {
+        db.saved_lists().pests[id].is_retired
+          or any pest in bay.pests { pest.id == id and pest.advice.status.is_winning() }
+      }
+    }
 }

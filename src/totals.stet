@@ -8,6 +8,8 @@ import ./records { Count }
 // What was found of a pest and its predator, by just the counts that have that pest. The rest of
 // this file goes by such samples.
 pub spec fn samples_of(counts: [(Text, Count)], pest_id: Int, predator_id: Int) -> [Sample] {
+  claim result.size <= counts.size
+
   counts
     .filter(((_, count)) => tally(count.report.pests, pest_id) is not none)
     .map(((_, count)) => Sample {
@@ -142,6 +144,23 @@ pub proof fn samples_by_week(
   }
 }
 
+// The latest sample of all is in the latest week.
+pub proof fn ends_in_last_week(last: Date?, weeks: [Week], samples: [Sample], max_weeks: Int) {
+  require max_weeks >= 1,
+    are_pooled(weeks, samples, max_weeks),
+    is_last_day_in(last, weeks.last(), samples)
+  claim is_last_day(last, samples)
+
+  mondays = weeks.map(week => week.monday)
+  if weeks.size > 0 {
+    monday = mondays[weeks.size - 1]
+    prove is_counted(samples, monday)
+    prove every sample in samples { sample.monday() <= monday }
+    prove every sample in samples { in_week(samples, monday).has(sample) or sample.day < monday }
+    prove last is some(day) and day >= monday
+  }
+}
+
 // Pests that nothing was eating show up as such in the last pooled week.
 pub proof fn shows_unchecked_pests(latest: [Week], samples: [Sample], max_weeks: Int) {
   require max_weeks >= 1, are_pooled(latest, samples, max_weeks)
@@ -225,5 +244,44 @@ pub proof fn has_latest(
     prove in_week(samples, full[0].monday).size > 0
     prove samples.size > 0
     prove is_counted(samples, samples[0].monday())
+  }
+}
+
+// A count that leaves a pest blank gives no sample of it.
+pub proof fn ignores_blank(counts: [(Text, Count)], id: Text, pest_id: Int, predator_id: Int) {
+  require every row in counts { row.0 != id or tally(row.1.report.pests, pest_id) is none }
+  claim identical(
+    samples_of(counts.filter(row => row.0 != id), pest_id, predator_id),
+    samples_of(counts, pest_id, predator_id),
+  )
+
+  if counts.size > 0 {
+    ignores_blank(counts[..counts.size - 1], id, pest_id, predator_id)
+  }
+}
+
+// The samples settle what the latest weeks are.
+pub proof fn pools_one_way(these: [Week], those: [Week], samples: [Sample], max_weeks: Int) {
+  require are_pooled(these, samples, max_weeks), are_pooled(those, samples, max_weeks)
+  claim identical(these, those)
+
+  (mondays, others) = (these.map(week => week.monday), those.map(week => week.monday))
+  ends_alike(mondays, others, samples, max_weeks, min(mondays.size, others.size))
+  prove mondays.size == others.size
+  prove every i in 0..these.size { these[i].monday == those[i].monday }
+}
+
+// Two lists of the latest weeks agree on their last `size` Mondays.
+proof fn ends_alike(these: [Date], those: [Date], samples: [Sample], max_weeks: Int, size: Int) {
+  require are_latest_weeks(these, samples, max_weeks), are_latest_weeks(those, samples, max_weeks)
+  require 0 <= size <= these.size and size <= those.size
+  claim every back in 1..=size { these[these.size - back] == those[those.size - back] }
+
+  if size > 0 {
+    ends_alike(these, those, samples, max_weeks, size - 1)
+    (this, that) = (these[these.size - size], those[those.size - size])
+    prove is_counted(samples, this) and is_counted(samples, that)
+    prove this <= that
+    prove that <= this
   }
 }

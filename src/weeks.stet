@@ -7,7 +7,8 @@ import ../share/reports { Sample }
 import ./records { Count }
 import ./state { State }
 import ./totals {
-  are_last_full, are_pooled, in_week, is_last_day, is_last_day_in, is_total, samples_of,
+  are_last_full, are_pooled, in_week, is_counted, is_last_day, is_last_day_in, is_total, leaves_in,
+  samples_of,
 }
 
 // A pest's latest counted weeks in a bay, and its last two full weeks, which may be further back.
@@ -26,10 +27,50 @@ pub spec fn Trail.is_of(self, saved: [Sample], max_weeks: Int, min_leaves: Int) 
     and is_last_day_in(@last_fully_counted, @full_weeks.last(), saved)
 }
 
+// The same, while the walk has only reached the day whose number is `end`.
+spec fn Trail.reaches(self, end: Int, saved: [Sample], max_weeks: Int, min_leaves: Int) -> Bool {
+  has_latest_weeks(@weeks, end, saved, max_weeks)
+    and has_last_full(@full_weeks, end, saved, min_leaves)
+    and is_last_day_in(@last_counted, @weeks.last(), saved)
+    and is_last_day_in(@last_fully_counted, @full_weeks.last(), saved)
+}
+
+spec fn has_latest_weeks(weeks: [Week], end: Int, saved: [Sample], max_weeks: Int) -> Bool {
+  weeks.size <= max_weeks
+    and weeks.strictly_sorted((a, b) => a.monday < b.monday)
+    and (every week in weeks {
+      week.monday.day_number() >= end
+        and is_counted(saved, week.monday)
+        and is_total(week, in_week(saved, week.monday))
+    })
+    and every sample in saved {
+      sample.monday().day_number() < end
+        or (any week in weeks { week.monday == sample.monday() })
+        or (weeks.size == max_weeks and every week in weeks { sample.monday() < week.monday })
+    }
+}
+
+spec fn has_last_full(full: [Week], end: Int, saved: [Sample], min_leaves: Int) -> Bool {
+  full.size <= 2
+    and (if full is [earlier, later] { earlier.monday < later.monday })
+    and (every week in full {
+      week.monday.day_number() >= end
+        and week.leaves >= min_leaves
+        and is_total(week, in_week(saved, week.monday))
+    })
+    and every monday: Date {
+      leaves_in(saved, monday) < min_leaves
+        or monday.day_number() < end
+        or (any week in full { week.monday == monday })
+        or (full is [earlier, _] and monday < earlier.monday)
+    }
+}
+
 // Returns a trail for each of these pests. It goes back past any number of weeks that are thin, or
 // that lack a pest, and fetches each week once for all of them.
 pub fn trails(user: User, db: State, bay_id: Str, pest_ids: [Int], max_weeks: Int) -> List<Trail> {
   require max_weeks >= 1
+  proved require every id in pest_ids { 0 <= id < db.saved_lists().pests.size }
   claim result.size == pest_ids.size
   claim every i in 0..pest_ids.size {
     result[i].is_of(
@@ -42,42 +83,125 @@ pub fn trails(user: User, db: State, bay_id: Str, pest_ids: [Int], max_weeks: In
   (lists, min_leaves) = (db.lists(user), db.settings(user).min_leaves)
   var found = List.filled(pest_ids.size, Trail {}), end = Int.max_value()
   while not found.all(trail => trail.is_complete(max_weeks)) {
+    invariant found.size == pest_ids.size
+    invariant every i in 0..found.size {
+      found[i].reaches(end, db.saved_samples(bay_id, pest_ids[i]), max_weeks, min_leaves)
+    }
+
     monday = db.week_before(user, bay_id, end) else break
-    end = monday.day_number()
     counts = db.counts_in(user, bay_id, monday)
     for i, pest_id in pest_ids {
-      if found[i].is_complete(max_weeks) { continue }
-      samples = samples_in(counts, pest_id, lists.pests[pest_id].predator_id)
-      found[i].add_earlier(monday, samples, max_weeks, min_leaves)
+      invariant found.size == pest_ids.size
+      invariant every j in 0..found.size {
+        found[j].reaches(
+          if j < i { monday.day_number() } else { end },
+          db.saved_samples(bay_id, pest_ids[j]),
+          max_weeks,
+          min_leaves,
+        )
+      }
+
+      predator_id = lists.pests[pest_id].predator_id
+      samples = samples_in(counts, pest_id, predator_id)
+      spec saved = db.saved_samples(bay_id, pest_id)
+      proof totals.samples_by_week(db.saved_counts(bay_id), monday, pest_id, predator_id)
+      proof skips_none(db, bay_id, pest_id, monday, end)
+      found[i].add_earlier(
+        monday,
+        samples,
+        max_weeks,
+        min_leaves,
+        proof_only(end),
+        proof_only(saved),
+      )
     }
+
+    end = monday.day_number()
+  }
+
+  prove found.all(trail => trail.is_complete(max_weeks))
+    or every (_, count) in db.saved_counts(bay_id) { count.monday().day_number() >= end }
+  prove every i in 0..found.size {
+    found[i].is_of(db.saved_samples(bay_id, pest_ids[i]), max_weeks, min_leaves)
+  } by {
+    is_finished(found[i], end, db, bay_id, pest_ids[i], max_weeks)
   }
 
   found
+}
+
+// Weeks that have no counts have no samples. With no `monday`, that's all those before `end`.
+proof fn skips_none(db: State, bay_id: Str, pest_id: Int, monday: Date?, end: Int) {
+  require 0 <= pest_id < db.saved_lists().pests.size
+  require every (_, count) in db.saved_counts(bay_id) {
+    is_accounted_for(count.monday(), monday, end)
+  }
+
+  claim every sample in db.saved_samples(bay_id, pest_id) {
+    is_accounted_for(sample.monday(), monday, end)
+  }
+}
+
+spec fn is_accounted_for(week: Date, next: Date?, end: Int) -> Bool {
+  week.day_number() >= end or (next is some(monday) and week <= monday)
+}
+
+proof fn is_finished(trail: Trail, end: Int, db: State, bay_id: Str, pest_id: Int, max_weeks: Int) {
+  require max_weeks >= 1, 0 <= pest_id < db.saved_lists().pests.size
+
+  spec (saved, min_leaves) = (db.saved_samples(bay_id, pest_id), db.saved_settings().min_leaves)
+
+  require trail.reaches(end, saved, max_weeks, min_leaves)
+  require trail.is_complete(max_weeks)
+    or every (_, count) in db.saved_counts(bay_id) { count.monday().day_number() >= end }
+
+  claim trail.is_of(saved, max_weeks, min_leaves)
+
+  if not trail.is_complete(max_weeks) { skips_none(db, bay_id, pest_id, none, end) }
+  prove are_pooled(trail.weeks, saved, max_weeks)
+  prove are_last_full(trail.full_weeks, saved, min_leaves)
+  totals.ends_in_last_week(trail.last_counted, trail.weeks, saved, max_weeks)
 }
 
 fn Trail.is_complete(self, max_weeks: Int) -> Bool {
   @weeks.size == max_weeks and @full_weeks.size == 2
 }
 
-// `samples` is all that the week has, and the week is earlier than any that has been added.
+// `samples` is all that the week has, and the week is the next back from `end`. Only the proof
+// needs that and `saved`.
 fn Trail.add_earlier(
   edit self,
   monday: Date,
   samples: [Sample],
   max_weeks: Int,
   min_leaves: MinLeaves,
+  end: ProofOnly<Int>,
+  saved: ProofOnly<[Sample]>,
 ) {
+  proved require max_weeks >= 1 and @reaches(end, saved, max_weeks, min_leaves)
+  proved require monday.day_number() < end and identical(samples, in_week(saved, monday))
+  proved require every sample in saved { is_accounted_for(sample.monday(), monday, end) }
+
+  claim @reaches(monday.day_number(), saved, max_weeks, min_leaves)
+
+  if @is_complete(max_weeks) { return }
   week = pooled_week(samples, monday) else return
   last_day = samples.map(sample => sample.day).max()
+  prove is_counted(saved, monday) and is_total(week, in_week(saved, monday))
+  prove is_last_day_in(last_day, week, saved)
   if @weeks.size < max_weeks {
     if @weeks.is_empty() { @last_counted = last_day }
     @weeks.insert(0, week)
   }
 
+  prove has_latest_weeks(@weeks, monday.day_number(), saved, max_weeks)
+  prove is_last_day_in(@last_counted, @weeks.last(), saved)
   if @full_weeks.size < 2 and week.is_full(min_leaves) {
     if @full_weeks.is_empty() { @last_fully_counted = last_day }
     @full_weeks.insert(0, week)
   }
+
+  prove has_last_full(@full_weeks, monday.day_number(), saved, min_leaves)
 }
 
 pub fn samples_in(counts: [(Text, Count)], pest_id: Int, predator_id: Int) -> List<Sample> {
