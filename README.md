@@ -1,69 +1,79 @@
 # Are the Good Bugs Winning?
 
-A web app for a greenhouse that fights pests with predators. Workers count both on a few leaves, and the app pools each bay's week, plots its path on a chart of pests against predators, and shows which bays are turning the corner and which need a release. The grower lists the bays, sets the limits and records each release. NOTES.md has the rules in full.
+A web app for a greenhouse that fights pests with predators. Workers count up to eight pests and their predators on a few leaves. The app pools each pest's week in each bay, plots its path on a chart of pests against predators, and shows which bays are turning the corner and which need a release of which predator. The grower lists the bays and the insects, sets the limits and records each release. NOTES.md has the rules in full.
 
     ADMIN_EMAIL=you@example.com ADMIN_PASSWORD=a-long-password stet run
 
-Open http://127.0.0.1:8080 and sign in with those, as the grower. List the bays and choose your time zone under Settings, and then invite the workers under People. Nobody can join uninvited, and `stet run` prints the mail that it would send. Any grower can demote or disable another.
+Open http://127.0.0.1:8080 and sign in with those, as the grower. List the pests and the bays and choose your time zone under Settings, and then invite the workers under People. Nobody can join uninvited, and `stet run` prints the mail that it would send. Any grower can demote or disable another.
 
 ## What's proved
 `stet prove` shows these for every mutation, including any that's added later:
-- Only a grower records or removes a release, changes a bay, or changes the settings.
+- Only a grower records or removes a release, changes a bay, or changes the settings or the lists of pests and predators.
+- No pest or predator is ever deleted, and a pest keeps its predator.
+- A count is only saved if it has at least one pest, each pest has its predator's number, and each predator has one of its pests.
+- No tally is entered, changed or blanked for an insect that's out of use, and no release is recorded for such a predator.
 - No release is ever edited, and no bay is ever deleted. Retiring a bay removes none of its counts or releases, and its counts can't be corrected while it's retired.
 - A count is only reported or corrected from its author's own account, and only they or a grower can remove it.
 - Nobody is given a name that another person has. Which spellings count as the same name is only tested.
 - No count or release is entered for a retired or unknown bay, or for a day after today.
 
 It shows these of the calls that enter and remove things:
-- A count or a release is saved just as it was sent. Saving, correcting or removing one changes no other count, release, bay or setting.
-- A new count is accepted exactly when its bay is in use and its day is from 366 days ago to today. So is a grower's release, if the bay's last release is the one that they saw.
-- Those who may correct or remove a count can do so, and only while it's as they saw it. A correction can only move a count to a bay or a day that a new one could have. A grower can always remove a release.
-- The settings are saved just as they were sent. Saving them, or adding, renaming, retiring or bringing back a bay, changes no other count, release, bay or setting, and overwrites nothing that differs from what the grower saw.
+- A count or a release is saved just as it was sent. Saving, correcting or removing one changes no other count, release, bay, insect or setting.
+- A new count is accepted exactly when its bay is in use, its day is from 366 days ago to today, and its tallies follow the rules above. So is a grower's release, if its predator is in use and the bay's last release is the one that they saw.
+- Those who may correct or remove a count can do so, and only while it's as they saw it. A correction has to follow the rules for tallies, and can only move a count to a bay or a day that a new one could have. A grower can always remove a release.
+- The settings are saved just as they were sent. Saving them, or adding, renaming, retiring or bringing back a bay, changes no other count, release, bay, insect or setting, and overwrites nothing that differs from what the grower saw.
+- A new pest, or an edit of a pest or a predator, has the limits and the predator that were sent. It changes nothing else, and overwrites nothing that differs from what the grower saw.
+- A grower can retire a pest or bring it back exactly when it's as they saw it and one to eight would be in use. That changes nothing else.
 - Outside the module that holds the tables, only the two calls for removing them can remove a count or a release.
 - The call for joining without an invitation always refuses.
 
 It shows these of the server's replies, whatever has been saved:
 - The overview and the round have each bay that's in use, once, under its own name, and no other. What a bay's form for a release is given to send back names that bay.
-- The overview and a bay's screen have that bay's latest 6, 13, 26 or all counted weeks, in order, with none skipped. They have the day of its last count, and of each of its releases and no other bay's.
+- In the overview and the round, each bay has each pest in use and no other. A bay's own screen is sent the retired ones too.
+- The overview and a bay's screen have each pest's latest 6, 13, 26 or all counted weeks there, in order, with none skipped. They have the day of its last count, and of each release of its own predator in that bay, and of no other release.
 - They also have its last two full weeks, however far back those are, and the day of the last count in them. The round has the saved minimum of leaves.
-- Each of those weeks, and this week in the round, has exactly the leaves, pests and predators of that bay's counts in that week.
-- A bay in use is advised on those two full weeks, its latest counted week, its releases and the saved limits. Its status, its trend, whether it exceeds the ratio and its days to wait are exactly as NOTES.md says.
-- No bay is recommended while any of its releases is less than a waiting period old, or if its latest full week has no pests.
-- A new count that leaves its week thin never brings about or withdraws a recommendation.
-- Pests with no predators always exceed the ratio. A bay in use counts as winning exactly if it has a full week that's no older than last week, its pests aren't rising, and both its last full week and its latest counted week are within the ratio.
+- Each of those weeks, and this week in the round, has exactly the leaves, pests and predators of those of the bay's counts in that week that have that pest.
+- A pest in use, in a bay in use, is advised on those two full weeks, its latest counted week, those releases, its own ratio and its predator's wait. Its status, its trend, whether it exceeds the ratio and its days to wait are exactly as NOTES.md says. Any other is marked as retired.
+- A bay's status and its most urgent pest are exactly as NOTES.md says, and its recommended predators are those of its recommended pests, each of them once.
+- No predator is recommended for a bay while any of its releases there is less than its waiting period old. No pest is recommended if none was found in its latest full week.
+- A new count that leaves a pest blank never changes that pest's weeks or advice.
+- A new count that leaves a pest's week thin never brings about or withdraws that pest's recommendation.
+- Pests with no predators always exceed the ratio. A pest in use counts as winning in a bay in use exactly if it has a full week that's no older than last week, it isn't rising, and both its last full week and its latest counted week are within its ratio.
+- A bay is winning only if every pest in use is winning there.
 
-On the page, it shows that the headline's wording is "Yes, everywhere." exactly when there are bays and all are winning, and "It's too soon to say." exactly when every bay is uncounted or needs a count. It also shows that the request for a fresh count follows the rule in NOTES.md. Drawing those is only tested.
+On the page, it shows that the headline's wording is "Yes, everywhere." exactly when there are bays and all are winning, and "It's too soon to say." exactly when every bay is uncounted or needs a count. It also shows that the request for a fresh count follows the rule in NOTES.md, and that the round takes a bay as done exactly when each pest's week is full. Drawing those is only tested.
 
 ### Where the proofs stop
 - They start from who the caller is and what today is. Signing in, and working out today in the greenhouse's time zone, are only tested.
 - They end at what a query or a mutation returns, and don't show that it never panics. Saving to disk and sending the reply are only tested.
 - They take Stet's word for its store, including that an index finds the right rows.
-- The rules for every mutation cover this build's changes, and not rows that another build saved.
+- The rules for every mutation cover this build's changes, and not rows that another build saved. Converting those from one pest to lists is only tested.
 
 ## What's checked as it runs
 A change that would break one of these is refused. None is proved.
-- No bay is given another's name, the time zone is a real one, and only a grower sets someone else's name.
+- No bay, pest or predator is given another's name, the time zone is a real one, and only a grower sets someone else's name.
+- One to eight pests are in use, and each has a listed predator.
 - A count, a release and the limits have numbers in range, such as at least one leaf.
 
 ## What's only tested
 - Visitors and people who have left are refused, only a grower invites people, and a worker can't learn anyone's email address.
 - Two people acting at once, lost replies, crashes and restarts. So is changing an account from a screen that's out of date.
-- Valid settings and a bay's free name are accepted, and the name is saved as it was typed, without the spaces around it.
+- Valid settings, a valid new pest or edit of an insect, and a bay's free name are accepted. A name is saved as it was typed, without the spaces around it.
 - A person's free name is accepted, a refused invitation sends no mail, and a grower who's added at startup gets in under a free name.
-- A store from before there was a minimum of leaves opens with 10, and people in it who share a name can carry on (test/older_greenhouse.py).
+- A store from before there was a minimum of leaves opens with 10, and people in it who share a name can carry on. One from before there were lists opens with its pest, predator, limits, counts and releases as the first of each (test/older_greenhouse.py).
 - The lists of counts and of releases, the order of the bays, and which people the round names.
-- Which bay and day the count form sends, and its buttons for tallying.
-- All that the page draws, including the charts, the reasons, the marks on thin weeks, which bays the round calls done, and the strip of bays on a phone. The tests read back figures and positions that were worked out by hand.
-- A year of counts for 40 bays from four people, sent to the built server (test/full_season.py). They go on to correct, move and remove counts while the releases, bays and limits change, and each bay's weeks, advice and lists are compared with a plain model.
+- Which bay, day and tallies the count form sends, its buttons for tallying, what it says is missing, and how it follows a change to the lists. So is the predator that the release form starts on.
+- All that the page draws, including the charts, the reasons, the marks on thin weeks, the predators that the headline names, the pests that the round says lack leaves, and how the strip of bays and eight long names fit a phone. The tests read back figures and positions that were worked out by hand.
+- A year of counts of four pests in 40 bays from four people, sent to the built server (test/full_season.py). They go on to correct, move and remove counts while the releases, bays, pests and limits change, and each bay's weeks, advice and lists are compared with a plain model.
 
 Run them all with `stet test --scripts`, which needs Node 22.15 or later, Python 3 and Chromium.
 
 ## Finding your way
-- share/ has the reasoning, in pooling.stet and advice.stet.
+- share/ has the reasoning, in pooling.stet and advice.stet. lists.stet has the pests and the predators, each of which is known by its place in its list.
 - src/ is the server. state.stet has the rules for saved data, and access.stet says who may see and do what. Everyone in the greenhouse shares its records, so no row has a private owner. The tables are private to that module instead, and reading one takes a signed-in user.
-- src/progress.stet has the claims about the overview and a bay's screen. weeks.stet fetches and pools their weeks, and finds the last two full ones, and totals.stet defines the terms that those claims use. A few proofs take a long search, so run `stet prove --thorough` after changing how rows are found, and commit proofs/.
-- site/ is the page, which starts in site/src/app.stet. It uses Stet's look, data tables, dialogs, tabs, toasts, tooltips and combobox. Stet has no part for charts, so plot.stet and path_chart.stet draw them. The bay is picked with a plain select and not the combobox, since it's a short list that's used with one thumb.
-- After changing a saved type, run `stet accept`, and commit saved/.
+- src/progress.stet has the claims about the overview and a bay's screen, and pest_progress.stet those about each pest there. weeks.stet fetches and pools their weeks, and finds the last two full ones, and totals.stet defines the terms that those claims use. A few proofs take a long search, so run `stet prove --thorough` after changing how rows are found, and commit proofs/.
+- site/ is the page, which starts in site/src/app.stet. It uses Stet's look, data tables, dialogs, tabs, toasts, tooltips and combobox. Stet has no part for charts, so plot.stet and path_chart.stet draw them. A bay or a predator is picked with a plain select and not the combobox, since those are short lists that are used with one thumb.
+- After changing a saved type, run `stet accept`, and commit saved/. src/earlier.stet has the rows of earlier builds, which records.stet converts as they're read.
 
 ## Putting it online
 Stet's pages are experimental.
@@ -75,4 +85,4 @@ For a hosting service, run `stet release --verify --target x86_64-linux-gnu` and
 - ADMIN_EMAIL and ADMIN_PASSWORD add the first grower. Use an address that's yours, since its mail can reset the password. If no grower can sign in, a new address adds another.
 - SMTP is the mail relay's HOST:PORT, and SMTP_LOGIN is user:password@HOST if it needs a login. MAIL_FROM is the sender's address, and SITE_URL is where a mail's links lead.
 
-Take a backup before you upgrade from a build that has no minimum of leaves, since that build may refuse what this one has saved.
+Take a backup before you upgrade from a build that has just one pest, since that build refuses what this one has saved. Have people reload any page that they had open, since its calls no longer fit.
