@@ -8,6 +8,7 @@ pub table GrowersJob | refusal: Str {
   list_bays          | "Only the grower can change the list of bays."
   list_insects       | "Only the grower can change the lists of pests and predators."
   change_settings    | "Only the grower can change the greenhouse's settings."
+  date_crops         | "Only the grower can say when a crop began."
   record_releases    | "Only the grower can record or remove a release."
 }
 

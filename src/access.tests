@@ -5,6 +5,7 @@ import ../share/limits { Limits }
 import ../share/lists { Predator }
 import ./account { grower, joined }
 import ./counts { report }
+import ./crops { begin_crop, clear_crop }
 import ./insects { name_first, retire_pest, set_limits }
 import ./main { play }
 import ./people { id_of, invited, seen_as }
@@ -72,6 +73,8 @@ fn set_up_users(name: Str) -> Customer {
   _ = boss.send(Server.insects.add_pest("Second pest of {name}", 5, :new(predator)))
   report_all(worker, bay_id, "2027-03-01", 10, [20, 3], [1, 2])
   release(boss, bay_id, "2027-03-01")
+  begin_crop(boss, bay_id, "2027-02-22")
+  clear_crop(boss, bay_id)
   name_first(boss, "Pest of {name}", "Predator of {name}")
   retire_pest(boss, boss.send(Server.insects.add_pest("Old pest of {name}", 5, :listed(0))))
   set_limits(boss, Limits { pests_per_predator: 8, min_leaves: 8 })

@@ -15,6 +15,10 @@ pub fn ListedBay.new(id: Str, bay: Bay) -> ListedBay {
   ListedBay { id, name: bay.name, is_retired: bay.is_retired }
 }
 
+pub spec fn ListedBay.is_saved_in(self, db: State) -> Bool {
+  db.saved_bay(@id) is some(saved) and saved.name == @name and saved.is_retired == @is_retired
+}
+
 pub fn in_use(user: User, db: State) -> List<ListedBay> {
   claim every bay in result {
     db.saved_bay(bay.id) is some(saved)
@@ -50,6 +54,7 @@ export mutation add(user: User, edit db: State, edit tx: Tx, name: BayName) -> T
     (old db).saved_bay(result) is none
       and db.saved_bay(result) is some(added)
       and not added.is_retired
+      and added.crop_began is none
       and db.has_set_bay(old db, result, added)
   }
 
@@ -86,10 +91,10 @@ export mutation set_retired(
   seen: Seen<ListedBay>,
   is_retired: Bool,
 ) {
-  spec was = Bay { name: seen.value.name, is_retired: seen.value.is_retired }
-  claim succeeds == (tx.role >= Role.grower.rank() and (old db).saved_bay(seen.value.id) == was)
+  claim succeeds == (tx.role >= Role.grower.rank() and seen.value.is_saved_in(old db))
   claim if succeeds {
-    db.has_set_bay(old db, seen.value.id, Bay { ..was, is_retired })
+    (old db).saved_bay(seen.value.id) is some(was)
+      and db.has_set_bay(old db, seen.value.id, Bay { ..was, is_retired })
   }
 
   check_grower(tx, :list_bays)

@@ -1,4 +1,5 @@
-// The checks that a count and a release share. Each refusal names the field that's at fault.
+// The checks that a count, a release and a new crop share. Each refusal names the field that's at
+// fault.
 import calls
 import time { Date }
 import server/backend { User }
@@ -7,7 +8,7 @@ import ./state { State }
 // A browser's date field makes it easy to type the year 0027, which would bend the bay's path.
 const max_days_late = 366
 
-// Whether a count or a release may be entered for this bay and day. Only claims use this.
+// Whether one of those may be entered for this bay and day. Only claims use this.
 pub spec fn is_open(db: State, bay_id: Str, day: Date, today: Date) -> Bool {
   db.saved_bay(bay_id)?.is_retired == false and 0 <= time.days_between(day, today) <= 366
 }

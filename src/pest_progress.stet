@@ -5,7 +5,7 @@ import ../share/advice { Advice, advise }
 import ../share/limits { Limits }
 import ../share/reports { tally }
 import ./bays { ListedBay }
-import ./records { Bay, Count, Release }
+import ./records { Count, Release }
 import ./state { State }
 import ./totals { ends_over_ratio, has_unchecked_pests, in_week, leaves_in }
 import ./weeks { Trail }
@@ -32,7 +32,7 @@ pub fn of_pests(
   today: Date,
 ) -> List<PestProgress> {
   proved require week_limit >= 1  // The latest counted week can warn.
-  proved require db.saved_bay(bay.id) == Bay { name: bay.name, is_retired: bay.is_retired }
+  proved require bay.is_saved_in(db)
   proved require every id in pest_ids { 0 <= id < db.saved_lists().pests.size }
   claim identical(result.map(pest => pest.id), pest_ids)
   claim every pest in result { pest.follows_records(db, bay.id, week_limit, today) }
@@ -64,7 +64,7 @@ fn of_pest(
   today: Date,
 ) -> PestProgress {
   proved require week_limit >= 1 and 0 <= id < db.saved_lists().pests.size
-  proved require db.saved_bay(bay.id) == Bay { name: bay.name, is_retired: bay.is_retired }
+  proved require bay.is_saved_in(db)
   proved require trail.is_of(
     db.saved_samples(bay.id, id),
     week_limit,

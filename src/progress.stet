@@ -6,7 +6,6 @@ import ../share/lists { Lists }
 import ./bays { ListedBay }
 import ./counts { ListedCount }
 import ./pest_progress { is_too_soon, PestProgress }
-import ./records { Bay }
 import ./releases { Target }
 import ./state { State }
 
@@ -58,7 +57,13 @@ table max_weeks(span: Span) -> Int {
 }
 
 // The bay has its retired pests too. `counts` is those in each week that any pest has.
-pub data History { today: Date, lists: Lists, bay: BayProgress, counts: List<ListedCount> }
+pub data History {
+  today: Date,
+  lists: Lists,
+  bay: BayProgress,
+  crop_began: Date?,
+  counts: List<ListedCount>,
+}
 
 export query history(user: User, db: State, now: Now, id: Text, span: Span) -> History {
   spec asked_for = match span {
@@ -76,14 +81,15 @@ export query history(user: User, db: State, now: Now, id: Text, span: Span) -> H
     result.bay.id == id and follows_records(result.bay, db, asked_for, result.today)
   }
 
+  claim if succeeds { result.crop_began == db.saved_bay(id)?.crop_began }
   claim if succeeds { avoids_harms(result.bay, db, result.today) }
   claim if succeeds {
     result.bay.pests.size == db.saved_lists().pests.size
       and every i in 0..result.bay.pests.size { result.bay.pests[i].id == i }
   }
 
-  (today, lists, bay) = (db.today(now), db.lists(user), ListedBay(id, db.bay(user, id)))
-  progress = progress_of(user, db, bay, lists.pest_ids(), max_weeks(span), today)
+  (today, lists, bay) = (db.today(now), db.lists(user), db.bay(user, id))
+  progress = progress_of(user, db, ListedBay(id, bay), lists.pest_ids(), max_weeks(span), today)
   var listed = List<ListedCount>()
   for monday in Set.of(progress.pests.flat_map(pest => pest.trail.weeks.map(week => week.monday))) {
     for (count_id, count) in db.counts_in(user, id, monday) {
@@ -95,6 +101,7 @@ export query history(user: User, db: State, now: Now, id: Text, span: Span) -> H
     today,
     lists,
     bay: progress,
+    crop_began: bay.crop_began,
     counts: listed.sorted_by(count => count.report.day).reversed(),
   }
 }
@@ -110,7 +117,7 @@ fn progress_of(
   proved require week_limit >= 1
   proved require every id in pest_ids { 0 <= id < db.saved_lists().pests.size }
   proved require every id: Int { not db.saved_lists().has_pest_in_use(id) or pest_ids.has(id) }
-  proved require db.saved_bay(bay.id) == Bay { name: bay.name, is_retired: bay.is_retired }
+  proved require bay.is_saved_in(db)
   claim result.id == bay.id and follows_records(result, db, week_limit, today)
   claim identical(result.pests.map(pest => pest.id), pest_ids)
   claim avoids_harms(result, db, today)

@@ -3,6 +3,7 @@ import json { Json }
 import time { Date }
 import unicode
 import server/store
+import ../share/crops { Monday }
 import ../share/limits { MinLeaves }
 import ../share/lists { InsectName, Lists, Pest, Predator }
 import ../share/reports { Note, Report }
@@ -46,7 +47,7 @@ pub fn visible_name(typed: Str) -> InsectName? {
 }
 
 // A bay is retired and never removed, so its counts and releases always have one to belong to.
-pub data Bay { name: BayName, is_retired: Bool = false }
+pub data Bay { name: BayName, is_retired: Bool = false, crop_began: Monday? = none }
 
 // Names that read the same have the same key, whatever their case, spaces and invisible marks.
 pub fn name_key(name: Str) -> Text {

@@ -5,6 +5,7 @@ import ./account
 import ./account_mail
 import ./bays
 import ./counts
+import ./crops
 import ./greenhouse
 import ./insects
 import ./people
@@ -25,6 +26,7 @@ pub fn add(edit router: backend.Router) {
   account.add_routes(edit router)
   bays.add_routes(edit router)
   counts.add_routes(edit router)
+  crops.add_routes(edit router)
   greenhouse.add_routes(edit router)
   insects.add_routes(edit router)
   people.add_routes(edit router)

@@ -96,6 +96,15 @@ pub State is saved_state.Stored {
     kept_bays = tx.keeps_rule("only a grower changes a bay, and none is removed", bays_allowed)
     proved require kept_bays
 
+    crops_allowed = bays.all_changes(before.bays, (_, old_bay, new_bay) => {
+      bay = new_bay else return true
+      began = bay.crop_began else return true
+      old_bay?.crop_began == began or (not bay.is_retired and began <= after.today(tx.now))
+    })
+
+    kept_crops = tx.keeps_rule("no crop is begun in the future, or in a retired bay", crops_allowed)
+    proved require kept_crops
+
     names_differ = bays.all_new_values(
       before.bays,
       it => it.name,

@@ -35,6 +35,7 @@ pub fn sample_state() -> State {
 
   sample.add_bay("north", Bay { name: "North" })
   sample.add_bay("old", Bay { name: "Old", is_retired: true })
+  sample.add_bay("planted", Bay { name: "Planted", crop_began: yesterday.monday() })
   sample.add_count("anns", count_by("ann"))
   sample.add_release("first", release_by("gus"))
   sample.add_count("old count", count_by("ann", bay_id: "old"))
@@ -110,6 +111,20 @@ test "only a grower changes a bay, and none is removed" {
   expect is_allowed("gus", db => db.put_bay(id, Bay { name: "South" }))
   expect not is_allowed("ann", db => db.put_bay(id, Bay { name: "South" }))
   expect not is_allowed("gus", db => db.bays.remove("north"))
+}
+
+test "only a grower sets, changes or clears the beginning of a crop" {
+  (id, crop_began) = each(("north", some(today)), ("planted", some(today)), ("planted", none))
+  bay = Bay { ..sample_state().bays.get(id) else never, crop_began }
+  expect is_allowed("gus", db => db.put_bay(id, bay))
+  expect not is_allowed("ann", db => db.put_bay(id, bay))
+}
+
+test "no crop is begun in the future, or in a retired bay" {
+  next_week = Bay { name: "North", crop_began: Date { year: 2027, month: 3, day: 8 } }
+  expect not is_allowed("gus", db => db.put_bay("north", next_week))
+  retired = Bay { name: "Old", is_retired: true, crop_began: today }
+  expect not is_allowed("gus", db => db.put_bay("old", retired))
 }
 
 test "no bay is given another's name" {
