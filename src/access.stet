@@ -36,6 +36,8 @@ pub fn State.bay(self, _user: User, id: Str) -> Bay {
   @bays.get(id) else fail calls.not_found("There's no such bay.")
 }
 
+pub fn State.crop_began(self, _user: User, bay_id: Str) -> Monday? { @bays.get(bay_id)?.crop_began }
+
 pub fn State.bays_named(self, _user: User, name: Str) -> List<(Text, Bay)> {
   @bays.all_with_key(it => it.name, name_key(name)).to_list()
 }
@@ -54,6 +56,13 @@ pub spec fn State.saved_samples(self, bay_id: Str, pest_id: Int) -> [Sample] {
   claim result.size <= @counts.entries().size
 
   samples_of(@saved_counts(bay_id), pest_id, @chosen.lists.pests[pest_id].predator_id)
+}
+
+pub spec fn State.saved_crop_samples(self, bay_id: Str, pest_id: Int, crop: Crop) -> [Sample] {
+  require 0 <= pest_id < @chosen.lists.pests.size
+  claim result.size <= @counts.entries().size
+
+  in_crop(@saved_samples(bay_id, pest_id), crop, @saved_bay(bay_id)?.crop_began)
 }
 
 // A new count leaves each bay's other counts as they were, and in their order.

@@ -1,10 +1,15 @@
-// Bays that have been replanted. Today is Monday, March 1, 2027.
-import server/scenarios { TestClient, kill, start }
+// Bays that have been replanted. Today is Monday, March 1, 2027, and every count is on 50 leaves.
+import test_tabs { BrowserTab, css }
+import server/scenarios { TestClient, kill, start, wait }
 import ../share/pooling { day }
+import ../share/reports { Report }
 import ./account { grower, joined }
 import ./bays { listed, retire }
+import ./counts { report }
+import ./insects { name_first }
 import ./main { play }
-import ./progress
+import ./progress { first_status, reasons }
+import ./tallies { bay_1, report_all }
 
 with scenarios
 
@@ -100,5 +105,109 @@ test "a date isn't changed or cleared from a screen that's out of date" {
     expect boss.send(Server.crops.clear(bay_id, Seen.of(seen))) fails e
       and e.code == "changed_elsewhere"
     expect began(boss, bay_id) == day("2027-02-22")
+  })
+}
+
+// ## The advice
+
+// Adds a bay called North. Each count is its day, its whitefly and their predators.
+fn north_with(boss: TestClient, found: [(Str, Int, Int)]) -> Text {
+  name_first(boss, "Whitefly", "Macrolophus")
+  bay_id = boss.send(Server.bays.add("North"))
+  for (on, pests, predators) in found { report(boss, bay_id, on, 50, pests, predators) }
+  bay_id
+}
+
+// The badge on the overview's only card, or on a bay's screen, once the page has caught up.
+fn badge(tab: BrowserTab) -> Text {
+  wait(5s)
+  tab.texts(css("header .badge")).join(", ")
+}
+
+test "young plants aren't compared with the crop that was pulled out" with test_tabs {
+  play(() => {
+    boss = grower()
+    bay_id = north_with(boss, [("2026-08-03", 900, 100), ("2027-03-01", 200, 20)])
+    tab = joined("Ann").open_tab("/")
+    expect badge(tab) == "Turning the corner"
+    begin_crop(boss, bay_id, "2027-02-24")
+    expect badge(tab) == "Under control" and tab.count(css(".dot")) == 1
+    expect reasons(tab, "North") == [
+      "Whitefly are at 4.00 per leaf, in the first week counted.",
+      "Whitefly per predator: 10, within the limit of 10.",
+    ]
+
+    clear_crop(boss, bay_id)
+    expect badge(tab) == "Turning the corner" and tab.count(css(".step")) == 1
+  })
+}
+
+test "a crop that ended badly doesn't keep asking for a release" with test_tabs {
+  play(() => {
+    boss = grower()
+    bay_id = north_with(boss, [("2027-02-08", 20, 1), ("2027-02-15", 60, 2)])
+    tab = boss.open_tab("/")
+    expect badge(tab) == "Release recommended"
+    begin_crop(boss, bay_id, "2027-02-22")
+    expect badge(tab) == "Not counted yet" and tab.count(css(".dot")) == 0
+    expect tab.texts(css("h1")) == ["Are the good bugs winning? It's too soon to say."]
+    expect reasons(tab, "North") == ["Nobody has counted Whitefly in this crop yet."]
+    report(boss, bay_id, "2027-03-01", 50, 90, 2)
+    expect badge(tab) == "One to watch"
+    begin_crop(boss, bay_id, "2027-02-15")
+    expect badge(tab) == "Release recommended"
+    expect reasons(tab, "North")[0] == "Whitefly rose from 1.20 to 1.80 per leaf."
+  })
+}
+
+test "a count on the crop's Monday is part of it, and one on the Sunday before isn't"
+    with test_tabs {
+  play(() => {
+    boss = grower()
+    bay_id = north_with(boss, [("2027-02-21", 10, 5), ("2027-02-22", 40, 5), ("2027-03-01", 30, 5)])
+    begin_crop(boss, bay_id, "2027-02-28")
+    tab = boss.open_tab("/")
+    expect badge(tab) == "Turning the corner"
+    expect reasons(tab, "North")[0] == "Whitefly fell from 0.80 to 0.60 per leaf."
+
+    count = copy boss.send(Server.progress.history(bay_id, :quarter)).counts[1]
+    moved = Report { ..count.report, day: day("2027-02-21") }
+    _ = boss.send(Server.counts.correct(count.id, Edit.of(count.report, moved)))
+    expect badge(tab) == "Under control"
+    before = boss.send(Server.progress.overview())
+    report(boss, bay_id, "2027-02-20", 50, 500, 0)
+    expect boss.send(Server.progress.overview()) == before
+    boss.send(Server.counts.remove(count.id, Seen.of(moved)))
+    expect boss.send(Server.progress.overview()) == before
+  })
+}
+
+test "every pest starts afresh, and only in that bay" {
+  play(() => {
+    boss = grower()
+    (first, second) = (bay_1(boss), boss.send(Server.bays.add("Bay 2")))
+    for bay_id in [copy first, second] {
+      report_all(boss, bay_id, "2027-02-22", 50, [5, 10], [5, 4])
+    }
+
+    before = boss.send(Server.progress.overview()).bays
+    expect before.map(bay => bay.status) == [:under_control, :under_control]
+    begin_crop(boss, first, "2027-03-01")
+    report_all(boss, first, "2027-03-01", 50, [5], [5])
+    after = boss.send(Server.progress.overview()).bays
+    expect after[0].pests.map(pest => pest.advice.status) == [:under_control, :uncounted]
+    expect after[0].status == :needs_count and after[1] == before[1]
+  })
+}
+
+test "a thin week in a new crop doesn't fall back on the old crop's full ones" {
+  play(() => {
+    boss = grower()
+    bay_id = north_with(boss, [("2027-02-15", 40, 10), ("2027-02-22", 20, 10)])
+    report(boss, bay_id, "2027-03-01", 3, 0, 0)
+    expect first_status(boss) == :turning
+    round = boss.send(Server.counts.round())
+    begin_crop(boss, bay_id, "2027-03-01")
+    expect first_status(boss) == :needs_count and boss.send(Server.counts.round()) == round
   })
 }

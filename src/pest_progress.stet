@@ -2,6 +2,7 @@
 import time { Date }
 import server/backend { User }
 import ../share/advice { Advice, advise }
+import ../share/planting { Monday }
 import ../share/limits { Limits }
 import ../share/reports { tally }
 import ./bays { ListedBay }
@@ -10,13 +11,15 @@ import ./state { State }
 import ./totals { ends_over_ratio, has_unchecked_pests, in_week, leaves_in }
 import ./weeks { Trail }
 
-// `release_days` is those of its own predator, oldest first.
+// `trail` stops at `crop_began`. `release_days` is those of its own predator in any crop, oldest
+// first.
 pub data PestProgress {
   key id: Int,
   name: Text,
   predator_id: Int,
   predator: Text,
   limits: Limits,
+  crop_began: Monday?,
   trail: Trail,
   release_days: List<Date>,
   advice: Advice,
@@ -39,7 +42,7 @@ pub fn of_pests(
   claim every pest in result { pest.avoids_harms(db, bay.id, today) }
 
   (releases, trails) =
-    (db.releases_in(user, bay.id), weeks.trails(user, db, bay.id, pest_ids, week_limit))
+    (db.releases_in(user, bay.id), weeks.trails(user, db, bay.id, :current, pest_ids, week_limit))
   var found = List<PestProgress>()
   for i, trail in take trails {
     invariant identical(found.map(pest => pest.id), pest_ids[..i])
@@ -66,7 +69,7 @@ fn of_pest(
   proved require week_limit >= 1 and 0 <= id < db.saved_lists().pests.size
   proved require bay.is_saved_in(db)
   proved require trail.is_of(
-    db.saved_samples(bay.id, id),
+    db.saved_crop_samples(bay.id, id, :current),
     week_limit,
     db.saved_settings().min_leaves,
   )
@@ -74,7 +77,11 @@ fn of_pest(
   claim result.id == id and result.follows_records(db, bay.id, week_limit, today)
   claim result.avoids_harms(db, bay.id, today)
 
-  proof totals.shows_unchecked_pests(trail.weeks, db.saved_samples(bay.id, id), week_limit)
+  proof totals.shows_unchecked_pests(
+    trail.weeks,
+    db.saved_crop_samples(bay.id, id, :current),
+    week_limit,
+  )
   lists = db.lists(user)
   (pest, limits) = (lists.pests[id], lists.limits_for(id, db.settings(user).min_leaves))
   release_days = days_of(releases, pest.predator_id)
@@ -86,6 +93,7 @@ fn of_pest(
     predator_id: pest.predator_id,
     predator: lists.predators[pest.predator_id].name,
     limits,
+    crop_began: db.crop_began(user, bay.id),
     trail,
     release_days,
     advice: if is_retired { Advice { ..advised, status: :retired } } else { advised },
@@ -121,7 +129,8 @@ pub spec fn PestProgress.follows_records(
   (@name, @predator_id, @predator) == (pest.name, pest.predator_id, predator.name)
     and @limits
       == Limits { pests_per_predator: pest.ratio, waiting_days: predator.waiting_days, min_leaves }
-    and @trail.is_of(db.saved_samples(bay_id, @id), week_limit, min_leaves)
+    and @crop_began == bay.crop_began
+    and @trail.is_of(db.saved_crop_samples(bay_id, @id, :current), week_limit, min_leaves)
     and are_release_days(@release_days, db.saved_releases(bay_id), pest.predator_id)
     and @advice
       == if bay.is_retired or pest.is_retired {

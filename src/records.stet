@@ -3,7 +3,7 @@ import json { Json }
 import time { Date }
 import unicode
 import server/store
-import ../share/crops { Monday }
+import ../share/planting { Monday }
 import ../share/limits { MinLeaves }
 import ../share/lists { InsectName, Lists, Pest, Predator }
 import ../share/reports { Note, Report }

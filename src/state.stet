@@ -9,6 +9,7 @@ import server/backend { User }
 import server/members
 import server/saved_state { Tx }
 import server/store
+import ../share/planting { Crop, Monday }
 import ../share/lists { Lists, Pest }
 import ../share/reports { Sample }
 import ./records {
@@ -17,7 +18,7 @@ import ./records {
 }
 import ./roles { Role }
 import ./tallies
-import ./totals { dated_in, samples_of }
+import ./totals { dated_in, in_crop, samples_of }
 
 pub type State {
   // by user id

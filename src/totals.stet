@@ -1,5 +1,6 @@
 // What it means for weeks to be pooled from saved counts. Only claims and proofs use this.
 import time { Date }
+import ../share/planting { Crop, crop_of, Monday }
 import ../share/limits { Ratio }
 import ../share/pooling { adds_up, part_in, Week }
 import ../share/reports { Sample, tally }
@@ -26,6 +27,10 @@ pub spec fn dated_in(counts: [(Text, Count)], monday: Date) -> [(Text, Count)] {
 
 pub spec fn in_week(samples: [Sample], monday: Date) -> [Sample] {
   samples.filter(sample => sample.monday() == monday)
+}
+
+pub spec fn in_crop(samples: [Sample], crop: Crop, began: Monday?) -> [Sample] {
+  samples.filter(sample => crop_of(sample.day, began) == crop)
 }
 
 pub spec fn is_counted(samples: [Sample], monday: Date) -> Bool {

@@ -1,6 +1,7 @@
 // Goes back through a bay's counts a week at a time, and pools them.
 import time { Date }
 import server/backend { User }
+import ../share/planting { Crop, crop_of }
 import ../share/limits { MinLeaves }
 import ../share/pooling { pool, Week }
 import ../share/reports { Sample }
@@ -11,7 +12,7 @@ import ./totals {
   samples_of,
 }
 
-// A pest's latest counted weeks in a bay, and its last two full weeks, which may be further back.
+// A pest's latest counted weeks in a crop, and its last two full weeks, which may be further back.
 // Both are oldest first. `last_fully_counted` leaves out the counts in thin weeks.
 pub data Trail {
   weeks: List<Week> = [],
@@ -67,35 +68,50 @@ spec fn has_last_full(full: [Week], end: Int, saved: [Sample], min_leaves: Int) 
 }
 
 // Returns a trail for each of these pests. It goes back past any number of weeks that are thin, or
-// that lack a pest, and fetches each week once for all of them.
-pub fn trails(user: User, db: State, bay_id: Str, pest_ids: [Int], max_weeks: Int) -> List<Trail> {
+// that lack a pest, as far as the crop goes, and fetches each week once for all of them.
+pub fn trails(
+  user: User,
+  db: State,
+  bay_id: Str,
+  crop: Crop,
+  pest_ids: [Int],
+  max_weeks: Int,
+) -> List<Trail> {
   require max_weeks >= 1
   proved require every id in pest_ids { 0 <= id < db.saved_lists().pests.size }
   claim result.size == pest_ids.size
   claim every i in 0..pest_ids.size {
     result[i].is_of(
-      db.saved_samples(bay_id, pest_ids[i]),
+      db.saved_crop_samples(bay_id, pest_ids[i], crop),
       max_weeks,
       db.saved_settings().min_leaves,
     )
   }
 
   (lists, min_leaves) = (db.lists(user), db.settings(user).min_leaves)
-  var found = List.filled(pest_ids.size, Trail {}), end = Int.max_value()
+  began = db.crop_began(user, bay_id)
+  var found = List.filled(pest_ids.size, Trail {})
+  var end = if crop is :earlier and began is some(first) {
+    first.day_number()
+  } else {
+    Int.max_value()
+  }
+
   while not found.all(trail => trail.is_complete(max_weeks)) {
     invariant found.size == pest_ids.size
     invariant every i in 0..found.size {
-      found[i].reaches(end, db.saved_samples(bay_id, pest_ids[i]), max_weeks, min_leaves)
+      found[i].reaches(end, db.saved_crop_samples(bay_id, pest_ids[i], crop), max_weeks, min_leaves)
     }
 
     monday = db.week_before(user, bay_id, end) else break
+    if crop_of(monday, began) != crop { break }
     counts = db.counts_in(user, bay_id, monday)
     for i, pest_id in pest_ids {
       invariant found.size == pest_ids.size
       invariant every j in 0..found.size {
         found[j].reaches(
           if j < i { monday.day_number() } else { end },
-          db.saved_samples(bay_id, pest_ids[j]),
+          db.saved_crop_samples(bay_id, pest_ids[j], crop),
           max_weeks,
           min_leaves,
         )
@@ -103,7 +119,7 @@ pub fn trails(user: User, db: State, bay_id: Str, pest_ids: [Int], max_weeks: In
 
       predator_id = lists.pests[pest_id].predator_id
       samples = samples_in(counts, pest_id, predator_id)
-      spec saved = db.saved_samples(bay_id, pest_id)
+      spec saved = db.saved_crop_samples(bay_id, pest_id, crop)
       proof totals.samples_by_week(db.saved_counts(bay_id), monday, pest_id, predator_id)
       proof skips_none(db, bay_id, pest_id, monday, end)
       found[i].add_earlier(
@@ -122,7 +138,7 @@ pub fn trails(user: User, db: State, bay_id: Str, pest_ids: [Int], max_weeks: In
   prove found.all(trail => trail.is_complete(max_weeks))
     or every (_, count) in db.saved_counts(bay_id) { count.monday().day_number() >= end }
   prove every i in 0..found.size {
-    found[i].is_of(db.saved_samples(bay_id, pest_ids[i]), max_weeks, min_leaves)
+    found[i].is_of(db.saved_crop_samples(bay_id, pest_ids[i], crop), max_weeks, min_leaves)
   } by {
     is_finished(found[i], end, db, bay_id, pest_ids[i], max_weeks)
   }

@@ -15,7 +15,7 @@ fn conclusion(progress: PestProgress, is_bay_retired: Bool) -> Text {
       "With no full week for {pest} this week or last, there's no telling who's winning here."
     :turning => "{predator} are winning here. {pest} are falling, and within the limit."
     :under_control => "{pest} are within the limit, and haven't been seen to rise."
-    :uncounted => "There's no advice on {pest} until they've been counted in this bay."
+    :uncounted => "There's no advice on {pest} until they've been counted in {wording.place(progress)}."
     :retired if is_bay_retired => "This bay is retired, so it gets no advice. Its history is kept."
     :retired => "This pest is retired, so it gets no advice. Its history is kept."
   }

@@ -47,8 +47,11 @@ pub fn recommendations(bays: [BayProgress], lists: Lists) -> List<Text> {
   sentences
 }
 
+// What a pest's advice is about. It may have been counted in the bay before the crop began.
+pub fn place(pest: PestProgress) -> Str { if pest.crop_began is none { "this bay" } else { "this crop" } }
+
 pub fn trend_sentence(pest: PestProgress) -> Text {
-  if pest.trail.weeks.is_empty() { return "Nobody has counted {pest.name} in this bay yet." }
+  if pest.trail.weeks.is_empty() { return "Nobody has counted {pest.name} in {place(pest)} yet." }
   latest = pest.trail.full_weeks.last() else return "No week has enough leaves to go by yet."
   now = per_leaf(latest.pests_per_leaf())
   if pest.trail.weeks.size == 1 {
