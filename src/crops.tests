@@ -9,6 +9,7 @@ import ./counts { report }
 import ./insects { name_first }
 import ./main { play }
 import ./progress { first_status, reasons }
+import ./releases { release }
 import ./tallies { bay_1, report_all }
 
 with scenarios
@@ -209,5 +210,48 @@ test "a thin week in a new crop doesn't fall back on the old crop's full ones" {
     round = boss.send(Server.counts.round())
     begin_crop(boss, bay_id, "2027-03-01")
     expect first_status(boss) == :needs_count and boss.send(Server.counts.round()) == round
+  })
+}
+
+// ## Releases
+
+test "the reasons leave out a release from before the crop, but the release form doesn't"
+    with test_tabs {
+  play(() => {
+    boss = grower()
+    bay_id = north_with(boss, [("2027-03-01", 90, 2)])
+    release(boss, bay_id, "2027-02-21")
+    begin_crop(boss, bay_id, "2027-02-22")
+    (overview, screen) = (boss.open_tab("/"), boss.open_tab("/bays/{bay_id}"))
+    expect badge(overview) == "One to watch" and reasons(overview, "North").size == 2
+    expect screen.texts(css(".answer")) == ["Too soon", "Yes", "No"]
+    expect screen.texts(css(".why"))[2] == "No Macrolophus have been released in this crop."
+    screen.click("Record a release in North")
+    expect screen.texts(css("dialog .alert"))
+      == ["Macrolophus released on Feb 21, so not recommended again before Mar 7."]
+
+    release(boss, bay_id, "2027-02-22")
+    wait(5s)
+    expect reasons(overview, "North")[2..]
+      == ["Macrolophus released on Feb 22, so not recommended again before Mar 8."]
+  })
+}
+
+test "a new crop doesn't get a release recommended during an earlier one's wait" with test_tabs {
+  play(() => {
+    boss = grower()
+    bay_id = north_with(boss, [("2027-02-22", 60, 2), ("2027-03-01", 90, 2)])
+    release(boss, bay_id, "2027-02-16")
+    begin_crop(boss, bay_id, "2027-02-22")
+    tab = boss.open_tab("/")
+    expect badge(tab) == "Waiting after a release"
+    expect reasons(tab, "North")[2..] == [
+      "Macrolophus released on Feb 16, so not recommended again before Mar 2. That was before this crop, but its wait still holds.",
+    ]
+
+    wait(24h)
+    tab.visit("/bays/{bay_id}")
+    expect badge(tab) == "Release recommended"
+    expect tab.texts(css(".why"))[2] == "No Macrolophus have been released in this crop."
   })
 }

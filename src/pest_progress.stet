@@ -1,7 +1,7 @@
 // How one pest is doing in one bay.
 import time { Date }
 import server/backend { User }
-import ../share/advice { Advice, advise }
+import ../share/advice { Advice, advise_crop }
 import ../share/planting { Monday }
 import ../share/limits { Limits }
 import ../share/reports { tally }
@@ -84,8 +84,9 @@ fn of_pest(
   )
   lists = db.lists(user)
   (pest, limits) = (lists.pests[id], lists.limits_for(id, db.settings(user).min_leaves))
-  release_days = days_of(releases, pest.predator_id)
-  advised = advise(trail.full_weeks, trail.weeks.last(), release_days, limits, today)
+  (release_days, crop_began) = (days_of(releases, pest.predator_id), db.crop_began(user, bay.id))
+  advised =
+    advise_crop(trail.full_weeks, trail.weeks.last(), release_days, crop_began, limits, today)
   is_retired = bay.is_retired or pest.is_retired
   PestProgress {
     id,
@@ -93,7 +94,7 @@ fn of_pest(
     predator_id: pest.predator_id,
     predator: lists.predators[pest.predator_id].name,
     limits,
-    crop_began: db.crop_began(user, bay.id),
+    crop_began,
     trail,
     release_days,
     advice: if is_retired { Advice { ..advised, status: :retired } } else { advised },
@@ -125,7 +126,8 @@ pub spec fn PestProgress.follows_records(
   pest = db.saved_lists().pests.get(@id) else return false
   predator = db.saved_lists().predators.get(pest.predator_id) else return false
   min_leaves = db.saved_settings().min_leaves
-  advised = advise(@trail.full_weeks, @trail.weeks.last(), @release_days, @limits, today)
+  advised =
+    advise_crop(@trail.full_weeks, @trail.weeks.last(), @release_days, @crop_began, @limits, today)
   (@name, @predator_id, @predator) == (pest.name, pest.predator_id, predator.name)
     and @limits
       == Limits { pests_per_predator: pest.ratio, waiting_days: predator.waiting_days, min_leaves }

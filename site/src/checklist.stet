@@ -15,7 +15,8 @@ fn conclusion(progress: PestProgress, is_bay_retired: Bool) -> Text {
       "With no full week for {pest} this week or last, there's no telling who's winning here."
     :turning => "{predator} are winning here. {pest} are falling, and within the limit."
     :under_control => "{pest} are within the limit, and haven't been seen to rise."
-    :uncounted => "There's no advice on {pest} until they've been counted in {wording.place(progress)}."
+    :uncounted =>
+      "There's no advice on {pest} until they've been counted in {wording.place(progress)}."
     :retired if is_bay_retired => "This bay is retired, so it gets no advice. Its history is kept."
     :retired => "This pest is retired, so it gets no advice. Its history is kept."
   }
@@ -47,7 +48,7 @@ pub view Checklist(pest: PestProgress, is_bay_retired: Bool, today: Date) {
           }
         </Question>
         <Question text="Is it in a waiting period?" answer={advice.days_to_wait > 0}>
-          {wording.release_sentence(pest, today)}
+          {wording.release_reason(pest, today)}
         </Question>
       </dl>
       if wording.progress_sentence(pest.trail.weeks, pest.limits.min_leaves, today)

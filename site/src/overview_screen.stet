@@ -116,7 +116,7 @@ view BayCard(bay: BayProgress, lists: Lists, today: Date, is_grower: Bool) {
       if wording.thin_warning(pest, today) is some(warning) {
         <li class="warning">{warning}</li>
       }
-      if pest.advice.days_to_wait > 0 { <li>{wording.release_sentence(pest, today)}</li> }
+      if pest.advice.days_to_wait > 0 { <li>{wording.release_reason(pest, today)}</li> }
       if wording.caveat(pest, today) is some(caveat) { <li class="warning">{caveat}</li> }
     </ul>
     <footer>

@@ -4,6 +4,7 @@ import time { Date }
 import ../../share/advice { Status }
 import ../../share/limits { MinLeaves }
 import ../../share/lists { Lists }
+import ../../share/planting { crop_of }
 import ../../share/pooling { Week }
 import ../../src/pest_progress { PestProgress }
 import ../../src/progress { BayProgress }
@@ -48,10 +49,15 @@ pub fn recommendations(bays: [BayProgress], lists: Lists) -> List<Text> {
 }
 
 // What a pest's advice is about. It may have been counted in the bay before the crop began.
-pub fn place(pest: PestProgress) -> Str { if pest.crop_began is none { "this bay" } else { "this crop" } }
+pub fn place(pest: PestProgress) -> Str {
+  if pest.crop_began is none { "this bay" } else { "this crop" }
+}
 
 pub fn trend_sentence(pest: PestProgress) -> Text {
-  if pest.trail.weeks.is_empty() { return "Nobody has counted {pest.name} in {place(pest)} yet." }
+  if pest.trail.weeks.is_empty() {
+    return "Nobody has counted {pest.name} in {place(pest)} yet."
+  }
+
   latest = pest.trail.full_weeks.last() else return "No week has enough leaves to go by yet."
   now = per_leaf(latest.pests_per_leaf())
   if pest.trail.weeks.size == 1 {
@@ -104,9 +110,29 @@ pub fn thin_warning(pest: PestProgress, today: Date) -> Text? {
   "{subject} is thin, but it has {pests_per_predator(week, limit)} {pest.name} per predator, over the limit of {ratio_text(limit)}."
 }
 
+// Among the reasons, a release from before the crop is only named while it holds another back.
+pub fn release_reason(pest: PestProgress, today: Date) -> Text {
+  last = release_sentence(pest, today)
+  if pest.crop_began is none
+      or pest.release_days.any(day => crop_of(day, pest.crop_began) is :current) {
+    return last
+  }
+
+  if pest.advice.status is :waiting {
+    return "{last} That was before this crop, but its wait still holds."
+  }
+
+  "No {pest.predator} have been released in this crop."
+}
+
+// These two go by all of the predator's releases in the bay, whatever their crop.
+pub fn days_to_wait(pest: PestProgress, today: Date) -> Int {
+  advice.days_left(pest.release_days, pest.limits.waiting_days, today)
+}
+
 pub fn release_sentence(pest: PestProgress, today: Date) -> Text {
   released = pest.release_days.last() else return "No {pest.predator} have been released here."
-  ends = today.plus_days(pest.advice.days_to_wait) else today
+  ends = today.plus_days(days_to_wait(pest, today)) else today
   if ends == today {
     return "The last release of {pest.predator} was on {locale.date(released)}."
   }
