@@ -6,9 +6,9 @@ import ../share/reports { Report }
 import ./account { grower, joined }
 import ./bays { listed, retire }
 import ./counts { report }
-import ./insects { name_first }
+import ./insects { mites, name_first, retire_pest }
 import ./main { play }
-import ./progress { first_status, reasons }
+import ./progress { first_status, reasons, table_row }
 import ./releases { release }
 import ./tallies { bay_1, report_all }
 
@@ -253,5 +253,75 @@ test "a new crop doesn't get a release recommended during an earlier one's wait"
     tab.visit("/bays/{bay_id}")
     expect badge(tab) == "Release recommended"
     expect tab.texts(css(".why"))[2] == "No Macrolophus have been released in this crop."
+  })
+}
+
+// ## A bay's own screen
+
+// The first cell of each row in the table that's showing.
+fn first_column(tab: BrowserTab) -> List<Text> { tab.texts(css("tbody td:first-child")) }
+
+test "only All goes back past the crop's beginning, and its path has a gap there" with test_tabs {
+  play(() => {
+    boss = grower()
+    bay_id = north_with(boss, [("2027-02-08", 20, 1), ("2027-02-15", 60, 2)])
+    release(boss, bay_id, "2026-11-02")
+    begin_crop(boss, bay_id, "2027-02-22")
+    tab = boss.open_tab("/bays/{bay_id}")
+    for span in ["13 weeks", "26 weeks", "All"] {
+      tab.click(span)
+      is_all = span == "All"
+      expect badge(tab) == "Not counted yet"
+        and tab.count(css(".dot")) == if is_all { 2 } else { 0 }
+      for (records, empty) in [
+        ("Pooled weeks", "No week of this crop has been counted yet."),
+        ("Counts", "Nobody has counted this crop yet."),
+      ] {
+        tab.click(records)
+        expect tab.is_visible(empty) != is_all
+        if is_all { expect first_column(tab) == ["Feb 15, 2027", "Feb 8, 2027"] }
+      }
+
+      tab.click(css("[role=tab]", text: "Releases"))
+      expect first_column(tab) == ["Nov 2, 2026"]
+    }
+
+    report(boss, bay_id, "2027-03-01", 50, 90, 2)
+    expect badge(tab) == "One to watch" and tab.is_visible("Week by week, since Feb 8, 2027")
+    expect tab.count(css(".dot")) == 3 and tab.count(css(".step")) == 1
+
+    // The line ends at February 15's 1.2 pests per leaf, on an axis that goes up to 2.
+    expect tab.attribute(css(".step"), "y2") == "40.0%"
+    why = tab.texts(css(".why"))
+    expect why[0] == "Whitefly are at 1.80 per leaf, in the first week counted."
+    tab.click("13 weeks")
+    expect tab.count(css(".dot")) == 1 and tab.texts(css(".why")) == why
+  })
+}
+
+test "an earlier crop's count is corrected from All" with test_tabs {
+  play(() => {
+    boss = grower()
+    bay_id = north_with(boss, [("2027-02-15", 60, 2)])
+    begin_crop(boss, bay_id, "2027-02-22")
+    tab = boss.open_tab("/bays/{bay_id}?span=everything&show=counts")
+    tab.click("Correct Grower's count of Feb 15")
+    tab.type("Whitefly found", "70")
+    tab.click("Save correction")
+    expect badge(tab) == "Not counted yet" and table_row(tab, 1)[2..5] == ["50", "70", "2"]
+  })
+}
+
+test "a retired pest is still offered where only an earlier crop had it" with test_tabs {
+  play(() => {
+    boss = grower()
+    bay_id = bay_1(boss)
+    report_all(boss, bay_id, "2027-02-22", 50, [5, 10], [5, 4])
+    retire_pest(boss, mites)
+    begin_crop(boss, bay_id, "2027-03-01")
+    tab = boss.open_tab("/bays/{bay_id}")
+    tab.click("Mites Retired")
+    tab.click("All")
+    expect table_row(tab, 1)[..4] == ["Feb 22, 2027", "50", "10", "4"]
   })
 }

@@ -3,11 +3,14 @@ import time { Date }
 import server/backend { Now, User }
 import ../share/advice { is_bay_status, is_most_urgent, Status }
 import ../share/lists { Lists }
+import ../share/pooling { Week }
 import ./bays { ListedBay }
 import ./counts { ListedCount }
 import ./pest_progress { is_too_soon, PestProgress }
 import ./releases { Target }
 import ./state { State }
+import ./totals { are_pooled }
+import ./weeks
 
 // `pests` are in the order that they're listed, and `most_urgent` is a place among them.
 // `recommended` is the ids of the predators to release, each of them once.
@@ -56,12 +59,17 @@ table max_weeks(span: Span) -> Int {
   :everything => Int.max_value()
 }
 
-// The bay has its retired pests too. `counts` is those in each week that any pest has.
+// What a pest has from before the current crop. Only `:everything` goes back to its `weeks`.
+pub data Earlier { is_counted: Bool, weeks: List<Week> }
+
+// The bay has its retired pests too, and `earlier` has a place for each. `counts` is those in each
+// week that any pest has in either.
 pub data History {
   today: Date,
   lists: Lists,
   bay: BayProgress,
   crop_began: Date?,
+  earlier: List<Earlier>,
   counts: List<ListedCount>,
 }
 
@@ -88,10 +96,14 @@ export query history(user: User, db: State, now: Now, id: Text, span: Span) -> H
       and every i in 0..result.bay.pests.size { result.bay.pests[i].id == i }
   }
 
+  claim if succeeds { are_earlier(result.earlier, db, id, span) }
+
   (today, lists, bay) = (db.today(now), db.lists(user), db.bay(user, id))
   progress = progress_of(user, db, ListedBay(id, bay), lists.pest_ids(), max_weeks(span), today)
+  earlier = before_crop(user, db, id, span)
+  charted = earlier.flat_map(it => it.weeks) + progress.pests.flat_map(pest => pest.trail.weeks)
   var listed = List<ListedCount>()
-  for monday in Set.of(progress.pests.flat_map(pest => pest.trail.weeks.map(week => week.monday))) {
+  for monday in Set.of(charted.map(week => week.monday)) {
     for (count_id, count) in db.counts_in(user, id, monday) {
       listed.push(ListedCount(user, db, count_id, count))
     }
@@ -102,8 +114,21 @@ export query history(user: User, db: State, now: Now, id: Text, span: Span) -> H
     lists,
     bay: progress,
     crop_began: bay.crop_began,
+    earlier,
     counts: listed.sorted_by(count => count.report.day).reversed(),
   }
+}
+
+fn before_crop(user: User, db: State, bay_id: Str, span: Span) -> List<Earlier> {
+  claim are_earlier(result, db, bay_id, span)
+
+  // One week is enough to tell whether a pest was counted.
+  week_limit = if span is :everything { max_weeks(span) } else { 1 }
+  trails = weeks.trails(user, db, bay_id, :earlier, db.lists(user).pest_ids(), week_limit)
+  trails.map(trail => Earlier {
+    is_counted: not trail.weeks.is_empty(),
+    weeks: if span is :everything { trail.weeks } else { [] },
+  })
 }
 
 fn progress_of(
@@ -161,6 +186,18 @@ spec fn follows_records(bay: BayProgress, db: State, week_limit: Int, today: Dat
     and are_recommended(bay.recommended, bay.pests)
     and bay.target.bay_id == bay.id
     and bay.target.last_release_id == db.saved_releases(bay.id).last()?.0
+}
+
+spec fn are_earlier(earlier: [Earlier], db: State, bay_id: Str, span: Span) -> Bool {
+  earlier.size == db.saved_lists().pests.size and every id in 0..earlier.size {
+    samples = db.saved_crop_samples(bay_id, id, :earlier)
+    earlier[id].is_counted != samples.is_empty()
+      and if span is :everything {
+        are_pooled(earlier[id].weeks, samples, Int.max_value())
+      } else {
+        earlier[id].weeks.is_empty()
+      }
+  }
 }
 
 spec fn are_recommended(predator_ids: [Int], pests: [PestProgress]) -> Bool {

@@ -2,6 +2,7 @@
 import icons { Icon }
 import locale
 import widgets/tabs
+import ../../share/pooling { Week }
 import ../../src/account
 import ../../src/pest_progress { PestProgress }
 import ../../src/progress { BayProgress, History, Span }
@@ -33,9 +34,13 @@ view BayScreen(
   live history = await Server.progress.history(id, @span)
   live bay = @history.bay
 
-  // A retired pest is only offered where it has some history.
-  live offered =
-    @bay.pests.filter(it => @history.lists.has_pest_in_use(it.id) or not it.trail.weeks.is_empty())
+  // A retired pest is only offered where it has some history, in any crop.
+  live offered = @bay.pests.filter(it => {
+    @history.lists.has_pest_in_use(it.id)
+      or not it.trail.weeks.is_empty()
+      or @history.earlier[it.id].is_counted
+  })
+
   live shown = @offered.first_where(it => it.id == @pest) else opening(@bay, @offered)
 
   <title>{@bay.name}</title>
@@ -108,8 +113,10 @@ view PestDetails(
   edit span: Span,
   edit show: Records,
 ) {
+  live weeks = history.earlier[pest.id].weeks + pest.trail.weeks
+
   <div class="summary">
-    <ChartCard pest={pest} bay={history.bay.name} span={edit @span}/>
+    <ChartCard pest={pest} weeks={@weeks} bay={history.bay.name} span={edit @span}/>
     <Checklist pest={pest} is_bay_retired={history.bay.status is :retired} today={history.today}/>
   </div>
   <tabs.Tabs
@@ -123,8 +130,13 @@ view PestDetails(
   </tabs.Tabs>
   <tabs.Panel id="records" class="stack">
     match @show {
-      :weeks => <WeekTable pest={pest}/>
-      :counts => <CountTable counts={history.counts} lists={history.lists} pest_id={pest.id}/>
+      :weeks => <WeekTable pest={pest} weeks={@weeks}/>
+      :counts => <CountTable
+        counts={history.counts}
+        lists={history.lists}
+        pest_id={pest.id}
+        place={wording.place(pest)}
+      />
       :releases => <ReleaseTable releases={released} is_grower={is_grower}/>
     }
   </tabs.Panel>
@@ -136,11 +148,15 @@ table span_label(span: Span) -> Str {
   :everything => "All"
 }
 
-view ChartCard(pest: PestProgress, bay: Str, edit span: Span) {
+view ChartCard(pest: PestProgress, weeks: List<Week>, bay: Str, edit span: Span) {
   <div class="card stack">
-    if pest.trail.weeks.first() is some(first) {
+    // A new crop may have no weeks, and "All" is then the way to the earlier ones.
+    if not weeks.is_empty() or pest.crop_began is not none {
       <div class="row">
-        <h2>"Week by week, since {locale.date(first.monday)}"</h2>
+        <h2>
+          "Week by week"
+          if weeks.first() is some(first) { ", since {locale.date(first.monday)}" }
+        </h2>
         <div class="segmented end" role="group" aria-label="Counted weeks to show">
           for choice in Span.all {
             <button aria-pressed={choice == @span} on.click={@span = choice}>
@@ -149,10 +165,15 @@ view ChartCard(pest: PestProgress, bay: Str, edit span: Span) {
           }
         </div>
       </div>
-      <PathChart pest={pest} bay={bay} is_large/>
-      <ChartKey limit={pest.limits.pests_per_predator}/>
+    }
+    if weeks.is_empty() {
+      scope = if pest.crop_began is none { "" } else { " in this crop" }
+      <p class="empty">
+        "The path of {pest.name} will be drawn here once they've been counted{scope}."
+      </p>
     } else {
-      <p class="empty">"The path of {pest.name} will be drawn here once they've been counted."</p>
+      <PathChart pest={pest} weeks={weeks} bay={bay} is_large/>
+      <ChartKey limit={pest.limits.pests_per_predator}/>
     }
   </div>
 }

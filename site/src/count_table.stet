@@ -48,8 +48,8 @@ fn tally_column(kind: Str, id: Int, name: Str, is_on_show: Bool) -> Column {
   data_table.column("{kind} {id}", name, numeric: true, has_data: false)
 }
 
-// `pest_id` is the pest on show.
-pub view CountTable(counts: List<ListedCount>, lists: Lists, pest_id: Int) {
+// `pest_id` is the pest on show, and `place` is what the counts cover, such as "this bay".
+pub view CountTable(counts: List<ListedCount>, lists: Lists, pest_id: Int, place: Str) {
   var correcting_id: Text? = none
 
   live rows = counts.map(count => CountRow {
@@ -62,7 +62,7 @@ pub view CountTable(counts: List<ListedCount>, lists: Lists, pest_id: Int) {
   live table =
     data_table.table(@rows, row => row.count.id, @columns, default_sort: "-count.report.day")
 
-  <data_table.Table table={@table} label="Counts" empty="Nobody has counted this bay yet.">
+  <data_table.Table table={@table} label="Counts" empty="Nobody has counted {place} yet.">
     view cell(row, field) {
       (kind, id) = field.cut(' ')
       report = row.count.report

@@ -103,7 +103,9 @@ view BayCard(bay: BayProgress, lists: Lists, today: Date, is_grower: Bool) {
         </div>
       }
     </dl>
-    if not pest.trail.weeks.is_empty() { <PathChart pest={pest} bay={bay.name}/> }
+    if not pest.trail.weeks.is_empty() {
+      <PathChart pest={pest} weeks={pest.trail.weeks} bay={bay.name}/>
+    }
     <ul class="reasons">
       <li>{wording.trend_sentence(pest)}</li>
       if pest.trail.full_weeks.last() is some(latest) {

@@ -1,6 +1,7 @@
 // Draws a pest's weekly path in a bay, on a chart of pests against predators.
 import locale
 import ../../share/limits { Ratio }
+import ../../share/pooling { Week }
 import ../../src/pest_progress { PestProgress }
 import ./figures { leaves_text, per_leaf, ratio_text, short_date }
 import ./plot { Axis, Place, Plot, Point }
@@ -38,12 +39,13 @@ pub view ChartKey(limit: Ratio?) {
   </svg>
 }
 
-pub view PathChart(pest: PestProgress, bay: Str, is_large: Bool = false) {
+pub view PathChart(pest: PestProgress, weeks: List<Week>, bay: Str, is_large: Bool = false) {
   live drawn = plot.plot(
-    pest.trail.weeks,
+    weeks,
     pest.release_days,
     pest.limits.pests_per_predator,
     if is_large { 6 } else { 4 },
+    pest.crop_began,
   )
 
   <figure class="chart {pest.advice.status.name}" class.large={is_large}>
@@ -51,7 +53,7 @@ pub view PathChart(pest: PestProgress, bay: Str, is_large: Bool = false) {
     <svg class="area" role="img" aria-label="The weekly path of {pest.name} in {bay}">
       <Zones limit_end={@drawn.limit_end}/>
       <Grid predators={@drawn.predators} pests={@drawn.pests}/>
-      for i in 1..@drawn.points.size {
+      for i in 1..@drawn.points.size if @drawn.points[i].is_joined {
         <Step from={@drawn.points[i - 1].place} to={@drawn.points[i].place}/>
       }
       for i, point in @drawn.points key point.week.monday {

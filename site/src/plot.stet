@@ -2,6 +2,7 @@
 // chart's width and height, measured from its top left corner, so it can be drawn at any size.
 import time { Date }
 import ../../share/limits { Ratio }
+import ../../share/planting { crop_of, Monday }
 import ../../share/pooling { Week }
 
 pub data Place { x: F64, y: F64 }
@@ -11,13 +12,20 @@ pub data Axis { step: F64, steps: Int }
 
 pub fn Axis.top(self) -> F64 { @step * F64(@steps) }
 
-// `has_release` is for a release in this week, or in any uncounted weeks that follow it.
-pub data Point { week: Week, place: Place, has_release: Bool }
+// `has_release` is for a release in this week, or in any uncounted weeks of its crop that follow
+// it. `is_joined` is whether the path leads here from the point before.
+pub data Point { week: Week, place: Place, has_release: Bool, is_joined: Bool }
 
 // The line of the acceptable ratio runs from the bottom left corner to `limit_end`.
 pub data Plot { predators: Axis, pests: Axis, points: List<Point>, limit_end: Place }
 
-pub fn plot(weeks: [Week], release_days: [Date], limit: Ratio, max_steps: Int) -> Plot {
+pub fn plot(
+  weeks: [Week],
+  release_days: [Date],
+  limit: Ratio,
+  max_steps: Int,
+  crop_began: Monday? = none,
+) -> Plot {
   ratio = F64(limit.units) / 10.0
   pests = axis_to(highest(weeks.map(week => week.pests_per_leaf())), max_steps)
 
@@ -27,13 +35,16 @@ pub fn plot(weeks: [Week], release_days: [Date], limit: Ratio, max_steps: Int) -
 
   var points = List<Point>()
   for i, week in weeks {
-    next = weeks.get(i + 1)
+    (next, crop) = (weeks.get(i + 1), crop_of(week.monday, crop_began))
     points.push(Point {
       week,
       place: place_of(week.predators_per_leaf(), week.pests_per_leaf(), predators, pests),
       has_release: release_days.any(
-        day => day >= week.monday and not (next is some(later) and day >= later.monday)
+        day => day >= week.monday
+          and not (next is some(later) and day >= later.monday)
+          and crop_of(day, crop_began) == crop
       ),
+      is_joined: i > 0 and crop_of(weeks[i - 1].monday, crop_began) == crop,
     })
   }
 

@@ -27,6 +27,14 @@ test "a release is marked at the last counted week that began before it" {
   expect plot(weeks, [day(released)], 10, 4).points.map(point => point.has_release) == marked
 }
 
+test "neither the path nor a release's mark crosses the beginning of the crop" {
+  weeks = ["2027-01-25", "2027-02-01", "2027-02-22", "2027-03-01"].map(monday => week(monday, 1, 1))
+  (released, is_marked) = each(("2027-02-14", true), ("2027-02-15", false))
+  points = plot(weeks, [day(released)], 10, 4, crop_began: day("2027-02-15")).points
+  expect points.map(point => point.is_joined) == [false, true, false, true]
+  expect points.map(point => point.has_release) == [false, is_marked, false, false]
+}
+
 test "every week is inside the chart, on the side of the line that the advice puts it" (
   samples: List<Sample>,
   limit: Ratio,

@@ -12,8 +12,8 @@ data WeekRow { week: Week, pests_per_leaf: F64, predators_per_leaf: F64 }
 
 WeekRow is fields.Fields
 
-pub view WeekTable(pest: PestProgress) {
-  live rows = pest.trail.weeks.map(week => WeekRow {
+pub view WeekTable(pest: PestProgress, weeks: List<Week>) {
+  live rows = weeks.map(week => WeekRow {
     week,
     pests_per_leaf: week.pests_per_leaf(),
     predators_per_leaf: week.predators_per_leaf(),
@@ -32,7 +32,17 @@ pub view WeekTable(pest: PestProgress) {
   live table =
     data_table.table(@rows, row => "{row.week.monday}", @columns, default_sort: "-week.monday")
 
-  <data_table.Table table={@table} label="Pooled weeks" empty="No week has been counted yet.">
+  <data_table.Table
+    table={@table}
+    label="Pooled weeks"
+    empty={
+      if pest.crop_began is none {
+        "No week has been counted yet."
+      } else {
+        "No week of this crop has been counted yet."
+      }
+    }
+  >
     view cell(row, field) {
       match field {
         "week.monday" => <WeekCell week={row.week} min_leaves={pest.limits.min_leaves}/>
@@ -43,7 +53,7 @@ pub view WeekTable(pest: PestProgress) {
       }
     }
   </data_table.Table>
-  if not pest.trail.weeks.is_empty() { <data_table.Footer table={@table}/> }
+  if not weeks.is_empty() { <data_table.Footer table={@table}/> }
 }
 
 view WeekCell(week: Week, min_leaves: MinLeaves) {
