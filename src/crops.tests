@@ -8,6 +8,7 @@ import ./bays { listed, retire }
 import ./counts { report }
 import ./insects { mites, name_first, retire_pest }
 import ./main { play }
+import ./people { invited }
 import ./progress { first_status, reasons, table_row }
 import ./releases { release }
 import ./tallies { bay_1, report_all }
@@ -323,5 +324,80 @@ test "a retired pest is still offered where only an earlier crop had it" with te
     tab.click("Mites Retired")
     tab.click("All")
     expect table_row(tab, 1)[..4] == ["Feb 22, 2027", "50", "10", "4"]
+  })
+}
+
+// ## The form
+
+fn crop_line(tab: BrowserTab) -> List<Text> {
+  wait(5s)
+  tab.texts(css(".crop > *"))
+}
+
+test "the grower sets, changes and clears the date, and a worker sees its Monday" with test_tabs {
+  play(() => {
+    boss = grower()
+    bay_id = north_with(boss, [("2026-08-03", 900, 100), ("2027-03-01", 200, 20)])
+    (tab, anns) = (boss.open_tab("/bays/{bay_id}"), joined("Ann").open_tab("/bays/{bay_id}"))
+    expect crop_line(anns).is_empty()
+    tab.click("Say when this crop began")
+    expect tab.value("Day it began") == "2027-03-01"
+    expect tab.is_visible("The crop begins on the Monday of that week, so that no week is split.")
+    tab.type("Day it began", "2027-02-24")
+    tab.click("Save date")
+    expect crop_line(anns) == ["This crop began on Monday, Feb 22, 2027."]
+    expect badge(anns) == "Under control"
+
+    tab.click("Change the date")
+    expect tab.value("Day it began") == "2027-02-22"
+    tab.type("Day it began", "2026-02-27")
+    tab.click("Save date")
+    expect tab.is_visible("That's more than a year ago. Check the date.")
+    tab.type("Day it began", "2026-02-28")
+    tab.click("Save date")
+    expect crop_line(tab)
+      == ["This crop began on Monday, Feb 23, 2026.", "Change the date", "Clear the date"]
+
+    tab.click("Clear the date")
+    tab.click("Clear date")
+    expect crop_line(tab) == ["Say when this crop began"] and crop_line(anns).is_empty()
+    expect badge(anns) == "Turning the corner"
+  })
+}
+
+test "the form can be saved as it opens, even if the reply is lost" with test_tabs {
+  play(() => {
+    boss = grower()
+    tab = boss.open_tab("/bays/{north_with(boss, [])}")
+    tab.click("Say when this crop began")
+    tab.set_network(each(:ok, :lost_reply(1)))
+    tab.click("Save date")
+    expect crop_line(tab)[0] == "This crop began on Monday, Mar 1, 2027."
+    expect not tab.is_visible("Save date")
+  })
+}
+
+test "two growers' forms don't overwrite each other unseen" with test_tabs {
+  play(() => {
+    (boss, (other, _)) = (grower(), invited("Gus", :grower))
+    bay_id = north_with(boss, [])
+    (first, second) = (boss.open_tab("/bays/{bay_id}"), other.open_tab("/bays/{bay_id}"))
+    for tab in [copy first, copy second] { tab.click("Say when this crop began") }
+    first.type("Day it began", "2027-02-24")
+    second.type("Day it began", "2027-02-17")
+    first.click("Save date")
+    second.click("Save date")
+    expect began(boss, bay_id) == day("2027-02-22") and second.is_visible("Day it began")
+  })
+}
+
+test "a retired bay's screen shows the date, and only offers to clear it" with test_tabs {
+  play(() => {
+    boss = grower()
+    bay_id = north_with(boss, [])
+    begin_crop(boss, bay_id, "2027-02-22")
+    retire(boss, bay_id)
+    expect crop_line(boss.open_tab("/bays/{bay_id}"))
+      == ["This crop began on Monday, Feb 22, 2027.", "Clear the date"]
   })
 }

@@ -3,6 +3,7 @@ import test_tabs { css, open_tab }
 import server/scenarios
 import ./account { grower, joined }  // so that stet eval has them
 import ./counts { report }
+import ./crops { begin_crop }
 import ./fixtures { busy_greenhouse, crowded_bay }
 import ./insects { add_tuta }
 import ./bays
@@ -42,6 +43,7 @@ test "every screen fits a phone with eight pests, eight predators and long names
   play(() => {
     boss = grower()
     bay_id = crowded_bay(boss)
+    begin_crop(boss, bay_id, "2027-02-22")
     tab = boss.open_tab("/")
     tab.resize(360, 740)
     bay = "/bays/{bay_id}"
@@ -50,7 +52,7 @@ test "every screen fits a phone with eight pests, eight predators and long names
       ("/count", some("Save count")),
       ("/releases", none),
       ("/settings", some("Add a pest")),
-      (copy bay, none),
+      (copy bay, some("Change the date")),
       ("{bay}?show=counts&pest=7", some("Correct Grower's count of Mar 1")),
       ("{bay}?show=releases", none),
     ]

@@ -9,6 +9,7 @@ import ../../src/progress { BayProgress, History, Span }
 import ../../src/releases { ListedRelease }
 import ./checklist { Checklist }
 import ./count_table { CountTable }
+import ./crop_date { CropDate }
 import ./layout { Shell }
 import ./path_chart { ChartKey, PathChart }
 import ./release_form { RecordRelease }
@@ -53,6 +54,12 @@ view BayScreen(
       }
     }
   </header>
+  <CropDate
+    bay={@bay}
+    began={@history.crop_began}
+    today={@history.today}
+    is_grower={@me.is_grower}
+  />
   if @offered.size > 1 {
     <tabs.Tabs
       id="pests"
