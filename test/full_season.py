@@ -1,7 +1,7 @@
 #!/usr/bin/env python3
 """Has four people give the built server a year of counts for a large greenhouse, and then correct,
-move and remove them while the grower changes the releases, the bays, the pests and the limits.
-After each round of that, it compares the replies with a plain model that shares none of the
+move and remove them while the grower changes the releases, the bays, their crops, the pests and the
+limits. After each round of that, it compares the replies with a plain model that shares none of the
 server's code."""
 import json
 import os
@@ -34,6 +34,7 @@ ZONE, TODAY = f"Etc/GMT{NOW.hour - 12:+}", NOW.date()
 
 # The model. Each count and release has a note that no other has, and is kept under that.
 bays, counts, releases, settings, pests, predators = {}, {}, {}, {}, [], []
+crops = {}  # The Monday that each bay's current crop began on, if it has one
 rng, seen = random.Random(1), Counter()
 
 
@@ -151,25 +152,26 @@ def in_use():
     return [bay_id for bay_id, bay in bays.items() if not bay["is_retired"]]
 
 
-def add_bay(weeks_ago, found=None):
+def add_bay(weeks_ago, found=lambda weeks_ago: {}):
     name = f"Bay {len(bays) + 1}"
     bay_id = grower.call("bays/add", name=name)
     bays[bay_id] = {"id": bay_id, "name": name, "is_retired": False}
     calls = []
     for ago in weeks_ago:
-        report = {"bay_id": bay_id, "day": day_in(ago), **figures(), "note": str(len(counts))}
-        report |= found or {}
+        report = {"bay_id": bay_id, "day": day_in(ago), **figures(), "note": str(uuid4())}
+        report |= found(ago)
         author = rng.choice(people)
         counts[report["note"]] = (author, report)
         calls.append((author, "counts/add", {"report": report}))
     send_at_once(calls)
+    return bay_id
 
 
 # It picks from each bay's latest counts, which are the ones that the advice goes by.
 def change_counts():
     calls, chosen = [], []
     for bay_id in in_use():
-        listed = grower.call("progress/history", id=bay_id, span="quarter")["counts"]
+        listed = grower.call("progress/history", id=bay_id, span="everything")["counts"]
         ids = {count["report"]["note"]: count["id"] for count in listed}
         latest = [report for reports in weeks_of(bay_id)[-2:] for report in reports]
         chosen += [(ids[was["note"]], was) for was in latest if rng.random() < 0.4]
@@ -188,6 +190,14 @@ def change_counts():
     send_at_once(calls)
 
 
+def release(bay_id, day, predator_id):
+    note = str(uuid4())
+    details = {"day": day, "predator_id": predator_id, "predators": 500, "note": note}
+    target = grower.call("progress/history", id=bay_id, span="quarter")["bay"]["target"]
+    grower.call("releases/record", seen=target, details=details)
+    releases[note] = (bay_id, day, PREDATORS[predator_id])
+
+
 def change_releases():
     for listed in sorted(grower.call("releases/list"), key=lambda listed: listed["id"]):
         if rng.random() < 0.5:
@@ -199,11 +209,20 @@ def change_releases():
             predator_id = rng.choice(predators_in_use())
             wait = predators[predator_id]["waiting_days"]
             days_ago = rng.choice([max(wait - 1, 0), wait, rng.randrange(60), rng.randrange(365)])
-            day, note = str(TODAY - timedelta(days_ago)), str(uuid4())
-            details = {"day": day, "predator_id": predator_id, "predators": 500, "note": note}
-            target = grower.call("progress/history", id=bay_id, span="quarter")["bay"]["target"]
-            grower.call("releases/record", seen=target, details=details)
-            releases[note] = (bay_id, day, PREDATORS[predator_id])
+            release(bay_id, str(TODAY - timedelta(days_ago)), predator_id)
+
+
+def begin_crop(bay_id, day):
+    grower.call("crops/begin", bay_id=bay_id, day={"was": crops.get(bay_id), "now": day})
+    crops[bay_id] = monday_of(day)
+
+
+def change_crops():
+    for bay_id, bay in bays.items():
+        if bay_id in crops and rng.random() < 0.4:
+            grower.call("crops/clear", bay_id=bay_id, seen=crops.pop(bay_id))
+        elif not bay["is_retired"] and rng.random() < 0.3:
+            begin_crop(bay_id, day_in(rng.choice([0, 1, 1, 2, 3, 20, WEEKS - 1])))
 
 
 def retire_or_bring_back():
@@ -256,6 +275,17 @@ def weeks_of(bay_id, pest_id=None):
     return [weeks[monday] for monday in sorted(weeks)]
 
 
+def is_in_crop(bay_id, day):
+    return bay_id not in crops or day >= crops[bay_id]
+
+
+# A pest's weeks from before the current crop, and those in it.
+def weeks_by_crop(bay_id, pest_id):
+    weeks = weeks_of(bay_id, pest_id)
+    current = [week for week in weeks if all(is_in_crop(bay_id, it["day"]) for it in week)]
+    return [week for week in weeks if week not in current], current
+
+
 def pooled(reports, pest_id):
     return {
         "monday": monday_of(reports[0]["day"]),
@@ -302,6 +332,13 @@ def advice_for(bay, pest, weeks, release_days):
     else:
         status = "turning" if trend == "falling" else "under_control"
 
+    # A release from before the crop only counts where it holds a recommendation back.
+    if wait and not any(is_in_crop(bay["id"], day) for day in release_days):
+        holds_back = trend == "rising" and is_over
+        seen["held back by an earlier crop's release"] += status == "waiting"
+        seen["clear of an earlier crop's release"] += not holds_back
+        wait = wait if holds_back else 0
+
     seen.update([status, trend])
     return {"status": status, "trend": trend, "exceeds_ratio": is_over, "days_to_wait": wait}
 
@@ -312,13 +349,14 @@ def expect(what, shown, expected):
 
 def check_pest(shown, bay, max_weeks):
     pest_id, pest = shown["id"], pests[shown["id"]]
-    predator, reports = PREDATORS[pest["predator_id"]], weeks_of(bay["id"], pest_id)
+    predator, reports = PREDATORS[pest["predator_id"]], weeks_by_crop(bay["id"], pest_id)[1]
     weeks = [pooled(week, pest_id) for week in reports]
     own = [day for at, day, name in releases.values() if (at, name) == (bay["id"], predator)]
     days = [it["day"] for week in reports if is_full(pooled(week, pest_id)) for it in week]
     expected = {
         "name": pest["name"],
         "predator": predator,
+        "crop_began": crops.get(bay["id"]),
         "weeks": weeks[-max_weeks:],
         "full_weeks": [week for week in weeks if is_full(week)][-2:],
         "last_counted": max(report["day"] for report in reports[-1]) if reports else None,
@@ -362,7 +400,15 @@ def check_history(reader, bay, span):
     listed = [(count["report"], count["author"]) for count in history["counts"]]
     days = [report["day"] for report, _ in listed]
     expect("The order of the counts", days, sorted(days, reverse=True))
-    charted = [weeks_of(bay["id"], pest_id)[-SPANS[span] :] for pest_id in range(len(pests))]
+    expect(f"{bay['name']}'s crop", history.get("crop_began"), crops.get(bay["id"]))
+    charted = []
+    for pest_id in range(len(pests)):
+        earlier, current = weeks_by_crop(bay["id"], pest_id)
+        shown = earlier if span == "everything" else []
+        expected = {"is_counted": bool(earlier), "weeks": [pooled(week, pest_id) for week in shown]}
+        expect(f"{bay['name']}'s earlier weeks", history["earlier"][pest_id], expected)
+        charted.append(shown + current[-SPANS[span] :])
+        seen["uncounted in a new crop"] += bool(earlier) and not current
     mondays = {monday_of(week[0]["day"]) for weeks in charted for week in weeks}
     reports = [it for week in weeks_of(bay["id"]) for it in week if monday_of(it["day"]) in mondays]
     expected = [(report, counts[report["note"]][0].name) for report in reports]
@@ -408,7 +454,9 @@ try:
         add_bay([rng.randrange(WEEKS) for _ in range(WEEKS * COUNTS_PER_WEEK)])
     for size in [0, 0, 1, 1, 2, 2, 3, 4, 6, 8]:  # These have few counts, with gaps between them.
         add_bay([rng.randrange(10) for _ in range(size)])
-    add_bay([0], {"pests": [0, 0, 0, 0], "predators": [0, 0, 0]})  # Chance seldom leaves one clean.
+    # Chance seldom leaves a bay clean, or has all its pests fall.
+    add_bay([0], lambda _: {"pests": [0, 0, 0, 0], "predators": [0, 0, 0]})
+    add_bay([1, 0], lambda ago: {"pests": [ago] * 4, "predators": [9, 9, 9]})
     check(grower)
 
     for i, pest_ids in enumerate(IN_USE):
@@ -416,6 +464,7 @@ try:
         set_limits(i)
         change_counts()
         change_releases()
+        change_crops()
         retire_or_bring_back()
         if i % 2 == 1:
             server.kill()
@@ -423,6 +472,13 @@ try:
             server = start()
             wait_for_server()
         check(people[i % len(people)])
+
+    # Nor does it often have a new crop's pest rise during the wait after the old crop's release.
+    tuta = {"leaves": 50, "predators": [0]}
+    replanted = add_bay([1, 0], lambda ago: tuta | {"pests": [None, None, 20 - ago, None]})
+    release(replanted, day_in(2), predator_id=0)
+    begin_crop(replanted, day_in(1))
+    check(grower)
 finally:
     server.kill()
     server.wait()
@@ -430,6 +486,8 @@ finally:
 # The comparison would say little if the greenhouse never got into these states.
 CORNERS = ["at the ratio", "warned by a thin week", "advised from before the chart"]
 CORNERS += ["in need of two predators", "in need of one predator for two pests"]
+CORNERS += ["held back by an earlier crop's release", "clear of an earlier crop's release"]
+CORNERS += ["uncounted in a new crop"]
 CORNERS += [f"{status} as a whole" for status in STATUSES]
 for case in [*STATUSES, "unknown", "rising", "level", "falling", *CORNERS]:
     assert seen[case] > 0, f"No bay was ever {case}."

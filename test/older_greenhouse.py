@@ -119,3 +119,11 @@ with server_on("one_pest"):
     assert whitefly["release_days"] == ["2026-12-01"]
     assert mites["trail"]["weeks"] == [] and mites["release_days"] == []
     assert (mites["advice"]["status"], mites["advice"]["days_to_wait"]) == ("uncounted", 0)
+
+    # No bay has a date for its crop until it's given one.
+    for bay in bays:
+        shown = grower.call("progress/history", id=bay["id"], span="quarter")
+        assert shown.get("crop_began") is None
+    grower.call("crops/begin", bay_id=bays[0]["id"], day={"was": None, "now": history["today"]})
+    bays = grower.call("progress/overview")["bays"]
+    assert columns(bays, "name status") == [("North", "uncounted"), ("South", "needs_count")]
