@@ -28,6 +28,14 @@ export mutation begin(
       and db.has_set_bay(old db, bay_id, Bay { ..was, crop_began: picked.monday() })
   }
 
+  // `State.rules` needs this.
+  claim if succeeds {
+    db.saved_bay(bay_id) is some(bay)
+      and not bay.is_retired
+      and bay.crop_began is some(monday)
+      and monday <= db.today(tx.now)
+  }
+
   check_grower(tx, :date_crops)
   entries.check_in_use(user, db, bay_id)
   bay = db.bay(user, bay_id)

@@ -125,6 +125,12 @@ fn before_crop(user: User, db: State, bay_id: Str, span: Span) -> List<Earlier> 
   // One week is enough to tell whether a pest was counted.
   week_limit = if span is :everything { max_weeks(span) } else { 1 }
   trails = weeks.trails(user, db, bay_id, :earlier, db.lists(user).pest_ids(), week_limit)
+  prove every id in 0..trails.size {
+    trails[id].weeks.is_empty() == db.saved_crop_samples(bay_id, id, :earlier).is_empty()
+  } by {
+    totals.has_any(trails[id].weeks, db.saved_crop_samples(bay_id, id, :earlier), week_limit)
+  }
+
   trails.map(trail => Earlier {
     is_counted: not trail.weeks.is_empty(),
     weeks: if span is :everything { trail.weeks } else { [] },

@@ -94,11 +94,13 @@ pub spec fn are_last_full(weeks: [Week], samples: [Sample], min_leaves: Int) -> 
 
 // Whether the latest week that has counts, however few, has too many pests per predator.
 pub spec fn ends_over_ratio(samples: [Sample], ratio: Ratio) -> Bool {
-  any sample in samples {
-    week = in_week(samples, sample.monday())
-    (every other in samples { other.monday() <= sample.monday() })
-      and week.sum(it => it.pests) * 10 > week.sum(it => it.predators) * ratio.units
-  }
+  any sample in samples { is_last_over(sample, samples, ratio) }
+}
+
+spec fn is_last_over(sample: Sample, samples: [Sample], ratio: Ratio) -> Bool {
+  week = in_week(samples, sample.monday())
+  (every other in samples { other.monday() <= sample.monday() })
+    and week.sum(it => it.pests) * 10 > week.sum(it => it.predators) * ratio.units
 }
 
 pub spec fn has_unchecked_pests(samples: [Sample]) -> Bool {
@@ -146,6 +148,81 @@ pub proof fn samples_by_week(
 
   if counts.size > 0 {
     samples_by_week(counts[..counts.size - 1], monday, pest_id, predator_id)
+  }
+}
+
+// No week is split between crops.
+pub proof fn splits_no_week(samples: [Sample], monday: Date, crop: Crop, began: Monday?) {
+  spec week = in_week(in_crop(samples, crop, began), monday)
+  claim if crop_of(monday, began) == crop {
+    identical(week, in_week(samples, monday))
+  } else {
+    week.is_empty()
+  }
+
+  if samples.size > 0 {
+    splits_no_week(samples[..samples.size - 1], monday, crop, began)
+    goes_by_week(samples[samples.size - 1].day, began)
+  }
+}
+
+pub proof fn goes_by_week(day: Date, began: Monday?) {
+  claim crop_of(day.monday(), began) == crop_of(day, began)
+}
+
+// If the current crop has any samples, it has those of the last counted week.
+proof fn ends_in_crop(samples: [Sample], began: Monday?, last: Sample) {
+  spec current = in_crop(samples, :current, began)
+
+  require not current.is_empty() and samples.has(last)
+  require every other in samples { other.monday() <= last.monday() }
+
+  claim current.has(last)
+    and identical(in_week(current, last.monday()), in_week(samples, last.monday()))
+
+  prove samples.has(current[0])
+  goes_by_week(current[0].day, began)
+  goes_by_week(last.day, began)
+  splits_no_week(samples, last.monday(), :current, began)
+}
+
+// So a bay that ends badly has a current crop that does.
+pub proof fn crop_ends_alike(samples: [Sample], began: Monday?, ratio: Ratio) {
+  spec current = in_crop(samples, :current, began)
+
+  require not current.is_empty()
+
+  claim if has_unchecked_pests(samples) { has_unchecked_pests(current) }
+  claim if ends_over_ratio(samples, ratio) { ends_over_ratio(current, ratio) }
+
+  prove every sample in current { samples.has(sample) }
+  if samples.first_where(sample => is_unchecked(sample, samples)) is some(last) {
+    ends_in_crop(samples, began, last)
+    prove is_unchecked(last, current)
+  }
+
+  if samples.first_where(sample => is_last_over(sample, samples, ratio)) is some(last) {
+    ends_in_crop(samples, began, last)
+    prove is_last_over(last, current, ratio)
+  }
+}
+
+// A count from before the current crop gives no sample of it.
+pub proof fn ignores_earlier(
+  counts: [(Text, Count)],
+  id: Text,
+  began: Monday?,
+  pest_id: Int,
+  predator_id: Int,
+) {
+  require every row in counts { row.0 != id or crop_of(row.1.report.day, began) is :earlier }
+  claim identical(
+    in_crop(samples_of(counts.filter(row => row.0 != id), pest_id, predator_id), :current, began),
+    in_crop(samples_of(counts, pest_id, predator_id), :current, began),
+  )
+
+  if counts.size > 0 {
+    ignores_earlier(counts[..counts.size - 1], id, began, pest_id, predator_id)
   }
 }
 
@@ -250,6 +327,32 @@ pub proof fn has_latest(
     prove samples.size > 0
     prove is_counted(samples, samples[0].monday())
   }
+}
+
+// There's a pooled week exactly if there's a sample.
+pub proof fn has_any(latest: [Week], samples: [Sample], max_weeks: Int) {
+  require max_weeks >= 1, are_pooled(latest, samples, max_weeks)
+  claim latest.is_empty() == samples.is_empty()
+
+  if latest.size > 0 {
+    prove is_counted(samples, latest.map(week => week.monday)[0])
+  }
+
+  if samples.size > 0 { prove samples.has(samples[0]) }
+}
+
+// A week that's pooled from the current crop has a count that's dated in it, and lacks no leaves.
+pub proof fn is_from_crop(week: Week, samples: [Sample], began: Monday?) {
+  require is_total(week, in_week(in_crop(samples, :current, began), week.monday))
+  claim crop_of(week.monday, began) is :current and leaves_in(samples, week.monday) == week.leaves
+  claim any sample in samples {
+    sample.monday() == week.monday and crop_of(sample.day, began) is :current
+  }
+
+  splits_no_week(samples, week.monday, :current, began)
+  found = in_week(samples, week.monday)
+  prove found.size > 0 and samples.has(found[0]) and found[0].monday() == week.monday
+  goes_by_week(found[0].day, began)
 }
 
 // A count that leaves a pest blank gives no sample of it.

@@ -99,6 +99,9 @@ pub fn trails(
 
   while not found.all(trail => trail.is_complete(max_weeks)) {
     invariant found.size == pest_ids.size
+    invariant crop is :current
+      or began is none
+      or (began is some(first) and end <= first.day_number())
     invariant every i in 0..found.size {
       found[i].reaches(end, db.saved_crop_samples(bay_id, pest_ids[i], crop), max_weeks, min_leaves)
     }
@@ -121,7 +124,8 @@ pub fn trails(
       samples = samples_in(counts, pest_id, predator_id)
       spec saved = db.saved_crop_samples(bay_id, pest_id, crop)
       proof totals.samples_by_week(db.saved_counts(bay_id), monday, pest_id, predator_id)
-      proof skips_none(db, bay_id, pest_id, monday, end)
+      proof totals.splits_no_week(db.saved_samples(bay_id, pest_id), monday, crop, began)
+      proof skips_none(db, bay_id, pest_id, crop, monday, end)
       found[i].add_earlier(
         monday,
         samples,
@@ -135,26 +139,40 @@ pub fn trails(
     end = monday.day_number()
   }
 
-  prove found.all(trail => trail.is_complete(max_weeks))
-    or every (_, count) in db.saved_counts(bay_id) { count.monday().day_number() >= end }
+  prove found.all(trail => trail.is_complete(max_weeks)) or has_none_before(db, bay_id, crop, end)
   prove every i in 0..found.size {
     found[i].is_of(db.saved_crop_samples(bay_id, pest_ids[i], crop), max_weeks, min_leaves)
   } by {
-    is_finished(found[i], end, db, bay_id, pest_ids[i], max_weeks)
+    is_finished(found[i], end, db, bay_id, pest_ids[i], crop, max_weeks)
   }
 
   found
 }
 
 // Weeks that have no counts have no samples. With no `monday`, that's all those before `end`.
-proof fn skips_none(db: State, bay_id: Str, pest_id: Int, monday: Date?, end: Int) {
+proof fn skips_none(db: State, bay_id: Str, pest_id: Int, crop: Crop, monday: Date?, end: Int) {
   require 0 <= pest_id < db.saved_lists().pests.size
   require every (_, count) in db.saved_counts(bay_id) {
-    is_accounted_for(count.monday(), monday, end)
+    crop_of(count.monday(), db.saved_bay(bay_id)?.crop_began) != crop
+      or is_accounted_for(count.monday(), monday, end)
   }
 
-  claim every sample in db.saved_samples(bay_id, pest_id) {
+  claim every sample in db.saved_crop_samples(bay_id, pest_id, crop) {
     is_accounted_for(sample.monday(), monday, end)
+  }
+
+  began = db.saved_bay(bay_id)?.crop_began
+  prove every sample in db.saved_samples(bay_id, pest_id) {
+    crop_of(sample.day, began) != crop or is_accounted_for(sample.monday(), monday, end)
+  } by {
+    totals.goes_by_week(sample.day, began)
+  }
+}
+
+spec fn has_none_before(db: State, bay_id: Str, crop: Crop, end: Int) -> Bool {
+  every (_, count) in db.saved_counts(bay_id) {
+    crop_of(count.monday(), db.saved_bay(bay_id)?.crop_began) != crop
+      or count.monday().day_number() >= end
   }
 }
 
@@ -162,18 +180,26 @@ spec fn is_accounted_for(week: Date, next: Date?, end: Int) -> Bool {
   week.day_number() >= end or (next is some(monday) and week <= monday)
 }
 
-proof fn is_finished(trail: Trail, end: Int, db: State, bay_id: Str, pest_id: Int, max_weeks: Int) {
+proof fn is_finished(
+  trail: Trail,
+  end: Int,
+  db: State,
+  bay_id: Str,
+  pest_id: Int,
+  crop: Crop,
+  max_weeks: Int,
+) {
   require max_weeks >= 1, 0 <= pest_id < db.saved_lists().pests.size
 
-  spec (saved, min_leaves) = (db.saved_samples(bay_id, pest_id), db.saved_settings().min_leaves)
+  spec (saved, min_leaves) =
+    (db.saved_crop_samples(bay_id, pest_id, crop), db.saved_settings().min_leaves)
 
   require trail.reaches(end, saved, max_weeks, min_leaves)
-  require trail.is_complete(max_weeks)
-    or every (_, count) in db.saved_counts(bay_id) { count.monday().day_number() >= end }
+  require trail.is_complete(max_weeks) or has_none_before(db, bay_id, crop, end)
 
   claim trail.is_of(saved, max_weeks, min_leaves)
 
-  if not trail.is_complete(max_weeks) { skips_none(db, bay_id, pest_id, none, end) }
+  if not trail.is_complete(max_weeks) { skips_none(db, bay_id, pest_id, crop, none, end) }
   prove are_pooled(trail.weeks, saved, max_weeks)
   prove are_last_full(trail.full_weeks, saved, min_leaves)
   totals.ends_in_last_week(trail.last_counted, trail.weeks, saved, max_weeks)
