@@ -1,6 +1,6 @@
 # Are the Good Bugs Winning?
 
-A web app for a greenhouse that fights pests with predators. Workers count up to eight pests and their predators on a few leaves. The app pools each pest's week in each bay, plots its path on a chart of pests against predators, and shows which bays are turning the corner and which need a release of which predator. The grower lists the bays and the insects, sets the limits and records each release. NOTES.md has the rules in full.
+A web app for a greenhouse that fights pests with predators. Workers count up to eight pests and their predators on a few leaves. The app pools each pest's week in each bay, plots its path on a chart of pests against predators, and shows which bays are turning the corner and which need a release of which predator. The grower lists the bays and the insects, sets the limits, records each release, and says when a replanted bay's crop began, which starts its advice afresh. NOTES.md has the rules in full.
 
     ADMIN_EMAIL=you@example.com ADMIN_PASSWORD=a-long-password stet run
 
@@ -8,20 +8,21 @@ Open http://127.0.0.1:8080 and sign in with those, as the grower. List the pests
 
 ## What's proved
 `stet prove` shows these for every mutation, including any that's added later:
-- Only a grower records or removes a release, changes a bay, or changes the settings or the lists of pests and predators.
+- Only a grower records or removes a release, changes a bay or the date that its crop began, or changes the settings or the lists of pests and predators.
 - No pest or predator is ever deleted, and a pest keeps its predator.
 - A count is only saved if it has at least one pest, each pest has its predator's number, and each predator has one of its pests.
 - No tally is entered, changed or blanked for an insect that's out of use, and no release is recorded for such a predator.
 - No release is ever edited, and no bay is ever deleted. Retiring a bay removes none of its counts or releases, and its counts can't be corrected while it's retired.
 - A count is only reported or corrected from its author's own account, and only they or a grower can remove it.
 - Nobody is given a name that another person has. Which spellings count as the same name is only tested.
-- No count or release is entered for a retired or unknown bay, or for a day after today.
+- No count or release is entered for a retired or unknown bay, or for a day after today. Nor is the beginning of a crop.
 
 It shows these of the calls that enter and remove things:
 - A count or a release is saved just as it was sent. Saving, correcting or removing one changes no other count, release, bay, insect or setting.
 - A new count is accepted exactly when its bay is in use, its day is from 366 days ago to today, and its tallies follow the rules above. So is a grower's release, if its predator is in use and the bay's last release is the one that they saw.
 - Those who may correct or remove a count can do so, and only while it's as they saw it. A correction has to follow the rules for tallies, and can only move a count to a bay or a day that a new one could have. A grower can always remove a release.
 - The settings are saved just as they were sent. Saving them, or adding, renaming, retiring or bringing back a bay, changes no other count, release, bay, insect or setting, and overwrites nothing that differs from what the grower saw.
+- A grower can set or change the beginning of a crop exactly when a new count could have that bay and day, and it overwrites nothing that differs from what they saw. That week's Monday is saved. They can clear it exactly when it's as they saw it. Neither changes anything else, so no count or release is lost and no other bay changes. A new bay has no such date, and renaming, retiring or bringing back a bay keeps it.
 - A new pest, or an edit of a pest or a predator, has the limits and the predator that were sent. It changes nothing else, and overwrites nothing that differs from what the grower saw.
 - A grower can retire a pest or bring it back exactly when it's as they saw it and one to eight would be in use. That changes nothing else.
 - Outside the module that holds the tables, only the two calls for removing them can remove a count or a release.
@@ -30,15 +31,17 @@ It shows these of the calls that enter and remove things:
 It shows these of the server's replies, whatever has been saved:
 - The overview and the round have each bay that's in use, once, under its own name, and no other. What a bay's form for a release is given to send back names that bay.
 - In the overview and the round, each bay has each pest in use and no other. A bay's own screen is sent the retired ones too.
-- The overview and a bay's screen have each pest's latest 6, 13, 26 or all counted weeks there, in order, with none skipped. They have the day of its last count, and of each release of its own predator in that bay, and of no other release.
-- They also have its last two full weeks, however far back those are, and the day of the last count in them. The round has the saved minimum of leaves.
+- The overview and a bay's screen have each pest's latest 6, 13, 26 or all counted weeks in the bay's current crop, in order, with none skipped. They have the day of its last count in that crop, and of each release of its own predator in that bay, in any crop, and of no other release.
+- A bay's screen has the saved beginning of its crop, and whether each pest was counted before that. For "All" it has every one of those earlier weeks, and otherwise none.
+- The overview and that screen also have each pest's last two full weeks in the current crop, however far back those are, and the day of the last count in them. The round has the saved minimum of leaves.
 - Each of those weeks, and this week in the round, has exactly the leaves, pests and predators of those of the bay's counts in that week that have that pest.
-- A pest in use, in a bay in use, is advised on those two full weeks, its latest counted week, those releases, its own ratio and its predator's wait. Its status, its trend, whether it exceeds the ratio and its days to wait are exactly as NOTES.md says. Any other is marked as retired.
+- A pest in use, in a bay in use, is advised on those two full weeks, its latest counted week, those releases, its own ratio and its predator's wait. Its status, its trend, whether it exceeds the ratio and its days to wait are exactly as NOTES.md says, so a release from before the crop only gives it days to wait where it holds back a recommendation. Any other is marked as retired.
 - A bay's status and its most urgent pest are exactly as NOTES.md says, and its recommended predators are those of its recommended pests, each of them once.
-- No predator is recommended for a bay while any of its releases there is less than its waiting period old. No pest is recommended if none was found in its latest full week.
+- No predator is recommended for a bay while any of its releases there is less than its waiting period old, even one from before the current crop. No pest is recommended if none was found in its latest full week.
+- Reporting, correcting or removing a count from before a bay's current crop changes no pest's advice there, nor its weeks in that crop, unless a correction moves the count into the crop. A pest is never winning without a full week in that crop, or recommended without counts in two of its weeks.
 - A new count that leaves a pest blank never changes that pest's weeks or advice.
 - A new count that leaves a pest's week thin never brings about or withdraws that pest's recommendation.
-- Pests with no predators always exceed the ratio. A pest in use counts as winning in a bay in use exactly if it has a full week that's no older than last week, it isn't rising, and both its last full week and its latest counted week are within its ratio.
+- Pests with no predators always exceed the ratio. A pest in use counts as winning in a bay in use exactly if its crop has a full week that's no older than last week, it isn't rising, and both its last full week and its latest counted week are within its ratio.
 - A bay is winning only if every pest in use is winning there.
 
 On the page, it shows that the headline's wording is "Yes, everywhere." exactly when there are bays and all are winning, and "It's too soon to say." exactly when every bay is uncounted or needs a count. It also shows that the request for a fresh count follows the rule in NOTES.md, and that the round takes a bay as done exactly when each pest's week is full. Drawing those is only tested.
@@ -60,18 +63,18 @@ A change that would break one of these is refused. None is proved.
 - Two people acting at once, lost replies, crashes and restarts. So is changing an account from a screen that's out of date.
 - Valid settings, a valid new pest or edit of an insect, and a bay's free name are accepted. A name is saved as it was typed, without the spaces around it.
 - A person's free name is accepted, a refused invitation sends no mail, and a grower who's added at startup gets in under a free name.
-- A store from before there was a minimum of leaves opens with 10, and people in it who share a name can carry on. One from before there were lists opens with its pest, predator, limits, counts and releases as the first of each (test/older_greenhouse.py).
+- A store from before there was a minimum of leaves opens with 10, and people in it who share a name can carry on. One from before there were lists opens with its pest, predator, limits, counts and releases as the first of each, and with no date for any crop (test/older_greenhouse.py).
 - The lists of counts and of releases, the order of the bays, and which people the round names.
 - Which bay, day and tallies the count form sends, its buttons for tallying, what it says is missing, and how it follows a change to the lists. So is the predator that the release form starts on.
-- All that the page draws, including the charts, the reasons, the marks on thin weeks, the predators that the headline names, the pests that the round says lack leaves, and how the strip of bays and eight long names fit a phone. The tests read back figures and positions that were worked out by hand.
-- A year of counts of four pests in 40 bays from four people, sent to the built server (test/full_season.py). They go on to correct, move and remove counts while the releases, bays, pests and limits change, and each bay's weeks, advice and lists are compared with a plain model.
+- All that the page draws, including the charts and their gap where a crop began, the reasons and which release they name, the marks on thin weeks, the predators that the headline names, the pests that the round says lack leaves, and how the strip of bays and eight long names fit a phone. The tests read back figures and positions that were worked out by hand.
+- A year of counts of four pests in 40 bays from four people, sent to the built server (test/full_season.py). They go on to correct, move and remove counts while the releases, bays, crops, pests and limits change, and each bay's weeks, advice and lists are compared with a plain model.
 
 Run them all with `stet test --scripts`, which needs Node 22.15 or later, Python 3 and Chromium.
 
 ## Finding your way
-- share/ has the reasoning, in pooling.stet and advice.stet. lists.stet has the pests and the predators, each of which is known by its place in its list.
+- share/ has the reasoning, in pooling.stet and advice.stet. lists.stet has the pests and the predators, each of which is known by its place in its list. planting.stet says which crop a day belongs to.
 - src/ is the server. state.stet has the rules for saved data, and access.stet says who may see and do what. Everyone in the greenhouse shares its records, so no row has a private owner. The tables are private to that module instead, and reading one takes a signed-in user.
-- src/progress.stet has the claims about the overview and a bay's screen, and pest_progress.stet those about each pest there. weeks.stet fetches and pools their weeks, and finds the last two full ones, and totals.stet defines the terms that those claims use. A few proofs take a long search, so run `stet prove --thorough` after changing how rows are found, and commit proofs/.
+- src/progress.stet has the claims about the overview and a bay's screen, and pest_progress.stet those about each pest there. weeks.stet fetches and pools their weeks, in the current crop or before it, and finds the last two full ones, and totals.stet defines the terms that those claims use. A few proofs take a long search, so run `stet prove --thorough` after changing how rows are found, and commit proofs/.
 - site/ is the page, which starts in site/src/app.stet. It uses Stet's look, data tables, dialogs, tabs, toasts, tooltips and combobox. Stet has no part for charts, so plot.stet and path_chart.stet draw them. A bay or a predator is picked with a plain select and not the combobox, since those are short lists that are used with one thumb.
 - After changing a saved type, run `stet accept`, and commit saved/. src/earlier.stet has the rows of earlier builds, which records.stet converts as they're read.
 
@@ -85,4 +88,4 @@ For a hosting service, run `stet release --verify --target x86_64-linux-gnu` and
 - ADMIN_EMAIL and ADMIN_PASSWORD add the first grower. Use an address that's yours, since its mail can reset the password. If no grower can sign in, a new address adds another.
 - SMTP is the mail relay's HOST:PORT, and SMTP_LOGIN is user:password@HOST if it needs a login. MAIL_FROM is the sender's address, and SITE_URL is where a mail's links lead.
 
-Take a backup before you upgrade from a build that has just one pest, since that build refuses what this one has saved. Have people reload any page that they had open, since its calls no longer fit.
+Take a backup before you upgrade from a build that has no crops, since that build refuses what this one has saved. Have people reload any page that they had open.
