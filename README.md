@@ -7,50 +7,64 @@ A web app for a greenhouse that fights pests with predators. Workers count up to
 Open http://127.0.0.1:8080 and sign in with those, as the grower. List the pests and the bays and choose your time zone under Settings, and then invite the workers under People. Nobody can join uninvited, and `stet run` prints the mail that it would send. Any grower can demote or disable another.
 
 ## What's proved
-`stet prove` shows these for every mutation, including any that's added later:
+`stet prove` shows the rules below. A bay or a pest is *in use* until it's retired, and a predator while one of its pests is. A pest's week is *full* once it has the grower's minimum of leaves, and *thin* until then. *Winning* means "Turning the corner" or "Under control".
+
+These hold for every change to the saved data, including any kind that's added later:
 - Only a grower records or removes a release, changes a bay or the date that its crop began, or changes the settings or the lists of pests and predators.
-- No pest or predator is ever deleted, and a pest keeps its predator.
+- A count is only reported or corrected from its author's own account, and only they or a grower can remove it.
+- No bay, pest or predator is ever deleted, no release is ever edited, and a pest keeps its predator.
 - A count is only saved if it has at least one pest, each pest has its predator's number, and each predator has one of its pests.
 - No tally is entered, changed or blanked for an insect that's out of use, and no release is recorded for such a predator.
-- No release is ever edited, and no bay is ever deleted. Retiring a bay removes none of its counts or releases, and its counts can't be corrected while it's retired.
-- A count is only reported or corrected from its author's own account, and only they or a grower can remove it.
-- Nobody is given a name that another person has. Which spellings count as the same name is only tested.
-- No count or release is entered for a retired or unknown bay, or for a day after today. Nor is the beginning of a crop.
+- No count, release or crop date is entered for a retired or unknown bay, or for a day after today.
+- Retiring a bay removes none of its counts or releases, and its counts can't be corrected while it's retired.
+- Nobody is given a name that another person has. Which spellings count as the same name is only tested, and some invisible characters get past that, so two people's names can still look the same (REVIEWS.md).
 
-It shows these of the calls that enter and remove things:
-- A count or a release is saved just as it was sent. Saving, correcting or removing one changes no other count, release, bay, insect or setting.
-- A new count is accepted exactly when its bay is in use, its day is from 366 days ago to today, and its tallies follow the rules above. So is a grower's release, if its predator is in use and the bay's last release is the one that they saw.
-- Those who may correct or remove a count can do so, and only while it's as they saw it. A correction has to follow the rules for tallies, and can only move a count to a bay or a day that a new one could have. A grower can always remove a release.
-- The settings are saved just as they were sent. Saving them, or adding, renaming, retiring or bringing back a bay, changes no other count, release, bay, insect or setting, and overwrites nothing that differs from what the grower saw.
-- A grower can set or change the beginning of a crop exactly when a new count could have that bay and day, and it overwrites nothing that differs from what they saw. That week's Monday is saved. They can clear it exactly when it's as they saw it. Neither changes anything else, so no count or release is lost and no other bay changes. A new bay has no such date, and renaming, retiring or bringing back a bay keeps it.
-- A new pest, or an edit of a pest or a predator, has the limits and the predator that were sent. It changes nothing else, and overwrites nothing that differs from what the grower saw.
-- A grower can retire a pest or bring it back exactly when it's as they saw it and one to eight would be in use. That changes nothing else.
-- Outside the module that holds the tables, only the two calls for removing them can remove a count or a release.
-- The call for joining without an invitation always refuses.
+Entering and removing things:
+- A new count is accepted exactly when its bay is in use, its day is from 366 days ago to today, and its tallies follow the rules above.
+- A grower's release is accepted for the same bays and days, exactly when its predator is in use and the bay's last release is the one that they saw. A grower can always remove a release.
+- Those who may correct or remove a count can do so, and only while it's as they saw it. A correction has to follow the rules for tallies, and can only move a count to a bay or a day that a new one could have.
+- A grower can set or change a crop's date exactly when a new count could have that bay and day, and the date is as they saw it. That week's Monday is saved. They can clear the date exactly when it's as they saw it.
+- A new bay has no crop date, and renaming, retiring or bringing back a bay keeps the one that it has.
+- A grower can retire a pest or bring it back exactly when it's as they saw it and one to eight would be in use.
+- Counts, releases, settings, ratios, waiting periods and a new pest's predator are saved just as they were sent.
+- An edit of a bay, an insect or the settings overwrites nothing that has changed since the grower saw it.
+- Saving or removing a count, a release, a bay, a crop date, an insect or the settings changes none of the others. So a crop date loses no count or release, and changes no other bay.
+- No other action removes a count or a release. This proof leaves out src/state.stet and src/access.stet, which hold the tables.
+- A request to join without an invitation is always refused.
 
-It shows these of the server's replies, whatever has been saved:
-- The overview and the round have each bay that's in use, once, under its own name, and no other. What a bay's form for a release is given to send back names that bay.
-- In the overview and the round, each bay has each pest in use and no other. A bay's own screen is sent the retired ones too.
-- The overview and a bay's screen have each pest's latest 6, 13, 26 or all counted weeks in the bay's current crop, in order, with none skipped. They have the day of its last count in that crop, and of each release of its own predator in that bay, in any crop, and of no other release.
-- A bay's screen has the saved beginning of its crop, and whether each pest was counted before that. For "All" it has every one of those earlier weeks, and otherwise none.
-- The overview and that screen also have each pest's last two full weeks in the current crop, however far back those are, and the day of the last count in them. The round has the saved minimum of leaves.
-- Each of those weeks, and this week in the round, has exactly the leaves, pests and predators of those of the bay's counts in that week that have that pest.
-- A pest in use, in a bay in use, is advised on those two full weeks, its latest counted week, those releases, its own ratio and its predator's wait. Its status, its trend, whether it exceeds the ratio and its days to wait are exactly as NOTES.md says, so a release from before the crop only gives it days to wait where it holds back a recommendation. Any other is marked as retired.
-- A bay's status and its most urgent pest are exactly as NOTES.md says, and its recommended predators are those of its recommended pests, each of them once.
-- No predator is recommended for a bay while any of its releases there is less than its waiting period old, even one from before the current crop. No pest is recommended if none was found in its latest full week.
-- Reporting, correcting or removing a count from before a bay's current crop changes no pest's advice there, nor its weeks in that crop, unless a correction moves the count into the crop. A pest is never winning without a full week in that crop, or recommended without counts in two of its weeks.
+The figures that the server sends, whatever has been saved:
+- The overview and the round (this week's list of bays to count) have each bay in use, once and under its own name, with each pest in use. They have no others. A bay's own screen is sent the retired pests too.
+- A pest's week in a bay adds up exactly the leaves, pests and predators of that week's counts there that have that pest.
+- The overview has each pest's latest 6 counted weeks in the bay's current crop, and a bay's screen the latest 13, 26 or all. They're in order, with none skipped.
+- Both have each pest's last two full weeks in that crop, however far back those are, and the days of its last count and its last count in a full week.
+- Both have the day of each release of the pest's own predator in that bay, in any crop, and of no other release. The form for a release is given the right bay.
+- A bay's screen has its saved crop date, and whether each pest was counted before that. It has every one of those earlier weeks for "All", and otherwise none.
+- The round has this week's figures, and the saved minimum of leaves.
+
+The advice that the server sends:
+- A pest is advised on its last two full weeks and its latest counted week in the current crop, its own ratio, and its predator's releases and waiting period. Its status, its trend, whether it exceeds the ratio and its days to wait are exactly as NOTES.md says. A retired pest, or one in a retired bay, is marked as retired.
+- A bay's status and its most urgent pest are exactly as NOTES.md says. Its recommended predators are those of its recommended pests, each of them once.
+- Pests with no predators always exceed the ratio.
+- No predator is recommended for a bay during the waiting period after any of its releases there, even one from before the current crop. Such an earlier release only gives days to wait where it holds back a recommendation.
+- No pest is recommended without counts in two weeks of the current crop, or if none was found in its latest full week.
+- A pest in use, in a bay in use, is winning exactly when the current crop has a full week for it no older than last week, it isn't rising, and both its last full week and its latest counted week are within its ratio.
+- A bay is winning only if every pest in use is winning there.
+- Reporting, correcting or removing a count from before the current crop changes none of that crop's weeks or advice, unless a correction moves the count into the crop.
 - A new count that leaves a pest blank never changes that pest's weeks or advice.
 - A new count that leaves a pest's week thin never brings about or withdraws that pest's recommendation.
-- Pests with no predators always exceed the ratio. A pest in use counts as winning in a bay in use exactly if its crop has a full week that's no older than last week, it isn't rising, and both its last full week and its latest counted week are within its ratio.
-- A bay is winning only if every pest in use is winning there.
 
-On the page, it shows that the headline's wording is "Yes, everywhere." exactly when there are bays and all are winning, and "It's too soon to say." exactly when every bay is uncounted or needs a count. It also shows that the request for a fresh count follows the rule in NOTES.md, and that the round takes a bay as done exactly when each pest's week is full. Drawing those is only tested.
+What the page works out:
+- The headline is "Yes, everywhere." exactly when there are bays and all are winning, and "It's too soon to say." exactly when every bay is uncounted or needs a count. The numbers in "In 2 of 8 bays." are only tested.
+- A fresh count is asked for exactly when NOTES.md says.
+- The round takes a bay as done exactly when each pest's week is full.
 
 ### Where the proofs stop
-- They start from who the caller is and what today is. Signing in, and working out today in the greenhouse's time zone, are only tested.
-- They end at what a query or a mutation returns, and don't show that it never panics. Saving to disk and sending the reply are only tested.
+- They start from who the caller is, whether they're a grower, and what today is. Signing in, who can make someone a grower, and working out today in the greenhouse's time zone are only tested.
+- They start from what the page sends, including what it says that the person saw. That the forms send the right things, and all that the page draws, are only tested.
+- Something that they call accepted can still be refused by the checks under the next heading, or by the server's limits on callers.
+- They end at the server's answer, and don't show that it never panics. Saving to disk and sending the reply are only tested.
 - They take Stet's word for its store, including that an index finds the right rows.
-- The rules for every mutation cover this build's changes, and not rows that another build saved. Converting those from one pest to lists is only tested.
+- They cover this build's changes, and not what another build saved. Converting an older greenhouse's data is only tested.
 
 ## What's checked as it runs
 A change that would break one of these is refused. None is proved.
@@ -59,7 +73,7 @@ A change that would break one of these is refused. None is proved.
 - A count, a release and the limits have numbers in range, such as at least one leaf.
 
 ## What's only tested
-- Visitors and people who have left are refused, only a grower invites people, and a worker can't learn anyone's email address.
+- Visitors and people who have left are refused, only a grower invites people, disables them or changes their roles, and a worker can't learn anyone's email address.
 - Two people acting at once, lost replies, crashes and restarts. So is changing an account from a screen that's out of date.
 - Valid settings, a valid new pest or edit of an insect, and a bay's free name are accepted. A name is saved as it was typed, without the spaces around it.
 - A person's free name is accepted, a refused invitation sends no mail, and a grower who's added at startup gets in under a free name.
