@@ -23,3 +23,28 @@ None of these breaks a written rule, but each could hurt. Today is Monday, March
 - **In the forms:** lost replies, going offline and reloading during a save; a count that's begun for one bay and left for another; two tabs correcting one count; a pest added or retired, a bay retired and the cards reordered under an open form; a count moved out of its crop; and odd numbers, names and addresses.
 - **At the rules' edges:** 9 and 10 leaves, last week and the week before, exactly the ratio, a wait that ends at midnight on an open page, and a time zone that puts today before the crop. The page's proved rules for the headline, a fresh count and the round held there.
 - **With accounts:** inviting an address that has an account, deleting an accepted invitation, and restarting with ADMIN_EMAIL set to a disabled grower's, a worker's or a new address.
+
+## January 9, 2027, a second look at the same code
+This went where the review above didn't, mostly in Chromium against the built server. One small bug was found. No wrong advice, loss of saved data or server panic was seen. The bug above still stands. Today is Saturday, January 9, 2027, and a count is on 50 leaves unless it says otherwise.
+
+### Bug: retiring a pest closes a worker's open correction
+- **Input.** Pests and Mites are in use. North's only count is Ann's, with 20 pests and 2 predators, and mites blank. On North's screen she presses Correct, changes 20 to 200, enters 3 mites and 1 of their predator, and types the note `Missed a zero`. Before she saves, the grower retires Mites.
+- **The right answer** is that the form stays, with what she typed. NOTES.md says, "If an insect goes out of use while a form has a new number for it, its field stays until that's taken back, and the form is refused meanwhile." That's what happens if someone has counted mites in North before.
+- **What it did.** The form closed by itself, and the count stayed at 20. A notice said that her text may not have been saved, and quoted 200, the note, 3 and 1 without their labels. Correct then opened with the old figures, so she had to type it all again.
+- **The form also closes,** with that notice, if the grower adds a greenhouse's second pest, or begins a crop in a later week than the count's. So it does if a colleague's count pushes its week out of the latest 13. In those last two cases, pressing "All" opens it again unasked, with the old figures. Adding a third pest leaves it open.
+
+### For the owner to decide
+1. **A card gives the warnings of only its most urgent pest.** Pests have 20 with 1 predator on January 2, and 60 with 2 today. Mites had 10 with 1 on July 4, 2026 and 60 with 1 on July 11, and haven't been counted since. The headline recommends both predators, and nothing on the overview says that the mites' figures are 182 days old. Only their tab on the bay's screen does. After a count of mites on 6 leaves today, the card doesn't show "6 of 10 leaves" either. That fits the ticket for several pests, but NOTES.md says that the card shows it for any pest.
+2. **A thin week's outbreak gives no warning if it's within the ratio.** The only bay has 40 pests and 10 predators on December 26, 20 and 10 on January 2, and 900 and 90 on 9 leaves today. That's a jump from 0.40 to 100 per leaf, but the headline is "Yes, everywhere." and the bay's screen says "Pests are falling". It follows the rule for thin weeks.
+3. **A release from before a pest's first counted week isn't on its chart,** even under "All". With those counts, a release on December 19 has no mark. So a release that's made at planting, before anyone counts, may never be charted.
+4. **A release can be recorded twice after a lost reply, if the grower cancels and types it again.** In a scene, the replies were lost for two minutes. Pressing Save again was refused, but after Cancel, the same release was saved a second time. The page did warn that the first may have been saved, and the form named its waiting period.
+
+### What was tried
+- **Typing:** ratios and amounts such as `2,5`, `1.500` and `1 500`, with the browser set to American English, German, French and Icelandic; ten quick taps on a tally; double clicks on Retire and on a role's button; and two identical counts in a row.
+- **Tables and charts:** sorting across the pests' tabs, searching the releases, nonsense in a bay's address, and a year's chart, with a bay's screen on a phone too. Names and notes with markup, NULs, accents and emoji were saved, and the server restarted on them.
+- **Open forms:** a count that's corrected while its removal is being confirmed, a release that's abandoned for another bay's, and a card that moves under its dialog.
+- **In scenes:** a draft that's restored after a pest is added, a second worker on the same device, a session that runs out under a begun count, a retry after nine days, and a full or failing disk.
+- **Accounts and settings:** inviting someone again, a disabled invitation, odd addresses and time zones, ADMIN_EMAIL set to someone who's only invited, and demoting and disabling someone whose page is open. The documents that the server draws gave a visitor no bay's name, and a worker no email address.
+- **At size, in the page:** with 100 bays, eight pests, 12,000 counts and 20,800 releases, the overview, the round, the releases and "All" each opened in about a second or less. With the processor slowed fourfold, the slowest took 2.6 s.
+- **Not settled:** a scene that leaves the count screen showing for one wait of 31 days stops, saying that the page sent over 1,000 requests with no time passing. A 25-hour wait across the same session's end doesn't, and a page whose user was disabled didn't loop in Chromium, so it may be the simulation.
+- **Not tried:** backups, since this copy of Stet has no backup tool, and a real mail relay.
