@@ -159,6 +159,64 @@ test "of two growers who remove each other at once, one is left" with scenarios 
   })
 }
 
+// ## Invitations from someone who is no longer a grower
+
+// Returns the code in their link.
+fn send_invitation(sender: TestClient, name: Str, role: Role = :worker) -> Text {
+  since = checkpoint()
+  sender.send(Server.people.invite(name, "{name.lower_ascii()}@example.com", role))
+  mailed_code(name, since)
+}
+
+fn follow_link(code: Str) {
+  anonymous().send(Server.reset.set_password(code, "a-password"))
+}
+
+test "a grower's unaccepted invitations go when they're disabled or made a worker"
+    with scenarios, test_tabs {
+  play(() => {
+    (boss, (gus, _)) = (grower(), invited("Gus", :grower))
+    deleted = [send_invitation(gus, "Ivy", :grower), send_invitation(gus, "Jo")]
+    _ = send_invitation(gus, "Kim")
+    follow_link(send_invitation(gus, "Lee"))
+    kept = [send_invitation(boss, "Max"), send_invitation(boss, "Kim")]
+    kill()
+    start([])
+
+    office = boss.open_tab("/people")
+    office.click("Disable lee@example.com")
+    office.click("Enable lee@example.com")
+    expect everyones_names(boss).size == 7 and office.count(css(".toast")) == 0
+
+    (removal, undoing) = each(
+      ("Disable gus@example.com", "Enable gus@example.com"),
+      ("Make gus@example.com a worker", "Make gus@example.com a grower"),
+    )
+    office.set_network(each(:ok, :lost_reply(1)))
+    office.click(removal)
+    wait(1m)
+    for code in deleted { expect follow_link(code) fails e and e.code == "bad_code" }
+    expect office.is_visible("The invitations for Ivy and Jo were deleted.")
+    office.click(undoing)
+    expect everyones_names(boss) == ["Grower", "Gus", "Kim", "Lee", "Max"]
+
+    wait(1h)
+    since = checkpoint()
+    for name in ["ivy", "jo"] {
+      anonymous().send(Server.reset.send_link("{name}@example.com"))
+    }
+
+    wait(1m)
+    expect since.outgoing_calls("MAIL").is_empty()
+
+    for code in kept { follow_link(code) }
+    for name in ["Ivy", "Jo"] { follow_link(send_invitation(boss, name)) }
+    for name in ["Ivy", "Jo", "Kim", "Lee", "Max"] {
+      expect signed_in(name).send(Server.account.me()) == account.Me { name, is_grower: false }
+    }
+  })
+}
+
 // ## Names
 
 const name_refusal = "Someone else already has that name."
