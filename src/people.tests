@@ -217,6 +217,125 @@ test "a grower's unaccepted invitations go when they're disabled or made a worke
   })
 }
 
+type Someone = gus | ivy | jo
+
+// `by` is the first grower if it's none, or if that person can't sign in as a grower just then.
+type AccountStep =
+  | invite(by: Someone?, Someone, Role)
+  | accept(Someone)
+  | set_role(Someone, Role)
+  | set_disabled(Someone, Bool)
+  | withdraw(Someone)
+  | restart
+
+type AccountSteps = List<AccountStep> where it.size <= 12
+
+// `sender` is none once they've accepted.
+data ModelAccount { standing: Standing, sender: Text?, code: Text = "" }
+
+fn ModelAccount.may_invite(self) -> Bool {
+  @sender is none and @standing == Standing { role: :grower, is_disabled: false }
+}
+
+// Takes a step on the server and in the model, unless it doesn't apply.
+fn take_step(boss: TestClient, edit model: Map<Text, ModelAccount>, step: AccountStep) {
+  match step {
+    :invite(by, whom, role) => {
+      if model.get(whom.name) is some(was) and (was.sender is none or was.standing.is_disabled) {
+        return
+      }
+
+      sender = if by is some(it) and model.get(it.name)?.may_invite() == true {
+        it.name
+      } else {
+        "grower"
+      }
+
+      code = send_invitation(signed_in(sender), whom.name, role)
+      model[whom.name] = ModelAccount {
+        standing: Standing { role, is_disabled: false },
+        sender,
+        code,
+      }
+    }
+    :accept(whom) => if edit model.get(whom.name) is some(it) and not it.code.is_empty() {
+      follow_link(it.code)
+      (it.sender, it.code) = (none, "")
+    }
+    :set_role(whom, role) => if edit model.get(whom.name) is some(it) {
+      _ = boss.post_call(Server.people.set_role(id_of(boss, whom.name), Seen.of(it.standing), role))
+      it.standing.role = role
+    }
+    :set_disabled(whom, is_disabled) => if edit model.get(whom.name) is some(it) {
+      id = id_of(boss, whom.name)
+      _ = boss.post_call(Server.people.set_disabled(id, Seen.of(it.standing), is_disabled))
+      it.standing.is_disabled = is_disabled
+      if is_disabled { it.code = "" }  // That ends their link.
+    }
+    :withdraw(whom) => if model.get(whom.name) is some(it) and it.sender is not none {
+      boss.send(Server.people.withdraw(id_of(boss, whom.name), Seen.of(it.standing)))
+      _ = model.swap_remove(whom.name)
+    }
+    :restart => {
+      kill()
+      start([])
+    }
+  }
+}
+
+test "an invitation stands for just as long as its last sender could send it again" (
+  steps: AccountSteps,
+  is_demotion: Bool,
+) with scenarios {
+  set_time_limit(2m)
+  play(() => {
+    boss = grower()
+    var model = Map<Text, ModelAccount>()
+    opening: List<AccountStep> = [
+      :invite(none, :gus, :grower), :accept(:gus), :invite(:gus, :ivy, :grower),
+    ]
+    ending: List<AccountStep> = [
+      if is_demotion { :set_role(:gus, :worker) } else { :set_disabled(:gus, true) },
+      :accept(:ivy),
+      :accept(:jo),
+    ]
+    for step in opening + steps + ending {
+      take_step(boss, edit model, step)
+      for name, account in copy model {
+        if account.sender is some(sender) and model.get(sender)?.may_invite() == false {
+          if not account.code.is_empty() { expect follow_link(account.code) fails _ }
+          _ = model.swap_remove(name)
+        }
+      }
+
+      listed = boss.send(Server.people.list()).filter(person => person.may_change)
+      expect listed.map(it => it.name).sorted() == model.keys().sorted()
+      for person in listed {
+        account = model.get(person.name) else never
+        expect (person.standing, person.is_invited)
+          == (account.standing, account.sender is not none)
+      }
+    }
+  })
+}
+
+test "an invitation that's sent as its sender is removed doesn't outlast them" with scenarios {
+  play(() => {
+    (boss, (gus, gus_id), is_demotion) = (grower(), invited("Gus", :grower), each(true, false))
+    statuses = simulate(only: [], () => tasks.map_index(2, i => {
+      if i == 0 {
+        gus.post_call(Server.people.invite("Ivy", "ivy@example.com", :grower)).status()
+      } else if is_demotion {
+        boss.post_call(Server.people.set_role(gus_id, seen_as(:grower), :worker)).status()
+      } else {
+        boss.post_call(Server.people.set_disabled(gus_id, seen_as(:grower), true)).status()
+      }
+    }))
+
+    expect statuses[1] == 200 and everyones_names(boss) == ["Grower", "Gus"]
+  })
+}
+
 // ## Names
 
 const name_refusal = "Someone else already has that name."
