@@ -3,10 +3,12 @@
 ## Open questions about the spec
 - Should a new crop end the waiting period of a release from before it? The ticket has the advice go only by what's dated in the crop, but SPEC.md and a rule below say that a bay isn't recommended during a waiting period, and the ticket doesn't name that rule. So for now it stands: a pest that such a release alone keeps from being recommended is "Waiting after a release", and its reasons name that release. The advice ignores it in every other case.
 - May a retired bay's crop date be cleared? The ticket only refuses a date there. For now it may, just as a count or a release can still be removed.
+- Is someone who's only invited as a grower "any grower", whose removal deletes the invitations with no known sender? For now they aren't, since they can't have sent one. Otherwise, changing the role on such an invitation would delete it.
 
 ## Rules that must always hold
 Who may do what:
 - Only people whom a grower has invited can see or change anything.
+- Once a grower is disabled or made a worker, no invitation that they sent lets anyone new in.
 - Everyone in the greenhouse sees all the bays, counts and releases. Only a grower sees email addresses.
 - Only a grower records a release, or removes one.
 - Only a grower lists, renames or retires bays and pests, renames predators, and sets the acceptable ratios, the waiting periods and the fewest leaves that a week needs.
@@ -82,7 +84,8 @@ What's advised:
 - A bay's Count button chooses the bay for one count. After each save, the form asks for the bay again.
 - A tally's + and − buttons do nothing while its field has something other than a valid number.
 - A count that has been begun keeps the day that it was begun on. The form warns whenever its day is before today.
-- Inviting someone again before they've accepted replaces their name, their role and their link. It may keep the name that they have.
+- Inviting someone again before they've accepted replaces their name, their role, their link and their sender. It may keep the name that they have.
+- Disabling a grower, or making them a worker, deletes the unaccepted invitations that they sent, even expired or disabled ones, and frees those names and addresses. A notice says whose they were, and stays until it's dismissed. Enabling or promoting the grower brings none back.
 - People who already share a name keep it, exactly as it's written, and can carry on working.
 - A grower who's added at startup is called "Grower", or else the first of "Grower 2", "Grower 3" and so on that's free.
 - Letters that only look alike, such as a Latin and a Cyrillic a, make different names.

@@ -6,6 +6,11 @@ A web app for a greenhouse that fights pests with predators. Workers count up to
 
 Open http://127.0.0.1:8080 and sign in with those, as the grower. List the pests and the bays and choose your time zone under Settings, and then invite the workers under People. Nobody can join uninvited, and `stet run` prints the mail that it would send. Any grower can demote or disable another.
 
+## Limits
+- Disabling a grower, or making them a worker, deletes only those of their invitations that nobody has accepted. Accepted accounts stay, even a second one of their own, so look through People afterwards.
+- Whoever last invited someone is that invitation's sender, so it goes or stays with them.
+- An invitation from a build that didn't save senders works until any grower is next disabled or made a worker, and is deleted then. That's so even if its sender was disabled before the upgrade, so delete any that you don't trust.
+
 ## What's proved
 `stet prove` shows the rules below. A bay or a pest is *in use* until it's retired, and a predator while one of its pests is. A pest's week is *full* once it has the grower's minimum of leaves, and *thin* until then. *Winning* means "Turning the corner" or "Under control".
 
@@ -69,11 +74,13 @@ What the page works out:
 ## What's checked as it runs
 A change that would break one of these is refused. None is proved.
 - No bay, pest or predator is given another's name, the time zone is a real one, and only a grower sets someone else's name.
+- No invitation stays once its known sender is disabled or isn't a grower.
 - One to eight pests are in use, and each has a listed predator.
 - A count, a release and the limits have numbers in range, such as at least one leaf.
 
 ## What's only tested
 - Visitors and people who have left are refused, only a grower invites people, disables them or changes their roles, and a worker can't learn anyone's email address.
+- An invitation is saved with its sender, a deleted one lets nobody in, and the grower is told whose were deleted. Runs of changes to accounts are compared with a plain model. Invitations with no known sender are tried in an earlier build's store.
 - Two people acting at once, lost replies, crashes and restarts. So is changing an account from a screen that's out of date.
 - Valid settings, a valid new pest or edit of an insect, and a bay's free name are accepted. A name is saved as it was typed, without the spaces around it.
 - A person's free name is accepted, a refused invitation sends no mail, and a grower who's added at startup gets in under a free name.
@@ -102,4 +109,4 @@ For a hosting service, run `stet release --verify --target x86_64-linux-gnu` and
 - ADMIN_EMAIL and ADMIN_PASSWORD add the first grower. Use an address that's yours, since its mail can reset the password. If no grower can sign in, a new address adds another.
 - SMTP is the mail relay's HOST:PORT, and SMTP_LOGIN is user:password@HOST if it needs a login. MAIL_FROM is the sender's address, and SITE_URL is where a mail's links lead.
 
-Take a backup before you upgrade from a build that has no crops, since that build refuses what this one has saved. Have people reload any page that they had open.
+Take a backup before you upgrade from a build that doesn't save who sent an invitation, since that build refuses what this one has saved. Have people reload any page that they had open.

@@ -63,8 +63,8 @@ const only_when_signed_in = """
 // This is called for each of two workers, on one server.
 fn set_up_users(name: Str) -> Customer {
   (boss, worker, (leaver, leaver_id)) = (grower(), joined(name), invited("left-{name}"))
-  boss.send(Server.people.set_role(leaver_id, seen_as(:worker), :grower))
-  boss.send(Server.people.set_disabled(leaver_id, seen_as(:grower), true))
+  _ = boss.send(Server.people.set_role(leaver_id, seen_as(:worker), :grower))
+  _ = boss.send(Server.people.set_disabled(leaver_id, seen_as(:grower), true))
   boss.send(Server.people.invite("Nobody", "no-{name}@example.com", :worker))
   boss.send(Server.people.withdraw(id_of(boss, "no-{name}"), seen_as(:worker)))
   bay_id = boss.send(Server.bays.add("Bay of {name}"))

@@ -84,10 +84,10 @@ Invitation is backend.Change {
     member = password_reset.invite(edit tx, @email, members.as_staff(staff), database)
     members.set_role(edit tx, member.id, @role.rank(), members.as_staff(staff), database)
     account.set_name(edit db, member.id, @name)
+    db.senders.put(member.id, tx.user_id)
   }
 }
 
-// Removes someone who hasn't accepted, which ends their link and frees their address.
 export mutation withdraw(
   staff: Staff,
   edit db: State,
@@ -95,41 +95,75 @@ export mutation withdraw(
   id: Text,
   seen: Seen<Standing>,
 ) {
-  check_unchanged(tx, id, seen)
-  members.withdraw_invitation(edit tx, id, members.as_staff(staff), database)
-  db.names.remove(id)
+  _ = member_as_seen(tx, id, seen)
+  delete_invitation(staff, edit db, edit tx, id)
 }
 
+// Returns the names of those whose invitations were deleted.
 export mutation set_role(
   staff: Staff,
-  edit _db: State,
+  edit db: State,
   edit tx: Tx,
   id: Text,
   seen: Seen<Standing>,
   role: Role,
-) {
-  check_unchanged(tx, id, seen)
+) -> List<Text> {
+  was = member_as_seen(tx, id, seen)
   members.set_role(edit tx, id, role.rank(), members.as_staff(staff), database)
+  if role is :grower { return [] }
+  delete_invitations_from(staff, edit db, edit tx, was)
 }
 
-// For someone who has left. They're signed out and can't sign in, and their rows stay.
+// For someone who has left. They're signed out and can't sign in, and their rows stay. Returns the
+// names of those whose invitations were deleted.
 export mutation set_disabled(
   staff: Staff,
-  edit _db: State,
+  edit db: State,
   edit tx: Tx,
   id: Text,
   seen: Seen<Standing>,
   is_disabled: Bool,
-) {
-  check_unchanged(tx, id, seen)
-  if is_disabled {
-    members.disable(edit tx, id, members.as_staff(staff), database)
-  } else {
+) -> List<Text> {
+  was = member_as_seen(tx, id, seen)
+  if not is_disabled {
     members.enable(edit tx, id, members.as_staff(staff), database)
+    return []
   }
+
+  members.disable(edit tx, id, members.as_staff(staff), database)
+  delete_invitations_from(staff, edit db, edit tx, was)
 }
 
-fn check_unchanged(tx: Tx, id: Str, seen: Seen<Standing>) {
+fn member_as_seen(tx: Tx, id: Str, seen: Seen<Standing>) -> members.Member {
   member = tx.members.get(id) else fail calls.not_found("That invitation has been deleted.")
   seen.check_unchanged(Standing(member))
+  member
+}
+
+// Deletes each invitation that may be theirs, which includes any whose sender is unknown, and
+// returns the names that those were for.
+fn delete_invitations_from(
+  staff: Staff,
+  edit db: State,
+  edit tx: Tx,
+  sender: members.Member,
+) -> List<Text> {
+  if sender.invited or roles.with_rank(sender.role) is not :grower { return [] }
+
+  var names = List<Text>()
+  for member in tx.members.list().items {
+    if not member.invited { continue }
+    if db.senders.get(member.id) is some(sender_id) and sender_id != sender.id { continue }
+    names.push(account.name_of(db, member.id))
+    delete_invitation(staff, edit db, edit tx, member.id)
+  }
+
+  names
+}
+
+// Removes someone who hasn't accepted, which ends their link and frees their name and address.
+fn delete_invitation(staff: Staff, edit db: State, edit tx: Tx, id: Str) {
+  members.withdraw_invitation(edit tx, id, members.as_staff(staff), database)
+  db.names.remove(id)
+  db.senders.remove(id)
 }

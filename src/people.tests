@@ -64,7 +64,7 @@ test "a worker can't invite, delete or disable anyone, or give a role" with scen
 test "a grower can disable another, even the first, but not themselves" with scenarios {
   play(() => {
     ((ann, ann_id), first) = (invited("ann", :grower), grower())
-    ann.send(Server.people.set_disabled(id_of(ann, "grower"), seen_as(:grower), true))
+    _ = ann.send(Server.people.set_disabled(id_of(ann, "grower"), seen_as(:grower), true))
     expect first.send(Server.people.list()) fails e and e.kind is :signed_out
     expect ann.send(Server.people.set_disabled(ann_id, seen_as(:grower), true)) fails e
       and e.kind is :forbidden
@@ -120,7 +120,7 @@ test "someone who has left keeps their counts and releases, with their name" wit
     (boss, (di, di_id)) = (grower(), invited("di", :grower))
     bay_id = troubled_bay(di)
     release(di, bay_id, "2027-03-01")
-    boss.send(Server.people.set_disabled(di_id, seen_as(:grower), true))
+    _ = boss.send(Server.people.set_disabled(di_id, seen_as(:grower), true))
     seen = Seen.of(Standing { role: :grower, is_disabled: true })
     expect boss.send(Server.people.withdraw(di_id, seen)) fails e and e.code == "in_use"
 
@@ -176,8 +176,11 @@ test "a grower's unaccepted invitations go when they're disabled or made a worke
     with scenarios, test_tabs {
   play(() => {
     (boss, (gus, _)) = (grower(), invited("Gus", :grower))
-    deleted = [send_invitation(gus, "Ivy", :grower), send_invitation(gus, "Jo")]
-    _ = send_invitation(gus, "Kim")
+    from_gus = [
+      send_invitation(gus, "Ivy", :grower),
+      send_invitation(gus, "Jo"),
+      send_invitation(gus, "Kim"),
+    ]
     follow_link(send_invitation(gus, "Lee"))
     kept = [send_invitation(boss, "Max"), send_invitation(boss, "Kim")]
     kill()
@@ -195,12 +198,13 @@ test "a grower's unaccepted invitations go when they're disabled or made a worke
     office.set_network(each(:ok, :lost_reply(1)))
     office.click(removal)
     wait(1m)
-    for code in deleted { expect follow_link(code) fails e and e.code == "bad_code" }
+    for code in from_gus { expect follow_link(code) fails e and e.code == "bad-link" }
     expect office.is_visible("The invitations for Ivy and Jo were deleted.")
     office.click(undoing)
     expect everyones_names(boss) == ["Grower", "Gus", "Kim", "Lee", "Max"]
 
-    wait(1h)
+    office.close()
+    wait(1h)  // A link that's only minutes old wouldn't be sent again in any case.
     since = checkpoint()
     for name in ["ivy", "jo"] {
       anonymous().send(Server.reset.send_link("{name}@example.com"))
@@ -214,6 +218,18 @@ test "a grower's unaccepted invitations go when they're disabled or made a worke
     for name in ["Ivy", "Jo", "Kim", "Lee", "Max"] {
       expect signed_in(name).send(Server.account.me()) == account.Me { name, is_grower: false }
     }
+  })
+}
+
+test "the grower is told of a single invitation, even one that was disabled"
+    with scenarios, test_tabs {
+  play(() => {
+    (boss, (gus, _)) = (grower(), invited("Gus", :grower))
+    _ = send_invitation(gus, "Ivy", :grower)
+    office = boss.open_tab("/people")
+    for name in ["ivy", "gus"] { office.click("Disable {name}@example.com") }
+    expect office.is_visible("The invitation for Ivy was deleted.")
+    expect everyones_names(boss) == ["Grower", "Gus"]
   })
 }
 
@@ -353,7 +369,7 @@ test "nobody can take another's name, even once they've left" with scenarios {
   play(() => {
     (boss, (ann, _), (_, bo_id)) = (grower(), invited("Ann"), invited("Bo"))
     if each(false, true) {
-      boss.send(Server.people.set_disabled(bo_id, seen_as(:worker), true))
+      _ = boss.send(Server.people.set_disabled(bo_id, seen_as(:worker), true))
     }
 
     for name in ["Grower", " bo ", "B\u{200b}O"] {

@@ -39,7 +39,7 @@ test "a grower who has been made a worker can no longer record a release" {
     (boss, (deputy, deputy_id)) = (grower(), invited("di", :grower))
     bay_id = boss.send(Server.bays.add("North"))
     release(deputy, bay_id, "2027-02-01")
-    boss.send(Server.people.set_role(deputy_id, seen_as(:grower), :worker))
+    _ = boss.send(Server.people.set_role(deputy_id, seen_as(:grower), :worker))
     expect release(deputy, bay_id, "2027-03-01") fails e and e.kind is :forbidden
   })
 }

@@ -23,6 +23,11 @@ import ./totals { dated_in, in_crop, samples_of }
 pub type State {
   // by user id
   pub names: store.Table<Text, UserName, store.InMemory, NameIndexes> = store.Table(),
+
+  // The id of whoever last invited each person who hasn't accepted, by that person's id. An earlier
+  // build's invitation has no row.
+  pub senders: store.Table<Text, Text> = store.Table(),
+
   chosen: Setup = Setup {},
   bays: store.Table<Text, Bay, store.InMemory, BayIndexes> = store.Table(),
   counts: store.Table<Text, Count, store.InMemory, CountIndexes> = store.Table(),
@@ -50,7 +55,7 @@ pub State is saved_state.Stored {
   // This runs after every change. If a rule is broken, nothing is saved. Each `proved require` has
   // the prover show that no mutation can break its rule, including any that's added later.
   fn rules(before: State, after: State, edit tx: Tx) {
-    State { names, chosen, bays, counts, releases } = after
+    State { names, senders, chosen, bays, counts, releases } = after
     is_grower = tx.role >= Role.grower.rank()
 
     only_own_name = names.all_changes(before.names, (member_id, _, _) => member_id == tx.user_id)
@@ -63,6 +68,15 @@ pub State is saved_state.Stored {
     )
     kept_people = tx.keeps_rule("nobody is given a name that another person has", people_differ)
     proved require kept_people
+
+    // This reads every row, since disabling a sender changes none.
+    senders_may_invite = senders.all().values().all(id => {
+      tx.members.get(id) is some(sender)
+        and sender.role >= Role.grower.rank()
+        and not sender.disabled
+    })
+
+    tx.guard_rule("no invitation outlasts its sender's time as a grower", senders_may_invite)
 
     kept_settings = tx.keeps_rule(
       "only a grower changes the settings or the lists",

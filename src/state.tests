@@ -70,6 +70,21 @@ test "people who already share a name keep it, and can carry on" {
   expect not is_allowed(each("di", "gus"), db => db.names.put("di", "DI"))
 }
 
+test "no invitation outlasts its sender's time as a grower" {
+  (role, is_disabled) = (each(Role.worker, Role.grower), each(false, true))
+  var after = sample_state()
+  var tx = saved_state.fake_tx("gus", today.start_of_day(), Role.grower.rank())
+  sender = members.add_account(edit tx, "di@example.com", members.no_password(), database)
+  members.set_role(edit tx, sender.id, role.rank(), members.allowed_by_app(), database)
+  if is_disabled {
+    members.disable(edit tx, sender.id, members.allowed_by_app(), database)
+  }
+
+  after.senders.put("ivy", sender.id)
+  saved_state.run_rules(after, after, edit tx)
+  expect (tx.broken_rule is none) == (role is :grower and not is_disabled)
+}
+
 test "only a grower changes the settings" {
   lenient = Settings { min_leaves: 1 }
   expect is_allowed("gus", db => db.put_settings(lenient))

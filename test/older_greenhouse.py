@@ -2,6 +2,7 @@
 """Starts the built server on stores that earlier builds saved."""
 import json
 import os
+import shutil
 import subprocess
 import tarfile
 import time
@@ -26,13 +27,20 @@ class Person:
         with self.browser.open(request, timeout=60) as reply:
             return json.loads(reply.read() or "null")
 
-    # Returns the new name, or else why it was refused.
-    def rename(self, name):
-        change = {"was": self.call("account/me")["name"], "now": name}
+    # Returns the result, or else why it was refused.
+    def attempt(self, export, **arguments):
         try:
-            return self.call("account/rename", name=change)
+            return self.call(export, **arguments)
         except HTTPError as error:
             return json.loads(error.read())["message"]
+
+    def rename(self, name):
+        change = {"was": self.call("account/me")["name"], "now": name}
+        return self.attempt("account/rename", name=change)
+
+    def change_account(self, export, login, **arguments):
+        [person] = [it for it in self.call("people/list") if it["email"] == f"{login}@example.com"]
+        return self.call(f"people/{export}", id=person["id"], seen=person["standing"], **arguments)
 
 
 def wait_for_server():
@@ -57,6 +65,7 @@ def server_on(name):
     finally:
         server.kill()
         server.wait()
+        shutil.rmtree(name)
 
 
 def first_lists(pest, predator):
@@ -127,3 +136,29 @@ with server_on("one_pest"):
     grower.call("crops/begin", bay_id=bays[0]["id"], day={"was": None, "now": history["today"]})
     bays = grower.call("progress/overview")["bays"]
     assert columns(bays, "name status") == [("North", "uncounted"), ("South", "needs_count")]
+
+
+# This was saved before invitations had senders, by a build whose links were made to last 100 years.
+# grower@ and gus@ are growers, and bo@ is a worker. Ivy and Kim are invited as growers, and Jo as a
+# worker. The names of Bo, Kim, the bay, the pest and the predator each end in U+2800.
+LINKS = {"ivy": "c7cb28c4493bd96ba338049bdacfd76n", "jo": "09c2fd9d9fb59e1349647e1cd8dbc4cn"}
+
+for remover, removed, export, change in [
+    ("grower", "gus", "set_disabled", {"is_disabled": True}),
+    ("gus", "grower", "set_disabled", {"is_disabled": True}),
+    ("grower", "gus", "set_role", {"role": "worker"}),
+]:
+    with server_on("unknown_senders"):
+        grower = Person(remover)
+        grower.call("reset/set_password", code=LINKS["ivy"], password="a-long-password")
+        grower.call("people/invite", name="Max", email="max@example.com", role="worker")
+
+        # A worker can't have sent an invitation, and nor can someone who's only invited.
+        assert grower.change_account(export, "bo", **change) == []
+        assert grower.change_account(export, "kim", **change) == []
+
+        assert grower.change_account(export, removed, **change) == ["Jo", "Kim\u2800"]
+        refusal = grower.attempt("reset/set_password", code=LINKS["jo"], password="a-long-password")
+        assert refusal == "This link has been used or has expired."
+        names = [person["name"] for person in Person("ivy").call("people/list")]
+        assert names == ["Grower", "Gus", "Bo\u2800", "Ivy", "Max"]

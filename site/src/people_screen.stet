@@ -1,6 +1,7 @@
 // The grower's list of accounts. For anyone else the query is refused, and they get the error page.
 import avatar { Avatar }
 import calls
+import locale
 import widgets/toasts
 import ../../src/people { Person }
 import ../../src/roles { Role }
@@ -45,6 +46,15 @@ view InvitationForm() {
   </form>
 }
 
+// The notice stays until it's dismissed, since the grower may want to invite some of them again.
+fn tell_deleted(names: [Text]) {
+  match names {
+    [] => {}
+    [name] => toasts.show("The invitation for {name} was deleted.", duration: 0s)
+    else => toasts.show("The invitations for {locale.list(names)} were deleted.", duration: 0s)
+  }
+}
+
 view PersonRow(person: Person) {
   live decision = calls.deciding_on(person.standing)
 
@@ -63,7 +73,7 @@ view PersonRow(person: Person) {
         <button
           class="ghost small"
           aria-label="Make {person.email} a {role.name}"
-          on.click={await Server.people.set_role(person.id, @decision.seen, role)}
+          on.click={tell_deleted(await Server.people.set_role(person.id, @decision.seen, role))}
         >
           "Make a {role.name}"
         </button>
@@ -73,11 +83,8 @@ view PersonRow(person: Person) {
         class="ghost small"
         aria-label="{verb} {person.email}"
         on.click={
-          await Server.people.set_disabled(
-            person.id,
-            @decision.seen,
-            not person.standing.is_disabled,
-          )
+          is_disabled = not person.standing.is_disabled
+          tell_deleted(await Server.people.set_disabled(person.id, @decision.seen, is_disabled))
         }
       >
         {verb}
