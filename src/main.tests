@@ -1,11 +1,14 @@
 // Scenes run the real main on a simulated network, disk and clock.
 import test_tabs { css, open_tab }
 import server/scenarios
+import ../share/reports { Insects }
 import ./account { grower, joined }  // so that stet eval has them
 import ./counts { report }
 import ./crops { begin_crop }
 import ./fixtures { busy_greenhouse, crowded_bay }
 import ./insects { add_tuta }
+import ./progress { reasons }
+import ./tallies { report_all }
 import ./bays
 
 // Starts the server and runs a scene. Put any settings that the server needs here, as in "LIMIT=5".
@@ -66,6 +69,31 @@ test "every screen fits a phone with eight pests, eight predators and long names
       tab.click(button else continue)
       if tab.count(css("dialog")) == 1 { expect not tab.overflows_horizontally(css("dialog")) }
       expect not tab.overflows_horizontally(css("html"))
+    }
+  })
+}
+
+test "a card asks for a fresh count of each of eight pests, and fits a phone"
+    with scenarios, test_tabs {
+  set_time_limit(3m)
+  play(() => {
+    boss = grower()
+    _ = crowded_bay(boss)
+    bay_id = boss.send(Server.bays.add("North"))
+    var requests = List<Text>()
+    for id in 0..8 {
+      found = List<Insects?>.filled_by(8, at => if at == id { some(1) } else { none })
+      report_all(boss, bay_id, "2027-01-1{id}", 50, found, found)
+      requests.push(
+        "{"W".repeat(39)}{id}: Last counted {50 - id} days ago. It needs a fresh count."
+      )
+    }
+
+    tab = boss.open_tab("/")
+    tab.resize(360, 740)
+    expect reasons(tab, "North")[2..] == requests
+    for box in ["html", "article[aria-label=North]"] {
+      expect not tab.overflows_horizontally(css(box))
     }
   })
 }

@@ -231,6 +231,66 @@ test "the headline gives the all-clear only once every pest has been counted" wi
   })
 }
 
+// The most urgent pest in this bay is whitefly, whatever is then counted of the others.
+fn whitefly_rising(boss: TestClient) -> Text {
+  bay_id = bay_1(boss)
+  report_all(boss, bay_id, "2027-02-22", 50, [20], [1])
+  report_all(boss, bay_id, "2027-03-01", 50, [60], [2])
+  bay_id
+}
+
+// What Bay 1's card says after its two reasons about whitefly, once the page has caught up.
+fn notices(tab: BrowserTab) -> List<Text> {
+  wait(5s)
+  expect tab.texts(css(".axis-title"))[0] == "↑ Whitefly per leaf"
+  lines = reasons(tab, "Bay 1")
+  expect lines[..2] == [
+    "Whitefly rose from 0.40 to 1.20 per leaf.",
+    "Whitefly per predator: 30, over the limit of 10.",
+  ]
+  lines[2..]
+}
+
+const both_recommended = "A release of Macrolophus is recommended in Bay 1. A release of Phytoseiulus is recommended in Bay 1."
+
+test "a card warns of last summer's counts of a pest that it doesn't chart" with test_tabs {
+  play(() => {
+    boss = grower()
+    bay_id = whitefly_rising(boss)
+    report_all(boss, bay_id, "2026-08-24", 50, [none, 10], [none, 1])
+    report_all(boss, bay_id, "2026-08-31", 50, [none, 60], [none, 1])
+    tab = boss.open_tab("/")
+    expect headline(tab) == both_recommended
+    expect notices(tab) == ["Mites: Last counted 182 days ago. It needs a fresh count."]
+
+    report_all(boss, bay_id, "2027-03-01", 6, [none, 0], [none, 0])
+    expect notices(tab) == [
+      "Mites: This week has 6 of 10 leaves so far.",
+      "Mites: Last had a full week 182 days ago. It needs a fresh count.",
+    ]
+
+    report_all(boss, bay_id, "2027-03-01", 4, [none, 0], [none, 0])
+    expect notices(tab).is_empty() and tab.texts(css(".pests dd"))[1] == "Turning the corner"
+    expect headline(tab) == "A release of Macrolophus is recommended in Bay 1."
+  })
+}
+
+test "a card says that a pest hasn't been counted since its release, until it's retired"
+    with test_tabs {
+  play(() => {
+    boss = grower()
+    bay_id = whitefly_rising(boss)
+    report_all(boss, bay_id, "2027-02-15", 50, [none, 10], [none, 1])
+    report_all(boss, bay_id, "2027-02-22", 50, [none, 60], [none, 1])
+    release(boss, bay_id, "2027-02-22", predator_id: phytoseiulus)
+    tab = boss.open_tab("/")
+    expect headline(tab) == both_recommended
+    expect notices(tab) == ["Mites: Not counted since the last release. It needs a fresh count."]
+    retire_pest(boss, mites)
+    expect notices(tab).is_empty() and not tab.has_text(css("article"), "Mites")
+  })
+}
+
 // ## A bay's own screen
 
 fn choose_pest(tab: BrowserTab, name: Str) { tab.click(css(".pest-label > span", text: name)) }
