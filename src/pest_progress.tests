@@ -4,7 +4,7 @@ import calls { Edit }
 import test_tabs { BrowserTab, css }
 import server/scenarios { TestClient, wait }
 import ../share/advice { Status }
-import ../share/reports { Report }
+import ../share/reports { Insects, Report }
 import ./account { grower, joined }
 import ./bays { retire }
 import ./insects {
@@ -288,6 +288,74 @@ test "a card says that a pest hasn't been counted since its release, until it's 
     expect notices(tab) == ["Mites: Not counted since the last release. It needs a fresh count."]
     retire_pest(boss, mites)
     expect notices(tab).is_empty() and not tab.has_text(css("article"), "Mites")
+  })
+}
+
+table When  | day: Str {
+  today     | "2027-03-01"
+  last_week | "2027-02-22"
+  lately    | "2027-02-15"
+  long_ago  | "2026-08-31"
+}
+
+type PestId = Int where 0 <= it <= 2
+
+type Event =
+  | count(When, pests: List<PestId>, is_thin: Bool, found: u8)
+  | release(When, is_first: Bool)
+
+type Events = List<Event> where it.size <= 10
+
+fn happen(boss: TestClient, bay_id: Str, event: Event) {
+  match event {
+    :count(when, ids, is_thin, found) => if not ids.is_empty() {
+      pests = List<Insects?>.filled_by(3, id => if ids.has(id) { some(found) } else { none })
+      predators: List<Insects?> = [
+        if ids.has(whitefly) or ids.has(tuta) { 1 } else { none },
+        if ids.has(mites) { 1 } else { none },
+      ]
+      report_all(boss, bay_id, when.day, if is_thin { 3 } else { 50 }, pests, predators)
+    }
+    :release(when, is_first) => release(
+      boss,
+      bay_id,
+      when.day,
+      predator_id: if is_first { macrolophus } else { phytoseiulus },
+    )
+  }
+}
+
+fn is_about_counting(line: Str) -> Bool {
+  line.contains("fresh count") or line.contains("leaves so far")
+}
+
+test "a card says all that each pest's own tab does about counting it, and no more" (
+  events: Events,
+  retired: PestId?,
+) with test_tabs {
+  set_time_limit(2m)
+  play(() => {
+    boss = grower()
+    bay_id = bay_1(boss)
+    add_tuta(boss)
+    for event in events { happen(boss, bay_id, event) }
+    if retired is some(id) { retire_pest(boss, id) }
+
+    tab = boss.open_tab("/")
+    lines = reasons(tab, "Bay 1").filter(line => is_about_counting(line))
+    for id, name in ["Whitefly", "Mites", "Tuta"] {
+      on_card = lines.filter_map(line => {
+        (names, message) = line.cut_text(": ")
+        if names.contains(name) { Text(try message) } else { none }
+      })
+
+      if id == retired {
+        expect on_card.is_empty()
+      } else {
+        tab.visit("/bays/{bay_id}?pest={id}")
+        expect on_card == tab.texts(css(".summary p")).filter(line => is_about_counting(line))
+      }
+    }
   })
 }
 
