@@ -41,6 +41,7 @@ What's advised:
 - A new count that leaves a pest's week thin never brings about or withdraws that pest's recommendation.
 - A pest is never winning in a bay without a full week this week or last, or while its latest counted week exceeds its ratio.
 - A bay is winning only if every pest in use is winning there.
+- Whenever a pest is asked for a fresh count, its bay's card says so.
 
 ## Other rules that a user would notice
 - A week runs from Monday to Sunday. "Today" goes by the greenhouse's time zone, which the grower sets.
@@ -67,7 +68,8 @@ What's advised:
   - "Turning the corner", if it has fallen.
   - "Under control".
 - A bay in use has the most urgent status of the pests in use. It's "Not counted yet" only if none of them has been counted in its current crop, and otherwise an uncounted pest weighs as "Needs a count".
-- A bay's card charts its most urgent pest by that weighing, or the first listed in a tie. Its screen shows that pest too, until another is chosen.
+- A bay's card charts its most urgent pest by that weighing, or the first listed in a tie, and gives that pest's reasons. Its screen shows that pest too, until another is chosen.
+- A card gives the request for a fresh count, and this week's "6 of 10 leaves", of every pest in use that has one. Each line begins with the names of the pests that it's about.
 - The headline has a sentence for each recommended predator, which names its bays.
 - The release form starts on the recommended predator if there's just one, or on the only one in use. Otherwise the grower has to choose. The choice doesn't follow advice that changes while the form is open.
 - The overview's "winning" bays are those that are turning the corner or under control, out of all that are in use. The headline treats a bay that needs a count like one that hasn't been counted yet.

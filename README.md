@@ -60,7 +60,7 @@ The advice that the server sends:
 
 What the page works out:
 - The headline is "Yes, everywhere." exactly when there are bays and all are winning, and "It's too soon to say." exactly when every bay is uncounted or needs a count. The numbers in "In 2 of 8 bays." are only tested.
-- A fresh count is asked for exactly when NOTES.md says.
+- A fresh count is asked for exactly when NOTES.md says. The requests that are gathered for a bay's card have each pest's, with its name. That the card draws them is only tested.
 - The round takes a bay as done exactly when each pest's week is full.
 
 ### Where the proofs stop

@@ -224,7 +224,7 @@ test "the headline gives the all-clear only once every pest has been counted" wi
 
     report_all(boss, bay_id, "2027-03-01", 6, [none, 0], [none, 0])
     wait(5s)
-    expect reasons(tab, "Bay 1").has("This week has 6 of 10 leaves so far.")
+    expect reasons(tab, "Bay 1").has("Mites: This week has 6 of 10 leaves so far.")
     report_all(boss, bay_id, "2027-03-01", 4, [none, 0], [none, 0])
     wait(5s)
     expect tab.has_text(css("h1"), "Yes, everywhere.")
@@ -288,6 +288,22 @@ test "a card says that a pest hasn't been counted since its release, until it's 
     expect notices(tab) == ["Mites: Not counted since the last release. It needs a fresh count."]
     retire_pest(boss, mites)
     expect notices(tab).is_empty() and not tab.has_text(css("article"), "Mites")
+  })
+}
+
+test "pests with the same message share a line" with test_tabs {
+  play(() => {
+    boss = grower()
+    bay_id = whitefly_rising(boss)
+    add_tuta(boss)
+    report_all(boss, bay_id, "2027-02-15", 50, [none, 0, 0], [0, 0])
+    report_all(boss, bay_id, "2027-03-01", 6, [none, 0], [none, 0])
+    report_all(boss, bay_id, "2027-03-01", 7, [none, none, 0], [0])
+    expect notices(boss.open_tab("/")) == [
+      "Mites: This week has 6 of 10 leaves so far.",
+      "Tuta: This week has 7 of 10 leaves so far.",
+      "Mites and Tuta: Last had a full week 14 days ago. It needs a fresh count.",
+    ]
   })
 }
 

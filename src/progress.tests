@@ -127,7 +127,7 @@ test "the overview puts the bays that need help first, and says why" with test_t
     expect reasons(tab, "Bay 7") == [
       "Whitefly fell from 2.00 to 1.20 per leaf.",
       "Whitefly per predator: 3, within the limit of 10.",
-      "Last counted 21 days ago. It needs a fresh count.",
+      "Whitefly: Last counted 21 days ago. It needs a fresh count.",
     ]
     expect reasons(tab, "Nursery") == ["Nobody has counted Whitefly in this bay yet."]
   })
@@ -153,7 +153,8 @@ test "a recommendation that rests on counts from before the last release says so
     set_limits(boss, Limits { waiting_days: 2 })
     wait(48h)
     tab = boss.open_tab("/")
-    expect reasons(tab, "North")[2] == "Not counted since the last release. It needs a fresh count."
+    expect reasons(tab, "North")[2]
+      == "Pests: Not counted since the last release. It needs a fresh count."
     report(boss, bay_id, "2027-03-02", 10, 30, 2)
     expect becomes_true(5s, () => reasons(tab, "North").size == 2)
     expect tab.texts(css("article .badge")) == ["Release recommended"]
@@ -169,7 +170,7 @@ test "a bay is asked for a fresh count once it has missed a whole week" with tes
     expect reasons(tab, "North") == [
       "Pests are at <0.01 per leaf, in the first week counted.",
       "Pests were found, but no Predators.",
-      "Last counted 8 days ago. It needs a fresh count.",
+      "Pests: Last counted 8 days ago. It needs a fresh count.",
     ]
 
     report(boss, bay_id, "2027-02-22", 10, 0, 0)

@@ -39,7 +39,7 @@ test "clean leaves don't withdraw a recommendation until they fill the week" wit
       expect reasons(overview, "North") == [
         "Pests rose from 3.00 to 9.00 per leaf.",
         "Pests were found, but no Predators.",
-        "This week has {so_far} of 10 leaves so far.",
+        "Pests: This week has {so_far} of 10 leaves so far.",
       ]
 
       expect screen.texts(css(".why"))[..2] == [
@@ -68,7 +68,7 @@ test "a thin week warns, and says why, until it's corrected" with test_tabs {
     expect reasons(overview, "North") == [
       "Pests fell from 0.80 to 0.40 per leaf.",
       "Pests per predator: 2, within the limit of 10.",
-      "This week has 3 of 10 leaves so far.",
+      "Pests: This week has 3 of 10 leaves so far.",
       warning,
     ]
     expect screen.is_visible(warning)
@@ -89,7 +89,7 @@ test "an earlier thin week's warning names the week, and gives its ratio" with t
       "Pests are at 0.40 per leaf, in the only full week.",
       "Pests per predator: 2, within the limit of 10.",
       "The week of Feb 22 is thin, but it has 12.5 Pests per predator, over the limit of 10.",
-      "Last had a full week 14 days ago. It needs a fresh count.",
+      "Pests: Last had a full week 14 days ago. It needs a fresh count.",
     ]
   })
 }
@@ -173,13 +173,13 @@ test "a bay stops winning once it has missed a whole week, and one leaf doesn't 
     wait(1h)
     tab.reload()
     expect badge(tab) == "Needs a count" and verdict(tab) == "It's too soon to say."
-    expect reasons(tab, "North")[2..] == ["Last counted 8 days ago. It needs a fresh count."]
+    expect reasons(tab, "North")[2..] == ["Pests: Last counted 8 days ago. It needs a fresh count."]
 
     report(boss, bay_id, "2027-03-01", 1, 0, 0)
     expect badge(tab) == "Needs a count" and verdict(tab) == "It's too soon to say."
     expect reasons(tab, "North")[2..] == [
-      "This week has 1 of 10 leaves so far.",
-      "Last had a full week 8 days ago. It needs a fresh count.",
+      "Pests: This week has 1 of 10 leaves so far.",
+      "Pests: Last had a full week 8 days ago. It needs a fresh count.",
     ]
 
     report(boss, boss.send(Server.bays.add("South")), "2027-03-01", 50, 5, 5)
@@ -197,8 +197,8 @@ test "a bay with only a thin week needs a count, unlike one with none" with test
     expect badge(tab) == "Needs a count"
     expect reasons(tab, "North") == [
       "No week has enough leaves to go by yet.",
-      "This week has 5 of 10 leaves so far.",
-      "It needs a fresh count.",
+      "Pests: This week has 5 of 10 leaves so far.",
+      "Pests: It needs a fresh count.",
     ]
   })
 }
@@ -212,8 +212,8 @@ test "a thin week isn't the fresh count that's asked for after a release" with t
     report(boss, bay_id, "2027-03-01", 9, 90, 0)
     tab = boss.open_tab("/")
     expect reasons(tab, "North")[2..] == [
-      "This week has 9 of 10 leaves so far.",
-      "Too few leaves counted since the last release. It needs a fresh count.",
+      "Pests: This week has 9 of 10 leaves so far.",
+      "Pests: Too few leaves counted since the last release. It needs a fresh count.",
     ]
 
     report(boss, bay_id, "2027-03-01", 1, 10, 0)

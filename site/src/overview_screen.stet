@@ -1,5 +1,6 @@
 // The first screen, which shows every bay in use, with those that most need help first.
 import icons { Icon }
+import locale
 import time { Date }
 import ../../share/limits { Ratio }
 import ../../share/lists { Lists }
@@ -111,15 +112,16 @@ view BayCard(bay: BayProgress, lists: Lists, today: Date, is_grower: Bool) {
       if pest.trail.full_weeks.last() is some(latest) {
         <li>{wording.ratio_sentence(pest, latest)}</li>
       }
-      if wording.progress_sentence(pest.trail.weeks, pest.limits.min_leaves, today)
-          is some(progress) {
-        <li>{progress}</li>
+      for progress, names in wording.thin_weeks(bay, today) {
+        <li>"{locale.list(names)}: {progress}"</li>
       }
       if wording.thin_warning(pest, today) is some(warning) {
         <li class="warning">{warning}</li>
       }
       if pest.advice.days_to_wait > 0 { <li>{wording.release_reason(pest, today)}</li> }
-      if wording.caveat(pest, today) is some(caveat) { <li class="warning">{caveat}</li> }
+      for caveat, names in wording.caveats(bay, today) {
+        <li class="warning">"{locale.list(names)}: {caveat}"</li>
+      }
     </ul>
     <footer>
       <a class="button small" href="/count?bay={bay.id}" aria-label="Count {bay.name}">"Count"</a>
