@@ -238,6 +238,50 @@ test "the reasons leave out a release from before the crop, but the release form
   })
 }
 
+// The answer to "Is it in a waiting period?" on a bay's screen, and its reason.
+fn waiting_answer(who: TestClient, bay_id: Str) -> List<Text> {
+  tab = who.open_tab("/bays/{bay_id}")
+  answer = tab.texts(css(".card dl > :last-child > *"))
+  tab.close()
+  expect answer.first() == "Is it in a waiting period?"
+  answer[1..]
+}
+
+test "a wait from before the crop is owned up to until it ends, whatever the status"
+    with test_tabs {
+  play(() => {
+    boss = grower()
+    (found, status) =
+      each(([("2027-03-01", 60, 2)], "One to watch"), ([("2027-03-01", 5, 5)], "Under control"))
+    bay_id = north_with(boss, found)
+    release(boss, bay_id, "2027-02-27")
+    begin_crop(boss, bay_id, "2027-03-01")
+    why = "Macrolophus released on Feb 27, so not recommended again before Mar 13. That was before this crop, but its wait still holds."
+    expect waiting_answer(boss, bay_id) == ["Yes", why]
+    overview = boss.open_tab("/")
+    expect badge(overview) == status and reasons(overview, "North")[2..] == [why]
+    overview.close()
+
+    wait(11 * 24h)
+    expect waiting_answer(boss, bay_id) == ["Yes", why]
+    wait(24h)
+    expect waiting_answer(boss, bay_id) == ["No", "No Macrolophus have been released in this crop."]
+  })
+}
+
+test "a new crop that hasn't been counted shows a wait that's running" with test_tabs {
+  play(() => {
+    boss = grower()
+    bay_id = north_with(boss, [])
+    release(boss, bay_id, "2027-02-27")
+    begin_crop(boss, bay_id, "2027-03-01")
+    [answer, why] = waiting_answer(boss, bay_id) else never
+    expect answer == "Yes" and why.contains("Feb 27") and why.contains("Mar 13")
+    expect reasons(boss.open_tab("/"), "North")
+      == ["Nobody has counted Whitefly in this crop yet.", why]
+  })
+}
+
 test "a new crop doesn't get a release recommended during an earlier one's wait" with test_tabs {
   play(() => {
     boss = grower()
