@@ -148,15 +148,16 @@ spec fn are_release_days(days: [Date], saved: [(Text, Release)], predator_id: In
 }
 
 // The harms, in terms of the saved rows alone: a second release before the first has had its time,
-// and an all-clear where the pest was last seen with nothing to eat it, or with too little, or
-// where too few leaves have been examined for it lately. Nor does an earlier crop earn the
-// all-clear or a release: each takes counts that are dated in this one.
+// a wait that's denied or made up, and an all-clear where the pest was last seen with nothing to
+// eat it, or with too little, or where too few leaves have been examined for it lately. Nor does an
+// earlier crop earn the all-clear or a release: each takes counts that are dated in this one.
 pub spec fn PestProgress.avoids_harms(self, db: State, bay_id: Str, today: Date) -> Bool {
   pest = db.saved_lists().pests.get(@id) else return false
   samples = db.saved_samples(bay_id, @id)
   began = db.saved_bay(bay_id)?.crop_began
   not (@advice.status is :needs_release
       and (is_too_soon(db, bay_id, pest.predator_id, today) or not has_two_weeks(samples, began)))
+    and (@advice.days_to_wait > 0) == is_too_soon(db, bay_id, pest.predator_id, today)
     and if @advice.status.is_winning() {
       is_known(samples, began, db.saved_settings().min_leaves, today)
         and not has_unchecked_pests(samples)

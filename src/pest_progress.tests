@@ -7,6 +7,7 @@ import ../share/advice { Status }
 import ../share/reports { Insects, Report }
 import ./account { grower, joined }
 import ./bays { retire }
+import ./crops { begin_crop }
 import ./insects {
   add_tuta, edit_pest, macrolophus, mites, phytoseiulus, retire_pest, tuta, whitefly,
 }
@@ -404,6 +405,31 @@ test "a bay's screen opens on the most urgent pest, and offers the others" with 
     expect tab.texts(css(".key li"))[0] == "Over 10 pests per predator"
     expect table_row(tab, 1) == ["Mar 1, 2027", "50", "40", "20", "0.80", "0.40", "2"]
     expect tab.count(css(".chart .released")) == 1
+  })
+}
+
+test "a pest's tab says Yes about a waiting period exactly while one runs" (
+  events: Events,
+  crop: When?,
+  is_retired: Bool,
+) with test_tabs {
+  set_time_limit(2m)
+  play(() => {
+    boss = grower()
+    bay_id = bay_1(boss)
+    add_tuta(boss)
+    for event in events { happen(boss, bay_id, event) }
+    if crop is some(when) { begin_crop(boss, bay_id, when.day) }
+    if is_retired { retire(boss, bay_id) }
+
+    // Macrolophus has 14 days, so a release last week still holds. Phytoseiulus's 7 ended today.
+    first_waits = events.any(it => it is :release(:today | :last_week, true))
+    second_waits = events.any(it => it is :release(:today, false))
+    for id, is_waiting in [first_waits, second_waits, first_waits] {
+      tab = boss.open_tab("/bays/{bay_id}?pest={id}")
+      expect (tab.texts(css(".answer")).last() == "Yes") == is_waiting
+      expect tab.has_text(css(".summary"), "not recommended again before") == is_waiting
+    }
   })
 }
 
