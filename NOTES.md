@@ -1,7 +1,6 @@
 # Notes
 
 ## Open questions about the spec
-- Should a new crop end the waiting period of a release from before it? The ticket has the advice go only by what's dated in the crop, but SPEC.md and a rule below say that a bay isn't recommended during a waiting period, and the ticket doesn't name that rule. So for now it stands: a pest that such a release alone keeps from being recommended is "Waiting after a release", and its reasons name that release. The advice ignores it in every other case.
 - May a retired bay's crop date be cleared? The ticket only refuses a date there. For now it may, just as a count or a release can still be removed.
 - Is someone who's only invited as a grower "any grower", whose removal deletes the invitations with no known sender? For now they aren't, since they can't have sent one. Otherwise, changing the role on such an invitation would delete it.
 
@@ -37,6 +36,7 @@ What's advised:
 - A count from before a bay's current crop never affects its advice. If the bay has no date, all its counts are in its current crop.
 - A predator is recommended for a bay exactly when one of its pests in use rose between that pest's last two full weeks in the current crop, it exceeds its ratio in the later one, and the predator isn't in a waiting period there.
 - A predator isn't recommended for a bay during the waiting period after any of its releases there, even one from before the current crop.
+- A bay's screen never denies a waiting period that's running.
 - A new count that leaves a pest blank never changes that pest's weeks or advice.
 - A new count that leaves a pest's week thin never brings about or withdraws that pest's recommendation.
 - A pest is never winning in a bay without a full week this week or last, or while its latest counted week exceeds its ratio.
@@ -59,6 +59,7 @@ What's advised:
 - The advice and its reasons go by a pest's last two full weeks in the bay's current crop, however old they are and whatever the gap between them. Any increase per leaf is a rise, and a pest with only one full week isn't rising.
 - A week that's exactly at the acceptable ratio doesn't exceed it, and nor does one with no pests.
 - A release starts its predator's waiting period in its bay, for all of that predator's pests and no others. Its day is the first of that period. With 14 days, a predator that was released on March 1 can be recommended again on March 15.
+- A new crop doesn't end an earlier release's wait. While a wait runs, the pest's tab answers "Yes" and names the release and the wait's end, whatever the release's crop, and even if the pest is uncounted or retired. The card names them for the pest that it charts. Afterwards, a release from before the crop is left out of the reasons.
 - If a new time zone puts today behind a count or a release, that still counts toward the advice, and such a count is as fresh as one from this week. The round stays on the week that has today in it.
 - A new ratio, waiting period or minimum of leaves applies at once, to earlier counts and releases too.
 - A pest in use that has counts in a bay's current crop, and isn't recommended there, has the first of these statuses that fits. The overview's cards are in this order too. The first two, like a recommendation, stand however old the counts are.

@@ -50,7 +50,8 @@ The advice that the server sends:
 - A pest is advised on its last two full weeks and its latest counted week in the current crop, its own ratio, and its predator's releases and waiting period. Its status, its trend, whether it exceeds the ratio and its days to wait are exactly as NOTES.md says. A retired pest, or one in a retired bay, is marked as retired.
 - A bay's status and its most urgent pest are exactly as NOTES.md says. Its recommended predators are those of its recommended pests, each of them once.
 - Pests with no predators always exceed the ratio.
-- No predator is recommended for a bay during the waiting period after any of its releases there, even one from before the current crop. Such an earlier release only gives days to wait where it holds back a recommendation.
+- No predator is recommended for a bay during the waiting period after any of its releases there, even one from before the current crop.
+- A pest has days to wait exactly while one of those waits runs, whatever its status. That its tab then answers "Yes" is only tested.
 - No pest is recommended without counts in two weeks of the current crop, or if none was found in its latest full week.
 - A pest in use, in a bay in use, is winning exactly when the current crop has a full week for it no older than last week, it isn't rising, and both its last full week and its latest counted week are within its ratio.
 - A bay is winning only if every pest in use is winning there.

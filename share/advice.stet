@@ -2,7 +2,6 @@
 // numbers, so no rounding can tip a bay over a line.
 import time { Date }
 import ./limits { Limits, Ratio, WaitingDays }
-import ./planting { crop_of, Monday }
 import ./pooling { Week }
 
 // How pests per leaf have moved. That's unknown until two weeks are full.
@@ -27,6 +26,7 @@ pub data Advice { status: Status, trend: Trend, exceeds_ratio: Bool, days_to_wai
 
 // `full` ends with the pest's last two full weeks, if it has that many, oldest first. `latest` is
 // its latest counted week, whether full or thin, and its predator's `releases` may be in any order.
+// The weeks are the current crop's, but the releases are from any, since a wait outlasts its crop.
 pub fn advise(
   full: [Week],
   latest: Week?,
@@ -94,36 +94,6 @@ pub fn advise(
   Advice { status, trend, exceeds_ratio, days_to_wait }
 }
 
-// The same in a bay whose crop began on `began`, given that crop's weeks and all the releases. One
-// from before the crop is ignored, unless that would recommend another during its waiting period.
-pub fn advise_crop(
-  full: [Week],
-  latest: Week?,
-  releases: [Date],
-  began: Monday?,
-  limits: Limits,
-  today: Date,
-) -> Advice {
-  spec by_all = advise(full, latest, releases, limits, today)
-  spec is_fresh_start = every day in releases { crop_of(day, began) is :earlier }
-  claim result == Advice {
-    ..by_all,
-    days_to_wait: if is_fresh_start and by_all.status is not :waiting {
-      0
-    } else {
-      by_all.days_to_wait
-    },
-  }
-
-  in_crop = releases.filter(day => crop_of(day, began) is :current)
-  advised = advise(full, latest, in_crop, limits, today)
-  if advised.status is :needs_release {
-    advise(full, latest, releases, limits, today)
-  } else {
-    advised
-  }
-}
-
 // Whether every release will be at least a waiting period old, this many days from today.
 spec fn is_clear_in(days: Int, releases: [Date], limits: Limits, today: Date) -> Bool {
   every day in releases { time.days_between(day, today) + days >= limits.waiting_days }
@@ -167,7 +137,7 @@ fn trend_of(weeks: [Week]) -> Trend {
   if now > then { :rising } else if now < then { :falling } else { :level }
 }
 
-pub fn days_left(releases: [Date], waiting_days: WaitingDays, today: Date) -> Int {
+fn days_left(releases: [Date], waiting_days: WaitingDays, today: Date) -> Int {
   days_since = releases.map(day => time.days_between(day, today)).min() else return 0
   max(0, waiting_days - days_since)
 }

@@ -216,18 +216,22 @@ test "a thin week in a new crop doesn't fall back on the old crop's full ones" {
 
 // ## Releases
 
-test "the reasons leave out a release from before the crop, but the release form doesn't"
+test "the reasons leave out an earlier crop's release once its wait ends, but the form doesn't"
     with test_tabs {
   play(() => {
     boss = grower()
     bay_id = north_with(boss, [("2027-03-01", 90, 2)])
-    release(boss, bay_id, "2027-02-21")
+    release(boss, bay_id, "2027-02-15")
     begin_crop(boss, bay_id, "2027-02-22")
     (overview, screen) = (boss.open_tab("/"), boss.open_tab("/bays/{bay_id}"))
     expect badge(overview) == "One to watch" and reasons(overview, "North").size == 2
     expect screen.texts(css(".answer")) == ["Too soon", "Yes", "No"]
     expect screen.texts(css(".why"))[2] == "No Macrolophus have been released in this crop."
     screen.click("Record a release in North")
+    expect screen.is_visible("The last release of Macrolophus was on Feb 15, 2027.")
+
+    release(boss, bay_id, "2027-02-21")
+    wait(5s)
     expect screen.texts(css("dialog .alert"))
       == ["Macrolophus released on Feb 21, so not recommended again before Mar 7."]
 

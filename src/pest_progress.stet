@@ -1,7 +1,7 @@
 // How one pest is doing in one bay.
 import time { Date }
 import server/backend { User }
-import ../share/advice { Advice, advise_crop }
+import ../share/advice { Advice, advise }
 import ../share/planting { Monday }
 import ../share/limits { Limits }
 import ../share/reports { Sample, tally }
@@ -80,8 +80,7 @@ fn of_pest(
   lists = db.lists(user)
   (pest, limits) = (lists.pests[id], lists.limits_for(id, db.settings(user).min_leaves))
   (release_days, crop_began) = (days_of(releases, pest.predator_id), db.crop_began(user, bay.id))
-  advised =
-    advise_crop(trail.full_weeks, trail.weeks.last(), release_days, crop_began, limits, today)
+  advised = advise(trail.full_weeks, trail.weeks.last(), release_days, limits, today)
   proof is_sound(trail, db.saved_samples(bay.id, id), crop_began, week_limit, limits, today)
   is_retired = bay.is_retired or pest.is_retired
   PestProgress {
@@ -101,6 +100,10 @@ fn days_of(releases: [(Text, Release)], predator_id: Int) -> List<Date> {
   claim are_release_days(result, releases, predator_id)
   claim every (_, release) in releases {
     release.predator_id != predator_id or result.has(release.day)
+  }
+
+  claim every day in result {
+    any (_, release) in releases { release.predator_id == predator_id and release.day == day }
   }
 
   releases
@@ -138,7 +141,7 @@ pub spec fn PestProgress.follows_records(
 }
 
 spec fn PestProgress.advised(self, today: Date) -> Advice {
-  advise_crop(@trail.full_weeks, @trail.weeks.last(), @release_days, @crop_began, @limits, today)
+  advise(@trail.full_weeks, @trail.weeks.last(), @release_days, @limits, today)
 }
 
 spec fn are_release_days(days: [Date], saved: [(Text, Release)], predator_id: Int) -> Bool {
@@ -274,7 +277,7 @@ pub proof fn thin_count_decides_nothing(
     after.saved_releases(bay_id),
     was.predator_id,
   )
-  prove was.limits == is_now.limits and was.crop_began == is_now.crop_began
+  prove was.limits == is_now.limits
   recommends_alike(was, is_now, today)
 }
 
@@ -283,7 +286,7 @@ proof fn recommends_alike(was: PestProgress, is_now: PestProgress, today: Date) 
   spec (full, days) = (was.trail.full_weeks, was.release_days)
 
   require identical(full, is_now.trail.full_weeks) and identical(days, is_now.release_days)
-  require was.limits == is_now.limits and was.crop_began == is_now.crop_began
+  require was.limits == is_now.limits
   require full.is_empty() or not (was.trail.weeks.is_empty() or is_now.trail.weeks.is_empty())
 
   claim (was.advised(today).status is :needs_release)

@@ -332,12 +332,9 @@ def advice_for(bay, pest, weeks, release_days):
     else:
         status = "turning" if trend == "falling" else "under_control"
 
-    # A release from before the crop only counts where it holds a recommendation back.
     if wait and not any(is_in_crop(bay["id"], day) for day in release_days):
-        holds_back = trend == "rising" and is_over
         seen["held back by an earlier crop's release"] += status == "waiting"
-        seen["clear of an earlier crop's release"] += not holds_back
-        wait = wait if holds_back else 0
+        seen["calm in an earlier crop's wait"] += not (trend == "rising" and is_over)
 
     seen.update([status, trend])
     return {"status": status, "trend": trend, "exceeds_ratio": is_over, "days_to_wait": wait}
@@ -486,7 +483,7 @@ finally:
 # The comparison would say little if the greenhouse never got into these states.
 CORNERS = ["at the ratio", "warned by a thin week", "advised from before the chart"]
 CORNERS += ["in need of two predators", "in need of one predator for two pests"]
-CORNERS += ["held back by an earlier crop's release", "clear of an earlier crop's release"]
+CORNERS += ["held back by an earlier crop's release", "calm in an earlier crop's wait"]
 CORNERS += ["uncounted in a new crop"]
 CORNERS += [f"{status} as a whole" for status in STATUSES]
 for case in [*STATUSES, "unknown", "rising", "level", "falling", *CORNERS]:

@@ -47,9 +47,7 @@ pub view Checklist(pest: PestProgress, is_bay_retired: Bool, today: Date) {
             none => "A week needs {pest.limits.min_leaves.with_commas()} leaves to tell."
           }
         </Question>
-        <Question text="Is it in a waiting period?" answer={advice.days_to_wait > 0}>
-          {wording.release_reason(pest, today)}
-        </Question>
+        <WaitQuestion pest={pest} today={today}/>
       </dl>
       if wording.progress_sentence(pest.trail.weeks, pest.limits.min_leaves, today)
           is some(progress) {
@@ -62,8 +60,16 @@ pub view Checklist(pest: PestProgress, is_bay_retired: Bool, today: Date) {
       <p class="guide">
         "On the chart, a healthy path climbs, bends to the right as predators catch up, and then drops. That bend is the corner."
       </p>
+    } else if advice.days_to_wait > 0 {
+      <dl><WaitQuestion pest={pest} today={today}/></dl>
     }
   </div>
+}
+
+view WaitQuestion(pest: PestProgress, today: Date) {
+  <Question text="Is it in a waiting period?" answer={pest.advice.days_to_wait > 0}>
+    {wording.release_reason(pest, today)}
+  </Question>
 }
 
 // `answer` is none if it's too soon to tell.

@@ -110,7 +110,7 @@ pub fn thin_warning(pest: PestProgress, today: Date) -> Text? {
   "{subject} is thin, but it has {pests_per_predator(week, limit)} {pest.name} per predator, over the limit of {ratio_text(limit)}."
 }
 
-// Among the reasons, a release from before the crop is only named while it holds another back.
+// Among the reasons, a release from before the crop is only named while its wait runs.
 pub fn release_reason(pest: PestProgress, today: Date) -> Text {
   last = release_sentence(pest, today)
   if pest.crop_began is none
@@ -118,21 +118,17 @@ pub fn release_reason(pest: PestProgress, today: Date) -> Text {
     return last
   }
 
-  if pest.advice.status is :waiting {
+  if pest.advice.days_to_wait > 0 {
     return "{last} That was before this crop, but its wait still holds."
   }
 
   "No {pest.predator} have been released in this crop."
 }
 
-// These two go by all of the predator's releases in the bay, whatever their crop.
-pub fn days_to_wait(pest: PestProgress, today: Date) -> Int {
-  advice.days_left(pest.release_days, pest.limits.waiting_days, today)
-}
-
+// This goes by all of the predator's releases in the bay, whatever their crop.
 pub fn release_sentence(pest: PestProgress, today: Date) -> Text {
   released = pest.release_days.last() else return "No {pest.predator} have been released here."
-  ends = today.plus_days(days_to_wait(pest, today)) else today
+  ends = today.plus_days(pest.advice.days_to_wait) else today
   if ends == today {
     return "The last release of {pest.predator} was on {locale.date(released)}."
   }
