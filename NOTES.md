@@ -1,7 +1,6 @@
 # Notes
 
 ## Open questions about the spec
-- May a retired bay's crop date be cleared? The ticket only refuses a date there. For now it may, just as a count or a release can still be removed.
 - Is someone who's only invited as a grower "any grower", whose removal deletes the invitations with no known sender? For now they aren't, since they can't have sent one. Otherwise, changing the role on such an invitation would delete it.
 
 ## Rules that must always hold
@@ -54,7 +53,7 @@ What's advised:
 - A blank tally means "not looked for", and 0 means "none found". A correction can fill a tally or blank it.
 - If an insect goes out of use while a form has a new number for it, its field stays until that's taken back, and the form is refused meanwhile.
 - A pest's week in a bay is *full* once its pooled leaves reach the grower's minimum, which is from 1 to 1,000, and *thin* until then.
-- A bay starts with no date for its crop. The grower picks any day that a new count could have, and the crop begins on the Monday of that week, even if that's over a year ago. Everyone sees that Monday on the bay's screen. It outlasts renaming the bay, retiring it and bringing it back.
+- A bay starts with no date for its crop. The grower picks any day that a new count could have, and the crop begins on the Monday of that week, even if that's over a year ago. Everyone sees that Monday on the bay's screen. It outlasts renaming the bay, retiring it and bringing it back. A retired bay's date may be cleared.
 - A bay's statuses, reasons, recommendations and card go only by what's dated in its current crop, but for the waiting period above. The lists of releases, the round and the release form's note of the last release take no notice of crops.
 - The advice and its reasons go by a pest's last two full weeks in the bay's current crop, however old they are and whatever the gap between them. Any increase per leaf is a rise, and a pest with only one full week isn't rising.
 - A week that's exactly at the acceptable ratio doesn't exceed it, and nor does one with no pests.
