@@ -1,0 +1,88 @@
+// A correction that's open while the greenhouse changes. Today is Monday, March 1, 2027.
+import test_tabs { BrowserTab, css }
+import server/scenarios { TestClient, wait }
+import ../share/lists { Predator }
+import ../share/pooling { day }
+import ../share/reports { Report }
+import ./account { grower, joined }
+import ./counts { report }
+import ./crops { begin_crop }
+import ./insects { mites, name_first, retire_pest }
+import ./main { play }
+import ./tallies { bay_1, report_all }
+import ./bays
+import ./progress
+
+with scenarios
+
+fn oldest_report(who: TestClient, bay_id: Str) -> Report {
+  copy (who.send(Server.progress.history(bay_id, :everything)).counts.last() else never).report
+}
+
+test "a correction stays when a pest that was never counted in the bay is retired" with test_tabs {
+  play(() => {
+    (boss, ann) = (grower(), joined("Ann"))
+    bay_id = bay_1(boss)
+    report_all(ann, bay_id, "2027-03-01", 50, [20, none], [2, none])
+    tab = ann.open_tab("/bays/{bay_id}?show=counts")
+    tab.click("Correct Ann's count of Mar 1")
+    typed = [
+      ("Whitefly found", "200"), ("Mites found", "3"), ("Phytoseiulus found", "1"),
+      ("Note (optional)", "Missed a zero"),
+    ]
+    for (field, text) in typed { tab.type(field, text) }
+
+    retire_pest(boss, mites)
+    wait(5s)
+    expect tab.is_visible("Save correction")
+    for (field, text) in typed { expect tab.value(field) == text }
+    tab.click("Save correction")
+    expect tab.is_visible("Mites is no longer in use, so leave it blank.")
+
+    for field in ["Mites found", "Phytoseiulus found"] { tab.type(field, "") }
+    tab.click("Save correction")
+    saved = oldest_report(ann, bay_id)
+    expect (saved.pests, saved.predators, saved.note) == ([200, none], [2, none], "Missed a zero")
+    expect not tab.is_visible("Save correction")
+  })
+}
+
+// Whitefly is the only pest, and Ann has counted North on each of the last 13 Mondays. Returns its
+// id, and her screen, on which she has changed the first count's 20 to 200.
+fn begin_correction(boss: TestClient, ann: TestClient) -> (Text, BrowserTab) {
+  name_first(boss, "Whitefly", "Macrolophus")
+  bay_id = boss.send(Server.bays.add("North"))
+  for week in 0..13 {
+    report(ann, bay_id, "{day("2026-11-30").plus_days(7 * week) else never}", 50, 20, 2)
+  }
+
+  tab = ann.open_tab("/bays/{bay_id}?show=counts")
+  tab.click("Correct Ann's count of Nov 30")
+  tab.type("Whitefly found", "200")
+  (bay_id, tab)
+}
+
+test "a correction outlasts a second pest, a new crop or a 14th week, and never reopens"
+    with test_tabs {
+  play(() => {
+    (boss, ann) = (grower(), joined("Ann"))
+    (bay_id, tab) = begin_correction(boss, ann)
+    match each("pest", "crop", "count") {
+      "pest" => {
+        predator = Predator { name: "Phytoseiulus", waiting_days: 7 }
+        _ = boss.send(Server.insects.add_pest("Mites", 5, :new(predator)))
+      }
+      "crop" => begin_crop(boss, bay_id, "2027-03-01")
+      else => report(boss, bay_id, "2027-03-01", 50, 20, 2)
+    }
+
+    wait(5s)
+    expect tab.is_visible("Save correction") and tab.value("Whitefly found") == "200"
+    (button, whitefly) = each(("Save correction", 200), ("Cancel", 20))
+    tab.click(button)
+    tab.click("All")
+    expect tab.count(css("dialog")) == 0
+    saved = oldest_report(ann, bay_id)
+    expect (saved.pests[0], saved.predators[0]) == (whitefly, 2)
+  })
+}
