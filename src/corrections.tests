@@ -1,16 +1,19 @@
 // A correction that's open while the greenhouse changes. Today is Monday, March 1, 2027.
+import calls { Edit, Seen }
 import test_tabs { BrowserTab, css }
-import server/scenarios { TestClient, wait }
+import server/scenarios { TestClient, kill, start, wait }
 import ../share/lists { Predator }
 import ../share/pooling { day }
 import ../share/reports { Report }
 import ./account { grower, joined }
 import ./counts { report }
-import ./crops { begin_crop }
+import ./crops { begin_crop, clear_crop }
+import ./greenhouse { choose, Settings }
 import ./insects { mites, name_first, retire_pest }
 import ./main { play }
+import ./releases { release }
 import ./tallies { bay_1, report_all }
-import ./bays
+import ./bays { listed }
 import ./progress
 
 with scenarios
@@ -84,5 +87,71 @@ test "a correction outlasts a second pest, a new crop or a 14th week, and never 
     expect tab.count(css("dialog")) == 0
     saved = oldest_report(ann, bay_id)
     expect (saved.pests[0], saved.predators[0]) == (whitefly, 2)
+  })
+}
+
+type Change =
+  | add_pest
+  | retire_or_bring_back_pest
+  | begin_crop
+  | clear_crop
+  | count
+  | release
+  | raise_minimum
+  | retire_and_bring_back_bay
+  | restart
+
+type Changes = List<Change> where it.size <= 6
+
+fn make(boss: TestClient, bay_id: Str, change: Change) {
+  pests = copy boss.send(Server.insects.lists()).pests
+  match change {
+    :add_pest => if pests.size < 8 {
+      _ = boss.send(Server.insects.add_pest("Pest {pests.size}", 5, :listed(0)))
+    }
+    :retire_or_bring_back_pest => if pests.get(1) is some(pest) {
+      retire_pest(boss, 1, is_retired: not pest.is_retired)
+    }
+    :begin_crop => begin_crop(boss, bay_id, "2027-03-01")
+    :clear_crop => clear_crop(boss, bay_id)
+    :count => report(boss, bay_id, "2027-03-01", 50, 90, 2)
+    :release => release(boss, bay_id, "2027-03-01")
+    :raise_minimum => choose(boss, Settings { min_leaves: 100 })
+    :retire_and_bring_back_bay => for is_retired in [true, false] {
+      boss.send(Server.bays.set_retired(Seen.of(listed(boss, bay_id)), is_retired))
+      wait(5s)
+    }
+    :restart => {
+      kill()
+      start([])
+    }
+  }
+
+  wait(10s)
+}
+
+test "only its author opens or closes a correction, whatever else changes" (
+  meanwhile: Changes,
+  is_saved: Bool,
+  afterwards: Changes,
+) with test_tabs {
+  set_time_limit(2m)
+  play(() => {
+    (boss, ann) = (grower(), joined("Ann"))
+    (bay_id, tab) = begin_correction(boss, ann)
+    for change in meanwhile {
+      make(boss, bay_id, change)
+      expect tab.count(css("dialog")) == 1 and tab.value("Whitefly found") == "200"
+    }
+
+    tab.click(if is_saved { "Save correction" } else { "Cancel" })
+    tab.click("All")
+    expect tab.count(css("dialog")) == 0
+    for change in afterwards {
+      make(boss, bay_id, change)
+      expect tab.count(css("dialog")) == 0
+    }
+
+    expect oldest_report(ann, bay_id).pests[0] == if is_saved { 200 } else { 20 }
   })
 }
