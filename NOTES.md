@@ -51,6 +51,7 @@ What's advised:
 - A retired pest gets no advice, and has no say in a bay's status or in the round. The screen of each bay where it was counted, in any crop, still offers its chart and weeks.
 - A correction can't change a retired pest's figures. It can still change the count's bay, day and leaves, and the tally of a shared predator that's in use, and those apply to the retired pest too.
 - A blank tally means "not looked for", and 0 means "none found". A correction can fill a tally or blank it.
+- A correction stays open with what was typed until its author saves or cancels it, whatever happens to the pests, the crop or the list that it was opened from. It never opens by itself. If its count is removed meanwhile, saving is refused and says so.
 - If an insect goes out of use while a form has a new number for it, its field stays until that's taken back, and the form is refused meanwhile.
 - A pest's week in a bay is *full* once its pooled leaves reach the grower's minimum, which is from 1 to 1,000, and *thin* until then.
 - A bay starts with no date for its crop. The grower picks any day that a new count could have, and the crop begins on the Monday of that week, even if that's over a year ago. Everyone sees that Monday on the bay's screen. It outlasts renaming the bay, retiring it and bringing it back. A retired bay's date may be cleared.

@@ -87,7 +87,7 @@ A change that would break one of these is refused. None is proved.
 - A person's free name is accepted, a refused invitation sends no mail, and a grower who's added at startup gets in under a free name.
 - A store from before there was a minimum of leaves opens with 10, and people in it who share a name can carry on. One from before there were lists opens with its pest, predator, limits, counts and releases as the first of each, and with no date for any crop (test/older_greenhouse.py).
 - The lists of counts and of releases, the order of the bays, and which people the round names.
-- Which bay, day and tallies the count form sends, its buttons for tallying, what it says is missing, and how it follows a change to the lists. So is the predator that the release form starts on.
+- Which bay, day and tallies the count form sends, its buttons for tallying, what it says is missing, and how it follows a change to the lists. So is the predator that the release form starts on, and that a correction stays open through other people's changes.
 - All that the page draws, including the charts and their gap where a crop began, the reasons and which release they name, the marks on thin weeks, the predators that the headline names, the pests that the round says lack leaves, and how the strip of bays and eight long names fit a phone. The tests read back figures and positions that were worked out by hand.
 - A year of counts of four pests in 40 bays from four people, sent to the built server (test/full_season.py). They go on to correct, move and remove counts while the releases, bays, crops, pests and limits change, and each bay's weeks, advice and lists are compared with a plain model.
 

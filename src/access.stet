@@ -46,6 +46,8 @@ pub fn State.bays_named(self, _user: User, name: Str) -> List<(Text, Bay)> {
 
 pub spec fn State.saved_count(self, id: Str) -> Count? { @counts.row(id) }
 
+pub fn State.count(self, _user: User, id: Str) -> Count? { @counts.get(id) }
+
 // All of a bay's counts, found with no index and no limit. Claims compare what's shown with these.
 pub spec fn State.saved_counts(self, bay_id: Str) -> [(Text, Count)] {
   @counts.entries().filter(((_, count)) => count.report.bay_id == bay_id)

@@ -65,6 +65,13 @@ fn begin_correction(boss: TestClient, ann: TestClient) -> (Text, BrowserTab) {
   (bay_id, tab)
 }
 
+// A new pest is the most urgent, so the screen may have turned to its empty chart.
+fn show_all(tab: BrowserTab) {
+  whitefly = css(".pest-label > span", text: "Whitefly")
+  if tab.count(whitefly) == 1 { tab.click(whitefly) }
+  tab.click("All")
+}
+
 test "a correction outlasts a second pest, a new crop or a 14th week, and never reopens"
     with test_tabs {
   play(() => {
@@ -81,12 +88,42 @@ test "a correction outlasts a second pest, a new crop or a 14th week, and never 
 
     wait(5s)
     expect tab.is_visible("Save correction") and tab.value("Whitefly found") == "200"
-    (button, whitefly) = each(("Save correction", 200), ("Cancel", 20))
+    (button, found) = each(("Save correction", 200), ("Cancel", 20))
     tab.click(button)
-    tab.click("All")
+    show_all(tab)
     expect tab.count(css("dialog")) == 0
     saved = oldest_report(ann, bay_id)
-    expect (saved.pests[0], saved.predators[0]) == (whitefly, 2)
+    expect (saved.pests[0], saved.predators[0]) == (found, 2)
+  })
+}
+
+test "a correction that has left the list still follows its count" with test_tabs {
+  play(() => {
+    (boss, ann) = (grower(), joined("Ann"))
+    (bay_id, tab) = begin_correction(boss, ann)
+    count = copy (ann.send(Server.progress.history(bay_id, :quarter)).counts.last() else never)
+    begin_crop(boss, bay_id, "2027-03-01")
+    elsewhere = Report { ..count.report, leaves: 40 }
+    _ = ann.send(Server.counts.correct(count.id, Edit.of(count.report, elsewhere)))
+    wait(5s)
+    expect (tab.value("Leaves examined"), tab.value("Whitefly found")) == ("40", "200")
+    tab.click("Save correction")  // The first press only points out what has changed.
+    expect oldest_report(ann, bay_id) == elsewhere
+    tab.click("Save correction")
+    expect oldest_report(ann, bay_id) == Report { ..elsewhere, pests: [200] }
+  })
+}
+
+test "a correction of a count that has been removed says so" with test_tabs {
+  play(() => {
+    (boss, ann) = (grower(), joined("Ann"))
+    (bay_id, tab) = begin_correction(boss, ann)
+    count = copy (ann.send(Server.progress.history(bay_id, :quarter)).counts.last() else never)
+    boss.send(Server.counts.remove(count.id, Seen.of(count.report)))
+    wait(5s)
+    tab.click("Save correction")
+    expect tab.is_visible("That count has been removed.")
+    expect oldest_report(ann, bay_id).day == day("2026-12-07")
   })
 }
 
@@ -145,7 +182,7 @@ test "only its author opens or closes a correction, whatever else changes" (
     }
 
     tab.click(if is_saved { "Save correction" } else { "Cancel" })
-    tab.click("All")
+    show_all(tab)
     expect tab.count(css("dialog")) == 0
     for change in afterwards {
       make(boss, bay_id, change)

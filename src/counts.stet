@@ -109,6 +109,9 @@ pub fn ListedCount.new(user: User, db: State, id: Str, count: Count) -> ListedCo
   }
 }
 
+// Returns none if the count has been removed.
+export query find(user: User, db: State, id: Text) -> Report? { db.count(user, id)?.report }
+
 export mutation add(user: User, edit db: State, edit tx: Tx, report: Report) {
   spec lists = (old db).saved_lists()
   claim succeeds

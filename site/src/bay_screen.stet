@@ -4,10 +4,12 @@ import locale
 import widgets/tabs
 import ../../share/pooling { Week }
 import ../../src/account
+import ../../src/counts { ListedCount }
 import ../../src/pest_progress { PestProgress }
 import ../../src/progress { BayProgress, History, Span }
 import ../../src/releases { ListedRelease }
 import ./checklist { Checklist }
+import ./correction_dialog { CorrectionDialog }
 import ./count_table { CountTable }
 import ./crop_date { CropDate }
 import ./layout { Shell }
@@ -43,6 +45,9 @@ view BayScreen(
   })
 
   live shown = @offered.first_where(it => it.id == @pest) else opening(@bay, @offered)
+
+  // Other people's changes redraw the tabs and the lists, so a correction is kept outside those.
+  var correcting: ListedCount? = none
 
   <title>{@bay.name}</title>
   <header>
@@ -83,6 +88,7 @@ view BayScreen(
         is_grower={@me.is_grower}
         span={edit @span}
         show={edit @show}
+        on.correct={@correcting = value}
       />
     </tabs.Panel>
   } else {
@@ -93,7 +99,11 @@ view BayScreen(
       is_grower={@me.is_grower}
       span={edit @span}
       show={edit @show}
+      on.correct={@correcting = value}
     />
+  }
+  if @correcting is some(count) {
+    <CorrectionDialog key={count.id} count={count} lists={@history.lists} on.close={@correcting = none}/>
   }
 }
 
@@ -119,6 +129,7 @@ view PestDetails(
   is_grower: Bool,
   edit span: Span,
   edit show: Records,
+  on.correct: ListedCount,
 ) {
   live weeks = history.earlier[pest.id].weeks + pest.trail.weeks
 
@@ -143,6 +154,7 @@ view PestDetails(
         lists={history.lists}
         pest_id={pest.id}
         place={wording.place(pest)}
+        on.correct={on.correct(value)}
       />
       :releases => <ReleaseTable releases={released} is_grower={is_grower}/>
     }

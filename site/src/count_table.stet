@@ -1,6 +1,5 @@
 // The counts that people have reported for a bay, to correct or remove.
 import calls
-import editing { Draft }
 import fields
 import locale
 import extra/data_table
@@ -9,7 +8,6 @@ import widgets/dialog
 import ../../share/lists { Lists }
 import ../../share/reports { tally }
 import ../../src/counts { ListedCount }
-import ./count_fields { add_tallies, CountFields }
 import ./figures { short_date }
 
 // A table only sorts by a row's fields, so the pest on show and its predator each have one.
@@ -49,9 +47,7 @@ fn tally_column(kind: Str, id: Int, name: Str, is_on_show: Bool) -> Column {
 }
 
 // `pest_id` is the pest on show, and `place` is what the counts cover, such as "this bay".
-pub view CountTable(counts: List<ListedCount>, lists: Lists, pest_id: Int, place: Str) {
-  var correcting_id: Text? = none
-
+pub view CountTable(counts: List<ListedCount>, lists: Lists, pest_id: Int, place: Str, on.correct: ListedCount) {
   live rows = counts.map(count => CountRow {
     count,
     pests: tally(count.report.pests, pest_id),
@@ -72,18 +68,12 @@ pub view CountTable(counts: List<ListedCount>, lists: Lists, pest_id: Int, place
         ("pests", some(other)) => <TallyCell found={tally(report.pests, other)}/>
         ("predators", none) => <TallyCell found={row.predators}/>
         ("predators", some(other)) => <TallyCell found={tally(report.predators, other)}/>
-        ("actions", _) => <CountActions
-          count={row.count}
-          on.correct={@correcting_id = row.count.id}
-        />
+        ("actions", _) => <CountActions count={row.count} on.correct={on.correct(row.count)}/>
         else => "{@table.cell_text(row, field)}"
       }
     }
   </data_table.Table>
   if not counts.is_empty() { <data_table.Footer table={@table}/> }
-  if counts.first_where(count => count.id == @correcting_id) is some(count) {
-    <CorrectionDialog key={count.id} count={count} lists={lists} on.close={@correcting_id = none}/>
-  }
 }
 
 view TallyCell(found: Int?) {
@@ -123,29 +113,4 @@ view CountActions(count: ListedCount, on.correct) {
       </button>
     }
   </div>
-}
-
-view CorrectionDialog(count: ListedCount, lists: Lists, on.close) {
-  live round = Server.counts.round()
-  var draft = Draft.of(count.report).preset((edit new) => add_tallies(edit new, lists))
-
-  <dialog.Dialog aria-label="Correct your count" on.close={on.close()}>
-    <h2>"Correct your count"</h2>
-    <form
-      edits={edit @draft}
-      key={count.id}
-      on.submit={
-        await Server.counts.correct(count.id, form)
-        on.close()
-      }
-    >
-      if @round is some(round) {
-        <CountFields draft={edit @draft} round={round} saved={count.report}/>
-      }
-      <footer>
-        <button type="button" on.click={on.close()}>"Cancel"</button>
-        <button class="primary">"Save correction"</button>
-      </footer>
-    </form>
-  </dialog.Dialog>
 }
