@@ -15,7 +15,7 @@ pub fn edit_pest(boss: TestClient, id: Int, name: Str? = none, ratio: Ratio? = n
   _ = boss.send(Server.insects.change_pest(id, Edit.of(was, chosen)))
 }
 
-fn edit_predator(boss: TestClient, id: Int, name: Str? = none, waiting_days: Int? = none) {
+pub fn edit_predator(boss: TestClient, id: Int, name: Str? = none, waiting_days: Int? = none) {
   was = copy boss.send(Server.insects.lists()).predators[id]
   chosen = Predator { name: name else was.name, waiting_days: waiting_days else was.waiting_days }
   _ = boss.send(Server.insects.change_predator(id, Edit.of(was, chosen)))

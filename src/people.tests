@@ -356,12 +356,12 @@ test "an invitation that's sent as its sender is removed doesn't outlast them" w
 
 const name_refusal = "Someone else already has that name."
 
-fn rename(who: TestClient, name: Str) {
+pub fn rename(who: TestClient, name: Str) {
   was = who.send(Server.account.me()).name
   _ = who.send(Server.account.rename(calls.Edit.of(was, name)))
 }
 
-fn everyones_names(boss: TestClient) -> List<Text> {
+pub fn everyones_names(boss: TestClient) -> List<Text> {
   boss.send(Server.people.list()).map(person => person.name).sorted()
 }
 
