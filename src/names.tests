@@ -101,3 +101,80 @@ test "the form says why a name is refused, beside its field" with test_tabs {
       == ["That name has a hidden character (U+2800). Clear it and type it again."]
   })
 }
+
+// ## Every character
+
+// Whether a character is in one of these ranges, each of which is its first and last code point.
+fn is_among(ranges: [Int], code: Int) -> Bool {
+  ranges.chunks(2).any(range => range[0] <= code <= range[1])
+}
+
+fn with_property(name: Str) -> List<Int> {
+  unicode.property_ranges(name) else panic("no such property")
+}
+
+test "each character is refused or allowed as Unicode's own lists say" {
+  (spaces, controls) = (with_property("White_Space"), with_property("Cc"))
+  directions = with_property("Bidi_Control")
+
+  // Chromium also draws nothing for U+FFF9 to U+FFFC.
+  unseen = spaces + with_property("Default_Ignorable_Code_Point") + [0xfff9, 0xfffc]
+  for (first, last) in [(0, 0x33ff), (0xfe00, 0xffff), (0x1bc00, 0x1f3ff), (0xe0000, 0xe1000)] {
+    for code in first..=last {
+      c = Char.of(u32(code)) else never
+      is_refused = code == 0x2800
+        or is_among(directions, code)
+        or (is_among(controls, code) and not is_among(spaces, code))
+      expect is_legible("B{c}o") != is_refused
+      expect is_legible("{c}") != (is_refused or is_among(unseen, code))
+    }
+  }
+}
+
+table Piece | text: Str {
+  bo        | "Bo"
+  north     | "North"
+  pests     | "Pests"
+  space     | " "
+  tab       | "\t"
+  joiner    | "\u{200d}"
+  filler    | "\u{3164}"
+  object    | "\u{fffc}"
+  braille   | "\u{2800}"
+  control   | "\u{1f}"
+  reversal  | "\u{202e}"
+  isolate   | "\u{2067}"
+}
+
+type Pieces = List<Piece> where it.size <= 4
+
+test "a name is saved exactly if it hides nothing, and reads as no other of its kind does" (
+  naming: Naming,
+  first: Piece,
+  rest: Pieces,
+) {
+  set_time_limit(2m)
+  play(() => {
+    (boss, ann) = with_bo_and_north()
+    pieces = [first] + rest
+    name = pieces.map(piece => piece.text).join("")
+    if name.is_blank() { return }  // Its type refuses that before it's sent.
+
+    words = pieces.filter(piece => piece is :bo | :north | :pests)
+    is_taken = match naming {
+      :own_name | :invitation => words == [:bo]
+      :new_bay | :renamed_bay => words == [:north]
+      :new_pest => words == [:pests]
+      else => false
+    }
+
+    hides = pieces.any(piece => piece is :braille | :control | :reversal | :isolate)
+    if hides or words.is_empty() or is_taken {
+      before = every_name(boss)
+      expect give(boss, ann, naming, name) fails e and e.kind is :invalid
+      expect every_name(boss) == before
+    } else {
+      give(boss, ann, naming, name)
+    }
+  })
+}

@@ -12,6 +12,7 @@ import server/store
 import ../share/planting { Crop, Monday }
 import ../share/lists { Lists, Pest }
 import ../share/reports { Sample }
+import ./names { is_legible }
 import ./records {
   Bay, BayIndexes, Count, CountIndexes, name_key, NameIndexes, Release, ReleaseIndexes, Settings,
   Setup, UserName,
@@ -98,6 +99,15 @@ pub State is saved_state.Stored {
         lists.predators.map(it => it.name),
       )
     tx.guard_rule("no pest or predator is given another's name", insects_differ)
+
+    all_legible = names.all_new_values(before.names, name => name, name => is_legible(name))
+      and bays.all_new_values(before.bays, it => it.name, name => is_legible(name))
+      and are_new_names_legible(old_lists.pests.map(it => it.name), lists.pests.map(it => it.name))
+      and are_new_names_legible(
+        old_lists.predators.map(it => it.name),
+        lists.predators.map(it => it.name),
+      )
+    tx.guard_rule("a new name has something to see, and no hidden character", all_legible)
 
     // Counts and releases know an insect by its place, and a pest's weeks rest on its predator.
     kept_lists = tx.keeps_rule(
@@ -226,6 +236,14 @@ fn are_new_names_free(before: [Text], after: [Text]) -> Bool {
   for id, name in after {
     if before.get(id) == name { continue }
     if after.count(other => name_key(other) == name_key(name)) > 1 { return false }
+  }
+
+  true
+}
+
+fn are_new_names_legible(before: [Text], after: [Text]) -> Bool {
+  for id, name in after {
+    if before.get(id) != name and not is_legible(name) { return false }
   }
 
   true

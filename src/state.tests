@@ -70,6 +70,14 @@ test "people who already share a name keep it, and can carry on" {
   expect not is_allowed(each("di", "gus"), db => db.names.put("di", "DI"))
 }
 
+test "a new name has something to see, and no hidden character" {
+  (name, is_fit) = each(("Flo", true), ("Flo\u{2800}", false), ("\u{ad}", false))
+  expect is_allowed("gus", db => db.names.put(each("ed", "new"), name)) == is_fit
+  expect is_allowed("gus", db => db.put_bay(each("north", "new"), Bay { name })) == is_fit
+  expect is_allowed("gus", db => { db.chosen.lists.pests[0].name = name }) == is_fit
+  expect is_allowed("gus", db => { db.chosen.lists.predators[0].name = name }) == is_fit
+}
+
 test "no invitation outlasts its sender's time as a grower" {
   (role, is_disabled) = (each(Role.worker, Role.grower), each(false, true))
   var after = sample_state()
