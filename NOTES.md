@@ -26,6 +26,7 @@ What's saved:
 - A release is never edited. A wrong one is removed, and recorded again.
 - No bay is given another's name, even a retired one's. Case, extra spaces and invisible characters don't make a name different. The same goes for two pests, and for two predators.
 - Nobody is given a name that another person has, even one who's only invited or is disabled. People's names are compared as bays' are.
+- A new name for a person, a bay, a pest or a predator has something to see. It has no U+2800, no control character other than white space, and no mark that sets the direction of text (Unicode's Bidi_Control).
 - Nothing is saved twice because a reply was lost, and nobody overwrites or removes something that has changed since they saw it.
 
 What's advised:
@@ -91,5 +92,5 @@ What's advised:
 - Disabling a grower, or making them a worker, deletes the unaccepted invitations that they sent, even expired or disabled ones, and frees those names and addresses. A notice says whose they were, and stays until it's dismissed. Enabling or promoting the grower brings none back.
 - People who already share a name keep it, exactly as it's written, and can carry on working.
 - A grower who's added at startup is called "Grower", or else the first of "Grower 2", "Grower 3" and so on that's free.
-- Letters that only look alike, such as a Latin and a Cyrillic a, make different names.
+- The invisible characters, which a name may have but which don't make it different or count as something to see, are Unicode's default ignorable ones and U+FFF9 to U+FFFC. A name that's refused for a hidden character is told that character's code.
 - There may be several growers, and any of them can make someone else one.

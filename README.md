@@ -10,6 +10,8 @@ Open http://127.0.0.1:8080 and sign in with those, as the grower. List the pests
 - Disabling a grower, or making them a worker, deletes only those of their invitations that nobody has accepted. Accepted accounts stay, even a second one of their own, so look through People afterwards.
 - Whoever last invited someone is that invitation's sender, so it goes or stays with them.
 - An invitation from a build that didn't save senders works until any grower is next disabled or made a worker, and is deleted then. That's so even if its sender was disabled before the upgrade, so delete any that you don't trust.
+- A new name is refused if it has nothing to see, or has a hidden character such as U+2800. One that's already saved may be kept, and works as before, so it can still look like another.
+- Letters that only look alike, such as a Latin and a Cyrillic a, still make different names.
 
 ## What's proved
 `stet prove` shows the rules below. A bay or a pest is *in use* until it's retired, and a predator while one of its pests is. A pest's week is *full* once it has the grower's minimum of leaves, and *thin* until then. *Winning* means "Turning the corner" or "Under control".
@@ -22,7 +24,7 @@ These hold for every change to the saved data, including any kind that's added l
 - No tally is entered, changed or blanked for an insect that's out of use, and no release is recorded for such a predator.
 - No count, release or crop date is entered for a retired or unknown bay, or for a day after today.
 - Retiring a bay removes none of its counts or releases, and its counts can't be corrected while it's retired.
-- Nobody is given a name that another person has. Which spellings count as the same name is only tested, and some invisible characters get past that, so two people's names can still look the same (REVIEWS.md).
+- Nobody is given a name that another person has. Which spellings count as the same name is only tested, and two people's names can still look the same (see Limits).
 
 Entering and removing things:
 - A new count is accepted exactly when its bay is in use, its day is from 366 days ago to today, and its tallies follow the rules above.
@@ -75,6 +77,7 @@ What the page works out:
 ## What's checked as it runs
 A change that would break one of these is refused. None is proved.
 - No bay, pest or predator is given another's name, the time zone is a real one, and only a grower sets someone else's name.
+- A new name has something to see, and no hidden character. Which characters those are is tested against Unicode's lists.
 - No invitation stays once its known sender is disabled or isn't a grower.
 - One to eight pests are in use, and each has a listed predator.
 - A count, a release and the limits have numbers in range, such as at least one leaf.
@@ -85,7 +88,7 @@ A change that would break one of these is refused. None is proved.
 - Two people acting at once, lost replies, crashes and restarts. So is changing an account from a screen that's out of date.
 - Valid settings, a valid new pest or edit of an insect, and a bay's free name are accepted. A name is saved as it was typed, without the spaces around it.
 - A person's free name is accepted, a refused invitation sends no mail, and a grower who's added at startup gets in under a free name.
-- A store from before there was a minimum of leaves opens with 10, and people in it who share a name can carry on. One from before there were lists opens with its pest, predator, limits, counts and releases as the first of each, and with no date for any crop (test/older_greenhouse.py).
+- A store from before there was a minimum of leaves opens with 10, and people in it who share a name can carry on. So can people, bays and insects whose saved names have a hidden character. A store from before there were lists opens with its pest, predator, limits, counts and releases as the first of each, and with no date for any crop (test/older_greenhouse.py).
 - The lists of counts and of releases, the order of the bays, and which people the round names.
 - Which bay, day and tallies the count form sends, its buttons for tallying, what it says is missing, and how it follows a change to the lists. So is the predator that the release form starts on, and that a correction stays open through other people's changes.
 - All that the page draws, including the charts and their gap where a crop began, the reasons and which release they name, the marks on thin weeks, the predators that the headline names, the pests that the round says lack leaves, and how the strip of bays and eight long names fit a phone. The tests read back figures and positions that were worked out by hand.
@@ -95,7 +98,7 @@ Run them all with `stet test --scripts`, which needs Node 22.15 or later, Python
 
 ## Finding your way
 - share/ has the reasoning, in pooling.stet and advice.stet. lists.stet has the pests and the predators, each of which is known by its place in its list. planting.stet says which crop a day belongs to.
-- src/ is the server. state.stet has the rules for saved data, and access.stet says who may see and do what. Everyone in the greenhouse shares its records, so no row has a private owner. The tables are private to that module instead, and reading one takes a signed-in user.
+- src/ is the server. state.stet has the rules for saved data, names.stet says which characters a new name may have, and access.stet says who may see and do what. Everyone in the greenhouse shares its records, so no row has a private owner. The tables are private to that module instead, and reading one takes a signed-in user.
 - src/progress.stet has the claims about the overview and a bay's screen, and pest_progress.stet those about each pest there. weeks.stet fetches and pools their weeks, in the current crop or before it, and finds the last two full ones, and totals.stet defines the terms that those claims use. A few proofs take a long search, so run `stet prove --thorough` after changing how rows are found, and commit proofs/.
 - site/ is the page, which starts in site/src/app.stet. It uses Stet's look, data tables, dialogs, tabs, toasts, tooltips and combobox. Stet has no part for charts, so plot.stet and path_chart.stet draw them. A bay or a predator is picked with a plain select and not the combobox, since those are short lists that are used with one thumb.
 - After changing a saved type, run `stet accept`, and commit saved/. src/earlier.stet has the rows of earlier builds, which records.stet converts as they're read.

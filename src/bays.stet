@@ -3,7 +3,8 @@ import calls { Edit, Seen }
 import unicode
 import extra/text_order
 import server/backend { Tx, User }
-import ./records { Bay, name_key }
+import ./names { check_legible }
+import ./records { Bay }
 import ./roles { Role }
 import ./state { check_grower, State }
 
@@ -79,7 +80,7 @@ export mutation rename(
 
   check_grower(tx, :list_bays)
   var bay = db.bay(user, id)
-  bay.name = free_name(user, db, id, name.over(bay.name))
+  bay.name = free_name(user, db, id, name.over(bay.name), saved: bay.name)
   db.put_bay(id, bay)
   bay.name
 }
@@ -104,9 +105,11 @@ export mutation set_retired(
   db.put_bay(id, Bay { ..bay, is_retired })
 }
 
-// Returns the name without the spaces around it, or fails if another bay has it.
-fn free_name(user: User, db: State, id: Str, typed: BayName) -> BayName {
-  if name_key(typed).is_empty() { fail calls.invalid("Give the bay a name.", field: "name") }
+// Returns the name without the spaces around it, or fails if it isn't legible or another bay has
+// it. A bay can always keep its `saved` one.
+fn free_name(user: User, db: State, id: Str, typed: BayName, saved: BayName? = none) -> BayName {
+  if saved is some(kept) and kept == unicode.trim(typed) { return kept }
+  check_legible(typed, "Give the bay a name.")
   if db.bays_named(user, typed).first_where(((other_id, _)) => other_id != id) is some((_, other)) {
     kind = if other.is_retired { "a retired bay" } else { "a bay" }
     fail calls.invalid("There's already {kind} called {other.name}.", field: "name")

@@ -67,7 +67,8 @@ table Gap  | text: Str {
 table Unseen  | text: Str {
   nothing     | ""
   zero_width  | "\u{200b}"
-  direction   | "\u{200e}"
+  joiner      | "\u{2060}"
+  object      | "\u{fffc}"
   soft_hyphen | "\u{ad}"
 }
 

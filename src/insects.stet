@@ -1,9 +1,11 @@
 // The grower's changes to the lists of pests and predators.
 import calls { Edit, Seen }
+import unicode
 import server/backend { Staff, Tx, User }
 import ../share/limits { Ratio }
 import ../share/lists { InsectName, Lists, max_pests_in_use, Pest, Predator }
-import ./records { name_key, visible_name }
+import ./names { check_legible }
+import ./records { name_key }
 import ./roles { Role }
 import ./state { check_grower, State }
 
@@ -178,9 +180,12 @@ pub fn predator_in(lists: Lists, id: Int) -> Predator {
   lists.predators.get(id) else fail calls.not_found("There's no such predator.")
 }
 
-// Returns the name without the spaces around it, or fails if another pest has it.
+// Returns the name without the spaces around it, or fails if it isn't legible or another pest has
+// it. A pest can always keep the one that it has.
 fn free_pest_name(lists: Lists, id: Int, typed: InsectName) -> InsectName {
-  name = visible_name(typed) else fail calls.invalid("Give the pest a name.", field: "name")
+  if lists.pests.get(id) is some(pest) and pest.name == unicode.trim(typed) { return pest.name }
+  check_legible(typed, "Give the pest a name.")
+  name = trimmed(typed)
   for other_id, other in lists.pests {
     if other_id != id and name_key(other.name) == name_key(name) {
       kind = if other.is_retired { "a retired pest" } else { "a pest" }
@@ -193,7 +198,12 @@ fn free_pest_name(lists: Lists, id: Int, typed: InsectName) -> InsectName {
 
 // The same for a predator.
 fn free_predator_name(lists: Lists, id: Int, typed: InsectName, field: Str) -> InsectName {
-  name = visible_name(typed) else fail calls.invalid("Give the predator a name.", field)
+  if lists.predators.get(id) is some(predator) and predator.name == unicode.trim(typed) {
+    return predator.name
+  }
+
+  check_legible(typed, "Give the predator a name.", field)
+  name = trimmed(typed)
   for other_id, other in lists.predators {
     if other_id != id and name_key(other.name) == name_key(name) {
       fail calls.invalid("There's already a predator called {other.name}.", field)
@@ -201,4 +211,8 @@ fn free_predator_name(lists: Lists, id: Int, typed: InsectName, field: Str) -> I
   }
 
   name
+}
+
+fn trimmed(legible: InsectName) -> InsectName {
+  InsectName.of(unicode.trim(legible)) else panic("trimming leaves what's visible of a name")
 }

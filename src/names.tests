@@ -92,12 +92,12 @@ test "a name may be in any script, or have an emoji" {
   })
 }
 
-test "the form says why a name is refused, beside its field" with test_tabs {
+test "the form says why a name is refused" with test_tabs {
   play(() => {
     tab = with_bo_and_north().1.open_tab("/account")
     tab.type("Your name", "Bo\u{2800}")
     tab.click("Change name")
-    expect tab.texts(css(".field-error"))
+    expect tab.texts(css(".form-error"))
       == ["That name has a hidden character (U+2800). Clear it and type it again."]
   })
 }

@@ -42,8 +42,8 @@ fn first_lists(old: SettingsV1) -> Lists {
 }
 
 // Returns the name without the spaces around it, or none if it has nothing to see.
-pub fn visible_name(typed: Str) -> InsectName? {
-  if name_key(typed).is_empty() { none } else { InsectName.of(unicode.trim(typed)) }
+fn visible_name(typed: Str) -> InsectName? {
+  if unicode_key(typed).is_empty() { none } else { InsectName.of(unicode.trim(typed)) }
 }
 
 // A bay is retired and never removed, so its counts and releases always have one to belong to.
@@ -51,6 +51,12 @@ pub data Bay { name: BayName, is_retired: Bool = false, crop_began: Monday? = no
 
 // Names that read the same have the same key, whatever their case, spaces and invisible marks.
 pub fn name_key(name: Str) -> Text {
+  // Unicode doesn't list these as ignorable, but a browser draws nothing for them.
+  unicode_key(unicode.split_where(name, c => c is '\u{fff9}'..='\u{fffc}').join(""))
+}
+
+// Converting an earlier build's settings goes by this too, so it mustn't change.
+fn unicode_key(name: Str) -> Text {
   visible = unicode.split_where(name, unicode.is_default_ignorable).join("")
   unicode.name_key(unicode.words(visible).join(" "))
 }

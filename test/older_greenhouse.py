@@ -162,3 +162,33 @@ for remover, removed, export, change in [
         assert refusal == "This link has been used or has expired."
         names = [person["name"] for person in Person("ivy").call("people/list")]
         assert names == ["Grower", "Gus", "Bo\u2800", "Ivy", "Max"]
+
+# Each of those names works as it did, and may be kept, but not given again once it has been changed.
+with server_on("unknown_senders"):
+    grower, bo = Person("grower"), Person("bo")
+    hidden = "That name has a hidden character (U+2800). Clear it and type it again."
+    [bay], today = grower.call("bays/list"), bo.call("counts/round")["today"]
+    report = {"bay_id": bay["id"], "day": today, "leaves": 50, "pests": [20], "predators": [2]}
+    bo.call("counts/add", report=report)
+    [count] = bo.call("progress/history", id=bay["id"], span="quarter")["counts"]
+    assert (bay["name"], count["author"]) == ("North\u2800", "Bo\u2800")
+
+    pest = {"name": "Whitefly\u2800", "ratio": 10}
+    predator = {"name": "Macrolophus\u2800", "waiting_days": 14}
+    for export, was, limit in [
+        ("insects/change_pest", pest, {"ratio": 5}),
+        ("insects/change_predator", predator, {"waiting_days": 7}),
+    ]:
+        kept = was | limit
+        assert grower.call(export, id=0, change={"was": was, "now": kept}) == kept
+        renamed = kept | {"name": "Other\u2800"}
+        assert grower.attempt(export, id=0, change={"was": kept, "now": renamed}) == hidden
+
+    for is_retired in (True, False):
+        grower.call("bays/set_retired", seen=bay, is_retired=is_retired)
+        bay["is_retired"] = is_retired
+    grower.call("bays/rename", id=bay["id"], name={"was": bay["name"], "now": bay["name"]})
+    assert grower.call("bays/list") == [bay]
+
+    grower.call("people/invite", name="Kim\u2800", email="kim@example.com", role="worker")
+    assert [bo.rename(name) for name in ["Bo\u2800", "Bo", "Bo\u2800"]] == ["Bo\u2800", "Bo", hidden]
