@@ -176,7 +176,8 @@ test "the round, the card and the screen show how far a thin week has got" with 
       wait(5s)
       expect round.texts(css(".round small")) == ["Pests: {so_far}, by ann"]
       expect round.is_visible("0 of 1 bay counted") and round.count(css("li.done")) == 0
-      for tab in [overview, screen] { expect tab.is_visible("This week has {so_far} so far.") }
+      expect overview.is_visible("Pests: This week has {so_far} so far.")
+      expect screen.is_visible("This week has {so_far} so far.")
     }
 
     report(ann, bay_id, "2027-03-01", 1, 0, 0)

@@ -103,7 +103,12 @@ view BayScreen(
     />
   }
   if @correcting is some(count) {
-    <CorrectionDialog key={count.id} count={count} lists={@history.lists} on.close={@correcting = none}/>
+    <CorrectionDialog
+      key={count.id}
+      count={count}
+      lists={@history.lists}
+      on.close={@correcting = none}
+    />
   }
 }
 

@@ -47,7 +47,13 @@ fn tally_column(kind: Str, id: Int, name: Str, is_on_show: Bool) -> Column {
 }
 
 // `pest_id` is the pest on show, and `place` is what the counts cover, such as "this bay".
-pub view CountTable(counts: List<ListedCount>, lists: Lists, pest_id: Int, place: Str, on.correct: ListedCount) {
+pub view CountTable(
+  counts: List<ListedCount>,
+  lists: Lists,
+  pest_id: Int,
+  place: Str,
+  on.correct: ListedCount,
+) {
   live rows = counts.map(count => CountRow {
     count,
     pests: tally(count.report.pests, pest_id),

@@ -167,18 +167,26 @@ pub fn caveat(pest: PestProgress, today: Date) -> Text? {
 // Each message comes with the names of the pests that it's about.
 
 pub fn thin_weeks(bay: BayProgress, today: Date) -> Map<Text, List<Text>> {
-  names_by_message(bay.pests, pest => progress_sentence(pest.trail.weeks, pest.limits.min_leaves, today))
+  names_by_message(
+    bay.pests,
+    pest => progress_sentence(pest.trail.weeks, pest.limits.min_leaves, today),
+  )
 }
 
 pub fn caveats(bay: BayProgress, today: Date) -> Map<Text, List<Text>> {
   claim every pest in bay.pests {
-    if caveat(pest, today) is some(message) { result.get(message) is some(names) and names.has(pest.name) }
+    if caveat(pest, today) is some(message) {
+      result.get(message) is some(names) and names.has(pest.name)
+    }
   }
 
   names_by_message(bay.pests, pest => caveat(pest, today))
 }
 
-fn names_by_message(pests: [PestProgress], message_of: fn(PestProgress) -> Text?) -> Map<Text, List<Text>> {
+fn names_by_message(
+  pests: [PestProgress],
+  message_of: fn(PestProgress) -> Text?,
+) -> Map<Text, List<Text>> {
   var names = Map<Text, List<Text>>()
   for pest in pests {
     if message_of(pest) is some(message) { names.get_or_insert(message, []).push(pest.name) }
