@@ -76,6 +76,12 @@ pub NameIndexes is store.Indexes<Text, UserName> {
   fn add_keys(edit self, _user_id: Text, name: UserName) { @name.add(name_key(name)) }
 }
 
+pub data SenderIndexes { sender: store.Index<Text> }
+
+pub SenderIndexes is store.Indexes<Text, Text> {
+  fn add_keys(edit self, _invited_id: Text, sender_id: Text) { @sender.add(sender_id) }
+}
+
 pub data Count { report: Report, author_id: Text }
 
 pub Count is store.Row {

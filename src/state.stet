@@ -14,8 +14,8 @@ import ../share/lists { Lists, Pest }
 import ../share/reports { Sample }
 import ./names { is_legible }
 import ./records {
-  Bay, BayIndexes, Count, CountIndexes, name_key, NameIndexes, Release, ReleaseIndexes, Settings,
-  Setup, UserName,
+  Bay, BayIndexes, Count, CountIndexes, name_key, NameIndexes, Release, ReleaseIndexes,
+  SenderIndexes, Settings, Setup, UserName,
 }
 import ./roles { Role }
 import ./tallies
@@ -27,7 +27,7 @@ pub type State {
 
   // The id of whoever last invited each person who hasn't accepted, by that person's id. An earlier
   // build's invitation has no row.
-  pub senders: store.Table<Text, Text> = store.Table(),
+  pub senders: store.Table<Text, Text, store.InMemory, SenderIndexes> = store.Table(),
 
   chosen: Setup = Setup {},
   bays: store.Table<Text, Bay, store.InMemory, BayIndexes> = store.Table(),
@@ -70,8 +70,8 @@ pub State is saved_state.Stored {
     kept_people = tx.keeps_rule("nobody is given a name that another person has", people_differ)
     proved require kept_people
 
-    // This reads every row, since disabling a sender changes none.
-    senders_may_invite = senders.all().values().all(id => {
+    // This looks at every sender, since disabling one changes no row here.
+    senders_may_invite = each_once(senders).all(id => {
       tx.members.get(id) is some(sender)
         and sender.role >= Role.grower.rank()
         and not sender.disabled
@@ -217,6 +217,16 @@ pub State is saved_state.Stored {
       history_stays,
     )
     proved require kept_history
+  }
+}
+
+// This takes a step for each sender, however many invitations they have out.
+fn each_once(senders: store.Table<Text, Text, store.InMemory, SenderIndexes>) -> List<Text> {
+  var ids = List<Text>()
+  loop {
+    [id] =
+      senders.all_by(it => it.sender).after(ids.last() else "").limit(1).values() else return ids
+    ids.push(id)
   }
 }
 

@@ -79,16 +79,18 @@ test "a new name has something to see, and no hidden character" {
 }
 
 test "no invitation outlasts its sender's time as a grower" {
-  (role, is_disabled) = (each(Role.worker, Role.grower), each(false, true))
+  (role, is_disabled, place) = (each(Role.worker, Role.grower), each(false, true), each(0, 1, 2))
   var after = sample_state()
   var tx = saved_state.fake_tx("gus", today.start_of_day(), Role.grower.rank())
-  sender = members.add_account(edit tx, "di@example.com", members.no_password(), database)
-  members.set_role(edit tx, sender.id, role.rank(), members.allowed_by_app(), database)
-  if is_disabled {
-    members.disable(edit tx, sender.id, members.allowed_by_app(), database)
+  permission = members.allowed_by_app()
+  for i in 0..3 {
+    sender = members.add_account(edit tx, "{i}@example.com", members.no_password(), database)
+    rank = if i == place { role.rank() } else { Role.grower.rank() }
+    members.set_role(edit tx, sender.id, rank, permission, database)
+    if i == place and is_disabled { members.disable(edit tx, sender.id, permission, database) }
+    for name in ["ivy", "jo"] { after.senders.put("{name} {i}", sender.id) }
   }
 
-  after.senders.put("ivy", sender.id)
   saved_state.run_rules(after, after, edit tx)
   expect (tx.broken_rule is none) == (role is :grower and not is_disabled)
 }

@@ -163,7 +163,7 @@ for remover, removed, export, change in [
         names = [person["name"] for person in Person("ivy").call("people/list")]
         assert names == ["Grower", "Gus", "Bo\u2800", "Ivy", "Max"]
 
-# Each of those names works as it did, and may be kept, but not given again once it has been changed.
+# Each of those names works as it did, and may be kept, but not taken again once it's changed.
 with server_on("unknown_senders"):
     grower, bo = Person("grower"), Person("bo")
     hidden = "That name has a hidden character (U+2800). Clear it and type it again."
@@ -191,4 +191,5 @@ with server_on("unknown_senders"):
     assert grower.call("bays/list") == [bay]
 
     grower.call("people/invite", name="Kim\u2800", email="kim@example.com", role="worker")
-    assert [bo.rename(name) for name in ["Bo\u2800", "Bo", "Bo\u2800"]] == ["Bo\u2800", "Bo", hidden]
+    answers = [bo.rename(name) for name in ["Bo\u2800", "Bo", "Bo\u2800"]]
+    assert answers == ["Bo\u2800", "Bo", hidden]
