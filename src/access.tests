@@ -3,16 +3,16 @@ import server/scenarios { anonymous }
 import server/two_worlds
 import ../share/limits { Limits }
 import ../share/lists { Predator }
-import ./account { grower, joined }
+import ./bays
 import ./counts { report }
 import ./crops { begin_crop, clear_crop }
 import ./insects { name_first, retire_pest, set_limits }
 import ./main { play }
-import ./people { id_of, invited, seen_as }
+import ./people
 import ./progress { troubled_bay }
 import ./releases { release }
 import ./tallies { report_all }
-import ./bays
+import ./helpers/accounts { grower, id_of, invited, seen_as, worker }
 
 // The greenhouse's records are shared by all who work there. So this looks for a way in for a
 // visitor or someone who has left, and for a worker's way into the grower's jobs. It finds each
@@ -27,7 +27,7 @@ test "each route refuses those who may not use it" with scenarios {
 test "only a grower can tell what someone's email address is" with scenarios {
   set_time_limit(5m)
   two_worlds.run(play, worlds => {
-    (inviter, bo) = (grower(), joined("bo"))
+    (inviter, bo) = (grower(), worker("bo"))
     _ = worlds.secretly_either(
       owner: inviter,
       outsiders: [bo, anonymous()],
@@ -62,16 +62,16 @@ const only_when_signed_in = """
 
 // This is called for each of two workers, on one server.
 fn set_up_users(name: Str) -> Customer {
-  (boss, worker, (leaver, leaver_id)) = (grower(), joined(name), invited("left-{name}"))
+  (boss, member, (leaver, leaver_id)) = (grower(), worker(name), invited("left-{name}"))
   _ = boss.send(Server.people.set_role(leaver_id, seen_as(:worker), :grower))
   _ = boss.send(Server.people.set_disabled(leaver_id, seen_as(:grower), true))
   boss.send(Server.people.invite("Nobody", "no-{name}@example.com", :worker))
   boss.send(Server.people.withdraw(id_of(boss, "no-{name}"), seen_as(:worker)))
   bay_id = boss.send(Server.bays.add("Bay of {name}"))
-  report(worker, bay_id, "2027-03-01", 10, 20, 1)
+  report(member, bay_id, "2027-03-01", 10, 20, 1)
   predator = Predator { name: "Second predator of {name}", waiting_days: 7 }
   _ = boss.send(Server.insects.add_pest("Second pest of {name}", 5, :new(predator)))
-  report_all(worker, bay_id, "2027-03-01", 10, [20, 3], [1, 2])
+  report_all(member, bay_id, "2027-03-01", 10, [20, 3], [1, 2])
   release(boss, bay_id, "2027-03-01")
   begin_crop(boss, bay_id, "2027-02-22")
   clear_crop(boss, bay_id)
@@ -79,9 +79,9 @@ fn set_up_users(name: Str) -> Customer {
   retire_pest(boss, boss.send(Server.insects.add_pest("Old pest of {name}", 5, :listed(0))))
   set_limits(boss, Limits { pests_per_predator: 8, min_leaves: 8 })
   Customer {
-    people: [copy worker],
+    people: [copy member],
     staff: [boss],
     staff_only: ["/_calls/people/*"],
-    refused: [(worker, only_for_growers), (leaver, only_when_signed_in)],
+    refused: [(member, only_for_growers), (leaver, only_when_signed_in)],
   }
 }

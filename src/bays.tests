@@ -1,7 +1,7 @@
 import test_tabs { css }
 import server/scenarios { TestClient }
-import ./account { grower, joined }
 import ./main { play }
+import ./helpers/accounts { grower, worker }
 
 with scenarios
 
@@ -115,7 +115,7 @@ test "a bay isn't renamed or retired from a screen that's out of date" {
 
 test "a worker can't change the list of bays" {
   play(() => {
-    (id, ann) = (grower().send(Server.bays.add("North")), joined("ann"))
+    (id, ann) = (grower().send(Server.bays.add("North")), worker("ann"))
     refusal = "Only the grower can change the list of bays."
     expect ann.send(Server.bays.add("Mine")) fails e and e.message == refusal
     expect ann.send(Server.bays.rename(id, Edit.of("North", "Mine"))) fails e

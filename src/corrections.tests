@@ -5,16 +5,16 @@ import server/scenarios { TestClient, kill, start, wait }
 import ../share/lists { Predator }
 import ../share/pooling { day }
 import ../share/reports { Report }
-import ./account { grower, joined }
+import ./bays { listed }
 import ./counts { report }
 import ./crops { begin_crop, clear_crop }
 import ./greenhouse { choose, Settings }
 import ./insects { mites, name_first, retire_pest }
 import ./main { play }
+import ./progress
 import ./releases { release }
 import ./tallies { bay_1, report_all }
-import ./bays { listed }
-import ./progress
+import ./helpers/accounts { grower, worker }
 
 with scenarios
 
@@ -24,7 +24,7 @@ fn oldest_report(who: TestClient, bay_id: Str) -> Report {
 
 test "a correction stays when a pest that was never counted in the bay is retired" with test_tabs {
   play(() => {
-    (boss, ann) = (grower(), joined("Ann"))
+    (boss, ann) = (grower(), worker("Ann"))
     bay_id = bay_1(boss)
     report_all(ann, bay_id, "2027-03-01", 50, [20, none], [2, none])
     tab = ann.open_tab("/bays/{bay_id}?show=counts")
@@ -75,7 +75,7 @@ fn show_all(tab: BrowserTab) {
 test "a correction outlasts a second pest, a new crop or a 14th week, and never reopens"
     with test_tabs {
   play(() => {
-    (boss, ann) = (grower(), joined("Ann"))
+    (boss, ann) = (grower(), worker("Ann"))
     (bay_id, tab) = begin_correction(boss, ann)
     match each("pest", "crop", "count") {
       "pest" => {
@@ -99,7 +99,7 @@ test "a correction outlasts a second pest, a new crop or a 14th week, and never 
 
 test "a correction that has left the list still follows its count" with test_tabs {
   play(() => {
-    (boss, ann) = (grower(), joined("Ann"))
+    (boss, ann) = (grower(), worker("Ann"))
     (bay_id, tab) = begin_correction(boss, ann)
     count = copy (ann.send(Server.progress.history(bay_id, :quarter)).counts.last() else never)
     begin_crop(boss, bay_id, "2027-03-01")
@@ -116,7 +116,7 @@ test "a correction that has left the list still follows its count" with test_tab
 
 test "a correction of a count that has been removed says so" with test_tabs {
   play(() => {
-    (boss, ann) = (grower(), joined("Ann"))
+    (boss, ann) = (grower(), worker("Ann"))
     (bay_id, tab) = begin_correction(boss, ann)
     count = copy (ann.send(Server.progress.history(bay_id, :quarter)).counts.last() else never)
     boss.send(Server.counts.remove(count.id, Seen.of(count.report)))
@@ -174,7 +174,7 @@ test "only its author opens or closes a correction, whatever else changes" (
 ) with test_tabs {
   set_time_limit(2m)
   play(() => {
-    (boss, ann) = (grower(), joined("Ann"))
+    (boss, ann) = (grower(), worker("Ann"))
     (bay_id, tab) = begin_correction(boss, ann)
     for change in meanwhile {
       make(boss, bay_id, change)

@@ -4,12 +4,12 @@ import test_tabs { BrowserTab, css }
 import server/scenarios { TestClient, becomes_true, kill, start, wait }
 import ../share/limits { Limits }
 import ../share/pooling { day }
-import ./account { grower, joined }
 import ./bays { retire }
 import ./greenhouse { choose, Settings }
 import ./insects { set_limits }
 import ./main { play }
 import ./progress { first_status, table_row, troubled_bay }
+import ./helpers/accounts { grower, worker }
 
 with scenarios
 
@@ -31,7 +31,7 @@ fn pooled(client: TestClient) -> (Int, Int, Int)? {
 
 test "a week's counts of a bay are pooled, without other weeks' or other bays'" {
   play(() => {
-    (boss, ann, bo) = (grower(), joined("ann"), joined("bo"))
+    (boss, ann, bo) = (grower(), worker("ann"), worker("bo"))
     (north, south) = (boss.send(Server.bays.add("North")), boss.send(Server.bays.add("South")))
     report(ann, north, "2027-02-28", 7, 700, 7)
     expect pooled(ann) is none
@@ -48,7 +48,7 @@ test "a week's counts of a bay are pooled, without other weeks' or other bays'" 
 test "four people report at the same moment, and every count is pooled" {
   play(() => {
     bay_id = grower().send(Server.bays.add("North"))
-    workers = ["ann", "bo", "cy", "di"].map(name => joined(name))
+    workers = ["ann", "bo", "cy", "di"].map(name => worker(name))
     _ = tasks.map_index(workers.size, i => report(workers[i], bay_id, "2027-03-01", 10, 1 << i, 1))
     expect pooled(workers[0]) == (40, 15, 4)
   })
@@ -57,7 +57,7 @@ test "four people report at the same moment, and every count is pooled" {
 test "a count is saved once, even if the server crashes or its disk fails" {
   play(() => {
     bay_id = grower().send(Server.bays.add("North"))
-    ann = joined("ann")
+    ann = worker("ann")
     same_call = ann.with_header("idempotency-key", "first-count")
     found = Report { bay_id, day: day("2027-03-01"), leaves: 10, pests: [4], predators: [1] }
     _ = simulate(() => same_call.post_call(Server.counts.add(found)))
@@ -147,7 +147,7 @@ fn fill_figures(tab: BrowserTab, leaves: Str, pests: Str, predators: Str) {
 test "two workers count a bay, and both see the pooled figures" with test_tabs {
   play(() => {
     for name in ["North", "South"] { _ = grower().send(Server.bays.add(name)) }
-    (ann, bo) = (joined("ann").open_tab("/count"), joined("bo").open_tab("/count"))
+    (ann, bo) = (worker("ann").open_tab("/count"), worker("bo").open_tab("/count"))
     fill_in(ann, "North", "10", "50", "0")
     ann.click("Save count")
     expect ann.is_visible("Your count for North is saved.") and ann.value("Pests found") == ""
@@ -163,7 +163,7 @@ test "two workers count a bay, and both see the pooled figures" with test_tabs {
 
 test "the round, the card and the screen show how far a thin week has got" with test_tabs {
   play(() => {
-    (boss, ann) = (grower(), joined("ann"))
+    (boss, ann) = (grower(), worker("ann"))
     bay_id = boss.send(Server.bays.add("North"))
     report(ann, bay_id, "2027-02-28", 7, 0, 0)
     (round, overview, screen) =
@@ -196,7 +196,7 @@ test "the round, the card and the screen show how far a thin week has got" with 
 test "the next count doesn't go to the bay of the link that opened the form" with test_tabs {
   play(() => {
     for name in ["North", "South"] { _ = grower().send(Server.bays.add(name)) }
-    tab = joined("ann").open_tab("/")
+    tab = worker("ann").open_tab("/")
     tab.click("Count North")
     fill_in(tab, "South", "10", "4", "1")
     tab.click("Save count")
@@ -226,7 +226,7 @@ test "a count goes to the bay that was chosen for it, however the worker got the
   play(() => {
     (boss, names) = (grower(), ["North", "South"])
     for name in names { _ = boss.send(Server.bays.add(name)) }
-    tab = joined("ann").open_tab("/count")
+    tab = worker("ann").open_tab("/count")
     for i, way in [each(Way.all), each(Way.all)] {
       go_to_count(tab, way, names[i])
       if way is not (:by_card | :by_bay_screen) {
@@ -245,7 +245,7 @@ test "a count goes to the bay that was chosen for it, however the worker got the
 
 test "a count can be tallied with the buttons, and lasts through a reload" with test_tabs {
   play(() => {
-    (bay_id, ann) = (grower().send(Server.bays.add("North")), joined("ann"))
+    (bay_id, ann) = (grower().send(Server.bays.add("North")), worker("ann"))
     tab = ann.open_tab("/count?bay={bay_id}")
     tab.click("One leaf more")
     tab.double_click("One leaf more")
@@ -262,7 +262,7 @@ test "a count can be tallied with the buttons, and lasts through a reload" with 
 test "a tally isn't lost to a slip of the thumb" with test_tabs {
   play(() => {
     _ = grower().send(Server.bays.add("North"))
-    tab = joined("ann").open_tab("/count")
+    tab = worker("ann").open_tab("/count")
     tab.type("Pests found", "137-")
     tab.click("Pests: one more")
     expect tab.value("Pests found") == "137-"
@@ -272,7 +272,7 @@ test "a tally isn't lost to a slip of the thumb" with test_tabs {
 test "each tally's buttons move its number by one, or else leave the field alone" with test_tabs {
   play(() => {
     _ = grower().send(Server.bays.add("North"))
-    tab = joined("ann").open_tab("/count")
+    tab = worker("ann").open_tab("/count")
     (field, button, least, most) = each(
       ("Leaves examined", "One leaf", 1, 10_000),
       ("Pests found", "Pests: one", 0, 1_000_000),
@@ -297,7 +297,7 @@ test "each tally's buttons move its number by one, or else leave the field alone
 test "a count of no leaves is explained, and what was typed stays" with test_tabs {
   play(() => {
     _ = grower().send(Server.bays.add("North"))
-    tab = joined("ann").open_tab("/count")
+    tab = worker("ann").open_tab("/count")
     fill_in(tab, "North", "0", "12", "1")
     tab.click("Save count")
     expect tab.is_visible("Enter the leaves examined, from 1 to 10,000.")
@@ -307,7 +307,7 @@ test "a count of no leaves is explained, and what was typed stays" with test_tab
 
 test "a count is saved once, whatever the network does" with test_tabs {
   play(() => {
-    (_, ann) = (grower().send(Server.bays.add("North")), joined("ann"))
+    (_, ann) = (grower().send(Server.bays.add("North")), worker("ann"))
     tab = ann.open_tab("/count")
     fill_in(tab, "North", "10", "4", "1")
     tab.set_network(each(:lost_request(1), :lost_reply(1), :repeat(5s)))
@@ -321,7 +321,7 @@ test "a worker is told if the bay was retired while their count was on its way" 
   play(() => {
     boss = grower()
     (north, _) = (boss.send(Server.bays.add("North")), boss.send(Server.bays.add("South")))
-    tab = joined("ann").open_tab("/count")
+    tab = worker("ann").open_tab("/count")
     fill_in(tab, "North", "10", "4", "1")
     tab.set_network(:late_request(2s))
     tab.click("Save count")
@@ -334,7 +334,7 @@ test "a worker is told if the bay was retired while their count was on its way" 
 test "a form that's left open overnight moves on to the new day" with test_tabs {
   play(() => {
     _ = grower().send(Server.bays.add("North"))
-    tab = joined("ann").open_tab("/count")
+    tab = worker("ann").open_tab("/count")
     expect tab.value("Day") == "2027-03-01"
     tab.hide()
     wait(24h)
@@ -347,7 +347,7 @@ test "a form that was begun last week says that it's still dated then" with test
   set_time_limit(2m)
   play(() => {
     _ = grower().send(Server.bays.add("North"))
-    tab = joined("ann").open_tab("/count")
+    tab = worker("ann").open_tab("/count")
     tab.type("Bay", "North")
     tab.hide()
     wait(7 * 24h)
@@ -394,7 +394,7 @@ fn correct_pests(who: TestClient, count: ListedCount, pests: Int) {
 
 test "a count's author can correct and remove it, a grower can remove it, and that's all" {
   play(() => {
-    (boss, ann, bo) = (grower(), joined("ann"), joined("bo"))
+    (boss, ann, bo) = (grower(), worker("ann"), worker("bo"))
     bay_id = boss.send(Server.bays.add("North"))
     for (who, may_correct, may_remove) in [
       (copy ann, true, true),
@@ -415,7 +415,7 @@ test "a count's author can correct and remove it, a grower can remove it, and th
 
 test "a count isn't overwritten or removed from a screen that's out of date" {
   play(() => {
-    (boss, ann) = (grower(), joined("ann"))
+    (boss, ann) = (grower(), worker("ann"))
     bay_id = boss.send(Server.bays.add("North"))
     report(ann, bay_id, "2027-03-01", 10, 400, 1)
     as_it_was = latest_count(boss, bay_id)
@@ -432,7 +432,7 @@ test "a count isn't overwritten or removed from a screen that's out of date" {
 
 test "if a count is corrected and removed at the same moment, just one of those happens" {
   play(() => {
-    (boss, ann) = (grower(), joined("ann"))
+    (boss, ann) = (grower(), worker("ann"))
     bay_id = boss.send(Server.bays.add("North"))
     report(ann, bay_id, "2027-03-01", 10, 400, 1)
     count = latest_count(ann, bay_id)
@@ -482,7 +482,7 @@ test "a correction can't reach the future or a retired bay" {
 
 test "correcting a slip, or removing the count, changes the advice" with test_tabs {
   play(() => {
-    (boss, ann) = (grower(), joined("ann"))
+    (boss, ann) = (grower(), worker("ann"))
     bay_id = troubled_bay(boss)
     report(ann, bay_id, "2027-03-01", 90, 900, 18)
     tab = ann.open_tab("/count")

@@ -3,15 +3,14 @@ import test_tabs { BrowserTab, css }
 import server/scenarios { TestClient, kill, start, wait }
 import ../share/pooling { day }
 import ../share/reports { Report }
-import ./account { grower, joined }
 import ./bays { listed, retire }
 import ./counts { report }
 import ./insects { mites, name_first, retire_pest }
 import ./main { play }
-import ./people { invited }
 import ./progress { first_status, reasons, table_row }
 import ./releases { release }
 import ./tallies { bay_1, report_all }
+import ./helpers/accounts { grower, invited, worker }
 
 with scenarios
 
@@ -55,7 +54,7 @@ test "a crop begins on the Monday of any day that a new count could have" {
 
 test "a worker can't set, change or clear the date" {
   play(() => {
-    (boss, ann) = (grower(), joined("Ann"))
+    (boss, ann) = (grower(), worker("Ann"))
     bay_id = boss.send(Server.bays.add("North"))
     refusal = "Only the grower can say when a crop began."
     expect begin_crop(ann, bay_id, "2027-02-22") fails e and e.message == refusal
@@ -130,7 +129,7 @@ test "young plants aren't compared with the crop that was pulled out" with test_
   play(() => {
     boss = grower()
     bay_id = north_with(boss, [("2026-08-03", 900, 100), ("2027-03-01", 200, 20)])
-    tab = joined("Ann").open_tab("/")
+    tab = worker("Ann").open_tab("/")
     expect badge(tab) == "Turning the corner"
     begin_crop(boss, bay_id, "2027-02-24")
     expect badge(tab) == "Under control" and tab.count(css(".dot")) == 1
@@ -386,7 +385,7 @@ test "the grower sets, changes and clears the date, and a worker sees its Monday
   play(() => {
     boss = grower()
     bay_id = north_with(boss, [("2026-08-03", 900, 100), ("2027-03-01", 200, 20)])
-    (tab, anns) = (boss.open_tab("/bays/{bay_id}"), joined("Ann").open_tab("/bays/{bay_id}"))
+    (tab, anns) = (boss.open_tab("/bays/{bay_id}"), worker("Ann").open_tab("/bays/{bay_id}"))
     expect crop_line(anns).is_empty()
     tab.click("Say when this crop began")
     expect tab.value("Day it began") == "2027-03-01"

@@ -2,18 +2,18 @@
 import server/scenarios { TestClient }
 import ../share/lists { Predator }
 import ../share/pooling { day }
-import ./account { grower, joined }
+import ./bays
+import ./counts { report }
 import ./insects { name_first }
 import ./releases { release }
 import ./tallies { report_all }
-import ./bays
-import ./counts { report }
+import ./helpers/accounts { grower, worker }
 
 pub data Crew { boss: TestClient, ann: TestClient, bo: TestClient }
 
 // Each pair is the pests and the predators on 50 leaves, in one week after another.
 pub fn busy_greenhouse() -> Crew {
-  crew = Crew { boss: grower(), ann: joined("Ann"), bo: joined("Bo") }
+  crew = Crew { boss: grower(), ann: worker("Ann"), bo: worker("Bo") }
   name_first(crew.boss, "Whitefly", "Macrolophus")
 
   turning =

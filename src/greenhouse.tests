@@ -1,7 +1,7 @@
 import test_tabs { css, open_blank_tab }
 import server/scenarios { TestClient }
-import ./account { grower, joined, sign_in_by_form }
 import ./main { play }
+import ./helpers/accounts { grower, sign_in_by_form, worker }
 
 with scenarios
 
@@ -67,7 +67,7 @@ test "the server takes a minimum of 1 to 1,000 leaves, and no other" {
 
 test "a worker can't open or change the settings" with test_tabs {
   play(() => {
-    ann = joined("ann")
+    ann = worker("ann")
     expect ann.open_tab("/settings").texts(css("h1")) == ["Only the grower can open this page."]
     change =
       Edit.of(Settings {}, each(Settings { zone: "Europe/Oslo" }, Settings { min_leaves: 1 }))

@@ -2,9 +2,9 @@ import tasks
 import test_tabs { css }
 import server/scenarios { TestClient }
 import ../share/limits { Limits }
-import ./account { grower, joined }
 import ./greenhouse { choose, Settings }
 import ./main { play }
+import ./helpers/accounts { grower, worker }
 
 with scenarios
 
@@ -232,7 +232,7 @@ test "a pest or a predator isn't changed from a screen that's out of date" {
 
 test "a worker can't change the lists" {
   play(() => {
-    ann = joined("ann")
+    ann = worker("ann")
     (pest, predator) =
       (PestDetails { name: "Pests", ratio: 10 }, Predator { name: "Predators", waiting_days: 14 })
     refusal = "Only the grower can change the lists of pests and predators."

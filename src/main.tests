@@ -2,14 +2,14 @@
 import test_tabs { css, open_tab }
 import server/scenarios
 import ../share/reports { Insects }
-import ./account { grower, joined }  // so that stet eval has them
+import ./bays
 import ./counts { report }
 import ./crops { begin_crop }
 import ./fixtures { busy_greenhouse, crowded_bay }
 import ./insects { add_tuta }
 import ./progress { reasons }
 import ./tallies { report_all }
-import ./bays
+import ./helpers/accounts { grower, worker }  // so that stet eval has them
 
 // Starts the server and runs a scene. Put any settings that the server needs here, as in "LIMIT=5".
 pub fn play(scene: fn()) {

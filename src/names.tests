@@ -3,11 +3,11 @@ import calls { Edit }
 import test_tabs { css }
 import server/scenarios { TestClient }
 import ../share/lists { Predator }
-import ./account { grower, joined }
+import ./bays
 import ./insects { edit_pest, edit_predator }
 import ./main { play }
-import ./people { everyones_names, rename }
-import ./bays
+import ./people
+import ./helpers/accounts { change_own_name, everyones_names, grower, worker }
 
 with scenarios
 
@@ -25,7 +25,7 @@ table Naming       | if_blank: Str {
 
 fn give(boss: TestClient, ann: TestClient, naming: Naming, name: Str) {
   match naming {
-    :own_name => rename(ann, name)
+    :own_name => change_own_name(ann, name)
     :invitation => boss.send(Server.people.invite(name, "new@example.com", :worker))
     :new_bay => { _ = boss.send(Server.bays.add(name)) }
     :renamed_bay => {
@@ -51,7 +51,7 @@ fn every_name(boss: TestClient) -> List<Text> {
 
 // Returns the grower and Ann.
 fn with_bo_and_north() -> (TestClient, TestClient) {
-  (boss, ann, _) = (grower(), joined("Ann"), joined("Bo"))
+  (boss, ann, _) = (grower(), worker("Ann"), worker("Bo"))
   for name in ["Annex", "North"] { _ = boss.send(Server.bays.add(name)) }
   (boss, ann)
 }

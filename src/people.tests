@@ -1,29 +1,14 @@
 import tasks
 import test_tabs { css, open_tab }
 import server/scenarios { TestClient, anonymous, checkpoint, kill, start, wait }
-import ./account { grower, mailed_code, signed_in }
 import ./main { play }
-import ./people
 import ./progress { troubled_bay }
 import ./releases { release }
 import ./reset
 import ./roles { Role }
-
-// Returns someone whom the first grower has invited, and their account's id.
-pub fn invited(name: Str, role: Role = :worker) -> (TestClient, Text) {
-  (inviter, since) = (grower(), checkpoint())
-  inviter.send(Server.people.invite(name, "{name.lower_ascii()}@example.com", role))
-  anonymous().send(Server.reset.set_password(mailed_code(name, since), "a-password"))
-  (signed_in(name), id_of(inviter, name))
-}
-
-// What a grower sees of someone who has this role, and isn't disabled.
-pub fn seen_as(role: Role) -> Seen<Standing> { Seen.of(Standing { role, is_disabled: false }) }
-
-pub fn id_of(staff: TestClient, name: Str) -> Text {
-  everyone = staff.send(Server.people.list())
-  copy (everyone.first_where(it => it.email == "{name.lower_ascii()}@example.com")
-    else panic("not listed")).id
+import ./helpers/accounts {
+  change_own_name, everyones_names, follow_link, grower, id_of, invited, mailed_code, seen_as,
+  send_invitation, signed_in, worker,
 }
 
 test "a grower invites another, demotes them, and disables them" with scenarios, test_tabs {
@@ -34,7 +19,7 @@ test "a grower invites another, demotes them, and disables them" with scenarios,
     office.type("Their email", "ann@example.com")
     office.type("Their role", "grower")
     office.click("Invite")
-    anonymous().send(Server.reset.set_password(mailed_code("ann", since), "a-password"))
+    follow_link(mailed_code("ann", since))
 
     ann = signed_in("ann")
     expect ann.send(Server.people.list()).size == 2
@@ -132,11 +117,10 @@ test "someone who has left keeps their counts and releases, with their name" wit
 
 test "a withdrawn invitation lets nobody in" with scenarios {
   play(() => {
-    (boss, since) = (grower(), checkpoint())
-    boss.send(Server.people.invite("Ann", "ann@example.com", :worker))
-    code = mailed_code("ann", since)
+    boss = grower()
+    code = send_invitation(boss, "Ann")
     boss.send(Server.people.withdraw(id_of(boss, "ann"), seen_as(:worker)))
-    expect anonymous().send(Server.reset.set_password(code, "a-password")) fails _
+    expect follow_link(code) fails _
     expect boss.send(Server.people.list()).map(person => person.name) == ["Grower"]
   })
 }
@@ -160,17 +144,6 @@ test "of two growers who remove each other at once, one is left" with scenarios 
 }
 
 // ## Invitations from someone who is no longer a grower
-
-// Returns the code in their link.
-fn send_invitation(sender: TestClient, name: Str, role: Role = :worker) -> Text {
-  since = checkpoint()
-  sender.send(Server.people.invite(name, "{name.lower_ascii()}@example.com", role))
-  mailed_code(name, since)
-}
-
-fn follow_link(code: Str) {
-  anonymous().send(Server.reset.set_password(code, "a-password"))
-}
 
 test "a grower's unaccepted invitations go when they're disabled or made a worker"
     with scenarios, test_tabs {
@@ -356,15 +329,6 @@ test "an invitation that's sent as its sender is removed doesn't outlast them" w
 
 const name_refusal = "Someone else already has that name."
 
-pub fn rename(who: TestClient, name: Str) {
-  was = who.send(Server.account.me()).name
-  _ = who.send(Server.account.rename(calls.Edit.of(was, name)))
-}
-
-pub fn everyones_names(boss: TestClient) -> List<Text> {
-  boss.send(Server.people.list()).map(person => person.name).sorted()
-}
-
 test "nobody can take another's name, even once they've left" with scenarios {
   play(() => {
     (boss, (ann, _), (_, bo_id)) = (grower(), invited("Ann"), invited("Bo"))
@@ -373,10 +337,10 @@ test "nobody can take another's name, even once they've left" with scenarios {
     }
 
     for name in ["Grower", " bo ", "B\u{200b}O"] {
-      expect rename(ann, name) fails e and e.message == name_refusal
+      expect change_own_name(ann, name) fails e and e.message == name_refusal
     }
 
-    rename(ann, "ANN")
+    change_own_name(ann, "ANN")
     expect everyones_names(boss) == ["ANN", "Bo", "Grower"]
   })
 }
@@ -398,21 +362,20 @@ test "an invitation holds its name until it's deleted" with scenarios {
       boss.send(Server.people.invite("Cy", email, :worker))
     }
 
-    expect rename(ann, "Cy") fails e and e.message == name_refusal
+    expect change_own_name(ann, "Cy") fails e and e.message == name_refusal
     boss.send(Server.people.withdraw(id_of(boss, "cy"), seen_as(:worker)))
-    rename(ann, "Cy")
+    change_own_name(ann, "Cy")
     expect everyones_names(boss) == ["Cy", "Grower"]
   })
 }
 
 test "a second invitation that's refused leaves the first as it was" with scenarios {
   play(() => {
-    (boss, since) = (grower(), checkpoint())
-    boss.send(Server.people.invite("Cy", "cy@example.com", :worker))
-    code = mailed_code("cy", since)
+    boss = grower()
+    code = send_invitation(boss, "Cy")
     expect boss.send(Server.people.invite("grower", "cy@example.com", :grower)) fails e
       and e.message == name_refusal
-    anonymous().send(Server.reset.set_password(code, "a-password"))
+    follow_link(code)
     expect signed_in("cy").send(Server.account.me()) == account.Me { name: "Cy", is_grower: false }
   })
 }
@@ -420,7 +383,7 @@ test "a second invitation that's refused leaves the first as it was" with scenar
 test "of three who go for one name at once, one gets it" with scenarios {
   play(() => {
     (boss, names) = (grower(), ["Ann", "Bo"])
-    workers = names.map(name => invited(name).0)
+    workers = names.map(name => worker(name))
     statuses = simulate(only: [], () => tasks.map_index(3, i => {
       if i == 2 {
         boss.post_call(Server.people.invite("Cy", "cy@example.com", :worker)).status()
@@ -436,7 +399,7 @@ test "of three who go for one name at once, one gets it" with scenarios {
 
 test "a grower who's added at startup gets in, whatever names are taken" with scenarios {
   play(() => {
-    rename(invited("Ann").0, "grower  3")
+    change_own_name(worker("Ann"), "grower  3")
     for (email, name) in [("second", "Grower 2"), ("third", "Grower 4")] {
       kill()
       start(["ADMIN_EMAIL={email}@example.com"])

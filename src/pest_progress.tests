@@ -5,8 +5,8 @@ import test_tabs { BrowserTab, css }
 import server/scenarios { TestClient, wait }
 import ../share/advice { Status }
 import ../share/reports { Insects, Report }
-import ./account { grower, joined }
 import ./bays { retire }
+import ./counts
 import ./crops { begin_crop }
 import ./insects {
   add_tuta, edit_pest, macrolophus, mites, phytoseiulus, retire_pest, tuta, whitefly,
@@ -15,7 +15,7 @@ import ./main { play }
 import ./progress { BayProgress, reasons, table_row }
 import ./releases { release }
 import ./tallies { bay_1, report_all, tally_labels }
-import ./counts
+import ./helpers/accounts { grower, worker }
 
 with scenarios
 
@@ -74,7 +74,7 @@ test "a release starts only its own predator's wait" {
     boss = grower()
     bay_id = mites_rising(boss)
     expect release(
-      joined("Ann"),
+      worker("Ann"),
       bay_id,
       "2027-03-01",
       predator_id: each(macrolophus, phytoseiulus),
@@ -90,7 +90,7 @@ test "a release starts only its own predator's wait" {
 
 test "a pest's week has just the counts that looked for it" {
   play(() => {
-    (boss, ann, bo) = (grower(), joined("Ann"), joined("Bo"))
+    (boss, ann, bo) = (grower(), worker("Ann"), worker("Bo"))
     bay_id = bay_1(boss)
     report_all(boss, bay_id, "2027-02-22", 20, [none, 20], [none, 2])
     report_all(ann, bay_id, "2027-03-01", 10, [5, 30], [1, 2])

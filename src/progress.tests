@@ -1,15 +1,15 @@
 import test_tabs { BrowserTab, css }
 import server/scenarios { TestClient, becomes_true, kill, start, wait }
 import ../share/advice { Status }
+import ../share/limits { Limits }
 import ../share/pooling { day }
-import ./account { grower, joined }
 import ./bays { retire }
 import ./counts { report }
 import ./fixtures { busy_greenhouse }
 import ./insects { set_limits }
 import ./main { play }
 import ./releases { release }
-import ../share/limits { Limits }
+import ./helpers/accounts { grower, worker }
 
 with scenarios
 
@@ -27,7 +27,7 @@ pub fn troubled_bay(boss: TestClient) -> Text {
 
 test "the advice goes by the pooled week, and not by anyone's own count" {
   play(() => {
-    (boss, ann) = (grower(), joined("ann"))
+    (boss, ann) = (grower(), worker("ann"))
     bay_id = troubled_bay(boss)
     expect first_status(ann) == :needs_release
 
@@ -135,7 +135,7 @@ test "the overview puts the bays that need help first, and says why" with test_t
 
 test "an open overview follows someone else's count" with test_tabs {
   play(() => {
-    (boss, ann) = (grower(), joined("ann"))
+    (boss, ann) = (grower(), worker("ann"))
     bay_id = troubled_bay(boss)
     tab = boss.open_tab("/")
     expect tab.texts(css("h1")) == ["Are the good bugs winning? Not yet."]
@@ -425,7 +425,7 @@ test "an uncounted bay and an unknown one each say so" with test_tabs {
 
 test "a new greenhouse tells the grower how to begin, and a worker to wait" with test_tabs {
   play(() => {
-    (boss, ann) = (grower().open_tab("/"), joined("ann").open_tab("/"))
+    (boss, ann) = (grower().open_tab("/"), worker("ann").open_tab("/"))
     expect boss.texts(css("h1")) == ["Are the good bugs winning? It's too soon to say."]
     boss.click("List your bays")
     expect boss.is_visible("There are no bays yet.")

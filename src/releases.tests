@@ -2,13 +2,13 @@ import tasks
 import test_tabs { css }
 import server/scenarios { TestClient, becomes_true, wait }
 import ../share/pooling { day }
-import ./account { grower, joined }
 import ./bays { retire }
 import ./fixtures { busy_greenhouse }
 import ./insects { mites, phytoseiulus, retire_pest, whitefly_and_mites }
 import ./main { play }
-import ./people { invited, seen_as }
+import ./people
 import ./progress { reasons, table_row, troubled_bay }
+import ./helpers/accounts { grower, invited, seen_as, worker }
 
 with scenarios
 
@@ -21,7 +21,7 @@ pub fn release(who: TestClient, bay_id: Str, on: Str, predators: Int = 500, pred
 
 test "only the grower records or removes a release, and a worker can see it" {
   play(() => {
-    (boss, ann) = (grower(), joined("ann"))
+    (boss, ann) = (grower(), worker("ann"))
     bay_id = boss.send(Server.bays.add("North"))
     refusal = "Only the grower can record or remove a release."
     expect release(ann, bay_id, "2027-03-01") fails e and e.message == refusal

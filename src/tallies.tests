@@ -4,12 +4,12 @@ import test_tabs { BrowserTab, css }
 import server/scenarios { TestClient, becomes_true, wait }
 import ../share/pooling { day }
 import ../share/reports { Insects }
-import ./account { grower, joined }
+import ./bays
+import ./counts
 import ./insects { add_tuta, mites, retire_pest, tuta, whitefly_and_mites }
 import ./main { play }
 import ./progress { table_row }
-import ./bays
-import ./counts
+import ./helpers/accounts { grower, worker }
 
 with scenarios
 
@@ -50,7 +50,7 @@ test "the form has each insect once, and the list tells a blank from a 0" with t
     bay_id = bay_1(boss)
     add_tuta(boss)
     report_all(boss, bay_id, "2027-02-28", 20, [7], [2])
-    tab = joined("Ann").open_tab("/count?bay={bay_id}")
+    tab = worker("Ann").open_tab("/count?bay={bay_id}")
     expect tally_labels(tab) == ["Whitefly", "Tuta", "Macrolophus", "Mites", "Phytoseiulus"]
     expect tab.is_visible(
       "Leave an insect blank if you didn't look for it. Enter 0 if you looked and found none."
@@ -116,7 +116,7 @@ test "an open form with a retired pest is refused, and keeps what was typed" wit
   play(() => {
     boss = grower()
     bay_id = bay_1(boss)
-    tab = joined("Ann").open_tab("/count?bay={bay_id}")
+    tab = worker("Ann").open_tab("/count?bay={bay_id}")
     tab.type("Leaves examined", "10")
     enter(tab, [("Whitefly", "4"), ("Macrolophus", "1"), ("Mites", "3"), ("Phytoseiulus", "2")])
     retire_pest(boss, mites)
@@ -140,7 +140,7 @@ test "a form that has been begun gains a pest that's added" with test_tabs {
   play(() => {
     boss = grower()
     bay_id = bay_1(boss)
-    tab = joined("Ann").open_tab("/count?bay={bay_id}")
+    tab = worker("Ann").open_tab("/count?bay={bay_id}")
     tab.type("Leaves examined", "10")
     enter(tab, [("Whitefly", "4"), ("Macrolophus", "1")])
     wait(2s)
@@ -172,7 +172,7 @@ test "a form that gains a pest isn't taken to have been begun" with test_tabs {
 test "the round has a bay done once every pest's week is full, and says which aren't"
     with test_tabs {
   play(() => {
-    (boss, ann, bo) = (grower(), joined("Ann"), joined("Bo"))
+    (boss, ann, bo) = (grower(), worker("Ann"), worker("Bo"))
     bay_id = bay_1(boss)
     report_all(ann, bay_id, "2027-02-28", 50, [5, 5], [5, 5])
     tab = ann.open_tab("/count")

@@ -2,14 +2,14 @@
 import test_tabs { BrowserTab, css }
 import server/scenarios { TestClient, wait }
 import ../share/limits { Limits }
-import ./account { grower, joined }
+import ./bays
 import ./counts { report }
 import ./greenhouse { choose, Settings }
 import ./insects { set_limits }
 import ./main { play }
 import ./progress { first_status, reasons }
 import ./releases { release }
-import ./bays
+import ./helpers/accounts { grower, worker }
 
 with scenarios
 
@@ -28,7 +28,7 @@ fn badge(tab: BrowserTab) -> Text {
 
 test "clean leaves don't withdraw a recommendation until they fill the week" with test_tabs {
   play(() => {
-    (boss, ann, bo) = (grower(), joined("Ann"), joined("Bo"))
+    (boss, ann, bo) = (grower(), worker("Ann"), worker("Bo"))
     bay_id = north_with(boss, [("2027-02-15", 100, 300, 0), ("2027-02-22", 100, 900, 0)])
     (overview, screen) = (boss.open_tab("/"), boss.open_tab("/bays/{bay_id}"))
     expect badge(overview) == "Release recommended"
@@ -57,7 +57,7 @@ test "clean leaves don't withdraw a recommendation until they fill the week" wit
 
 test "a thin week warns, and says why, until it's corrected" with test_tabs {
   play(() => {
-    (boss, ann) = (grower(), joined("Ann"))
+    (boss, ann) = (grower(), worker("Ann"))
     bay_id = north_with(boss, [("2027-02-15", 50, 40, 10), ("2027-02-22", 50, 20, 10)])
     (overview, screen) = (boss.open_tab("/"), ann.open_tab("/bays/{bay_id}?show=counts"))
     expect badge(overview) == "Turning the corner"
