@@ -1,4 +1,4 @@
-import ./pooling { day }
+import ./dates { day }
 
 // Each week is given as its leaves, pests and predators. The last is the week of March 1, 2027.
 fn weeks_of(found: [(Int, Int, Int)]) -> List<Week> {

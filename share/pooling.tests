@@ -1,4 +1,4 @@
-pub fn day(text: Str) -> Date { Date.parse(text) else panic("that isn't a date") }
+import ./dates { day }
 
 fn sample(on: Str, leaves: Int, pests: Int, predators: Int) -> Sample {
   Sample { day: day(on), leaves, pests, predators }

@@ -4,15 +4,16 @@ import server/two_worlds
 import ../share/limits { Limits }
 import ../share/lists { Predator }
 import ./bays
-import ./counts { report }
-import ./crops { begin_crop, clear_crop }
-import ./insects { name_first, retire_pest, set_limits }
+import ./counts
+import ./insects
 import ./main { play }
 import ./people
-import ./progress { troubled_bay }
-import ./releases { release }
-import ./tallies { report_all }
+import ./progress
+import ./releases
 import ./helpers/accounts { grower, id_of, invited, seen_as, worker }
+import ./helpers/counting { release, report, report_all }
+import ./helpers/fixtures { troubled_bay }
+import ./helpers/setup { begin_crop, clear_crop, name_first, retire_pest, set_limits }
 
 // The greenhouse's records are shared by all who work there. So this looks for a way in for a
 // visitor or someone who has left, and for a worker's way into the grower's jobs. It finds each

@@ -1,17 +1,10 @@
 import test_tabs { css }
-import server/scenarios { TestClient }
+import server/scenarios
 import ./main { play }
 import ./helpers/accounts { grower, worker }
+import ./helpers/setup { listed, retire }
 
 with scenarios
-
-pub fn listed(client: TestClient, id: Str) -> ListedBay {
-  copy (client.send(Server.bays.list()).first_where(bay => bay.id == id) else panic("not listed"))
-}
-
-pub fn retire(boss: TestClient, id: Str) {
-  boss.send(Server.bays.set_retired(Seen.of(listed(boss, id)), true))
-}
 
 test "the grower lists, renames, retires and brings back bays" with test_tabs {
   play(() => {

@@ -2,19 +2,19 @@
 import calls { Edit, Seen }
 import test_tabs { BrowserTab, css }
 import server/scenarios { TestClient, kill, start, wait }
+import ../share/dates { day }
 import ../share/lists { Predator }
-import ../share/pooling { day }
 import ../share/reports { Report }
-import ./bays { listed }
-import ./counts { report }
-import ./crops { begin_crop, clear_crop }
-import ./greenhouse { choose, Settings }
-import ./insects { mites, name_first, retire_pest }
+import ./bays
+import ./counts
+import ./greenhouse { Settings }
+import ./insects
 import ./main { play }
 import ./progress
-import ./releases { release }
-import ./tallies { bay_1, report_all }
 import ./helpers/accounts { grower, worker }
+import ./helpers/counting { release, report, report_all }
+import ./helpers/fixtures { bay_1, mites }
+import ./helpers/setup { begin_crop, choose, clear_crop, listed, name_first, retire_pest }
 
 with scenarios
 

@@ -2,26 +2,18 @@
 import tasks
 import test_tabs { BrowserTab, css }
 import server/scenarios { TestClient, becomes_true, kill, start, wait }
+import ../share/dates { day }
 import ../share/limits { Limits }
-import ../share/pooling { day }
-import ./bays { retire }
-import ./greenhouse { choose, Settings }
-import ./insects { set_limits }
+import ./greenhouse { Settings }
 import ./main { play }
-import ./progress { first_status, table_row, troubled_bay }
+import ./progress
 import ./helpers/accounts { grower, worker }
+import ./helpers/counting { first_status, report }
+import ./helpers/fixtures { troubled_bay }
+import ./helpers/screens { table_row }
+import ./helpers/setup { choose, retire, set_limits }
 
 with scenarios
-
-pub fn report(who: TestClient, bay_id: Str, on: Str, leaves: Int, pests: Int, predators: Int) {
-  who.send(Server.counts.add(Report {
-    bay_id,
-    day: day(on),
-    leaves,
-    pests: [pests],
-    predators: [predators],
-  }))
-}
 
 // What the first bay has for this week, as its leaves, pests and predators.
 fn pooled(client: TestClient) -> (Int, Int, Int)? {

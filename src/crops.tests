@@ -1,30 +1,19 @@
 // Bays that have been replanted. Today is Monday, March 1, 2027, and every count is on 50 leaves.
 import test_tabs { BrowserTab, css }
 import server/scenarios { TestClient, kill, start, wait }
-import ../share/pooling { day }
+import ../share/dates { day }
 import ../share/reports { Report }
-import ./bays { listed, retire }
-import ./counts { report }
-import ./insects { mites, name_first, retire_pest }
+import ./bays
+import ./counts
 import ./main { play }
-import ./progress { first_status, reasons, table_row }
-import ./releases { release }
-import ./tallies { bay_1, report_all }
+import ./progress
 import ./helpers/accounts { grower, invited, worker }
+import ./helpers/counting { first_status, release, report, report_all }
+import ./helpers/fixtures { bay_1, mites }
+import ./helpers/screens { badge, reasons, table_row }
+import ./helpers/setup { began, begin_crop, clear_crop, listed, name_first, retire, retire_pest }
 
 with scenarios
-
-fn began(who: TestClient, bay_id: Str) -> Date? {
-  who.send(Server.progress.history(bay_id, :quarter)).crop_began
-}
-
-pub fn begin_crop(who: TestClient, bay_id: Str, on: Str) {
-  _ = who.send(Server.crops.begin(bay_id, Edit.of(began(who, bay_id), some(day(on)))))
-}
-
-pub fn clear_crop(who: TestClient, bay_id: Str) {
-  who.send(Server.crops.clear(bay_id, Seen.of(began(who, bay_id))))
-}
 
 test "a crop begins on the Monday of any day that a new count could have" {
   play(() => {
@@ -117,12 +106,6 @@ fn north_with(boss: TestClient, found: [(Str, Int, Int)]) -> Text {
   bay_id = boss.send(Server.bays.add("North"))
   for (on, pests, predators) in found { report(boss, bay_id, on, 50, pests, predators) }
   bay_id
-}
-
-// The badge on the overview's only card, or on a bay's screen, once the page has caught up.
-fn badge(tab: BrowserTab) -> Text {
-  wait(5s)
-  tab.texts(css("header .badge")).join(", ")
 }
 
 test "young plants aren't compared with the crop that was pulled out" with test_tabs {

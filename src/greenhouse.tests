@@ -1,14 +1,10 @@
 import test_tabs { css, open_blank_tab }
-import server/scenarios { TestClient }
+import server/scenarios
 import ./main { play }
 import ./helpers/accounts { grower, sign_in_by_form, worker }
+import ./helpers/setup { choose }
 
 with scenarios
-
-pub fn choose(boss: TestClient, chosen: Settings) {
-  saved = boss.send(Server.greenhouse.settings())
-  _ = boss.send(Server.greenhouse.change_settings(Edit.of(saved, chosen)))
-}
 
 test "the grower sets the minimum of leaves and the time zone" with test_tabs {
   play(() => {

@@ -1,59 +1,15 @@
 import tasks
 import test_tabs { css }
-import server/scenarios { TestClient }
+import server/scenarios
 import ../share/limits { Limits }
-import ./greenhouse { choose, Settings }
 import ./main { play }
 import ./helpers/accounts { grower, worker }
+import ./helpers/fixtures {
+  add_tuta, macrolophus, mites, phytoseiulus, whitefly, whitefly_and_mites,
+}
+import ./helpers/setup { edit_pest, edit_predator, name_first, retire_pest, set_limits }
 
 with scenarios
-
-pub fn edit_pest(boss: TestClient, id: Int, name: Str? = none, ratio: Ratio? = none) {
-  pest = copy boss.send(Server.insects.lists()).pests[id]
-  was = PestDetails { name: pest.name, ratio: pest.ratio }
-  chosen = PestDetails { name: name else was.name, ratio: ratio else was.ratio }
-  _ = boss.send(Server.insects.change_pest(id, Edit.of(was, chosen)))
-}
-
-pub fn edit_predator(boss: TestClient, id: Int, name: Str? = none, waiting_days: Int? = none) {
-  was = copy boss.send(Server.insects.lists()).predators[id]
-  chosen = Predator { name: name else was.name, waiting_days: waiting_days else was.waiting_days }
-  _ = boss.send(Server.insects.change_predator(id, Edit.of(was, chosen)))
-}
-
-pub fn name_first(boss: TestClient, pest: Str, predator: Str) {
-  edit_pest(boss, 0, name: pest)
-  edit_predator(boss, 0, name: predator)
-}
-
-// Sets the limits that the first pest is advised by.
-pub fn set_limits(boss: TestClient, limits: Limits) {
-  edit_pest(boss, 0, ratio: limits.pests_per_predator)
-  edit_predator(boss, 0, waiting_days: limits.waiting_days)
-  choose(boss, Settings { min_leaves: limits.min_leaves })
-}
-
-// The ids of the insects that `whitefly_and_mites` and `add_tuta` list.
-pub const whitefly = 0
-pub const mites = 1
-pub const tuta = 2
-pub const macrolophus = 0
-pub const phytoseiulus = 1
-
-pub fn whitefly_and_mites(boss: TestClient) {
-  name_first(boss, "Whitefly", "Macrolophus")
-  predator = Predator { name: "Phytoseiulus", waiting_days: 7 }
-  _ = boss.send(Server.insects.add_pest("Mites", 5, :new(predator)))
-}
-
-pub fn add_tuta(boss: TestClient) {
-  _ = boss.send(Server.insects.add_pest("Tuta", 2, :listed(macrolophus)))
-}
-
-pub fn retire_pest(boss: TestClient, id: Int, is_retired: Bool = true) {
-  seen = Seen.of(boss.send(Server.insects.lists()).pests[id])
-  boss.send(Server.insects.set_retired(id, seen, is_retired))
-}
 
 test "the grower adds pests, with a new predator or a shared one, and retires them" with test_tabs {
   play(() => {

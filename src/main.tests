@@ -3,13 +3,11 @@ import test_tabs { css, open_tab }
 import server/scenarios
 import ../share/reports { Insects }
 import ./bays
-import ./counts { report }
-import ./crops { begin_crop }
-import ./fixtures { busy_greenhouse, crowded_bay }
-import ./insects { add_tuta }
-import ./progress { reasons }
-import ./tallies { report_all }
 import ./helpers/accounts { grower, worker }  // so that stet eval has them
+import ./helpers/counting { report, report_all }
+import ./helpers/fixtures { add_tuta, busy_greenhouse, crowded_bay }
+import ./helpers/screens { reasons }
+import ./helpers/setup { begin_crop }
 
 // Starts the server and runs a scene. Put any settings that the server needs here, as in "LIMIT=5".
 pub fn play(scene: fn()) {

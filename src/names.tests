@@ -4,10 +4,11 @@ import test_tabs { css }
 import server/scenarios { TestClient }
 import ../share/lists { Predator }
 import ./bays
-import ./insects { edit_pest, edit_predator }
+import ./insects
 import ./main { play }
 import ./people
 import ./helpers/accounts { change_own_name, everyones_names, grower, worker }
+import ./helpers/setup { edit_pest, edit_predator }
 
 with scenarios
 

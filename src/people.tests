@@ -2,14 +2,15 @@ import tasks
 import test_tabs { css, open_tab }
 import server/scenarios { TestClient, anonymous, checkpoint, kill, start, wait }
 import ./main { play }
-import ./progress { troubled_bay }
-import ./releases { release }
+import ./progress
 import ./reset
 import ./roles { Role }
 import ./helpers/accounts {
   change_own_name, everyones_names, follow_link, grower, id_of, invited, mailed_code, seen_as,
   send_invitation, signed_in, worker,
 }
+import ./helpers/counting { release }
+import ./helpers/fixtures { troubled_bay }
 
 test "a grower invites another, demotes them, and disables them" with scenarios, test_tabs {
   play(() => {

@@ -5,22 +5,19 @@ import test_tabs { BrowserTab, css }
 import server/scenarios { TestClient, wait }
 import ../share/advice { Status }
 import ../share/reports { Insects, Report }
-import ./bays { retire }
 import ./counts
-import ./crops { begin_crop }
-import ./insects {
-  add_tuta, edit_pest, macrolophus, mites, phytoseiulus, retire_pest, tuta, whitefly,
-}
 import ./main { play }
-import ./progress { BayProgress, reasons, table_row }
-import ./releases { release }
-import ./tallies { bay_1, report_all, tally_labels }
+import ./progress { BayProgress }
 import ./helpers/accounts { grower, worker }
+import ./helpers/counting { release, report_all }
+import ./helpers/fixtures { add_tuta, bay_1, macrolophus, mites, phytoseiulus, tuta, whitefly }
+import ./helpers/screens { reasons, table_row, tally_labels }
+import ./helpers/setup { begin_crop, edit_pest, retire, retire_pest }
 
 with scenarios
 
 // Whitefly is falling in this bay, and mites are rising.
-pub fn mites_rising(boss: TestClient) -> Text {
+fn mites_rising(boss: TestClient) -> Text {
   bay_id = bay_1(boss)
   report_all(boss, bay_id, "2027-02-22", 50, [100, 10], [16, 4])
   report_all(boss, bay_id, "2027-03-01", 50, [40, 60], [20, 5])
@@ -28,7 +25,7 @@ pub fn mites_rising(boss: TestClient) -> Text {
 }
 
 // Both whitefly and Tuta are rising in this one.
-pub fn both_rising(boss: TestClient) -> Text {
+fn both_rising(boss: TestClient) -> Text {
   bay_id = bay_1(boss)
   add_tuta(boss)
   report_all(boss, bay_id, "2027-02-22", 50, [50, none, 5], [5])

@@ -1,29 +1,15 @@
-import test_tabs { BrowserTab, css }
-import server/scenarios { TestClient, becomes_true, kill, start, wait }
-import ../share/advice { Status }
+import test_tabs { css }
+import server/scenarios { becomes_true, kill, start, wait }
+import ../share/dates { day }
 import ../share/limits { Limits }
-import ../share/pooling { day }
-import ./bays { retire }
-import ./counts { report }
-import ./fixtures { busy_greenhouse }
-import ./insects { set_limits }
 import ./main { play }
-import ./releases { release }
 import ./helpers/accounts { grower, worker }
+import ./helpers/counting { first_status, release, report }
+import ./helpers/fixtures { busy_greenhouse, troubled_bay }
+import ./helpers/screens { reasons, table_row }
+import ./helpers/setup { retire, set_limits }
 
 with scenarios
-
-pub fn first_status(client: TestClient) -> Status {
-  client.send(Server.progress.overview()).bays[0].status
-}
-
-// Adds a bay whose pests have gone from 2 to 3 a leaf, with 15 of them to each predator.
-pub fn troubled_bay(boss: TestClient) -> Text {
-  bay_id = boss.send(Server.bays.add("North"))
-  report(boss, bay_id, "2027-02-28", 10, 20, 1)
-  report(boss, bay_id, "2027-03-01", 10, 30, 2)
-  bay_id
-}
 
 test "the advice goes by the pooled week, and not by anyone's own count" {
   play(() => {
@@ -95,10 +81,6 @@ test "a retired bay isn't recommended" {
 }
 
 // ## Through the page
-
-pub fn reasons(tab: BrowserTab, bay: Str) -> List<Text> {
-  tab.texts(css("article[aria-label='{bay}'] .reasons li"))
-}
 
 test "the overview puts the bays that need help first, and says why" with test_tabs {
   play(() => {
@@ -261,11 +243,6 @@ test "a bay's chart has a dot for each week, where its pooled figures put it" wi
 }
 
 // ## A bay's own screen
-
-// The text of each cell in one row of the table that's showing. The first row is 1.
-pub fn table_row(tab: BrowserTab, number: Int) -> List<Text> {
-  tab.texts(css("tbody tr:nth-of-type({number}) td"))
-}
 
 test "a bay's screen answers the three questions, and lists the figures behind them"
     with test_tabs {

@@ -1,23 +1,17 @@
 import tasks
 import test_tabs { css }
-import server/scenarios { TestClient, becomes_true, wait }
-import ../share/pooling { day }
-import ./bays { retire }
-import ./fixtures { busy_greenhouse }
-import ./insects { mites, phytoseiulus, retire_pest, whitefly_and_mites }
+import server/scenarios { becomes_true, wait }
+import ../share/dates { day }
+import ./bays
 import ./main { play }
 import ./people
-import ./progress { reasons, table_row, troubled_bay }
 import ./helpers/accounts { grower, invited, seen_as, worker }
+import ./helpers/counting { release }
+import ./helpers/fixtures { busy_greenhouse, mites, phytoseiulus, troubled_bay, whitefly_and_mites }
+import ./helpers/screens { reasons, table_row }
+import ./helpers/setup { retire, retire_pest }
 
 with scenarios
-
-// Records a release as if from a screen that's up to date.
-pub fn release(who: TestClient, bay_id: Str, on: Str, predators: Int = 500, predator_id: Int = 0) {
-  last_release_id = who.send(Server.releases.list(bay_id)).map(listed => listed.id).max()
-  seen = Seen.of(Target { bay_id, last_release_id })
-  who.send(Server.releases.record(seen, NewRelease { day: day(on), predator_id, predators }))
-}
 
 test "only the grower records or removes a release, and a worker can see it" {
   play(() => {

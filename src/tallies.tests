@@ -2,34 +2,17 @@
 import calls { Edit }
 import test_tabs { BrowserTab, css }
 import server/scenarios { TestClient, becomes_true, wait }
-import ../share/pooling { day }
 import ../share/reports { Insects }
-import ./bays
 import ./counts
-import ./insects { add_tuta, mites, retire_pest, tuta, whitefly_and_mites }
 import ./main { play }
-import ./progress { table_row }
+import ./progress
 import ./helpers/accounts { grower, worker }
+import ./helpers/counting { report_all }
+import ./helpers/fixtures { add_tuta, bay_1, mites, tuta }
+import ./helpers/screens { table_row, tally_labels }
+import ./helpers/setup { retire_pest }
 
 with scenarios
-
-// The pests are whitefly, mites and Tuta, and the predators Macrolophus and Phytoseiulus.
-pub fn report_all(
-  who: TestClient,
-  bay_id: Str,
-  on: Str,
-  leaves: Int,
-  pests: List<Insects?>,
-  predators: List<Insects?>,
-) {
-  who.send(Server.counts.add(Report { bay_id, day: day(on), leaves, pests, predators }))
-}
-
-// Lists whitefly and mites, and adds a bay.
-pub fn bay_1(boss: TestClient) -> Text {
-  whitefly_and_mites(boss)
-  boss.send(Server.bays.add("Bay 1"))
-}
 
 fn saved_tallies(who: TestClient, bay_id: Str) -> List<(List<Insects?>, List<Insects?>)> {
   counts = copy who.send(Server.progress.history(bay_id, :quarter)).counts
@@ -38,10 +21,6 @@ fn saved_tallies(who: TestClient, bay_id: Str) -> List<(List<Insects?>, List<Ins
 
 fn enter(tab: BrowserTab, tallies: [(Str, Str)]) {
   for (insect, number) in tallies { tab.type("{insect} found", number) }
-}
-
-pub fn tally_labels(tab: BrowserTab) -> List<Text> {
-  tab.texts(css(".together label")).map(label => label.replace(" found", ""))
 }
 
 test "the form has each insect once, and the list tells a blank from a 0" with test_tabs {

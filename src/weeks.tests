@@ -3,13 +3,12 @@ import test_tabs { BrowserTab, css }
 import server/scenarios { TestClient, wait }
 import ../share/limits { Limits }
 import ./bays
-import ./counts { report }
-import ./greenhouse { choose, Settings }
-import ./insects { set_limits }
+import ./greenhouse { Settings }
 import ./main { play }
-import ./progress { first_status, reasons }
-import ./releases { release }
 import ./helpers/accounts { grower, worker }
+import ./helpers/counting { first_status, release, report }
+import ./helpers/screens { badge, reasons }
+import ./helpers/setup { choose, set_limits }
 
 with scenarios
 
@@ -18,12 +17,6 @@ fn north_with(boss: TestClient, found: [(Str, Int, Int, Int)]) -> Text {
   bay_id = boss.send(Server.bays.add("North"))
   for (on, leaves, pests, predators) in found { report(boss, bay_id, on, leaves, pests, predators) }
   bay_id
-}
-
-// The badge on the overview's only card, or on a bay's screen, once the page has caught up.
-fn badge(tab: BrowserTab) -> Text {
-  wait(5s)
-  tab.texts(css("header .badge")).join(", ")
 }
 
 test "clean leaves don't withdraw a recommendation until they fill the week" with test_tabs {

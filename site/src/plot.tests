@@ -1,5 +1,6 @@
 import ../../share/advice
-import ../../share/pooling { day, pool }
+import ../../share/dates { day }
+import ../../share/pooling { pool }
 import ../../share/reports { Sample }
 
 fn week(monday: Str, pests: Int, predators: Int) -> Week {

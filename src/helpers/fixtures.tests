@@ -1,17 +1,54 @@
-// A greenhouse for scenes and screenshots, with a bay in every status on Monday, March 1, 2027.
+// Greenhouses to begin a scene or a screenshot from. Today is Monday, March 1, 2027.
 import server/scenarios { TestClient }
-import ../share/lists { Predator }
-import ../share/pooling { day }
-import ./bays
-import ./counts { report }
-import ./insects { name_first }
-import ./releases { release }
-import ./tallies { report_all }
-import ./helpers/accounts { grower, worker }
+import ../../share/dates { day }
+import ../../share/lists { Predator }
+import ../bays
+import ../insects
+import ./accounts { grower, worker }
+import ./counting { release, report, report_all }
+import ./setup { name_first }
+
+// ## Insects
+
+// The ids of the insects that `whitefly_and_mites` and `add_tuta` list.
+pub const whitefly = 0
+pub const mites = 1
+pub const tuta = 2
+pub const macrolophus = 0
+pub const phytoseiulus = 1
+
+pub fn whitefly_and_mites(boss: TestClient) {
+  name_first(boss, "Whitefly", "Macrolophus")
+  predator = Predator { name: "Phytoseiulus", waiting_days: 7 }
+  _ = boss.send(Server.insects.add_pest("Mites", 5, :new(predator)))
+}
+
+pub fn add_tuta(boss: TestClient) {
+  _ = boss.send(Server.insects.add_pest("Tuta", 2, :listed(macrolophus)))
+}
+
+// ## One bay
+
+// Adds a bay whose pests have gone from 2 to 3 a leaf, with 15 of them to each predator.
+pub fn troubled_bay(boss: TestClient) -> Text {
+  bay_id = boss.send(Server.bays.add("North"))
+  report(boss, bay_id, "2027-02-28", 10, 20, 1)
+  report(boss, bay_id, "2027-03-01", 10, 30, 2)
+  bay_id
+}
+
+// Lists whitefly and mites, and adds a bay.
+pub fn bay_1(boss: TestClient) -> Text {
+  whitefly_and_mites(boss)
+  boss.send(Server.bays.add("Bay 1"))
+}
+
+// ## Full greenhouses
 
 pub data Crew { boss: TestClient, ann: TestClient, bo: TestClient }
 
-// Each pair is the pests and the predators on 50 leaves, in one week after another.
+// This has a bay in every status. Each pair is the pests and the predators on 50 leaves, in one
+// week after another.
 pub fn busy_greenhouse() -> Crew {
   crew = Crew { boss: grower(), ann: worker("Ann"), bo: worker("Bo") }
   name_first(crew.boss, "Whitefly", "Macrolophus")

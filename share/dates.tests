@@ -1,0 +1,4 @@
+// A helper for the tests of the server, the page and share/ alike.
+import time { Date }
+
+pub fn day(text: Str) -> Date { Date.parse(text) else panic("that isn't a date") }
