@@ -1,26 +1,20 @@
 // A correction that's open while the greenhouse changes. Today is Monday, March 1, 2027.
-import calls { Edit, Seen }
+import calls { Seen }
 import test_tabs { BrowserTab, css }
 import server/scenarios { TestClient, kill, start, wait }
 import ../share/dates { day }
 import ../share/lists { Predator }
 import ../share/reports { Report }
 import ./bays
-import ./counts
 import ./greenhouse { Settings }
 import ./insects
 import ./main { play }
-import ./progress
 import ./helpers/accounts { grower, worker }
-import ./helpers/counting { release, report, report_all }
+import ./helpers/counting { correct_count, oldest_count, release, remove_count, report, report_all }
 import ./helpers/fixtures { bay_1, mites }
 import ./helpers/setup { begin_crop, choose, clear_crop, listed, name_first, retire_pest }
 
 with scenarios
-
-fn oldest_report(who: TestClient, bay_id: Str) -> Report {
-  copy (who.send(Server.progress.history(bay_id, :everything)).counts.last() else never).report
-}
 
 test "a correction stays when a pest that was never counted in the bay is retired" with test_tabs {
   play(() => {
@@ -44,7 +38,7 @@ test "a correction stays when a pest that was never counted in the bay is retire
 
     for field in ["Mites found", "Phytoseiulus found"] { tab.type(field, "") }
     tab.click("Save correction")
-    saved = oldest_report(ann, bay_id)
+    saved = copy oldest_count(ann, bay_id).report
     expect (saved.pests, saved.predators, saved.note) == ([200, none], [2, none], "Missed a zero")
     expect not tab.is_visible("Save correction")
   })
@@ -92,7 +86,7 @@ test "a correction outlasts a second pest, a new crop or a 14th week, and never 
     tab.click(button)
     show_all(tab)
     expect tab.count(css("dialog")) == 0
-    saved = oldest_report(ann, bay_id)
+    saved = copy oldest_count(ann, bay_id).report
     expect (saved.pests[0], saved.predators[0]) == (found, 2)
   })
 }
@@ -101,16 +95,16 @@ test "a correction that has left the list still follows its count" with test_tab
   play(() => {
     (boss, ann) = (grower(), worker("Ann"))
     (bay_id, tab) = begin_correction(boss, ann)
-    count = copy (ann.send(Server.progress.history(bay_id, :quarter)).counts.last() else never)
+    count = oldest_count(ann, bay_id)
     begin_crop(boss, bay_id, "2027-03-01")
     elsewhere = Report { ..count.report, leaves: 40 }
-    _ = ann.send(Server.counts.correct(count.id, Edit.of(count.report, elsewhere)))
+    correct_count(ann, count, it => { it.leaves = 40 })
     wait(5s)
     expect (tab.value("Leaves examined"), tab.value("Whitefly found")) == ("40", "200")
     tab.click("Save correction")  // The first press only points out what has changed.
-    expect oldest_report(ann, bay_id) == elsewhere
+    expect oldest_count(ann, bay_id).report == elsewhere
     tab.click("Save correction")
-    expect oldest_report(ann, bay_id) == Report { ..elsewhere, pests: [200] }
+    expect oldest_count(ann, bay_id).report == Report { ..elsewhere, pests: [200] }
   })
 }
 
@@ -118,12 +112,11 @@ test "a correction of a count that has been removed says so" with test_tabs {
   play(() => {
     (boss, ann) = (grower(), worker("Ann"))
     (bay_id, tab) = begin_correction(boss, ann)
-    count = copy (ann.send(Server.progress.history(bay_id, :quarter)).counts.last() else never)
-    boss.send(Server.counts.remove(count.id, Seen.of(count.report)))
+    remove_count(boss, oldest_count(ann, bay_id))
     wait(5s)
     tab.click("Save correction")
     expect tab.is_visible("That count has been removed.")
-    expect oldest_report(ann, bay_id).day == day("2026-12-07")
+    expect oldest_count(ann, bay_id).report.day == day("2026-12-07")
   })
 }
 
@@ -189,6 +182,6 @@ test "only its author opens or closes a correction, whatever else changes" (
       expect tab.count(css("dialog")) == 0
     }
 
-    expect oldest_report(ann, bay_id).pests[0] == if is_saved { 200 } else { 20 }
+    expect oldest_count(ann, bay_id).report.pests[0] == if is_saved { 200 } else { 20 }
   })
 }

@@ -6,9 +6,8 @@ import ../share/dates { day }
 import ../share/limits { Limits }
 import ./greenhouse { Settings }
 import ./main { play }
-import ./progress
 import ./helpers/accounts { grower, worker }
-import ./helpers/counting { first_status, report }
+import ./helpers/counting { correct_count, first_status, latest_count, remove_count, report }
 import ./helpers/fixtures { troubled_bay }
 import ./helpers/screens { table_row }
 import ./helpers/setup { choose, retire, set_limits }
@@ -373,17 +372,6 @@ test "however a form was left, it warns exactly if its day isn't today" with tes
 
 // ## Correcting and removing
 
-fn latest_count(client: TestClient, bay_id: Str) -> ListedCount {
-  copy client.send(Server.progress.history(bay_id, :quarter)).counts[0]
-}
-
-fn correct_pests(who: TestClient, count: ListedCount, pests: Int) {
-  _ = who.send(Server.counts.correct(count.id, Edit.of(count.report, Report {
-    ..count.report,
-    pests: [pests],
-  })))
-}
-
 test "a count's author can correct and remove it, a grower can remove it, and that's all" {
   play(() => {
     (boss, ann, bo) = (grower(), worker("ann"), worker("bo"))
@@ -396,9 +384,10 @@ test "a count's author can correct and remove it, a grower can remove it, and th
       report(ann, bay_id, "2027-03-01", 10, 4, 1)
       count = latest_count(who, bay_id)
       expect (count.may_correct, count.may_remove) == (may_correct, may_remove)
-      expect may_correct != (correct_pests(who, count, 5) fails e and e.kind is :forbidden)
-      removing = Server.counts.remove(count.id, Seen.of(latest_count(who, bay_id).report))
-      expect may_remove != (who.send(removing) fails e and e.kind is :forbidden)
+      expect may_correct
+        != (correct_count(who, count, it => { it.pests = [5] }) fails e and e.kind is :forbidden)
+      current = latest_count(who, bay_id)
+      expect may_remove != (remove_count(who, current) fails e and e.kind is :forbidden)
     }
 
     expect pooled(ann) == (10, 4, 1)
@@ -411,14 +400,15 @@ test "a count isn't overwritten or removed from a screen that's out of date" {
     bay_id = boss.send(Server.bays.add("North"))
     report(ann, bay_id, "2027-03-01", 10, 400, 1)
     as_it_was = latest_count(boss, bay_id)
-    correct_pests(ann, as_it_was, 40)
-    expect correct_pests(ann, as_it_was, 4) fails e and e.code == "changed_elsewhere"
-    expect boss.send(Server.counts.remove(as_it_was.id, Seen.of(as_it_was.report))) fails e
+    correct_count(ann, as_it_was, it => { it.pests = [40] })
+    expect correct_count(ann, as_it_was, it => { it.pests = [4] }) fails e
       and e.code == "changed_elsewhere"
+    expect remove_count(boss, as_it_was) fails e and e.code == "changed_elsewhere"
 
     current = latest_count(ann, bay_id)
-    boss.send(Server.counts.remove(current.id, Seen.of(current.report)))
-    expect correct_pests(ann, current, 4) fails e and e.message == "That count has been removed."
+    remove_count(boss, current)
+    expect correct_count(ann, current, it => { it.pests = [4] }) fails e
+      and e.message == "That count has been removed."
   })
 }
 
@@ -448,7 +438,7 @@ test "a count that has become over a year old can still be corrected" {
     bay_id = boss.send(Server.bays.add("North"))
     report(boss, bay_id, "2026-02-28", 10, 400, 1)
     wait(24h)
-    correct_pests(boss, latest_count(boss, bay_id), 40)
+    correct_count(boss, latest_count(boss, bay_id), it => { it.pests = [40] })
     expect latest_count(boss, bay_id).report.pests == [40]
   })
 }
@@ -463,12 +453,11 @@ test "a correction can't reach the future or a retired bay" {
       Report { ..count.report, day: day("2027-03-02") },
       Report { ..count.report, bay_id: south },
     )
-    expect boss.send(Server.counts.correct(count.id, Edit.of(count.report, moved))) fails e
-      and e.kind is :invalid
+    expect correct_count(boss, count, it => { it = moved }) fails e and e.kind is :invalid
 
     retire(boss, north)
     expect not latest_count(boss, north).may_correct
-    expect correct_pests(boss, count, 4) fails e and e.kind is :forbidden
+    expect correct_count(boss, count, it => { it.pests = [4] }) fails e and e.kind is :forbidden
   })
 }
 

@@ -2,13 +2,14 @@
 import test_tabs { BrowserTab, css }
 import server/scenarios { TestClient, kill, start, wait }
 import ../share/dates { day }
-import ../share/reports { Report }
 import ./bays
 import ./counts
 import ./main { play }
 import ./progress
 import ./helpers/accounts { grower, invited, worker }
-import ./helpers/counting { first_status, release, report, report_all }
+import ./helpers/counting {
+  correct_count, first_status, history_of, release, remove_count, report, report_all,
+}
 import ./helpers/fixtures { bay_1, mites }
 import ./helpers/screens { badge, reasons, table_row }
 import ./helpers/setup { began, begin_crop, clear_crop, listed, name_first, retire, retire_pest }
@@ -154,14 +155,14 @@ test "a count on the crop's Monday is part of it, and one on the Sunday before i
     expect badge(tab) == "Turning the corner"
     expect reasons(tab, "North")[0] == "Whitefly fell from 0.80 to 0.60 per leaf."
 
-    count = copy boss.send(Server.progress.history(bay_id, :quarter)).counts[1]
-    moved = Report { ..count.report, day: day("2027-02-21") }
-    _ = boss.send(Server.counts.correct(count.id, Edit.of(count.report, moved)))
+    count = copy history_of(boss, bay_id).counts[1]
+    correct_count(boss, count, it => { it.day = day("2027-02-21") })
     expect badge(tab) == "Under control"
     before = boss.send(Server.progress.overview())
     report(boss, bay_id, "2027-02-20", 50, 500, 0)
     expect boss.send(Server.progress.overview()) == before
-    boss.send(Server.counts.remove(count.id, Seen.of(moved)))
+    moved = history_of(boss, bay_id, :everything).counts.first_where(it => it.id == count.id)
+    remove_count(boss, moved else never)
     expect boss.send(Server.progress.overview()) == before
   })
 }

@@ -2,14 +2,13 @@ import tasks
 import test_tabs { css, open_tab }
 import server/scenarios { TestClient, anonymous, checkpoint, kill, start, wait }
 import ./main { play }
-import ./progress
 import ./reset
 import ./roles { Role }
 import ./helpers/accounts {
   change_own_name, everyones_names, follow_link, grower, id_of, invited, mailed_code, seen_as,
   send_invitation, signed_in, worker,
 }
-import ./helpers/counting { release }
+import ./helpers/counting { history_of, release }
 import ./helpers/fixtures { troubled_bay }
 
 test "a grower invites another, demotes them, and disables them" with scenarios, test_tabs {
@@ -110,7 +109,7 @@ test "someone who has left keeps their counts and releases, with their name" wit
     seen = Seen.of(Standing { role: :grower, is_disabled: true })
     expect boss.send(Server.people.withdraw(di_id, seen)) fails e and e.code == "in_use"
 
-    history = boss.send(Server.progress.history(bay_id, :quarter))
+    history = history_of(boss, bay_id)
     expect history.counts.map(count => count.author) == ["di", "di"]
     expect history.bay.status is :waiting
   })

@@ -1,15 +1,14 @@
 // Bays with several pests. Today is Monday, March 1, 2027. Whitefly has a ratio of 10, and is eaten
 // by Macrolophus, which has a wait of 14 days. Mites have 5, and Phytoseiulus has 7 days.
-import calls { Edit }
 import test_tabs { BrowserTab, css }
 import server/scenarios { TestClient, wait }
 import ../share/advice { Status }
-import ../share/reports { Insects, Report }
-import ./counts
+import ../share/reports { Insects }
 import ./main { play }
-import ./progress { BayProgress }
 import ./helpers/accounts { grower, worker }
-import ./helpers/counting { release, report_all }
+import ./helpers/counting {
+  correct_count, first_bay, first_status, history_of, latest_count, release, report_all,
+}
 import ./helpers/fixtures { add_tuta, bay_1, macrolophus, mites, phytoseiulus, tuta, whitefly }
 import ./helpers/screens { reasons, table_row, tally_labels }
 import ./helpers/setup { begin_crop, edit_pest, retire, retire_pest }
@@ -34,8 +33,6 @@ fn both_rising(boss: TestClient) -> Text {
   bay_id
 }
 
-fn first_bay(who: TestClient) -> BayProgress { copy who.send(Server.progress.overview()).bays[0] }
-
 // The bay's status, and then each pest's.
 fn statuses(who: TestClient) -> (Status, List<Status>) {
   bay = first_bay(who)
@@ -44,15 +41,8 @@ fn statuses(who: TestClient) -> (Status, List<Status>) {
 
 // Each week's leaves, pests and predators.
 fn weeks_of(who: TestClient, bay_id: Str, pest_id: Int) -> List<(Int, Int, Int)> {
-  pest = copy who.send(Server.progress.history(bay_id, :quarter)).bay.pests[pest_id]
+  pest = copy history_of(who, bay_id).bay.pests[pest_id]
   pest.trail.weeks.map(week => (week.leaves, week.pests, week.predators))
-}
-
-fn correct_latest(who: TestClient, bay_id: Str, change: fn(edit Report)) {
-  count = copy who.send(Server.progress.history(bay_id, :quarter)).counts[0]
-  var report = copy count.report
-  change(edit report)
-  _ = who.send(Server.counts.correct(count.id, Edit.of(count.report, report)))
 }
 
 test "a pest that's falling doesn't hide one that's rising, and each has its own ratio" {
@@ -77,11 +67,11 @@ test "a release starts only its own predator's wait" {
       predator_id: each(macrolophus, phytoseiulus),
     ) fails e and e.kind is :forbidden
     release(boss, bay_id, "2027-03-01", predator_id: macrolophus)
-    expect first_bay(boss).status == :needs_release
+    expect first_status(boss) == :needs_release
     release(boss, bay_id, "2027-02-23", predator_id: phytoseiulus)
-    expect first_bay(boss).status == :waiting and first_bay(boss).recommended.is_empty()
+    expect first_status(boss) == :waiting and first_bay(boss).recommended.is_empty()
     wait(24h)
-    expect first_bay(boss).status == :needs_release
+    expect first_status(boss) == :needs_release
   })
 }
 
@@ -96,7 +86,10 @@ test "a pest's week has just the counts that looked for it" {
     expect weeks_of(boss, bay_id, mites) == [(20, 20, 2), (10, 30, 2)]
     expect statuses(boss) == (:needs_release, [:under_control, :needs_release])
 
-    correct_latest(bo, bay_id, report => { (report.pests, report.predators) = ([9, 0], [3, 0]) })
+    correct_count(bo, latest_count(bo, bay_id), it => {
+      (it.pests, it.predators) = ([9, 0], [3, 0])
+    })
+
     expect weeks_of(boss, bay_id, mites) == [(20, 20, 2), (100, 30, 2)]
     expect statuses(boss) == (:watch, [:under_control, :watch])
   })
@@ -125,11 +118,11 @@ test "a bay isn't winning until every pest in use has been counted in full" {
     report_all(boss, bay_id, "2027-03-01", 6, [none, 0], [none, 0])
     expect statuses(boss) == (:needs_count, [:under_control, :needs_count])
     report_all(boss, bay_id, "2027-03-01", 4, [none, 0], [none, 0])
-    expect first_bay(boss).status == :under_control
+    expect first_status(boss) == :under_control
     add_tuta(boss)
-    expect first_bay(boss).status == :needs_count
+    expect first_status(boss) == :needs_count
     retire_pest(boss, tuta)
-    expect first_bay(boss).status == :under_control
+    expect first_status(boss) == :under_control
   })
 }
 
@@ -139,13 +132,13 @@ test "a retired pest has no say, and has its history when it's brought back" {
     bay_id = mites_rising(boss)
     retire_pest(boss, mites)
     expect statuses(boss) == (:turning, [:turning])
-    history = boss.send(Server.progress.history(bay_id, :quarter))
+    history = history_of(boss, bay_id)
     expect history.bay.status == :turning and history.bay.recommended.is_empty()
     expect weeks_of(boss, bay_id, mites) == [(50, 10, 4), (50, 60, 5)]
 
-    correct_latest(boss, bay_id, report => { report.pests[whitefly] = 41 })
+    correct_count(boss, latest_count(boss, bay_id), it => { it.pests[whitefly] = 41 })
     retire_pest(boss, mites, is_retired: false)
-    expect first_bay(boss).status == :needs_release
+    expect first_status(boss) == :needs_release
     expect weeks_of(boss, bay_id, mites) == [(50, 10, 4), (50, 60, 5)]
   })
 }
@@ -162,7 +155,7 @@ test "a pest is advised on its own weeks, however many later ones lack it" {
     }
 
     expect statuses(boss) == (:needs_release, [:under_control, :needs_release])
-    expect boss.send(Server.progress.history(bay_id, :quarter)).counts.size == 13 + 2
+    expect history_of(boss, bay_id).counts.size == 13 + 2
   })
 }
 

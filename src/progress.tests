@@ -4,7 +4,7 @@ import ../share/dates { day }
 import ../share/limits { Limits }
 import ./main { play }
 import ./helpers/accounts { grower, worker }
-import ./helpers/counting { first_status, release, report }
+import ./helpers/counting { first_status, history_of, release, report }
 import ./helpers/fixtures { busy_greenhouse, troubled_bay }
 import ./helpers/screens { reasons, table_row }
 import ./helpers/setup { retire, set_limits }
@@ -67,7 +67,7 @@ test "a bay's counts are listed by their day, and then by when they were reporte
       report(boss, bay_id, on, i + 1, 0, 0)
     }
 
-    history = boss.send(Server.progress.history(bay_id, :quarter))
+    history = history_of(boss, bay_id)
     expect history.counts.map(count => count.report.leaves) == [2, 4, 1, 3, 5]
   })
 }

@@ -1,13 +1,10 @@
 // Counts of several insects. Today is Monday, March 1, 2027.
-import calls { Edit }
 import test_tabs { BrowserTab, css }
 import server/scenarios { TestClient, becomes_true, wait }
 import ../share/reports { Insects }
-import ./counts
 import ./main { play }
-import ./progress
 import ./helpers/accounts { grower, worker }
-import ./helpers/counting { report_all }
+import ./helpers/counting { correct_count, history_of, report_all }
 import ./helpers/fixtures { add_tuta, bay_1, mites, tuta }
 import ./helpers/screens { table_row, tally_labels }
 import ./helpers/setup { retire_pest }
@@ -15,7 +12,7 @@ import ./helpers/setup { retire_pest }
 with scenarios
 
 fn saved_tallies(who: TestClient, bay_id: Str) -> List<(List<Insects?>, List<Insects?>)> {
-  counts = copy who.send(Server.progress.history(bay_id, :quarter)).counts
+  counts = copy history_of(who, bay_id).counts
   counts.map(count => (count.report.pests, count.report.predators))
 }
 
@@ -230,7 +227,7 @@ test "a correction keeps a retired pest's figures" with test_tabs {
     tab.click("Save correction")
     expect table_row(tab, 1)[2..7] == ["50", "41", "20", "1,060", "5"]
 
-    [count] = boss.send(Server.progress.history(bay_id, :quarter)).counts else never
+    [count] = history_of(boss, bay_id).counts else never
     (changed, refusal) = each(
       (
         Report { ..count.report, pests: [41], predators: [20] },
@@ -241,7 +238,6 @@ test "a correction keeps a retired pest's figures" with test_tabs {
         "Phytoseiulus is no longer in use, so leave it at 5.",
       ),
     )
-    expect boss.send(Server.counts.correct(count.id, Edit.of(count.report, changed))) fails e
-      and e.message == refusal
+    expect correct_count(boss, count, it => { it = changed }) fails e and e.message == refusal
   })
 }

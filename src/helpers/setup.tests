@@ -10,7 +10,7 @@ import ../bays { ListedBay }
 import ../crops
 import ../greenhouse { Settings }
 import ../insects { PestDetails }
-import ../progress
+import ./counting { history_of }
 
 // ## Bays and their crops
 
@@ -22,9 +22,7 @@ pub fn retire(boss: TestClient, id: Str) {
   boss.send(Server.bays.set_retired(Seen.of(listed(boss, id)), true))
 }
 
-pub fn began(who: TestClient, bay_id: Str) -> Date? {
-  who.send(Server.progress.history(bay_id, :quarter)).crop_began
-}
+pub fn began(who: TestClient, bay_id: Str) -> Date? { history_of(who, bay_id).crop_began }
 
 pub fn begin_crop(who: TestClient, bay_id: Str, on: Str) {
   _ = who.send(Server.crops.begin(bay_id, Edit.of(began(who, bay_id), some(day(on)))))
