@@ -1,9 +1,7 @@
 // A correction that's open while the greenhouse changes. Today is Monday, March 1, 2027.
-import calls { Seen }
 import test_tabs { BrowserTab, css }
 import server/scenarios { TestClient, kill, start, wait }
 import ../share/dates { day }
-import ../share/lists { Predator }
 import ../share/reports { Report }
 import ./bays
 import ./greenhouse { Settings }
@@ -11,8 +9,9 @@ import ./insects
 import ./main { play }
 import ./helpers/accounts { grower, worker }
 import ./helpers/counting { correct_count, oldest_count, release, remove_count, report, report_all }
-import ./helpers/fixtures { bay_1, mites }
-import ./helpers/setup { begin_crop, choose, clear_crop, listed, name_first, retire_pest }
+import ./helpers/fixtures { add_mites, bay_1, mites, name_whitefly }
+import ./helpers/screens { pest_tab }
+import ./helpers/setup { begin_crop, choose, clear_crop, retire, retire_pest }
 
 with scenarios
 
@@ -47,7 +46,7 @@ test "a correction stays when a pest that was never counted in the bay is retire
 // Whitefly is the only pest, and Ann has counted North on each of the last 13 Mondays. Returns its
 // id, and her screen, on which she has changed the first count's 20 to 200.
 fn begin_correction(boss: TestClient, ann: TestClient) -> (Text, BrowserTab) {
-  name_first(boss, "Whitefly", "Macrolophus")
+  name_whitefly(boss)
   bay_id = boss.send(Server.bays.add("North"))
   for week in 0..13 {
     report(ann, bay_id, "{day("2026-11-30").plus_days(7 * week) else never}", 50, 20, 2)
@@ -61,8 +60,7 @@ fn begin_correction(boss: TestClient, ann: TestClient) -> (Text, BrowserTab) {
 
 // A new pest is the most urgent, so the screen may have turned to its empty chart.
 fn show_all(tab: BrowserTab) {
-  whitefly = css(".pest-label > span", text: "Whitefly")
-  if tab.count(whitefly) == 1 { tab.click(whitefly) }
+  if tab.count(pest_tab("Whitefly")) == 1 { tab.click(pest_tab("Whitefly")) }
   tab.click("All")
 }
 
@@ -72,10 +70,7 @@ test "a correction outlasts a second pest, a new crop or a 14th week, and never 
     (boss, ann) = (grower(), worker("Ann"))
     (bay_id, tab) = begin_correction(boss, ann)
     match each("pest", "crop", "count") {
-      "pest" => {
-        predator = Predator { name: "Phytoseiulus", waiting_days: 7 }
-        _ = boss.send(Server.insects.add_pest("Mites", 5, :new(predator)))
-      }
+      "pest" => add_mites(boss)
       "crop" => begin_crop(boss, bay_id, "2027-03-01")
       else => report(boss, bay_id, "2027-03-01", 50, 20, 2)
     }
@@ -148,7 +143,7 @@ fn make(boss: TestClient, bay_id: Str, change: Change) {
     :release => release(boss, bay_id, "2027-03-01")
     :raise_minimum => choose(boss, Settings { min_leaves: 100 })
     :retire_and_bring_back_bay => for is_retired in [true, false] {
-      boss.send(Server.bays.set_retired(Seen.of(listed(boss, bay_id)), is_retired))
+      retire(boss, bay_id, is_retired)
       wait(5s)
     }
     :restart => {

@@ -1,4 +1,4 @@
-// Bays that have been replanted. Today is Monday, March 1, 2027, and every count is on 50 leaves.
+// Bays that have been replanted. Today is Monday, March 1, 2027, and a week needs 10 leaves.
 import test_tabs { BrowserTab, css }
 import server/scenarios { TestClient, kill, start, wait }
 import ../share/dates { day }
@@ -10,9 +10,9 @@ import ./helpers/accounts { grower, invited, worker }
 import ./helpers/counting {
   correct_count, first_status, history_of, release, remove_count, report, report_all,
 }
-import ./helpers/fixtures { bay_1, mites }
-import ./helpers/screens { badge, reasons, table_row }
-import ./helpers/setup { began, begin_crop, clear_crop, listed, name_first, retire, retire_pest }
+import ./helpers/fixtures { bay_1, mites, name_whitefly, north_with }
+import ./helpers/screens { badge, first_column, reasons, table_row }
+import ./helpers/setup { began, begin_crop, clear_crop, retire, retire_pest }
 
 with scenarios
 
@@ -80,7 +80,7 @@ test "the date outlasts a restart, a new name, and retiring the bay and bringing
     start([])
     _ = boss.send(Server.bays.rename(bay_id, Edit.of("North", "Nursery")))
     retire(boss, bay_id)
-    boss.send(Server.bays.set_retired(Seen.of(listed(boss, bay_id)), false))
+    retire(boss, bay_id, is_retired: false)
     expect began(boss, bay_id) == day("2027-02-22") and began(boss, other_id) is none
   })
 }
@@ -101,18 +101,11 @@ test "a date isn't changed or cleared from a screen that's out of date" {
 
 // ## The advice
 
-// Adds a bay called North. Each count is its day, its whitefly and their predators.
-fn north_with(boss: TestClient, found: [(Str, Int, Int)]) -> Text {
-  name_first(boss, "Whitefly", "Macrolophus")
-  bay_id = boss.send(Server.bays.add("North"))
-  for (on, pests, predators) in found { report(boss, bay_id, on, 50, pests, predators) }
-  bay_id
-}
-
 test "young plants aren't compared with the crop that was pulled out" with test_tabs {
   play(() => {
     boss = grower()
-    bay_id = north_with(boss, [("2026-08-03", 900, 100), ("2027-03-01", 200, 20)])
+    name_whitefly(boss)
+    bay_id = north_with(boss, [("2026-08-03", 50, 900, 100), ("2027-03-01", 50, 200, 20)])
     tab = worker("Ann").open_tab("/")
     expect badge(tab) == "Turning the corner"
     begin_crop(boss, bay_id, "2027-02-24")
@@ -130,7 +123,8 @@ test "young plants aren't compared with the crop that was pulled out" with test_
 test "a crop that ended badly doesn't keep asking for a release" with test_tabs {
   play(() => {
     boss = grower()
-    bay_id = north_with(boss, [("2027-02-08", 20, 1), ("2027-02-15", 60, 2)])
+    name_whitefly(boss)
+    bay_id = north_with(boss, [("2027-02-08", 50, 20, 1), ("2027-02-15", 50, 60, 2)])
     tab = boss.open_tab("/")
     expect badge(tab) == "Release recommended"
     begin_crop(boss, bay_id, "2027-02-22")
@@ -149,7 +143,10 @@ test "a count on the crop's Monday is part of it, and one on the Sunday before i
     with test_tabs {
   play(() => {
     boss = grower()
-    bay_id = north_with(boss, [("2027-02-21", 10, 5), ("2027-02-22", 40, 5), ("2027-03-01", 30, 5)])
+    name_whitefly(boss)
+    bay_id = north_with(boss, [
+      ("2027-02-21", 50, 10, 5), ("2027-02-22", 50, 40, 5), ("2027-03-01", 50, 30, 5),
+    ])
     begin_crop(boss, bay_id, "2027-02-28")
     tab = boss.open_tab("/")
     expect badge(tab) == "Turning the corner"
@@ -188,7 +185,7 @@ test "every pest starts afresh, and only in that bay" {
 test "a thin week in a new crop doesn't fall back on the old crop's full ones" {
   play(() => {
     boss = grower()
-    bay_id = north_with(boss, [("2027-02-15", 40, 10), ("2027-02-22", 20, 10)])
+    bay_id = north_with(boss, [("2027-02-15", 50, 40, 10), ("2027-02-22", 50, 20, 10)])
     report(boss, bay_id, "2027-03-01", 3, 0, 0)
     expect first_status(boss) == :turning
     round = boss.send(Server.counts.round())
@@ -203,7 +200,8 @@ test "the reasons leave out an earlier crop's release once its wait ends, but th
     with test_tabs {
   play(() => {
     boss = grower()
-    bay_id = north_with(boss, [("2027-03-01", 90, 2)])
+    name_whitefly(boss)
+    bay_id = north_with(boss, [("2027-03-01", 50, 90, 2)])
     release(boss, bay_id, "2027-02-15")
     begin_crop(boss, bay_id, "2027-02-22")
     (overview, screen) = (boss.open_tab("/"), boss.open_tab("/bays/{bay_id}"))
@@ -238,8 +236,11 @@ test "a wait from before the crop is owned up to until it ends, whatever the sta
     with test_tabs {
   play(() => {
     boss = grower()
-    (found, status) =
-      each(([("2027-03-01", 60, 2)], "One to watch"), ([("2027-03-01", 5, 5)], "Under control"))
+    name_whitefly(boss)
+    (found, status) = each(
+      ([("2027-03-01", 50, 60, 2)], "One to watch"),
+      ([("2027-03-01", 50, 5, 5)], "Under control"),
+    )
     bay_id = north_with(boss, found)
     release(boss, bay_id, "2027-02-27")
     begin_crop(boss, bay_id, "2027-03-01")
@@ -259,6 +260,7 @@ test "a wait from before the crop is owned up to until it ends, whatever the sta
 test "a new crop that hasn't been counted shows a wait that's running" with test_tabs {
   play(() => {
     boss = grower()
+    name_whitefly(boss)
     bay_id = north_with(boss, [])
     release(boss, bay_id, "2027-02-27")
     begin_crop(boss, bay_id, "2027-03-01")
@@ -272,7 +274,8 @@ test "a new crop that hasn't been counted shows a wait that's running" with test
 test "a new crop doesn't get a release recommended during an earlier one's wait" with test_tabs {
   play(() => {
     boss = grower()
-    bay_id = north_with(boss, [("2027-02-22", 60, 2), ("2027-03-01", 90, 2)])
+    name_whitefly(boss)
+    bay_id = north_with(boss, [("2027-02-22", 50, 60, 2), ("2027-03-01", 50, 90, 2)])
     release(boss, bay_id, "2027-02-16")
     begin_crop(boss, bay_id, "2027-02-22")
     tab = boss.open_tab("/")
@@ -290,13 +293,11 @@ test "a new crop doesn't get a release recommended during an earlier one's wait"
 
 // ## A bay's own screen
 
-// The first cell of each row in the table that's showing.
-fn first_column(tab: BrowserTab) -> List<Text> { tab.texts(css("tbody td:first-child")) }
-
 test "only All goes back past the crop's beginning, and its path has a gap there" with test_tabs {
   play(() => {
     boss = grower()
-    bay_id = north_with(boss, [("2027-02-08", 20, 1), ("2027-02-15", 60, 2)])
+    name_whitefly(boss)
+    bay_id = north_with(boss, [("2027-02-08", 50, 20, 1), ("2027-02-15", 50, 60, 2)])
     release(boss, bay_id, "2026-11-02")
     begin_crop(boss, bay_id, "2027-02-22")
     tab = boss.open_tab("/bays/{bay_id}")
@@ -334,7 +335,8 @@ test "only All goes back past the crop's beginning, and its path has a gap there
 test "an earlier crop's count is corrected from All" with test_tabs {
   play(() => {
     boss = grower()
-    bay_id = north_with(boss, [("2027-02-15", 60, 2)])
+    name_whitefly(boss)
+    bay_id = north_with(boss, [("2027-02-15", 50, 60, 2)])
     begin_crop(boss, bay_id, "2027-02-22")
     tab = boss.open_tab("/bays/{bay_id}?span=everything&show=counts")
     tab.click("Correct Grower's count of Feb 15")
@@ -368,7 +370,7 @@ fn crop_line(tab: BrowserTab) -> List<Text> {
 test "the grower sets, changes and clears the date, and a worker sees its Monday" with test_tabs {
   play(() => {
     boss = grower()
-    bay_id = north_with(boss, [("2026-08-03", 900, 100), ("2027-03-01", 200, 20)])
+    bay_id = north_with(boss, [("2026-08-03", 50, 900, 100), ("2027-03-01", 50, 200, 20)])
     (tab, anns) = (boss.open_tab("/bays/{bay_id}"), worker("Ann").open_tab("/bays/{bay_id}"))
     expect crop_line(anns).is_empty()
     tab.click("Say when this crop began")

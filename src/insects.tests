@@ -5,16 +5,16 @@ import ../share/limits { Limits }
 import ./main { play }
 import ./helpers/accounts { grower, worker }
 import ./helpers/fixtures {
-  add_tuta, macrolophus, mites, phytoseiulus, whitefly, whitefly_and_mites,
+  add_tuta, macrolophus, mites, name_whitefly, phytoseiulus, whitefly, whitefly_and_mites,
 }
-import ./helpers/setup { edit_pest, edit_predator, name_first, retire_pest, set_limits }
+import ./helpers/setup { edit_pest, edit_predator, retire_pest, set_limits }
 
 with scenarios
 
 test "the grower adds pests, with a new predator or a shared one, and retires them" with test_tabs {
   play(() => {
     boss = grower()
-    name_first(boss, "Whitefly", "Macrolophus")
+    name_whitefly(boss)
     tab = boss.open_tab("/settings")
     for (name, ratio, predator) in [
       (" Mites", "5", "A new predator…"), ("Tuta", "2", "Macrolophus"),

@@ -10,7 +10,7 @@ import ./helpers/counting {
   correct_count, first_bay, first_status, history_of, latest_count, release, report_all,
 }
 import ./helpers/fixtures { add_tuta, bay_1, macrolophus, mites, phytoseiulus, tuta, whitefly }
-import ./helpers/screens { reasons, table_row, tally_labels }
+import ./helpers/screens { pest_tab, reasons, table_row, tally_labels }
 import ./helpers/setup { begin_crop, edit_pest, retire, retire_pest }
 
 with scenarios
@@ -368,8 +368,6 @@ test "a card says all that each pest's own tab does about counting it, and no mo
 
 // ## A bay's own screen
 
-fn choose_pest(tab: BrowserTab, name: Str) { tab.click(css(".pest-label > span", text: name)) }
-
 test "a bay's screen opens on the most urgent pest, and offers the others" with test_tabs {
   play(() => {
     boss = grower()
@@ -386,7 +384,7 @@ test "a bay's screen opens on the most urgent pest, and offers the others" with 
     expect table_row(tab, 1) == ["Mar 1, 2027", "50", "60", "5", "1.20", "0.10", "12"]
     expect tab.count(css(".chart .released")) == 0
 
-    choose_pest(tab, "Whitefly")
+    tab.click(pest_tab("Whitefly"))
     if each(false, true) { tab.reload() }
     expect tab.texts(css("header .badge")) == ["Release recommended"]
     expect tab.texts(css("dt"))
@@ -432,7 +430,7 @@ test "a retired pest's weeks can still be seen, but it isn't counted" with test_
     tab = boss.open_tab("/bays/{bay_id}")
     expect tab.texts(css("header .badge")) == ["Turning the corner"]
     expect tab.texts(css(".pest-label")) == ["Whitefly Turning the corner", "Mites Retired"]
-    choose_pest(tab, "Mites")
+    tab.click(pest_tab("Mites"))
     expect tab.is_visible("This pest is retired, so it gets no advice. Its history is kept.")
     expect tab.count(css(".dot")) == 2 and tab.texts(css(".answer")).is_empty()
     expect table_row(tab, 2)[..4] == ["Feb 22, 2027", "50", "10", "4"]

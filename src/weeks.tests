@@ -1,23 +1,17 @@
 // How thin weeks and old counts bear on the advice. Today is Monday, March 1, 2027.
 import test_tabs { BrowserTab, css }
-import server/scenarios { TestClient, wait }
+import server/scenarios { wait }
 import ../share/limits { Limits }
 import ./bays
 import ./greenhouse { Settings }
 import ./main { play }
 import ./helpers/accounts { grower, worker }
 import ./helpers/counting { first_status, release, report }
+import ./helpers/fixtures { north_with }
 import ./helpers/screens { badge, reasons }
 import ./helpers/setup { choose, set_limits }
 
 with scenarios
-
-// Adds a bay called North. Each count is its day, leaves, pests and predators.
-fn north_with(boss: TestClient, found: [(Str, Int, Int, Int)]) -> Text {
-  bay_id = boss.send(Server.bays.add("North"))
-  for (on, leaves, pests, predators) in found { report(boss, bay_id, on, leaves, pests, predators) }
-  bay_id
-}
 
 test "clean leaves don't withdraw a recommendation until they fill the week" with test_tabs {
   play(() => {

@@ -18,7 +18,14 @@ pub const macrolophus = 0
 pub const phytoseiulus = 1
 
 pub fn whitefly_and_mites(boss: TestClient) {
-  name_first(boss, "Whitefly", "Macrolophus")
+  name_whitefly(boss)
+  add_mites(boss)
+}
+
+// The first pest keeps its ratio of 10, and its predator its wait of 14 days.
+pub fn name_whitefly(boss: TestClient) { name_first(boss, "Whitefly", "Macrolophus") }
+
+pub fn add_mites(boss: TestClient) {
   predator = Predator { name: "Phytoseiulus", waiting_days: 7 }
   _ = boss.send(Server.insects.add_pest("Mites", 5, :new(predator)))
 }
@@ -29,12 +36,16 @@ pub fn add_tuta(boss: TestClient) {
 
 // ## One bay
 
+// Adds a bay called North. Each count is its day, leaves, pests and predators.
+pub fn north_with(boss: TestClient, found: [(Str, Int, Int, Int)]) -> Text {
+  bay_id = boss.send(Server.bays.add("North"))
+  for (on, leaves, pests, predators) in found { report(boss, bay_id, on, leaves, pests, predators) }
+  bay_id
+}
+
 // Adds a bay whose pests have gone from 2 to 3 a leaf, with 15 of them to each predator.
 pub fn troubled_bay(boss: TestClient) -> Text {
-  bay_id = boss.send(Server.bays.add("North"))
-  report(boss, bay_id, "2027-02-28", 10, 20, 1)
-  report(boss, bay_id, "2027-03-01", 10, 30, 2)
-  bay_id
+  north_with(boss, [("2027-02-28", 10, 20, 1), ("2027-03-01", 10, 30, 2)])
 }
 
 // Lists whitefly and mites, and adds a bay.
@@ -51,7 +62,7 @@ pub data Crew { boss: TestClient, ann: TestClient, bo: TestClient }
 // week after another.
 pub fn busy_greenhouse() -> Crew {
   crew = Crew { boss: grower(), ann: worker("Ann"), bo: worker("Bo") }
-  name_first(crew.boss, "Whitefly", "Macrolophus")
+  name_whitefly(crew.boss)
 
   turning =
     crew.add_bay("Bay 1", [(20, 1), (45, 2), (90, 4), (150, 9), (180, 16), (160, 24), (110, 29)])

@@ -13,6 +13,12 @@ pub fn reasons(tab: BrowserTab, bay: Str) -> List<Text> {
   tab.texts(css("article[aria-label='{bay}'] .reasons li"))
 }
 
+// A pest's tab on a bay's screen.
+pub fn pest_tab(name: Str) -> Text { css(".pest-label > span", text: name) }
+
+// The first cell of each row in the table that's showing.
+pub fn first_column(tab: BrowserTab) -> List<Text> { tab.texts(css("tbody td:first-child")) }
+
 // The text of each cell in one row of the table that's showing. The first row is 1.
 pub fn table_row(tab: BrowserTab, number: Int) -> List<Text> {
   tab.texts(css("tbody tr:nth-of-type({number}) td"))

@@ -18,8 +18,8 @@ pub fn listed(client: TestClient, id: Str) -> ListedBay {
   copy (client.send(Server.bays.list()).first_where(bay => bay.id == id) else panic("not listed"))
 }
 
-pub fn retire(boss: TestClient, id: Str) {
-  boss.send(Server.bays.set_retired(Seen.of(listed(boss, id)), true))
+pub fn retire(boss: TestClient, id: Str, is_retired: Bool = true) {
+  boss.send(Server.bays.set_retired(Seen.of(listed(boss, id)), is_retired))
 }
 
 pub fn began(who: TestClient, bay_id: Str) -> Date? { history_of(who, bay_id).crop_began }
