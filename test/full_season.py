@@ -3,20 +3,16 @@
 move and remove them while the grower changes the releases, the bays, their crops, the pests and the
 limits. After each round of that, it compares the replies with a plain model that shares none of the
 server's code."""
-import json
-import os
 import random
 import re
-import subprocess
-import time
 from collections import Counter
 from concurrent.futures import ThreadPoolExecutor
 from datetime import date, datetime, timedelta, timezone
 from fractions import Fraction
 from pathlib import Path
-from urllib.error import HTTPError
-from urllib.request import HTTPCookieProcessor, ProxyHandler, Request, build_opener
 from uuid import uuid4
+
+from client import PASSWORD, Person, Refused, start_server, stop_server, wait_for
 
 BAYS, WEEKS, COUNTS_PER_WEEK = 40, 52, 3
 # Each round has its own minimum of leaves, and each insect takes its turn at these limits.
@@ -26,7 +22,7 @@ PESTS = [("Pests", 0, 0.9), ("Mites", 1, 0.7), ("Tuta", 0, 0.5), ("Thrips", 2, 0
 PREDATORS = ["Predators", "Phytoseiulus", "Amblyseius"]
 IN_USE = [{0, 1, 2, 3}, {0, 1}, {1, 2}, {0}, {0, 1, 2}, {2, 3}]  # The pests of each round
 SPANS = {"quarter": 13, "half_year": 26, "everything": WEEKS}
-URL, PASSWORD, LOG = os.environ["URL"], "a-long-password", Path("server.log")
+LOG = Path("server.log")
 
 # The greenhouse is put where it's about noon, so that the day doesn't change during the run.
 NOW = datetime.now(timezone.utc)
@@ -40,45 +36,13 @@ rng, seen = random.Random(1), Counter()
 
 # ## The server and its users
 
-
-class Person:
-    def __init__(self, name):
-        self.name, self.email = name, f"{name.lower()}@example.com"
-        self.browser = build_opener(ProxyHandler({}), HTTPCookieProcessor())
-
-    def call(self, export, **arguments):
-        key = str(uuid4())
-        headers = {"content-type": "application/json", "idempotency-key": key, "origin": URL}
-        request = Request(f"{URL}/_calls/{export}", json.dumps(arguments).encode(), headers)
-        try:
-            with self.browser.open(request, timeout=60) as reply:
-                return json.loads(reply.read() or "null")
-        except HTTPError as error:
-            log = "\n".join(LOG.read_text().splitlines()[-15:])
-            raise AssertionError(f"{log}\n{export} {arguments} got {error.read()}") from error
-
-
 grower = Person("Grower")
 people = [grower, Person("Ann"), Person("Bo"), Person("Cy")]
 
 
-def wait_for(what, attempt):
-    for _ in range(300):
-        try:
-            return attempt()
-        except (OSError, IndexError):
-            time.sleep(0.1)
-    raise SystemExit(f"Gave up waiting for {what}.")
-
-
 def start():
-    given = {"ADMIN_EMAIL": grower.email, "ADMIN_PASSWORD": PASSWORD, "SMTP": "log"}
     with LOG.open("a") as log:
-        return subprocess.Popen([os.environ["PROGRAM"]], env=os.environ | given, stderr=log)
-
-
-def wait_for_server():
-    wait_for("the server", lambda: grower.browser.open(f"{URL}/healthz", timeout=5).close())
+        return start_server({"ADMIN_EMAIL": grower.email, "ADMIN_PASSWORD": PASSWORD}, log)
 
 
 # The server may be partway through writing its log, so this needs the link's closing quote.
@@ -88,12 +52,12 @@ def mailed_code(person):
 
 
 def sign_everyone_in():
-    grower.call("account/sign_in", email=grower.email, password=PASSWORD)
+    grower.sign_in()
     for worker in people[1:]:
         grower.call("people/invite", name=worker.name, email=worker.email, role="worker")
         code = wait_for("a mail", lambda: mailed_code(worker))
         worker.call("reset/set_password", code=code, password=PASSWORD)
-        worker.call("account/sign_in", email=worker.email, password=PASSWORD)
+        worker.sign_in()
 
 
 def send_at_once(calls):
@@ -443,7 +407,6 @@ def check(reader):
 
 server = start()
 try:
-    wait_for_server()
     sign_everyone_in()
     list_pests()
     set_limits(0)
@@ -464,10 +427,8 @@ try:
         change_crops()
         retire_or_bring_back()
         if i % 2 == 1:
-            server.kill()
-            server.wait()
+            stop_server(server)
             server = start()
-            wait_for_server()
         check(people[i % len(people)])
 
     # Nor does it often have a new crop's pest rise during the wait after the old crop's release.
@@ -476,9 +437,11 @@ try:
     release(replanted, day_in(2), predator_id=0)
     begin_crop(replanted, day_in(1))
     check(grower)
+except Refused:
+    print("\n".join(LOG.read_text().splitlines()[-15:]))
+    raise
 finally:
-    server.kill()
-    server.wait()
+    stop_server(server)
 
 # The comparison would say little if the greenhouse never got into these states.
 CORNERS = ["at the ratio", "warned by a thin week", "advised from before the chart"]

@@ -1,55 +1,21 @@
 #!/usr/bin/env python3
 """Starts the built server on stores that earlier builds saved."""
-import json
-import os
 import shutil
-import subprocess
 import tarfile
-import time
 from contextlib import contextmanager
 from pathlib import Path
-from urllib.error import HTTPError
-from urllib.request import HTTPCookieProcessor, ProxyHandler, Request, build_opener
-from uuid import uuid4
 
-URL = os.environ["URL"]
+from client import PASSWORD, Person, start_server, stop_server
 
 
-class Person:
-    def __init__(self, login):
-        self.browser = build_opener(ProxyHandler({}), HTTPCookieProcessor())
-        self.call("account/sign_in", email=f"{login}@example.com", password="a-long-password")
-
-    def call(self, export, **arguments):
-        key = str(uuid4())
-        headers = {"content-type": "application/json", "idempotency-key": key, "origin": URL}
-        request = Request(f"{URL}/_calls/{export}", json.dumps(arguments).encode(), headers)
-        with self.browser.open(request, timeout=60) as reply:
-            return json.loads(reply.read() or "null")
-
-    # Returns the result, or else why it was refused.
-    def attempt(self, export, **arguments):
-        try:
-            return self.call(export, **arguments)
-        except HTTPError as error:
-            return json.loads(error.read())["message"]
-
-    def rename(self, name):
-        change = {"was": self.call("account/me")["name"], "now": name}
-        return self.attempt("account/rename", name=change)
-
-    def change_account(self, export, login, **arguments):
-        [person] = [it for it in self.call("people/list") if it["email"] == f"{login}@example.com"]
-        return self.call(f"people/{export}", id=person["id"], seen=person["standing"], **arguments)
+def rename(person, name):
+    change = {"was": person.call("account/me")["name"], "now": name}
+    return person.attempt("account/rename", name=change)
 
 
-def wait_for_server():
-    for _ in range(300):
-        try:
-            return build_opener(ProxyHandler({})).open(f"{URL}/healthz", timeout=5).close()
-        except OSError:
-            time.sleep(0.1)
-    raise SystemExit("Gave up waiting for the server.")
+def change_account(grower, export, login, **arguments):
+    [person] = [it for it in grower.call("people/list") if it["email"] == f"{login}@example.com"]
+    return grower.call(f"people/{export}", id=person["id"], seen=person["standing"], **arguments)
 
 
 @contextmanager
@@ -57,14 +23,11 @@ def server_on(name):
     with tarfile.open(Path(__file__).parent / f"samples/{name}.tar.gz") as sample:
         sample.extractall(name)
 
-    settings = {"DATA": f"{name}/data", "DATA_THERE": "1", "SMTP": "log"}
-    server = subprocess.Popen([os.environ["PROGRAM"]], env=os.environ | settings)
+    server = start_server({"DATA": f"{name}/data", "DATA_THERE": "1"})
     try:
-        wait_for_server()
         yield
     finally:
-        server.kill()
-        server.wait()
+        stop_server(server)
         shutil.rmtree(name)
 
 
@@ -79,7 +42,7 @@ def first_lists(pest, predator):
 # has one bay, and settings of the grower's own. ann@ and bo@ are both called Ann, cy@ is called Cy,
 # and di@ has been invited as Cy too.
 with server_on("older_greenhouse"):
-    grower, anns = Person("grower"), [Person("ann"), Person("bo")]
+    grower, *anns = [Person(login).sign_in() for login in ["grower", "ann", "bo"]]
     assert grower.call("greenhouse/settings") == {"min_leaves": 10, "zone": "Atlantic/Reykjavik"}
     assert grower.call("insects/lists") == first_lists("Whitefly", "Macrolophus")
 
@@ -87,10 +50,10 @@ with server_on("older_greenhouse"):
     place = {"bay_id": this_round["stops"][0]["bay_id"], "day": this_round["today"]}
     for ann in anns:
         ann.call("counts/add", report={**place, "leaves": 5, "pests": [1], "predators": [1]})
-        assert ann.rename("Ann") == "Ann"
-        assert ann.rename("Cy") == "Someone else already has that name."
+        assert rename(ann, "Ann") == "Ann"
+        assert rename(ann, "Cy") == "Someone else already has that name."
     for ann, name in zip(anns, ["Ann A", "Ann B"]):
-        assert ann.rename(name) == name
+        assert rename(ann, name) == name
 
     counts = grower.call("progress/history", id=place["bay_id"], span="quarter")["counts"]
     assert [count["author"] for count in counts] == ["Ann B", "Ann A"]
@@ -104,7 +67,7 @@ def columns(rows, fields):
 # This was saved when a greenhouse had one pest, and its predator has no name. The weeks and the
 # statuses here are those that its build showed.
 with server_on("one_pest"):
-    grower = Person("grower")
+    grower = Person("grower").sign_in()
     assert grower.call("greenhouse/settings") == {"min_leaves": 20, "zone": "UTC"}
     assert grower.call("insects/lists") == first_lists("Whitefly", "Predators")
     bays = grower.call("progress/overview")["bays"]
@@ -149,23 +112,23 @@ for remover, removed, export, change in [
     ("grower", "gus", "set_role", {"role": "worker"}),
 ]:
     with server_on("unknown_senders"):
-        grower = Person(remover)
-        grower.call("reset/set_password", code=LINKS["ivy"], password="a-long-password")
+        grower = Person(remover).sign_in()
+        grower.call("reset/set_password", code=LINKS["ivy"], password=PASSWORD)
         grower.call("people/invite", name="Max", email="max@example.com", role="worker")
 
         # A worker can't have sent an invitation, and nor can someone who's only invited.
-        assert grower.change_account(export, "bo", **change) == []
-        assert grower.change_account(export, "kim", **change) == []
+        assert change_account(grower, export, "bo", **change) == []
+        assert change_account(grower, export, "kim", **change) == []
 
-        assert grower.change_account(export, removed, **change) == ["Jo", "Kim\u2800"]
-        refusal = grower.attempt("reset/set_password", code=LINKS["jo"], password="a-long-password")
+        assert change_account(grower, export, removed, **change) == ["Jo", "Kim\u2800"]
+        refusal = grower.attempt("reset/set_password", code=LINKS["jo"], password=PASSWORD)
         assert refusal == "This link has been used or has expired."
-        names = [person["name"] for person in Person("ivy").call("people/list")]
+        names = [person["name"] for person in Person("ivy").sign_in().call("people/list")]
         assert names == ["Grower", "Gus", "Bo\u2800", "Ivy", "Max"]
 
 # Each of those names works as it did, and may be kept, but not taken again once it's changed.
 with server_on("unknown_senders"):
-    grower, bo = Person("grower"), Person("bo")
+    grower, bo = Person("grower").sign_in(), Person("bo").sign_in()
     hidden = "That name has a hidden character (U+2800). Clear it and type it again."
     [bay], today = grower.call("bays/list"), bo.call("counts/round")["today"]
     report = {"bay_id": bay["id"], "day": today, "leaves": 50, "pests": [20], "predators": [2]}
@@ -191,5 +154,5 @@ with server_on("unknown_senders"):
     assert grower.call("bays/list") == [bay]
 
     grower.call("people/invite", name="Kim\u2800", email="kim@example.com", role="worker")
-    answers = [bo.rename(name) for name in ["Bo\u2800", "Bo", "Bo\u2800"]]
+    answers = [rename(bo, name) for name in ["Bo\u2800", "Bo", "Bo\u2800"]]
     assert answers == ["Bo\u2800", "Bo", hidden]
