@@ -1,4 +1,4 @@
-import test_tabs { open_tab }
+import test_tabs { css, open_tab }
 import server/scenarios { Reply, anonymous, checkpoint, wait }
 import ./main { play }
 import ./people
@@ -43,6 +43,29 @@ test "a stranger can't get an account, by joining or by asking for a new passwor
     wait(1m)
     expect since.outgoing_calls("MAIL").is_empty()
     expect grower().send(Server.people.list()).map(person => person.name) == ["Grower"]
+  })
+}
+
+test "someone who has signed out can sign in, but is offered no way to join"
+    with scenarios, test_tabs {
+  play(() => {
+    tab = worker("Ann").open_tab("/account")
+    tab.click("Sign out")
+    tab.visit("/count")
+    expect tab.texts(css("button")) == ["Sign in"]
+    expect tab.texts(css("a")) == ["Forgot your password?"]
+    expect tab.is_visible("New here? Ask the grower to invite you.")
+  })
+}
+
+test "a request to join gets the same refusal under a name and an address that are taken"
+    with scenarios {
+  play(() => {
+    _ = worker("Bo")
+    joining = Server.account.join("Bo", email_of("Bo"), "a-password", each(none, some("123456")))
+    expect anonymous().send(joining) fails e
+      and e.kind is :forbidden
+      and e.message == "You need an invitation to join."
   })
 }
 

@@ -10,7 +10,7 @@ import ./helpers/accounts { grower, invited, worker }
 import ./helpers/counting {
   correct_count, first_status, history_of, release, remove_count, report, report_all,
 }
-import ./helpers/fixtures { bay_1, mites, name_whitefly, north_with }
+import ./helpers/fixtures { bay_1, mites, name_whitefly, north_with, north_with_mites }
 import ./helpers/screens { badge, first_column, reasons, table_row }
 import ./helpers/setup { began, begin_crop, clear_crop, retire, retire_pest }
 
@@ -161,6 +161,21 @@ test "a count on the crop's Monday is part of it, and one on the Sunday before i
     moved = history_of(boss, bay_id, :everything).counts.first_where(it => it.id == count.id)
     remove_count(boss, moved else never)
     expect boss.send(Server.progress.overview()) == before
+  })
+}
+
+test "a crop that began midweek takes in that week's earlier counts" with test_tabs {
+  play(() => {
+    boss = grower()
+    bay_id = north_with_mites(boss, [
+      ("2027-02-22", (900, 100), (0, 0)), ("2027-03-01", (200, 20), (0, 0)),
+    ])
+    begin_crop(boss, bay_id, "2027-02-26")
+    tab = boss.open_tab("/")
+    expect badge(tab) == "Turning the corner"
+    expect reasons(tab, "North")[0] == "Whitefly fell from 18.00 to 4.00 per leaf."
+    begin_crop(boss, bay_id, "2027-03-01")
+    expect badge(tab) == "Under control"
   })
 }
 

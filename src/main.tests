@@ -3,10 +3,10 @@ import test_tabs { css, open_tab }
 import server/scenarios
 import ../share/reports { Insects }
 import ./bays
-import ./helpers/accounts { grower, worker }  // so that stet eval has them
+import ./helpers/accounts { grower, sign_in_by_form }
 import ./helpers/counting { report, report_all }
 import ./helpers/fixtures { add_tuta, busy_greenhouse, crowded_bay }
-import ./helpers/screens { reasons }
+import ./helpers/screens { badge, reasons }
 import ./helpers/setup { begin_crop }
 
 // Starts the server and runs a scene. Put any settings that the server needs here, as in "LIMIT=5".
@@ -20,6 +20,38 @@ pub fn play(scene: fn()) {
   ]
 
   scenarios.run(main, settings: settings, scene)
+}
+
+// These are the steps of the example in README.md.
+test "a new greenhouse goes from signing in to a recommendation and its release"
+    with scenarios, test_tabs {
+  play(() => {
+    tab = open_tab("/")
+    sign_in_by_form(tab, "grower", "a-password")
+    tab.click("Settings")
+    tab.type("New bay", "North")
+    tab.click("Add bay")
+
+    tab.click(css("nav a", text: "Count"))
+    for (on, pests, predators) in [(some("2027-02-22"), "20", "1"), (none, "60", "2")] {
+      tab.type("Bay", "North")
+      if on is some(earlier) { tab.type("Day", earlier) }
+      tab.type("Leaves examined", "50")
+      tab.type("Pests found", pests)
+      tab.type("Predators found", predators)
+      tab.click("Save count")
+    }
+
+    tab.click("Bays")
+    expect tab.is_visible("A release of Predators is recommended in North.")
+    expect reasons(tab, "North")[0] == "Pests rose from 0.40 to 1.20 per leaf."
+
+    tab.click("Record a release in North")
+    tab.type("Predators released", "500")
+    tab.click("Save release")
+    expect badge(tab) == "Waiting after a release"
+    expect tab.texts(css(".headline p")) == ["Week of Mar 1. No release is recommended."]
+  })
 }
 
 test "every screen fits a phone, even with long names" with scenarios, test_tabs {

@@ -3,12 +3,14 @@ import calls { Edit }
 import test_tabs { css }
 import server/scenarios { TestClient }
 import ../share/lists { Predator }
+import ./account
 import ./bays
 import ./insects
 import ./main { play }
 import ./people
 import ./helpers/accounts { change_own_name, everyones_names, grower, worker }
-import ./helpers/setup { edit_pest, edit_predator }
+import ./helpers/fixtures { mites, whitefly_and_mites }
+import ./helpers/setup { edit_pest, edit_predator, retire_pest }
 
 with scenarios
 
@@ -36,7 +38,7 @@ fn give(boss: TestClient, ann: TestClient, naming: Naming, name: Str) {
     :new_pest => { _ = boss.send(Server.insects.add_pest(name, 5, :listed(0))) }
     :renamed_pest => edit_pest(boss, 0, name: name)
     :new_predator => {
-      _ = boss.send(Server.insects.add_pest("Mites", 5, :new(Predator { name, waiting_days: 7 })))
+      _ = boss.send(Server.insects.add_pest("Thrips", 5, :new(Predator { name, waiting_days: 7 })))
     }
     :renamed_predator => edit_predator(boss, 0, name: name)
   }
@@ -90,6 +92,54 @@ test "a name may be in any script, or have an emoji" {
     )
     for naming in namings { give(boss, ann, naming, name) }
     expect every_name(boss).count(it => it == name) == 4
+  })
+}
+
+test "an unseen character doesn't make a taken name free, and a hidden one is pointed out first" {
+  play(() => {
+    (boss, ann) = with_bo_and_north()
+    whitefly_and_mites(boss)
+    retire_pest(boss, mites)
+    hidden = "That name has a hidden character (U+200E). Clear it and type it again."
+    for (naming, name, field, taken) in [
+      (Naming.new_bay, "North", "name", "There's already a bay called North."),
+      (:new_pest, "Mites", "name", "There's already a retired pest called Mites."),
+      (
+        :new_predator,
+        "Phytoseiulus",
+        "eaten_by.new.name",
+        "There's already a predator called Phytoseiulus.",
+      ),
+      (
+        :renamed_predator,
+        "Phytoseiulus",
+        "name",
+        "There's already a predator called Phytoseiulus.",
+      ),
+      (:own_name, "Bo", "name", "Someone else already has that name."),
+    ] {
+      expect give(boss, ann, naming, "{name}\u{fffc}") fails e
+        and e.message == taken
+        and e.field == field
+      expect give(boss, ann, naming, "{name}\u{200e}") fails e
+        and e.message == hidden
+        and e.field == field
+    }
+  })
+}
+
+test "only a person's name keeps the spaces around it" {
+  play(() => {
+    (boss, ann) = with_bo_and_north()
+    for naming in Naming.all {
+      (bare, spaced) = ("A {naming.name}", " A {naming.name} ")
+      give(boss, ann, naming, spaced)
+      expect every_name(boss).has(if naming is :own_name | :invitation { spaced } else { bare })
+    }
+
+    give(boss, ann, :new_bay, " Bay 1 ")
+    give(boss, ann, :own_name, " Ann B ")
+    expect every_name(boss).has("Bay 1") and ann.send(Server.account.me()).name == " Ann B "
   })
 }
 

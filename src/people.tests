@@ -5,8 +5,8 @@ import ./main { play }
 import ./reset
 import ./roles { Role }
 import ./helpers/accounts {
-  change_own_name, everyones_names, follow_link, grower, id_of, invited, mailed_code, seen_as,
-  send_invitation, signed_in, worker,
+  change_own_name, email_of, everyones_names, follow_link, grower, id_of, invited, mailed_code,
+  seen_as, send_invitation, signed_in, worker,
 }
 import ./helpers/counting { history_of, release }
 import ./helpers/fixtures { troubled_bay }
@@ -122,6 +122,36 @@ test "a withdrawn invitation lets nobody in" with scenarios {
     boss.send(Server.people.withdraw(id_of(boss, "ann"), seen_as(:worker)))
     expect follow_link(code) fails _
     expect boss.send(Server.people.list()).map(person => person.name) == ["Grower"]
+  })
+}
+
+const dead_link = "This link has been used or has expired."
+
+test "a second invitation replaces the first's link, name and role" with scenarios {
+  play(() => {
+    (boss, ann) = (grower(), worker("Ann"))
+    (first, since) = (send_invitation(boss, "Ivy"), checkpoint())
+    boss.send(Server.people.invite("Ivy B", email_of("Ivy"), :grower))
+    second = mailed_code("Ivy", since)
+    expect follow_link(first) fails e and e.message == dead_link
+    follow_link(second)
+    expect signed_in("Ivy").send(Server.account.me())
+      == account.Me { name: "Ivy B", is_grower: true }
+    change_own_name(ann, "Ivy")
+    expect everyones_names(boss) == ["Grower", "Ivy", "Ivy B"]
+  })
+}
+
+test "an invitation's link lasts a week, and the person stays listed after that" with scenarios {
+  play(() => {
+    boss = grower()
+    (prompt, late) = (send_invitation(boss, "Jo"), send_invitation(boss, "Kim"))
+    wait(6 * 24h)
+    follow_link(prompt)
+    expect signed_in("Jo").send(Server.account.me()).name == "Jo"
+    wait(2 * 24h)
+    expect follow_link(late) fails e and e.message == dead_link
+    expect everyones_names(boss) == ["Grower", "Jo", "Kim"]
   })
 }
 

@@ -9,7 +9,9 @@ import ./helpers/accounts { grower, worker }
 import ./helpers/counting {
   correct_count, first_bay, first_status, history_of, latest_count, release, report_all,
 }
-import ./helpers/fixtures { add_tuta, bay_1, macrolophus, mites, phytoseiulus, tuta, whitefly }
+import ./helpers/fixtures {
+  add_tuta, bay_1, macrolophus, mites, north_with_mites, phytoseiulus, tuta, whitefly,
+}
 import ./helpers/screens { pest_tab, reasons, table_row, tally_labels }
 import ./helpers/setup { begin_crop, edit_pest, retire, retire_pest }
 
@@ -178,6 +180,22 @@ test "a card names each pest's status, and charts the most urgent" with test_tab
     expect reasons(tab, "Bay 1")
       == ["Mites rose from 0.20 to 1.20 per leaf.", "Mites per predator: 12, over the limit of 5."]
     expect tab.texts(css(".key li"))[0] == "Too few predators"  // The two pests' ratios differ.
+  })
+}
+
+test "the overview's key gives the ratio only if every pest in use has the same" with test_tabs {
+  play(() => {
+    boss = grower()
+    _ = north_with_mites(boss, [("2027-03-01", (20, 2), (3, 1))])
+    tab = boss.open_tab("/")
+    expect tab.texts(css(".key li"))[0] == "Too few predators"
+    edit_pest(boss, mites, ratio: 10)
+    wait(5s)
+    expect tab.texts(css(".key li"))[0] == "Over 10 pests per predator"
+    edit_pest(boss, mites, ratio: 5)
+    retire_pest(boss, whitefly)
+    wait(5s)
+    expect tab.texts(css(".key li"))[0] == "Over 5 pests per predator"
   })
 }
 
@@ -437,6 +455,29 @@ test "a retired pest's weeks can still be seen, but it isn't counted" with test_
 
     tab.click("Report a count")
     expect tally_labels(tab) == ["Whitefly", "Macrolophus"]
+  })
+}
+
+test "a retired pest's tab asks about a wait, and nothing else, until that ends" with test_tabs {
+  play(() => {
+    boss = grower()
+    bay_id = north_with_mites(boss, [("2027-02-22", (20, 5), (10, 1))])
+    release(boss, bay_id, "2027-02-27", predator_id: phytoseiulus)
+    retire_pest(boss, mites)
+    question: List<Text> = [
+      "Is it in a waiting period?",
+      "Yes",
+      "Phytoseiulus released on Feb 27, so not recommended again before Mar 6.",
+    ]
+
+    // That's on March 1, 5 and 6.
+    for (days_later, expected) in [(0, copy question), (4, question), (1, [])] {
+      wait(days_later * 24h)
+      tab = boss.open_tab("/bays/{bay_id}?pest={mites}")
+      expect tab.is_visible("This pest is retired, so it gets no advice. Its history is kept.")
+      expect tab.texts(css(".summary dt, .summary dd")) == expected
+      tab.close()
+    }
   })
 }
 

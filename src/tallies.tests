@@ -5,8 +5,8 @@ import ../share/reports { Insects }
 import ./main { play }
 import ./helpers/accounts { grower, worker }
 import ./helpers/counting { correct_count, history_of, report_all }
-import ./helpers/fixtures { add_tuta, bay_1, mites, tuta }
-import ./helpers/screens { table_row, tally_labels }
+import ./helpers/fixtures { add_tuta, bay_1, mites, north_with_mites, tuta }
+import ./helpers/screens { first_column, pest_tab, table_row, tally_labels }
 import ./helpers/setup { retire_pest }
 
 with scenarios
@@ -41,6 +41,31 @@ test "the form has each insect once, and the list tells a blank from a 0" with t
       == ["Whitefly", "Tuta", "Macrolophus", "Mites", "Phytoseiulus"]
     expect table_row(tab, 1)[2..8] == ["10", "0", blank, "3", "12", "0"]
     expect table_row(tab, 2)[2..8] == ["20", "7", blank, "2", blank, blank]
+  })
+}
+
+test "the list of counts sorts by the pest on show, and by no other" with test_tabs {
+  play(() => {
+    boss = grower()
+    bay_id = north_with_mites(boss, [
+      ("2027-02-15", (100, 5), (3, 1)),
+      ("2027-02-22", (9, 5), (20, 1)),
+      ("2027-03-01", (40, 5), (10, 1)),
+    ])
+
+    tab = boss.open_tab("/bays/{bay_id}?show=counts")
+    (shown, other, days): (Str, Str, List<Text>) = each(
+      ("Whitefly", "Mites", ["Feb 22, 2027", "Mar 1, 2027", "Feb 15, 2027"]),
+      ("Mites", "Whitefly", ["Feb 15, 2027", "Mar 1, 2027", "Feb 22, 2027"]),
+    )
+
+    for name in [other, shown] { tab.click(pest_tab(name)) }
+    expect table_row(tab, 1)[2..7] == ["50", "40", "5", "10", "1"]
+    expect tab.count(css("th", text: other)) == 1 and tab.count(css("th button", text: other)) == 0
+    tab.click(css("th button", text: shown))
+    expect first_column(tab) == days
+    tab.click(css("th button", text: shown))
+    expect first_column(tab) == days.reversed()
   })
 }
 

@@ -54,6 +54,18 @@ pub fn bay_1(boss: TestClient) -> Text {
   boss.send(Server.bays.add("Bay 1"))
 }
 
+// The same for a bay called North. Each count is on 50 leaves, and is its day, the whitefly and
+// their predators, and the mites and theirs.
+pub fn north_with_mites(boss: TestClient, found: [(Str, (Int, Int), (Int, Int))]) -> Text {
+  whitefly_and_mites(boss)
+  bay_id = north_with(boss, [])
+  for (on, first, second) in found {
+    report_all(boss, bay_id, on, 50, [first.0, second.0], [first.1, second.1])
+  }
+
+  bay_id
+}
+
 // ## Full greenhouses
 
 pub data Crew { boss: TestClient, ann: TestClient, bo: TestClient }
