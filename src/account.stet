@@ -4,8 +4,8 @@ import error
 import server/backend { Password, Session, User }
 import ../share/joining { anyone_may_join }
 import ./account_mail
-import ./names { check_legible }
-import ./records { name_key }
+import ./names { Holder, name_key }
+import ./records
 import ./roles
 import ./state { database, State }
 
@@ -24,18 +24,12 @@ pub fn is_name_free(db: State, user_id: Str, name: Str) -> Bool {
   db.names.count_by(it => it.name, key) == if is_their_own { 1 } else { 0 }
 }
 
-// Someone can always keep the name that they have, even if it would be refused as a new one.
-pub fn set_name(edit db: State, user_id: Str, name: UserName) {
-  if db.names.get(user_id) == name { return }
-  check_name(name)
-  if not is_name_free(db, user_id, name) {
-    fail calls.invalid("Someone else already has that name.", field: "name")
-  }
-
-  db.names.put(user_id, name)
+pub fn set_name(edit db: State, user_id: Str, typed: UserName) {
+  saved = db.names.get(user_id)
+  holder = if is_name_free(db, user_id, typed) { none } else { some(Holder { name: typed }) }
+  name: UserName = names.accept(:person, typed, saved, holder)
+  if saved != name { db.names.put(user_id, name) }
 }
-
-fn check_name(name: Str) { check_legible(name, "Enter a name that can be seen.") }
 
 pub data Me { name: UserName, is_grower: Bool }
 
@@ -67,7 +61,6 @@ export mutation join(
   claim fails and backend.sign_up_with_code never called
 
   if not anyone_may_join { fail calls.forbidden("You need an invitation to join.") }
-  check_name(name)
   account_mail.check_can_send()
   backend.sign_up_with_code(edit session, email, password, code, database, (draft, user) => {
     if not is_name_free(draft.state, user.id, name) { fail error.conflict(code: "name_taken") }

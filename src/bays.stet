@@ -1,9 +1,8 @@
 // The grower's list of bays.
 import calls { Edit, Seen }
-import unicode
 import extra/text_order
 import server/backend { Tx, User }
-import ./names { check_legible }
+import ./names { Holder }
 import ./records { Bay }
 import ./roles { Role }
 import ./state { check_grower, State }
@@ -61,7 +60,7 @@ export mutation add(user: User, edit db: State, edit tx: Tx, name: BayName) -> T
 
   check_grower(tx, :list_bays)
   id = tx.new_id()
-  db.add_bay(id, Bay { name: free_name(user, db, id, name) })
+  db.add_bay(id, Bay { name: names.accept(:bay, name, none, other_holder(user, db, id, name)) })
   id
 }
 
@@ -80,7 +79,8 @@ export mutation rename(
 
   check_grower(tx, :list_bays)
   var bay = db.bay(user, id)
-  bay.name = free_name(user, db, id, name.over(bay.name), saved: bay.name)
+  typed = name.over(bay.name)
+  bay.name = names.accept(:bay, typed, bay.name, other_holder(user, db, id, typed))
   db.put_bay(id, bay)
   bay.name
 }
@@ -105,15 +105,8 @@ export mutation set_retired(
   db.put_bay(id, Bay { ..bay, is_retired })
 }
 
-// Returns the name without the spaces around it, or fails if it isn't legible or another bay has
-// it. A bay can always keep its `saved` one.
-fn free_name(user: User, db: State, id: Str, typed: BayName, saved: BayName? = none) -> BayName {
-  if saved is some(kept) and kept == unicode.trim(typed) { return kept }
-  check_legible(typed, "Give the bay a name.")
-  if db.bays_named(user, typed).first_where(((other_id, _)) => other_id != id) is some((_, other)) {
-    kind = if other.is_retired { "a retired bay" } else { "a bay" }
-    fail calls.invalid("There's already {kind} called {other.name}.", field: "name")
-  }
-
-  BayName.of(unicode.trim(typed)) else panic("trimming leaves what's visible of a name")
+// A bay that has this name, apart from the one with this id.
+fn other_holder(user: User, db: State, id: Str, name: Str) -> Holder? {
+  (_, bay) = try db.bays_named(user, name).first_where(((other_id, _)) => other_id != id)
+  Holder { name: bay.name, is_retired: bay.is_retired }
 }

@@ -1,11 +1,9 @@
 // The grower's changes to the lists of pests and predators.
 import calls { Edit, Seen }
-import unicode
 import server/backend { Staff, Tx, User }
 import ../share/limits { Ratio }
 import ../share/lists { InsectName, Lists, max_pests_in_use, Pest, Predator }
-import ./names { check_legible }
-import ./records { name_key }
+import ./names { Holder }
 import ./roles { Role }
 import ./state { check_grower, State }
 
@@ -46,7 +44,7 @@ export mutation add_pest(
   var lists = db.lists(user)
   check_room(lists)
   id = lists.pests.size
-  pest_name = free_pest_name(lists, id, name)
+  pest_name = names.accept_in_list(:pest, pest_holders(lists), id, name)
   var predator_id = lists.predators.size
   match eaten_by {
     :listed(listed_id) => {
@@ -54,7 +52,8 @@ export mutation add_pest(
       predator_id = listed_id
     }
     :new(predator) => {
-      free_name = free_predator_name(lists, predator_id, predator.name, field: "eaten_by.new.name")
+      (listed, field) = (predator_holders(lists), "eaten_by.new.name")
+      free_name = names.accept_in_list(:predator, listed, predator_id, predator.name, field)
       lists.predators.push(Predator { ..predator, name: free_name })
     }
   }
@@ -84,7 +83,7 @@ export mutation change_pest(
   var lists = db.lists(user)
   pest = pest_in(lists, id)
   chosen = change.over(PestDetails { name: pest.name, ratio: pest.ratio })
-  name = free_pest_name(lists, id, chosen.name)
+  name = names.accept_in_list(:pest, pest_holders(lists), id, chosen.name)
   lists.pests[id] = Pest { ..pest, name, ratio: chosen.ratio }
   db.put_lists(lists)
   PestDetails { ..chosen, name }
@@ -106,7 +105,8 @@ export mutation change_predator(
   check_grower(tx, :list_insects)
   var lists = db.lists(user)
   chosen = change.over(predator_in(lists, id))
-  predator = Predator { ..chosen, name: free_predator_name(lists, id, chosen.name, field: "name") }
+  name = names.accept_in_list(:predator, predator_holders(lists), id, chosen.name)
+  predator = Predator { ..chosen, name }
   lists.predators[id] = predator
   db.put_lists(lists)
   predator
@@ -180,39 +180,10 @@ pub fn predator_in(lists: Lists, id: Int) -> Predator {
   lists.predators.get(id) else fail calls.not_found("There's no such predator.")
 }
 
-// Returns the name without the spaces around it, or fails if it isn't legible or another pest has
-// it. A pest can always keep the one that it has.
-fn free_pest_name(lists: Lists, id: Int, typed: InsectName) -> InsectName {
-  if lists.pests.get(id) is some(pest) and pest.name == unicode.trim(typed) { return pest.name }
-  check_legible(typed, "Give the pest a name.")
-  name = trimmed(typed)
-  for other_id, other in lists.pests {
-    if other_id != id and name_key(other.name) == name_key(name) {
-      kind = if other.is_retired { "a retired pest" } else { "a pest" }
-      fail calls.invalid("There's already {kind} called {other.name}.", field: "name")
-    }
-  }
-
-  name
+fn pest_holders(lists: Lists) -> List<Holder> {
+  lists.pests.map(pest => Holder { name: pest.name, is_retired: pest.is_retired })
 }
 
-// The same for a predator.
-fn free_predator_name(lists: Lists, id: Int, typed: InsectName, field: Str) -> InsectName {
-  if lists.predators.get(id) is some(predator) and predator.name == unicode.trim(typed) {
-    return predator.name
-  }
-
-  check_legible(typed, "Give the predator a name.", field)
-  name = trimmed(typed)
-  for other_id, other in lists.predators {
-    if other_id != id and name_key(other.name) == name_key(name) {
-      fail calls.invalid("There's already a predator called {other.name}.", field)
-    }
-  }
-
-  name
-}
-
-fn trimmed(legible: InsectName) -> InsectName {
-  InsectName.of(unicode.trim(legible)) else panic("trimming leaves what's visible of a name")
+fn predator_holders(lists: Lists) -> List<Holder> {
+  lists.predators.map(predator => Holder { name: predator.name })
 }

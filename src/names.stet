@@ -1,15 +1,78 @@
-// Which characters a new name may have, whether it's a person's, a bay's, a pest's or a predator's.
-// This isn't on their types, since a name that an earlier build saved may be kept.
+// Giving a name to a person, a bay, a pest or a predator. These checks aren't on the names' types,
+// since a name that an earlier build saved may be kept.
 import calls
 import unicode
-import ./records { name_key }
+
+// This table and `if_taken` have all that differs between them.
+pub table Kind | keeps_spaces: Bool | if_blank: Str {
+  person       | true               | "Enter a name that can be seen."
+  bay          | false              | "Give the bay a name."
+  pest         | false              | "Give the pest a name."
+  predator     | false              | "Give the predator a name."
+}
+
+fn Kind.if_taken(self, holder: Holder) -> Text {
+  if self is :person { return "Someone else already has that name." }
+  adjective = if holder.is_retired { "retired " } else { "" }
+  "There's already a {adjective}{@name} called {holder.name}."
+}
+
+// Someone or something that has a name already.
+pub data Holder { name: Text, is_retired: Bool = false }
+
+// Returns the name to save for what was typed, or refuses it at the form's `field`. `saved` is the
+// name that it has now, which it can always keep. `holder` is another of its kind whose name has
+// the same key as the typed one, if there is one.
+pub fn accept(kind: Kind, typed: Str, saved: Str?, holder: Holder?, field: Str = "name") -> Text {
+  name = if kind.keeps_spaces { typed } else { unicode.trim(typed) }
+  if saved == name { return name }
+  check_legible(typed, kind.if_blank, field)
+  if holder is some(other) { fail calls.invalid(kind.if_taken(other), field) }
+  name
+}
+
+// The same for the one at `place` in a list, which has no index to find the holder with. One that's
+// being added has a place past the end.
+pub fn accept_in_list(
+  kind: Kind,
+  listed: [Holder],
+  place: Int,
+  typed: Str,
+  field: Str = "name",
+) -> Text {
+  key = name_key(typed)
+  var holder: Holder? = none
+  for other_place, other in listed {
+    if other_place != place and name_key(other.name) == key {
+      holder = other
+      break
+    }
+  }
+
+  accept(kind, typed, listed.get(place)?.name, holder, field)
+}
+
+// ## Which names are the same
+
+// Names that read the same have the same key, whatever their case, spaces and invisible marks.
+pub fn name_key(name: Str) -> Text {
+  // Unicode doesn't list these as ignorable, but a browser draws nothing for them.
+  unicode_key(unicode.split_where(name, c => c is '\u{fff9}'..='\u{fffc}').join(""))
+}
+
+// Converting an earlier build's settings goes by this too, so it mustn't change.
+pub fn unicode_key(name: Str) -> Text {
+  visible = unicode.split_where(name, unicode.is_default_ignorable).join("")
+  unicode.name_key(unicode.words(visible).join(" "))
+}
+
+// ## Which characters a new name may have
 
 pub fn is_legible(name: Str) -> Bool {
   not name_key(name).is_empty() and hidden_character(name) is none
 }
 
-// `if_blank` is the refusal of a name that has nothing to see.
-pub fn check_legible(name: Str, if_blank: Str, field: Str = "name") {
+fn check_legible(name: Str, if_blank: Str, field: Str) {
   claim succeeds == is_legible(name)
 
   if name_key(name).is_empty() { fail calls.invalid(if_blank, field) }

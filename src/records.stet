@@ -8,6 +8,7 @@ import ../share/limits { MinLeaves }
 import ../share/lists { InsectName, Lists, Pest, Predator }
 import ../share/reports { Note, Report }
 import ./earlier { CountV1, ReportV1, SettingsV1 }
+import ./names { name_key, unicode_key }
 
 pub type UserName = Text
   where not it.is_blank() and it.char_count() <= 100, "Enter a name of up to 100 characters."
@@ -48,18 +49,6 @@ fn visible_name(typed: Str) -> InsectName? {
 
 // A bay is retired and never removed, so its counts and releases always have one to belong to.
 pub data Bay { name: BayName, is_retired: Bool = false, crop_began: Monday? = none }
-
-// Names that read the same have the same key, whatever their case, spaces and invisible marks.
-pub fn name_key(name: Str) -> Text {
-  // Unicode doesn't list these as ignorable, but a browser draws nothing for them.
-  unicode_key(unicode.split_where(name, c => c is '\u{fff9}'..='\u{fffc}').join(""))
-}
-
-// Converting an earlier build's settings goes by this too, so it mustn't change.
-fn unicode_key(name: Str) -> Text {
-  visible = unicode.split_where(name, unicode.is_default_ignorable).join("")
-  unicode.name_key(unicode.words(visible).join(" "))
-}
 
 // A rule keeps new names apart. With a unique index, the server wouldn't start if an earlier build
 // had saved two that have one key.

@@ -12,10 +12,10 @@ import server/store
 import ../share/planting { Crop, Monday }
 import ../share/lists { Lists, Pest }
 import ../share/reports { Sample }
-import ./names { is_legible }
+import ./names { is_legible, name_key }
 import ./records {
-  Bay, BayIndexes, Count, CountIndexes, name_key, NameIndexes, Release, ReleaseIndexes,
-  SenderIndexes, Settings, Setup, UserName,
+  Bay, BayIndexes, Count, CountIndexes, NameIndexes, Release, ReleaseIndexes, SenderIndexes,
+  Settings, Setup, UserName,
 }
 import ./roles { Role }
 import ./tallies
