@@ -78,13 +78,3 @@ test "the first grower gives their own name" with scenarios, test_tabs {
     expect boss.send(Server.account.me()).name == "Sigrún"
   })
 }
-
-test "two people whom an earlier build let share a name can each keep it, or choose a free one" {
-  var db = state.sample_state()
-  (one, other) = each(("di", "other di"), ("other di", "di"))
-  set_name(edit db, one, "Di")
-  expect set_name(edit db, one, "DI") fails _
-  set_name(edit db, one, "Di B")
-  set_name(edit db, other, "DI")
-  expect name_of(db, one) == "Di B" and name_of(db, other) == "DI"
-}

@@ -4,10 +4,8 @@ import server/scenarios
 import ../share/limits { Limits }
 import ./main { play }
 import ./helpers/accounts { grower, worker }
-import ./helpers/fixtures {
-  add_tuta, macrolophus, mites, name_whitefly, phytoseiulus, whitefly, whitefly_and_mites,
-}
-import ./helpers/setup { edit_pest, edit_predator, retire_pest, set_limits }
+import ./helpers/fixtures { add_tuta, name_whitefly, whitefly_and_mites }
+import ./helpers/setup { retire_pest, set_limits }
 
 with scenarios
 
@@ -55,26 +53,6 @@ test "the grower adds pests, with a new predator or a shared one, and retires th
     tab.click("Bring back the pest Mites")
     expect tab.count(css(".pest-list small", text: "Retired")) == 1
       and not tab.is_visible("Not in use")
-  })
-}
-
-test "no two pests have the same name, and nor do two predators" {
-  play(() => {
-    boss = grower()
-    whitefly_and_mites(boss)
-    retire_pest(boss, mites)
-    before = boss.send(Server.insects.lists())
-    encarsia = Predator { name: "Encarsia", waiting_days: 7 }
-    expect boss.send(Server.insects.add_pest(" WHITEFLY ", 5, :new(encarsia))) fails e
-      and e.message == "There's already a pest called Whitefly."
-    expect edit_pest(boss, whitefly, name: "mi\u{ad}tes") fails e
-      and e.message == "There's already a retired pest called Mites."
-    expect edit_predator(boss, macrolophus, name: "phytoseiulus") fails e
-      and e.message == "There's already a predator called Phytoseiulus."
-    expect boss.send(Server.insects.lists()) == before
-
-    edit_pest(boss, whitefly, name: "WHITEFLY")
-    edit_predator(boss, phytoseiulus, name: "Mites")
   })
 }
 

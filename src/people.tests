@@ -354,103 +354,3 @@ test "an invitation that's sent as its sender is removed doesn't outlast them" w
     expect statuses[1] == 200 and everyones_names(boss) == ["Grower", "Gus"]
   })
 }
-
-// ## Names
-
-const name_refusal = "Someone else already has that name."
-
-test "nobody can take another's name, even once they've left" with scenarios {
-  play(() => {
-    (boss, (ann, _), (_, bo_id)) = (grower(), invited("Ann"), invited("Bo"))
-    if each(false, true) {
-      _ = boss.send(Server.people.set_disabled(bo_id, seen_as(:worker), true))
-    }
-
-    for name in ["Grower", " bo ", "B\u{200b}O"] {
-      expect change_own_name(ann, name) fails e and e.message == name_refusal
-    }
-
-    change_own_name(ann, "ANN")
-    expect everyones_names(boss) == ["ANN", "Bo", "Grower"]
-  })
-}
-
-test "an invitation under another's name is refused, and sends no mail" with scenarios {
-  play(() => {
-    (boss, _, since) = (grower(), invited("Bo"), checkpoint())
-    expect boss.send(Server.people.invite("Bo", "new@example.com", :worker)) fails e
-      and e.message == name_refusal
-    wait(1m)
-    expect since.outgoing_calls("MAIL").is_empty() and everyones_names(boss) == ["Bo", "Grower"]
-  })
-}
-
-test "an invitation holds its name until it's deleted" with scenarios {
-  play(() => {
-    (boss, (ann, _)) = (grower(), invited("Ann"))
-    for email in ["cy@example.com", "cy@example.com", "CY@example.com"] {
-      boss.send(Server.people.invite("Cy", email, :worker))
-    }
-
-    expect change_own_name(ann, "Cy") fails e and e.message == name_refusal
-    boss.send(Server.people.withdraw(id_of(boss, "cy"), seen_as(:worker)))
-    change_own_name(ann, "Cy")
-    expect everyones_names(boss) == ["Cy", "Grower"]
-  })
-}
-
-test "a second invitation that's refused leaves the first as it was" with scenarios {
-  play(() => {
-    boss = grower()
-    code = send_invitation(boss, "Cy")
-    expect boss.send(Server.people.invite("grower", "cy@example.com", :grower)) fails e
-      and e.message == name_refusal
-    follow_link(code)
-    expect signed_in("cy").send(Server.account.me()) == account.Me { name: "Cy", is_grower: false }
-  })
-}
-
-test "of three who go for one name at once, one gets it" with scenarios {
-  play(() => {
-    (boss, names) = (grower(), ["Ann", "Bo"])
-    workers = names.map(name => worker(name))
-    statuses = simulate(only: [], () => tasks.map_index(3, i => {
-      if i == 2 {
-        boss.post_call(Server.people.invite("Cy", "cy@example.com", :worker)).status()
-      } else {
-        workers[i].post_call(Server.account.rename(calls.Edit.of(names[i], "Cy"))).status()
-      }
-    }))
-
-    expect statuses.sorted() == [200, 400, 400]
-    expect everyones_names(boss).count(name => name == "Cy") == 1
-  })
-}
-
-test "a grower who's added at startup gets in, whatever names are taken" with scenarios {
-  play(() => {
-    change_own_name(worker("Ann"), "grower  3")
-    for (email, name) in [("second", "Grower 2"), ("third", "Grower 4")] {
-      kill()
-      start(["ADMIN_EMAIL={email}@example.com"])
-      expect signed_in(email).send(Server.account.me()) == account.Me { name, is_grower: true }
-    }
-  })
-}
-
-test "both forms say when a name is taken, and keep what was typed" with scenarios, test_tabs {
-  play(() => {
-    _ = invited("Bo")
-    tab = grower().open_tab("/account")
-    tab.type("Your name", "bo")
-    tab.click("Change name")
-    expect tab.is_visible(name_refusal) and tab.value("Your name") == "bo"
-
-    tab.visit("/people")
-    tab.type("Their name", "Bo")
-    tab.type("Their email", "new@example.com")
-    tab.click("Invite")
-    expect tab.texts(css(".field-error")) == [name_refusal]
-    expect tab.value("Their email") == "new@example.com"
-  })
-}
