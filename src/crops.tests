@@ -7,7 +7,9 @@ import ./counts
 import ./main { play }
 import ./progress
 import ./helpers/accounts { grower, invited, worker }
-import ./helpers/counting { correct_count, first_status, history_of, release, remove_count, report, report_all }
+import ./helpers/counting {
+  correct_count, first_status, history_of, release, remove_count, report, report_all,
+}
 import ./helpers/fixtures { bay_1, mites, name_whitefly, north_with, north_with_mites }
 import ./helpers/screens { badge, first_column, reasons, table_row }
 import ./helpers/setup { began, begin_crop, clear_crop, retire, retire_pest }

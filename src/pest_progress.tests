@@ -6,8 +6,12 @@ import ../share/advice { Status }
 import ../share/reports { Insects }
 import ./main { play }
 import ./helpers/accounts { grower, worker }
-import ./helpers/counting { correct_count, first_bay, first_status, history_of, latest_count, release, report_all }
-import ./helpers/fixtures { add_tuta, bay_1, macrolophus, mites, north_with_mites, phytoseiulus, tuta, whitefly }
+import ./helpers/counting {
+  correct_count, first_bay, first_status, history_of, latest_count, release, report_all,
+}
+import ./helpers/fixtures {
+  add_tuta, bay_1, macrolophus, mites, north_with_mites, phytoseiulus, tuta, whitefly,
+}
 import ./helpers/screens { pest_tab, reasons, table_row, tally_labels }
 import ./helpers/setup { begin_crop, edit_pest, retire, retire_pest }
 

@@ -1,6 +1,6 @@
-// What the server saves, and the rules that every change has to follow. The greenhouse's tables are
-// private to this module, and access.stet says who may see and do what.
-part access
+// What the server saves. The greenhouse's tables are private to this module, in which access.stet
+// says who may see and do what, and rules.stet has the rules that every change has to follow.
+part access, rules
 
 import calls
 import time { Date }
@@ -22,7 +22,7 @@ import ./tallies
 import ./totals { dated_in, in_crop, samples_of }
 
 pub type State {
-  // by user id
+  // Each person's name, by their user id.
   pub names: store.Table<Text, UserName, store.InMemory, NameIndexes> = store.Table(),
 
   // The id of whoever last invited each person who hasn't accepted, by that person's id. An earlier
@@ -53,210 +53,22 @@ pub State is saved_state.Stored {
   keeps_jobs = true
   staff_role = Role.grower.rank()
 
-  // This runs after every change. If a rule is broken, nothing is saved. Each `proved require` has
-  // the prover show that no mutation can break its rule, including any that's added later.
+  // This runs after every change. The rules themselves are in rules.stet.
   fn rules(before: State, after: State, edit tx: Tx) {
-    State { names, senders, chosen, bays, counts, releases } = after
-    is_grower = tx.role >= Role.grower.rank()
+    // A new table won't compile until it's listed here, so that its rules aren't forgotten.
+    State { names: _, senders: _, chosen: _, bays: _, counts: _, releases: _ } = after
 
-    only_own_name = names.all_changes(before.names, (member_id, _, _) => member_id == tx.user_id)
-    tx.guard_rule("only a grower can set someone else's name", only_own_name or is_grower)
+    rules_for_names(before, after, edit tx)
+    rules_for_senders(after, edit tx)
+    rules_for_setup(before, after, edit tx)
+    rules_for_bays(before, after, edit tx)
+    rules_for_counts(before, after, edit tx)
+    rules_for_releases(before, after, edit tx)
 
-    people_differ = names.all_new_values(
-      before.names,
-      name => name,
-      name => names.count_by(it => it.name, name_key(name)) == 1,
-    )
-    kept_people = tx.keeps_rule("nobody is given a name that another person has", people_differ)
-    proved require kept_people
-
-    // This looks at every sender, since disabling one changes no row here.
-    senders_may_invite = each_once(senders).all(id => {
-      tx.members.get(id) is some(sender)
-        and sender.role >= Role.grower.rank()
-        and not sender.disabled
-    })
-
-    tx.guard_rule("no invitation outlasts its sender's time as a grower", senders_may_invite)
-
-    kept_settings = tx.keeps_rule(
-      "only a grower changes the settings or the lists",
-      is_grower or chosen == before.chosen,
-    )
-    proved require kept_settings
-
-    zone = chosen.settings.zone
-    has_known_zone = zone == before.chosen.settings.zone or tzdata.load(zone) is not none
-    tx.guard_rule("the time zone is a real one", has_known_zone)
-
-    (lists, old_lists) = (chosen.lists, before.chosen.lists)
-    insects_differ = are_new_names_free(
-      old_lists.pests.map(it => it.name),
-      lists.pests.map(it => it.name),
-    )
-      and are_new_names_free(
-        old_lists.predators.map(it => it.name),
-        lists.predators.map(it => it.name),
-      )
-    tx.guard_rule("no pest or predator is given another's name", insects_differ)
-
-    all_legible = names.all_new_values(before.names, name => name, name => is_legible(name))
-      and bays.all_new_values(before.bays, it => it.name, name => is_legible(name))
-      and are_new_names_legible(old_lists.pests.map(it => it.name), lists.pests.map(it => it.name))
-      and are_new_names_legible(
-        old_lists.predators.map(it => it.name),
-        lists.predators.map(it => it.name),
-      )
-    tx.guard_rule("a new name has something to see, and no hidden character", all_legible)
-
-    // Counts and releases know an insect by its place, and a pest's weeks rest on its predator.
-    kept_lists = tx.keeps_rule(
-      "no insect is removed, and a pest keeps its predator",
-      lists.predators.size >= old_lists.predators.size
-        and keep_predators(old_lists.pests, lists.pests),
-    )
-    proved require kept_lists
-
-    bays_allowed = bays.all_changes(before.bays, (_, _, bay) => is_grower and bay is not none)
-    kept_bays = tx.keeps_rule("only a grower changes a bay, and none is removed", bays_allowed)
-    proved require kept_bays
-
-    crops_allowed = bays.all_changes(before.bays, (_, old_bay, new_bay) => {
-      bay = new_bay else return true
-      began = bay.crop_began else return true
-      old_bay?.crop_began == began or (not bay.is_retired and began <= after.today(tx.now))
-    })
-
-    kept_crops = tx.keeps_rule("no crop is begun in the future, or in a retired bay", crops_allowed)
-    proved require kept_crops
-
-    names_differ = bays.all_new_values(
-      before.bays,
-      it => it.name,
-      name => bays.count_by(it => it.name, name_key(name)) == 1,
-    )
-    tx.guard_rule("no bay is given another's name", names_differ)
-
-    counts_allowed = counts.all_changes(before.counts, (_, old_count, new_count) => {
-      was_theirs = old_count is none or old_count?.author_id == tx.user_id
-      count = new_count else return was_theirs or is_grower
-      was_theirs and count.author_id == tx.user_id
-    })
-
-    kept_counts = tx.keeps_rule(
-      "only its author reports or corrects a count, and only they or a grower remove it",
-      counts_allowed,
-    )
-    proved require kept_counts
-
-    tallies_allowed = counts.all_changes(before.counts, (_, old_count, new_count) => {
-      count = new_count else return true
-      tallies.check(count.report, old_count?.report, lists) catch _ { return false }
-      true
-    })
-
-    kept_tallies = tx.keeps_rule(
-      "a count has pests with their predators, and no new tally of an insect that's out of use",
-      tallies_allowed,
-    )
-    proved require kept_tallies
-
-    releases_allowed = releases.all_changes(before.releases, (_, _, release) => {
-      is_grower and (release is none or release?.author_id == tx.user_id)
-    })
-
-    kept_releases = tx.keeps_rule(
-      "only a grower records a release, in their own name, or removes one",
-      releases_allowed,
-    )
-    proved require kept_releases
-
-    // `releases.remove` and `releases.Target` rely on this, since they know a release by its id.
-    none_edited = releases.all_changes(before.releases, (_, old_release, new_release) => {
-      old_release is none or new_release is none
-    })
-
-    kept_unedited = tx.keeps_rule("a release is never edited", none_edited)
-    proved require kept_unedited
-
-    none_in_future = counts.all_new_values(
-      before.counts,
-      it => it.report.day,
-      day => day <= after.today(tx.now),
-    ) and releases.all_new_values(before.releases, it => it.day, day => day <= after.today(tx.now))
-    kept_days = tx.keeps_rule("nothing is dated in the future", none_in_future)
-    proved require kept_days
-
-    all_in_use = counts.all_new_values(
-      before.counts,
-      it => it.report.bay_id,
-      id => after.is_in_use(id),
-    ) and releases.all_new_values(before.releases, it => it.bay_id, id => after.is_in_use(id))
-    kept_in_use = tx.keeps_rule("nothing is entered for a bay that isn't in use", all_in_use)
-    proved require kept_in_use
-
-    predators_in_use = releases.all_new_values(
-      before.releases,
-      it => it.predator_id,
-      id => lists.has_predator_in_use(id),
-    )
-    kept_predators = tx.keeps_rule("only a predator that's in use is released", predators_in_use)
-    proved require kept_predators
-
-    // A count can still be removed from a retired bay, but not by the change that retires it.
-    history_stays = counts.all_changes(before.counts, (_, old_count, new_count) => {
-      bay_id = old_count?.report.bay_id else return true
-      after.is_in_use(bay_id) or (new_count is none and not before.is_in_use(bay_id))
-    })
-      and releases.all_old_rows(before.releases, release => {
-        after.is_in_use(release.bay_id) or not before.is_in_use(release.bay_id)
-      })
-
-    kept_history = tx.keeps_rule(
-      "retiring a bay loses none of its history, and its counts aren't corrected meanwhile",
-      history_stays,
-    )
-    proved require kept_history
+    // With a line like this of its own, a function passes its helpers' on to its callers. So those
+    // are proved of each mutation, and not of any two states at all (stet doc SPEC.18.2).
+    proved require true
   }
-}
-
-// This takes a step for each sender, however many invitations they have out.
-fn each_once(senders: store.Table<Text, Text, store.InMemory, SenderIndexes>) -> List<Text> {
-  var ids = List<Text>()
-  loop {
-    [id] =
-      senders.all_by(it => it.sender).after(ids.last() else "").limit(1).values() else return ids
-    ids.push(id)
-  }
-}
-
-fn keep_predators(before: [Pest], after: [Pest]) -> Bool {
-  claim result
-    == (after.size >= before.size
-      and every id in 0..before.size { after[id].predator_id == before[id].predator_id })
-
-  for id, pest in before {
-    if after.get(id)?.predator_id != pest.predator_id { return false }
-  }
-
-  true
-}
-
-fn are_new_names_free(before: [Text], after: [Text]) -> Bool {
-  for id, name in after {
-    if before.get(id) == name { continue }
-    if after.count(other => name_key(other) == name_key(name)) > 1 { return false }
-  }
-
-  true
-}
-
-fn are_new_names_legible(before: [Text], after: [Text]) -> Bool {
-  for id, name in after {
-    if before.get(id) != name and not is_legible(name) { return false }
-  }
-
-  true
 }
 
 fn State.is_in_use(self, bay_id: Str) -> Bool {

@@ -4,7 +4,9 @@
 // the result, or fails as it would on the page. `post_call` returns the whole reply.
 import calls { Edit, Seen }
 import test_tabs { BrowserTab }
-import server/scenarios { Checkpoint, TestClient, anonymous, as_user, becomes_true, checkpoint, last_as_reply }
+import server/scenarios {
+  Checkpoint, TestClient, anonymous, as_user, becomes_true, checkpoint, last_as_reply,
+}
 import ../account
 import ../people { Standing }
 import ../reset
