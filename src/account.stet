@@ -1,9 +1,6 @@
-// Joining, signing in, and a user's own account.
+// Signing in, and a user's own account.
 import calls { Edit }
-import error
 import server/backend { Password, Session, User }
-import ../share/joining { anyone_may_join }
-import ./account_mail
 import ./names { Holder, name_key }
 import ./records
 import ./roles
@@ -44,28 +41,17 @@ export mutation rename(user: User, edit db: State, name: Edit<UserName>) -> User
   new_name
 }
 
-// The page calls this twice: the first call mails a code, and the second brings it. Without that, a
-// stranger could take someone's address, and be given their records by staff who go by it. The
-// function that's passed last runs in the transaction that adds the user. It can refuse them or
-// save rows.
-export mutation join(
-  edit session: Session,
-  name: UserName,
-  email: Text,
-  password: Password,
-  code: Text?,
-) by anyone {
+// Nobody creates their own account, since a stranger's counts would change the advice. The page
+// never calls this, and it's only here to tell anyone who does why they're refused.
+export mutation join(name: UserName, email: Text, password: Password, code: Text?) by anyone {
   safe to repeat
 
   // Only people whom a grower has invited get in.
   claim fails and backend.sign_up_with_code never called
 
-  if not anyone_may_join { fail calls.forbidden("You need an invitation to join.") }
-  account_mail.check_can_send()
-  backend.sign_up_with_code(edit session, email, password, code, database, (draft, user) => {
-    if not is_name_free(draft.state, user.id, name) { fail error.conflict(code: "name_taken") }
-    draft.state.names.insert(user.id, name)
-  })
+  // Without these parameters, under these names, a request would be refused as malformed instead.
+  _ = (name, email, password, code)
+  fail calls.forbidden("You need an invitation to join.")
 }
 
 export mutation sign_in(edit session: Session, email: Text, password: Password) by anyone {

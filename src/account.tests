@@ -1,13 +1,9 @@
 import test_tabs { css, open_tab }
-import server/scenarios { Reply, anonymous, checkpoint, wait }
+import server/scenarios { anonymous, checkpoint, wait }
 import ./main { play }
 import ./people
 import ./reset
-import ./helpers/accounts { email_of, grower, mailed_code, sign_in_by_form, worker }
-
-fn post_join(name: Str, code: Text?) -> Reply {
-  anonymous().post_call(Server.account.join(name, email_of(name), "a-password", code))
-}
+import ./helpers/accounts { email_of, grower, sign_in_by_form, worker }
 
 test "signing in takes the right password, which its owner can change" with scenarios, test_tabs {
   play(() => {
@@ -23,22 +19,13 @@ test "signing in takes the right password, which its owner can change" with scen
   })
 }
 
-test "nobody joins without the code that was mailed to their address" with scenarios {
-  play(() => {
-    since = checkpoint()
-    _ = post_join("ann", none)
-    code = if anyone_may_join { mailed_code("ann", since) } else { "" }
-    refusal = if anyone_may_join { "That code is wrong" } else { "You need an invitation" }
-    expect post_join("bo", code).contains(refusal)
-    expect anonymous().send(Server.account.sign_in("bo@example.com", "a-password")) fails _
-  })
-}
-
-// The test above follows `anyone_may_join`, so this is the one that notices if that's turned on.
 test "a stranger can't get an account, by joining or by asking for a new password" with scenarios {
   play(() => {
     since = checkpoint()
-    expect post_join("eve", each(none, some("123456"))).contains("You need an invitation")
+    code: Text? = each(none, some(""), some("123456"))
+    expect anonymous().send(Server.account.join("Eve", email_of("Eve"), "a-password", code)) fails e
+      and e.message == "You need an invitation to join."
+    expect anonymous().send(Server.account.sign_in(email_of("Eve"), "a-password")) fails _
     anonymous().send(Server.reset.send_link("eve@example.com"))
     wait(1m)
     expect since.outgoing_calls("MAIL").is_empty()
@@ -66,6 +53,10 @@ test "a request to join gets the same refusal under a name and an address that a
     expect anonymous().send(joining) fails e
       and e.kind is :forbidden
       and e.message == "You need an invitation to join."
+
+    // This is written out, since the call above would follow a parameter's new name.
+    body = `{"name":"Bo","email":"bo@example.com","password":"a-password","code":null}`
+    expect anonymous().post("/_calls/account/join", body).status() == 403
   })
 }
 
