@@ -68,7 +68,7 @@ pub spec fn State.saved_crop_samples(self, bay_id: Str, pest_id: Int, crop: Crop
 }
 
 // A new count leaves each bay's other counts as they were, and in their order.
-pub proof fn keeps_other_counts(before: State, after: State, id: Text, count: Count, bay_id: Text) {
+pub proof fn new_count_keeps_others(before: State, after: State, id: Text, count: Count, bay_id: Text) {
   require before.saved_count(id) is none and after.has_set_count(before, id, count)
 
   spec (was, now) = (before.saved_counts(bay_id), after.saved_counts(bay_id))
@@ -77,11 +77,11 @@ pub proof fn keeps_other_counts(before: State, after: State, id: Text, count: Co
     row.0 != id or (row.1 == count and count.report.bay_id == bay_id)
   }
 
-  keeps_the_rest(before, after, id, count, bay_id)
+  any_count_change_keeps_others(before, after, id, count, bay_id)
 }
 
 // The same for a count that's reported, corrected or removed.
-pub proof fn keeps_the_rest(before: State, after: State, id: Text, count: Count?, bay_id: Text) {
+pub proof fn any_count_change_keeps_others(before: State, after: State, id: Text, count: Count?, bay_id: Text) {
   require after.has_set_count(before, id, count)
 
   spec (was, now) = (before.saved_counts(bay_id), after.saved_counts(bay_id))

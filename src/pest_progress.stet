@@ -31,26 +31,26 @@ pub fn of_pests(
   db: State,
   bay: ListedBay,
   pest_ids: [Int],
-  week_limit: Int,
+  max_weeks: Int,
   today: Date,
 ) -> List<PestProgress> {
-  proved require week_limit >= 1  // The latest counted week can warn.
+  proved require max_weeks >= 1  // The latest counted week can warn.
   proved require bay.is_saved_in(db)
   proved require every id in pest_ids { 0 <= id < db.saved_lists().pests.size }
   claim identical(result.map(pest => pest.id), pest_ids)
-  claim every pest in result { pest.follows_records(db, bay.id, week_limit, today) }
+  claim every pest in result { pest.follows_records(db, bay.id, max_weeks, today) }
   claim every pest in result { pest.avoids_harms(db, bay.id, today) }
 
   (releases, trails) =
-    (db.releases_in(user, bay.id), weeks.trails(user, db, bay.id, :current, pest_ids, week_limit))
+    (db.releases_in(user, bay.id), weeks.trails(user, db, bay.id, :current, pest_ids, max_weeks))
   var found = List<PestProgress>()
   for i, trail in take trails {
     invariant identical(found.map(pest => pest.id), pest_ids[..i])
     invariant every pest in found {
-      pest.follows_records(db, bay.id, week_limit, today) and pest.avoids_harms(db, bay.id, today)
+      pest.follows_records(db, bay.id, max_weeks, today) and pest.avoids_harms(db, bay.id, today)
     }
 
-    found.push(of_pest(user, db, bay, pest_ids[i], trail, releases, proof_only(week_limit), today))
+    found.push(of_pest(user, db, bay, pest_ids[i], trail, releases, proof_only(max_weeks), today))
   }
 
   found
@@ -63,25 +63,25 @@ fn of_pest(
   id: Int,
   take trail: Trail,
   releases: [(Text, Release)],
-  week_limit: ProofOnly<Int>,
+  max_weeks: ProofOnly<Int>,
   today: Date,
 ) -> PestProgress {
-  proved require week_limit >= 1 and 0 <= id < db.saved_lists().pests.size
+  proved require max_weeks >= 1 and 0 <= id < db.saved_lists().pests.size
   proved require bay.is_saved_in(db)
   proved require trail.is_of(
     db.saved_crop_samples(bay.id, id, :current),
-    week_limit,
+    max_weeks,
     db.saved_settings().min_leaves,
   )
   proved require identical(releases, db.saved_releases(bay.id))
-  claim result.id == id and result.follows_records(db, bay.id, week_limit, today)
+  claim result.id == id and result.follows_records(db, bay.id, max_weeks, today)
   claim result.avoids_harms(db, bay.id, today)
 
   lists = db.lists(user)
   (pest, limits) = (lists.pests[id], lists.limits_for(id, db.settings(user).min_leaves))
   (release_days, crop_began) = (days_of(releases, pest.predator_id), db.crop_began(user, bay.id))
   advised = advise(trail.full_weeks, trail.weeks.last(), release_days, limits, today)
-  proof is_sound(trail, db.saved_samples(bay.id, id), crop_began, week_limit, limits, today)
+  proof is_sound(trail, db.saved_samples(bay.id, id), crop_began, max_weeks, limits, today)
   is_retired = bay.is_retired or pest.is_retired
   PestProgress {
     id,
@@ -118,7 +118,7 @@ pub spec fn PestProgress.follows_records(
   self,
   db: State,
   bay_id: Str,
-  week_limit: Int,
+  max_weeks: Int,
   today: Date,
 ) -> Bool {
   bay = db.saved_bay(bay_id) else return false
@@ -130,7 +130,7 @@ pub spec fn PestProgress.follows_records(
     and @limits
       == Limits { pests_per_predator: pest.ratio, waiting_days: predator.waiting_days, min_leaves }
     and @crop_began == bay.crop_began
-    and @trail.is_of(db.saved_crop_samples(bay_id, @id, :current), week_limit, min_leaves)
+    and @trail.is_of(db.saved_crop_samples(bay_id, @id, :current), max_weeks, min_leaves)
     and are_release_days(@release_days, db.saved_releases(bay_id), pest.predator_id)
     and @advice
       == if bay.is_retired or pest.is_retired {
@@ -188,13 +188,13 @@ proof fn is_sound(
   trail: Trail,
   samples: [Sample],
   began: Monday?,
-  week_limit: Int,
+  max_weeks: Int,
   limits: Limits,
   today: Date,
 ) {
   spec (current, ratio) = (in_crop(samples, :current, began), limits.pests_per_predator)
 
-  require week_limit >= 1 and trail.is_of(current, week_limit, limits.min_leaves)
+  require max_weeks >= 1 and trail.is_of(current, max_weeks, limits.min_leaves)
 
   claim if trail.full_weeks.size >= 2 { has_two_weeks(samples, began) }
   claim if trail.full_weeks.last() is some(week)
@@ -209,9 +209,9 @@ proof fn is_sound(
 
   if trail.full_weeks.first() is some(week) { totals.is_from_crop(week, samples, began) }
   if trail.full_weeks.last() is some(week) { totals.is_from_crop(week, samples, began) }
-  totals.has_any(trail.weeks, current, week_limit)
-  totals.shows_unchecked_pests(trail.weeks, current, week_limit)
-  if not current.is_empty() { totals.crop_ends_alike(samples, began, ratio) }
+  totals.has_weeks_exactly_if_counted(trail.weeks, current, max_weeks)
+  totals.shows_unchecked_pests(trail.weeks, current, max_weeks)
+  if not current.is_empty() { totals.bad_ending_is_in_crop(samples, began, ratio) }
 }
 
 // Whether any release of this predator in the bay is less than its waiting period old.
@@ -234,20 +234,20 @@ pub proof fn thin_count_decides_nothing(
   bay_id: Text,
   was: PestProgress,
   is_now: PestProgress,
-  week_limit: Int,
+  max_weeks: Int,
   today: Date,
 ) {
   require before.saved_count(id) is none and after.has_set_count(before, id, count)
-  require was.id == is_now.id and week_limit >= 1
-  require was.follows_records(before, bay_id, week_limit, today)
-  require is_now.follows_records(after, bay_id, week_limit, today)
+  require was.id == is_now.id and max_weeks >= 1
+  require was.follows_records(before, bay_id, max_weeks, today)
+  require is_now.follows_records(after, bay_id, max_weeks, today)
   require leaves_in(after.saved_samples(count.report.bay_id, was.id), count.monday())
     < after.saved_settings().min_leaves
   claim (was.advice.status is :needs_release) == (is_now.advice.status is :needs_release)
 
   (others, all) = (before.saved_samples(bay_id, was.id), after.saved_samples(bay_id, was.id))
   min_leaves = after.saved_settings().min_leaves
-  state.keeps_other_counts(before, after, id, count, bay_id)
+  state.new_count_keeps_others(before, after, id, count, bay_id)
   prove every monday: Date {
     identical(in_week(others, monday), in_week(all, monday))
       or leaves_in(others, monday) <= leaves_in(all, monday) < min_leaves
@@ -265,11 +265,15 @@ pub proof fn thin_count_decides_nothing(
     totals.splits_no_week(all, monday, :current, was.crop_began)
   }
 
-  has_crop_trail(was, before, bay_id, was.crop_began, these, min_leaves, week_limit, today)
-  has_crop_trail(is_now, after, bay_id, was.crop_began, those, min_leaves, week_limit, today)
+  has_crop_trail(was, before, bay_id, was.crop_began, these, min_leaves, max_weeks, today)
+  has_crop_trail(is_now, after, bay_id, was.crop_began, those, min_leaves, max_weeks, today)
   totals.ignores_thin_weeks(was.trail.full_weeks, is_now.trail.full_weeks, these, those, min_leaves)
-  totals.has_latest(was.trail.full_weeks, was.trail.weeks, these, min_leaves, week_limit)
-  totals.has_latest(is_now.trail.full_weeks, is_now.trail.weeks, those, min_leaves, week_limit)
+  totals.full_week_implies_latest_week(
+    was.trail.full_weeks, was.trail.weeks, these, min_leaves, max_weeks,
+  )
+  totals.full_week_implies_latest_week(
+    is_now.trail.full_weeks, is_now.trail.weeks, those, min_leaves, max_weeks,
+  )
   prove identical(before.saved_releases(bay_id), after.saved_releases(bay_id))
   sorts_one_way(
     was.release_days,
@@ -302,19 +306,19 @@ pub proof fn blank_changes_nothing(
   bay_id: Text,
   was: PestProgress,
   is_now: PestProgress,
-  week_limit: Int,
+  max_weeks: Int,
   today: Date,
 ) {
   require before.saved_count(id) is none and after.has_set_count(before, id, count)
   require was.id == is_now.id and tally(count.report.pests, was.id) is none
-  require was.follows_records(before, bay_id, week_limit, today)
-  require is_now.follows_records(after, bay_id, week_limit, today)
+  require was.follows_records(before, bay_id, max_weeks, today)
+  require is_now.follows_records(after, bay_id, max_weeks, today)
   claim was.trail == is_now.trail and was.advice == is_now.advice
 
-  state.keeps_other_counts(before, after, id, count, bay_id)
+  state.new_count_keeps_others(before, after, id, count, bay_id)
   totals.ignores_blank(after.saved_counts(bay_id), id, was.id, was.predator_id)
   prove identical(before.saved_samples(bay_id, was.id), after.saved_samples(bay_id, was.id))
-  goes_by_crop(before, after, id, count, bay_id, was, is_now, week_limit, today)
+  goes_by_crop(before, after, id, count, bay_id, was, is_now, max_weeks, today)
 }
 
 // Reporting, correcting or removing a count from before a bay's current crop changes nothing that's
@@ -327,21 +331,21 @@ pub proof fn earlier_count_changes_nothing(
   bay_id: Text,
   was: PestProgress,
   is_now: PestProgress,
-  week_limit: Int,
+  max_weeks: Int,
   today: Date,
 ) {
   require after.has_set_count(before, id, count)
   require is_outside_crop(before.saved_count(id), before, bay_id)
     and is_outside_crop(count, before, bay_id)
   require was.id == is_now.id
-  require was.follows_records(before, bay_id, week_limit, today)
-  require is_now.follows_records(after, bay_id, week_limit, today)
+  require was.follows_records(before, bay_id, max_weeks, today)
+  require is_now.follows_records(after, bay_id, max_weeks, today)
   claim was == is_now
 
-  state.keeps_the_rest(before, after, id, count, bay_id)
+  state.any_count_change_keeps_others(before, after, id, count, bay_id)
   totals.ignores_earlier(before.saved_counts(bay_id), id, was.crop_began, was.id, was.predator_id)
   totals.ignores_earlier(after.saved_counts(bay_id), id, was.crop_began, was.id, was.predator_id)
-  goes_by_crop(before, after, id, count, bay_id, was, is_now, week_limit, today)
+  goes_by_crop(before, after, id, count, bay_id, was, is_now, max_weeks, today)
 }
 
 spec fn is_outside_crop(count: Count?, db: State, bay_id: Str) -> Bool {
@@ -359,12 +363,12 @@ proof fn goes_by_crop(
   bay_id: Text,
   was: PestProgress,
   is_now: PestProgress,
-  week_limit: Int,
+  max_weeks: Int,
   today: Date,
 ) {
   require after.has_set_count(before, id, count) and was.id == is_now.id
-  require was.follows_records(before, bay_id, week_limit, today)
-  require is_now.follows_records(after, bay_id, week_limit, today)
+  require was.follows_records(before, bay_id, max_weeks, today)
+  require is_now.follows_records(after, bay_id, max_weeks, today)
 
   spec samples = in_crop(after.saved_samples(bay_id, was.id), :current, was.crop_began)
 
@@ -376,9 +380,9 @@ proof fn goes_by_crop(
   claim was == is_now
 
   min_leaves = after.saved_settings().min_leaves
-  has_crop_trail(was, before, bay_id, was.crop_began, samples, min_leaves, week_limit, today)
-  has_crop_trail(is_now, after, bay_id, was.crop_began, samples, min_leaves, week_limit, today)
-  totals.pools_one_way(was.trail.weeks, is_now.trail.weeks, samples, week_limit)
+  has_crop_trail(was, before, bay_id, was.crop_began, samples, min_leaves, max_weeks, today)
+  has_crop_trail(is_now, after, bay_id, was.crop_began, samples, min_leaves, max_weeks, today)
+  totals.pools_one_way(was.trail.weeks, is_now.trail.weeks, samples, max_weeks)
   totals.ignores_thin_weeks(
     was.trail.full_weeks, is_now.trail.full_weeks, samples, samples, min_leaves,
   )
@@ -399,13 +403,13 @@ proof fn has_crop_trail(
   began: Monday?,
   samples: [Sample],
   min_leaves: Int,
-  week_limit: Int,
+  max_weeks: Int,
   today: Date,
 ) {
-  require pest.follows_records(db, bay_id, week_limit, today)
+  require pest.follows_records(db, bay_id, max_weeks, today)
   require began == db.saved_bay(bay_id)?.crop_began and min_leaves == db.saved_settings().min_leaves
   require identical(samples, in_crop(db.saved_samples(bay_id, pest.id), :current, began))
-  claim pest.trail.is_of(samples, week_limit, min_leaves)
+  claim pest.trail.is_of(samples, max_weeks, min_leaves)
 
   prove identical(samples, db.saved_crop_samples(bay_id, pest.id, :current))
 }

@@ -53,7 +53,7 @@ export query overview(user: User, db: State, now: Now) -> Overview {
 // How far back a bay's history goes.
 pub type Span = quarter | half_year | everything
 
-table max_weeks(span: Span) -> Int {
+table Span.max_weeks(self) -> Int {
   :quarter    => 13
   :half_year  => 26
   :everything => Int.max_value()
@@ -99,7 +99,7 @@ export query history(user: User, db: State, now: Now, id: Text, span: Span) -> H
   claim if succeeds { are_earlier(result.earlier, db, id, span) }
 
   (today, lists, bay) = (db.today(now), db.lists(user), db.bay(user, id))
-  progress = progress_of(user, db, ListedBay(id, bay), lists.pest_ids(), max_weeks(span), today)
+  progress = progress_of(user, db, ListedBay(id, bay), lists.pest_ids(), span.max_weeks(), today)
   earlier = before_crop(user, db, id, span)
   charted = earlier.flat_map(it => it.weeks) + progress.pests.flat_map(pest => pest.trail.weeks)
   var listed = List<ListedCount>()
@@ -123,12 +123,16 @@ fn before_crop(user: User, db: State, bay_id: Str, span: Span) -> List<Earlier> 
   claim are_earlier(result, db, bay_id, span)
 
   // One week is enough to tell whether a pest was counted.
-  week_limit = if span is :everything { max_weeks(span) } else { 1 }
-  trails = weeks.trails(user, db, bay_id, :earlier, db.lists(user).pest_ids(), week_limit)
+  max_weeks = if span is :everything { span.max_weeks() } else { 1 }
+  trails = weeks.trails(user, db, bay_id, :earlier, db.lists(user).pest_ids(), max_weeks)
   prove every id in 0..trails.size {
     trails[id].weeks.is_empty() == db.saved_crop_samples(bay_id, id, :earlier).is_empty()
   } by {
-    totals.has_any(trails[id].weeks, db.saved_crop_samples(bay_id, id, :earlier), week_limit)
+    totals.has_weeks_exactly_if_counted(
+      trails[id].weeks,
+      db.saved_crop_samples(bay_id, id, :earlier),
+      max_weeks,
+    )
   }
 
   trails.map(trail => Earlier {
@@ -142,18 +146,18 @@ fn progress_of(
   db: State,
   bay: ListedBay,
   pest_ids: [Int],
-  week_limit: Int,
+  max_weeks: Int,
   today: Date,
 ) -> BayProgress {
-  proved require week_limit >= 1
+  proved require max_weeks >= 1
   proved require every id in pest_ids { 0 <= id < db.saved_lists().pests.size }
   proved require every id: Int { not db.saved_lists().has_pest_in_use(id) or pest_ids.has(id) }
   proved require bay.is_saved_in(db)
-  claim result.id == bay.id and follows_records(result, db, week_limit, today)
+  claim result.id == bay.id and follows_records(result, db, max_weeks, today)
   claim identical(result.pests.map(pest => pest.id), pest_ids)
   claim avoids_harms(result, db, today)
 
-  pests = pest_progress.of_pests(user, db, bay, pest_ids, week_limit, today)
+  pests = pest_progress.of_pests(user, db, bay, pest_ids, max_weeks, today)
   statuses = pests.map(pest => pest.advice.status)
   BayProgress {
     id: bay.id,
@@ -183,10 +187,10 @@ fn predators_to_release(pests: [PestProgress]) -> List<Int> {
 
 // ## What's claimed of each bay that's shown
 
-spec fn follows_records(bay: BayProgress, db: State, week_limit: Int, today: Date) -> Bool {
+spec fn follows_records(bay: BayProgress, db: State, max_weeks: Int, today: Date) -> Bool {
   statuses = bay.pests.map(pest => pest.advice.status)
   db.saved_bay(bay.id)?.name == bay.name
-    and (every pest in bay.pests { pest.follows_records(db, bay.id, week_limit, today) })
+    and (every pest in bay.pests { pest.follows_records(db, bay.id, max_weeks, today) })
     and is_bay_status(bay.status, statuses)
     and is_most_urgent(bay.most_urgent, statuses)
     and are_recommended(bay.recommended, bay.pests)

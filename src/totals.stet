@@ -187,7 +187,7 @@ proof fn ends_in_crop(samples: [Sample], began: Monday?, last: Sample) {
 }
 
 // So a bay that ends badly has a current crop that does.
-pub proof fn crop_ends_alike(samples: [Sample], began: Monday?, ratio: Ratio) {
+pub proof fn bad_ending_is_in_crop(samples: [Sample], began: Monday?, ratio: Ratio) {
   spec current = in_crop(samples, :current, began)
 
   require not current.is_empty()
@@ -310,7 +310,7 @@ pub proof fn ignores_thin_weeks(
 }
 
 // A pest that has a full week has a latest week.
-pub proof fn has_latest(
+pub proof fn full_week_implies_latest_week(
   full: [Week],
   latest: [Week],
   samples: [Sample],
@@ -330,7 +330,7 @@ pub proof fn has_latest(
 }
 
 // There's a pooled week exactly if there's a sample.
-pub proof fn has_any(latest: [Week], samples: [Sample], max_weeks: Int) {
+pub proof fn has_weeks_exactly_if_counted(latest: [Week], samples: [Sample], max_weeks: Int) {
   require max_weeks >= 1, are_pooled(latest, samples, max_weeks)
   claim latest.is_empty() == samples.is_empty()
 
@@ -374,19 +374,19 @@ pub proof fn pools_one_way(these: [Week], those: [Week], samples: [Sample], max_
   claim identical(these, those)
 
   (mondays, others) = (these.map(week => week.monday), those.map(week => week.monday))
-  ends_alike(mondays, others, samples, max_weeks, min(mondays.size, others.size))
+  last_mondays_agree(mondays, others, samples, max_weeks, min(mondays.size, others.size))
   prove mondays.size == others.size
   prove every i in 0..these.size { these[i].monday == those[i].monday }
 }
 
 // Two lists of the latest weeks agree on their last `size` Mondays.
-proof fn ends_alike(these: [Date], those: [Date], samples: [Sample], max_weeks: Int, size: Int) {
+proof fn last_mondays_agree(these: [Date], those: [Date], samples: [Sample], max_weeks: Int, size: Int) {
   require are_latest_weeks(these, samples, max_weeks), are_latest_weeks(those, samples, max_weeks)
   require 0 <= size <= these.size and size <= those.size
   claim every back in 1..=size { these[these.size - back] == those[those.size - back] }
 
   if size > 0 {
-    ends_alike(these, those, samples, max_weeks, size - 1)
+    last_mondays_agree(these, those, samples, max_weeks, size - 1)
     (this, that) = (these[these.size - size], those[those.size - size])
     prove is_counted(samples, this) and is_counted(samples, that)
     prove this <= that
