@@ -1,6 +1,6 @@
 // What the server saves. The greenhouse's tables are private to this module, in which access.stet
 // says who may see and do what, and rules.stet has the rules that every change has to follow.
-part access, rules
+part access, rules, lemmas/saved_counts
 
 import calls
 import time { Date }
