@@ -49,14 +49,11 @@ pub view Checklist(pest: PestProgress, is_bay_retired: Bool, today: Date) {
         </Question>
         <WaitQuestion pest={pest} today={today}/>
       </dl>
-      if wording.progress_sentence(pest.trail.weeks, pest.limits.min_leaves, today)
-          is some(progress) {
-        <p>{progress}</p>
-      }
+      if wording.leaves_notice(pest, today) is some(notice) { <p>{notice}</p> }
       if wording.thin_warning(pest, today) is some(warning) {
         <p class="warning">{warning}</p>
       }
-      if wording.caveat(pest, today) is some(caveat) { <p class="warning">{caveat}</p> }
+      if wording.fresh_count_request(pest, today) is some(request) { <p class="warning">{request}</p> }
       <p class="guide">
         "On the chart, a healthy path climbs, bends to the right as predators catch up, and then drops. That bend is the corner."
       </p>
@@ -68,7 +65,7 @@ pub view Checklist(pest: PestProgress, is_bay_retired: Bool, today: Date) {
 
 view WaitQuestion(pest: PestProgress, today: Date) {
   <Question text="Is it in a waiting period?" answer={pest.advice.days_to_wait > 0}>
-    {wording.release_reason(pest, today)}
+    {wording.last_release_affecting_crop(pest, today)}
   </Question>
 }
 

@@ -112,15 +112,15 @@ view BayCard(bay: BayProgress, lists: Lists, today: Date, is_grower: Bool) {
       if pest.trail.full_weeks.last() is some(latest) {
         <li>{wording.ratio_sentence(pest, latest)}</li>
       }
-      for progress, names in wording.thin_weeks(bay, today) {
-        <li>"{locale.list(names)}: {progress}"</li>
+      for notice, names in wording.leaves_notices(bay, today) {
+        <li>"{locale.list(names)}: {notice}"</li>
       }
       if wording.thin_warning(pest, today) is some(warning) {
         <li class="warning">{warning}</li>
       }
-      if pest.advice.days_to_wait > 0 { <li>{wording.release_reason(pest, today)}</li> }
-      for caveat, names in wording.caveats(bay, today) {
-        <li class="warning">"{locale.list(names)}: {caveat}"</li>
+      if pest.advice.days_to_wait > 0 { <li>{wording.last_release_affecting_crop(pest, today)}</li> }
+      for request, names in wording.fresh_count_requests(bay, today) {
+        <li class="warning">"{locale.list(names)}: {request}"</li>
       }
     </ul>
     <footer>

@@ -55,7 +55,7 @@ pub view RecordRelease(bay: BayProgress, lists: Lists, today: Date, is_small: Bo
         // A predator's pests all have the same releases and the same wait.
         if bay.pests.first_where(pest => pest.predator_id == @predator_id) is some(pest) {
           <p class={if pest.advice.days_to_wait > 0 { "alert warning" } else { "muted" }}>
-            {wording.release_sentence(pest, today)}
+            {wording.last_release_in_any_crop(pest, today)}
           </p>
         }
         <div class="pair">

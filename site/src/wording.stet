@@ -2,7 +2,6 @@
 import locale
 import time { Date }
 import ../../share/advice { Status }
-import ../../share/limits { MinLeaves }
 import ../../share/lists { Lists }
 import ../../share/planting { crop_of }
 import ../../share/pooling { Week }
@@ -86,8 +85,9 @@ pub fn ratio_sentence(pest: PestProgress, week: Week) -> Text {
 }
 
 // Says how far this week has got, if it has counts but is thin.
-pub fn progress_sentence(weeks: [Week], min_leaves: MinLeaves, today: Date) -> Text? {
-  week = try weeks.last_where(week => week.monday == today.monday())
+pub fn leaves_notice(pest: PestProgress, today: Date) -> Text? {
+  min_leaves = pest.limits.min_leaves
+  week = try pest.trail.weeks.last_where(week => week.monday == today.monday())
   if week.is_full(min_leaves) { return none }
   "This week has {leaves_text(week, min_leaves)} so far."
 }
@@ -110,9 +110,9 @@ pub fn thin_warning(pest: PestProgress, today: Date) -> Text? {
   "{subject} is thin, but it has {pests_per_predator(week, limit)} {pest.name} per predator, over the limit of {ratio_text(limit)}."
 }
 
-// Among the reasons, a release from before the crop is only named while its wait runs.
-pub fn release_reason(pest: PestProgress, today: Date) -> Text {
-  last = release_sentence(pest, today)
+// This is for the reasons, in which a release from before the crop is only named while its wait runs.
+pub fn last_release_affecting_crop(pest: PestProgress, today: Date) -> Text {
+  last = last_release_in_any_crop(pest, today)
   if pest.crop_began is none
       or pest.release_days.any(day => crop_of(day, pest.crop_began) is :current) {
     return last
@@ -125,8 +125,8 @@ pub fn release_reason(pest: PestProgress, today: Date) -> Text {
   "No {pest.predator} have been released in this crop."
 }
 
-// This goes by all of the predator's releases in the bay, whatever their crop.
-pub fn release_sentence(pest: PestProgress, today: Date) -> Text {
+// Names the predator's last release in the bay, and the end of its wait if that's still to come.
+pub fn last_release_in_any_crop(pest: PestProgress, today: Date) -> Text {
   released = pest.release_days.last() else return "No {pest.predator} have been released here."
   ends = today.plus_days(pest.advice.days_to_wait) else today
   if ends == today {
@@ -136,8 +136,8 @@ pub fn release_sentence(pest: PestProgress, today: Date) -> Text {
   "{pest.predator} released on {short_date(released)}, so not recommended again before {short_date(ends)}."
 }
 
-// Says why the advice may be out of date, if it may be.
-pub fn caveat(pest: PestProgress, today: Date) -> Text? {
+// Asks for a fresh count and says why, if the advice may be out of date.
+pub fn fresh_count_request(pest: PestProgress, today: Date) -> Text? {
   claim (result is not none)
     == (pest.trail.last_counted is not none and match pest.trail.last_fully_counted {
       some(day) => time.days_between(day, today.monday()) > 7
@@ -166,21 +166,18 @@ pub fn caveat(pest: PestProgress, today: Date) -> Text? {
 // ## What a card says of every pest, and not just of the one that it charts
 // Each message comes with the names of the pests that it's about.
 
-pub fn thin_weeks(bay: BayProgress, today: Date) -> Map<Text, List<Text>> {
-  names_by_message(
-    bay.pests,
-    pest => progress_sentence(pest.trail.weeks, pest.limits.min_leaves, today),
-  )
+pub fn leaves_notices(bay: BayProgress, today: Date) -> Map<Text, List<Text>> {
+  names_by_message(bay.pests, pest => leaves_notice(pest, today))
 }
 
-pub fn caveats(bay: BayProgress, today: Date) -> Map<Text, List<Text>> {
+pub fn fresh_count_requests(bay: BayProgress, today: Date) -> Map<Text, List<Text>> {
   claim every pest in bay.pests {
-    if caveat(pest, today) is some(message) {
+    if fresh_count_request(pest, today) is some(message) {
       result.get(message) is some(names) and names.has(pest.name)
     }
   }
 
-  names_by_message(bay.pests, pest => caveat(pest, today))
+  names_by_message(bay.pests, pest => fresh_count_request(pest, today))
 }
 
 fn names_by_message(
