@@ -65,34 +65,8 @@ view BayScreen(
     today={@history.today}
     is_grower={@me.is_grower}
   />
-  if @offered.size > 1 {
-    <tabs.Tabs
-      id="pests"
-      class="pest-tabs"
-      aria-label="Pests"
-      items={@offered.map(it => it.id)}
-      selected={@shown.id}
-      on.select={@pest = value}
-    >
-      view label(pest_id) {
-        if @offered.first_where(it => it.id == pest_id) is some(offered) {
-          <PestLabel pest={offered}/>
-        }
-      }
-    </tabs.Tabs>
-    <tabs.Panel id="pests" class="stack details">
-      <PestDetails
-        history={@history}
-        pest={@shown}
-        released={@released}
-        is_grower={@me.is_grower}
-        span={edit @span}
-        show={edit @show}
-        on.correct={@correcting = value}
-      />
-    </tabs.Panel>
-  } else {
-    <PestDetails
+  <PestTabs offered={@offered} shown_id={@shown.id} on.select={@pest = value}>
+    <PestPanel
       history={@history}
       pest={@shown}
       released={@released}
@@ -101,7 +75,7 @@ view BayScreen(
       show={edit @show}
       on.correct={@correcting = value}
     />
-  }
+  </PestTabs>
   if @correcting is some(count) {
     <CorrectionDialog
       key={count.id}
@@ -117,6 +91,27 @@ fn opening(bay: BayProgress, offered: [PestProgress]) -> PestProgress {
   if bay.status is :retired { offered[0] } else { bay.pests[bay.most_urgent] }
 }
 
+// Puts a tab for each pest above the children, unless there's only one to choose from.
+view PestTabs(offered: List<PestProgress>, shown_id: Int, on.select: Int, children: view()) {
+  if offered.size > 1 {
+    <tabs.Tabs
+      id="pests"
+      class="pest-tabs"
+      aria-label="Pests"
+      items={offered.map(it => it.id)}
+      selected={shown_id}
+      on.select={on.select(value)}
+    >
+      view label(pest_id) {
+        if offered.first_where(it => it.id == pest_id) is some(pest) { <PestLabel pest={pest}/> }
+      }
+    </tabs.Tabs>
+    <tabs.Panel id="pests" class="stack details">children()</tabs.Panel>
+  } else {
+    children()
+  }
+}
+
 view PestLabel(pest: PestProgress) {
   status = pest.advice.status
 
@@ -127,7 +122,8 @@ view PestLabel(pest: PestProgress) {
   </span>
 }
 
-view PestDetails(
+// One pest's chart, its advice and the records behind them.
+view PestPanel(
   history: History,
   pest: PestProgress,
   released: List<ListedRelease>,
