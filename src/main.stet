@@ -18,7 +18,8 @@ import ./routes
 import ./state { database }
 
 // `State.rules` lets a grower remove any count or release, so it wouldn't notice if one went as a
-// side effect of something else, such as disabling its author.
+// side effect of something else, such as disabling its author. These leave out state.stet and its
+// parts, which can reach the tables directly.
 claim never uses state.State.remove_count except [counts.remove]
 claim never uses state.State.remove_release except [releases.remove]
 
