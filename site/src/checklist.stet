@@ -53,7 +53,9 @@ pub view Checklist(pest: PestProgress, is_bay_retired: Bool, today: Date) {
       if wording.thin_warning(pest, today) is some(warning) {
         <p class="warning">{warning}</p>
       }
-      if wording.fresh_count_request(pest, today) is some(request) { <p class="warning">{request}</p> }
+      if wording.fresh_count_request(pest, today) is some(request) {
+        <p class="warning">{request}</p>
+      }
       <p class="guide">
         "On the chart, a healthy path climbs, bends to the right as predators catch up, and then drops. That bend is the corner."
       </p>

@@ -36,7 +36,10 @@ fn insect_columns(counts: [ListedCount], lists: Lists, pest_id: Int) -> List<Ins
     })
 
     if shown.is_empty() { continue }
-    for id in shown { columns.push(InsectColumn(:pest(id), lists.pests[id].name, id == pest_id)) }
+    for id in shown {
+      columns.push(InsectColumn(:pest(id), lists.pests[id].name, id == pest_id))
+    }
+
     columns.push(InsectColumn(:predator(predator_id), predator.name, shown.has(pest_id)))
   }
 
@@ -50,7 +53,10 @@ fn InsectColumn.new(insect: Insect, label: Str, is_on_show: Bool) -> InsectColum
     :predator(id) => if is_on_show { "predators" } else { "predators {id}" }
   }
 
-  InsectColumn { insect, column: data_table.column(field, label, numeric: true, has_data: is_on_show) }
+  InsectColumn {
+    insect,
+    column: data_table.column(field, label, numeric: true, has_data: is_on_show),
+  }
 }
 
 fn columns_around(insects: [InsectColumn]) -> List<Column> {

@@ -118,7 +118,9 @@ view BayCard(bay: BayProgress, lists: Lists, today: Date, is_grower: Bool) {
       if wording.thin_warning(pest, today) is some(warning) {
         <li class="warning">{warning}</li>
       }
-      if pest.advice.days_to_wait > 0 { <li>{wording.last_release_affecting_crop(pest, today)}</li> }
+      if pest.advice.days_to_wait > 0 {
+        <li>{wording.last_release_affecting_crop(pest, today)}</li>
+      }
       for request, names in wording.fresh_count_requests(bay, today) {
         <li class="warning">"{locale.list(names)}: {request}"</li>
       }

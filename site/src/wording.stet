@@ -110,7 +110,8 @@ pub fn thin_warning(pest: PestProgress, today: Date) -> Text? {
   "{subject} is thin, but it has {pests_per_predator(week, limit)} {pest.name} per predator, over the limit of {ratio_text(limit)}."
 }
 
-// This is for the reasons, in which a release from before the crop is only named while its wait runs.
+// This is for the reasons, in which a release from before the crop is only named while its wait
+// runs.
 pub fn last_release_affecting_crop(pest: PestProgress, today: Date) -> Text {
   last = last_release_in_any_crop(pest, today)
   if pest.crop_began is none
